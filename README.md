@@ -1,0 +1,3 @@
+# Elevation for One Runbook
+
+An HTTP service that grants an administrator only the commands in a written repair procedure.
