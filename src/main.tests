@@ -15,6 +15,54 @@ fn enroll(senior: TestClient, host: Str) -> Reply {
   senior.post("/hosts", json.object().put("name", host).finish())
 }
 
+// Returns the new administrator's id and their client.
+fn add_person(senior: TestClient, name: Str) -> (Text, TestClient) {
+  invited = senior.post("/people", json.object().put("name", name).finish())
+  form = "code={invited.text_at("code")}&password={name}+password"
+  expect anonymous().post("/join", form, :form).status() == 204
+  (invited.text_at("id"), log_in(name))
+}
+
+// ## People
+
+test "an invitation works once, and only senior staff make one" with scenarios {
+  with_server(() => {
+    code = log_in("olga").post("/people", `{"name":"ann"}`).text_at("code")
+    expect anonymous().post("/join", "code=guess&password=ann+password", :form).status() == 403
+    expect anonymous().post("/join", "code={code}&password=ann+password", :form).status() == 204
+    expect anonymous().post("/join", "code={code}&password=other+words", :form).status() == 403
+    expect log_in("ann").post("/people", `{"name":"bo"}`).status() == 403
+
+    people = log_in("olga").get("/people")
+    expect people.int_at("items.size") == 2 and people.text_at("items.1.role") == "administrator"
+  })
+}
+
+test "senior staff manage only the people below them" with scenarios {
+  with_server(() => {
+    olga = log_in("olga")
+    ((sam_id, sam), (ann_id, ann)) = (add_person(olga, "sam"), add_person(olga, "ann"))
+    expect sam.put("/people/{sam_id}/role", `{"role":"senior"}`).status() == 403
+    expect enroll(sam, "web-1").status() == 403
+
+    expect olga.put("/people/{sam_id}/role", `{"role":"senior"}`).text_at("role") == "senior"
+    expect enroll(sam, "web-1").status() == 201
+    expect sam.put("/people/{ann_id}/role", `{"role":"owner"}`).status() == 403
+    expect sam.delete("/people/{olga.get("/people").text_at("items.0.id")}").status() == 403
+    expect sam.delete("/people/{ann_id}").status() == 204
+    expect ann.post("/logout", "").status() == 401
+  })
+}
+
+test "a new password ends the old sessions" with scenarios {
+  with_server(() => {
+    (olga, stolen) = (log_in("olga"), log_in("olga"))
+    changed = olga.post("/password", `{"password":"olga password","new_password":"other words"}`)
+    expect as_user("olga").with_login(changed).get("/people").status() == 200
+    expect stolen.get("/people").status() == 401
+  })
+}
+
 // ## Hosts
 
 test "a host is enrolled once, under one spelling, and survives a crash" with scenarios {

@@ -1,14 +1,93 @@
-// The routes for people's accounts.
-import server/http { Anyone, NoLimit, Request, Response }
+// The routes for people's accounts. Nobody joins without an invitation.
+import error
+import json { Json }
+import server/account
+import server/auth
+import server/http { Anyone, Created, NoLimit, Reply, Request, Response, SignedIn, Staff }
 import server/members
+import server/password_reset
 import server/verbs { Verbs }
+import ./access { Role }
+import ./pages
 import ./state { database }
 
 pub fn add_routes(edit router: http.Router<Text>) {
-  router.with(members.slow, group => group.write("POST /login", log_in))
+  router.read("GET /people", list)
+  router.write("POST /people", invite)
+  router.write("PUT /people/:id/role", set_role)
+  router.write("DELETE /people/:id", remove)
+  router.write("POST /logout", log_out)
+
+  // These hash a password, so they get a longer time limit.
+  router.with(members.slow, group => {
+    group.write("POST /join", join)
+    group.write("POST /login", log_in)
+    group.write("POST /password", change_password)
+  })
 }
 
-// server/members limits the attempts itself.
+data PersonView is Json { id: Text, name: Text, role: Role, has_joined: Bool }
+
+fn view(member: members.Member) -> PersonView {
+  role = Role.all.first_where(role => role.rank == member.role)
+    else panic("members are only given the rank of a Role")
+  PersonView { id: member.id, name: member.name, role, has_joined: not member.invited }
+}
+
+fn list(_: Staff<Text>, wanted: pages.Wanted) -> pages.Page<PersonView> {
+  page = database.members().list(wanted.from, wanted.limit)
+  pages.Page { items: page.items.map(view), next: page.next }
+}
+
+// The name is the one that hosts know the person by, since agents send it with each command.
+data Invitation is Json { name: Text }
+
+fn invite(senior: Staff<Text>, request: Request, invitation: Invitation) -> Response {
+  code = auth.new_token()
+  response = database.write(request, senior, (_, tx) => {
+    permission = members.as_staff(senior)
+    member = password_reset.invite_by_hand(edit tx, invitation.name, code, permission, database)
+    Created(view(member)).respond()
+  })
+
+  response.with_token("code", code)
+}
+
+data NewRole is Json { role: Role }
+
+// Senior staff may promote or remove only those below them, so only an owner can demote one.
+fn set_role(senior: Staff<Text>, request: Request, id: Str, new: NewRole) -> Response {
+  database.write(request, senior, (_, tx) => {
+    members.set_role(edit tx, id, new.role.rank, members.as_staff(senior), database)
+    http.json_of(200, view(error.found(tx.members.get(id))))
+  })
+}
+
+fn remove(senior: Staff<Text>, request: Request, id: Str) -> Response {
+  database.write(request, senior, (_, tx) => {
+    members.remove_account(edit tx, id, members.as_staff(senior), database)
+    http.empty(204)
+  })
+}
+
+// server/members limits the attempts at these two itself.
+fn join(_: Anyone<NoLimit>, request: Request) -> Response {
+  (code, password) = (account.text_in(request, "code"), account.password_in(request))
+  password_reset.finish(request, code, password, database, (_, _) => http.empty(204))
+}
+
 fn log_in(_: Anyone<NoLimit>, request: Request) -> Response {
-  members.log_in_by_name(request, database)
+  login = members.login_in(request, "name")
+  members.log_in(request, login, database, (_, member) => http.json_of(200, view(member)))
+}
+
+fn log_out(caller: SignedIn<Text>, request: Request) -> Response {
+  members.log_out(request, caller, database)
+}
+
+fn change_password(caller: SignedIn<Text>, request: Request) -> Response {
+  (current, new) = (account.password_in(request), account.password_in(request, "new_password"))
+  members.new_password(request, caller, current, new, database, (_, member) => {
+    http.json_of(200, view(member))
+  })
 }
