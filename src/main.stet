@@ -11,11 +11,13 @@ import server/saved_state
 import ./access { Role }
 import ./hosts
 import ./people
+import ./runbooks
 import ./state { database }
 
 fn add_routes(edit router: http.Router<Text>) {
   people.add_routes(edit router)
   hosts.add_routes(edit router)
+  runbooks.add_routes(edit router)
   router.health("/healthz", () => true)
 }
 

@@ -88,3 +88,52 @@ test "an old session needs the password to enroll a host" with scenarios {
     expect olga.post("/hosts", `{"name":"web-1","password":"olga password"}`).status() == 201
   })
 }
+
+// ## Runbooks
+
+const rotate_log: Str = `
+  {
+    "title": "Rotate a full log",
+    "blanks": {"unit": {"type": "name"}, "log": {"type": "path", "under": "/var/log"}},
+    "steps": [
+      {"command": "/bin/stop {unit}", "undo": {"command": "/bin/start {unit}", "max_runs": 2}},
+      {"command": "/bin/mv {log} {log}.old", "undo": {"command": "/bin/mv {log}.old {log}"}},
+      {"command": "/bin/start {unit}"},
+      {"command": "/bin/status {unit}", "max_runs": 2}
+    ],
+    "max_hosts_at_once": 2
+  }
+  `
+
+test "senior staff write and withdraw runbooks, and everyone reads them" with scenarios {
+  with_server(() => {
+    olga = log_in("olga")
+    (_, ann) = add_person(olga, "ann")
+    expect ann.post("/runbooks", rotate_log).status() == 403
+    path = "/runbooks/{olga.post("/runbooks", rotate_log).text_at("id")}"
+    expect ann.get(path).text_at("steps.0.undo.command") == `/bin/start {unit}`
+    expect ann.get("/runbooks").text_at("items.0.author") == "olga"
+    expect anonymous().get(path).status() == 401
+
+    expect ann.post("{path}/withdraw", "").status() == 403
+    expect olga.post("{path}/withdraw", "").status() == 200
+    expect ann.get(path).json_at("is_withdrawn") == "true"
+  })
+}
+
+test "a runbook that's wrong is refused, with the field at fault" with scenarios {
+  with_server(() => {
+    olga = log_in("olga")
+    for (right, wrong, field) in [
+      (`/bin/stop {unit}`, `/bin/stop {unit}; /bin/id`, "steps[0].command"),
+      (`"max_hosts_at_once": 2`, `"max_hosts_at_once": 0`, "max_hosts_at_once"),
+      (`"max_runs": 2}}`, `"max_runs": 0}}`, "steps[0].undo.max_runs"),
+      (`"undo"`, `"undoo"`, "steps[0].undoo"),
+    ] {
+      refused = olga.post("/runbooks", rotate_log.replace(right, wrong))
+      expect refused.status() == 400 and refused.text_at("field") == field
+    }
+
+    expect olga.get("/runbooks").int_at("items.size") == 0
+  })
+}

@@ -2,6 +2,7 @@
 import server/saved_state { Tx }
 import server/store
 import ./access { Role }
+import ./runbook { Runbook }
 
 // Names are lower case and have no final dot, so that one machine doesn't have several spellings.
 pub type HostName = Text where is_host_name(it), "must be a host name in lower case"
@@ -16,8 +17,16 @@ fn is_host_name(name: Str) -> Bool {
 
 pub data Host { enrolled_at: Moment }
 
+pub data Publication {
+  runbook: Runbook,
+  author: Text,
+  written_at: Moment,
+  is_withdrawn: Bool = false,
+}
+
 pub type State {
   pub hosts: store.Table<Text, Host> = store.Table(),  // by name
+  pub runbooks: store.Table<Text, Publication> = store.Table(),
 }
 
 pub State is store.Tables
@@ -28,12 +37,26 @@ pub State is saved_state.Stored {
   keeps_members = true
 
   fn rules(before: State, after: State, edit tx: Tx) {
-    State { hosts } = after
+    State { hosts, runbooks } = after
     is_senior = tx.role >= Role.senior.rank
 
     tx.guard_rule(
       "only senior staff enroll and remove hosts",
       hosts.all_changes(before.hosts, (_, _, _) => is_senior),
     )
+
+    tx.guard_rule(
+      "only senior staff write and withdraw runbooks",
+      runbooks.all_changes(before.runbooks, (_, _, _) => is_senior),
+    )
+
+    runbooks_are_fixed = runbooks.all_changes(before.runbooks, (_, old_row, new_row) => {
+      was = old_row else return true
+      new_row is some(row)
+        and row.runbook == was.runbook
+        and (row.is_withdrawn or not was.is_withdrawn)
+    })
+
+    tx.guard_rule("a runbook never changes, and stays withdrawn", runbooks_are_fixed)
   }
 }

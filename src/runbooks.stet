@@ -1,0 +1,61 @@
+// The routes for runbooks. Senior staff write them, and everyone may read them.
+import error
+import format
+import json { Json }
+import server/http { Created, Reply, Request, Response, SignedIn, Staff }
+import server/verbs { Verbs }
+import ./access
+import ./pages { Page, Wanted }
+import ./runbook { Runbook }
+import ./state { database, Publication }
+
+pub fn add_routes(edit router: http.Router<Text>) {
+  router.read("GET /runbooks", list)
+  router.read("GET /runbooks/:id", show)
+  router.write("POST /runbooks", publish)
+  router.write("POST /runbooks/:id/withdraw", withdraw)
+}
+
+data RunbookView is Json {
+  id: Text,
+  runbook: format.Flat<Runbook>,
+  author: Text,
+  written_at: Moment,
+  is_withdrawn: Bool,
+}
+
+fn view(id: Str, published: Publication) -> RunbookView {
+  Publication { runbook, author, written_at, is_withdrawn } = published
+  RunbookView { id, runbook: format.Flat { value: runbook }, author, written_at, is_withdrawn }
+}
+
+fn list(_: SignedIn<Text>, request: Request, wanted: Wanted) -> Page<RunbookView> {
+  database.read(request, state => {
+    page =
+      state.runbooks.all().reversed().page(wanted.from, wanted.limit, (id, row) => view(id, row))
+    Page { items: page.items, next: page.next }
+  })
+}
+
+fn show(_: SignedIn<Text>, request: Request, id: Str) -> RunbookView {
+  database.read(request, state => view(id, error.found(state.runbooks.get(id))))
+}
+
+fn publish(senior: Staff<Text>, request: Request, runbook: Runbook) -> Response {
+  runbook.check_templates()
+  database.write(request, senior, (state, tx) => {
+    id = tx.new_id()
+    published = Publication { runbook, author: access.writer_name(tx), written_at: tx.now }
+    state.runbooks.insert(id, published)
+    Created(view(id, published)).respond()
+  })
+}
+
+fn withdraw(senior: Staff<Text>, request: Request, id: Str) -> Response {
+  database.write(request, senior, (state, _) => {
+    var published = error.found(state.runbooks.get(id))
+    published.is_withdrawn = true
+    state.runbooks.put(id, published)
+    http.json_of(200, view(id, published))
+  })
+}
