@@ -1,11 +1,28 @@
 // Who may do what.
+import error
 import server/saved_state { Tx }
+import ./state { Elevation, State }
 
 // Each role may do all that the ones above it may. The rank is what server/members stores.
 pub table Role  | rank: Int {
   administrator | 0
   senior        | 1
   owner         | 2
+}
+
+pub fn is_senior(rank: Int) -> Bool { rank >= Role.senior.rank }
+
+// An elevation is its holder's and senior staff's to see and manage. Others get 404.
+pub fn elevation(state: State, person_id: Str, rank: Int, id: Str) -> Elevation {
+  claim if succeeds {
+    state.elevations.row(id) is some(row) and identical(row, result)
+  }
+
+  claim if succeeds { result.holder_id == person_id or rank >= 1 }
+
+  found = error.found(state.elevations.get(id))
+  if found.holder_id != person_id and not is_senior(rank) { fail error.not_found() }
+  found
 }
 
 // The name of the person who is making this change.

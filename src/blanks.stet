@@ -4,9 +4,14 @@ import ./command_line { Piece, Word }
 
 const max_value_bytes = 1_024
 
-pub type BlankName = Text
-  where 1 <= it.size <= 64 and it.bytes.all(byte => byte is 'a'..='z' | '0'..='9' | '_'),
-    "must have 1 to 64 lower-case letters, digits and underscores"
+// Each blank's type, by its name.
+pub type Kinds = Map<Text, Kind>
+  where it.all((name, _) => is_blank_name(name)),
+    "must have names of 1 to 64 lower-case letters, digits and underscores"
+
+fn is_blank_name(name: Str) -> Bool {
+  1 <= name.size <= 64 and name.bytes.all(byte => byte is 'a'..='z' | '0'..='9' | '_')
+}
 
 pub type Kind = integer(Bounds) | choice(Choices) | name | path(Location)
 pub Kind is Json { tag = :member("type") }

@@ -9,6 +9,7 @@ import server/http
 import server/members
 import server/saved_state
 import ./access { Role }
+import ./elevations
 import ./hosts
 import ./people
 import ./runbooks
@@ -18,6 +19,7 @@ fn add_routes(edit router: http.Router<Text>) {
   people.add_routes(edit router)
   hosts.add_routes(edit router)
   runbooks.add_routes(edit router)
+  elevations.add_routes(edit router)
   router.health("/healthz", () => true)
 }
 

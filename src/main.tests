@@ -137,3 +137,64 @@ test "a runbook that's wrong is refused, with the field at fault" with scenarios
     expect olga.get("/runbooks").int_at("items.size") == 0
   })
 }
+
+// ## Elevations
+
+// Olga is the owner, Ann and Bo are administrators, and there are hosts a, b and c.
+type Site { olga: TestClient, ann: TestClient, bo: TestClient, runbook: Text }
+
+fn set_up() -> Site {
+  olga = log_in("olga")
+  for host in ["a", "b", "c"] { _ = enroll(olga, host) }
+  runbook = olga.post("/runbooks", rotate_log).text_at("id")
+  Site { olga, ann: add_person(olga, "ann").1, bo: add_person(olga, "bo").1, runbook }
+}
+
+fn opening(runbook: Str, hosts: [Str]) -> Text {
+  values = json.object().put("unit", "web").put("log", "/var/log/web")
+  json.object().put("runbook", runbook).put("hosts", hosts).object("values", values).finish()
+}
+
+// Opens an elevation of Ann's, and returns its id.
+fn Site.open(self, hosts: [Str]) -> Text {
+  @ann.post("/elevations", opening(@runbook, hosts)).text_at("id")
+}
+
+test "an elevation shows its first command to its holder and senior staff" with scenarios {
+  with_server(() => {
+    site = set_up()
+    path = "/elevations/{site.open(["a", "b"])}"
+    for person in [site.ann, site.olga] {
+      expect person.get(path).text_at("hosts.1.available.0.command") == "/bin/stop web"
+      expect person.get("/elevations").text_at("items.0.holder") == "ann"
+    }
+
+    expect site.bo.get(path).status() == 404
+    expect site.bo.get("/elevations").int_at("items.size") == 0
+  })
+}
+
+test "an elevation needs enrolled hosts, well-typed values and a current runbook" with scenarios {
+  with_server(() => {
+    site = set_up()
+    body = opening(site.runbook, ["a"])
+    for (right, wrong, field) in [
+      (`["a"]`, `["a","d"]`, "hosts"),
+      (`["a"]`, `["a","a"]`, "hosts"),
+      (`["a"]`, `[]`, "hosts"),
+      (`"web"`, `"--all"`, "values.unit"),
+      (`/var/log/web`, `/var/log/../../etc/shadow`, "values.log"),
+      (`"unit":"web",`, "", "values.unit"),
+      (`"unit"`, `"extra":"x","unit"`, "values.extra"),
+      (`"hosts"`, `"minutes":61,"hosts"`, "minutes"),
+      (`"runbook":"`, `"runbook":"x`, "runbook"),
+    ] {
+      refused = site.ann.post("/elevations", body.replace(right, wrong))
+      expect refused.status() == 400 and refused.text_at("field") == field
+    }
+
+    _ = site.olga.post("/runbooks/{site.runbook}/withdraw", "")
+    expect site.ann.post("/elevations", body).text_at("error") == "withdrawn"
+    expect site.ann.get("/elevations").int_at("items.size") == 0
+  })
+}

@@ -1,4 +1,6 @@
-// A runbook's commands with their blanks filled in. Every host of an elevation follows the same plan.
+// A runbook's commands with their blanks filled in. Every host of an elevation follows the same
+// plan.
+import json { Json }
 
 pub type RunLimit = Int where 1 <= it <= 1_000
 
@@ -8,6 +10,7 @@ pub data Plan { steps: List<Step> }
 
 // One run of a step's command, or of its undo. Steps count from 0, and a command's runs from 1.
 pub data Attempt { step: Size, is_undo: Bool = false, number: RunLimit = 1 }
+pub Attempt is Json
 
 // Returns none if there's no such step or undo, or the attempt is over its repeat limit.
 pub fn Plan.arguments(self, attempt: Attempt) -> List<Text>? {
@@ -28,7 +31,11 @@ pub fn Plan.arguments(self, attempt: Attempt) -> List<Text>? {
 }
 
 spec fn is_run_of(command: Command, attempt: Attempt, arguments: List<Text>?) -> Bool {
-  if attempt.number <= command.max_runs { arguments == command.arguments } else { arguments is none }
+  if attempt.number <= command.max_runs {
+    arguments == command.arguments
+  } else {
+    arguments is none
+  }
 }
 
 // The first run of the latest undo among the steps before `end`.

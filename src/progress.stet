@@ -17,6 +17,19 @@ pub fn Progress.is_partway(self) -> Bool {
   }
 }
 
+// A host's progress in a word, for people to read.
+pub type Stage = waiting | repairing | undoing | stuck | repaired | undone
+
+pub fn Progress.stage(self, plan: Plan) -> Stage {
+  match self {
+    :waiting => :waiting
+    :running(last) | :succeeded(last) => if last.is_undo { :undoing } else { :repairing }
+    :failed(_) => if @available(plan).is_empty() { :stuck } else { :undoing }
+    :repaired => :repaired
+    :undone => :undone
+  }
+}
+
 // What the host may run now. Moving on comes before repeating.
 pub fn Progress.available(self, plan: Plan) -> List<Attempt> {
   claim every attempt: Attempt {

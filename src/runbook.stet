@@ -1,12 +1,14 @@
 // A written repair procedure.
 import error
 import json { Json }
-import ./blanks { BlankName, Kind }
+import ./blanks { Kinds, Values }
 import ./command_line { Word }
+import ./plan { Command, Plan, RunLimit }
+
+const max_command_bytes = 4_096
 
 pub type Title = Text where not it.is_blank() and it.size <= 200, "must have 1 to 200 bytes"
-pub type Template = Text where it.size <= 4_096, "must have at most 4,096 bytes"
-pub type RunLimit = Int where 1 <= it <= 1_000
+pub type Template = Text where it.size <= max_command_bytes, "must have at most 4,096 bytes"
 pub type HostLimit = Int where 1 <= it <= 1_000_000
 pub type Minutes = Int where 1 <= it <= 10_080  // a week
 
@@ -16,7 +18,7 @@ pub type Steps = List<Step> where 1 <= it.size <= 100, "must have 1 to 100 steps
 
 pub data Runbook is Json {
   title: Title,
-  blanks: Map<BlankName, Kind> = Map(),
+  blanks: Kinds = Map(),
   steps: Steps,
   max_hosts_at_once: HostLimit,
   max_minutes: Minutes = 60,
@@ -30,6 +32,41 @@ pub fn Runbook.check_templates(self) {
   }
 }
 
+// Fills in every command, once for a whole elevation. Fails with 400 if a value is wrong.
+pub fn Runbook.plan(self, values: Values) -> Plan {
+  blanks.check_values(@blanks, values) catch e { fail bad_value(e) }
+
+  var steps = List<plan.Step>()
+  for step in @steps {
+    var planned = plan.Step { command: fill(step.command, step.max_runs, values) }
+    if step.undo is some(undo) { planned.undo = fill(undo.command, undo.max_runs, values) }
+    steps.push(planned)
+  }
+
+  Plan { steps }
+}
+
+fn fill(template: Str, max_runs: RunLimit, values: Values) -> Command {
+  words = command_line.split_template(template) catch _ { panic("a saved template is valid") }
+  arguments = blanks.fill(words, values)
+  if arguments.sum(argument => argument.size) > max_command_bytes {
+    too_long = error.bad_request("would make a command of over 4,096 bytes", code: "bad_value")
+    fail error.with_field(too_long, "values")
+  }
+
+  Command { arguments, max_runs }
+}
+
+fn bad_value(bad: blanks.BadValue) -> error.Error {
+  (name, problem): (Text, Literal) = match bad {
+    :missing(name) => (name, "is needed")
+    :unknown(name) => (name, "isn't one of the runbook's blanks")
+    :wrong_type(name) => (name, "doesn't have its blank's type")
+  }
+
+  error.with_field(error.bad_request("{problem}", code: "bad_value"), "values.{name}")
+}
+
 fn Runbook.parse(self, template: Str, field: Str) -> List<Word> {
   words = command_line.split_template(template) catch e { fail bad_template(field, e.message) }
 
@@ -38,15 +75,11 @@ fn Runbook.parse(self, template: Str, field: Str) -> List<Word> {
     fail bad_template(field, "must begin with a program's absolute path, with no blank in it")
   }
 
-  if words.any(word => word.pieces.any(piece => piece is :blank(name) and not @has_blank(name))) {
+  if words.any(word => word.pieces.any(piece => piece is :blank(name) and not @blanks.has(name))) {
     fail bad_template(field, "has a blank that the runbook doesn't declare")
   }
 
   words
-}
-
-fn Runbook.has_blank(self, name: Str) -> Bool {
-  BlankName.of(name) is some(valid) and @blanks.has(valid)
 }
 
 fn bad_template(field: Str, problem: Literal) -> error.Error {

@@ -1,3 +1,5 @@
+import ./blanks { Kind }
+
 fn with_step(take step: Step) -> Runbook {
   Runbook {
     title: "Repair",
@@ -21,4 +23,25 @@ test "a template names its program outright, and uses only declared blanks" {
   expect wrong_field(Step { command }) == "steps[1].command"
   expect wrong_field(Step { command: "/bin/true", undo: Undo { command } })
     == "steps[1].undo.command"
+}
+
+test "a plan has the same value in every step and undo" {
+  undo = Undo { command: `/bin/start {unit}`, max_runs: 2 }
+  runbook = with_step(Step { command: `/bin/stop {unit}.service`, max_runs: 3, undo })
+  expect runbook.plan(Map.of_pairs([("unit", "cron")])).steps == [
+    plan.Step { command: Command { arguments: ["/bin/true"], max_runs: 1 } },
+    plan.Step {
+      command: Command { arguments: ["/bin/stop", "cron.service"], max_runs: 3 },
+      undo: Command { arguments: ["/bin/start", "cron"], max_runs: 2 },
+    },
+  ]
+}
+
+test "values can't make a command too long to ask for" {
+  runbook = with_step(Step { command: "/bin/foo " + `{unit}`.repeat(28) })
+  _ = runbook.plan(Map.of_pairs([("unit", "a".repeat(146))]))
+  expect runbook.plan(Map.of_pairs([("unit", "a".repeat(147))])) fails error.Error {
+    status: 400,
+    ..,
+  }
 }

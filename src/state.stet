@@ -1,7 +1,10 @@
 // The stored data, and the rules that every change to it has to follow.
 import server/saved_state { Tx }
 import server/store
-import ./access { Role }
+import ./access
+import ./blanks { Values }
+import ./plan { Plan }
+import ./progress { Progress }
 import ./runbook { Runbook }
 
 // Names are lower case and have no final dot, so that one machine doesn't have several spellings.
@@ -24,9 +27,30 @@ pub data Publication {
   is_withdrawn: Bool = false,
 }
 
+pub data Elevation {
+  runbook: Text,
+  holder_id: Text,
+  holder_name: Text,
+  values: Values,
+  plan: Plan,
+  opened_at: Moment,
+  expires_at: Moment,
+}
+
+pub data ElevationIndexes { holder: store.Index<Text> }
+
+pub ElevationIndexes is store.Indexes<Text, Elevation> {
+  fn add_keys(edit self, _id: Text, elevation: Elevation) { @holder.add(elevation.holder_id) }
+}
+
+// One host's part in an elevation.
+pub data Repair { runbook: Text, progress: Progress = :waiting }
+
 pub type State {
   pub hosts: store.Table<Text, Host> = store.Table(),  // by name
   pub runbooks: store.Table<Text, Publication> = store.Table(),
+  pub elevations: store.Table<Text, Elevation, store.InMemory, ElevationIndexes> = store.Table(),
+  pub repairs: store.Table<(Text, Text), Repair> = store.Table(),  // by elevation and host
 }
 
 pub State is store.Tables
@@ -37,8 +61,8 @@ pub State is saved_state.Stored {
   keeps_members = true
 
   fn rules(before: State, after: State, edit tx: Tx) {
-    State { hosts, runbooks } = after
-    is_senior = tx.role >= Role.senior.rank
+    State { hosts, runbooks, elevations, repairs } = after
+    is_senior = access.is_senior(tx.role)
 
     tx.guard_rule(
       "only senior staff enroll and remove hosts",
@@ -58,5 +82,18 @@ pub State is saved_state.Stored {
     })
 
     tx.guard_rule("a runbook never changes, and stays withdrawn", runbooks_are_fixed)
+
+    terms_are_fixed = elevations.all_old_rows(before.elevations, _ => false)
+    tx.guard_rule("an elevation keeps its holder, values, commands and expiry", terms_are_fixed)
+
+    hosts_are_fixed = repairs.all_changes(before.repairs, ((id, _), old_row, new_row) => {
+      repair = new_row else return false
+      match old_row {
+        some(was) => repair.runbook == was.runbook
+        none => not before.elevations.has(id) and elevations.get(id)?.runbook == repair.runbook
+      }
+    })
+
+    tx.guard_rule("an elevation keeps the hosts that it was opened for", hosts_are_fixed)
   }
 }

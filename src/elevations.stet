@@ -1,0 +1,138 @@
+// The routes with which an administrator opens an elevation and follows it.
+import error
+import format
+import json { Json }
+import shlex
+import server/http { Created, Reply, Request, Response, SignedIn }
+import server/saved_state { Tx }
+import server/verbs { Verbs }
+import ./access
+import ./blanks { Values }
+import ./pages { Page, Wanted }
+import ./plan { Attempt, Plan }
+import ./progress { Stage }
+import ./runbook { Minutes }
+import ./state { database, Elevation, HostName, Repair, State }
+
+pub fn add_routes(edit router: http.Router<Text>) {
+  router.read("GET /elevations", list)
+  router.read("GET /elevations/:id", show)
+  router.write("POST /elevations", open)
+}
+
+// ## Replies
+
+data Summary is Json {
+  id: Text,
+  runbook: Text,
+  holder: Text,
+  values: Values,
+  opened_at: Moment,
+  expires_at: Moment,
+}
+
+fn summary(id: Str, elevation: Elevation) -> Summary {
+  Elevation { runbook, holder_name, values, opened_at, expires_at, .. } = elevation
+  Summary { id, runbook, holder: holder_name, values, opened_at, expires_at }
+}
+
+data Right is Json { attempt: format.Flat<Attempt>, command: Text }
+
+fn right(plan: Plan, attempt: Attempt) -> Right {
+  arguments = plan.arguments(attempt) else panic("an available attempt is in the plan")
+  command = shlex.join(arguments.map(argument => argument[..]))
+  Right { attempt: format.Flat { value: attempt }, command }
+}
+
+data HostView is Json { host: Text, stage: Stage, available: List<Right> }
+
+fn host_view(elevation: Elevation, host: Str, repair: Repair) -> HostView {
+  available =
+    repair.progress.available(elevation.plan).map(attempt => right(elevation.plan, attempt))
+  HostView { host, stage: repair.progress.stage(elevation.plan), available }
+}
+
+data Details is Json { summary: format.Flat<Summary>, hosts: List<HostView> }
+
+fn details(state: State, id: Str, elevation: Elevation) -> Details {
+  hosts = state.repairs.all()
+    .under(id)
+    .to_list()
+    .map((((_, host), repair)) => { host_view(elevation, host, repair) })
+
+  Details { summary: format.Flat { value: summary(id, elevation) }, hosts }
+}
+
+// ## Routes
+
+fn list(caller: SignedIn<Text>, request: Request, wanted: Wanted) -> Page<Summary> {
+  database.read(request, state => {
+    page = if access.is_senior(caller.role) {
+      state.elevations.all()
+        .reversed()
+        .page(wanted.from, wanted.limit, (id, row) => summary(id, row))
+    } else {
+      own = state.elevations.all_with_key(it => it.holder, caller.id)
+      own.reversed().page(wanted.from, wanted.limit, (id, row) => summary(id, row))
+    }
+
+    Page { items: page.items, next: page.next }
+  })
+}
+
+fn show(caller: SignedIn<Text>, request: Request, id: Str) -> Details {
+  database.read(request, state => {
+    details(state, id, access.elevation(state, caller.id, caller.role, id))
+  })
+}
+
+type Hosts = List<HostName> where 1 <= it.size <= 1_000, "must have 1 to 1,000 hosts"
+
+// With no `minutes`, it lasts as long as the runbook allows.
+data Opening is Json {
+  runbook: Text,
+  hosts: Hosts,
+  values: Values = Map(),
+  minutes: Minutes? = none,
+}
+
+fn open(caller: SignedIn<Text>, request: Request, opening: Opening) -> Response {
+  database.write(request, caller, (state, tx) => {
+    id = tx.new_id()
+    elevation = new_elevation(state, tx, opening)
+    state.elevations.insert(id, elevation)
+    for host in opening.hosts {
+      if not state.hosts.has(host) { fail bad_field("hosts", "has a host that isn't enrolled") }
+      if state.repairs.has((id, host)) { fail bad_field("hosts", "has a host twice") }
+      state.repairs.insert((id, host), Repair { runbook: opening.runbook })
+    }
+
+    Created(details(state, id, elevation)).respond()
+  })
+}
+
+fn new_elevation(state: State, tx: Tx, opening: Opening) -> Elevation {
+  published = state.runbooks.get(opening.runbook) else fail bad_field("runbook", "wasn't found")
+  if published.is_withdrawn {
+    fail error.conflict("the runbook was withdrawn", code: "withdrawn")
+  }
+
+  minutes = opening.minutes else published.runbook.max_minutes
+  if minutes > published.runbook.max_minutes {
+    fail bad_field("minutes", "is more than the runbook allows")
+  }
+
+  Elevation {
+    runbook: opening.runbook,
+    holder_id: tx.user_id,
+    holder_name: access.writer_name(tx),
+    values: opening.values,
+    plan: published.runbook.plan(opening.values),
+    opened_at: tx.now,
+    expires_at: tx.now + 1m * minutes,
+  }
+}
+
+fn bad_field(field: Str, problem: Literal) -> error.Error {
+  error.with_field(error.bad_request("{problem}"), field)
+}
