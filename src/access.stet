@@ -1,5 +1,8 @@
 // Who may do what.
 import error
+import server/api_keys
+import server/http
+import server/members
 import server/saved_state { Tx }
 import ./state { Elevation, State }
 
@@ -28,4 +31,9 @@ pub fn elevation(state: State, person_id: Str, rank: Int, id: Str) -> Elevation 
 // The name of the person who is making this change.
 pub fn writer_name(tx: Tx) -> Text {
   tx.members.get(tx.user_id)?.name else panic("a change's signed-in caller is still a member")
+}
+
+// The host that an agent speaks for, which comes from its key and never from what it sends.
+pub fn host_of(accounts: members.Members, agent: http.SignedIn<Text>) -> Text {
+  api_keys.team_of(accounts, agent) else fail error.new(401, code: "key_revoked")
 }

@@ -9,10 +9,12 @@ import server/http
 import server/members
 import server/saved_state
 import ./access { Role }
+import ./agents
 import ./elevations
 import ./hosts
 import ./people
 import ./runbooks
+import ./runs
 import ./state { database }
 
 fn add_routes(edit router: http.Router<Text>) {
@@ -20,6 +22,8 @@ fn add_routes(edit router: http.Router<Text>) {
   hosts.add_routes(edit router)
   runbooks.add_routes(edit router)
   elevations.add_routes(edit router)
+  runs.add_routes(edit router)
+  agents.add_routes(edit router)
   router.health("/healthz", () => true)
 }
 

@@ -1,5 +1,6 @@
 // These tests run the real server on a simulated network, disk and clock.
 import json
+import tasks
 import server/scenarios { Reply, TestClient, anonymous, as_user, kill, start, wait }
 
 fn with_server(scene: fn()) {
@@ -141,13 +142,23 @@ test "a runbook that's wrong is refused, with the field at fault" with scenarios
 // ## Elevations
 
 // Olga is the owner, Ann and Bo are administrators, and there are hosts a, b and c.
-type Site { olga: TestClient, ann: TestClient, bo: TestClient, runbook: Text }
+type Site {
+  olga: TestClient,
+  ann: TestClient,
+  bo: TestClient,
+  agents: Map<Text, TestClient>,
+  runbook: Text,
+}
+
+fn add_agent(senior: TestClient, host: Str) -> TestClient {
+  as_user(host).with_header("authorization", "Bearer {enroll(senior, host).text_at("key")}")
+}
 
 fn set_up() -> Site {
   olga = log_in("olga")
-  for host in ["a", "b", "c"] { _ = enroll(olga, host) }
+  agents: Map<Text, TestClient> = Map.of(["a", "b", "c"], host => (host, add_agent(olga, host)))
   runbook = olga.post("/runbooks", rotate_log).text_at("id")
-  Site { olga, ann: add_person(olga, "ann").1, bo: add_person(olga, "bo").1, runbook }
+  Site { olga, ann: add_person(olga, "ann").1, bo: add_person(olga, "bo").1, agents, runbook }
 }
 
 fn opening(runbook: Str, hosts: [Str]) -> Text {
@@ -196,5 +207,125 @@ test "an elevation needs enrolled hosts, well-typed values and a current runbook
     _ = site.olga.post("/runbooks/{site.runbook}/withdraw", "")
     expect site.ann.post("/elevations", body).text_at("error") == "withdrawn"
     expect site.ann.get("/elevations").int_at("items.size") == 0
+  })
+}
+
+// ## Running commands
+
+const stop: Str = "/bin/stop web"
+const move: Str = "/bin/mv /var/log/web /var/log/web.old"
+const move_back: Str = "/bin/mv /var/log/web.old /var/log/web"
+const restart: Str = "/bin/start web"
+const status: Str = "/bin/status web"
+
+fn asking(id: Str, command: Str, user: Str = "ann") -> Text {
+  json.object().put("elevation", id).put("user", user).put("command", command).finish()
+}
+
+fn Site.ask(self, id: Str, host: Str, command: Str, user: Str = "ann") -> Reply {
+  @agents[host].post("/agent/runs", asking(id, command, user))
+}
+
+fn Site.refusal(self, id: Str, host: Str, command: Str, user: Str = "ann") -> Text {
+  reply = @ask(id, host, command, user)
+  expect reply.status() == 403
+  reply.text_at("error")
+}
+
+fn Site.report(self, host: Str, allowed: Reply, exit_code: Int) -> Reply {
+  body = json.object().put("exit_code", exit_code).finish()
+  @agents[host].put("/agent/runs/{allowed.text_at("id")}/outcome", body)
+}
+
+// Runs commands that have to be allowed.
+fn Site.run(self, id: Str, host: Str, commands: [Str], exit_code: Int = 0) {
+  for command in commands {
+    allowed = @ask(id, host, command)
+    expect allowed.status() == 201 and @report(host, allowed, exit_code).status() == 200
+  }
+}
+
+fn Site.stages(self, id: Str) -> List<Text> {
+  shown = @olga.get("/elevations/{id}")
+  List.filled_by(shown.int_at("hosts.size"), at => shown.text_at("hosts.{at}.stage"))
+}
+
+test "each host goes through the steps by itself, and its rights fall away" with scenarios {
+  with_server(() => {
+    site = set_up()
+    id = site.open(["a", "b"])
+    expect site.refusal(id, "a", move) == "not_available"
+    site.run(id, "a", [`'/bin/stop'  "w"eb`])
+    expect site.refusal(id, "a", stop) == "not_available"
+    expect site.refusal(id, "a", "/bin/mv /var/log/db /var/log/db.old") == "not_available"
+    expect site.refusal(id, "a", "{move} --force") == "not_available"
+    expect site.ask(id, "a", "{move}; /bin/sh").text_at("error") == "bad_command"
+    expect site.refusal(id, "b", move) == "not_available"
+
+    site.run(id, "a", [move, restart, status, status])
+    expect site.refusal(id, "a", status) == "not_available"
+    expect site.stages(id) == ["repaired", "waiting"]
+
+    runs = site.ann.get("/elevations/{id}/runs")
+    expect runs.int_at("items.size") == 5 and runs.int_at("items.4.number") == 2
+    expect runs.json_at("items.0.arguments") == `["/bin/stop","web"]`
+    expect site.bo.get("/elevations/{id}/runs").status() == 404
+  })
+}
+
+test "a failure leaves only undo rights" with scenarios {
+  with_server(() => {
+    site = set_up()
+    id = site.open(["a"])
+    site.run(id, "a", [stop])
+    site.run(id, "a", [move], exit_code: 1)
+    for command in [stop, move, restart, status] {
+      expect site.refusal(id, "a", command) == "not_available"
+    }
+
+    expect site.stages(id) == ["undoing"]
+    site.run(id, "a", [move_back, restart, restart])
+    expect site.stages(id) == ["undone"] and site.refusal(id, "a", stop) == "not_available"
+  })
+}
+
+test "an elevation is for one person on its own hosts, and only agents ask" with scenarios {
+  with_server(() => {
+    site = set_up()
+    id = site.open(["a"])
+    for user in ["bo", "olga", "Ann", ""] {
+      expect site.refusal(id, "a", stop, user) == "no_elevation"
+    }
+
+    expect site.refusal(id, "b", stop) == "no_elevation"
+    expect site.refusal("other", "a", stop) == "no_elevation"
+    expect site.ann.post("/agent/runs", asking(id, stop)).status() == 401
+    expect site.agents["a"].post("/elevations", opening(site.runbook, ["a"])).status() == 401
+  })
+}
+
+test "an outcome comes once, from the host that ran the command" with scenarios {
+  with_server(() => {
+    site = set_up()
+    id = site.open(["a", "b"])
+    allowed = site.ask(id, "a", stop)
+    expect site.refusal(id, "a", move) == "still_running"
+    expect site.report("b", allowed, 0).status() == 404
+    expect site.report("a", allowed, 0).status() == 200
+    expect site.report("a", allowed, 1).status() == 409
+
+    // A late copy of the first report doesn't finish the second command.
+    expect site.ask(id, "a", move).status() == 201
+    expect site.report("a", allowed, 0).status() == 200
+    expect site.refusal(id, "a", restart) == "still_running"
+  })
+}
+
+test "a step that's asked for three times at once is allowed once" with scenarios {
+  with_server(() => {
+    site = set_up()
+    id = site.open(["a"])
+    statuses = simulate(only: [], () => tasks.map_index(3, _ => site.ask(id, "a", stop).status()))
+    expect statuses.sorted() == [201, 403, 403]
   })
 }

@@ -3,7 +3,7 @@ import server/saved_state { Tx }
 import server/store
 import ./access
 import ./blanks { Values }
-import ./plan { Plan }
+import ./plan { Attempt, Plan }
 import ./progress { Progress }
 import ./runbook { Runbook }
 
@@ -46,22 +46,47 @@ pub ElevationIndexes is store.Indexes<Text, Elevation> {
 // One host's part in an elevation.
 pub data Repair { runbook: Text, progress: Progress = :waiting }
 
+// A command that was allowed.
+pub data Run {
+  elevation: Text,
+  host: Text,
+  attempt: Attempt,
+  arguments: List<Text>,
+  allowed_at: Moment,
+  outcome: Outcome? = none,
+}
+
+pub data Outcome { exit_code: Int, reported_at: Moment }
+
+pub data RunIndexes { elevation: store.Index<Text> }
+
+pub RunIndexes is store.Indexes<Text, Run> {
+  fn add_keys(edit self, _id: Text, run: Run) { @elevation.add(run.elevation) }
+}
+
 pub type State {
   pub hosts: store.Table<Text, Host> = store.Table(),  // by name
   pub runbooks: store.Table<Text, Publication> = store.Table(),
   pub elevations: store.Table<Text, Elevation, store.InMemory, ElevationIndexes> = store.Table(),
   pub repairs: store.Table<(Text, Text), Repair> = store.Table(),  // by elevation and host
+  pub runs: store.Table<Text, Run, store.InMemory, RunIndexes> = store.Table(),
 }
 
 pub State is store.Tables
 
 pub const database = saved_state.Database<State>.new()
 
+pub fn State.set_progress(edit self, elevation: Str, host: Str, progress: Progress) {
+  var repair = @repairs.get((elevation, host)) else panic("the caller has found this repair")
+  repair.progress = progress
+  @repairs.put((elevation, host), repair)
+}
+
 pub State is saved_state.Stored {
   keeps_members = true
 
   fn rules(before: State, after: State, edit tx: Tx) {
-    State { hosts, runbooks, elevations, repairs } = after
+    State { hosts, runbooks, elevations, repairs, runs } = after
     is_senior = access.is_senior(tx.role)
 
     tx.guard_rule(
@@ -95,5 +120,12 @@ pub State is saved_state.Stored {
     })
 
     tx.guard_rule("an elevation keeps the hosts that it was opened for", hosts_are_fixed)
+
+    runs_are_fixed = runs.all_changes(before.runs, (_, old_row, new_row) => {
+      was = old_row else return true
+      was.outcome is none and new_row is some(run) and Run { ..run, outcome: none } == was
+    })
+
+    tx.guard_rule("a run is only ever given its outcome, once", runs_are_fixed)
   }
 }

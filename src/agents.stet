@@ -1,0 +1,78 @@
+// The routes for host agents, which ask before running a command and report its outcome.
+import error
+import json { Json }
+import server/http { Created, Reply, Request, Response, SignedIn }
+import server/verbs { Verbs }
+import ./access
+import ./command_line
+import ./decision { Question }
+import ./progress
+import ./runs
+import ./state { database, Outcome, Run, State }
+
+pub fn add_routes(edit router: http.Router<Text>) {
+  // Only a host's key works on these, and it works nowhere else.
+  router.with(http.Options { caller_kinds: ["team_key"] }, group => {
+    group.write("POST /agent/runs", ask)
+    group.write("PUT /agent/runs/:id/outcome", report)
+  })
+}
+
+data Asking is Json { elevation: Text, user: Text, command: Text }
+
+fn ask(agent: SignedIn<Text>, request: Request, asking: Asking) -> Response {
+  arguments = command_line.split(asking.command) catch e {
+    fail error.with_field(error.bad_request("{e.message}", code: "bad_command"), "command")
+  }
+
+  database.write(request, agent, (state, tx) => {
+    host = access.host_of(tx.members, agent)
+    question = Question { elevation: asking.elevation, host, user: asking.user, arguments }
+    run = begin_run(edit state, question, tx.now) catch refusal {
+      fail error.forbidden("{refusal.message}", code: "{refusal}")
+    }
+
+    id = tx.new_id()
+    state.runs.insert(id, run)
+    Created(runs.view(id, run)).respond()
+  })
+}
+
+// The right is used up here, and not when the outcome comes, so it can't be granted twice.
+fn begin_run(edit state: State, question: Question, now: Moment) -> Run {
+  attempt = decision.decide(state, question)
+  state.set_progress(question.elevation, question.host, :running(attempt))
+  Question { elevation, host, arguments, .. } = question
+  Run { elevation, host, attempt, arguments, allowed_at: now }
+}
+
+data Report is Json { exit_code: Int }
+
+fn report(agent: SignedIn<Text>, request: Request, id: Str, sent: Report) -> Response {
+  database.write(request, agent, (state, tx) => {
+    tx.allow_when_full()  // The command has already run.
+    var run = error.found(state.runs.get(id))
+    if run.host != access.host_of(tx.members, agent) { fail error.not_found() }
+
+    if run.outcome is some(first) {
+      if first.exit_code != sent.exit_code {
+        fail error.conflict("another outcome was already reported", code: "already_reported")
+      }
+    } else {
+      run.outcome = Outcome { exit_code: sent.exit_code, reported_at: tx.now }
+      state.runs.put(id, run)
+      advance(edit state, run, has_succeeded: sent.exit_code == 0)
+    }
+
+    http.json_of(200, runs.view(id, run))
+  })
+}
+
+fn advance(edit state: State, run: Run, has_succeeded: Bool) {
+  elevation = state.elevations.get(run.elevation) else panic("a run's elevation is never removed")
+  repair = state.repairs.get((run.elevation, run.host)) else panic("a repair is never removed")
+  if repair.progress != :running(run.attempt) { panic("an unreported run is still running") }
+
+  next = progress.after_outcome(elevation.plan, run.attempt, has_succeeded)
+  state.set_progress(run.elevation, run.host, next)
+}
