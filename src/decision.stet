@@ -1,11 +1,14 @@
 // Decides whether a command may run.
 import ./plan { Attempt }
-import ./state { Elevation, State }
+import ./state { State }
 
 pub table Refusal | message: Literal {
   no_elevation    | "this user has no such elevation on this host"
   still_running   | "the last command's outcome hasn't been reported"
   not_available   | "the command doesn't match a step that's available"
+  withdrawn       | "the runbook was withdrawn, so no more hosts may begin it"
+  already_partway | "this host is partway through the runbook in another elevation"
+  too_many_hosts  | "as many hosts are partway as the runbook permits"
 }
 
 // What an agent asks: may this user run these arguments on this host?
@@ -18,5 +21,24 @@ pub fn decide(state: State, question: Question) -> Attempt {
   if question.user != elevation.holder_name { fail Refusal.no_elevation }
   if repair.progress is :running(_) { fail Refusal.still_running }
 
-  repair.progress.match_command(elevation.plan, question.arguments) else fail Refusal.not_available
+  attempt = repair.progress.match_command(elevation.plan, question.arguments)
+    else fail Refusal.not_available
+  if repair.progress is :waiting
+      and reason_to_wait(state, repair.runbook, question.host) is some(why) {
+    fail why
+  }
+
+  attempt
+}
+
+// Why this host may not begin the runbook now, if it may not.
+pub fn reason_to_wait(state: State, runbook: Str, host: Str) -> Refusal? {
+  (is_withdrawn, limit) = state.runbooks.read(
+    runbook,
+    row => (row.is_withdrawn, row.runbook.max_hosts_at_once),
+  ) else panic("a runbook is never removed")
+  if is_withdrawn { return :withdrawn }
+  if state.repairs.count_by(it => it.partway_host, (runbook, host)) > 0 { return :already_partway }
+  if state.repairs.count_by(it => it.partway, runbook) >= limit { return :too_many_hosts }
+  none
 }

@@ -8,6 +8,7 @@ import server/saved_state { Tx }
 import server/verbs { Verbs }
 import ./access
 import ./blanks { Values }
+import ./decision { Refusal }
 import ./pages { Page, Wanted }
 import ./plan { Attempt, Plan }
 import ./progress { Stage }
@@ -44,12 +45,23 @@ fn right(plan: Plan, attempt: Attempt) -> Right {
   Right { attempt: format.Flat { value: attempt }, command }
 }
 
-data HostView is Json { host: Text, stage: Stage, available: List<Right> }
+data HostView is Json { host: Text, stage: Stage, available: List<Right>, blocked_by: Refusal? }
 
-fn host_view(elevation: Elevation, host: Str, repair: Repair) -> HostView {
-  available =
-    repair.progress.available(elevation.plan).map(attempt => right(elevation.plan, attempt))
-  HostView { host, stage: repair.progress.stage(elevation.plan), available }
+fn host_view(state: State, elevation: Elevation, host: Str, repair: Repair) -> HostView {
+  (progress, plan) = (repair.progress, elevation.plan)
+  blocked_by = if progress is :waiting {
+    decision.reason_to_wait(state, repair.runbook, host)
+  } else {
+    none
+  }
+
+  available: List<Attempt> = if blocked_by is none { progress.available(plan) } else { [] }
+  HostView {
+    host,
+    stage: progress.stage(plan),
+    available: available.map(attempt => right(plan, attempt)),
+    blocked_by,
+  }
 }
 
 data Details is Json { summary: format.Flat<Summary>, hosts: List<HostView> }
@@ -58,7 +70,7 @@ fn details(state: State, id: Str, elevation: Elevation) -> Details {
   hosts = state.repairs.all()
     .under(id)
     .to_list()
-    .map((((_, host), repair)) => { host_view(elevation, host, repair) })
+    .map((((_, host), repair)) => { host_view(state, elevation, host, repair) })
 
   Details { summary: format.Flat { value: summary(id, elevation) }, hosts }
 }

@@ -329,3 +329,50 @@ test "a step that's asked for three times at once is allowed once" with scenario
     expect statuses.sorted() == [201, 403, 403]
   })
 }
+
+// ## The limit on hosts
+
+test "a host waits for another to be repaired or undone, in any elevation" with scenarios {
+  with_server(() => {
+    site = set_up()
+    (first, second) = (site.open(["a", "b"]), site.open(["a", "c"]))
+    site.run(first, "a", [stop])
+    expect site.refusal(second, "a", stop) == "already_partway"
+    site.run(first, "b", [stop], exit_code: 1)
+    expect site.refusal(second, "c", stop) == "too_many_hosts"
+
+    shown = site.ann.get("/elevations/{second}")
+    expect shown.text_at("hosts.1.blocked_by") == "too_many_hosts"
+    expect shown.int_at("hosts.1.available.size") == 0
+    expect site.olga.get("/runbooks/{site.runbook}/partway").text_at("items.1.host") == "b"
+
+    site.run(first, "b", [restart, restart])
+    site.run(second, "c", [stop])
+    site.run(first, "a", [move, restart, status, status])
+    site.run(second, "a", [stop])
+  })
+}
+
+test "of three hosts that ask at once, two begin" with scenarios {
+  with_server(() => {
+    site = set_up()
+    hosts = ["a", "b", "c"]
+    ids = hosts.map(host => site.open([host]))
+    statuses = simulate(
+      only: [],
+      () => tasks.map_index(3, at => site.ask(ids[at], hosts[at], stop).status()),
+    )
+    expect statuses.sorted() == [201, 201, 403]
+  })
+}
+
+test "once a runbook is withdrawn, only the hosts that have begun go on" with scenarios {
+  with_server(() => {
+    site = set_up()
+    id = site.open(["a", "b"])
+    site.run(id, "a", [stop])
+    _ = site.olga.post("/runbooks/{site.runbook}/withdraw", "")
+    expect site.refusal(id, "b", stop) == "withdrawn"
+    site.run(id, "a", [move])
+  })
+}

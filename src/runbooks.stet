@@ -12,6 +12,7 @@ import ./state { database, Publication }
 pub fn add_routes(edit router: http.Router<Text>) {
   router.read("GET /runbooks", list)
   router.read("GET /runbooks/:id", show)
+  router.read("GET /runbooks/:id/partway", list_partway)
   router.write("POST /runbooks", publish)
   router.write("POST /runbooks/:id/withdraw", withdraw)
 }
@@ -39,6 +40,19 @@ fn list(_: SignedIn<Text>, request: Request, wanted: Wanted) -> Page<RunbookView
 
 fn show(_: SignedIn<Text>, request: Request, id: Str) -> RunbookView {
   database.read(request, state => view(id, error.found(state.runbooks.get(id))))
+}
+
+data Partway is Json { elevation: Text, host: Text }
+
+// Shows senior staff which hosts are taking up the runbook's limit.
+fn list_partway(_: Staff<Text>, request: Request, id: Str, wanted: Wanted) -> Page<Partway> {
+  database.read(request, state => {
+    if not state.runbooks.has(id) { fail error.not_found() }
+    rows = state.repairs.all_with_key(it => it.partway, id)
+    page =
+      rows.page(wanted.from, wanted.limit, ((elevation, host), _) => Partway { elevation, host })
+    Page { items: page.items, next: page.next }
+  })
 }
 
 fn publish(senior: Staff<Text>, request: Request, runbook: Runbook) -> Response {

@@ -46,6 +46,21 @@ pub ElevationIndexes is store.Indexes<Text, Elevation> {
 // One host's part in an elevation.
 pub data Repair { runbook: Text, progress: Progress = :waiting }
 
+// These have only the repairs that are partway. Both span all of a runbook's elevations, so that
+// opening another doesn't get around its limit.
+pub data RepairIndexes {
+  partway: store.Index<Text>,               // by runbook
+  partway_host: store.Index<(Text, Text)>,  // by runbook and host
+}
+
+pub RepairIndexes is store.Indexes<(Text, Text), Repair> {
+  fn add_keys(edit self, key: (Text, Text), repair: Repair) {
+    if not repair.progress.is_partway() { return }
+    @partway.add(repair.runbook)
+    @partway_host.add_unique((repair.runbook, key.1))
+  }
+}
+
 // A command that was allowed.
 pub data Run {
   elevation: Text,
@@ -68,7 +83,8 @@ pub type State {
   pub hosts: store.Table<Text, Host> = store.Table(),  // by name
   pub runbooks: store.Table<Text, Publication> = store.Table(),
   pub elevations: store.Table<Text, Elevation, store.InMemory, ElevationIndexes> = store.Table(),
-  pub repairs: store.Table<(Text, Text), Repair> = store.Table(),  // by elevation and host
+  // by elevation and host
+  pub repairs: store.Table<(Text, Text), Repair, store.InMemory, RepairIndexes> = store.Table(),
   pub runs: store.Table<Text, Run, store.InMemory, RunIndexes> = store.Table(),
 }
 
@@ -120,6 +136,17 @@ pub State is saved_state.Stored {
     })
 
     tx.guard_rule("an elevation keeps the hosts that it was opened for", hosts_are_fixed)
+
+    within_limit = repairs.all_changes(before.repairs, (_, old_row, new_row) => {
+      repair = new_row else return true
+      if not repair.progress.is_partway() { return true }
+      if old_row is some(was) and was.progress.is_partway() { return true }
+      runbooks.get(repair.runbook) is some(published)
+        and repairs.count_by(it => it.partway, repair.runbook)
+          <= published.runbook.max_hosts_at_once
+    })
+
+    tx.guard_rule("no more hosts are partway than the runbook permits", within_limit)
 
     runs_are_fixed = runs.all_changes(before.runs, (_, old_row, new_row) => {
       was = old_row else return true
