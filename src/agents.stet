@@ -25,7 +25,7 @@ fn ask(agent: SignedIn<Text>, request: Request, asking: Asking) -> Response {
     fail error.with_field(error.bad_request("{e.message}", code: "bad_command"), "command")
   }
 
-  database.write(request, agent, (state, tx) => {
+  response = database.write(request, agent, (state, tx) => {
     host = access.host_of(tx.members, agent)
     question = Question { elevation: asking.elevation, host, user: asking.user, arguments }
     run = begin_run(edit state, question, tx.now) catch refusal {
@@ -36,11 +36,28 @@ fn ask(agent: SignedIn<Text>, request: Request, asking: Asking) -> Response {
     state.runs.insert(id, run)
     Created(runs.view(id, run)).respond()
   })
+
+  if response.is_repeat { check_still_granted(response) }
+  response
+}
+
+// A retry with the same idempotency key gets the first reply, which mustn't outlive the right that
+// it grants.
+fn check_still_granted(first_reply: Response) {
+  body = first_reply.bytes() else panic("a stored reply has its body")
+  granted = json.decode<runs.RunView>(body) catch _ { panic("a stored reply is a RunView") }
+  state = database.state()
+  repair =
+    state.repairs.get((granted.elevation, granted.host)) else panic("a repair is never removed")
+  if repair.progress != :running(granted.attempt.value)
+      or not state.is_open(granted.elevation, Clock.now()) {
+    fail error.conflict("that command was allowed earlier, but no longer is", code: "spent")
+  }
 }
 
 // The right is used up here, and not when the outcome comes, so it can't be granted twice.
 fn begin_run(edit state: State, question: Question, now: Moment) -> Run {
-  attempt = decision.decide(state, question)
+  attempt = decision.decide(state, question, now)
   state.set_progress(question.elevation, question.host, :running(attempt))
   Question { elevation, host, arguments, .. } = question
   Run { elevation, host, attempt, arguments, allowed_at: now }

@@ -4,6 +4,7 @@ import ./state { State }
 
 pub table Refusal | message: Literal {
   no_elevation    | "this user has no such elevation on this host"
+  ended           | "the elevation has expired or been closed"
   still_running   | "the last command's outcome hasn't been reported"
   not_available   | "the command doesn't match a step that's available"
   withdrawn       | "the runbook was withdrawn, so no more hosts may begin it"
@@ -15,10 +16,11 @@ pub table Refusal | message: Literal {
 pub data Question { elevation: Text, host: Text, user: Text, arguments: List<Text> }
 
 // Returns the attempt that the command would be.
-pub fn decide(state: State, question: Question) -> Attempt {
+pub fn decide(state: State, question: Question, now: Moment) -> Attempt {
   elevation = state.elevations.get(question.elevation) else fail Refusal.no_elevation
   repair = state.repairs.get((question.elevation, question.host)) else fail Refusal.no_elevation
   if question.user != elevation.holder_name { fail Refusal.no_elevation }
+  if not state.is_open(question.elevation, now) { fail Refusal.ended }
   if repair.progress is :running(_) { fail Refusal.still_running }
 
   attempt = repair.progress.match_command(elevation.plan, question.arguments)

@@ -4,6 +4,7 @@ import format
 import json { Json }
 import shlex
 import server/http { Created, Reply, Request, Response, SignedIn }
+import server/jobs
 import server/saved_state { Tx }
 import server/verbs { Verbs }
 import ./access
@@ -13,12 +14,16 @@ import ./pages { Page, Wanted }
 import ./plan { Attempt, Plan }
 import ./progress { Stage }
 import ./runbook { Minutes }
-import ./state { database, Elevation, HostName, Repair, State }
+import ./state { database, Elevation, HostName, Lease, Repair, State }
 
 pub fn add_routes(edit router: http.Router<Text>) {
   router.read("GET /elevations", list)
   router.read("GET /elevations/:id", show)
   router.write("POST /elevations", open)
+  router.write("POST /elevations/:id/close", close)
+  router.background(
+    () => jobs.when_due(database, state => state.leases.times(it => it.expiry), expire)
+  )
 }
 
 // ## Replies
@@ -30,11 +35,13 @@ data Summary is Json {
   values: Values,
   opened_at: Moment,
   expires_at: Moment,
+  is_open: Bool,
 }
 
-fn summary(id: Str, elevation: Elevation) -> Summary {
+fn summary(state: State, id: Str, elevation: Elevation, now: Moment) -> Summary {
   Elevation { runbook, holder_name, values, opened_at, expires_at, .. } = elevation
-  Summary { id, runbook, holder: holder_name, values, opened_at, expires_at }
+  is_open = state.is_open(id, now)
+  Summary { id, runbook, holder: holder_name, values, opened_at, expires_at, is_open }
 }
 
 data Right is Json { attempt: format.Flat<Attempt>, command: Text }
@@ -47,9 +54,11 @@ fn right(plan: Plan, attempt: Attempt) -> Right {
 
 data HostView is Json { host: Text, stage: Stage, available: List<Right>, blocked_by: Refusal? }
 
-fn host_view(state: State, elevation: Elevation, host: Str, repair: Repair) -> HostView {
-  (progress, plan) = (repair.progress, elevation.plan)
-  blocked_by = if progress is :waiting {
+fn host_view(state: State, plan: Plan, is_open: Bool, host: Str, repair: Repair) -> HostView {
+  progress = repair.progress
+  blocked_by: Refusal? = if not is_open {
+    :ended
+  } else if progress is :waiting {
     decision.reason_to_wait(state, repair.runbook, host)
   } else {
     none
@@ -66,26 +75,26 @@ fn host_view(state: State, elevation: Elevation, host: Str, repair: Repair) -> H
 
 data Details is Json { summary: format.Flat<Summary>, hosts: List<HostView> }
 
-fn details(state: State, id: Str, elevation: Elevation) -> Details {
-  hosts = state.repairs.all()
-    .under(id)
-    .to_list()
-    .map((((_, host), repair)) => { host_view(state, elevation, host, repair) })
+fn details(state: State, id: Str, elevation: Elevation, now: Moment) -> Details {
+  overall = summary(state, id, elevation, now)
+  hosts = state.repairs.all().under(id).to_list().map((((_, host), repair)) => {
+    host_view(state, elevation.plan, overall.is_open, host, repair)
+  })
 
-  Details { summary: format.Flat { value: summary(id, elevation) }, hosts }
+  Details { summary: format.Flat { value: overall }, hosts }
 }
 
 // ## Routes
 
 fn list(caller: SignedIn<Text>, request: Request, wanted: Wanted) -> Page<Summary> {
+  now = Clock.now()
   database.read(request, state => {
     page = if access.is_senior(caller.role) {
-      state.elevations.all()
-        .reversed()
-        .page(wanted.from, wanted.limit, (id, row) => summary(id, row))
+      all = state.elevations.all().reversed()
+      all.page(wanted.from, wanted.limit, (id, row) => summary(state, id, row, now))
     } else {
-      own = state.elevations.all_with_key(it => it.holder, caller.id)
-      own.reversed().page(wanted.from, wanted.limit, (id, row) => summary(id, row))
+      own = state.elevations.all_with_key(it => it.holder, caller.id).reversed()
+      own.page(wanted.from, wanted.limit, (id, row) => summary(state, id, row, now))
     }
 
     Page { items: page.items, next: page.next }
@@ -93,8 +102,9 @@ fn list(caller: SignedIn<Text>, request: Request, wanted: Wanted) -> Page<Summar
 }
 
 fn show(caller: SignedIn<Text>, request: Request, id: Str) -> Details {
+  now = Clock.now()
   database.read(request, state => {
-    details(state, id, access.elevation(state, caller.id, caller.role, id))
+    details(state, id, access.elevation(state, caller.id, caller.role, id), now)
   })
 }
 
@@ -113,13 +123,14 @@ fn open(caller: SignedIn<Text>, request: Request, opening: Opening) -> Response 
     id = tx.new_id()
     elevation = new_elevation(state, tx, opening)
     state.elevations.insert(id, elevation)
+    state.leases.insert(id, Lease { holder_id: tx.user_id, expires_at: elevation.expires_at })
     for host in opening.hosts {
       if not state.hosts.has(host) { fail bad_field("hosts", "has a host that isn't enrolled") }
       if state.repairs.has((id, host)) { fail bad_field("hosts", "has a host twice") }
       state.repairs.insert((id, host), Repair { runbook: opening.runbook })
     }
 
-    Created(details(state, id, elevation)).respond()
+    Created(details(state, id, elevation, tx.now)).respond()
   })
 }
 
@@ -148,3 +159,15 @@ fn new_elevation(state: State, tx: Tx, opening: Opening) -> Elevation {
 fn bad_field(field: Str, problem: Literal) -> error.Error {
   error.with_field(error.bad_request("{problem}"), field)
 }
+
+// Hosts that are partway stay so, and go on counting toward the runbook's limit.
+fn close(caller: SignedIn<Text>, request: Request, id: Str) -> Response {
+  database.write(request, caller, (state, tx) => {
+    tx.allow_when_full()
+    elevation = access.elevation(state, tx.user_id, tx.role, id)
+    state.leases.remove(id)
+    http.json_of(200, summary(state, id, elevation, tx.now))
+  })
+}
+
+fn expire(edit state: State, edit _tx: Tx, id: Str) { state.leases.remove(id) }

@@ -1,7 +1,7 @@
 // These tests run the real server on a simulated network, disk and clock.
 import json
 import tasks
-import server/scenarios { Reply, TestClient, anonymous, as_user, kill, start, wait }
+import server/scenarios { Reply, TestClient, anonymous, as_user, kill, move_clock, start, wait }
 
 fn with_server(scene: fn()) {
   scenarios.run(main, settings: ["OWNER_NAME=olga", "OWNER_PASSWORD=olga password"], scene)
@@ -374,5 +374,73 @@ test "once a runbook is withdrawn, only the hosts that have begun go on" with sc
     _ = site.olga.post("/runbooks/{site.runbook}/withdraw", "")
     expect site.refusal(id, "b", stop) == "withdrawn"
     site.run(id, "a", [move])
+  })
+}
+
+// ## Ending an elevation
+
+test "an elevation expires, and a command that was running can still be reported" with scenarios {
+  with_server(() => {
+    site = set_up()
+    body = opening(site.runbook, ["a", "b"]).replace(`"hosts"`, `"minutes":10,"hosts"`)
+    id = site.ann.post("/elevations", body).text_at("id")
+    wait(10m - 5s)
+    allowed = site.ask(id, "a", stop)
+    wait(5s)
+    expect site.refusal(id, "b", stop) == "ended"
+    expect site.report("a", allowed, 1).status() == 200
+    expect site.refusal(id, "a", restart) == "ended"
+
+    shown = site.ann.get("/elevations/{id}")
+    expect shown.json_at("is_open") == "false" and shown.int_at("hosts.0.available.size") == 0
+
+    wait(1m)
+    move_clock(-1h)
+    expect site.refusal(id, "b", stop) == "ended"
+  })
+}
+
+test "closing an elevation ends its rights, but doesn't free its hosts' places" with scenarios {
+  with_server(() => {
+    site = set_up()
+    id = site.open(["a", "b"])
+    for host in ["a", "b"] { site.run(id, host, [stop]) }
+    expect site.bo.post("/elevations/{id}/close", "").status() == 404
+    expect site.ann.post("/elevations/{id}/close", "").status() == 200
+    expect site.refusal(id, "a", move) == "ended"
+    expect site.refusal(site.open(["c"]), "c", stop) == "too_many_hosts"
+  })
+}
+
+test "a removed person's elevations end, even if their name is used again" with scenarios {
+  with_server(() => {
+    site = set_up()
+    (person_id, cy) = add_person(site.olga, "cy")
+    id = cy.post("/elevations", opening(site.runbook, ["a"])).text_at("id")
+    anns = site.open(["a"])
+    _ = site.olga.delete("/people/{person_id}")
+    (_, new_cy) = add_person(site.olga, "cy")
+    expect site.refusal(id, "a", stop, user: "cy") == "ended"
+    expect new_cy.get("/elevations/{id}").status() == 404
+    site.run(anns, "a", [stop])
+  })
+}
+
+fn Site.ask_with_key(self, id: Str, host: Str, command: Str, key: Str) -> Reply {
+  @agents[host].with_header("idempotency-key", key).post("/agent/runs", asking(id, command))
+}
+
+test "a retry gets the first grant, but only while that still holds" with scenarios {
+  with_server(() => {
+    site = set_up()
+    id = site.open(["a"])
+    allowed = site.ask_with_key(id, "a", stop, "first")
+    expect site.ask_with_key(id, "a", stop, "first").body == allowed.body
+    _ = site.report("a", allowed, 0)
+    expect site.ask_with_key(id, "a", move, "second").status() == 201
+    expect site.ask_with_key(id, "a", stop, "first").text_at("error") == "spent"
+
+    _ = site.ann.post("/elevations/{id}/close", "")
+    expect site.ask_with_key(id, "a", move, "second").text_at("error") == "spent"
   })
 }

@@ -64,8 +64,12 @@ fn set_role(senior: Staff<Text>, request: Request, id: Str, new: NewRole) -> Res
 }
 
 fn remove(senior: Staff<Text>, request: Request, id: Str) -> Response {
-  database.write(request, senior, (_, tx) => {
+  database.write(request, senior, (state, tx) => {
     members.remove_account(edit tx, id, members.as_staff(senior), database)
+    for elevation in state.leases.all_with_key(it => it.holder, id).keys() {
+      state.leases.remove(elevation)
+    }
+
     http.empty(204)
   })
 }

@@ -43,6 +43,19 @@ pub ElevationIndexes is store.Indexes<Text, Elevation> {
   fn add_keys(edit self, _id: Text, elevation: Elevation) { @holder.add(elevation.holder_id) }
 }
 
+// An elevation has a lease from when it's opened until it ends. Ending it removes the lease, so
+// that setting the clock back doesn't bring it to life again.
+pub data Lease { holder_id: Text, expires_at: Moment }
+
+pub data LeaseIndexes { holder: store.Index<Text>, expiry: store.Due }
+
+pub LeaseIndexes is store.Indexes<Text, Lease> {
+  fn add_keys(edit self, _id: Text, lease: Lease) {
+    @holder.add(lease.holder_id)
+    @expiry.add(lease.expires_at)
+  }
+}
+
 // One host's part in an elevation.
 pub data Repair { runbook: Text, progress: Progress = :waiting }
 
@@ -83,6 +96,8 @@ pub type State {
   pub hosts: store.Table<Text, Host> = store.Table(),  // by name
   pub runbooks: store.Table<Text, Publication> = store.Table(),
   pub elevations: store.Table<Text, Elevation, store.InMemory, ElevationIndexes> = store.Table(),
+  // by elevation
+  pub leases: store.Table<Text, Lease, store.InMemory, LeaseIndexes> = store.Table(),
   // by elevation and host
   pub repairs: store.Table<(Text, Text), Repair, store.InMemory, RepairIndexes> = store.Table(),
   pub runs: store.Table<Text, Run, store.InMemory, RunIndexes> = store.Table(),
@@ -91,6 +106,13 @@ pub type State {
 pub State is store.Tables
 
 pub const database = saved_state.Database<State>.new()
+
+// The job that removes expired leases may be late, so this looks at the time too.
+pub fn State.is_open(self, elevation: Str, now: Moment) -> Bool {
+  claim result == (@leases.row(elevation) is some(lease) and now < lease.expires_at)
+
+  @leases.get(elevation) is some(lease) and now < lease.expires_at
+}
 
 pub fn State.set_progress(edit self, elevation: Str, host: Str, progress: Progress) {
   var repair = @repairs.get((elevation, host)) else panic("the caller has found this repair")
@@ -102,7 +124,7 @@ pub State is saved_state.Stored {
   keeps_members = true
 
   fn rules(before: State, after: State, edit tx: Tx) {
-    State { hosts, runbooks, elevations, repairs, runs } = after
+    State { hosts, runbooks, elevations, leases, repairs, runs } = after
     is_senior = access.is_senior(tx.role)
 
     tx.guard_rule(
@@ -126,6 +148,13 @@ pub State is saved_state.Stored {
 
     terms_are_fixed = elevations.all_old_rows(before.elevations, _ => false)
     tx.guard_rule("an elevation keeps its holder, values, commands and expiry", terms_are_fixed)
+
+    endings_are_final = leases.all_changes(before.leases, (id, _, new_row) => {
+      lease = new_row else return true
+      not before.elevations.has(id) and elevations.get(id)?.expires_at == lease.expires_at
+    })
+
+    tx.guard_rule("an elevation is never extended or opened again", endings_are_final)
 
     hosts_are_fixed = repairs.all_changes(before.repairs, ((id, _), old_row, new_row) => {
       repair = new_row else return false
