@@ -88,6 +88,7 @@ fn report(agent: SignedIn<Text>, request: Request, id: Str, sent: Report) -> Res
 fn advance(edit state: State, run: Run, has_succeeded: Bool) {
   elevation = state.elevations.get(run.elevation) else panic("a run's elevation is never removed")
   repair = state.repairs.get((run.elevation, run.host)) else panic("a repair is never removed")
+  if repair.progress is :released { return }
   if repair.progress != :running(run.attempt) { panic("an unreported run is still running") }
 
   next = progress.after_outcome(elevation.plan, run.attempt, has_succeeded)

@@ -13,6 +13,7 @@ import ./agents
 import ./elevations
 import ./hosts
 import ./people
+import ./repairs
 import ./runbooks
 import ./runs
 import ./state { database }
@@ -22,6 +23,7 @@ fn add_routes(edit router: http.Router<Text>) {
   hosts.add_routes(edit router)
   runbooks.add_routes(edit router)
   elevations.add_routes(edit router)
+  repairs.add_routes(edit router)
   runs.add_routes(edit router)
   agents.add_routes(edit router)
   router.health("/healthz", () => true)

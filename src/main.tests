@@ -444,3 +444,51 @@ test "a retry gets the first grant, but only while that still holds" with scenar
     expect site.ask_with_key(id, "a", move, "second").text_at("error") == "spent"
   })
 }
+
+// ## Finishing, aborting and releasing
+
+test "the holder can finish a host that's past its last step, or abort one" with scenarios {
+  with_server(() => {
+    site = set_up()
+    id = site.open(["a", "b"])
+    (a, b) = ("/elevations/{id}/hosts/a", "/elevations/{id}/hosts/b")
+    site.run(id, "a", [stop, move, restart])
+    expect site.ann.post("{a}/finish", "").status() == 409
+    site.run(id, "a", [status])
+    expect site.bo.post("{a}/finish", "").status() == 404
+    expect site.ann.post("{a}/finish", "").text_at("stage") == "repaired"
+    expect site.refusal(id, "a", status) == "not_available"
+
+    site.run(id, "b", [stop])
+    expect site.bo.post("{b}/abort", "").status() == 404
+    expect site.ann.post("{b}/abort", "").text_at("stage") == "undoing"
+    expect site.refusal(id, "b", move) == "not_available"
+    site.run(id, "b", [restart])
+    expect site.ann.post("{b}/finish", "").text_at("stage") == "undone"
+  })
+}
+
+test "only senior staff release a host, which then has no rights" with scenarios {
+  with_server(() => {
+    site = set_up()
+    id = site.open(["a", "b", "c"])
+    site.run(id, "a", [stop, restart, restart], exit_code: 1)
+    lost = site.ask(id, "b", stop)
+    expect site.stages(id) == ["stuck", "repairing", "waiting"]
+    expect site.ann.post("/elevations/{id}/hosts/a/finish", "").status() == 409
+    expect site.ann.post("/elevations/{id}/hosts/a/release", "").status() == 403
+    expect site.olga.post("/elevations/{id}/hosts/c/release", "").status() == 409
+    expect site.refusal(id, "c", stop) == "too_many_hosts"
+
+    for host in ["a", "b"] {
+      _ = site.olga.post("/elevations/{id}/hosts/{host}/release", "")
+    }
+
+    site.run(id, "c", [stop])
+
+    // An outcome that comes afterward is recorded, and brings no rights back.
+    expect site.report("b", lost, 0).int_at("exit_code") == 0
+    expect site.refusal(id, "b", move) == "not_available"
+    expect site.stages(id) == ["released", "released", "repairing"]
+  })
+}

@@ -8,17 +8,18 @@ pub type Progress =
   | failed(Attempt)
   | repaired
   | undone
+  | released  // Senior staff have dealt with the host in some other way.
 
 // Whether the host has begun, and is neither repaired nor back as it was.
 pub fn Progress.is_partway(self) -> Bool {
   match self {
     :running(_) | :succeeded(_) | :failed(_) => true
-    :waiting | :repaired | :undone => false
+    :waiting | :repaired | :undone | :released => false
   }
 }
 
 // A host's progress in a word, for people to read.
-pub type Stage = waiting | repairing | undoing | stuck | repaired | undone
+pub type Stage = waiting | repairing | undoing | stuck | repaired | undone | released
 
 pub fn Progress.stage(self, plan: Plan) -> Stage {
   match self {
@@ -27,6 +28,7 @@ pub fn Progress.stage(self, plan: Plan) -> Stage {
     :failed(_) => if @available(plan).is_empty() { :stuck } else { :undoing }
     :repaired => :repaired
     :undone => :undone
+    :released => :released
   }
 }
 
@@ -117,7 +119,7 @@ pub fn Progress.match_command(self, plan: Plan, arguments: List<Text>) -> Attemp
   // Whatever the order is, a failed host isn't repaired further, and one that's done or busy runs
   // nothing.
   claim if self is :failed(_) and result is some(attempt) { attempt.is_undo }
-  claim if self is :running(_) | :repaired | :undone { result is none }
+  claim if self is :running(_) | :repaired | :undone | :released { result is none }
 
   @available(plan).first_where(attempt => plan.arguments(attempt) == arguments)
 }
@@ -134,4 +136,17 @@ pub fn after_outcome(plan: Plan, attempt: Attempt, has_succeeded: Bool) -> Progr
   if not has_succeeded { return :failed(attempt) }
   if not Progress.succeeded(attempt).available(plan).is_empty() { return :succeeded(attempt) }
   if attempt.is_undo { :undone } else { :repaired }
+}
+
+// Gives up the repeats that are left of the final step or undo. Returns none if it's too soon.
+pub fn Progress.finished(self, plan: Plan) -> Progress? {
+  :succeeded(last) = self else return none
+  if @next(plan) is not none { return none }
+  if last.is_undo { Progress.undone } else { Progress.repaired }
+}
+
+// Treats the latest step as failed, for when it exited with 0 but did the wrong thing. Returns none
+// unless the host is between steps.
+pub fn Progress.aborted(self) -> Progress? {
+  if self is :succeeded(last) and not last.is_undo { Progress.failed(last) } else { none }
 }

@@ -75,3 +75,14 @@ test "the highest repeat limit is exact" {
   plan = Plan { steps: [Step { command: command("a", 1_000) }] }
   expect after("a ".repeat(999), plan).is_partway() and after("a ".repeat(1_000), plan) == :repaired
 }
+
+test "a host can be finished early only once its final command has succeeded" {
+  plan = three_steps()
+  expect after("a b c").finished(plan) == Progress.repaired
+  expect after(each("", "a", "a b", "a b c!", "a b c c!", "a b c! undo-c")).finished(plan) is none
+}
+
+test "aborting is like a failure of the latest step" {
+  expect after("a b").aborted() == after("a b!")
+  expect after(each("", "a!", "a b c! undo-c", "a b c c")).aborted() is none
+}
