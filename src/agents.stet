@@ -6,6 +6,7 @@ import server/verbs { Verbs }
 import ./access
 import ./command_line
 import ./decision { Question }
+import ./pages { Page, Wanted }
 import ./progress
 import ./runs
 import ./state { database, Outcome, Run, State }
@@ -13,8 +14,19 @@ import ./state { database, Outcome, Run, State }
 pub fn add_routes(edit router: http.Router<Text>) {
   // Only a host's key works on these, and it works nowhere else.
   router.with(http.Options { caller_kinds: ["team_key"] }, group => {
+    group.read("GET /agent/runs", list_unreported)
     group.write("POST /agent/runs", ask)
     group.write("PUT /agent/runs/:id/outcome", report)
+  })
+}
+
+// An agent that has crashed, or lost a reply, finds out here which outcomes it still owes.
+fn list_unreported(agent: SignedIn<Text>, request: Request, wanted: Wanted) -> Page<runs.RunView> {
+  host = access.host_of(database.members(), agent)
+  database.read(request, state => {
+    rows = state.runs.all_with_key(it => it.unreported, host)
+    page = rows.page(wanted.from, wanted.limit, (id, run) => runs.view(id, run))
+    Page { items: page.items, next: page.next }
   })
 }
 

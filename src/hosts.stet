@@ -4,16 +4,29 @@ import error
 import json { Json }
 import server/account
 import server/api_keys
-import server/http { Created, Reply, Request, Response, Staff }
+import server/http { Created, Reply, Request, Response, SignedIn, Staff }
 import server/members
 import server/verbs { Verbs }
+import ./pages { Page, Wanted }
 import ./state { database, Host, HostName }
 
 pub fn add_routes(edit router: http.Router<Text>) {
+  router.read("GET /hosts", list)
+  router.write("DELETE /hosts/:host", remove)
   router.with(members.slow, group => group.write("POST /hosts", enroll))
 }
 
 data HostView is Json { name: Text, enrolled_at: Moment }
+
+fn list(_: SignedIn<Text>, request: Request, wanted: Wanted) -> Page<HostView> {
+  database.read(request, state => {
+    page = state.hosts.all().page(wanted.from, wanted.limit, (name, host) => {
+      HostView { name, enrolled_at: host.enrolled_at }
+    })
+
+    Page { items: page.items, next: page.next }
+  })
+}
 
 // A key outlasts the session that makes it, so ten minutes after logging in this takes a password.
 fn enroll(senior: Staff<Text>, request: Request) -> Response {
@@ -40,4 +53,14 @@ fn enroll(senior: Staff<Text>, request: Request) -> Response {
     },
     rights: :team(name),
   )
+}
+
+// The host's repairs stay as they are, so removing it and enrolling it again just replaces its key.
+fn remove(senior: Staff<Text>, request: Request, host: Str) -> Response {
+  database.write(request, senior, (state, tx) => {
+    if not state.hosts.has(host) { fail error.not_found() }
+    state.hosts.remove(host)
+    api_keys.revoke_team_keys(edit tx, host)
+    http.empty(204)
+  })
 }

@@ -492,3 +492,26 @@ test "only senior staff release a host, which then has no rights" with scenarios
     expect site.stages(id) == ["released", "released", "repairing"]
   })
 }
+
+// ## Agents that are replaced
+
+test "a host that's enrolled again has a new key, and the outcomes that it owed" with scenarios {
+  with_server(() => {
+    var site = set_up()
+    id = site.open(["a"])
+    site.run(id, "a", [stop])
+    allowed = site.ask(id, "a", move)
+
+    expect site.ann.delete("/hosts/a").status() == 403
+    expect site.olga.delete("/hosts/a").status() == 204
+    expect site.ann.get("/hosts").int_at("items.size") == 2
+    expect site.report("a", allowed, 0).status() == 401
+
+    site.agents["a"] = add_agent(site.olga, "a")
+    owed = site.agents["a"].get("/agent/runs")
+    expect owed.int_at("items.size") == 1 and owed.text_at("items.0.id") == allowed.text_at("id")
+    expect site.agents["b"].get("/agent/runs").int_at("items.size") == 0
+    expect site.report("a", allowed, 1).status() == 200
+    expect site.agents["a"].get("/agent/runs").int_at("items.size") == 0
+  })
+}

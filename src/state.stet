@@ -86,10 +86,16 @@ pub data Run {
 
 pub data Outcome { exit_code: Int, reported_at: Moment }
 
-pub data RunIndexes { elevation: store.Index<Text> }
+pub data RunIndexes {
+  elevation: store.Index<Text>,
+  unreported: store.Index<Text>,  // by host
+}
 
 pub RunIndexes is store.Indexes<Text, Run> {
-  fn add_keys(edit self, _id: Text, run: Run) { @elevation.add(run.elevation) }
+  fn add_keys(edit self, _id: Text, run: Run) {
+    @elevation.add(run.elevation)
+    if run.outcome is none { @unreported.add(run.host) }
+  }
 }
 
 pub type State {
