@@ -129,7 +129,10 @@ pub fn State.set_progress(edit self, elevation: Str, host: Str, progress: Progre
 pub State is saved_state.Stored {
   keeps_members = true
 
+  // These run after every change, whichever route or job made it, and nothing is saved if one is
+  // broken.
   fn rules(before: State, after: State, edit tx: Tx) {
+    // A new table won't compile until it's listed here. Give it a rule.
     State { hosts, runbooks, elevations, leases, repairs, runs } = after
     is_senior = access.is_senior(tx.role)
 
@@ -143,6 +146,15 @@ pub State is saved_state.Stored {
       runbooks.all_changes(before.runbooks, (_, _, _) => is_senior),
     )
 
+    tx.guard_rule(
+      "only senior staff release a host",
+      repairs.all_new_values(
+        before.repairs,
+        row => row.progress is :released,
+        is_released => is_senior or not is_released,
+      ),
+    )
+
     runbooks_are_fixed = runbooks.all_changes(before.runbooks, (_, old_row, new_row) => {
       was = old_row else return true
       new_row is some(row)
@@ -150,27 +162,46 @@ pub State is saved_state.Stored {
         and (row.is_withdrawn or not was.is_withdrawn)
     })
 
-    tx.guard_rule("a runbook never changes, and stays withdrawn", runbooks_are_fixed)
+    kept_runbooks =
+      tx.keeps_rule("a runbook never changes, and stays withdrawn", runbooks_are_fixed)
+    proved require kept_runbooks
 
     terms_are_fixed = elevations.all_old_rows(before.elevations, _ => false)
-    tx.guard_rule("an elevation keeps its holder, values, commands and expiry", terms_are_fixed)
+    kept_terms =
+      tx.keeps_rule("an elevation keeps its holder, values, commands and expiry", terms_are_fixed)
+    proved require kept_terms
 
     endings_are_final = leases.all_changes(before.leases, (id, _, new_row) => {
       lease = new_row else return true
       not before.elevations.has(id) and elevations.get(id)?.expires_at == lease.expires_at
     })
 
-    tx.guard_rule("an elevation is never extended or opened again", endings_are_final)
+    kept_endings =
+      tx.keeps_rule("an elevation is never extended or opened again", endings_are_final)
+    proved require kept_endings
 
     hosts_are_fixed = repairs.all_changes(before.repairs, ((id, _), old_row, new_row) => {
       repair = new_row else return false
       match old_row {
         some(was) => repair.runbook == was.runbook
-        none => not before.elevations.has(id) and elevations.get(id)?.runbook == repair.runbook
+        none => repair.progress is :waiting
+          and not before.elevations.has(id)
+          and elevations.get(id)?.runbook == repair.runbook
       }
     })
 
-    tx.guard_rule("an elevation keeps the hosts that it was opened for", hosts_are_fixed)
+    kept_hosts =
+      tx.keeps_rule("an elevation keeps the hosts that it was opened for", hosts_are_fixed)
+    proved require kept_hosts
+
+    in_order = repairs.all_changes(before.repairs, ((id, _), old_row, new_row) => {
+      (some(was), some(repair)) = (old_row, new_row) else return true
+      before.elevations.get(id) is some(elevation)
+        and may_move(elevation.plan, was.progress, repair.progress)
+    })
+
+    kept_order = tx.keeps_rule("a host's progress follows the plan, and never goes back", in_order)
+    proved require kept_order
 
     within_limit = repairs.all_changes(before.repairs, (_, old_row, new_row) => {
       repair = new_row else return true
@@ -181,13 +212,44 @@ pub State is saved_state.Stored {
           <= published.runbook.max_hosts_at_once
     })
 
-    tx.guard_rule("no more hosts are partway than the runbook permits", within_limit)
+    kept_limit = tx.keeps_rule("no more hosts are partway than the runbook permits", within_limit)
+    proved require kept_limit
+
+    runs_match = runs.all_changes(before.runs, (_, old_row, new_row) => {
+      (none, some(run)) = (old_row, new_row) else return true
+      key = (run.elevation, run.host)
+      before.is_open(run.elevation, tx.now)
+        and before.elevations.get(run.elevation) is some(elevation)
+        and elevation.plan.arguments(run.attempt) == run.arguments
+        and before.repairs.get(key) is some(was)
+        and was.progress.available(elevation.plan).has(run.attempt)
+        and repairs.get(key)?.progress == Progress.running(run.attempt)
+    })
+
+    kept_matches = tx.keeps_rule("a run matches an available step, and uses it up", runs_match)
+    proved require kept_matches
 
     runs_are_fixed = runs.all_changes(before.runs, (_, old_row, new_row) => {
       was = old_row else return true
       was.outcome is none and new_row is some(run) and Run { ..run, outcome: none } == was
     })
 
-    tx.guard_rule("a run is only ever given its outcome, once", runs_are_fixed)
+    kept_runs = tx.keeps_rule("a run is only ever given its outcome, once", runs_are_fixed)
+    proved require kept_runs
+  }
+}
+
+// Every way in which one change may move a host's progress.
+fn may_move(plan: Plan, from: Progress, to: Progress) -> Bool {
+  match (from, to) {
+    (_, :running(attempt)) => from.available(plan).has(attempt)
+    (:running(begun), :succeeded(ended) | :failed(ended)) => ended == begun
+    (:succeeded(last), :failed(aborted)) => aborted == last and not last.is_undo
+    (:running(last) | :succeeded(last), :repaired) =>
+      not last.is_undo and last.step + 1 >= plan.steps.size
+    (:running(last) | :succeeded(last), :undone) =>
+      last.is_undo and plan.undo_before(last.step) is none
+    (_, :released) => from.is_partway()
+    else => false
   }
 }
