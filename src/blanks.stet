@@ -34,6 +34,24 @@ pub type Folder = Text
 pub type Values = Map<Text, Text>
 
 pub fn Kind.accepts(self, value: Str) -> Bool {
+  claim if result and self is :integer(bounds) {
+    parsed_int(value) is some(number) and bounds.min <= number <= bounds.max
+  }
+
+  claim if self is :choice(choices) {
+    result == any option in choices.options { option == value }
+  }
+
+  // A name is never taken for an option or a path, and a path never leaves its folder.
+  claim if result and self is :name {
+    value.size > 0 and value[0] != '-' and value[0] != '.' and not value.bytes.has('/')
+  }
+
+  claim if result and self is :path(location) {
+    (location.under.bytes + ['/']).is_prefix_of(value.bytes)
+      and every part in value.bytes[1..].parts('/') { part != "..".bytes }
+  }
+
   match self {
     // There's one way to write each number, since some programs read 010 as eight.
     :integer(bounds) =>
@@ -71,6 +89,10 @@ pub type BadValue = missing(Text) | unknown(Text) | wrong_type(Text)
 
 // Fails unless the values are for exactly these blanks, and each has its blank's type.
 pub fn check_values(kinds: Map<Text, Kind>, values: Values) {
+  claim succeeds
+    == (every name, kind in kinds { values.get(name) is some(value) and kind.accepts(value) }
+      and every name, _ in values { kinds.has(name) })
+
   for name, kind in kinds {
     value = values.get(name) else fail BadValue.missing(name)
     if not kind.accepts(value) { fail BadValue.wrong_type(name) }
@@ -83,10 +105,22 @@ pub fn check_values(kinds: Map<Text, Kind>, values: Values) {
 
 // A template is split before it's filled, so a value can't add an argument.
 pub fn fill(template: [Word], values: Values) -> List<Text> {
+  claim result.size == template.size
+  claim every at in 0..template.size { result[at].bytes == filled(template[at].pieces, values) }
+
   template.map(word => fill_word(word, values))
 }
 
+pub spec fn filled(pieces: [Piece], values: Values) -> [u8] {
+  pieces.flat_map(piece => match piece {
+    :text(text) => text.bytes
+    :blank(name) => (values.get(name) else "").bytes
+  })
+}
+
 fn fill_word(word: Word, values: Values) -> Text {
+  claim result.bytes == filled(word.pieces, values)
+
   var argument = ""
   for piece in word.pieces {
     match piece {

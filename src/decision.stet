@@ -17,6 +17,11 @@ pub data Question { elevation: Text, host: Text, user: Text, arguments: List<Tex
 
 // Returns the attempt that the command would be.
 pub fn decide(state: State, question: Question, now: Moment) -> Attempt {
+  claim if succeeds { is_permitted(state, question, now, result) }
+  claim if fails {
+    every attempt: Attempt { not is_permitted(state, question, now, attempt) }
+  }
+
   elevation = state.elevations.get(question.elevation) else fail Refusal.no_elevation
   repair = state.repairs.get((question.elevation, question.host)) else fail Refusal.no_elevation
   if question.user != elevation.holder_name { fail Refusal.no_elevation }
@@ -33,8 +38,28 @@ pub fn decide(state: State, question: Question, now: Moment) -> Attempt {
   attempt
 }
 
+spec fn is_permitted(state: State, question: Question, now: Moment, attempt: Attempt) -> Bool {
+  state.elevations.row(question.elevation) is some(elevation)
+    and elevation.holder_name == question.user
+    and state.leases.row(question.elevation) is some(lease)
+    and now < lease.expires_at
+    and state.repairs.row((question.elevation, question.host)) is some(repair)
+    and repair.progress.leads_to(elevation.plan, attempt)
+    and elevation.plan.arguments(attempt) == question.arguments
+    and (repair.progress is not :waiting or may_begin(state, repair.runbook, question.host))
+}
+
+spec fn may_begin(state: State, runbook: Str, host: Str) -> Bool {
+  state.runbooks.row(runbook) is some(published)
+    and not published.is_withdrawn
+    and state.repairs.count_by(it => it.partway_host, (runbook, host)) == 0
+    and state.repairs.count_by(it => it.partway, runbook) < published.runbook.max_hosts_at_once
+}
+
 // Why this host may not begin the runbook now, if it may not.
 pub fn reason_to_wait(state: State, runbook: Str, host: Str) -> Refusal? {
+  claim (result is none) == may_begin(state, runbook, host)
+
   (is_withdrawn, limit) = state.runbooks.read(
     runbook,
     row => (row.is_withdrawn, row.runbook.max_hosts_at_once),

@@ -12,6 +12,9 @@ pub type Progress =
 
 // Whether the host has begun, and is neither repaired nor back as it was.
 pub fn Progress.is_partway(self) -> Bool {
+  // The limit on hosts and the rule that checks it both rest on this.
+  claim result == (self is not :waiting | :repaired | :undone | :released)
+
   match self {
     :running(_) | :succeeded(_) | :failed(_) => true
     :waiting | :repaired | :undone | :released => false

@@ -34,6 +34,22 @@ pub fn Runbook.check_templates(self) {
 
 // Fills in every command, once for a whole elevation. Fails with 400 if a value is wrong.
 pub fn Runbook.plan(self, values: Values) -> Plan {
+  claim if succeeds {
+    every name, kind in @blanks { values.get(name) is some(value) and kind.accepts(value) }
+  }
+
+  claim if succeeds {
+    result.steps.size == @steps.size and every at in 0..@steps.size {
+      (step, planned) = (@steps[at], result.steps[at])
+      is_filled(planned.command, step.command, step.max_runs, values)
+        and match (planned.undo, step.undo) {
+          (some(command), some(undo)) => is_filled(command, undo.command, undo.max_runs, values)
+          (none, none) => true
+          else => false
+        }
+    }
+  }
+
   blanks.check_values(@blanks, values) catch e { fail bad_value(e) }
 
   var steps = List<plan.Step>()
@@ -46,7 +62,18 @@ pub fn Runbook.plan(self, values: Values) -> Plan {
   Plan { steps }
 }
 
+spec fn is_filled(command: Command, template: Str, max_runs: RunLimit, values: Values) -> Bool {
+  words = command_line.split_template(template) catch _ { return false }
+  command.max_runs == max_runs
+    and command.arguments.size == words.size
+    and every at in 0..words.size {
+      command.arguments[at].bytes == blanks.filled(words[at].pieces, values)
+    }
+}
+
 fn fill(template: Str, max_runs: RunLimit, values: Values) -> Command {
+  claim if succeeds { is_filled(result, template, max_runs, values) }
+
   words = command_line.split_template(template) catch _ { panic("a saved template is valid") }
   arguments = blanks.fill(words, values)
   if arguments.sum(argument => argument.size) > max_command_bytes {
