@@ -1,7 +1,10 @@
 // These tests run the real server on a simulated network, disk and clock.
 import json
 import tasks
-import server/scenarios { Reply, TestClient, anonymous, as_user, kill, move_clock, start, wait }
+import server/scenarios {
+  Reply, TestClient, anonymous, as_user, kill, move_clock, power_loss, start, wait,
+}
+import ./model
 
 fn with_server(scene: fn()) {
   scenarios.run(main, settings: ["OWNER_NAME=olga", "OWNER_PASSWORD=olga password"], scene)
@@ -513,5 +516,135 @@ test "a host that's enrolled again has a new key, and the outcomes that it owed"
     expect site.agents["b"].get("/agent/runs").int_at("items.size") == 0
     expect site.report("a", allowed, 1).status() == 200
     expect site.agents["a"].get("/agent/runs").int_at("items.size") == 0
+  })
+}
+
+// ## The server against a model
+
+// There are two elevations for the same three hosts, and a seat is one host in one of them.
+type Seat = Int where 0 <= it < 6
+type CommandIndex = Int where 0 <= it < 5
+type Streak = Int where 1 <= it <= 5
+
+type Action =
+  | succeed(Seat, Streak)
+  | ask_for(Seat, CommandIndex)
+  | begin_next(Seat)
+  | report(Seat, Bool)
+  | finish(Seat)
+  | abort(Seat)
+  | release(Seat)
+
+type Comparison {
+  site: Site,
+  ids: List<Text>,
+  seats: List<model.Host>,
+  grants: Map<Int, Reply> = Map(),
+}
+
+fn Comparison.new(site: Site) -> Comparison {
+  steps: List<model.Right> = [
+    model.Right { command: stop, runs_left: 1, undo: restart, undo_runs: 2 },
+    model.Right { command: move, runs_left: 1, undo: move_back },
+    model.Right { command: restart, runs_left: 1 },
+    model.Right { command: status, runs_left: 2 },
+  ]
+
+  ids = List.filled_by(2, _ => site.open(["a", "b", "c"]))
+  Comparison { site, ids, seats: List.filled(6, model.Host(steps)) }
+}
+
+fn host_at(seat: Seat) -> Str { ["a", "b", "c"][seat % 3] }
+
+fn Comparison.ask(edit self, seat: Seat, command: Str) {
+  has_room = @seats.count(host => host.is_partway()) < 2 and not @seats[(seat + 3) % 6].is_partway()
+  is_allowed = @seats[seat].commands().has(command) and (@seats[seat].has_begun or has_room)
+  reply = @site.ask(@ids[seat / 3], host_at(seat), command)
+  expect reply.status() == if is_allowed { 201 } else { 403 }
+  if is_allowed {
+    @seats[seat].begin(command)
+    @grants[seat] = reply
+  }
+}
+
+fn Comparison.begin_next(edit self, seat: Seat) {
+  if @seats[seat].commands().first() is some(command) { @ask(seat, command) }
+}
+
+fn Comparison.report(edit self, seat: Seat, has_succeeded: Bool) {
+  allowed = @grants.swap_remove(seat) else return
+  expect @site.report(host_at(seat), allowed, if has_succeeded { 0 } else { 1 }).status() == 200
+  @seats[seat].end(has_succeeded)
+}
+
+fn Comparison.post(self, seat: Seat, verb: Str, is_accepted: Bool) {
+  reply = @site.olga.post("/elevations/{@ids[seat / 3]}/hosts/{host_at(seat)}/{verb}", "")
+  expect reply.status() == if is_accepted { 200 } else { 409 }
+}
+
+fn Comparison.act(edit self, action: Action) {
+  match action {
+    :succeed(seat, streak) => for _ in 0..streak {
+      @begin_next(seat)
+      @report(seat, true)
+    }
+    :ask_for(seat, at) => @ask(seat, [stop, move, move_back, restart, status][at])
+    :begin_next(seat) => @begin_next(seat)
+    :report(seat, has_succeeded) => @report(seat, has_succeeded)
+    :finish(seat) => {
+      is_accepted = @seats[seat].finish()
+      @post(seat, "finish", is_accepted)
+    }
+    :abort(seat) => {
+      is_accepted = @seats[seat].abort()
+      @post(seat, "abort", is_accepted)
+    }
+    :release(seat) => {
+      is_accepted = @seats[seat].release()
+      @post(seat, "release", is_accepted)
+    }
+  }
+}
+
+test "the server allows just what a plain model does" (actions: List<Action>) with scenarios {
+  set_time_limit(5m)
+  with_server(() => {
+    var both = Comparison(set_up())
+    for action in actions { both.act(action) }
+    partway = both.site.olga.get("/runbooks/{both.site.runbook}/partway")
+    expect partway.int_at("items.size") == both.seats.count(host => host.is_partway())
+  })
+}
+
+// ## Faults
+
+test "whatever fails, a grant is kept and the limit on hosts holds" with scenarios {
+  set_time_limit(5m)
+  with_server(() => {
+    site = set_up()
+    hosts = ["a", "b", "c"]
+    id = site.open(hosts)
+    replies = simulate(() => tasks.map_index(3, at => site.ask_with_key(id, hosts[at], stop, "k")))
+
+    // An agent that got no reply can't tell what happened, so it asks again.
+    retries = tasks.map_index(3, at => site.ask_with_key(id, hosts[at], stop, "k"))
+    for at, reply in replies {
+      if reply.end is :status(201) { expect retries[at].body == reply.body }
+    }
+
+    expect retries.map(reply => reply.status()).sorted() == [201, 201, 403]
+    expect site.ann.get("/elevations/{id}/runs").int_at("items.size") == 2
+  })
+}
+
+test "a failure isn't forgotten when the power is cut" with scenarios {
+  with_server(() => {
+    site = set_up()
+    id = site.open(["a"])
+    site.run(id, "a", [stop], exit_code: 1)
+    power_loss()
+    start([])
+    expect site.refusal(id, "a", move) == "not_available"
+    site.run(id, "a", [restart])
   })
 }

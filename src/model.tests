@@ -1,0 +1,67 @@
+// A plain model of one host's repair, for main.tests to compare the server with. It keeps a queue
+// of rights that it crosses off, and shares no code with the server.
+
+pub data Right { command: Text, runs_left: Int, undo: Text? = none, undo_runs: Int = 1 }
+
+pub type Host {
+  queue: List<Right>,
+  undos: List<Right> = [],
+  may_move_on: Bool = false,
+  pub readonly has_begun: Bool = false,
+  pub readonly is_running: Bool = false,
+  has_failed: Bool = false,
+  is_done: Bool = false,
+}
+
+pub fn Host.new(steps: List<Right>) -> Host { Host { queue: steps } }
+
+pub fn Host.is_partway(self) -> Bool { @has_begun and not @is_done }
+
+pub fn Host.commands(self) -> List<Text> {
+  var commands = List<Text>()
+  if @is_running or @is_done { return commands }
+  if @may_move_on and @queue.size > 1 { commands.push(@queue[1].command) }
+  if @queue.size > 0 and @queue[0].runs_left > 0 { commands.push(@queue[0].command) }
+  commands
+}
+
+pub fn Host.begin(edit self, command: Str) {
+  is_moving_on = @may_move_on and @queue.size > 1 and @queue[1].command == command
+  if is_moving_on { _ = @queue.remove(0) }
+  if (is_moving_on or not @has_begun) and @queue[0].undo is some(undo) {
+    @undos.insert(0, Right { command: undo, runs_left: @queue[0].undo_runs })
+  }
+
+  @queue[0].runs_left -= 1
+  @has_begun = true
+  @is_running = true
+}
+
+pub fn Host.end(edit self, has_succeeded: Bool) {
+  @is_running = false
+  @may_move_on = has_succeeded
+  if has_succeeded and @commands().is_empty() { @is_done = true }
+  if not has_succeeded and not @has_failed {
+    @has_failed = true
+    @queue = @undos
+  }
+}
+
+// These three return whether they're accepted.
+pub fn Host.finish(edit self) -> Bool {
+  if @is_done or @is_running or not @may_move_on or @queue.size > 1 { return false }
+  @is_done = true
+  true
+}
+
+pub fn Host.abort(edit self) -> Bool {
+  if not @is_partway() or @is_running or @has_failed { return false }
+  @end(false)
+  true
+}
+
+pub fn Host.release(edit self) -> Bool {
+  if not @is_partway() { return false }
+  @is_done = true
+  true
+}
