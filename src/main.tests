@@ -1,6 +1,8 @@
 // These tests run the real server on a simulated network, disk and clock.
 import json
 import tasks
+import server/access_test { Customer }
+import server/request_search
 import server/scenarios {
   Reply, TestClient, anonymous, as_user, kill, move_clock, power_loss, start, wait,
 }
@@ -154,7 +156,7 @@ type Site {
 }
 
 fn add_agent(senior: TestClient, host: Str) -> TestClient {
-  as_user(host).with_header("authorization", "Bearer {enroll(senior, host).text_at("key")}")
+  as_user(host).with_login(enroll(senior, host), token_at: "key")
 }
 
 fn set_up() -> Site {
@@ -647,4 +649,60 @@ test "a failure isn't forgotten when the power is cut" with scenarios {
     expect site.refusal(id, "a", move) == "not_available"
     site.run(id, "a", [restart])
   })
+}
+
+// ## Every route, as every caller
+
+// A customer is one administrator, with a host in each state that a route can act on.
+fn set_up_customer(name: Str) -> Customer {
+  olga = log_in("olga")
+  ((_, holder), (spare_id, spare)) = (add_person(olga, name), add_person(olga, "{name}-spare"))
+  _ = spare.post("/password", "password={name}-spare+password&new_password=other+words", :form)
+  _ = olga.put("/people/{spare_id}/role", `{"role":"senior"}`)
+  leaver = log_in(name)
+
+  (a, b, c) = ("{name}-a", "{name}-b", "{name}-c")
+  agents: Map<Text, TestClient> = Map.of([a, b, c], host => (host, add_agent(olga, host)))
+  runbook = olga.post("/runbooks", rotate_log).text_at("id")
+  site = Site { olga, ann: holder, bo: spare, agents, runbook }
+  id = site.open([a, b, c])
+  for command in [stop, move, restart, status] {
+    _ = site.report(a, site.ask(id, a, command, name), 0)
+  }
+
+  _ = holder.post("/elevations/{id}/hosts/{a}/finish", "")
+  _ = site.report(b, site.ask(id, b, stop, name), 0)
+  _ = holder.post("/elevations/{id}/hosts/{b}/abort", "")
+  _ = site.ask(id, c, stop, name)
+
+  Customer {
+    people: [holder] + agents.values(),
+    staff: [olga],
+    staff_only: [
+      "/people/*",
+      "POST DELETE /hosts/*",
+      "POST /runbooks/*",
+      "GET /runbooks/:id/partway",
+      "POST /elevations/:id/hosts/:host/release",
+    ],
+    leavers: [(leaver, leaver.new_request("POST", "/logout", ""))],
+  }
+}
+
+test "no route shows or changes another administrator's elevation" with scenarios {
+  set_time_limit(10m)
+
+  // Everyone may read every runbook and host, and open an elevation for them. An invitation works
+  // for whoever has its code, even if they have logged out.
+  access_test.run(with_server, set_up_customer, [
+    :shared("GET /runbooks/*"),
+    :shared("GET /hosts"),
+    :shared("POST /elevations"),
+    :outlives_removal("POST /join"),
+  ])
+}
+
+test "no sequence of requests breaks a rule" (seed: request_search.Seed) with scenarios {
+  set_time_limit(10m)
+  request_search.run(with_server, seed, set_up_customer)
 }
