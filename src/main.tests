@@ -60,6 +60,23 @@ test "senior staff manage only the people below them" with scenarios {
   })
 }
 
+test "an invitation stops working if its sender is demoted or removed" with scenarios {
+  with_server(() => {
+    olga = log_in("olga")
+    (sam_id, sam) = add_person(olga, "sam")
+    _ = olga.put("/people/{sam_id}/role", `{"role":"senior"}`)
+    code = sam.post("/people", `{"name":"ann"}`).text_at("code")
+    if each(true, false) {
+      _ = olga.put("/people/{sam_id}/role", `{"role":"administrator"}`)
+    } else {
+      _ = olga.delete("/people/{sam_id}")
+    }
+
+    expect anonymous().post("/join", "code={code}&password=ann+password", :form).status() == 403
+    expect anonymous().post("/login", "name=ann&password=ann+password", :form).status() == 401
+  })
+}
+
 test "a new password ends the old sessions" with scenarios {
   with_server(() => {
     (olga, stolen) = (log_in("olga"), log_in("olga"))
@@ -676,7 +693,7 @@ fn set_up_customer(name: Str) -> Customer {
   _ = site.ask(id, c, stop, name)
 
   Customer {
-    people: [holder] + agents.values(),
+    people: [holder] + [c, b, a].map(host => copy agents[host]),
     staff: [olga],
     staff_only: [
       "/people/*",
@@ -699,6 +716,7 @@ test "no route shows or changes another administrator's elevation" with scenario
     :shared("GET /hosts"),
     :shared("POST /elevations"),
     :outlives_removal("POST /join"),
+    :shared_input("POST /join", "code"),
   ])
 }
 

@@ -6,6 +6,7 @@ import server/auth
 import server/http { Anyone, Created, NoLimit, Reply, Request, Response, SignedIn, Staff }
 import server/members
 import server/password_reset
+import server/saved_state { Draft }
 import server/verbs { Verbs }
 import ./access { Role }
 import ./pages
@@ -44,9 +45,10 @@ data Invitation is Json { name: Text }
 
 fn invite(senior: Staff<Text>, request: Request, invitation: Invitation) -> Response {
   code = auth.new_token()
-  response = database.write(request, senior, (_, tx) => {
+  response = database.write(request, senior, (state, tx) => {
     permission = members.as_staff(senior)
     member = password_reset.invite_by_hand(edit tx, invitation.name, code, permission, database)
+    state.inviters.put(member.id, tx.user_id)
     Created(view(member)).respond()
   })
 
@@ -66,6 +68,7 @@ fn set_role(senior: Staff<Text>, request: Request, id: Str, new: NewRole) -> Res
 fn remove(senior: Staff<Text>, request: Request, id: Str) -> Response {
   database.write(request, senior, (state, tx) => {
     members.remove_account(edit tx, id, members.as_staff(senior), database)
+    state.inviters.remove(id)
     for elevation in state.leases.all_with_key(it => it.holder, id).keys() {
       state.leases.remove(elevation)
     }
@@ -77,7 +80,16 @@ fn remove(senior: Staff<Text>, request: Request, id: Str) -> Response {
 // server/members limits the attempts at these two itself.
 fn join(_: Anyone<NoLimit>, request: Request) -> Response {
   (code, password) = (account.text_in(request, "code"), account.password_in(request))
-  password_reset.finish(request, code, password, database, (_, _) => http.empty(204))
+  password_reset.finish(request, code, password, database, (Draft { state, tx }, member) => {
+    // Otherwise a senior could keep a spare code, and get back in after being removed.
+    inviter = state.inviters.get(member.id) else panic("every code comes from an invitation")
+    if not (tx.members.get(inviter) is some(sender) and access.is_senior(sender.role)) {
+      fail error.forbidden("whoever invited you is no longer senior staff", code: "bad_code")
+    }
+
+    state.inviters.remove(member.id)
+    http.empty(204)
+  })
 }
 
 fn log_in(_: Anyone<NoLimit>, request: Request) -> Response {

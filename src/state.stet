@@ -99,6 +99,8 @@ pub RunIndexes is store.Indexes<Text, Run> {
 }
 
 pub type State {
+  // by the id of someone who has yet to join
+  pub inviters: store.Table<Text, Text> = store.Table(),
   pub hosts: store.Table<Text, Host> = store.Table(),  // by name
   pub runbooks: store.Table<Text, Publication> = store.Table(),
   pub elevations: store.Table<Text, Elevation, store.InMemory, ElevationIndexes> = store.Table(),
@@ -133,8 +135,13 @@ pub State is saved_state.Stored {
   // broken.
   fn rules(before: State, after: State, edit tx: Tx) {
     // A new table won't compile until it's listed here. Give it a rule.
-    State { hosts, runbooks, elevations, leases, repairs, runs } = after
+    State { inviters, hosts, runbooks, elevations, leases, repairs, runs } = after
     is_senior = access.is_senior(tx.role)
+
+    tx.guard_rule(
+      "only senior staff invite people, in their own name",
+      inviters.all_new_values(before.inviters, id => copy id, id => is_senior and id == tx.user_id),
+    )
 
     tx.guard_rule(
       "only senior staff enroll and remove hosts",

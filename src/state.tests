@@ -60,7 +60,7 @@ fn begin(edit state: State, attempt: Attempt, program: Str) {
   state.runs.put("1", run_of(attempt, program))
 }
 
-test "only senior staff change hosts and runbooks, or release a host" {
+test "only senior staff invite, change hosts and runbooks, or release a host" {
   (role, before) = (each(0, 1), state_with(:waiting))
   host = Host { enrolled_at: Moment.epoch() }
   expect is_allowed(before, role, state => state.hosts.put("c", host)) == (role == 1)
@@ -68,6 +68,8 @@ test "only senior staff change hosts and runbooks, or release a host" {
     _ = state.runbooks.update("r", row => { row.is_withdrawn = true })
   }) == (role == 1)
 
+  expect is_allowed(before, role, state => state.inviters.put("2", "1")) == (role == 1)
+  expect not is_allowed(before, role, state => state.inviters.put("2", "3"))
   expect may_go(:failed(first), :released, role) == (role == 1)
 }
 
