@@ -150,7 +150,7 @@ fn new_elevation(state: State, tx: Tx, opening: Opening) -> Elevation {
     holder_id: tx.user_id,
     holder_name: access.writer_name(tx),
     values: opening.values,
-    plan: published.runbook.plan(opening.values),
+    plan: Frozen.of(published.runbook.plan(opening.values)),
     opened_at: tx.now,
     expires_at: tx.now + 1m * minutes,
   }

@@ -27,7 +27,13 @@ data RunbookView is Json {
 
 fn view(id: Str, published: Publication) -> RunbookView {
   Publication { runbook, author, written_at, is_withdrawn } = published
-  RunbookView { id, runbook: format.Flat { value: runbook }, author, written_at, is_withdrawn }
+  RunbookView {
+    id,
+    runbook: format.Flat { value: runbook.value },
+    author,
+    written_at,
+    is_withdrawn,
+  }
 }
 
 fn list(_: SignedIn<Text>, request: Request, wanted: Wanted) -> Page<RunbookView> {
@@ -59,7 +65,12 @@ fn publish(senior: Staff<Text>, request: Request, runbook: Runbook) -> Response 
   runbook.check_templates()
   database.write(request, senior, (state, tx) => {
     id = tx.new_id()
-    published = Publication { runbook, author: access.writer_name(tx), written_at: tx.now }
+    published = Publication {
+      runbook: Frozen.of(runbook),
+      author: access.writer_name(tx),
+      written_at: tx.now,
+    }
+
     state.runbooks.insert(id, published)
     Created(view(id, published)).respond()
   })

@@ -20,8 +20,10 @@ fn is_host_name(name: Str) -> Bool {
 
 pub data Host { enrolled_at: Moment }
 
+// A runbook or a plan can be large, and is read for every command, so rows share it and don't copy
+// it.
 pub data Publication {
-  runbook: Runbook,
+  runbook: Frozen<Runbook>,
   author: Text,
   written_at: Moment,
   is_withdrawn: Bool = false,
@@ -32,7 +34,7 @@ pub data Elevation {
   holder_id: Text,
   holder_name: Text,
   values: Values,
-  plan: Plan,
+  plan: Frozen<Plan>,
   opened_at: Moment,
   expires_at: Moment,
 }

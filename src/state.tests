@@ -19,7 +19,12 @@ fn state_with(progress: Progress) -> State {
   }
 
   (opened_at, expires_at) = (Moment.epoch(), Moment.epoch() + 1h)
-  state.runbooks.put("r", Publication { runbook: written, author: "sam", written_at: opened_at })
+  state.runbooks.put("r", Publication {
+    runbook: Frozen.of(written),
+    author: "sam",
+    written_at: opened_at,
+  })
+
   steps: List<Step> = [
     Step { command: command("/one"), undo: command("/undo") },
     Step { command: command("/two") },
@@ -29,7 +34,7 @@ fn state_with(progress: Progress) -> State {
     holder_id: "1",
     holder_name: "ann",
     values: Map(),
-    plan: Plan { steps },
+    plan: Frozen.of(Plan { steps }),
     opened_at,
     expires_at,
   })
@@ -82,7 +87,7 @@ test "nobody changes a runbook" {
   })
 
   expect not is_allowed(before, 2, state => {
-    _ = state.runbooks.update("r", row => { row.runbook.max_hosts_at_once = 2 })
+    _ = state.runbooks.update("r", row => row.runbook.edit_value(it => it.max_hosts_at_once = 2))
   })
 }
 

@@ -1,0 +1,158 @@
+#!/usr/bin/env python3
+"""Tries the built server on what a simulation can't show: real commands, a real kill, a real
+shell's quoting, and the largest requests that the limits allow."""
+import http.client
+import json
+import os
+import random
+import subprocess
+import time
+from concurrent.futures import ThreadPoolExecutor
+
+MAX_BODY = 262_144
+
+
+def start():
+    settings = {"OWNER_NAME": "olga", "OWNER_PASSWORD": "a long password"}
+    started = subprocess.Popen(
+        [os.environ["PROGRAM"]],
+        env=os.environ | settings,
+        stdout=subprocess.PIPE,
+        stderr=open("server.log", "a"),
+    )
+    assert started.stdout.readline(), "the server didn't start"
+    return started
+
+
+def send(token, method, path, body=None):
+    connection = http.client.HTTPConnection("127.0.0.1", int(os.environ["PORT"]), timeout=60)
+    headers = {"content-type": "application/json"}
+    if token:
+        headers["authorization"] = f"Bearer {token}"
+    began = time.monotonic()
+    text = None if body is None else json.dumps(body, separators=(",", ":"))
+    connection.request(method, path, text, headers)
+    reply = connection.getresponse()
+    data = reply.read()
+    connection.close()
+    if (elapsed := time.monotonic() - began) > 0.2:
+        print(f"{method} {path[:60]} took {elapsed:.2f} s for {len(data)} bytes")
+    return reply.status, json.loads(data or "null")
+
+
+def call(token, method, path, body=None):
+    status, reply = send(token, method, path, body)
+    assert status < 300, (method, path, status, reply)
+    return reply
+
+
+def enroll(host):
+    return call(olga, "POST", "/hosts", {"name": host})["key"]
+
+
+def open_elevation(steps, hosts, blanks={}, values={}, at_once=1):
+    runbook = {"title": "Repair", "blanks": blanks, "steps": steps, "max_hosts_at_once": at_once}
+    runbook_id = call(olga, "POST", "/runbooks", runbook)["id"]
+    opening = {"runbook": runbook_id, "hosts": hosts, "values": values}
+    return call(olga, "POST", "/elevations", opening)["id"]
+
+
+def ask(key, elevation, command):
+    asking = {"elevation": elevation, "user": "olga", "command": command}
+    return send(key, "POST", "/agent/runs", asking)
+
+
+def report(key, run, exit_code):
+    call(key, "PUT", f"/agent/runs/{run['id']}/outcome", {"exit_code": exit_code})
+
+
+def act_as_agent(key, elevation, command):
+    """Returns whether the command was allowed."""
+    status, run = ask(key, elevation, command)
+    assert status in (201, 403), run
+    if status == 201:
+        report(key, run, subprocess.run(run["arguments"]).returncode)
+    return status == 201
+
+
+def undo_after_a_kill():
+    global server
+    key = enroll("real")
+    steps = [
+        {"command": "/bin/mkdir {folder}", "undo": {"command": "/bin/rmdir {folder}"}},
+        {"command": "/bin/sh -c 'exit 3'"},
+        {"command": "/bin/mkdir {folder}/inner"},
+    ]
+    elevation = open_elevation(steps, ["real"], {"folder": {"type": "name"}}, {"folder": "made"})
+    assert act_as_agent(key, elevation, "/bin/mkdir made") and os.path.isdir("made")
+    assert act_as_agent(key, elevation, '/bin/sh -c "exit 3"')
+
+    server.kill()
+    server.wait()
+    server = start()
+    assert not act_as_agent(key, elevation, "/bin/mkdir made/inner")
+    assert act_as_agent(key, elevation, "/bin/rmdir made") and not os.path.exists("made")
+
+
+def split_as_a_shell_does():
+    key, rng, accepted = enroll("quoting"), random.Random(1), 0
+    for _ in range(600):
+        pieces = rng.choices(["a", " ", "'", '"', "\\"] * 6 + list("$;*#~=%é!`"), k=rng.randint(1, 8))
+        line = "/bin/echo " + "".join(pieces)
+        status, reply = ask(key, "none", line)
+        if status == 400:
+            continue
+
+        accepted += 1
+        run = ask(key, open_elevation([{"command": line}], ["quoting"]), line)[1]
+        printed = subprocess.check_output(["/bin/sh", "-c", "printf '%s\\0' " + line], text=True)
+        assert run["arguments"] == printed.split("\0")[:-1], line
+    assert accepted > 100
+
+
+def largest_requests():
+    hosts = [f"{number:04}".ljust(253, "h") for number in range(1000)]
+    with ThreadPoolExecutor(8) as pool:
+        keys = list(pool.map(enroll, hosts))
+
+    # Each runbook is nearly a whole body, and its commands fill in to 4,096 bytes or nearly so.
+    many_words = "/x" + " a" * 630 + " {v}" * 2 + " " + "b" * 4
+    long_words = "/x" + " {v}" * 3 + " " + "b" * 1022
+    for template in (many_words, long_words):
+        value = "'" * 1024
+        steps = [{"command": template, "max_runs": 1000, "undo": {"command": template}}] * 100
+        blanks = {"v": {"type": "choice", "options": [value]}}
+        elevation = open_elevation(steps, hosts, blanks, {"v": value}, at_once=500)
+        command = call(olga, "GET", f"/elevations/{elevation}")["hosts"][0]["available"][0]["command"]
+
+        def begin(key):
+            status, run = ask(key, elevation, command)
+            if status == 201:
+                report(key, run, 0)
+            return status
+
+        with ThreadPoolExecutor(8) as pool:
+            statuses = list(pool.map(begin, keys))
+        assert statuses.count(201) == 500 and statuses.count(403) == 500
+
+        shown = call(olga, "GET", f"/elevations/{elevation}")
+        assert sum(len(host["available"]) for host in shown["hosts"]) == 1000
+        assert call(olga, "GET", f"/elevations/{elevation}/runs?limit=200")["items"]
+
+    for path in ("/hosts", "/runbooks", "/elevations"):
+        assert call(olga, "GET", f"{path}?limit=200")["items"]
+    for command in ("a" * (MAX_BODY - 100), "a " * (MAX_BODY // 2 - 50)):
+        assert ask(keys[0], elevation, command)[0] == 403
+    assert ask(keys[0], elevation, "a" * MAX_BODY)[0] == 413
+
+
+server = start()
+try:
+    olga = call(None, "POST", "/login", {"name": "olga", "password": "a long password"})["token"]
+    undo_after_a_kill()
+    split_as_a_shell_does()
+    largest_requests()
+    server.terminate()
+    assert server.wait(30) == 0, "the server didn't stop cleanly"
+finally:
+    server.kill()
