@@ -16,3 +16,29 @@
 5. No more hosts are partway through a runbook at once than it permits, across all its elevations.
 6. An elevation works only for the person who opened it, on the hosts that it names, until it ends.
 7. Only senior staff write runbooks, and a runbook never changes once it's written.
+
+## Other rules
+- A host is partway from its first command until it's repaired, undone or released. It stays so when
+  its elevation ends or the host is removed, since it may still be half repaired.
+- A host runs one command of an elevation at a time, and can't be partway through one runbook in two
+  elevations. Different runbooks, including a corrected copy, have separate limits.
+- A step that failed can't be tried again in that elevation, even if it has repeats left.
+- Undo goes from the latest step that was begun to the first, passing over steps that have no undo.
+  An undo that failed may be tried again within its own `max_runs`.
+- A host is stuck if it fails with nothing to undo, or an undo fails on its last try. Senior staff
+  then have to release it. To spare them that for a harmless step, give it the undo /bin/true.
+- A command that matches both a repeat and the next step counts as the next step.
+- Ending an elevation ends its undo rights too. A command that was already allowed can still be
+  reported, and the same outcome may be reported twice.
+- A retry under an idempotency key gets the first grant only while that run is unreported and the
+  elevation is open. Otherwise it gets 409 `spent`.
+- Once a runbook is withdrawn, no elevation is opened for it and no host begins it. Hosts that are
+  partway go on.
+- An agent's `user` has to be the holder's name exactly, including its case.
+- Removing a person ends their elevations. Keys that they made for hosts go on working.
+- An invitation lasts a week, and works only while its sender is senior staff. Someone who has lost
+  their password or their code is removed and invited again.
+- Runbooks, elevations and runs are kept for good. Refused commands aren't stored.
+- The limits are 256 KiB for a request, 100 steps, 1,000 runs of a command, a week for an elevation
+  and 1,000 hosts in one, 1,024 bytes for a value (255 for a name), and 4,096 for a template or a
+  command's filled arguments.
