@@ -70,6 +70,11 @@ pub data RepairIndexes {
 
 pub RepairIndexes is store.Indexes<(Text, Text), Repair> {
   fn add_keys(edit self, key: (Text, Text), repair: Repair) {
+    // The limit and its rule both count these keys, so neither would notice if one were left out.
+    claim if repair.progress.is_partway() {
+      @partway.has(repair.runbook) and @partway_host.has((repair.runbook, key.1))
+    }
+
     if not repair.progress.is_partway() { return }
     @partway.add(repair.runbook)
     @partway_host.add_unique((repair.runbook, key.1))
