@@ -41,6 +41,8 @@ test "an invitation works once, and only senior staff make one" with scenarios {
 
     people = log_in("olga").get("/people")
     expect people.int_at("items.size") == 2 and people.text_at("items.1.role") == "administrator"
+    cursor = log_in("olga").get("/people?limit=1").text_at("next")
+    expect log_in("olga").get("/people?from={cursor}").text_at("items.0.name") == "ann"
   })
 }
 
@@ -300,7 +302,7 @@ test "a failure leaves only undo rights" with scenarios {
     site = set_up()
     id = site.open(["a"])
     site.run(id, "a", [stop])
-    site.run(id, "a", [move], exit_code: 1)
+    site.run(id, "a", [move], exit_code: each(1, 256, -9))
     for command in [stop, move, restart, status] {
       expect site.refusal(id, "a", command) == "not_available"
     }
