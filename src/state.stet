@@ -232,7 +232,8 @@ pub State is saved_state.Stored {
     runs_match = runs.all_changes(before.runs, (_, old_row, new_row) => {
       (none, some(run)) = (old_row, new_row) else return true
       key = (run.elevation, run.host)
-      before.is_open(run.elevation, tx.now)
+      run.outcome is none
+        and before.is_open(run.elevation, tx.now)
         and before.elevations.get(run.elevation) is some(elevation)
         and elevation.plan.arguments(run.attempt) == run.arguments
         and before.repairs.get(key) is some(was)
@@ -250,6 +251,42 @@ pub State is saved_state.Stored {
 
     kept_runs = tx.keeps_rule("a run is only ever given its outcome, once", runs_are_fixed)
     proved require kept_runs
+
+    outcomes_count = runs.all_changes(before.runs, (_, old_row, new_row) => {
+      (some(_), some(run)) = (old_row, new_row) else return true
+      outcome = run.outcome else return true
+      key = (run.elevation, run.host)
+      before.repairs.get(key) is some(was)
+        and repairs.get(key) is some(repair)
+        and follows_exit_code(was.progress, repair.progress, run.attempt, outcome.exit_code)
+    })
+
+    kept_outcomes = tx.keeps_rule("a run's exit code decides its host's progress", outcomes_count)
+    proved require kept_outcomes
+
+    failures_are_final = repairs.all_changes(before.repairs, (_, old_row, new_row) => {
+      (some(was), some(repair)) = (old_row, new_row) else return true
+      not has_failed(was.progress) or has_failed(repair.progress) or repair.progress is :released
+    })
+
+    kept_failures = tx.keeps_rule("a host that has failed only runs undos", failures_are_final)
+    proved require kept_failures
+  }
+}
+
+// A host that was released while its command ran stays released.
+fn follows_exit_code(from: Progress, to: Progress, attempt: Attempt, exit_code: Int) -> Bool {
+  if from is :released { return to is :released }
+  from == :running(attempt)
+    and if exit_code == 0 { to is :succeeded(_) | :repaired | :undone } else { to is :failed(_) }
+}
+
+// This doesn't ask what's available, so that it doesn't share a mistake in the order of steps.
+fn has_failed(progress: Progress) -> Bool {
+  match progress {
+    :failed(_) | :undone => true
+    :running(attempt) | :succeeded(attempt) => attempt.is_undo
+    :waiting | :repaired | :released => false
   }
 }
 

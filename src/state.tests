@@ -65,6 +65,11 @@ fn begin(edit state: State, attempt: Attempt, program: Str) {
   state.runs.put("1", run_of(attempt, program))
 }
 
+fn report(edit state: State, exit_code: Int) {
+  outcome = Outcome { exit_code, reported_at: Moment.epoch() }
+  _ = state.runs.update("1", run => { run.outcome = outcome })
+}
+
 test "only senior staff invite, change hosts and runbooks, or release a host" {
   (role, before) = (each(0, 1), state_with(:waiting))
   host = Host { enrolled_at: Moment.epoch() }
@@ -143,4 +148,38 @@ test "the record of a run can't be rewritten" {
   outcome = Outcome { exit_code: 1, reported_at: Moment.epoch() }
   before.runs.put("1", Run { ..run_of(first, "/one"), outcome })
   expect not is_allowed(before, 2, state => state.runs.put("1", run_of(first, "/one")))
+}
+
+fn may_report(before: State, exit_code: Int, next: Progress) -> Bool {
+  is_allowed(before, 0, state => {
+    report(edit state, exit_code)
+    state.set_progress("e", "a", next)
+  })
+}
+
+test "an exit code of 0 is a success, and any other is a failure" {
+  exit_code = each(0, 1, 256, -9)
+  var before = state_with(:succeeded(first))
+  begin(edit before, second, "/two")
+  expect may_report(before, exit_code, :succeeded(second)) == (exit_code == 0)
+  expect may_report(before, exit_code, :repaired) == (exit_code == 0)
+  expect may_report(before, exit_code, :failed(second)) == (exit_code != 0)
+  expect not may_report(before, exit_code, :running(second))
+}
+
+test "an outcome counts only for the command that's running" {
+  var before = state_with(:running(second))
+  before.runs.put("1", run_of(first, "/one"))
+  expect not may_report(before, 0, :repaired)
+
+  before.set_progress("e", "a", :released)
+  expect may_report(before, each(0, 1), :released)
+  expect not may_report(before, 0, :succeeded(first))
+}
+
+test "a run can't begin with an outcome" {
+  expect not is_allowed(state_with(:waiting), 0, state => {
+    begin(edit state, first, "/one")
+    report(edit state, 1)
+  })
 }
