@@ -264,6 +264,18 @@ pub State is saved_state.Stored {
     kept_outcomes = tx.keeps_rule("a run's exit code decides its host's progress", outcomes_count)
     proved require kept_outcomes
 
+    is_on_record = repairs.all_changes(before.repairs, (key, old_row, new_row) => {
+      match (old_row?.progress, new_row?.progress) {
+        (_, some(:running(_))) => outcomes_owed_change(before, after, key) == 1
+        (_, some(:released)) => true
+        (some(:running(_)), _) => outcomes_owed_change(before, after, key) == -1
+        else => true
+      }
+    })
+
+    kept_record = tx.keeps_rule("a command begins with a run, and ends with a report", is_on_record)
+    proved require kept_record
+
     failures_are_final = repairs.all_changes(before.repairs, (_, old_row, new_row) => {
       (some(was), some(repair)) = (old_row, new_row) else return true
       not has_failed(was.progress) or has_failed(repair.progress) or repair.progress is :released
@@ -272,6 +284,13 @@ pub State is saved_state.Stored {
     kept_failures = tx.keeps_rule("a host that has failed only runs undos", failures_are_final)
     proved require kept_failures
   }
+}
+
+// How many more of this repair's runs are unreported after the change than before it.
+fn outcomes_owed_change(before: State, after: State, repair: (Text, Text)) -> i128 {
+  after.runs.total_change(before.runs, run => {
+    if (run.elevation, run.host) == repair and run.outcome is none { 1 } else { 0 }
+  })
 }
 
 // A host that was released while its command ran stays released.

@@ -45,24 +45,29 @@ fn state_with(progress: Progress) -> State {
   state
 }
 
-fn is_allowed(before: State, role: Int = 0, make_edit: fn(edit State)) -> Bool {
+// The name of the first rule that the edit breaks.
+fn broken_rule(before: State, role: Int = 0, make_edit: fn(edit State)) -> Text? {
   var after = copy before, tx = saved_state.fake_tx("1", Moment.epoch(), role)
   make_edit(edit after)
   saved_state.run_rules(before, after, edit tx)
-  tx.broken_rule is none
+  tx.broken_rule.map(rule => "{rule.text()}")
 }
 
-fn may_go(from: Progress, to: Progress, role: Int = 0) -> Bool {
-  is_allowed(state_with(from), role, state => state.set_progress("e", "a", to))
+fn is_allowed(before: State, role: Int = 0, make_edit: fn(edit State)) -> Bool {
+  broken_rule(before, role, make_edit) is none
+}
+
+fn rule_against(from: Progress, to: Progress, role: Int = 0) -> Text? {
+  broken_rule(state_with(from), role, state => state.set_progress("e", "a", to))
 }
 
 fn run_of(attempt: Attempt, program: Str) -> Run {
   Run { elevation: "e", host: "a", attempt, arguments: [program], allowed_at: Moment.epoch() }
 }
 
-fn begin(edit state: State, attempt: Attempt, program: Str) {
-  state.set_progress("e", "a", :running(attempt))
-  state.runs.put("1", run_of(attempt, program))
+fn begin(edit state: State, attempt: Attempt, program: Str, host: Str = "a") {
+  state.set_progress("e", host, :running(attempt))
+  state.runs.put("1", Run { ..run_of(attempt, program), host })
 }
 
 fn report(edit state: State, exit_code: Int) {
@@ -80,7 +85,7 @@ test "only senior staff invite, change hosts and runbooks, or release a host" {
 
   expect is_allowed(before, role, state => state.inviters.put("2", "1")) == (role == 1)
   expect not is_allowed(before, role, state => state.inviters.put("2", "3"))
-  expect may_go(:failed(first), :released, role) == (role == 1)
+  expect (rule_against(:failed(first), :released, role) is none) == (role == 1)
 }
 
 test "nobody changes a runbook" {
@@ -109,25 +114,27 @@ test "an elevation can only be ended" {
 }
 
 test "progress never skips, goes back or forgets a failure" {
-  expect may_go(:succeeded(first), :running(second))
-    and may_go(:failed(second), :running(first_undo))
-  expect not may_go(:waiting, :running(second))
-  expect not may_go(
-    :succeeded(first),
-    each(Progress.waiting, :running(first), :running(first_undo), :repaired, :undone),
-  )
-  expect not may_go(:failed(first), each(Progress.running(second), :succeeded(first), :undone))
-  expect not may_go(each(Progress.repaired, :undone, :released), :running(first))
+  expect is_allowed(state_with(:succeeded(first)), 0, state => begin(edit state, second, "/two"))
+  expect is_allowed(state_with(:failed(second)), 0, state => begin(edit state, first_undo, "/undo"))
+
+  rule = "a host's progress follows the plan, and never goes back"
+  expect rule_against(:waiting, :running(second)) == rule
+  for to in [Progress.waiting, :running(first), :running(first_undo), :repaired, :undone] {
+    expect rule_against(:succeeded(first), to) == rule
+  }
+
+  for to in [Progress.running(second), :succeeded(first), :undone] {
+    expect rule_against(:failed(first), to) == rule
+  }
+
+  expect rule_against(each(Progress.repaired, :undone, :released), :running(first)) == rule
 }
 
 test "a second host can't begin while the first is partway" {
-  expect is_allowed(
-    state_with(:repaired),
-    0,
-    state => state.set_progress("e", "b", :running(first)),
-  )
+  expect is_allowed(state_with(:repaired), 0, state => begin(edit state, first, "/one", "b"))
   before = state_with(each(Progress.running(first), :succeeded(first), :failed(first_undo)))
-  expect not is_allowed(before, 2, state => state.set_progress("e", "b", :running(first)))
+  expect broken_rule(before, 2, state => begin(edit state, first, "/one", "b"))
+    == "no more hosts are partway than the runbook permits"
 }
 
 test "a run has an available step's arguments, in an open elevation" {
@@ -182,4 +189,19 @@ test "a run can't begin with an outcome" {
     begin(edit state, first, "/one")
     report(edit state, 1)
   })
+}
+
+test "a host starts running only with one run of its own, and stops only with its report" {
+  rule = "a command begins with a run, and ends with a report"
+  expect rule_against(:waiting, :running(first)) == rule
+  expect broken_rule(state_with(:waiting), 0, state => {
+    begin(edit state, first, "/one")
+    state.runs.put("2", run_of(first, "/one"))
+  }) == rule
+
+  for to in [Progress.succeeded(second), :failed(second), :repaired] {
+    expect rule_against(:running(second), to, 2) == rule
+  }
+
+  expect rule_against(:running(second), :released, 1) is none
 }
