@@ -1,6 +1,7 @@
 // The types that a runbook's blanks can have, and filling them in.
 import json { Json }
-import ./command_line { Piece, Word }
+import ./command_line { Word }
+import ./grammar { Symbol }
 
 const max_value_bytes = 1_024
 
@@ -106,23 +107,26 @@ pub fn check_values(kinds: Map<Text, Kind>, values: Values) {
 // A template is split before it's filled, so a value can't add an argument.
 pub fn fill(template: [Word], values: Values) -> List<Text> {
   claim result.size == template.size
-  claim every at in 0..template.size { result[at].bytes == filled(template[at].pieces, values) }
+  claim every at in 0..template.size { result[at].bytes == filled(template[at].symbols(), values) }
 
   template.map(word => fill_word(word, values))
 }
 
-pub spec fn filled(pieces: [Piece], values: Values) -> [u8] {
-  pieces.flat_map(piece => match piece {
-    :text(text) => text.bytes
-    :blank(name) => (values.get(name) else "").bytes
+pub spec fn filled(argument: [Symbol], values: Values) -> [u8] {
+  argument.flat_map(symbol => match symbol {
+    :byte(byte) => [byte]
+    :blank(name) => (values.get(name.utf8() else "") else "").bytes
   })
 }
 
 fn fill_word(word: Word, values: Values) -> Text {
-  claim result.bytes == filled(word.pieces, values)
+  claim result.bytes == filled(word.symbols(), values)
 
   var argument = ""
-  for piece in word.pieces {
+  for at, piece in word.pieces {
+    invariant argument.bytes == filled(word.pieces[..at].flat_map(done => done.symbols()), values)
+
+    prove if piece is :text(text) { filled(grammar.of_bytes(text.bytes), values) == text.bytes }
     match piece {
       :text(text) => argument.add(text)
       :blank(name) => argument.add(values.get(name) else panic("every blank has a value"))

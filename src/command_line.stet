@@ -2,6 +2,7 @@
 //
 // The quoting is a POSIX shell's. Whatever a shell would expand or act on is refused, where shlex
 // would pass it through, so a line that's accepted has the same arguments here as in a shell.
+import ./grammar { Quotes, Reading, Symbol }
 
 pub type Piece = text(Text) | blank(Text)
 
@@ -19,6 +20,13 @@ pub table SyntaxError | message: Literal {
 
 // Returns a command's arguments, beginning with its program.
 pub fn split(line: Str) -> List<Text> {
+  spec meaning = grammar.arguments(line.chars.remaining(), has_blanks: false)
+  claim if succeeds {
+    meaning == result.map(argument => grammar.of_bytes(argument.bytes))
+  } else {
+    meaning is none
+  }
+
   read_words(line, has_blanks: false).map(word => match word.pieces {
     [] => ""
     [:text(text)] => copy text
@@ -27,13 +35,41 @@ pub fn split(line: Str) -> List<Text> {
 }
 
 // Like `split`, but {name} is a blank, unless it's in single quotes.
-pub fn split_template(line: Str) -> List<Word> { read_words(line, has_blanks: true) }
+pub fn split_template(line: Str) -> List<Word> {
+  spec meaning = grammar.arguments(line.chars.remaining(), has_blanks: true)
+  claim if succeeds { meaning == result.map(word => word.symbols()) } else { meaning is none }
+
+  read_words(line, has_blanks: true)
+}
+
+pub spec fn Word.symbols(self) -> [Symbol] { @pieces.flat_map(piece => piece.symbols()) }
+
+pub spec fn Piece.symbols(self) -> [Symbol] {
+  match self {
+    :text(text) => grammar.of_bytes(text.bytes)
+    :blank(name) => [Symbol.blank(name.bytes)]
+  }
+}
 
 type Scanner { characters: List<Char>, has_blanks: Bool, at: Size = 0 }
 
+spec fn Scanner.rest(self) -> [Char] { @characters[min(@at, @characters.size)..] }
+
+// How the grammar would finish this word from here. Nothing that the scanner reads changes that.
+spec fn Scanner.reading(self, word: Word, quotes: Quotes) -> Reading? {
+  grammar.read_argument(word.symbols(), @rest(), quotes, @has_blanks)
+}
+
 fn read_words(line: Str, has_blanks: Bool) -> List<Word> {
+  spec meaning = grammar.arguments(line.chars.remaining(), has_blanks)
+  claim if succeeds { meaning == result.map(word => word.symbols()) } else { meaning is none }
+
   var scanner = Scanner { characters: line.char_list(), has_blanks }, words = List<Word>()
   while scanner.peek() is some(character) {
+    invariant scanner.has_blanks == has_blanks
+    invariant meaning
+      == grammar.after_arguments(words.map(word => word.symbols()), scanner.rest(), has_blanks)
+
     if character is ' ' | '\t' { scanner.at += 1 } else { words.push(scanner.read_word()) }
   }
 
@@ -51,8 +87,17 @@ fn Scanner.next(edit self, if_missing: SyntaxError) -> Char {
 }
 
 fn Scanner.read_word(edit self) -> Word {
+  spec meaning = old grammar.read_argument([], @rest(), :bare, @has_blanks)
+  claim if succeeds {
+    meaning == Reading { argument: result.symbols(), rest: @rest() }
+  } else {
+    meaning is none
+  }
+
   var word = Word {}
   while @peek() is some(ahead) and ahead is not ' ' | '\t' {
+    invariant meaning == @reading(word, :bare)
+
     match @next(:empty) {
       '\'' => @read_single_quoted(edit word)
       '"' => @read_double_quoted(edit word)
@@ -67,7 +112,12 @@ fn Scanner.read_word(edit self) -> Word {
 }
 
 fn Scanner.read_single_quoted(edit self, edit word: Word) {
+  spec meaning = old @reading(word, :single)
+  claim if succeeds { meaning == @reading(word, :bare) } else { meaning is none }
+
   loop {
+    invariant meaning == @reading(word, :single)
+
     character = @next(:open_quote)
     if character == '\'' { return }
     word.add(character)
@@ -75,7 +125,12 @@ fn Scanner.read_single_quoted(edit self, edit word: Word) {
 }
 
 fn Scanner.read_double_quoted(edit self, edit word: Word) {
+  spec meaning = old @reading(word, :double)
+  claim if succeeds { meaning == @reading(word, :bare) } else { meaning is none }
+
   loop {
+    invariant meaning == @reading(word, :double)
+
     match @next(:open_quote) {
       '"' => return
       '$' | '`' | '!' => fail SyntaxError.shell_syntax
@@ -87,11 +142,24 @@ fn Scanner.read_double_quoted(edit self, edit word: Word) {
 }
 
 fn Scanner.read_blank(edit self) -> Text {
+  spec rest = old @rest()
+  claim match grammar.blank_name(rest) {
+    some(name) =>
+      succeeds and result.bytes == grammar.utf8(name) and @rest() == rest[name.size + 1..]
+    none => fails
+  }
+
   var name = ""
+  spec var count = 0
   loop {
+    invariant 0 <= count <= rest.size and @rest() == rest[count..]
+    invariant name.bytes == grammar.utf8(rest[..count])
+    invariant every at in 0..count { rest[at] != '}' and not rest[at].is_unsafe_to_print() }
+
     character = @next(:open_blank)
     if character == '}' { return name }
     name.push_char(character)
+    spec count += 1
   }
 }
 
@@ -103,6 +171,8 @@ fn is_ordinary(character: Char) -> Bool {
 }
 
 fn Word.add(edit self, character: Char) {
+  claim @symbols() == (old self).symbols() + grammar.literal(character)
+
   var text = ""
   if @pieces.last() is some(:text(_)) and @pieces.pop() is some(:text(earlier)) { text = earlier }
   text.push_char(character)

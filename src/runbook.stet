@@ -3,6 +3,7 @@ import error
 import json { Json }
 import ./blanks { Kinds, Values }
 import ./command_line { Word }
+import ./grammar
 import ./plan { Command, Plan, RunLimit }
 
 const max_command_bytes = 4_096
@@ -63,11 +64,11 @@ pub fn Runbook.plan(self, values: Values) -> Plan {
 }
 
 spec fn is_filled(command: Command, template: Str, max_runs: RunLimit, values: Values) -> Bool {
-  words = command_line.split_template(template) catch _ { return false }
+  words = grammar.arguments(template.chars.remaining(), has_blanks: true) else return false
   command.max_runs == max_runs
     and command.arguments.size == words.size
     and every at in 0..words.size {
-      command.arguments[at].bytes == blanks.filled(words[at].pieces, values)
+      command.arguments[at].bytes == blanks.filled(words[at], values)
     }
 }
 
