@@ -1,5 +1,6 @@
 // What a command line or a template means. Only claims use this, and it shares no code with the
 // scanner in command_line.stet that's proved to follow it.
+part proofs/grammar
 
 // An argument is a list of these. A command line's have no blanks.
 pub spec type Symbol = byte(u8) | blank(List<u8>)
@@ -65,9 +66,9 @@ pub spec fn first_unit(rest: [Char], quotes: Quotes, has_blanks: Bool) -> Unit? 
     (:bare, '\'') => Unit { size: 1, symbols: [], quotes: :single }
     (:bare, '"') => Unit { size: 1, symbols: [], quotes: :double }
     (:bare, '\\') => {
-      escaped = try rest.get(1)
-      if escaped.is_unsafe_to_print() { return none }
-      Unit { size: 2, symbols: literal(escaped), quotes }
+      second = try rest.get(1)
+      if second.is_unsafe_to_print() { return none }
+      Unit { size: 2, symbols: literal(second), quotes }
     }
     (:double, '\\') if rest.get(1) is some('$' | '`' | '"' | '\\') => Unit {
       size: 2,
@@ -105,3 +106,49 @@ pub spec fn utf8(characters: [Char]) -> [u8] {
 pub spec fn literal(character: Char) -> [Symbol] { of_bytes("{character}".bytes) }
 
 pub spec fn of_bytes(bytes: [u8]) -> [Symbol] { bytes.map(byte => Symbol.byte(byte)) }
+
+// ## What a mistake in the grammar mustn't do
+
+// No line break or hidden character gets through, however it's quoted.
+pub proof fn hides_nothing(line: [Char], has_blanks: Bool) {
+  claim if arguments(line, has_blanks) is not none { is_visible(line) }
+
+  rest_is_visible([], line, has_blanks)
+}
+
+// Without quotes or backslashes, a line can't chain, redirect or expand anything.
+pub proof fn refuses_bare_syntax(line: [Char], character: Char) {
+  require every other in line { other is not '\'' | '"' | '\\' }
+  require line.has(character) and character is ';' | '|' | '&' | '<' | '>' | '$' | '`' | '*'
+  claim arguments(line, has_blanks: false) is none
+
+  rest_is_refused([], line, character)
+}
+
+// Whatever printable arguments a step has, there's a line that asks for just those. Spaces and
+// quotes in one of them don't end it.
+pub proof fn quoting_reads_back(command: [List<Char>], has_blanks: Bool) {
+  require command.size > 0, every argument in command { is_printable(argument) }
+  claim arguments(quoted(command), has_blanks) == command.map(argument => literals(argument))
+
+  rest_reads_back([], command, has_blanks)
+}
+
+spec fn is_printable(text: [Char]) -> Bool {
+  every character in text { not character.is_unsafe_to_print() }
+}
+
+spec fn is_visible(text: [Char]) -> Bool {
+  every character in text { character == '\t' or not character.is_unsafe_to_print() }
+}
+
+spec fn literals(text: [Char]) -> [Symbol] { text.flat_map(character => literal(character)) }
+
+// Each argument in single quotes, followed by a space.
+spec fn quoted(command: [List<Char>]) -> [Char] {
+  command.flat_map(argument => ['\''] + escaped(argument) + ['\'', ' '])
+}
+
+spec fn escaped(text: [Char]) -> [Char] {
+  text.flat_map(character => if character == '\'' { ['\'', '\\', '\'', '\''] } else { [character] })
+}

@@ -5,6 +5,8 @@ import http.client
 import json
 import os
 import random
+import shlex
+import string
 import subprocess
 import time
 from concurrent.futures import ThreadPoolExecutor
@@ -94,6 +96,11 @@ def undo_after_a_kill():
     assert act_as_agent(key, elevation, "/bin/rmdir made") and not os.path.exists("made")
 
 
+def split_by_shell(line):
+    printed = subprocess.check_output(["/bin/sh", "-c", "printf '%s\\0' " + line], text=True)
+    return printed.split("\0")[:-1]
+
+
 def split_as_a_shell_does():
     key, rng, accepted = enroll("quoting"), random.Random(1), 0
     for _ in range(600):
@@ -105,9 +112,22 @@ def split_as_a_shell_does():
 
         accepted += 1
         run = ask(key, open_elevation([{"command": line}], ["quoting"]), line)[1]
-        printed = subprocess.check_output(["/bin/sh", "-c", "printf '%s\\0' " + line], text=True)
-        assert run["arguments"] == printed.split("\0")[:-1], line
+        assert run["arguments"] == split_by_shell(line), line
     assert accepted > 100
+
+
+def quote_each_mark_as_a_shell_does():
+    key = enroll("marks")
+    for mark in string.punctuation:
+        for form in ("X", "aXb", r"\X", "'X'", r"'\X'", '"X"', r'"\X"'):
+            line = "/bin/echo " + form.replace("X", mark)
+            if ask(key, "none", line)[0] == 400:
+                assert form != r"\X", line
+                continue
+
+            arguments = split_by_shell(line)
+            elevation = open_elevation([{"command": shlex.join(arguments)}], ["marks"])
+            assert ask(key, elevation, line)[1].get("arguments") == arguments, line
 
 
 def largest_requests():
@@ -151,6 +171,7 @@ try:
     olga = call(None, "POST", "/login", {"name": "olga", "password": "a long password"})["token"]
     undo_after_a_kill()
     split_as_a_shell_does()
+    quote_each_mark_as_a_shell_does()
     largest_requests()
     server.terminate()
     assert server.wait(30) == 0, "the server didn't stop cleanly"
