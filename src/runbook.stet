@@ -35,21 +35,7 @@ pub fn Runbook.check_templates(self) {
 
 // Fills in every command, once for a whole elevation. Fails with 400 if a value is wrong.
 pub fn Runbook.plan(self, values: Values) -> Plan {
-  claim if succeeds {
-    every name, kind in @blanks { values.get(name) is some(value) and kind.accepts(value) }
-  }
-
-  claim if succeeds {
-    result.steps.size == @steps.size and every at in 0..@steps.size {
-      (step, planned) = (@steps[at], result.steps[at])
-      is_filled(planned.command, step.command, step.max_runs, values)
-        and match (planned.undo, step.undo) {
-          (some(command), some(undo)) => is_filled(command, undo.command, undo.max_runs, values)
-          (none, none) => true
-          else => false
-        }
-    }
-  }
+  claim if succeeds { @is_filled_as(result, values) }
 
   blanks.check_values(@blanks, values) catch e { fail bad_value(e) }
 
@@ -61,6 +47,23 @@ pub fn Runbook.plan(self, values: Values) -> Plan {
   }
 
   Plan { steps }
+}
+
+// Whether each value has its blank's type, and the plan is this runbook with those values
+// throughout.
+pub spec fn Runbook.is_filled_as(self, plan: Plan, values: Values) -> Bool {
+  every name, kind in @blanks { values.get(name) is some(value) and kind.accepts(value) }
+    and every name, _ in values { @blanks.has(name) }
+    and plan.steps.size == @steps.size
+    and every at in 0..@steps.size {
+      (step, planned) = (@steps[at], plan.steps[at])
+      is_filled(planned.command, step.command, step.max_runs, values)
+        and match (planned.undo, step.undo) {
+          (some(command), some(undo)) => is_filled(command, undo.command, undo.max_runs, values)
+          (none, none) => true
+          else => false
+        }
+    }
 }
 
 spec fn is_filled(command: Command, template: Str, max_runs: RunLimit, values: Values) -> Bool {

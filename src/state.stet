@@ -180,6 +180,36 @@ pub State is saved_state.Stored {
       tx.keeps_rule("a runbook never changes, and stays withdrawn", runbooks_are_fixed)
     proved require kept_runbooks
 
+    within_runbook = elevations.all_changes(before.elevations, (_, _, new_row) => {
+      elevation = new_row else return true
+      before.runbooks.get(elevation.runbook) is some(published)
+        and not published.is_withdrawn
+        and elevation.opened_at == tx.now
+        and elevation.expires_at <= tx.now + 1m * published.runbook.max_minutes
+    })
+
+    kept_minutes =
+      tx.keeps_rule("an elevation is for a current runbook, within its minutes", within_runbook)
+    proved require kept_minutes
+
+    // A new elevation's plan is its runbook, filled with the values that it saves. This is proved
+    // but not checked, since that would fill in every command a second time.
+    proved require tx.skips_proof or every id: Text {
+      if before.elevations.row(id) is none and elevations.row(id) is some(elevation) {
+        runbooks.row(elevation.runbook) is some(published)
+          and published.runbook.is_filled_as(elevation.plan, elevation.values)
+      }
+    }
+
+    is_own = elevations.all_changes(before.elevations, (_, _, new_row) => {
+      elevation = new_row else return true
+      elevation.holder_id == tx.user_id
+        and tx.members.get(tx.user_id)?.name == elevation.holder_name
+    })
+
+    kept_holder = tx.keeps_rule("an elevation's holder is the person who opens it", is_own)
+    proved require kept_holder
+
     terms_are_fixed = elevations.all_old_rows(before.elevations, _ => false)
     kept_terms =
       tx.keeps_rule("an elevation keeps its holder, values, commands and expiry", terms_are_fixed)
@@ -187,7 +217,9 @@ pub State is saved_state.Stored {
 
     endings_are_final = leases.all_changes(before.leases, (id, _, new_row) => {
       lease = new_row else return true
-      not before.elevations.has(id) and elevations.get(id)?.expires_at == lease.expires_at
+      not before.elevations.has(id)
+        and elevations.get(id) is some(elevation)
+        and lease == Lease { holder_id: elevation.holder_id, expires_at: elevation.expires_at }
     })
 
     kept_endings =

@@ -1,5 +1,6 @@
 // These tests break each rule in `State.rules` on purpose. The routes never do, so nothing else
 // would notice if a rule were weakened.
+import server/members
 import ./plan { Command, Step }
 import ./runbook
 
@@ -45,12 +46,15 @@ fn state_with(progress: Progress) -> State {
   state
 }
 
-// The name of the first rule that the edit breaks.
+fn first_broken_rule(before: State, after: State, edit tx: Tx) -> Text? {
+  saved_state.run_rules(before, after, edit tx)
+  tx.broken_rule.map(rule => "{rule.text()}")
+}
+
 fn broken_rule(before: State, role: Int = 0, make_edit: fn(edit State)) -> Text? {
   var after = copy before, tx = saved_state.fake_tx("1", Moment.epoch(), role)
   make_edit(edit after)
-  saved_state.run_rules(before, after, edit tx)
-  tx.broken_rule.map(rule => "{rule.text()}")
+  first_broken_rule(before, after, edit tx)
 }
 
 fn is_allowed(before: State, role: Int = 0, make_edit: fn(edit State)) -> Bool {
@@ -99,6 +103,40 @@ test "nobody changes a runbook" {
   expect not is_allowed(before, 2, state => {
     _ = state.runbooks.update("r", row => row.runbook.edit_value(it => it.max_hosts_at_once = 2))
   })
+}
+
+// Ann opens a copy of elevation e, with this change to it.
+fn rule_against_opening(before: State, change: fn(edit Elevation, edit Lease)) -> Text? {
+  var joining = saved_state.fake_tx("", Moment.epoch())
+  ann = members.add_account(edit joining, "ann", members.no_password(), database)
+  var tx = saved_state.fake_tx(ann.id, Moment.epoch()), after = copy before
+  swap(edit tx.members, edit joining.members)
+
+  sample = before.elevations.get("e") else panic("every test has elevation e")
+  var elevation = Elevation { ..sample, holder_id: ann.id }
+  var lease = Lease { holder_id: ann.id, expires_at: elevation.expires_at }
+  change(edit elevation, edit lease)
+  after.elevations.put("new", elevation)
+  after.leases.put("new", lease)
+  first_broken_rule(before, after, edit tx)
+}
+
+test "an elevation is opened in its holder's name, for no longer than a current runbook allows" {
+  var before = state_with(:waiting)
+  expect rule_against_opening(before, (_, _) => {}) is none
+
+  holder = "an elevation's holder is the person who opens it"
+  expect rule_against_opening(before, (row, _) => { row.holder_id = "other" }) == holder
+  expect rule_against_opening(before, (row, _) => { row.holder_name = "root" }) == holder
+  expect rule_against_opening(before, (_, lease) => { lease.holder_id = "other" }) is not none
+  expect rule_against_opening(before, (_, lease) => { lease.expires_at += 1ms }) is not none
+
+  terms = "an elevation is for a current runbook, within its minutes"
+  expect rule_against_opening(before, (row, _) => { row.expires_at += 1ms }) == terms
+  expect rule_against_opening(before, (row, _) => { row.opened_at += 1ms }) == terms
+  expect rule_against_opening(before, (row, _) => { row.runbook = "other" }) == terms
+  _ = before.runbooks.update("r", row => { row.is_withdrawn = true })
+  expect rule_against_opening(before, (_, _) => {}) == terms
 }
 
 test "an elevation can only be ended" {
