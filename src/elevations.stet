@@ -170,4 +170,6 @@ fn close(caller: SignedIn<Text>, request: Request, id: Str) -> Response {
   })
 }
 
-fn expire(edit state: State, edit _tx: Tx, id: Str) { state.leases.remove(id) }
+fn expire(edit state: State, edit tx: Tx, id: Str) {
+  if not state.is_open(id, tx.now) { state.leases.remove(id) }
+}

@@ -67,6 +67,9 @@ fn set_role(senior: Staff<Text>, request: Request, id: Str, new: NewRole) -> Res
 
 fn remove(senior: Staff<Text>, request: Request, id: Str) -> Response {
   database.write(request, senior, (state, tx) => {
+    // A proof can't tell this from the caller's type.
+    if not access.is_senior(tx.role) { fail error.forbidden() }
+
     members.remove_account(edit tx, id, members.as_staff(senior), database)
     state.inviters.remove(id)
     for elevation in state.leases.all_with_key(it => it.holder, id).keys() {

@@ -169,6 +169,25 @@ pub State is saved_state.Stored {
       ),
     )
 
+    ended_rightly = leases.all_changes(before.leases, (id, _, _) => {
+      not before.is_open(id, tx.now) or is_holder_or_senior(before, id, tx)
+    })
+
+    kept_closing =
+      tx.keeps_rule("only its holder or senior staff end an elevation early", ended_rightly)
+    proved require kept_closing
+
+    moved_rightly = repairs.all_changes(before.repairs, ((id, _), old_row, new_row) => {
+      (some(was), some(repair)) = (old_row, new_row) else return true
+      is_agents_move = (was.progress is :running(_) or repair.progress is :running(_))
+        and repair.progress is not :released
+      is_agents_move or is_holder_or_senior(before, id, tx)
+    })
+
+    kept_moves =
+      tx.keeps_rule("only its holder or senior staff finish or abort a repair", moved_rightly)
+    proved require kept_moves
+
     runbooks_are_fixed = runbooks.all_changes(before.runbooks, (_, old_row, new_row) => {
       was = old_row else return true
       new_row is some(row)
@@ -316,6 +335,11 @@ pub State is saved_state.Stored {
     kept_failures = tx.keeps_rule("a host that has failed only runs undos", failures_are_final)
     proved require kept_failures
   }
+}
+
+// This doesn't call access.stet, so that it doesn't share a mistake with the routes.
+fn is_holder_or_senior(state: State, elevation: Str, tx: Tx) -> Bool {
+  tx.role >= 1 or state.elevations.get(elevation)?.holder_id == tx.user_id
 }
 
 // How many more of this repair's runs are unreported after the change than before it.

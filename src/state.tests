@@ -92,6 +92,21 @@ test "only senior staff invite, change hosts and runbooks, or release a host" {
   expect (rule_against(:failed(first), :released, role) is none) == (role == 1)
 }
 
+test "another administrator can't close, finish or abort, and a job only ends what has expired" {
+  (user, role) = each(("1", 0), ("2", 0), ("2", 1), ("", 0))
+  (now, verb) = (Moment.epoch() + each(1h - 1ms, 1h), each("close", "finish", "abort"))
+  before = state_with(:succeeded(second))
+  var after = copy before, tx = saved_state.fake_tx(user, now, role)
+  match verb {
+    "close" => after.leases.remove("e")
+    "finish" => after.set_progress("e", "a", :repaired)
+    else => after.set_progress("e", "a", :failed(second))
+  }
+
+  expect (first_broken_rule(before, after, edit tx) is none)
+    == (user == "1" or role == 1 or (verb == "close" and now == Moment.epoch() + 1h))
+}
+
 test "nobody changes a runbook" {
   var before = state_with(:waiting)
   _ = before.runbooks.update("r", row => { row.is_withdrawn = true })
