@@ -21,11 +21,15 @@ pub fn elevation(state: State, person_id: Str, rank: Int, id: Str) -> Elevation 
     state.elevations.row(id) is some(row) and identical(row, result)
   }
 
-  claim if succeeds { result.holder_id == person_id or rank >= 1 }
+  claim succeeds == may_see(state, person_id, rank, id)
 
   found = error.found(state.elevations.get(id))
   if found.holder_id != person_id and not is_senior(rank) { fail error.not_found() }
   found
+}
+
+pub spec fn may_see(state: State, person_id: Str, rank: Int, id: Str) -> Bool {
+  state.elevations.row(id) is some(row) and (row.holder_id == person_id or rank >= 1)
 }
 
 // The name of the person who is making this change.

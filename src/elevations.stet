@@ -73,7 +73,7 @@ fn host_view(state: State, plan: Plan, is_open: Bool, host: Str, repair: Repair)
   }
 }
 
-data Details is Json { summary: format.Flat<Summary>, hosts: List<HostView> }
+pub data Details is Json { summary: format.Flat<Summary>, hosts: List<HostView> }
 
 fn details(state: State, id: Str, elevation: Elevation, now: Moment) -> Details {
   overall = summary(state, id, elevation, now)
@@ -84,28 +84,54 @@ fn details(state: State, id: Str, elevation: Elevation, now: Moment) -> Details 
   Details { summary: format.Flat { value: overall }, hosts }
 }
 
+fn summaries_for(
+  state: State,
+  person_id: Str,
+  rank: Int,
+  wanted: Wanted,
+  now: Moment,
+) -> Page<Summary> {
+  claim every item in result.items {
+    access.may_see(state, person_id, rank, item.id)
+      and state.elevations.row(item.id) is some(row)
+      and identical(item, summary(state, item.id, row, now))
+  }
+
+  page = if access.is_senior(rank) {
+    all = state.elevations.all().reversed()
+    all.page(wanted.from, wanted.limit, (id, row) => summary(state, id, row, now))
+  } else {
+    own = state.elevations.all_with_key(it => it.holder, person_id).reversed()
+    own.page(wanted.from, wanted.limit, (id, row) => summary(state, id, row, now))
+  }
+
+  Page { items: page.items, next: page.next }
+}
+
+pub fn details_for(state: State, person_id: Str, rank: Int, id: Str, now: Moment) -> Details {
+  claim succeeds == access.may_see(state, person_id, rank, id)
+
+  details(state, id, access.elevation(state, person_id, rank, id), now)
+}
+
 // ## Routes
 
 fn list(caller: SignedIn<Text>, request: Request, wanted: Wanted) -> Page<Summary> {
-  now = Clock.now()
-  database.read(request, state => {
-    page = if access.is_senior(caller.role) {
-      all = state.elevations.all().reversed()
-      all.page(wanted.from, wanted.limit, (id, row) => summary(state, id, row, now))
-    } else {
-      own = state.elevations.all_with_key(it => it.holder, caller.id).reversed()
-      own.page(wanted.from, wanted.limit, (id, row) => summary(state, id, row, now))
-    }
+  claim before summaries_for(_, person_id, rank, _, _) {
+    person_id == caller.id and rank == caller.role
+  }
 
-    Page { items: page.items, next: page.next }
-  })
+  now = Clock.now()
+  database.read(request, state => summaries_for(state, caller.id, caller.role, wanted, now))
 }
 
 fn show(caller: SignedIn<Text>, request: Request, id: Str) -> Details {
+  claim before details_for(_, person_id, rank, _, _) {
+    person_id == caller.id and rank == caller.role
+  }
+
   now = Clock.now()
-  database.read(request, state => {
-    details(state, id, access.elevation(state, caller.id, caller.role, id), now)
-  })
+  database.read(request, state => details_for(state, caller.id, caller.role, id, now))
 }
 
 type Hosts = List<HostName> where 1 <= it.size <= 1_000, "must have 1 to 1,000 hosts"

@@ -13,6 +13,7 @@ import ./agents
 import ./elevations
 import ./hosts
 import ./people
+import ./privacy
 import ./repairs
 import ./runbooks
 import ./runs

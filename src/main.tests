@@ -6,6 +6,7 @@ import server/request_search
 import server/scenarios {
   Reply, TestClient, anonymous, as_user, kill, move_clock, power_loss, start, wait,
 }
+import server/two_worlds
 import ./model
 
 fn with_server(scene: fn()) {
@@ -668,6 +669,52 @@ test "a failure isn't forgotten when the power is cut" with scenarios {
     expect site.refusal(id, "a", move) == "not_available"
     site.run(id, "a", [restart])
   })
+}
+
+// ## What others can learn
+
+test "another administrator or host can't tell that an elevation was opened" with scenarios {
+  set_time_limit(5m)
+  two_worlds.run(with_server, worlds => {
+    site = set_up()
+    opened = worlds.secretly(
+      owner: site.ann,
+      outsiders: [site.bo, site.agents["b"], anonymous()],
+      () => site.ann.post("/elevations", opening(site.runbook, ["a"])),
+    )
+    site.pry_into(opened.text_at("id"))
+    _ = site.bo.post("/elevations", opening(site.runbook, ["a", "b"]))
+    worlds.also_get(["/elevations?limit=1"])
+  })
+}
+
+test "sharing a runbook's limit doesn't show another's values or outcomes" with scenarios {
+  set_time_limit(5m)
+  two_worlds.run(with_server, worlds => {
+    site = set_up()
+    _ = site.bo.post("/elevations", opening(site.runbook, ["a", "b"]))
+    opened = worlds.secretly_either(
+      owner: site.ann,
+      outsiders: [site.bo, site.agents["b"], anonymous()],
+      () => site.open_and_stop("web", exit_code: 0),
+      () => site.open_and_stop("db", exit_code: 1),
+    )
+    site.pry_into(opened.text_at("id"))
+  })
+}
+
+// The writes that two_worlds can't make up for Bo and for host b.
+fn Site.pry_into(self, id: Str) {
+  for command in [stop, move, restart] { _ = @ask(id, "b", command) }
+  for verb in ["finish", "abort", "release"] { _ = @bo.post("/elevations/{id}/hosts/a/{verb}", "") }
+  _ = @bo.post("/runbooks/{@runbook}/withdraw", "")
+  _ = @bo.delete("/hosts/a")
+}
+
+fn Site.open_and_stop(self, unit: Str, exit_code: Int) -> Reply {
+  opened = @ann.post("/elevations", opening(@runbook, ["a"]).replace("web", unit))
+  @run(opened.text_at("id"), "a", ["/bin/stop {unit}"], exit_code)
+  opened
 }
 
 // ## Every route, as every caller

@@ -6,7 +6,7 @@ import server/verbs { Verbs }
 import ./access
 import ./pages { Page, Wanted }
 import ./plan { Attempt }
-import ./state { database, Run }
+import ./state { database, Run, State }
 
 pub fn add_routes(edit router: http.Router<Text>) { router.read("GET /elevations/:id/runs", list) }
 
@@ -37,10 +37,19 @@ pub fn view(id: Str, run: Run) -> RunView {
 }
 
 fn list(caller: SignedIn<Text>, request: Request, id: Str, wanted: Wanted) -> Page<RunView> {
-  database.read(request, state => {
-    _ = access.elevation(state, caller.id, caller.role, id)
-    rows = state.runs.all_with_key(it => it.elevation, id)
-    page = rows.page(wanted.from, wanted.limit, (run_id, run) => view(run_id, run))
-    Page { items: page.items, next: page.next }
-  })
+  claim before page_for(_, person_id, rank, _, _) { person_id == caller.id and rank == caller.role }
+
+  database.read(request, state => page_for(state, caller.id, caller.role, id, wanted))
+}
+
+pub fn page_for(state: State, person_id: Str, rank: Int, id: Str, wanted: Wanted) -> Page<RunView> {
+  claim if succeeds {
+    access.may_see(state, person_id, rank, id)
+      and every item in result.items { item.elevation == id }
+  }
+
+  _ = access.elevation(state, person_id, rank, id)
+  rows = state.runs.all_with_key(it => it.elevation, id)
+  page = rows.page(wanted.from, wanted.limit, (run_id, run) => view(run_id, run))
+  Page { items: page.items, next: page.next }
 }
