@@ -33,6 +33,18 @@ fn list_unreported(agent: SignedIn<Text>, request: Request, wanted: Wanted) -> P
 data Asking is Json { elevation: Text, user: Text, command: Text }
 
 fn ask(agent: SignedIn<Text>, request: Request, asking: Asking) -> Response {
+  // What's decided is what the agent sent, for the host that its key belongs to.
+  claim before begin_run(_, question, _) {
+    question.elevation == asking.elevation
+      and question.user == asking.user
+      and any command_line.split(line) returned words {
+        line == asking.command and words == question.arguments
+      }
+      and any access.host_of(_, caller) returned name {
+        caller.id == agent.id and name == question.host
+      }
+  }
+
   arguments = command_line.split(asking.command) catch e {
     fail error.with_field(error.bad_request("{e.message}", code: "bad_command"), "command")
   }
@@ -69,6 +81,13 @@ fn check_still_granted(first_reply: Response) {
 
 // The right is used up here, and not when the outcome comes, so it can't be granted twice.
 fn begin_run(edit state: State, question: Question, now: Moment) -> Run {
+  claim if succeeds {
+    decision.is_permitted(old state, question, now, result.attempt)
+      and result.elevation == question.elevation
+      and result.host == question.host
+      and result.arguments == question.arguments
+  }
+
   attempt = decision.decide(state, question, now)
   state.set_progress(question.elevation, question.host, :running(attempt))
   Question { elevation, host, arguments, .. } = question
@@ -78,23 +97,42 @@ fn begin_run(edit state: State, question: Question, now: Moment) -> Run {
 data Report is Json { exit_code: Int }
 
 fn report(agent: SignedIn<Text>, request: Request, id: Str, sent: Report) -> Response {
+  claim before end_run(_, run_id, host, outcome) {
+    run_id == id
+      and outcome.exit_code == sent.exit_code
+      and any access.host_of(_, caller) returned name { caller.id == agent.id and name == host }
+  }
+
   database.write(request, agent, (state, tx) => {
     tx.allow_when_full()  // The command has already run.
-    var run = error.found(state.runs.get(id))
-    if run.host != access.host_of(tx.members, agent) { fail error.not_found() }
-
-    if run.outcome is some(first) {
-      if first.exit_code != sent.exit_code {
-        fail error.conflict("another outcome was already reported", code: "already_reported")
-      }
-    } else {
-      run.outcome = Outcome { exit_code: sent.exit_code, reported_at: tx.now }
-      state.runs.put(id, run)
-      advance(edit state, run, has_succeeded: sent.exit_code == 0)
-    }
-
+    outcome = Outcome { exit_code: sent.exit_code, reported_at: tx.now }
+    run = end_run(edit state, id, access.host_of(tx.members, agent), outcome)
     http.json_of(200, runs.view(id, run))
   })
+}
+
+fn end_run(edit state: State, id: Str, host: Str, outcome: Outcome) -> Run {
+  // A host reports only its own runs, and can't change its story.
+  claim succeeds
+    == ((old state).runs.row(id) is some(was)
+      and was.host == host
+      and (was.outcome is none or was.outcome?.exit_code == outcome.exit_code))
+  claim if succeeds { state.runs.row(id)?.outcome?.exit_code == outcome.exit_code }
+
+  var run = error.found(state.runs.get(id))
+  if run.host != host { fail error.not_found() }
+
+  if run.outcome is some(first) {
+    if first.exit_code != outcome.exit_code {
+      fail error.conflict("another outcome was already reported", code: "already_reported")
+    }
+  } else {
+    run.outcome = outcome
+    state.runs.put(id, run)
+    advance(edit state, run, has_succeeded: outcome.exit_code == 0)
+  }
+
+  run
 }
 
 fn advance(edit state: State, run: Run, has_succeeded: Bool) {

@@ -145,19 +145,40 @@ data Opening is Json {
 }
 
 fn open(caller: SignedIn<Text>, request: Request, opening: Opening) -> Response {
+  claim before add_elevation(_, _, _, saved) { identical(saved, opening) }
+
   database.write(request, caller, (state, tx) => {
     id = tx.new_id()
-    elevation = new_elevation(state, tx, opening)
-    state.elevations.insert(id, elevation)
-    state.leases.insert(id, Lease { holder_id: tx.user_id, expires_at: elevation.expires_at })
-    for host in opening.hosts {
-      if not state.hosts.has(host) { fail bad_field("hosts", "has a host that isn't enrolled") }
-      if state.repairs.has((id, host)) { fail bad_field("hosts", "has a host twice") }
-      state.repairs.insert((id, host), Repair { runbook: opening.runbook })
-    }
-
+    elevation = add_elevation(edit state, tx, id, opening)
     Created(details(state, id, elevation, tx.now)).respond()
   })
+}
+
+fn add_elevation(edit state: State, tx: Tx, id: Str, opening: Opening) -> Elevation {
+  // It's for the runbook, the values and the time that were asked for, and for just those hosts.
+  claim if succeeds {
+    state.elevations.row(id) is some(saved)
+      and saved.runbook == opening.runbook
+      and identical(saved.values, opening.values)
+      and if opening.minutes is some(minutes) { saved.expires_at == tx.now + 1m * minutes }
+  }
+
+  claim every host: Text {
+    if succeeds and (old state).repairs.row((id, host)) is none {
+      (state.repairs.row((id, host)) is not none) == opening.hosts.any(named => named == host)
+    }
+  }
+
+  elevation = new_elevation(state, tx, opening)
+  state.elevations.insert(id, elevation)
+  state.leases.insert(id, Lease { holder_id: tx.user_id, expires_at: elevation.expires_at })
+  for host in opening.hosts {
+    if not state.hosts.has(host) { fail bad_field("hosts", "has a host that isn't enrolled") }
+    if state.repairs.has((id, host)) { fail bad_field("hosts", "has a host twice") }
+    state.repairs.insert((id, host), Repair { runbook: opening.runbook })
+  }
+
+  elevation
 }
 
 fn new_elevation(state: State, tx: Tx, opening: Opening) -> Elevation {
