@@ -280,6 +280,17 @@ pub State is saved_state.Stored {
     kept_limit = tx.keeps_rule("no more hosts are partway than the runbook permits", within_limit)
     proved require kept_limit
 
+    may_begin = repairs.all_changes(before.repairs, ((_, host), old_row, _) => {
+      was = old_row else return true
+      if was.progress is not :waiting { return true }
+      before.runbooks.get(was.runbook)?.is_withdrawn == false
+        and before.repairs.count_by(it => it.partway_host, (was.runbook, host)) == 0
+    })
+
+    kept_beginnings =
+      tx.keeps_rule("no host begins a runbook that's withdrawn, or that it's in", may_begin)
+    proved require kept_beginnings
+
     runs_match = runs.all_changes(before.runs, (_, old_row, new_row) => {
       (none, some(run)) = (old_row, new_row) else return true
       key = (run.elevation, run.host)

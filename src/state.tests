@@ -190,6 +190,22 @@ test "a second host can't begin while the first is partway" {
     == "no more hosts are partway than the runbook permits"
 }
 
+test "a host can't begin a withdrawn runbook, or one that it's already partway through" {
+  var before = state_with(:waiting)
+  is_withdrawn = each(true, false)
+  _ = before.runbooks.update("r", row => {
+    row.is_withdrawn = is_withdrawn
+    row.runbook.edit_value(it => it.max_hosts_at_once = 2)
+  })
+
+  if not is_withdrawn {
+    before.repairs.put(("earlier", "a"), Repair { runbook: "r", progress: :failed(first) })
+  }
+
+  expect broken_rule(before, 0, state => begin(edit state, first, "/one"))
+    == "no host begins a runbook that's withdrawn, or that it's in"
+}
+
 test "a run has an available step's arguments, in an open elevation" {
   var before = state_with(:waiting)
   expect is_allowed(before, 0, state => begin(edit state, first, "/one"))
