@@ -35,8 +35,24 @@ pub type Folder = Text
 pub type Values = Map<Text, Text>
 
 pub fn Kind.accepts(self, value: Str) -> Bool {
-  claim if result and self is :integer(bounds) {
-    parsed_int(value) is some(number) and bounds.min <= number <= bounds.max
+  claim if self is :integer(bounds) {
+    result
+      == (parsed_int(value) is some(number)
+        and bounds.min <= number <= bounds.max
+        and value.bytes == signed_decimal(number))
+  }
+
+  claim if self is :name {
+    result == (1 <= value.size <= 255 and is_alphanumeric(value[0]) and is_plain_text(value.bytes))
+  }
+
+  claim if self is :path(location) {
+    result
+      == (value.size <= 1_024
+        and (location.under.bytes + ['/']).is_prefix_of(value.bytes)
+        and every part in value.bytes[1..].parts('/') {
+          part.size > 0 and part != ".".bytes and part != "..".bytes and is_plain_text(part)
+        })
   }
 
   claim if self is :choice(choices) {
@@ -61,6 +77,12 @@ pub fn Kind.accepts(self, value: Str) -> Bool {
     :name => is_name(value)
     :path(location) => is_plain_path(value) and is_below(value, location.under)
   }
+}
+
+spec fn is_alphanumeric(byte: u8) -> Bool { byte is 'a'..='z' | 'A'..='Z' | '0'..='9' }
+
+spec fn is_plain_text(text: [u8]) -> Bool {
+  every byte in text { is_alphanumeric(byte) or byte is '.' | '_' | '-' | '@' }
 }
 
 // A name begins with a letter or a digit, so it can't be an option, "." or "..".

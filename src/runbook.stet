@@ -27,10 +27,29 @@ pub data Runbook is Json {
 
 // Fails with 400, naming the first template that's wrong.
 pub fn Runbook.check_templates(self) {
+  claim if succeeds {
+    every step in @steps {
+      @is_sound(step.command) and if step.undo is some(undo) { @is_sound(undo.command) }
+    }
+  }
+
   for at, step in @steps {
     _ = @parse(step.command, "steps[{at}].command")
     if step.undo is some(undo) { _ = @parse(undo.command, "steps[{at}].undo.command") }
   }
+}
+
+// Whether the program is an absolute path that no value can change, and every blank has a type.
+spec fn Runbook.is_sound(self, template: Str) -> Bool {
+  words = grammar.arguments(template.chars.remaining(), has_blanks: true) else return false
+  program = words.first() else return false
+  program.first() is some(:byte('/'))
+    and every symbol in program { symbol is :byte(_) }
+    and every word in words {
+      every symbol in word {
+        if symbol is :blank(name) { name.utf8() is some(text) and @blanks.has(text) }
+      }
+    }
 }
 
 // Fills in every command, once for a whole elevation. Fails with 400 if a value is wrong.
@@ -99,6 +118,8 @@ fn bad_value(bad: blanks.BadValue) -> error.Error {
 }
 
 fn Runbook.parse(self, template: Str, field: Str) -> List<Word> {
+  claim if succeeds { @is_sound(template) }
+
   words = command_line.split_template(template) catch e { fail bad_template(field, e.message) }
 
   // Otherwise the administrator's values or their PATH would choose what runs.

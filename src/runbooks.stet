@@ -3,6 +3,7 @@ import error
 import format
 import json { Json }
 import server/http { Created, Reply, Request, Response, SignedIn, Staff }
+import server/saved_state
 import server/verbs { Verbs }
 import ./access
 import ./pages { Page, Wanted }
@@ -62,6 +63,10 @@ fn list_partway(_: Staff<Text>, request: Request, id: Str, wanted: Wanted) -> Pa
 }
 
 fn publish(senior: Staff<Text>, request: Request, runbook: Runbook) -> Response {
+  claim before saved_state.Database.write(_, _, _, _) {
+    any Runbook.check_templates(checked) returned _ { identical(checked, runbook) }
+  }
+
   runbook.check_templates()
   database.write(request, senior, (state, tx) => {
     id = tx.new_id()
