@@ -562,6 +562,8 @@ type Comparison {
   ids: List<Text>,
   seats: List<model.Host>,
   grants: Map<Int, Reply> = Map(),
+  is_open: [Bool; 2] = [true, true],
+  is_withdrawn: Bool = false,
 }
 
 fn Comparison.new(site: Site) -> Comparison {
@@ -578,9 +580,14 @@ fn Comparison.new(site: Site) -> Comparison {
 
 fn host_at(seat: Seat) -> Str { ["a", "b", "c"][seat % 3] }
 
-fn Comparison.ask(edit self, seat: Seat, command: Str) {
+fn Comparison.rights(self, seat: Seat) -> List<Text> {
   has_room = @seats.count(host => host.is_partway()) < 2 and not @seats[(seat + 3) % 6].is_partway()
-  is_allowed = @seats[seat].commands().has(command) and (@seats[seat].has_begun or has_room)
+  may_go_on = @seats[seat].has_begun or (has_room and not @is_withdrawn)
+  if @is_open[seat / 3] and may_go_on { @seats[seat].commands() } else { [] }
+}
+
+fn Comparison.ask(edit self, seat: Seat, command: Str) {
+  is_allowed = @rights(seat).has(command)
   reply = @site.ask(@ids[seat / 3], host_at(seat), command)
   expect reply.status() == if is_allowed { 201 } else { 403 }
   if is_allowed {
@@ -628,13 +635,94 @@ fn Comparison.act(edit self, action: Action) {
   }
 }
 
+fn Comparison.check_views(self) {
+  partway = @site.olga.get("/runbooks/{@site.runbook}/partway")
+  expect partway.int_at("items.size") == @seats.count(host => host.is_partway())
+
+  views = @ids.map(id => @site.olga.get("/elevations/{id}"))
+  for seat in 0..6 {
+    (view, path) = (views[seat / 3], "hosts.{seat % 3}.available")
+    shown = List.filled_by(view.int_at("{path}.size"), at => view.text_at("{path}.{at}.command"))
+    expect shown == @rights(seat)
+  }
+}
+
 test "the server allows just what a plain model does" (actions: List<Action>) with scenarios {
   set_time_limit(5m)
   with_server(() => {
     var both = Comparison(set_up())
     for action in actions { both.act(action) }
-    partway = both.site.olga.get("/runbooks/{both.site.runbook}/partway")
-    expect partway.int_at("items.size") == both.seats.count(host => host.is_partway())
+    both.check_views()
+  })
+}
+
+// These aren't actions, since most runs would then end their rights before they had got far.
+type Interruption = close | withdraw | expire | lose_power
+
+fn Comparison.interrupt(edit self, interruption: Interruption) {
+  match interruption {
+    :close => {
+      expect @site.olga.post("/elevations/{@ids[0]}/close", "").status() == 200
+      @is_open[0] = false
+    }
+    :withdraw => {
+      expect @site.olga.post("/runbooks/{@site.runbook}/withdraw", "").status() == 200
+      @is_withdrawn = true
+    }
+    :expire => {
+      wait(1h)
+      @is_open = [false, false]
+    }
+    :lose_power => {
+      power_loss()
+      start([])
+    }
+  }
+}
+
+test "the server still agrees with the model after an interruption" (
+  earlier: List<Action>,
+  interruption: Interruption,
+  later: List<Action>,
+) with scenarios {
+  set_time_limit(5m)
+  with_server(() => {
+    var both = Comparison(set_up())
+    for action in earlier { both.act(action) }
+    both.interrupt(interruption)
+    both.check_views()
+    for action in later { both.act(action) }
+    both.check_views()
+  })
+}
+
+// ## Races
+
+test "of two outcomes that are reported at once, the one that's saved counts" with scenarios {
+  with_server(() => {
+    site = set_up()
+    id = site.open(["a"])
+    allowed = site.ask(id, "a", stop)
+    statuses =
+      simulate(only: [], () => tasks.map_index(2, code => site.report("a", allowed, code).status()))
+
+    saved = site.ann.get("/elevations/{id}/runs").int_at("items.0.exit_code")
+    expect statuses[saved] == 200 and statuses[1 - saved] == 409
+    expect site.ask(id, "a", move).status() == if saved == 0 { 201 } else { 403 }
+  })
+}
+
+test "either an abort or the next step wins a race, and never both" with scenarios {
+  with_server(() => {
+    site = set_up()
+    id = site.open(["a"])
+    site.run(id, "a", [stop])
+    statuses = simulate(only: [], () => tasks.map_index(2, at => {
+      abort = "/elevations/{id}/hosts/a/abort"
+      if at == 0 { site.ann.post(abort, "").status() } else { site.ask(id, "a", move).status() }
+    }))
+
+    expect statuses == if site.stages(id) == ["undoing"] { [200, 403] } else { [409, 201] }
   })
 }
 
@@ -656,6 +744,22 @@ test "whatever fails, a grant is kept and the limit on hosts holds" with scenari
 
     expect retries.map(reply => reply.status()).sorted() == [201, 201, 403]
     expect site.ann.get("/elevations/{id}/runs").int_at("items.size") == 2
+  })
+}
+
+test "whatever fails, an outcome and its host's progress are saved together" with scenarios {
+  set_time_limit(5m)
+  with_server(() => {
+    site = set_up()
+    id = site.open(["a"])
+    allowed = site.ask(id, "a", stop)
+    reply = simulate(() => site.report("a", allowed, 1))
+
+    is_saved = site.agents["a"].get("/agent/runs").int_at("items.size") == 0
+    if reply.end is :status(200) { expect is_saved }
+    expect site.refusal(id, "a", move) == if is_saved { "not_available" } else { "still_running" }
+    expect site.report("a", allowed, 1).status() == 200
+    site.run(id, "a", [restart])
   })
 }
 
