@@ -80,6 +80,16 @@ test "an invitation stops working if its sender is demoted or removed" with scen
   })
 }
 
+test "an invitation lasts a week" with scenarios {
+  with_server(() => {
+    code = log_in("olga").post("/people", `{"name":"ann"}`).text_at("code")
+    (age, expected) = each((24h * 7 - 1m, 204), (24h * 7 + 1m, 403))
+    wait(age)
+    joined = anonymous().post("/join", "code={code}&password=ann+password", :form)
+    expect joined.status() == expected
+  })
+}
+
 test "a new password ends the old sessions" with scenarios {
   with_server(() => {
     (olga, stolen) = (log_in("olga"), log_in("olga"))
@@ -378,6 +388,21 @@ test "a host waits for another to be repaired or undone, in any elevation" with 
   })
 }
 
+test "each runbook has its own limit, and a removed host keeps its place in it" with scenarios {
+  with_server(() => {
+    var site = set_up()
+    id = site.open(["a", "b", "c"])
+    for host in ["a", "b"] { site.run(id, host, [stop]) }
+    expect site.olga.delete("/hosts/b").status() == 204
+    expect site.refusal(id, "c", stop) == "too_many_hosts"
+
+    site.runbook = site.olga.post("/runbooks", rotate_log).text_at("id")
+    other = site.open(["a", "c"])
+    for host in ["a", "c"] { site.run(other, host, [stop]) }
+    expect site.olga.get("/runbooks/missing/partway").status() == 404
+  })
+}
+
 test "of three hosts that ask at once, two begin" with scenarios {
   with_server(() => {
     site = set_up()
@@ -422,6 +447,40 @@ test "an elevation expires, and a command that was running can still be reported
     wait(1m)
     move_clock(-1h)
     expect site.refusal(id, "b", stop) == "ended"
+  })
+}
+
+test "an elevation ends at its runbook's limit, even while the server is down" with scenarios {
+  with_server(() => {
+    var site = set_up()
+    brief = rotate_log.replace(`"steps"`, `"max_minutes": 5, "steps"`)
+    site.runbook = site.olga.post("/runbooks", brief).text_at("id")
+    id = site.open(["a"])
+    wait(5m - 5s)
+    site.run(id, "a", [stop])
+
+    kill()
+    wait(5s)
+    start([])
+    expect site.refusal(id, "a", move) == "ended"
+  })
+}
+
+test "a demoted senior loses others' elevations, and their hosts' keys go on working"
+    with scenarios {
+  with_server(() => {
+    var site = set_up()
+    (sam_id, sam) = add_person(site.olga, "sam")
+    _ = site.olga.put("/people/{sam_id}/role", `{"role":"senior"}`)
+    site.agents["d"] = add_agent(sam, "d")
+    id = site.open(["d"])
+    expect sam.get("/elevations/{id}").status() == 200
+
+    _ = site.olga.put("/people/{sam_id}/role", `{"role":"administrator"}`)
+    expect sam.get("/elevations/{id}").status() == 404
+    expect sam.post("/elevations/{id}/close", "").status() == 404
+    expect site.olga.delete("/people/{sam_id}").status() == 204
+    site.run(id, "d", [stop])
   })
 }
 
@@ -723,6 +782,22 @@ test "either an abort or the next step wins a race, and never both" with scenari
     }))
 
     expect statuses == if site.stages(id) == ["undoing"] { [200, 403] } else { [409, 201] }
+  })
+}
+
+test "an elevation that's opened as its holder is removed doesn't outlive them" with scenarios {
+  with_server(() => {
+    site = set_up()
+    (cy_id, cy) = add_person(site.olga, "cy")
+    body = opening(site.runbook, ["a"])
+    replies = simulate(only: [], () => tasks.map_index(2, at => {
+      if at == 0 { site.olga.delete("/people/{cy_id}") } else { cy.post("/elevations", body) }
+    }))
+
+    expect replies[0].status() == 204
+    if replies[1].status() != 401 {
+      expect site.refusal(replies[1].text_at("id"), "a", stop, user: "cy") == "ended"
+    }
   })
 }
 
