@@ -154,7 +154,6 @@ fn Scanner.read_blank(edit self) -> Text {
   loop {
     invariant 0 <= count <= rest.size and @rest() == rest[count..]
     invariant name.bytes == grammar.utf8(rest[..count])
-    invariant every at in 0..count { rest[at] != '}' and not rest[at].is_unsafe_to_print() }
 
     character = @next(:open_blank)
     if character == '}' { return name }

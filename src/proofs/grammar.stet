@@ -10,7 +10,6 @@ proof fn argument_is_visible(so_far: [Symbol], rest: [Char], quotes: Quotes, has
   }
 
   if first_unit(rest, quotes, has_blanks) is some(unit) {
-    prove is_printable(rest[1..unit.size])
     argument_is_visible(so_far + unit.symbols, rest[unit.size..], unit.quotes, has_blanks)
   }
 }
@@ -91,9 +90,5 @@ proof fn rest_reads_back(so_far: List<List<Symbol>>, command: [List<Char>], has_
   argument_reads_back([], first, ['\'', ' '] + later, has_blanks)
   prove quoted(command) == ['\''] + (escaped(first) + (['\'', ' '] + later))
   prove read_argument(literals(first), [' '] + later, :bare, has_blanks) == reading
-  prove read_argument(literals(first), ['\'', ' '] + later, :single, has_blanks) == reading
-  prove read_argument([], quoted(command), :bare, has_blanks) == reading
   rest_reads_back(so_far + [literals(first)], command[1..], has_blanks)
-  prove after_arguments(so_far + [literals(first)], reading.rest, has_blanks)
-    == after_arguments(so_far + [literals(first)], later, has_blanks)
 }
