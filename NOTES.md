@@ -7,15 +7,22 @@
   has to be safe to run whether or not its step took effect.
 - **Who may open an elevation?** Here any administrator may, for any runbook and any enrolled host,
   with no approval beyond the runbook's having been written.
+- **May a holder finish a host after the elevation has ended?** Here they may, if its final command
+  had succeeded. That frees its place, and allows no command.
 
 ## What must always hold
 1. A command is allowed only when every one of its arguments matches a step that's available now.
 2. A blank keeps one value, of its declared type, throughout an elevation.
 3. Rights fall away: steps go in order, within their repeat limits, and never come back.
-4. After a failure, only undo commands are allowed on that host.
+4. After a failure, which is any exit code but 0, only undo commands are allowed on that host.
 5. No more hosts are partway through a runbook at once than it permits, across all its elevations.
 6. An elevation works only for the person who opened it, on the hosts that it names, until it ends.
 7. Only senior staff write runbooks, and a runbook never changes once it's written.
+8. An elevation's commands are its runbook's, filled with the values that it shows, and it ends
+   within the runbook's `max_minutes`.
+9. Every command that's allowed is on record, and its host waits for its outcome or a release.
+10. Only its holder and senior staff see or manage an elevation. Others learn only that a runbook's
+    places are taken, or that a host of theirs is partway through it.
 
 ## Other rules
 - A host is partway from its first command until it's repaired, undone or released. It stays so when

@@ -88,25 +88,56 @@ send a new `idempotency-key` header with each command, and the same one to retry
 see a host's symbolic links, or what an allowed program such as an editor lets its user do.
 
 ## What's proved
+**Commands**
+- A line or a template is split, or refused, exactly as src/grammar.stet says. That grammar lets no
+  control character but a tab through, refuses `;`, `|`, `&`, `<`, `>`, `$`, `*` and backticks in a
+  line with no quoting, and can spell any printable arguments. That it agrees with a shell is only
+  tested, against shlex and /bin/sh.
 - The decision allows a list of arguments exactly when it equals that of an available step, the user
   holds the elevation, the host is in it, and it hasn't ended. A host that's beginning also needs a
   free place, in a runbook that isn't withdrawn and that it isn't already partway through.
+- `POST /agent/runs` decides on the user, the elevation and the command that were sent, for the host
+  that its key was found to belong to. Finding that host is only tested.
 - No route saves a run that doesn't match an available step of an open elevation.
-- No route lets a host skip a step or an undo, go over a repeat limit, or go back. After a failure,
-  it's allowed only undo commands.
-- No route lets a host begin if that would put more hosts partway than the runbook permits.
-- Filling in a runbook gives each blank the same value in every step and undo, and only one that
-  its type accepts. An integer is in range, a choice is an option, a name isn't an option or a path,
-  and a path begins with its folder and has no `..`.
+
+**Progress**
+- No route lets a host skip a step or an undo, go over a repeat limit, or go back.
+- A host starts a command only with one new run on record, and ends it only when that run's outcome
+  is saved or the host is released.
+- A report saves the exit code that was sent, only for the key's own host, and never changes one.
+- No route counts an exit code other than 0 as a success. After a failure or an abort, a host runs
+  only undo commands in that elevation, and is never marked repaired.
+- No route lets a host begin if that would put more hosts partway than the runbook permits, if the
+  runbook is withdrawn, or if the host is already partway through it.
+
+**Runbooks and elevations**
+- `POST /runbooks` writes only after checking that each program that was sent is an absolute path
+  with no blank in it, and that each blank is declared.
+- Each type of blank accepts exactly the values in the table above, up to the sizes in NOTES.md. A
+  name isn't an option or a path, and a path begins with its folder and has no `..`.
+- Whichever route saves an elevation, its commands are its runbook's, filled with the values that
+  it saves: one for each blank, of that blank's type, in every step and undo. Its runbook isn't
+  withdrawn, it ends within `max_minutes`, and its holder is whoever opened it.
+- `POST /elevations` saves the runbook, values, hosts and minutes that were asked for.
 - No route edits a runbook's text, or an elevation's holder, values, commands, hosts or expiry, or
   opens an elevation again.
 
-These proofs take the store's word for how its tables and indexes work.
+**Access**
+- No route lets anyone but its holder or senior staff end an elevation early, or finish or abort one
+  of its hosts.
+- The three GET routes under /elevations show one only to its holder and senior staff. To anyone
+  else, asking for it or its runs gets the same answer as if it didn't exist. Others can tell that
+  its hosts take up places, from `blocked_by` and from refusals. That no other route gives it away is
+  only tested, by comparing replies with and without it. Timing isn't covered.
 
-**Checked on every change:** only senior staff write runbooks, enroll hosts, invite people and
-release hosts.
+These proofs take the store's word for how its tables and indexes work, and the library's for who is
+signed in. A rule on stored data is about each change, so it doesn't vouch for rows that were saved
+before the rule was written.
 
-**Only tested:** splitting lines and templates (against shlex and /bin/sh), signing in, who may see
-or manage an elevation, and the routes' passing of requests and outcomes to the proved code and of
-its answers back. So are retries, races, crashes and the largest requests. The whole server is also
-compared with a plain model of the rules.
+**Checked on every change, and not proved:** only senior staff write runbooks, enroll hosts, invite
+people and release hosts.
+
+**Only tested:** signing in, that valid requests are accepted, what a reply's fields say, that a
+finished host frees its place, and that removing a person ends their elevations. So are retries,
+races, crashes and the largest requests. The whole server is also compared with a plain model of the
+rules, through closing, expiry, withdrawal and power cuts.
