@@ -25,9 +25,18 @@ fn enroll(senior: TestClient, host: Str) -> Reply {
 // Returns the new administrator's id and their client.
 fn add_person(senior: TestClient, name: Str) -> (Text, TestClient) {
   invited = senior.post("/people", json.object().put("name", name).finish())
-  form = "code={invited.text_at("code")}&password={name}+password"
-  expect anonymous().post("/join", form, :form).status() == 204
+  expect join(invited, name).status() == 204
   (invited.text_at("id"), log_in(name))
+}
+
+fn join(invited: Reply, name: Str) -> Reply {
+  anonymous().post("/join", "code={invited.text_at("code")}&password={name}+password", :form)
+}
+
+fn add_senior(owner: TestClient, name: Str) -> TestClient {
+  (id, person) = add_person(owner, name)
+  expect owner.put("/people/{id}/role", `{"role":"senior"}`).status() == 200
+  person
 }
 
 // ## People
@@ -77,6 +86,20 @@ test "an invitation stops working if its sender is demoted or removed" with scen
 
     expect anonymous().post("/join", "code={code}&password=ann+password", :form).status() == 403
     expect anonymous().post("/login", "name=ann&password=ann+password", :form).status() == 401
+  })
+}
+
+test "a senior can't become an owner with the code of someone they invited" with scenarios {
+  with_server(() => {
+    olga = log_in("olga")
+    invited = add_senior(olga, "sam").post("/people", `{"name":"pat"}`)
+    role = "/people/{invited.text_at("id")}/role"
+    too_soon = olga.put(role, `{"role":"owner"}`)
+
+    expect join(invited, "pat").status() == 204
+    expect olga.get("/people").text_at("items.2.role") == "administrator"
+    expect too_soon.status() == 409 and too_soon.text_at("error") == "not_joined"
+    expect olga.put(role, `{"role":"owner"}`).text_at("role") == "owner"
   })
 }
 
