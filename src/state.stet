@@ -150,6 +150,10 @@ pub State is saved_state.Stored {
       inviters.all_new_values(before.inviters, id => copy id, id => is_senior and id == tx.user_id),
     )
 
+    // Until then, the senior who invited them can open the account with its code.
+    have_joined = tx.members.new_roles().all(given => tx.members.get(given.id)?.invited != true)
+    tx.guard_rule("only someone who has joined is given a role", have_joined)
+
     tx.guard_rule(
       "only senior staff enroll and remove hosts",
       hosts.all_changes(before.hosts, (_, _, _) => is_senior),
