@@ -45,6 +45,7 @@
 - Removing a person ends their elevations. Keys that they made for hosts go on working.
 - An invitation lasts a week, and works only while its sender is senior staff. Someone who has lost
   their password or their code is removed and invited again.
+- Only someone who has joined can be given a role, since the senior who invited them has their code.
 - Runbooks, elevations and runs are kept for good. Refused commands aren't stored.
 - The limits are 256 KiB for a request, 100 steps, 1,000 runs of a command, a week for an elevation
   and 1,000 hosts in one, 1,024 bytes for a value (255 for a name), and 4,096 for a template or a

@@ -61,7 +61,12 @@ data NewRole is Json { role: Role }
 fn set_role(senior: Staff<Text>, request: Request, id: Str, new: NewRole) -> Response {
   database.write(request, senior, (_, tx) => {
     members.set_role(edit tx, id, new.role.rank, members.as_staff(senior), database)
-    http.json_of(200, view(error.found(tx.members.get(id))))
+    member = error.found(tx.members.get(id))
+    if member.invited {
+      fail error.conflict("they have yet to join", code: "not_joined")
+    }
+
+    http.json_of(200, view(member))
   })
 }
 
