@@ -103,6 +103,15 @@ test "a senior can't become an owner with the code of someone they invited" with
   })
 }
 
+test "a senior can't take over another's invitation" with scenarios {
+  with_server(() => {
+    olga = log_in("olga")
+    invited = olga.post("/people", `{"name":"pat"}`)
+    expect add_senior(olga, "sam").post("/people", `{"name":"pat"}`).status() == 409
+    expect join(invited, "pat").status() == 204
+  })
+}
+
 test "an invitation lasts a week" with scenarios {
   with_server(() => {
     code = log_in("olga").post("/people", `{"name":"ann"}`).text_at("code")
