@@ -112,6 +112,30 @@ test "a senior can't take over another's invitation" with scenarios {
   })
 }
 
+type NameIndex = Int where 0 <= it < 6
+
+test "each code opens an account of its own, under the name that was asked for" (
+  invitations: [(NameIndex, Bool); 4],
+) with scenarios {
+  set_time_limit(5m)
+  with_server(() => {
+    olga = log_in("olga")
+    sam = add_senior(olga, "sam")
+    var accepted = List<(Text, Reply)>()
+    for (at, is_from_sam) in invitations {
+      name = ["pat", "Pat", "ｐａｔ", "pat@example.com", "Pat@Example.com", "Sam"][at]
+      sender = if is_from_sam { sam } else { olga }
+      invited = sender.post("/people", json.object().put("name", name).finish())
+      if invited.status() != 409 { accepted.push((name, invited)) }
+    }
+
+    expect olga.get("/people").int_at("items.size") == 2 + accepted.size
+    for (name, invited) in accepted {
+      expect invited.text_at("name") == name and join(invited, "new").status() == 204
+    }
+  })
+}
+
 test "an invitation lasts a week" with scenarios {
   with_server(() => {
     code = log_in("olga").post("/people", `{"name":"ann"}`).text_at("code")
