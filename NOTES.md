@@ -44,7 +44,8 @@
 - An agent's `user` has to be the holder's name exactly, including its case.
 - Removing a person ends their elevations. Keys that they made for hosts go on working.
 - An invitation lasts a week, and works only while its sender is senior staff. Someone who has lost
-  their password or their code is removed and invited again.
+  their password or their code is removed and invited again. Until then their name is taken, in
+  either case of its letters.
 - Only someone who has joined can be given a role, since the senior who invited them has their code.
 - Runbooks, elevations and runs are kept for good. Refused commands aren't stored.
 - The limits are 256 KiB for a request, 100 steps, 1,000 runs of a command, a week for an elevation

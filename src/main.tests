@@ -131,7 +131,7 @@ test "each code opens an account of its own, under the name that was asked for" 
 
     expect olga.get("/people").int_at("items.size") == 2 + accepted.size
     for (name, invited) in accepted {
-      expect invited.text_at("name") == name and join(invited, "new").status() == 204
+      expect invited.text_at("name") == name and join(invited, "pat").status() == 204
     }
   })
 }

@@ -48,7 +48,13 @@ fn invite(senior: Staff<Text>, request: Request, invitation: Invitation) -> Resp
   response = database.write(request, senior, (state, tx) => {
     permission = members.as_staff(senior)
     member = password_reset.invite_by_hand(edit tx, invitation.name, code, permission, database)
-    state.inviters.put(member.id, tx.user_id)
+
+    // If the name was already invited, the library has given that account a new code.
+    if state.inviters.has(member.id) {
+      fail error.conflict("they're already invited", code: "taken")
+    }
+
+    state.inviters.insert(member.id, tx.user_id)
     Created(view(member)).respond()
   })
 
