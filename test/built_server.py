@@ -1,6 +1,6 @@
 #!/usr/bin/env python3
 """Tries the built server on what a simulation can't show: real commands, a real kill, a real
-shell's quoting, and the largest requests that the limits allow."""
+shell's quoting, the largest requests that the limits allow, and running out of memory."""
 import http.client
 import json
 import os
@@ -14,11 +14,11 @@ from concurrent.futures import ThreadPoolExecutor
 MAX_BODY = 262_144
 
 
-def start():
+def start(**more_settings):
     settings = {"OWNER_NAME": "olga", "OWNER_PASSWORD": "a long password"}
     started = subprocess.Popen(
         [os.environ["PROGRAM"]],
-        env=os.environ | settings,
+        env=os.environ | settings | more_settings,
         stdout=subprocess.PIPE,
         stderr=open("server.log", "a"),
     )
@@ -46,6 +46,22 @@ def call(token, method, path, body=None):
     status, reply = send(token, method, path, body)
     assert status < 300, (method, path, status, reply)
     return reply
+
+
+def log_in(name):
+    return call(None, "POST", "/login", {"name": name, "password": "a long password"})["token"]
+
+
+def stop():
+    server.terminate()
+    assert server.wait(30) == 0, "the server didn't stop cleanly"
+
+
+def start_afresh(folder, memory):
+    global server, olga
+    stop()
+    server = start(DATA=folder, STET_MEMORY=memory)
+    olga = log_in("olga")
 
 
 def enroll(host):
@@ -166,14 +182,45 @@ def largest_requests():
     assert ask(keys[0], elevation, "a" * MAX_BODY)[0] == 413
 
 
+def add_administrator(name):
+    """Returns their id and their token."""
+    invited = call(olga, "POST", "/people", {"name": name})
+    call(None, "POST", "/join", {"code": invited["code"], "password": "a long password"})
+    return invited["id"], log_in(name)
+
+
+def fill_memory():
+    """Administrators do this, since senior staff's writes would use up the store's reserve too."""
+    enroll("filler")
+    runbook = {"title": "Filler", "steps": [{"command": "/" + "x" * 4000}] * 4, "max_hosts_at_once": 1}
+    opening = {"runbook": call(olga, "POST", "/runbooks", runbook)["id"], "hosts": ["filler"]}
+    tokens = [add_administrator(f"filler-{number}")[1] for number in range(20)]
+    for token in tokens:
+        statuses = [send(token, "POST", "/elevations", opening)[0] for _ in range(500)]
+        if statuses[-100:] == [507] * 100:
+            return
+    assert False, "memory didn't fill"
+
+
+def undo_when_memory_is_full():
+    start_afresh("full", memory="128M")
+    key = enroll("failing")
+    elevation = open_elevation([{"command": "/a", "undo": {"command": "/undo-a"}}], ["failing"])
+    run = ask(key, elevation, "/a")[1]
+    fill_memory()
+    report(key, run, 1)
+    status, reply = ask(key, elevation, "/undo-a")
+    assert status == 201, reply
+
+
 server = start()
 try:
-    olga = call(None, "POST", "/login", {"name": "olga", "password": "a long password"})["token"]
+    olga = log_in("olga")
     undo_after_a_kill()
     split_as_a_shell_does()
     quote_each_mark_as_a_shell_does()
     largest_requests()
-    server.terminate()
-    assert server.wait(30) == 0, "the server didn't stop cleanly"
+    undo_when_memory_is_full()
+    stop()
 finally:
     server.kill()
