@@ -75,8 +75,8 @@ def open_elevation(steps, hosts, blanks={}, values={}, at_once=1):
     return call(olga, "POST", "/elevations", opening)["id"]
 
 
-def ask(key, elevation, command):
-    asking = {"elevation": elevation, "user": "olga", "command": command}
+def ask(key, elevation, command, user="olga"):
+    asking = {"elevation": elevation, "user": user, "command": command}
     return send(key, "POST", "/agent/runs", asking)
 
 
@@ -213,6 +213,52 @@ def undo_when_memory_is_full():
     assert status == 201, reply
 
 
+def wind_down_when_memory_is_full():
+    """Every way to end a repair or take a right away still works."""
+    start_afresh("winding", memory="128M")
+    ann_id, ann = add_administrator("ann")
+
+    # Each course is cut at every point. A command that ends in ! fails.
+    courses = [
+        "/a /a /b /b",
+        "/a /b finish",
+        "/a /b! /undo-b! /undo-b /undo-a finish",
+        "/a abort /undo-a /undo-a",
+        "/a! release",
+    ]
+    cuts = [(moves[:at], moves[at:]) for moves in map(str.split, courses) for at in range(1, len(moves))]
+    hosts = [f"cut-{number}" for number in range(len(cuts))]
+    keys = {host: enroll(host) for host in hosts}
+    steps = [
+        {"command": f"/{name}", "max_runs": 2, "undo": {"command": f"/undo-{name}", "max_runs": 2}}
+        for name in "ab"
+    ]
+    runbook = call(olga, "POST", "/runbooks", {"title": "Repair", "steps": steps, "max_hosts_at_once": 99})
+    elevation = call(ann, "POST", "/elevations", {"runbook": runbook["id"], "hosts": hosts})["id"]
+
+    def play(host, moves):
+        for move in moves:
+            if move.startswith("/"):
+                status, run = ask(keys[host], elevation, move.rstrip("!"), user="ann")
+                assert status == 201, (moves, move, run)
+                report(keys[host], run, int(move.endswith("!")))
+            else:
+                person = olga if move == "release" else ann
+                call(person, "POST", f"/elevations/{elevation}/hosts/{host}/{move}")
+
+    for host, (earlier, _) in zip(hosts, cuts):
+        play(host, earlier)
+    fill_memory()
+    for host, (_, later) in zip(hosts, cuts):
+        play(host, later)
+
+    assert not call(olga, "GET", f"/runbooks/{runbook['id']}/partway")["items"]
+    call(ann, "POST", f"/elevations/{elevation}/close")
+    call(olga, "POST", f"/runbooks/{runbook['id']}/withdraw")
+    call(olga, "DELETE", f"/hosts/{hosts[0]}")
+    call(olga, "DELETE", f"/people/{ann_id}")
+
+
 server = start()
 try:
     olga = log_in("olga")
@@ -221,6 +267,7 @@ try:
     quote_each_mark_as_a_shell_does()
     largest_requests()
     undo_when_memory_is_full()
+    wind_down_when_memory_is_full()
     stop()
 finally:
     server.kill()
