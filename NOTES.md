@@ -48,6 +48,8 @@
   either case of its letters.
 - Only someone who has joined can be given a role, since the senior who invited them has their code.
 - Runbooks, elevations and runs are kept for good. Refused commands aren't stored.
+- When memory or the disk is full, no elevation is opened and no host begins (507). Hosts that are
+  partway go on, and rights can be taken away, for as long as the store's small reserve lasts.
 - The limits are 256 KiB for a request, 100 steps, 1,000 runs of a command, a week for an elevation
   and 1,000 hosts in one, 1,024 bytes for a value (255 for a name), and 4,096 for a template or a
   command's filled arguments.

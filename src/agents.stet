@@ -7,6 +7,7 @@ import ./access
 import ./command_line
 import ./decision { Question }
 import ./pages { Page, Wanted }
+import ./plan { Attempt }
 import ./progress
 import ./runs
 import ./state { database, Outcome, Run, State }
@@ -55,6 +56,10 @@ fn ask(agent: SignedIn<Text>, request: Request, asking: Asking) -> Response {
     run = begin_run(edit state, question, tx.now) catch refusal {
       fail error.forbidden("{refusal.message}", code: "{refusal}")
     }
+
+    // Running out of room stops more hosts from beginning, but mustn't leave one half repaired.
+    is_beginning = run.attempt == Attempt { step: 0 }
+    if not is_beginning { tx.allow_when_full() }
 
     id = tx.new_id()
     state.runs.insert(id, run)

@@ -17,6 +17,7 @@ pub fn add_routes(edit router: http.Router<Text>) {
 
 fn finish(caller: SignedIn<Text>, request: Request, id: Str, host: Str) -> Response {
   database.write(request, caller, (state, tx) => {
+    tx.allow_when_full()
     (plan, progress) = find(state, tx, id, host)
     next = progress.finished(plan) else fail wrong_stage("the host's last command hasn't succeeded")
     save(edit state, id, host, plan, next)
@@ -25,6 +26,7 @@ fn finish(caller: SignedIn<Text>, request: Request, id: Str, host: Str) -> Respo
 
 fn abort(caller: SignedIn<Text>, request: Request, id: Str, host: Str) -> Response {
   database.write(request, caller, (state, tx) => {
+    tx.allow_when_full()
     (plan, progress) = find(state, tx, id, host)
     next = progress.aborted() else fail wrong_stage("the host isn't between steps of the repair")
     save(edit state, id, host, plan, next)
