@@ -259,6 +259,20 @@ def wind_down_when_memory_is_full():
     call(olga, "DELETE", f"/people/{ann_id}")
 
 
+def flood_by_one_administrator():
+    start_afresh("flooded", memory="256M")
+    enroll("flooded")
+    ann, bo = add_administrator("ann")[1], add_administrator("bo")[1]
+    for steps in (60, 1):
+        wordy = {"title": "Wordy", "steps": [{"command": "/x" + " a" * 2000}] * steps, "max_hosts_at_once": 1}
+        opening = {"runbook": call(olga, "POST", "/runbooks", wordy)["id"], "hosts": ["flooded"]}
+        while (opened := send(ann, "POST", "/elevations", opening))[0] == 201:
+            call(ann, "POST", f"/elevations/{opened[1]['id']}/close")
+
+    for _ in range(200):
+        call(bo, "POST", "/elevations", opening)
+
+
 server = start()
 try:
     olga = log_in("olga")
@@ -268,6 +282,7 @@ try:
     largest_requests()
     undo_when_memory_is_full()
     wind_down_when_memory_is_full()
+    flood_by_one_administrator()
     stop()
 finally:
     server.kill()
