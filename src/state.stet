@@ -2,6 +2,7 @@
 import server/saved_state { Tx }
 import server/store
 import ./access
+import ./allowance { Spent }
 import ./blanks { Values }
 import ./plan { Attempt, Plan }
 import ./progress { Progress }
@@ -116,6 +117,7 @@ pub type State {
   // by elevation and host
   pub repairs: store.Table<(Text, Text), Repair, store.InMemory, RepairIndexes> = store.Table(),
   pub runs: store.Table<Text, Run, store.InMemory, RunIndexes> = store.Table(),
+  pub spending: store.Table<(Text, Int), Spent> = store.Table(),  // by person and day
 }
 
 pub State is store.Tables
@@ -127,6 +129,11 @@ pub fn State.is_open(self, elevation: Str, now: Moment) -> Bool {
   claim result == (@leases.row(elevation) is some(lease) and now < lease.expires_at)
 
   @leases.get(elevation) is some(lease) and now < lease.expires_at
+}
+
+// How much of today's allowance this person has used.
+pub fn State.spent(self, person_id: Str, now: Moment) -> Spent {
+  @spending.get((person_id, allowance.day_of(now))) else 0
 }
 
 pub fn State.set_progress(edit self, elevation: Str, host: Str, progress: Progress) {
@@ -142,7 +149,7 @@ pub State is saved_state.Stored {
   // broken.
   fn rules(before: State, after: State, edit tx: Tx) {
     // A new table won't compile until it's listed here. Give it a rule.
-    State { inviters, hosts, runbooks, elevations, leases, repairs, runs } = after
+    State { inviters, hosts, runbooks, elevations, leases, repairs, runs, spending } = after
     is_senior = access.is_senior(tx.role)
 
     tx.guard_rule(
@@ -232,6 +239,18 @@ pub State is saved_state.Stored {
 
     kept_holder = tx.keeps_rule("an elevation's holder is the person who opens it", is_own)
     proved require kept_holder
+
+    added = elevations.total_change(before.elevations, row => allowance.size_of(row))
+      + repairs.total_change(before.repairs, _ => allowance.host_size)
+    charged = after.spent(tx.user_id, tx.now) - before.spent(tx.user_id, tx.now)
+    kept_allowance =
+      tx.keeps_rule("an elevation comes out of its opener's allowance", added <= charged)
+    proved require kept_allowance
+
+    only_grows =
+      spending.all_changes(before.spending, (_, was, spent) => (was else 0) <= (spent else 0))
+    kept_spending = tx.keeps_rule("what's spent of an allowance isn't given back", only_grows)
+    proved require kept_spending
 
     terms_are_fixed = elevations.all_old_rows(before.elevations, _ => false)
     kept_terms =
