@@ -48,6 +48,9 @@
   either case of its letters.
 - Only someone who has joined can be given a role, since the senior who invited them has their code.
 - Runbooks, elevations and runs are kept for good. Refused commands aren't stored.
+- One person may open 32 MiB of elevations in a UTC day, and then gets 403 `over_allowance`. An
+  elevation counts 2,000 bytes, 400 for each host, and 50 more than the length of each argument,
+  blank's name and value. That's about 80 usual ones for 1,000 hosts, or 8,000 for one host.
 - When memory or the disk is full, no elevation is opened and no host begins (507). Hosts that are
   partway go on, and rights can be taken away, for as long as the store's small reserve lasts.
 - The limits are 256 KiB for a request, 100 steps, 1,000 runs of a command, a week for an elevation

@@ -8,6 +8,7 @@ import server/jobs
 import server/saved_state { Tx }
 import server/verbs { Verbs }
 import ./access
+import ./allowance { Spent }
 import ./blanks { Values }
 import ./decision { Refusal }
 import ./pages { Page, Wanted }
@@ -170,6 +171,7 @@ fn add_elevation(edit state: State, tx: Tx, id: Str, opening: Opening) -> Elevat
   }
 
   elevation = new_elevation(state, tx, opening)
+  charge(edit state, tx, allowance.size_of(elevation) + opening.hosts.size * allowance.host_size)
   state.elevations.insert(id, elevation)
   state.leases.insert(id, Lease { holder_id: tx.user_id, expires_at: elevation.expires_at })
   for host in opening.hosts {
@@ -179,6 +181,12 @@ fn add_elevation(edit state: State, tx: Tx, id: Str, opening: Opening) -> Elevat
   }
 
   elevation
+}
+
+fn charge(edit state: State, tx: Tx, size: Int) {
+  spent = Spent.of(state.spent(tx.user_id, tx.now) + size)
+    else fail error.forbidden("this would go over your allowance for today", code: "over_allowance")
+  state.spending.put((tx.user_id, allowance.day_of(tx.now)), spent)
 }
 
 fn new_elevation(state: State, tx: Tx, opening: Opening) -> Elevation {

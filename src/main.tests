@@ -301,6 +301,31 @@ test "an elevation needs enrolled hosts, well-typed values and a current runbook
   })
 }
 
+test "an allowance is one person's for one day, and only stops them opening more" with scenarios {
+  set_time_limit(5m)
+  with_server(() => {
+    site = set_up()
+    earlier = site.open(["a"])
+
+    // An elevation of this takes just over 4 MiB, so seven fit in a day.
+    steps = List.filled(42, json.object().put("command", "/x" + " a".repeat(2_000)).finish())
+    wordy = rotate_log.replace(`"steps": [`, `"steps": [` + steps.join(",") + ",")
+    body = opening(site.olga.post("/runbooks", wordy).text_at("id"), ["a"])
+    statuses = tasks.map_index(8, _ => site.ann.post("/elevations", body).status())
+    expect statuses.sorted() == List.filled(7, 201) + [403]
+
+    kill()
+    start([])
+    site.run(earlier, "a", [stop])
+    expect site.bo.post("/elevations", body).status() == 201
+
+    wait(14h)  // A scene begins at 09:00 UTC.
+    expect site.ann.post("/elevations", body).text_at("error") == "over_allowance"
+    wait(1h)
+    expect site.ann.post("/elevations", body).status() == 201
+  })
+}
+
 // ## Running commands
 
 const stop: Str = "/bin/stop web"

@@ -243,9 +243,7 @@ pub State is saved_state.Stored {
     added = elevations.total_change(before.elevations, row => allowance.size_of(row))
       + repairs.total_change(before.repairs, _ => allowance.host_size)
     charged = after.spent(tx.user_id, tx.now) - before.spent(tx.user_id, tx.now)
-    kept_allowance =
-      tx.keeps_rule("an elevation comes out of its opener's allowance", added <= charged)
-    proved require kept_allowance
+    tx.guard_rule("an elevation comes out of its opener's allowance", added <= charged)
 
     only_grows =
       spending.all_changes(before.spending, (_, was, spent) => (was else 0) <= (spent else 0))

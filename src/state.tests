@@ -121,7 +121,11 @@ test "nobody changes a runbook" {
 }
 
 // Ann opens a copy of elevation e, with this change to it.
-fn rule_against_opening(before: State, change: fn(edit Elevation, edit Lease)) -> Text? {
+fn rule_against_opening(
+  before: State,
+  charge: Spent = 10_000,
+  change: fn(edit Elevation, edit Lease),
+) -> Text? {
   var joining = saved_state.fake_tx("", Moment.epoch())
   ann = members.add_account(edit joining, "ann", members.no_password(), database)
   var tx = saved_state.fake_tx(ann.id, Moment.epoch()), after = copy before
@@ -133,6 +137,8 @@ fn rule_against_opening(before: State, change: fn(edit Elevation, edit Lease)) -
   change(edit elevation, edit lease)
   after.elevations.put("new", elevation)
   after.leases.put("new", lease)
+  after.repairs.put(("new", "a"), Repair { runbook: elevation.runbook })
+  after.spending.put((ann.id, 0), charge)
   first_broken_rule(before, after, edit tx)
 }
 
@@ -152,6 +158,20 @@ test "an elevation is opened in its holder's name, for no longer than a current 
   expect rule_against_opening(before, (row, _) => { row.runbook = "other" }) == terms
   _ = before.runbooks.update("r", row => { row.is_withdrawn = true })
   expect rule_against_opening(before, (_, _) => {}) == terms
+}
+
+test "an elevation is charged for its commands, values and hosts, with no refund" {
+  var before = state_with(:waiting)
+  rule = "an elevation comes out of its opener's allowance"
+
+  // That's 2,000 for itself, 400 for its host, and 163 for three arguments.
+  expect rule_against_opening(before, 2_563, (_, _) => {}) is none
+  expect rule_against_opening(before, 2_562, (_, _) => {}) == rule
+  expect rule_against_opening(before, 2_563, (row, _) => { row.values["unit"] = "db" }) == rule
+
+  before.spending.put(("1", 0), 5)
+  expect not is_allowed(before, 2, state => state.spending.put(("1", 0), 4))
+  expect not is_allowed(before, 2, state => state.spending.remove(("1", 0)))
 }
 
 test "an elevation can only be ended" {

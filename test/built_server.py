@@ -175,6 +175,13 @@ def largest_requests():
         assert sum(len(host["available"]) for host in shown["hosts"]) == 1000
         assert call(olga, "GET", f"/elevations/{elevation}/runs?limit=200")["items"]
 
+    # A busy day fits in one allowance: 50 repairs of the whole fleet, and one of each host alone.
+    busy = add_administrator("busy")[1]
+    step = {"command": "/bin/systemctl stop nginx", "undo": {"command": "/bin/systemctl start nginx"}}
+    runbook = call(olga, "POST", "/runbooks", {"title": "Usual", "steps": [step] * 10, "max_hosts_at_once": 5})
+    for chosen in [hosts] * 50 + [[host] for host in hosts]:
+        call(busy, "POST", "/elevations", {"runbook": runbook["id"], "hosts": chosen})
+
     for path in ("/hosts", "/runbooks", "/elevations"):
         assert call(olga, "GET", f"{path}?limit=200")["items"]
     for command in ("a" * (MAX_BODY - 100), "a " * (MAX_BODY // 2 - 50)):
