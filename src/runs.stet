@@ -24,6 +24,9 @@ pub data RunView {
 pub RunView is Json { writes_null = true }
 
 pub fn view(id: Str, run: Run) -> RunView {
+  // The agent runs these arguments and reports under this id, and no rule on stored data sees them.
+  claim result.id == id and result.arguments == run.arguments
+
   RunView {
     id,
     elevation: run.elevation,
