@@ -633,6 +633,24 @@ test "the holder can finish a host that's past its last step, or abort one" with
   })
 }
 
+test "finishing or aborting after the end allows no command, and only finishing frees a place"
+    with scenarios {
+  with_server(() => {
+    site = set_up()
+    id = site.open(["a", "b"])
+    for host in ["a", "b"] { site.run(id, host, [stop, move, restart, status]) }
+    wait(1h)
+    later = site.open(["a", "c"])
+    expect site.refusal(later, "c", stop) == "too_many_hosts"
+
+    expect site.ann.post("/elevations/{id}/hosts/a/finish", "").text_at("stage") == "repaired"
+    expect site.ann.post("/elevations/{id}/hosts/b/abort", "").status() == 200
+    expect site.refusal(id, "b", move_back) == "ended"
+    site.run(later, "c", [stop])
+    expect site.refusal(later, "a", stop) == "too_many_hosts"
+  })
+}
+
 test "only senior staff release a host, which then has no rights" with scenarios {
   with_server(() => {
     site = set_up()
@@ -969,6 +987,8 @@ fn Site.pry_into(self, id: Str) {
   for verb in ["finish", "abort", "release"] { _ = @bo.post("/elevations/{id}/hosts/a/{verb}", "") }
   _ = @bo.post("/runbooks/{@runbook}/withdraw", "")
   _ = @bo.delete("/hosts/a")
+  _ = @bo.delete("/people/{@olga.get("/people").text_at("items.1.id")}")
+  _ = @bo.post("/password", "password=wrong+words&new_password=other+words", :form)
 }
 
 fn Site.open_and_stop(self, unit: Str, exit_code: Int) -> Reply {
