@@ -2,13 +2,25 @@
 
 ## Open questions
 - **Does a failure on one host stop the others?** Here it doesn't. The failed host keeps its place
-  under the runbook's limit until it's undone, so failures can't spread beyond that limit.
+  under the runbook's limit until it's undone, and then another may begin. It counts as undone even
+  if the step that failed has no undo, so long as an earlier one has. So a harmful step can fail on
+  every host in turn. Instead, a failure could stop more hosts beginning until a senior says so.
 - **Is the step that failed undone too?** Here it is, since it may have half run. So an undo command
   has to be safe to run whether or not its step took effect.
 - **Who may open an elevation?** Here any administrator may, for any runbook and any enrolled host,
-  with no approval beyond the runbook's having been written.
-- **May a holder finish a host after the elevation has ended?** Here they may, if its final command
-  had succeeded. That frees its place, and allows no command.
+  with no approval beyond the runbook's having been written. So repeat limits, and the loss of
+  rights after a failure or a senior's close, last only until they open another.
+- **May a holder finish or abort a host after the elevation has ended?** Here they may, and neither
+  allows a command. A host whose final command succeeded with repeats left keeps its place until
+  someone finishes it, and ending could do that instead. An aborted one shows as `undoing`, though
+  it can only be released.
+- **How long is the record kept, and is 32 MiB a day the right allowance?** Here it's kept for good,
+  in memory, so the server fills in the end unless `STET_MEMORY` is raised. The allowance only slows
+  that, and doesn't count runs or runbooks. Instead, old elevations could be removed or put on disk.
+- **May a senior act as the people whom they invite?** Here they see the code, so they can join in
+  any unused name, and that account outlasts their own. Instead, only an owner could invite.
+- **Should a runbook be refused if it never uses one of its blanks?** Here it isn't, so nothing
+  warns that `sh -c 'rm /x/{name}'` keeps its braces.
 
 ## What must always hold
 1. A command is allowed only when every one of its arguments matches a step that's available now.

@@ -77,7 +77,7 @@ Lists take `limit` and `from`, and return `items` and `next`. An error has `erro
 | | `POST /hosts` | `name`, and `password` if the login is over ten minutes old. Returns the agent's `key` |
 | | `DELETE /hosts/:host` | Revokes that key |
 | | `GET /people`, `POST /people` | `name`, as the hosts know them. Returns a `code` for /join |
-| | `PUT /people/:id/role`, `DELETE /people/:id` | The first takes `role`. Both are only for someone of a lower role |
+| | `PUT /people/:id/role`, `DELETE /people/:id` | The first takes `role`, once they've joined. Both are only for someone of a lower role |
 | Agent | `POST /agent/runs` | `elevation`, `user`, `command`. Only a 201 allows it |
 | | `PUT /agent/runs/:id/outcome` | `exit_code`, where anything but 0 is a failure |
 | | `GET /agent/runs` | The runs whose outcomes this host still owes |
@@ -98,7 +98,8 @@ see a host's symbolic links, or what an allowed program such as an editor lets i
   free place, in a runbook that isn't withdrawn and that it isn't already partway through.
 - `POST /agent/runs` decides on the user, the elevation and the command that were sent, for the host
   that its key was found to belong to. Finding that host is only tested.
-- No route saves a run that doesn't match an available step of an open elevation.
+- No route saves a run that doesn't match an available step of an open elevation. A run is shown
+  with its own id and arguments. That the reply shows the run that was saved is only tested.
 
 **Progress**
 - No route lets a host skip a step or an undo, go over a repeat limit, or go back.
@@ -132,12 +133,15 @@ see a host's symbolic links, or what an allowed program such as an editor lets i
 
 These proofs take the store's word for how its tables and indexes work, and the library's for who is
 signed in. A rule on stored data is about each change, so it doesn't vouch for rows that were saved
-before the rule was written.
+before the rule was written. Who asks and who reports is proved of the two agent routes alone, so a
+new route that saved runs or outcomes would need claims of its own.
 
 **Checked on every change, and not proved:** only senior staff write runbooks, enroll hosts, invite
-people and release hosts.
+people and release hosts. Only someone who has joined is given a role. Each elevation is charged to
+its opener's daily allowance.
 
-**Only tested:** signing in, that valid requests are accepted, what a reply's fields say, that a
-finished host frees its place, and that removing a person ends their elevations. So are retries,
-races, crashes and the largest requests. The whole server is also compared with a plain model of the
-rules, through closing, expiry, withdrawal and power cuts.
+**Only tested:** signing in, invitations, that valid requests are accepted, what a reply's other
+fields say, that a finished host frees its place, and that closing, aborting, withdrawing and
+removing a person or a host take effect. So are retries, races, crashes, full memory and the largest
+requests. The whole server is also compared with a plain model of the rules, through closing,
+expiry, withdrawal and power cuts.
