@@ -68,10 +68,13 @@ def enroll(host):
     return call(olga, "POST", "/hosts", {"name": host})["key"]
 
 
-def open_elevation(steps, hosts, blanks={}, values={}, at_once=1):
+def publish(steps, blanks={}, at_once=1):
     runbook = {"title": "Repair", "blanks": blanks, "steps": steps, "max_hosts_at_once": at_once}
-    runbook_id = call(olga, "POST", "/runbooks", runbook)["id"]
-    opening = {"runbook": runbook_id, "hosts": hosts, "values": values}
+    return call(olga, "POST", "/runbooks", runbook)["id"]
+
+
+def open_elevation(steps, hosts, blanks={}, values={}, at_once=1):
+    opening = {"runbook": publish(steps, blanks, at_once), "hosts": hosts, "values": values}
     return call(olga, "POST", "/elevations", opening)["id"]
 
 
@@ -177,10 +180,10 @@ def largest_requests():
 
     # A busy day fits in one allowance: 50 repairs of the whole fleet, and one of each host alone.
     busy = add_administrator("busy")[1]
-    step = {"command": "/bin/systemctl stop nginx", "undo": {"command": "/bin/systemctl start nginx"}}
-    runbook = call(olga, "POST", "/runbooks", {"title": "Usual", "steps": [step] * 10, "max_hosts_at_once": 5})
+    undo = {"command": "/bin/systemctl start nginx"}
+    runbook = publish([{"command": "/bin/systemctl stop nginx", "undo": undo}] * 10)
     for chosen in [hosts] * 50 + [[host] for host in hosts]:
-        call(busy, "POST", "/elevations", {"runbook": runbook["id"], "hosts": chosen})
+        call(busy, "POST", "/elevations", {"runbook": runbook, "hosts": chosen})
 
     for path in ("/hosts", "/runbooks", "/elevations"):
         assert call(olga, "GET", f"{path}?limit=200")["items"]
@@ -199,8 +202,7 @@ def add_administrator(name):
 def fill_memory():
     """Administrators do this, since senior staff's writes would use up the store's reserve too."""
     enroll("filler")
-    runbook = {"title": "Filler", "steps": [{"command": "/" + "x" * 4000}] * 4, "max_hosts_at_once": 1}
-    opening = {"runbook": call(olga, "POST", "/runbooks", runbook)["id"], "hosts": ["filler"]}
+    opening = {"runbook": publish([{"command": "/" + "x" * 4000}] * 4), "hosts": ["filler"]}
     tokens = [add_administrator(f"filler-{number}")[1] for number in range(20)]
     for token in tokens:
         statuses = [send(token, "POST", "/elevations", opening)[0] for _ in range(500)]
@@ -233,15 +235,17 @@ def wind_down_when_memory_is_full():
         "/a abort /undo-a /undo-a",
         "/a! release",
     ]
-    cuts = [(moves[:at], moves[at:]) for moves in map(str.split, courses) for at in range(1, len(moves))]
+    cuts = [
+        (moves[:at], moves[at:]) for moves in map(str.split, courses) for at in range(1, len(moves))
+    ]
     hosts = [f"cut-{number}" for number in range(len(cuts))]
     keys = {host: enroll(host) for host in hosts}
     steps = [
         {"command": f"/{name}", "max_runs": 2, "undo": {"command": f"/undo-{name}", "max_runs": 2}}
         for name in "ab"
     ]
-    runbook = call(olga, "POST", "/runbooks", {"title": "Repair", "steps": steps, "max_hosts_at_once": 99})
-    elevation = call(ann, "POST", "/elevations", {"runbook": runbook["id"], "hosts": hosts})["id"]
+    runbook = publish(steps, at_once=99)
+    elevation = call(ann, "POST", "/elevations", {"runbook": runbook, "hosts": hosts})["id"]
 
     def play(host, moves):
         for move in moves:
@@ -259,9 +263,9 @@ def wind_down_when_memory_is_full():
     for host, (_, later) in zip(hosts, cuts):
         play(host, later)
 
-    assert not call(olga, "GET", f"/runbooks/{runbook['id']}/partway")["items"]
+    assert not call(olga, "GET", f"/runbooks/{runbook}/partway")["items"]
     call(ann, "POST", f"/elevations/{elevation}/close")
-    call(olga, "POST", f"/runbooks/{runbook['id']}/withdraw")
+    call(olga, "POST", f"/runbooks/{runbook}/withdraw")
     call(olga, "DELETE", f"/hosts/{hosts[0]}")
     call(olga, "DELETE", f"/people/{ann_id}")
 
@@ -271,8 +275,8 @@ def flood_by_one_administrator():
     enroll("flooded")
     ann, bo = add_administrator("ann")[1], add_administrator("bo")[1]
     for steps in (60, 1):
-        wordy = {"title": "Wordy", "steps": [{"command": "/x" + " a" * 2000}] * steps, "max_hosts_at_once": 1}
-        opening = {"runbook": call(olga, "POST", "/runbooks", wordy)["id"], "hosts": ["flooded"]}
+        wordy = publish([{"command": "/x" + " a" * 2000}] * steps)
+        opening = {"runbook": wordy, "hosts": ["flooded"]}
         while (opened := send(ann, "POST", "/elevations", opening))[0] == 201:
             call(ann, "POST", f"/elevations/{opened[1]['id']}/close")
 
