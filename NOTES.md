@@ -1,26 +1,8 @@
 # Notes
 
 ## Open questions
-- **Does a failure on one host stop the others?** Here it doesn't. The failed host keeps its place
-  under the runbook's limit until it's undone, and then another may begin. It counts as undone even
-  if the step that failed has no undo, so long as an earlier one has. So a harmful step can fail on
-  every host in turn. Instead, a failure could stop more hosts beginning until a senior says so.
-- **Is the step that failed undone too?** Here it is, since it may have half run. So an undo command
-  has to be safe to run whether or not its step took effect.
-- **Who may open an elevation?** Here any administrator may, for any runbook and any enrolled host,
-  with no approval beyond the runbook's having been written. So repeat limits, and the loss of
-  rights after a failure or a senior's close, last only until they open another.
-- **May a holder finish or abort a host after the elevation has ended?** Here they may, and neither
-  allows a command. A host whose final command succeeded with repeats left keeps its place until
-  someone finishes it, and ending could do that instead. An aborted one shows as `undoing`, though
-  it can only be released.
-- **How long is the record kept, and is 32 MiB a day the right allowance?** Here it's kept for good,
-  in memory, so the server fills in the end unless `STET_MEMORY` is raised. The allowance only slows
-  that, and doesn't count runs or runbooks. Instead, old elevations could be removed or put on disk.
-- **May a senior act as the people whom they invite?** Here they see the code, so they can join in
-  any unused name, and that account outlasts their own. Instead, only an owner could invite.
-- **Should a runbook be refused if it never uses one of its blanks?** Here it isn't, so nothing
-  warns that `sh -c 'rm /x/{name}'` keeps its braces.
+- **Should a failed host show as `stuck` once its elevation has ended?** Here one that has undos
+  left shows as `undoing`, with `blocked_by` `ended`, though none of them can run.
 
 ## What must always hold
 1. A command is allowed only when every one of its arguments matches a step that's available now.
@@ -34,14 +16,24 @@
    within the runbook's `max_minutes`.
 9. Every command that's allowed is on record, and its host waits for its outcome or a release.
 10. Only its holder and senior staff see or manage an elevation. Others learn only that a runbook's
-    places are taken, or that a host of theirs is partway through it.
+    places are taken, that a host of theirs is partway through it, or that it's halted, and not whose
+    elevation or which host failed.
+11. Once `max_failures` steps have failed since a runbook was written or last resumed, no host begins
+    it until senior staff resume it.
+12. A halt never takes a step or an undo from a host that's partway.
 
 ## Other rules
+- Any administrator may open any runbook on any enrolled host, for now. So repeat limits, and the
+  loss of rights after a failure or a senior's close, last only until they open another elevation.
+- A runbook isn't published if a step or an undo has a declared blank's exact `{name}` within one
+  pair of single quotes. One that's already saved keeps those braces. A blank needn't be used.
 - A host is partway from its first command until it's repaired, undone or released. It stays so when
   its elevation ends or the host is removed, since it may still be half repaired.
 - A host runs one command of an elevation at a time, and can't be partway through one runbook in two
-  elevations. Different runbooks, including a corrected copy, have separate limits.
+  elevations. Different runbooks, including a corrected copy, have separate limits and failures.
 - A step that failed can't be tried again in that elevation, even if it has repeats left.
+- The step that failed is undone too, since it may have half run. So an undo command has to be safe
+  to run whether or not its step took effect.
 - Undo goes from the latest step that was begun to the first, passing over steps that have no undo.
   An undo that failed may be tried again within its own `max_runs`.
 - A host is stuck if it fails with nothing to undo, or an undo fails on its last try. Senior staff
@@ -49,10 +41,19 @@
 - A command that matches both a repeat and the next step counts as the next step.
 - Ending an elevation ends its undo rights too. A command that was already allowed can still be
   reported, and the same outcome may be reported twice.
+- A host may be finished or released after its elevation has ended, and ending doesn't finish it.
+  Aborting it then gets 409 `ended`, whatever its stage.
 - A retry under an idempotency key gets the first grant only while that run is unreported and the
   elevation is open. Otherwise it gets 409 `spent`.
 - Once a runbook is withdrawn, no elevation is opened for it and no host begins it. Hosts that are
   partway go on.
+- A step's outcome other than 0 counts toward `max_failures` once, when it's first reported, even if
+  the elevation has ended or the host was released. Failed undos and aborts don't count, and nor do
+  outcomes that were saved before runbooks had `max_failures`.
+- A halted runbook can still be opened. Resuming sets its count to zero, halted or not. That gives a
+  failed host no steps back, and doesn't reverse a withdrawal.
+- A host that can't begin is given the first reason that applies, of `withdrawn`, `halted`,
+  `already_partway` and `too_many_hosts`.
 - An agent's `user` has to be the holder's name exactly, including its case.
 - Removing a person ends their elevations. Keys that they made for hosts go on working.
 - An invitation lasts a week, and works only while its sender is senior staff. Someone who has lost
