@@ -230,6 +230,43 @@ test "a runbook that's wrong is refused, with the field at fault" with scenarios
   })
 }
 
+// A runbook with this one step, and the one blank `name`.
+fn one_step(command: Str, undo: Str = "/bin/true") -> Text {
+  step = json.object().put("command", command).object("undo", json.object().put("command", undo))
+  `{"title":"Remove","blanks":{"name":{"type":"name"}},"max_hosts_at_once":1,"steps":[STEP]}`.replace(
+    "STEP",
+    step.finish(),
+  )
+}
+
+test "a blank in single quotes is refused, since it wouldn't be filled" with scenarios {
+  with_server(() => {
+    olga = log_in("olga")
+    for command in [`/bin/sh -c 'rm /x/{name}'`, `/bin/echo {name} '{name}'`] {
+      for (body, field) in [
+        (one_step(command), "steps[0].command"),
+        (one_step("/bin/true", undo: command), "steps[0].undo.command"),
+      ] {
+        refused = olga.post("/runbooks", body)
+        expect refused.status() == 400 and refused.text_at("error") == "bad_template"
+        expect refused.text_at("field") == field
+        expect refused.text_at("message").contains("single quotes")
+      }
+    }
+
+    for command in [`/bin/awk '{print}' {name}`, "/bin/true"] {
+      expect olga.post("/runbooks", one_step(command)).status() == 201
+    }
+
+    nested = olga.post("/runbooks", one_step(`/bin/sh -c "rm '/x/{name}'"`)).text_at("id")
+    agent = add_agent(olga, "a")
+    wanted = `{"runbook":"ID","hosts":["a"],"values":{"name":"a"}}`.replace("ID", nested)
+    id = olga.post("/elevations", wanted).text_at("id")
+    allowed = agent.post("/agent/runs", asking(id, `/bin/sh -c "rm '/x/a'"`, "olga"))
+    expect allowed.text_at("arguments.2") == "rm '/x/a'"
+  })
+}
+
 // ## Elevations
 
 // Olga is the owner, Ann and Bo are administrators, and there are hosts a, b and c.
