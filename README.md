@@ -42,7 +42,8 @@ api $olga GET /elevations/$id | jq -r '.hosts[0].available[].command'   # /bin/s
 
 ## Runbooks
 A command begins with a program's absolute path, and is quoted as in a shell. Pipes, `$`, `*` and
-other shell syntax are refused unless they're quoted. `{name}` is a blank, except in single quotes.
+other shell syntax are refused unless they're quoted. `{name}` is a blank, bare or in double quotes.
+Braces in single quotes are literal, so a declared blank's `{name}` is refused there.
 A step or an undo runs at most `max_runs` times, which is 1 by default. The next one is available
 once it has succeeded, and beginning that ends its repeats. An elevation lasts at most
 `max_minutes`, which is 60 by default. Values are always JSON strings.

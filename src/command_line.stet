@@ -7,7 +7,10 @@ import ./grammar { Quotes, Reading, Symbol }
 pub type Piece = text(Text) | blank(Text)
 
 // One argument of a template, such as /etc/{service}.conf.
-pub data Word { pieces: List<Piece> = [] }
+pub data Word {
+  pieces: List<Piece> = [],
+  single_quoted: List<Text> = [],  // What each pair of single quotes held. It's in `pieces` too.
+}
 
 pub table SyntaxError | message: Literal {
   empty               | "has no program"
@@ -115,12 +118,14 @@ fn Scanner.read_single_quoted(edit self, edit word: Word) {
   spec meaning = old @reading(word, :single)
   claim if succeeds { meaning == @reading(word, :bare) } else { meaning is none }
 
+  var quoted = ""
   loop {
     invariant meaning == @reading(word, :single)
 
     character = @next(:open_quote)
-    if character == '\'' { return }
+    if character == '\'' { return word.single_quoted.push(quoted) }
     word.add(character)
+    quoted.push_char(character)
   }
 }
 

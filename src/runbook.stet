@@ -131,7 +131,18 @@ fn Runbook.parse(self, template: Str, field: Str) -> List<Word> {
     fail bad_template(field, "has a blank that the runbook doesn't declare")
   }
 
+  if words.any(word => word.single_quoted.any(text => @mentions_blank(text))) {
+    fail bad_template(field, "has a blank in single quotes, where it wouldn't be filled in")
+  }
+
   words
+}
+
+// Whether the text has a declared blank's exact {name}. It looks each one up, since a runbook may
+// declare thousands.
+fn Runbook.mentions_blank(self, text: Str) -> Bool {
+  (_, some(rest)) = text.cut('{') else return false
+  rest.split('{').any(part => part.cut('}') is (name, some(_)) and @blanks.has(name))
 }
 
 fn bad_template(field: Str, problem: Literal) -> error.Error {
