@@ -299,6 +299,19 @@ fn Site.open(self, hosts: [Str]) -> Text {
   @ann.post("/elevations", opening(@runbook, hosts)).text_at("id")
 }
 
+// Publishes a runbook that has no blanks, and returns its id.
+fn Site.publish(self, steps: Str, limits: Str = `"max_hosts_at_once":1`) -> Text {
+  @olga.post("/runbooks", `{"title":"Repair","steps":[` + steps + "]," + limits + `}`).text_at("id")
+}
+
+// Opens an elevation of a runbook that has no blanks, and returns its id.
+fn open_as(person: TestClient, runbook: Str, hosts: [Str]) -> Text {
+  body = json.object().put("runbook", runbook).put("hosts", hosts).finish()
+  opened = person.post("/elevations", body)
+  expect opened.status() == 201
+  opened.text_at("id")
+}
+
 test "an elevation shows its first command to its holder and senior staff" with scenarios {
   with_server(() => {
     site = set_up()
@@ -685,6 +698,24 @@ test "finishing or aborting after the end allows no command, and only finishing 
     expect site.refusal(id, "b", move_back) == "ended"
     site.run(later, "c", [stop])
     expect site.refusal(later, "a", stop) == "too_many_hosts"
+  })
+}
+
+test "a host can't be aborted once its elevation is closed, and can still be finished"
+    with scenarios {
+  with_server(() => {
+    site = set_up()
+    runbook = site.publish(`{"command":"/bin/a","max_runs":2,"undo":{"command":"/bin/b"}}`)
+    id = open_as(site.ann, runbook, ["a"])
+    site.run(id, "a", ["/bin/a"])
+    expect site.ann.post("/elevations/{id}/close", "").status() == 200
+
+    expect site.bo.post("/elevations/{id}/hosts/a/abort", "").status() == 404
+    refused = site.ann.post("/elevations/{id}/hosts/a/abort", "")
+    expect refused.status() == 409 and refused.text_at("error") == "ended"
+    expect site.stages(id) == ["repairing"]
+    expect site.ann.post("/elevations/{id}/hosts/a/finish", "").status() == 200
+    expect site.stages(id) == ["repaired"]
   })
 }
 
