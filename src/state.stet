@@ -199,6 +199,16 @@ pub State is saved_state.Stored {
       tx.keeps_rule("only its holder or senior staff finish or abort a repair", moved_rightly)
     proved require kept_moves
 
+    // Any other move would leave the host waiting for a command that can't be allowed.
+    winds_down = repairs.all_changes(before.repairs, ((id, _), old_row, new_row) => {
+      (some(was), some(repair)) = (old_row, new_row) else return true
+      before.is_open(id, tx.now) or was.progress is :running(_) or not repair.progress.is_partway()
+    })
+
+    kept_winding_down =
+      tx.keeps_rule("after the end, a host only reports, finishes or is released", winds_down)
+    proved require kept_winding_down
+
     runbooks_are_fixed = runbooks.all_changes(before.runbooks, (_, old_row, new_row) => {
       was = old_row else return true
       new_row is some(row)

@@ -103,8 +103,12 @@ test "another administrator can't close, finish or abort, and a job only ends wh
     else => after.set_progress("e", "a", :failed(second))
   }
 
-  expect (first_broken_rule(before, after, edit tx) is none)
-    == (user == "1" or role == 1 or (verb == "close" and now == Moment.epoch() + 1h))
+  (may_manage, has_expired) = (user == "1" or role == 1, now == Moment.epoch() + 1h)
+  expect (first_broken_rule(before, after, edit tx) is none) == match verb {
+    "close" => may_manage or has_expired
+    "finish" => may_manage
+    else => may_manage and not has_expired
+  }
 }
 
 test "nobody changes a runbook" {
