@@ -71,7 +71,7 @@ Lists take `limit` and `from`, and return `items` and `next`. An error has `erro
 | | `GET /elevations/:id/runs` | The commands that were allowed, with their outcomes |
 | | `POST /elevations/:id/close` | Ends all its rights |
 | | `POST /elevations/:id/hosts/:host/finish` | Gives up the repeats left of the final step or undo |
-| | `POST /elevations/:id/hosts/:host/abort` | Treats the latest step as failed |
+| | `POST /elevations/:id/hosts/:host/abort` | Treats the latest step as failed, unless the elevation has ended |
 | Senior | `POST /elevations/:id/hosts/:host/release` | Ends a partway host's rights, and frees its place |
 | | `POST /runbooks`, `/runbooks/:id/withdraw` | |
 | | `GET /runbooks/:id/partway` | The hosts that count toward its limit |
@@ -109,6 +109,8 @@ see a host's symbolic links, or what an allowed program such as an editor lets i
 - A report saves the exit code that was sent, only for the key's own host, and never changes one.
 - No route counts an exit code other than 0 as a success. After a failure or an abort, a host runs
   only undo commands in that elevation, and is never marked repaired.
+- No route aborts a host once its elevation has ended. It can then only report a command that was
+  already allowed, be finished or be released.
 - No route lets a host begin if that would put more hosts partway than the runbook permits, if the
   runbook is withdrawn, or if the host is already partway through it.
 

@@ -683,7 +683,7 @@ test "the holder can finish a host that's past its last step, or abort one" with
   })
 }
 
-test "finishing or aborting after the end allows no command, and only finishing frees a place"
+test "ending an elevation doesn't finish its hosts, and finishing one then frees its place"
     with scenarios {
   with_server(() => {
     site = set_up()
@@ -694,7 +694,7 @@ test "finishing or aborting after the end allows no command, and only finishing 
     expect site.refusal(later, "c", stop) == "too_many_hosts"
 
     expect site.ann.post("/elevations/{id}/hosts/a/finish", "").text_at("stage") == "repaired"
-    expect site.ann.post("/elevations/{id}/hosts/b/abort", "").status() == 200
+    expect site.ann.post("/elevations/{id}/hosts/b/abort", "").status() == 409
     expect site.refusal(id, "b", move_back) == "ended"
     site.run(later, "c", [stop])
     expect site.refusal(later, "a", stop) == "too_many_hosts"
@@ -716,6 +716,37 @@ test "a host can't be aborted once its elevation is closed, and can still be fin
     expect site.stages(id) == ["repairing"]
     expect site.ann.post("/elevations/{id}/hosts/a/finish", "").status() == 200
     expect site.stages(id) == ["repaired"]
+  })
+}
+
+test "however an elevation ends, aborting a host at any stage gets 409 and changes nothing"
+    with scenarios {
+  with_server(() => {
+    var site = set_up()
+    for host in ["d", "e", "f", "g"] { site.agents[host] = add_agent(site.olga, host) }
+    hosts = ["a", "b", "c", "d", "e", "f", "g"]
+    step = `{"command":"/bin/a","max_runs":2,"undo":{"command":"/bin/b"}}`
+    id = open_as(site.ann, site.publish(step, `"max_hosts_at_once":7`), hosts)
+    for host in ["b", "c", "c", "d"] { site.run(id, host, ["/bin/a"]) }
+    expect site.olga.post("/elevations/{id}/hosts/d/release", "").status() == 200
+    for host in ["e", "f", "g"] { site.run(id, host, ["/bin/a"], exit_code: 1) }
+    site.run(id, "f", ["/bin/b"])
+    site.run(id, "g", ["/bin/b"], exit_code: 1)
+
+    match each("close", "expire", "remove") {
+      "close" => _ = site.olga.post("/elevations/{id}/close", "")
+      "expire" => wait(1h)
+      else => _ = site.olga.delete("/people/{site.olga.get("/people").text_at("items.1.id")}")
+    }
+
+    for host in hosts {
+      refused = site.olga.post("/elevations/{id}/hosts/{host}/abort", "")
+      expect refused.status() == 409 and refused.text_at("error") == "ended"
+    }
+
+    expect site.olga.post("/elevations/{id}/hosts/other/abort", "").status() == 404
+    expect site.stages(id)
+      == ["waiting", "repairing", "repaired", "released", "undoing", "undone", "stuck"]
   })
 }
 
@@ -851,7 +882,7 @@ fn Comparison.act(edit self, action: Action) {
       @post(seat, "finish", is_accepted)
     }
     :abort(seat) => {
-      is_accepted = @seats[seat].abort()
+      is_accepted = @is_open[seat / 3] and @seats[seat].abort()
       @post(seat, "abort", is_accepted)
     }
     :release(seat) => {

@@ -28,6 +28,10 @@ fn abort(caller: SignedIn<Text>, request: Request, id: Str, host: Str) -> Respon
   database.write(request, caller, (state, tx) => {
     tx.allow_when_full()
     (plan, progress) = find(state, tx, id, host)
+    if not state.is_open(id, tx.now) {
+      fail error.conflict("the elevation has ended, so no undo could run", code: "ended")
+    }
+
     next = progress.aborted() else fail wrong_stage("the host isn't between steps of the repair")
     save(edit state, id, host, plan, next)
   })
