@@ -219,6 +219,8 @@ test "a runbook that's wrong is refused, with the field at fault" with scenarios
     for (right, wrong, field) in [
       (`/bin/stop {unit}`, `/bin/stop {unit}; /bin/id`, "steps[0].command"),
       (`"max_hosts_at_once": 2`, `"max_hosts_at_once": 0`, "max_hosts_at_once"),
+      (`"steps"`, `"max_failures": 0, "steps"`, "max_failures"),
+      (`"steps"`, `"max_failures": 1000001, "steps"`, "max_failures"),
       (`"max_runs": 2}}`, `"max_runs": 0}}`, "steps[0].undo.max_runs"),
       (`"undo"`, `"undoo"`, "steps[0].undoo"),
     ] {
@@ -227,6 +229,26 @@ test "a runbook that's wrong is refused, with the field at fault" with scenarios
     }
 
     expect olga.get("/runbooks").int_at("items.size") == 0
+  })
+}
+
+test "a runbook is shown with its limit on failures, which defaults to that on hosts"
+    with scenarios {
+  with_server(() => {
+    olga = log_in("olga")
+    for (sent, limit) in [
+      ("", 2),
+      (`"max_failures": 1,`, 1),
+      (`"max_failures": 1000000,`, 1_000_000),
+    ] {
+      published = olga.post("/runbooks", rotate_log.replace(`"steps"`, sent + `"steps"`))
+      path = "/runbooks/{published.text_at("id")}"
+      for shown in [published, olga.get(path), olga.post("{path}/withdraw", "")] {
+        expect shown.int_at("max_failures") == limit
+      }
+
+      expect olga.get("/runbooks").int_at("items.0.max_failures") == limit
+    }
   })
 }
 

@@ -11,6 +11,7 @@ const max_command_bytes = 4_096
 pub type Title = Text where not it.is_blank() and it.size <= 200, "must have 1 to 200 bytes"
 pub type Template = Text where it.size <= max_command_bytes, "must have at most 4,096 bytes"
 pub type HostLimit = Int where 1 <= it <= 1_000_000
+pub type FailureLimit = Int where 1 <= it <= 1_000_000
 pub type Minutes = Int where 1 <= it <= 10_080  // a week
 
 pub data Undo { command: Template, max_runs: RunLimit = 1 }
@@ -23,7 +24,11 @@ pub data Runbook is Json {
   steps: Steps,
   max_hosts_at_once: HostLimit,
   max_minutes: Minutes = 60,
+  max_failures: FailureLimit? = none,
 }
+
+// How many failed steps halt the runbook.
+pub fn Runbook.failure_limit(self) -> FailureLimit { @max_failures else @max_hosts_at_once }
 
 // Fails with 400, naming the first template that's wrong.
 pub fn Runbook.check_templates(self) {

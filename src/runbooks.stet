@@ -30,7 +30,9 @@ fn view(id: Str, published: Publication) -> RunbookView {
   Publication { runbook, author, written_at, is_withdrawn } = published
   RunbookView {
     id,
-    runbook: format.Flat { value: runbook.value },
+    runbook: format.Flat {
+      value: Runbook { ..runbook.value, max_failures: runbook.failure_limit() },
+    },
     author,
     written_at,
     is_withdrawn,
