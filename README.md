@@ -55,6 +55,10 @@ once it has succeeded, and beginning that ends its repeats. An elevation lasts a
 | `name` | ASCII letters, digits and `._-@`, beginning with a letter or a digit |
 | `path`, with `under` | A path below that folder, of the same characters, with no `.` or `..` part |
 
+**A runbook halts once `max_failures` of its steps have failed,** across all its elevations. That's
+from 1 to 1,000,000, and is its `max_hosts_at_once` by default. It's then shown with `is_halted`, and
+no host begins it (403 `halted`). Hosts that are partway go on, so more of them may yet fail.
+
 ## Routes
 The roles are `administrator`, `senior` and `owner`, and each may do all that the one before may.
 Lists take `limit` and `from`, and return `items` and `next`. An error has `error` and `message`.

@@ -135,6 +135,7 @@ fn end_run(edit state: State, id: Str, host: Str, outcome: Outcome) -> Run {
     run.outcome = outcome
     state.runs.put(id, run)
     advance(edit state, run, has_succeeded: outcome.exit_code == 0)
+    if outcome.exit_code != 0 and not run.attempt.is_undo { count_failure(edit state, run) }
   }
 
   run
@@ -148,4 +149,9 @@ fn advance(edit state: State, run: Run, has_succeeded: Bool) {
 
   next = progress.after_outcome(elevation.plan, run.attempt, has_succeeded)
   state.set_progress(run.elevation, run.host, next)
+}
+
+fn count_failure(edit state: State, run: Run) {
+  elevation = state.elevations.get(run.elevation) else panic("a run's elevation is never removed")
+  state.failures.put(elevation.runbook, state.failure_count(elevation.runbook) + 1)
 }

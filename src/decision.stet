@@ -8,6 +8,7 @@ pub table Refusal | message: Literal {
   still_running   | "the last command's outcome hasn't been reported"
   not_available   | "the command doesn't match a step that's available"
   withdrawn       | "the runbook was withdrawn, so no more hosts may begin it"
+  halted          | "too many steps have failed, so no host may begin until the runbook is resumed"
   already_partway | "this host is partway through the runbook in another elevation"
   too_many_hosts  | "as many hosts are partway as the runbook permits"
 }
@@ -52,6 +53,7 @@ pub spec fn is_permitted(state: State, question: Question, now: Moment, attempt:
 spec fn may_begin(state: State, runbook: Str, host: Str) -> Bool {
   state.runbooks.row(runbook) is some(published)
     and not published.is_withdrawn
+    and not state.is_halted(runbook)
     and state.repairs.count_by(it => it.partway_host, (runbook, host)) == 0
     and state.repairs.count_by(it => it.partway, runbook) < published.runbook.max_hosts_at_once
 }
@@ -65,6 +67,7 @@ pub fn reason_to_wait(state: State, runbook: Str, host: Str) -> Refusal? {
     row => (row.is_withdrawn, row.runbook.max_hosts_at_once),
   ) else panic("a runbook is never removed")
   if is_withdrawn { return :withdrawn }
+  if state.is_halted(runbook) { return :halted }
   if state.repairs.count_by(it => it.partway_host, (runbook, host)) > 0 { return :already_partway }
   if state.repairs.count_by(it => it.partway, runbook) >= limit { return :too_many_hosts }
   none

@@ -244,7 +244,7 @@ test "a runbook is shown with its limit on failures, which defaults to that on h
       published = olga.post("/runbooks", rotate_log.replace(`"steps"`, sent + `"steps"`))
       path = "/runbooks/{published.text_at("id")}"
       for shown in [published, olga.get(path), olga.post("{path}/withdraw", "")] {
-        expect shown.int_at("max_failures") == limit
+        expect shown.int_at("max_failures") == limit and shown.json_at("is_halted") == "false"
       }
 
       expect olga.get("/runbooks").int_at("items.0.max_failures") == limit
@@ -426,9 +426,9 @@ fn Site.report(self, host: Str, allowed: Reply, exit_code: Int) -> Reply {
 }
 
 // Runs commands that have to be allowed.
-fn Site.run(self, id: Str, host: Str, commands: [Str], exit_code: Int = 0) {
+fn Site.run(self, id: Str, host: Str, commands: [Str], exit_code: Int = 0, user: Str = "ann") {
   for command in commands {
-    allowed = @ask(id, host, command)
+    allowed = @ask(id, host, command, user)
     expect allowed.status() == 201 and @report(host, allowed, exit_code).status() == 200
   }
 }
@@ -797,6 +797,97 @@ test "only senior staff release a host, which then has no rights" with scenarios
   })
 }
 
+// ## Halting
+
+const stop_and_wipe: Str =
+  `{"command":"/bin/stop","undo":{"command":"/bin/start"}},{"command":"/bin/wipe"}`
+
+fn Site.fail_wipe(self, id: Str, host: Str, user: Str = "ann") {
+  @run(id, host, ["/bin/stop"], exit_code: 0, user)
+  @run(id, host, ["/bin/wipe"], exit_code: 1, user)
+}
+
+fn Site.is_halted(self, runbook: Str) -> Bool {
+  @bo.get("/runbooks/{runbook}").json_at("is_halted") == "true"
+}
+
+test "a failure under a limit of one stops every other host, even once it's undone" with scenarios {
+  with_server(() => {
+    site = set_up()
+    runbook = site.publish(stop_and_wipe)
+    expect site.ann.get("/runbooks/{runbook}").int_at("max_failures") == 1
+    expect not site.is_halted(runbook)
+
+    id = open_as(site.ann, runbook, ["a", "b"])
+    site.fail_wipe(id, "a")
+    site.run(id, "a", ["/bin/start"])
+    expect site.stages(id) == ["undone", "waiting"]
+    expect site.refusal(id, "b", "/bin/stop") == "halted"
+    expect site.refusal(id, "b", "/bin/wipe") == "not_available"
+    expect site.bo.get("/runbooks").json_at("items.0.is_halted") == "true"
+
+    shown = site.bo.get("/elevations/{open_as(site.bo, runbook, ["c"])}")
+    expect shown.json_at("hosts.0")
+      == `{"host":"c","stage":"waiting","available":[],"blocked_by":"halted"}`
+
+    power_loss()
+    start([])
+    expect site.is_halted(runbook) and site.refusal(id, "b", "/bin/stop") == "halted"
+
+    // Another runbook has a count of its own.
+    site.run(site.open(["b"]), "b", [stop], exit_code: 1)
+    expect not site.is_halted(site.runbook)
+  })
+}
+
+test "failures add up across elevations, and hosts that are partway go on" with scenarios {
+  with_server(() => {
+    var site = set_up()
+    site.agents["d"] = add_agent(site.olga, "d")
+    runbook = site.publish(stop_and_wipe, `"max_hosts_at_once":3,"max_failures":2`)
+    anns = open_as(site.ann, runbook, ["a", "b"])
+    bos = open_as(site.bo, runbook, ["c", "d"])
+    site.fail_wipe(anns, "a")
+    expect not site.is_halted(runbook)
+    site.run(anns, "b", ["/bin/stop"])
+    site.fail_wipe(bos, "c", "bo")
+    expect site.is_halted(runbook)
+
+    // These would otherwise get too_many_hosts and already_partway.
+    expect site.refusal(bos, "d", "/bin/stop", "bo") == "halted"
+    expect site.refusal(open_as(site.ann, runbook, ["b"]), "b", "/bin/stop") == "halted"
+
+    site.run(anns, "b", ["/bin/wipe"])
+    expect site.stages(anns) == ["undoing", "repaired"]
+    expect site.refusal(bos, "d", "/bin/stop", "bo") == "halted"
+
+    expect site.olga.post("/runbooks/{runbook}/withdraw", "").json_at("is_halted") == "true"
+    expect site.refusal(bos, "d", "/bin/stop", "bo") == "withdrawn"
+  })
+}
+
+test "a failed step counts once however late it's reported, and undos and aborts don't count"
+    with scenarios {
+  with_server(() => {
+    site = set_up()
+    runbook = site.publish(stop_and_wipe, `"max_hosts_at_once":5,"max_failures":2`)
+    id = open_as(site.ann, runbook, ["a", "b", "c"])
+    site.run(id, "a", ["/bin/stop"])
+    failed = site.ask(id, "a", "/bin/wipe")
+    for _ in 0..2 { expect site.report("a", failed, 1).status() == 200 }
+    site.run(id, "a", ["/bin/start"], exit_code: 1)
+    site.run(id, "b", ["/bin/stop"])
+    expect site.ann.post("/elevations/{id}/hosts/b/abort", "").status() == 200
+
+    late = site.ask(id, "c", "/bin/stop")
+    expect site.olga.post("/elevations/{id}/hosts/c/release", "").status() == 200
+    expect site.ann.post("/elevations/{id}/close", "").status() == 200
+    expect not site.is_halted(runbook)
+    expect site.report("c", late, each(1, -9)).status() == 200
+    expect site.is_halted(runbook)
+  })
+}
+
 // ## Agents that are replaced
 
 test "a host that's enrolled again has a new key, and the outcomes that it owed" with scenarios {
@@ -826,6 +917,7 @@ test "a host that's enrolled again has a new key, and the outcomes that it owed"
 type Seat = Int where 0 <= it < 6
 type CommandIndex = Int where 0 <= it < 5
 type Streak = Int where 1 <= it <= 5
+type MaxFailures = Int where 1 <= it <= 6  // A seat fails once at most, so six stops none of them.
 
 type Action =
   | succeed(Seat, Streak)
@@ -843,9 +935,13 @@ type Comparison {
   grants: Map<Int, Reply> = Map(),
   is_open: [Bool; 2] = [true, true],
   is_withdrawn: Bool = false,
+  max_failures: Int,
+  failures: Int = 0,
 }
 
-fn Comparison.new(site: Site) -> Comparison {
+fn Comparison.new(take site: Site, max_failures: Int) -> Comparison {
+  limited = rotate_log.replace(`"steps"`, "\"max_failures\": {max_failures}, \"steps\"")
+  site.runbook = site.olga.post("/runbooks", limited).text_at("id")
   steps: List<model.Right> = [
     model.Right { command: stop, runs_left: 1, undo: restart, undo_runs: 2 },
     model.Right { command: move, runs_left: 1, undo: move_back },
@@ -854,14 +950,16 @@ fn Comparison.new(site: Site) -> Comparison {
   ]
 
   ids = List.filled_by(2, _ => site.open(["a", "b", "c"]))
-  Comparison { site, ids, seats: List.filled(6, model.Host(steps)) }
+  Comparison { site, ids, seats: List.filled(6, model.Host(steps)), max_failures }
 }
 
 fn host_at(seat: Seat) -> Str { ["a", "b", "c"][seat % 3] }
 
+fn Comparison.is_halted(self) -> Bool { @failures >= @max_failures }
+
 fn Comparison.rights(self, seat: Seat) -> List<Text> {
   has_room = @seats.count(host => host.is_partway()) < 2 and not @seats[(seat + 3) % 6].is_partway()
-  may_go_on = @seats[seat].has_begun or (has_room and not @is_withdrawn)
+  may_go_on = @seats[seat].has_begun or (has_room and not @is_withdrawn and not @is_halted())
   if @is_open[seat / 3] and may_go_on { @seats[seat].commands() } else { [] }
 }
 
@@ -882,6 +980,7 @@ fn Comparison.begin_next(edit self, seat: Seat) {
 fn Comparison.report(edit self, seat: Seat, has_succeeded: Bool) {
   allowed = @grants.swap_remove(seat) else return
   expect @site.report(host_at(seat), allowed, if has_succeeded { 0 } else { 1 }).status() == 200
+  if not has_succeeded and not @seats[seat].has_failed { @failures += 1 }
   @seats[seat].end(has_succeeded)
 }
 
@@ -917,6 +1016,7 @@ fn Comparison.act(edit self, action: Action) {
 fn Comparison.check_views(self) {
   partway = @site.olga.get("/runbooks/{@site.runbook}/partway")
   expect partway.int_at("items.size") == @seats.count(host => host.is_partway())
+  expect @site.is_halted(@site.runbook) == @is_halted()
 
   views = @ids.map(id => @site.olga.get("/elevations/{id}"))
   for seat in 0..6 {
@@ -926,10 +1026,13 @@ fn Comparison.check_views(self) {
   }
 }
 
-test "the server allows just what a plain model does" (actions: List<Action>) with scenarios {
+test "the server allows just what a plain model does" (
+  actions: List<Action>,
+  max_failures: MaxFailures,
+) with scenarios {
   set_time_limit(5m)
   with_server(() => {
-    var both = Comparison(set_up())
+    var both = Comparison(set_up(), max_failures)
     for action in actions { both.act(action) }
     both.check_views()
   })
@@ -963,10 +1066,11 @@ test "the server still agrees with the model after an interruption" (
   earlier: List<Action>,
   interruption: Interruption,
   later: List<Action>,
+  max_failures: MaxFailures,
 ) with scenarios {
   set_time_limit(5m)
   with_server(() => {
-    var both = Comparison(set_up())
+    var both = Comparison(set_up(), max_failures)
     for action in earlier { both.act(action) }
     both.interrupt(interruption)
     both.check_views()

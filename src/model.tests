@@ -9,7 +9,7 @@ pub type Host {
   may_move_on: Bool = false,
   pub readonly has_begun: Bool = false,
   pub readonly is_running: Bool = false,
-  has_failed: Bool = false,
+  pub readonly has_failed: Bool = false,
   is_done: Bool = false,
 }
 

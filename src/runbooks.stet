@@ -8,7 +8,7 @@ import server/verbs { Verbs }
 import ./access
 import ./pages { Page, Wanted }
 import ./runbook { Runbook }
-import ./state { database, Publication }
+import ./state { database, Publication, State }
 
 pub fn add_routes(edit router: http.Router<Text>) {
   router.read("GET /runbooks", list)
@@ -24,9 +24,10 @@ data RunbookView is Json {
   author: Text,
   written_at: Moment,
   is_withdrawn: Bool,
+  is_halted: Bool,
 }
 
-fn view(id: Str, published: Publication) -> RunbookView {
+fn view(state: State, id: Str, published: Publication) -> RunbookView {
   Publication { runbook, author, written_at, is_withdrawn } = published
   RunbookView {
     id,
@@ -36,19 +37,21 @@ fn view(id: Str, published: Publication) -> RunbookView {
     author,
     written_at,
     is_withdrawn,
+    is_halted: state.is_halted(id),
   }
 }
 
 fn list(_: SignedIn<Text>, request: Request, wanted: Wanted) -> Page<RunbookView> {
   database.read(request, state => {
-    page =
-      state.runbooks.all().reversed().page(wanted.from, wanted.limit, (id, row) => view(id, row))
+    page = state.runbooks.all()
+      .reversed()
+      .page(wanted.from, wanted.limit, (id, row) => view(state, id, row))
     Page { items: page.items, next: page.next }
   })
 }
 
 fn show(_: SignedIn<Text>, request: Request, id: Str) -> RunbookView {
-  database.read(request, state => view(id, error.found(state.runbooks.get(id))))
+  database.read(request, state => view(state, id, error.found(state.runbooks.get(id))))
 }
 
 data Partway is Json { elevation: Text, host: Text }
@@ -79,7 +82,7 @@ fn publish(senior: Staff<Text>, request: Request, runbook: Runbook) -> Response 
     }
 
     state.runbooks.insert(id, published)
-    Created(view(id, published)).respond()
+    Created(view(state, id, published)).respond()
   })
 }
 
@@ -88,6 +91,6 @@ fn withdraw(senior: Staff<Text>, request: Request, id: Str) -> Response {
     var published = error.found(state.runbooks.get(id))
     published.is_withdrawn = true
     state.runbooks.put(id, published)
-    http.json_of(200, view(id, published))
+    http.json_of(200, view(state, id, published))
   })
 }

@@ -118,6 +118,8 @@ pub type State {
   pub repairs: store.Table<(Text, Text), Repair, store.InMemory, RepairIndexes> = store.Table(),
   pub runs: store.Table<Text, Run, store.InMemory, RunIndexes> = store.Table(),
   pub spending: store.Table<(Text, Int), Spent> = store.Table(),  // by person and day
+  // by runbook: how many of its steps have failed since it was written or last resumed
+  pub failures: store.Table<Text, Size> = store.Table(),
 }
 
 pub State is store.Tables
@@ -136,6 +138,14 @@ pub fn State.spent(self, person_id: Str, now: Moment) -> Spent {
   @spending.get((person_id, allowance.day_of(now))) else 0
 }
 
+pub fn State.failure_count(self, runbook: Str) -> Size { @failures.get(runbook) else 0 }
+
+pub fn State.is_halted(self, runbook: Str) -> Bool {
+  limit = @runbooks.read(runbook, row => row.runbook.failure_limit())
+    else panic("a runbook is never removed")
+  @failure_count(runbook) >= limit
+}
+
 pub fn State.set_progress(edit self, elevation: Str, host: Str, progress: Progress) {
   var repair = @repairs.get((elevation, host)) else panic("the caller has found this repair")
   repair.progress = progress
@@ -149,7 +159,8 @@ pub State is saved_state.Stored {
   // broken.
   fn rules(before: State, after: State, edit tx: Tx) {
     // A new table won't compile until it's listed here. Give it a rule.
-    State { inviters, hosts, runbooks, elevations, leases, repairs, runs, spending } = after
+    State { inviters, hosts, runbooks, elevations, leases, repairs, runs, spending, failures } =
+      after
     is_senior = access.is_senior(tx.role)
 
     tx.guard_rule(
@@ -177,6 +188,14 @@ pub State is saved_state.Stored {
         before.repairs,
         row => row.progress is :released,
         is_released => is_senior or not is_released,
+      ),
+    )
+
+    tx.guard_rule(
+      "only senior staff lower a count of failures",
+      failures.all_changes(
+        before.failures,
+        (_, was, count) => is_senior or (was else 0) <= (count else 0),
       ),
     )
 
