@@ -57,7 +57,8 @@ once it has succeeded, and beginning that ends its repeats. An elevation lasts a
 
 **A runbook halts once `max_failures` of its steps have failed,** across all its elevations. That's
 from 1 to 1,000,000, and is its `max_hosts_at_once` by default. It's then shown with `is_halted`, and
-no host begins it (403 `halted`). Hosts that are partway go on, so more of them may yet fail.
+no host begins it (403 `halted`) until senior staff resume it. Hosts that are partway go on, so more
+of them may yet fail.
 
 ## Routes
 The roles are `administrator`, `senior` and `owner`, and each may do all that the one before may.
@@ -78,6 +79,7 @@ Lists take `limit` and `from`, and return `items` and `next`. An error has `erro
 | | `POST /elevations/:id/hosts/:host/abort` | Treats the latest step as failed, unless the elevation has ended |
 | Senior | `POST /elevations/:id/hosts/:host/release` | Ends a partway host's rights, and frees its place |
 | | `POST /runbooks`, `/runbooks/:id/withdraw` | |
+| | `POST /runbooks/:id/resume` | Sets its count of failures to zero, and returns it |
 | | `GET /runbooks/:id/partway` | The hosts that count toward its limit |
 | | `POST /hosts` | `name`, and `password` if the login is over ten minutes old. Returns the agent's `key` |
 | | `DELETE /hosts/:host` | Revokes that key |

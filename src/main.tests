@@ -811,6 +811,12 @@ fn Site.is_halted(self, runbook: Str) -> Bool {
   @bo.get("/runbooks/{runbook}").json_at("is_halted") == "true"
 }
 
+fn Site.resume(self, runbook: Str) {
+  resumed = @olga.post("/runbooks/{runbook}/resume", "")
+  expect resumed.status() == 200 and resumed.json_at("is_halted") == "false"
+  expect resumed.text_at("id") == runbook
+}
+
 test "a failure under a limit of one stops every other host, even once it's undone" with scenarios {
   with_server(() => {
     site = set_up()
@@ -863,6 +869,8 @@ test "failures add up across elevations, and hosts that are partway go on" with 
 
     expect site.olga.post("/runbooks/{runbook}/withdraw", "").json_at("is_halted") == "true"
     expect site.refusal(bos, "d", "/bin/stop", "bo") == "withdrawn"
+    site.resume(runbook)
+    expect site.refusal(bos, "d", "/bin/stop", "bo") == "withdrawn"
   })
 }
 
@@ -884,6 +892,44 @@ test "a failed step counts once however late it's reported, and undos and aborts
     expect site.ann.post("/elevations/{id}/close", "").status() == 200
     expect not site.is_halted(runbook)
     expect site.report("c", late, each(1, -9)).status() == 200
+    expect site.is_halted(runbook)
+  })
+}
+
+test "senior staff resume a runbook, which gives a failed host no steps back" with scenarios {
+  with_server(() => {
+    site = set_up()
+    runbook = site.publish(stop_and_wipe)
+    id = open_as(site.ann, runbook, ["a", "b", "c"])
+    site.run(id, "a", ["/bin/stop"])
+    failed = site.ask(id, "a", "/bin/wipe")
+    expect site.report("a", failed, 1).status() == 200
+    site.run(id, "a", ["/bin/start"])
+
+    expect site.ann.post("/runbooks/{runbook}/resume", "").status() == 403
+    expect site.agents["a"].post("/runbooks/{runbook}/resume", "").status() == 401
+    expect site.olga.post("/runbooks/missing/resume", "").status() == 404
+    site.resume(site.runbook)
+    expect site.is_halted(runbook)
+
+    site.resume(runbook)
+    expect site.report("a", failed, 1).status() == 200 and not site.is_halted(runbook)
+    expect site.refusal(id, "a", "/bin/stop") == "not_available"
+    site.fail_wipe(id, "b")
+    expect site.refusal(id, "c", "/bin/stop") == "halted"
+  })
+}
+
+test "resuming a runbook that isn't halted starts its count again" with scenarios {
+  with_server(() => {
+    site = set_up()
+    runbook = site.publish(stop_and_wipe, `"max_hosts_at_once":3,"max_failures":2`)
+    id = open_as(site.ann, runbook, ["a", "b", "c"])
+    site.fail_wipe(id, "a")
+    site.resume(runbook)
+    site.fail_wipe(id, "b")
+    expect not site.is_halted(runbook)
+    site.fail_wipe(id, "c")
     expect site.is_halted(runbook)
   })
 }
@@ -921,12 +967,14 @@ type MaxFailures = Int where 1 <= it <= 6  // A seat fails once at most, so six 
 
 type Action =
   | succeed(Seat, Streak)
+  | fail_next(Seat)
   | ask_for(Seat, CommandIndex)
   | begin_next(Seat)
   | report(Seat, Bool)
   | finish(Seat)
   | abort(Seat)
   | release(Seat)
+  | resume
 
 type Comparison {
   site: Site,
@@ -995,6 +1043,10 @@ fn Comparison.act(edit self, action: Action) {
       @begin_next(seat)
       @report(seat, true)
     }
+    :fail_next(seat) => {
+      @begin_next(seat)
+      @report(seat, false)
+    }
     :ask_for(seat, at) => @ask(seat, [stop, move, move_back, restart, status][at])
     :begin_next(seat) => @begin_next(seat)
     :report(seat, has_succeeded) => @report(seat, has_succeeded)
@@ -1009,6 +1061,10 @@ fn Comparison.act(edit self, action: Action) {
     :release(seat) => {
       is_accepted = @seats[seat].release()
       @post(seat, "release", is_accepted)
+    }
+    :resume => {
+      @site.resume(@site.runbook)
+      @failures = 0
     }
   }
 }
@@ -1210,7 +1266,7 @@ test "sharing a runbook's limit doesn't show another's values or outcomes" with 
 fn Site.pry_into(self, id: Str) {
   for command in [stop, move, restart] { _ = @ask(id, "b", command) }
   for verb in ["finish", "abort", "release"] { _ = @bo.post("/elevations/{id}/hosts/a/{verb}", "") }
-  _ = @bo.post("/runbooks/{@runbook}/withdraw", "")
+  for verb in ["withdraw", "resume"] { _ = @bo.post("/runbooks/{@runbook}/{verb}", "") }
   _ = @bo.delete("/hosts/a")
   _ = @bo.delete("/people/{@olga.get("/people").text_at("items.1.id")}")
   _ = @bo.post("/password", "password=wrong+words&new_password=other+words", :form)

@@ -16,6 +16,7 @@ pub fn add_routes(edit router: http.Router<Text>) {
   router.read("GET /runbooks/:id/partway", list_partway)
   router.write("POST /runbooks", publish)
   router.write("POST /runbooks/:id/withdraw", withdraw)
+  router.write("POST /runbooks/:id/resume", resume)
 }
 
 data RunbookView is Json {
@@ -91,6 +92,14 @@ fn withdraw(senior: Staff<Text>, request: Request, id: Str) -> Response {
     var published = error.found(state.runbooks.get(id))
     published.is_withdrawn = true
     state.runbooks.put(id, published)
+    http.json_of(200, view(state, id, published))
+  })
+}
+
+fn resume(senior: Staff<Text>, request: Request, id: Str) -> Response {
+  database.write(request, senior, (state, _) => {
+    published = error.found(state.runbooks.get(id))
+    state.failures.remove(id)
     http.json_of(200, view(state, id, published))
   })
 }
