@@ -102,7 +102,7 @@ see a host's symbolic links, or what an allowed program such as an editor lets i
   tested, against shlex and /bin/sh.
 - The decision allows a list of arguments exactly when it equals that of an available step, the user
   holds the elevation, the host is in it, and it hasn't ended. A host that's beginning also needs a
-  free place, in a runbook that isn't withdrawn and that it isn't already partway through.
+  free place, in a runbook that isn't withdrawn or halted and that it isn't already partway through.
 - `POST /agent/runs` decides on the user, the elevation and the command that were sent, for the host
   that its key was found to belong to. Finding that host is only tested.
 - No route saves a run that doesn't match an available step of an open elevation. A run is shown
@@ -119,6 +119,14 @@ see a host's symbolic links, or what an allowed program such as an editor lets i
   already allowed, be finished or be released.
 - No route lets a host begin if that would put more hosts partway than the runbook permits, if the
   runbook is withdrawn, or if the host is already partway through it.
+
+**Halting**
+- Whichever route saves a step's outcome other than 0 adds one to its runbook's count. Nothing else
+  changes that count, except setting it to zero in a change that saves no outcome.
+- No route lets a host begin while that count is at least `max_failures`, or `max_hosts_at_once` if
+  the runbook has none.
+- The decision allows the holder of an open elevation each available step and undo on a host that's
+  partway, whatever the count is.
 
 **Runbooks and elevations**
 - `POST /runbooks` writes only after checking that each program that was sent is an absolute path
@@ -145,9 +153,9 @@ signed in. A rule on stored data is about each change, so it doesn't vouch for r
 before the rule was written. Who asks and who reports is proved of the two agent routes alone, so a
 new route that saved runs or outcomes would need claims of its own.
 
-**Checked on every change, and not proved:** only senior staff write runbooks, enroll hosts, invite
-people and release hosts. Only someone who has joined is given a role. Each elevation is charged to
-its opener's daily allowance.
+**Checked on every change, and not proved:** only senior staff write and resume runbooks, enroll
+hosts, invite people and release hosts. Only someone who has joined is given a role. Each elevation
+is charged to its opener's daily allowance.
 
 **Only tested:** signing in, invitations, that valid requests are accepted, what a reply's other
 fields say, that a finished host frees its place, and that closing, aborting, withdrawing and

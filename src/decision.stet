@@ -23,6 +23,15 @@ pub fn decide(state: State, question: Question, now: Moment) -> Attempt {
     every attempt: Attempt { not is_permitted(state, question, now, attempt) }
   }
 
+  // Nothing that has happened to its runbook takes a command from a host that's partway.
+  claim if state.elevations.row(question.elevation) is some(opened)
+      and opened.holder_name == question.user
+      and state.is_open(question.elevation, now)
+      and state.repairs.row((question.elevation, question.host))?.progress is some(progress)
+      and progress.is_partway() {
+    succeeds == (progress.match_command(opened.plan, question.arguments) is not none)
+  }
+
   elevation = state.elevations.get(question.elevation) else fail Refusal.no_elevation
   repair = state.repairs.get((question.elevation, question.host)) else fail Refusal.no_elevation
   if question.user != elevation.holder_name { fail Refusal.no_elevation }
@@ -53,7 +62,7 @@ pub spec fn is_permitted(state: State, question: Question, now: Moment, attempt:
 spec fn may_begin(state: State, runbook: Str, host: Str) -> Bool {
   state.runbooks.row(runbook) is some(published)
     and not published.is_withdrawn
-    and not state.is_halted(runbook)
+    and (state.failures.row(runbook) else 0) < published.runbook.failure_limit()
     and state.repairs.count_by(it => it.partway_host, (runbook, host)) == 0
     and state.repairs.count_by(it => it.partway, runbook) < published.runbook.max_hosts_at_once
 }

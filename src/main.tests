@@ -1165,6 +1165,43 @@ test "either an abort or the next step wins a race, and never both" with scenari
   })
 }
 
+test "failures that are each reported twice at once all count, and only once" with scenarios {
+  with_server(() => {
+    site = set_up()
+    hosts = ["a", "b", "c"]
+    runbook = site.publish(stop_and_wipe, `"max_hosts_at_once":3`)
+    id = open_as(site.ann, runbook, hosts)
+    runs = hosts.map(host => site.ask(id, host, "/bin/stop"))
+    statuses = simulate(only: [], () => {
+      tasks.map_index(4, at => site.report(hosts[at % 2], runs[at % 2], 1).status())
+    })
+
+    expect statuses == [200, 200, 200, 200] and not site.is_halted(runbook)
+    expect site.report("c", runs[2], 1).status() == 200 and site.is_halted(runbook)
+  })
+}
+
+test "a host that asks as the runbook halts either goes on to the end or doesn't begin"
+    with scenarios {
+  with_server(() => {
+    site = set_up()
+    runbook = site.publish(stop_and_wipe, `"max_hosts_at_once":2,"max_failures":1`)
+    id = open_as(site.ann, runbook, ["a", "b"])
+    failing = site.ask(id, "a", "/bin/stop")
+    replies = simulate(only: [], () => tasks.map_index(2, at => {
+      if at == 0 { site.report("a", failing, 1) } else { site.ask(id, "b", "/bin/stop") }
+    }))
+
+    expect site.is_halted(runbook)
+    if replies[1].status() == 201 {
+      expect site.report("b", replies[1], 0).status() == 200
+      site.run(id, "b", ["/bin/wipe"])
+    } else {
+      expect replies[1].text_at("error") == "halted" and site.stages(id)[1] == "waiting"
+    }
+  })
+}
+
 test "an elevation that's opened as its holder is removed doesn't outlive them" with scenarios {
   with_server(() => {
     site = set_up()
@@ -1218,6 +1255,20 @@ test "whatever fails, an outcome and its host's progress are saved together" wit
   })
 }
 
+test "whatever fails, a failed step that's reported again counts exactly once" with scenarios {
+  set_time_limit(5m)
+  with_server(() => {
+    site = set_up()
+    id = site.open(["a", "b"])
+    allowed = site.ask(id, "a", stop)
+    _ = simulate(() => site.report("a", allowed, 1))
+
+    expect site.report("a", allowed, 1).status() == 200 and not site.is_halted(site.runbook)
+    site.run(id, "b", [stop], exit_code: 1)
+    expect site.is_halted(site.runbook)
+  })
+}
+
 test "a failure isn't forgotten when the power is cut" with scenarios {
   with_server(() => {
     site = set_up()
@@ -1262,6 +1313,25 @@ test "sharing a runbook's limit doesn't show another's values or outcomes" with 
   })
 }
 
+test "a halt doesn't show whose elevation or which host failed" with scenarios {
+  set_time_limit(5m)
+  two_worlds.run(with_server, worlds => {
+    var site = set_up()
+    site.runbook = site.publish(stop_and_wipe)
+    bos = open_as(site.bo, site.runbook, ["a", "b", "c"])
+    (anns, olgas) =
+      (open_as(site.ann, site.runbook, ["a"]), open_as(site.olga, site.runbook, ["c"]))
+    _ = worlds.secretly_either(
+      owner: site.olga,
+      outsiders: [site.bo, site.agents["b"], anonymous()],
+      () => site.report("a", site.ask(anns, "a", "/bin/stop"), 1),
+      () => site.report("c", site.ask(olgas, "c", "/bin/stop", "olga"), 1),
+    )
+    expect site.refusal(bos, "b", "/bin/stop", "bo") == "halted"
+    site.pry_into(anns)
+  })
+}
+
 // The writes that two_worlds can't make up for Bo and for host b.
 fn Site.pry_into(self, id: Str) {
   for command in [stop, move, restart] { _ = @ask(id, "b", command) }
@@ -1300,7 +1370,9 @@ fn set_up_customer(name: Str) -> Customer {
   _ = holder.post("/elevations/{id}/hosts/{a}/finish", "")
   _ = site.report(b, site.ask(id, b, stop, name), 0)
   _ = holder.post("/elevations/{id}/hosts/{b}/abort", "")
-  _ = site.ask(id, c, stop, name)
+  _ = site.report(c, site.ask(id, c, stop, name), 1)
+  site.resume(runbook)
+  _ = site.ask(id, c, restart, name)
 
   Customer {
     people: [holder] + [c, b, a].map(host => copy agents[host]),

@@ -141,6 +141,12 @@ pub fn State.spent(self, person_id: Str, now: Moment) -> Spent {
 pub fn State.failure_count(self, runbook: Str) -> Size { @failures.get(runbook) else 0 }
 
 pub fn State.is_halted(self, runbook: Str) -> Bool {
+  // The decision and the rule that checks it both rest on this.
+  claim @runbooks.row(runbook) is some(row)
+    and result
+      == ((@failures.row(runbook) else 0)
+        >= (row.runbook.max_failures else row.runbook.max_hosts_at_once))
+
   limit = @runbooks.read(runbook, row => row.runbook.failure_limit())
     else panic("a runbook is never removed")
   @failure_count(runbook) >= limit
@@ -341,6 +347,14 @@ pub State is saved_state.Stored {
       tx.keeps_rule("no host begins a runbook that's withdrawn, or that it's in", may_begin)
     proved require kept_beginnings
 
+    heeds_halt = repairs.all_changes(before.repairs, (_, old_row, _) => {
+      was = old_row else return true
+      was.progress is not :waiting or not before.is_halted(was.runbook)
+    })
+
+    kept_halt = tx.keeps_rule("no host begins a runbook that's halted", heeds_halt)
+    proved require kept_halt
+
     runs_match = runs.all_changes(before.runs, (_, old_row, new_row) => {
       (none, some(run)) = (old_row, new_row) else return true
       key = (run.elevation, run.host)
@@ -395,6 +409,23 @@ pub State is saved_state.Stored {
 
     kept_failures = tx.keeps_rule("a host that has failed only runs undos", failures_are_final)
     proved require kept_failures
+
+    failures_add_up = runs.totals_match(
+      before.runs,
+      key: run => before.elevations.get(run.elevation)?.runbook else "",
+      amount: run => if is_failed_step(run) { 1 } else { 0 },
+      totals: failures,
+      totals_before: before.failures,
+      total: count => count,
+    )
+
+    only_resumes = runs.all_changes(before.runs, (_, _, _) => false)
+      and failures.all_changes(before.failures, (_, _, count) => count is none)
+    kept_count = tx.keeps_rule(
+      "each failed step counts once, until its runbook is resumed",
+      failures_add_up or only_resumes,
+    )
+    proved require kept_count
   }
 }
 
@@ -408,6 +439,10 @@ fn outcomes_owed_change(before: State, after: State, repair: (Text, Text)) -> i1
   after.runs.total_change(before.runs, run => {
     if (run.elevation, run.host) == repair and run.outcome is none { 1 } else { 0 }
   })
+}
+
+fn is_failed_step(run: Run) -> Bool {
+  not run.attempt.is_undo and run.outcome is some(outcome) and outcome.exit_code != 0
 }
 
 // A host that was released while its command ran stays released.

@@ -111,6 +111,7 @@ def undo_after_a_kill():
     server.kill()
     server.wait()
     server = start()
+    assert call(olga, "GET", "/runbooks")["items"][0]["is_halted"]
     assert not act_as_agent(key, elevation, "/bin/mkdir made/inner")
     assert act_as_agent(key, elevation, "/bin/rmdir made") and not os.path.exists("made")
 
@@ -177,6 +178,15 @@ def largest_requests():
         shown = call(olga, "GET", f"/elevations/{elevation}")
         assert sum(len(host["available"]) for host in shown["hosts"]) == 1000
         assert call(olga, "GET", f"/elevations/{elevation}/runs?limit=200")["items"]
+
+    # Thousands of blanks, and tens of thousands of quoted braces, of which only the last names one.
+    blanks = {f"b{number}": {"type": "name"} for number in range(5000)}
+    for braces in (" '{a}'" * 680, " '" + "{" * 4080 + "}'"):
+        steps = [{"command": "/x" + braces}] * 33
+        publish(steps, blanks)
+        steps.append({"command": "/x '{b4999}'"})
+        runbook = {"title": "Repair", "blanks": blanks, "steps": steps, "max_hosts_at_once": 1}
+        assert send(olga, "POST", "/runbooks", runbook)[1]["field"] == "steps[33].command"
 
     # A busy day fits in one allowance: 50 repairs of the whole fleet, and one of each host alone.
     busy = add_administrator("busy")[1]
@@ -265,6 +275,7 @@ def wind_down_when_memory_is_full():
 
     assert not call(olga, "GET", f"/runbooks/{runbook}/partway")["items"]
     call(ann, "POST", f"/elevations/{elevation}/close")
+    call(olga, "POST", f"/runbooks/{runbook}/resume")
     call(olga, "POST", f"/runbooks/{runbook}/withdraw")
     call(olga, "DELETE", f"/hosts/{hosts[0]}")
     call(olga, "DELETE", f"/people/{ann_id}")
