@@ -94,6 +94,13 @@ reply's `arguments` once, with no shell and a clean environment, and report trut
 send a new `idempotency-key` header with each command, and the same one to retry. The service can't
 see a host's symbolic links, or what an allowed program such as an editor lets its user do.
 
+## Limits
+- **The record is kept for good, in memory,** so the server fills in the end unless `STET_MEMORY` is
+  raised. One person may open 32 MiB of elevations a day, which only slows that, and doesn't count
+  runs or runbooks. NOTES.md has the other sizes.
+- **Seniors may invite people, and are trusted with the code.** So a senior can join in any unused
+  name, and that account outlasts their own.
+
 ## What's proved
 **Commands**
 - A line or a template is split, or refused, exactly as src/grammar.stet says. That grammar lets no
@@ -145,8 +152,9 @@ see a host's symbolic links, or what an allowed program such as an editor lets i
   of its hosts.
 - The three GET routes under /elevations show one only to its holder and senior staff. To anyone
   else, asking for it or its runs gets the same answer as if it didn't exist. Others can tell that
-  its hosts take up places, from `blocked_by` and from refusals. That no other route gives it away is
-  only tested, by comparing replies with and without it. Timing isn't covered.
+  its hosts take up places or that its runbook is halted, as from `blocked_by` and refusals. That no
+  other route gives it away is only tested, by comparing replies with and without it. Timing isn't
+  covered.
 
 These proofs take the store's word for how its tables and indexes work, and the library's for who is
 signed in. A rule on stored data is about each change, so it doesn't vouch for rows that were saved
@@ -157,8 +165,9 @@ new route that saved runs or outcomes would need claims of its own.
 hosts, invite people and release hosts. Only someone who has joined is given a role. Each elevation
 is charged to its opener's daily allowance.
 
-**Only tested:** signing in, invitations, that valid requests are accepted, what a reply's other
-fields say, that a finished host frees its place, and that closing, aborting, withdrawing and
-removing a person or a host take effect. So are retries, races, crashes, full memory and the largest
-requests. The whole server is also compared with a plain model of the rules, through closing,
-expiry, withdrawal and power cuts.
+**Only tested:** signing in, invitations, that valid requests are accepted, that a blank in single
+quotes is refused, what a reply's other fields say, that a halt doesn't show whose elevation or which
+host failed, that a finished host frees its place, and that closing, aborting, withdrawing, resuming
+and removing a person or a host take effect. So are retries, races, crashes, full memory and the
+largest requests. The whole server is also compared with a plain model of the rules, through closing,
+expiry, withdrawal, halts and power cuts.

@@ -13,8 +13,8 @@ fn answer<T>(reply: fn() -> T fails error.Error) -> Answer<T> {
 }
 
 // Whichever id they ask for, the reply or the refusal is the same as if the hidden elevation and
-// its lease weren't there. Its repairs stay, since `blocked_by` is meant to show that places are
-// taken.
+// its lease weren't there. Its repairs and failures stay, since `blocked_by` is meant to show that
+// places are taken or the runbook is halted.
 pub fn hidden_elevation_changes_no_reply(
   edit state: State,
   person_id: Str,
