@@ -1,8 +1,8 @@
 # Notes
 
 ## Open questions
-- **Should a failed host show as `stuck` once its elevation has ended?** Here one that has undos
-  left shows as `undoing`, with `blocked_by` `ended`, though none of them can run.
+- **What does repeating an approval get once the runbook is withdrawn?** A repeat gets 200 while the
+  elevation is pending, and approving a withdrawn runbook's gets 409 `withdrawn`. Here it's the 409.
 
 ## What must always hold
 1. A command is allowed only when every one of its arguments matches a step that's available now.
@@ -12,8 +12,8 @@
 5. No more hosts are partway through a runbook at once than it permits, across all its elevations.
 6. An elevation works only for the person who opened it, on the hosts that it names, until it ends.
 7. Only senior staff write runbooks, and a runbook never changes once it's written.
-8. An elevation's commands are its runbook's, filled with the values that it shows, and it ends
-   within the runbook's `max_minutes`.
+8. An elevation's commands are its runbook's, filled with the values that it shows, and its minutes
+   are within the runbook's `max_minutes`.
 9. Every command that's allowed is on record, and its host waits for its outcome or a release.
 10. Only its holder and senior staff see or manage an elevation. Others learn only that a runbook's
     places are taken, that a host of theirs is partway through it, or that it's halted, and not whose
@@ -21,10 +21,26 @@
 11. Once `max_failures` steps have failed since a runbook was written or last resumed, no host begins
     it until senior staff resume it.
 12. A halt never takes a step or an undo from a host that's partway.
+13. An elevation allows no command unless as many different senior staff as its runbook needs, none
+    of them its holder, have approved exactly its hosts, values and minutes.
+14. An elevation grants rights for no longer than its minutes, and never after it's denied or has
+    ended.
 
 ## Other rules
 - Any administrator may open any runbook on any enrolled host, for now. So repeat limits, and the
-  loss of rights after a failure or a senior's close, last only until they open another elevation.
+  loss of rights after a failure or a senior's close, last only until they open another elevation,
+  which needs approvals of its own if the runbook needs any.
+- A pending elevation takes no place. It ends if it's closed, its holder is removed, or it's still
+  pending `max_wait_minutes` after `opened_at`, which is the time of asking. Withdrawing its runbook
+  leaves it pending. Finishing, aborting or releasing one of its hosts gets 409 `wrong_stage`.
+- `not_approved` comes after `no_elevation` and `ended`, and before an agent's other 403s. A denied
+  elevation gives `ended`, and stays `denied` if it's closed.
+- An approval or a denial is refused in this order: 403 `forbidden`, 404, 403 `own_elevation`, 409
+  `not_pending`, and then 409 `withdrawn` for an approval, or 400 for a denial's `reason`.
+- A halted runbook's elevations can be approved. Approval lifts no halt or limit.
+- When someone is removed or stops being senior staff, their approvals are dropped from pending
+  elevations for good. Other elevations keep theirs, and open ones stay open.
+- A `reason` that isn't required is still checked, kept and shown.
 - A runbook isn't published if a step or an undo has a declared blank's exact `{name}` within one
   pair of single quotes. One that's already saved keeps those braces. A blank needn't be used.
 - A host is partway from its first command until it's repaired, undone or released. It stays so when
@@ -38,6 +54,8 @@
   An undo that failed may be tried again within its own `max_runs`.
 - A host is stuck if it fails with nothing to undo, or an undo fails on its last try. Senior staff
   then have to release it. To spare them that for a harmless step, give it the undo /bin/true.
+- A host's stage says how far it got, and `blocked_by` says why it can't go on. So a failed host with
+  undos left stays `undoing` once its elevation has ended.
 - A command that matches both a repeat and the next step counts as the next step.
 - Ending an elevation ends its undo rights too. A command that was already allowed can still be
   reported, and the same outcome may be reported twice.
@@ -64,6 +82,7 @@
 - One person may open 32 MiB of elevations in a UTC day, and then gets 403 `over_allowance`. An
   elevation counts 2,000 bytes, 400 for each host, and 50 more than the length of each argument,
   blank's name and value. That's about 80 usual ones for 1,000 hosts, or 8,000 for one host.
+  It's charged when it's asked for, even if it's never approved, and its reason isn't counted.
 - When memory or the disk is full, no elevation is opened and no host begins (507). Hosts that are
   partway go on, and rights can be taken away, for as long as the store's small reserve lasts.
 - The limits are 256 KiB for a request, 100 steps, 1,000 runs of a command, a week for an elevation
