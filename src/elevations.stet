@@ -34,15 +34,17 @@ data Summary is Json {
   runbook: Text,
   holder: Text,
   values: Values,
+  minutes: Minutes,
   opened_at: Moment,
   expires_at: Moment,
   is_open: Bool,
 }
 
 fn summary(state: State, id: Str, elevation: Elevation, now: Moment) -> Summary {
-  Elevation { runbook, holder_name, values, opened_at, expires_at, .. } = elevation
+  Elevation { runbook, holder_name, values, minutes, opened_at, .. } = elevation
+  expires_at = opened_at + 1m * minutes
   is_open = state.is_open(id, now)
-  Summary { id, runbook, holder: holder_name, values, opened_at, expires_at, is_open }
+  Summary { id, runbook, holder: holder_name, values, minutes, opened_at, expires_at, is_open }
 }
 
 data Right is Json { attempt: format.Flat<Attempt>, command: Text }
@@ -161,7 +163,7 @@ fn add_elevation(edit state: State, tx: Tx, id: Str, opening: Opening) -> Elevat
     state.elevations.row(id) is some(saved)
       and saved.runbook == opening.runbook
       and identical(saved.values, opening.values)
-      and if opening.minutes is some(minutes) { saved.expires_at == tx.now + 1m * minutes }
+      and if opening.minutes is some(minutes) { saved.minutes == minutes }
   }
 
   claim every host: Text {
@@ -173,7 +175,11 @@ fn add_elevation(edit state: State, tx: Tx, id: Str, opening: Opening) -> Elevat
   elevation = new_elevation(state, tx, opening)
   charge(edit state, tx, allowance.size_of(elevation) + opening.hosts.size * allowance.host_size)
   state.elevations.insert(id, elevation)
-  state.leases.insert(id, Lease { holder_id: tx.user_id, expires_at: elevation.expires_at })
+  state.leases.insert(id, Lease {
+    holder_id: tx.user_id,
+    expires_at: tx.now + 1m * elevation.minutes,
+  })
+
   for host in opening.hosts {
     if not state.hosts.has(host) { fail bad_field("hosts", "has a host that isn't enrolled") }
     if state.repairs.has((id, host)) { fail bad_field("hosts", "has a host twice") }
@@ -207,7 +213,7 @@ fn new_elevation(state: State, tx: Tx, opening: Opening) -> Elevation {
     values: opening.values,
     plan: Frozen.of(published.runbook.plan(opening.values)),
     opened_at: tx.now,
-    expires_at: tx.now + 1m * minutes,
+    minutes,
   }
 }
 

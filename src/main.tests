@@ -1,10 +1,11 @@
 // These tests run the real server on a simulated network, disk and clock.
 import json
 import tasks
+import time
 import server/access_test { Customer }
 import server/request_search
 import server/scenarios {
-  Reply, TestClient, anonymous, as_user, kill, move_clock, power_loss, start, wait,
+  Reply, TestClient, anonymous, as_user, kill, move_clock, power_loss, start, wait, write_file,
 }
 import server/two_worlds
 import ./model
@@ -954,6 +955,36 @@ test "a host that's enrolled again has a new key, and the outcomes that it owed"
     expect site.agents["b"].get("/agent/runs").int_at("items.size") == 0
     expect site.report("a", allowed, 1).status() == 200
     expect site.agents["a"].get("/agent/runs").int_at("items.size") == 0
+  })
+}
+
+// ## Data from an earlier build
+
+// The build before approvals saved this for the test below, which has its tokens. Ann closed one
+// elevation, and opened another for 30 minutes, in which host a has run the first of two steps.
+const before_approvals = embed "testdata/before_approvals/"
+
+fn with_token(name: Str, token: Str) -> TestClient {
+  as_user(name).with_header("authorization", "Bearer {token}")
+}
+
+test "elevations that were saved before approvals go on as they were" with scenarios {
+  scenarios.run(main, autostart: false, () => {
+    for (name, contents) in before_approvals { write_file("data/{name}", contents) }
+    move_clock(
+      (time.parse("2027-01-08T03:41:23.814Z") else panic("it's a time")) + 1m - Clock.now()
+    )
+    start([])
+
+    ann = with_token("ann", "s_9f4e20f0df50527246c03b7c7b491441")
+    agent = with_token("a", "key_76f627b395b988e5fe8d46cda097a73a")
+    listed = ann.get("/elevations")
+    expect listed.json_at("items.0.is_open") == "true" and listed.int_at("items.0.minutes") == 30
+    expect listed.text_at("items.0.expires_at") == "2027-01-08T04:11:23.814Z"
+    expect listed.json_at("items.1.is_open") == "false" and listed.int_at("items.1.minutes") == 60
+
+    wipe = asking(listed.text_at("items.0.id"), "/bin/wipe")
+    expect agent.post("/agent/runs", wipe).status() == 201
   })
 }
 

@@ -6,7 +6,7 @@ import ./allowance { Spent }
 import ./blanks { Values }
 import ./plan { Attempt, Plan }
 import ./progress { Progress }
-import ./runbook { Runbook }
+import ./runbook { Minutes, Runbook }
 
 // Names are lower case and have no final dot, so that one machine doesn't have several spellings.
 pub type HostName = Text where is_host_name(it), "must be a host name in lower case"
@@ -37,8 +37,37 @@ pub data Elevation {
   values: Values,
   plan: Frozen<Plan>,
   opened_at: Moment,
-  expires_at: Moment,
+  minutes: Minutes,
 }
+
+pub Elevation is store.Row {
+  version = 2
+
+  fn upgrade(take old: ElevationV1) -> Elevation {
+    Elevation {
+      runbook: old.runbook,
+      holder_id: old.holder_id,
+      holder_name: old.holder_name,
+      values: old.values,
+      plan: old.plan,
+      opened_at: old.opened_at,
+      minutes: (old.expires_at - old.opened_at).seconds() / 60,
+    }
+  }
+}
+
+// Each of these expires a whole number of minutes after it was opened.
+data ElevationV1 {
+  runbook: Text,
+  holder_id: Text,
+  holder_name: Text,
+  values: Values,
+  plan: Frozen<Plan>,
+  opened_at: Moment,
+  expires_at: Moment,
+} where 1m <= expires_at - opened_at <= 168h
+
+pub ElevationV1 is store.Row
 
 pub data ElevationIndexes { holder: store.Index<Text> }
 
@@ -250,7 +279,7 @@ pub State is saved_state.Stored {
       before.runbooks.get(elevation.runbook) is some(published)
         and not published.is_withdrawn
         and elevation.opened_at == tx.now
-        and elevation.expires_at <= tx.now + 1m * published.runbook.max_minutes
+        and elevation.minutes <= published.runbook.max_minutes
     })
 
     kept_minutes =
@@ -287,14 +316,15 @@ pub State is saved_state.Stored {
 
     terms_are_fixed = elevations.all_old_rows(before.elevations, _ => false)
     kept_terms =
-      tx.keeps_rule("an elevation keeps its holder, values, commands and expiry", terms_are_fixed)
+      tx.keeps_rule("an elevation keeps its holder, values, commands and minutes", terms_are_fixed)
     proved require kept_terms
 
     endings_are_final = leases.all_changes(before.leases, (id, _, new_row) => {
       lease = new_row else return true
       not before.elevations.has(id)
         and elevations.get(id) is some(elevation)
-        and lease == Lease { holder_id: elevation.holder_id, expires_at: elevation.expires_at }
+        and lease.holder_id == elevation.holder_id
+        and lease.expires_at == tx.now + 1m * elevation.minutes
     })
 
     kept_endings =

@@ -37,7 +37,7 @@ fn state_with(progress: Progress) -> State {
     values: Map(),
     plan: Frozen.of(Plan { steps }),
     opened_at,
-    expires_at,
+    minutes: 60,
   })
 
   state.leases.put("e", Lease { holder_id: "1", expires_at })
@@ -137,7 +137,7 @@ fn rule_against_opening(
 
   sample = before.elevations.get("e") else panic("every test has elevation e")
   var elevation = Elevation { ..sample, holder_id: ann.id }
-  var lease = Lease { holder_id: ann.id, expires_at: elevation.expires_at }
+  var lease = Lease { holder_id: ann.id, expires_at: Moment.epoch() + 1h }
   change(edit elevation, edit lease)
   after.elevations.put("new", elevation)
   after.leases.put("new", lease)
@@ -157,7 +157,7 @@ test "an elevation is opened in its holder's name, for no longer than a current 
   expect rule_against_opening(before, (_, lease) => { lease.expires_at += 1ms }) is not none
 
   terms = "an elevation is for a current runbook, within its minutes"
-  expect rule_against_opening(before, (row, _) => { row.expires_at += 1ms }) == terms
+  expect rule_against_opening(before, (row, _) => { row.minutes += 1 }) == terms
   expect rule_against_opening(before, (row, _) => { row.opened_at += 1ms }) == terms
   expect rule_against_opening(before, (row, _) => { row.runbook = "other" }) == terms
   _ = before.runbooks.update("r", row => { row.is_withdrawn = true })
