@@ -12,7 +12,7 @@ import ./allowance { Spent }
 import ./blanks { Values }
 import ./decision { Refusal }
 import ./pages { Page, Wanted }
-import ./plan { Attempt, Plan }
+import ./plan { Attempt, Command, Plan, Step }
 import ./progress { Stage }
 import ./runbook { Minutes }
 import ./state { database, Elevation, HostName, Lease, Repair, State }
@@ -47,12 +47,13 @@ fn summary(state: State, id: Str, elevation: Elevation, now: Moment) -> Summary 
   Summary { id, runbook, holder: holder_name, values, minutes, opened_at, expires_at, is_open }
 }
 
+fn quoted(arguments: List<Text>) -> Text { shlex.join(arguments.map(argument => argument[..])) }
+
 data Right is Json { attempt: format.Flat<Attempt>, command: Text }
 
 fn right(plan: Plan, attempt: Attempt) -> Right {
   arguments = plan.arguments(attempt) else panic("an available attempt is in the plan")
-  command = shlex.join(arguments.map(argument => argument[..]))
-  Right { attempt: format.Flat { value: attempt }, command }
+  Right { attempt: format.Flat { value: attempt }, command: quoted(arguments) }
 }
 
 data HostView is Json { host: Text, stage: Stage, available: List<Right>, blocked_by: Refusal? }
@@ -87,6 +88,23 @@ fn details(state: State, id: Str, elevation: Elevation, now: Moment) -> Details 
   Details { summary: format.Flat { value: overall }, hosts }
 }
 
+data CommandView is Json { command: Text, max_runs: Int }
+data StepView is Json { command: format.Flat<CommandView>, undo: CommandView? }
+
+fn command_view(command: Command) -> CommandView {
+  CommandView { command: quoted(command.arguments), max_runs: command.max_runs }
+}
+
+fn step_view(step: Step) -> StepView {
+  StepView {
+    command: format.Flat { value: command_view(step.command) },
+    undo: step.undo.map(command_view),
+  }
+}
+
+// The reply to opening leaves out the steps, since it's stored for retries and they can be large.
+pub data WithSteps is Json { details: format.Flat<Details>, steps: List<StepView> }
+
 fn summaries_for(
   state: State,
   person_id: Str,
@@ -111,10 +129,14 @@ fn summaries_for(
   Page { items: page.items, next: page.next }
 }
 
-pub fn details_for(state: State, person_id: Str, rank: Int, id: Str, now: Moment) -> Details {
+pub fn details_for(state: State, person_id: Str, rank: Int, id: Str, now: Moment) -> WithSteps {
   claim succeeds == access.may_see(state, person_id, rank, id)
 
-  details(state, id, access.elevation(state, person_id, rank, id), now)
+  elevation = access.elevation(state, person_id, rank, id)
+  WithSteps {
+    details: format.Flat { value: details(state, id, elevation, now) },
+    steps: elevation.plan.steps.map(step_view),
+  }
 }
 
 // ## Routes
@@ -128,7 +150,7 @@ fn list(caller: SignedIn<Text>, request: Request, wanted: Wanted) -> Page<Summar
   database.read(request, state => summaries_for(state, caller.id, caller.role, wanted, now))
 }
 
-fn show(caller: SignedIn<Text>, request: Request, id: Str) -> Details {
+fn show(caller: SignedIn<Text>, request: Request, id: Str) -> WithSteps {
   claim before details_for(_, person_id, rank, _, _) {
     person_id == caller.id and rank == caller.role
   }

@@ -349,6 +349,26 @@ test "an elevation shows its first command to its holder and senior staff" with 
   })
 }
 
+test "an elevation shows every step and undo, filled in and quoted as it would run" with scenarios {
+  with_server(() => {
+    site = set_up()
+    written = one_step(`/bin/sh -c "rm '/x/{name}'" ""`, undo: `/bin/echo "{name} is back"`)
+    runbook = site.olga.post("/runbooks", written).text_at("id")
+    wanted = `{"runbook":"ID","hosts":["a"],"values":{"name":"a"}}`.replace("ID", runbook)
+    id = site.ann.post("/elevations", wanted).text_at("id")
+    shown = site.olga.get("/elevations/{id}")
+    expect shown.text_at("steps.0.command") == shown.text_at("hosts.0.available.0.command")
+    expect shown.text_at("steps.0.undo.command") == "/bin/echo 'a is back'"
+    expect site.ask(id, "a", shown.text_at("steps.0.command")).json_at("arguments")
+      == `["/bin/sh","-c","rm '/x/a'",""]`
+
+    repeated = site.ann.get("/elevations/{site.open(["a"])}")
+    expect repeated.int_at("steps.0.max_runs") == 1
+      and repeated.int_at("steps.0.undo.max_runs") == 2
+    expect repeated.json_at("steps.3") == `{"command":"/bin/status web","max_runs":2}`
+  })
+}
+
 test "an elevation needs enrolled hosts, well-typed values and a current runbook" with scenarios {
   with_server(() => {
     site = set_up()
