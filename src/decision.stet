@@ -1,16 +1,24 @@
 // Decides whether a command may run.
 import ./plan { Attempt }
-import ./state { State }
+import ./state { State, Status }
 
 pub table Refusal | message: Literal {
   no_elevation    | "this user has no such elevation on this host"
   ended           | "the elevation has expired or been closed"
+  not_approved    | "the elevation is waiting for approval"
   still_running   | "the last command's outcome hasn't been reported"
   not_available   | "the command doesn't match a step that's available"
   withdrawn       | "the runbook was withdrawn, so no more hosts may begin it"
   halted          | "too many steps have failed, so no host may begin until the runbook is resumed"
   already_partway | "this host is partway through the runbook in another elevation"
   too_many_hosts  | "as many hosts are partway as the runbook permits"
+}
+
+// Why an elevation with this status allows nothing, unless it's open.
+pub table refusal_for(status: Status) -> Refusal? {
+  :open    => none
+  :pending => :not_approved
+  :ended   => :ended
 }
 
 // What an agent asks: may this user run these arguments on this host?
@@ -35,7 +43,7 @@ pub fn decide(state: State, question: Question, now: Moment) -> Attempt {
   elevation = state.elevations.get(question.elevation) else fail Refusal.no_elevation
   repair = state.repairs.get((question.elevation, question.host)) else fail Refusal.no_elevation
   if question.user != elevation.holder_name { fail Refusal.no_elevation }
-  if not state.is_open(question.elevation, now) { fail Refusal.ended }
+  if refusal_for(state.status(question.elevation, now)) is some(why) { fail why }
   if repair.progress is :running(_) { fail Refusal.still_running }
 
   attempt = repair.progress.match_command(elevation.plan, question.arguments)

@@ -14,8 +14,9 @@ import ./decision { Refusal }
 import ./pages { Page, Wanted }
 import ./plan { Attempt, Command, Plan, Step }
 import ./progress { Stage }
-import ./runbook { Minutes }
-import ./state { database, Elevation, HostName, Lease, Repair, State }
+import ./review { Reason, Review }
+import ./runbook { Minutes, Runbook }
+import ./state { database, Elevation, HostName, Repair, State, Status }
 
 pub fn add_routes(edit router: http.Router<Text>) {
   router.read("GET /elevations", list)
@@ -25,26 +26,44 @@ pub fn add_routes(edit router: http.Router<Text>) {
   router.background(
     () => jobs.when_due(database, state => state.leases.times(it => it.expiry), expire)
   )
+  router.background(
+    () => jobs.when_due(database, state => state.reviews.times(it => it.deadline), expire)
+  )
 }
 
 // ## Replies
 
-data Summary is Json {
+data Summary {
   id: Text,
   runbook: Text,
   holder: Text,
   values: Values,
+  reason: Reason?,
   minutes: Minutes,
   opened_at: Moment,
-  expires_at: Moment,
+  expires_at: Moment?,
+  status: Status,
   is_open: Bool,
 }
 
+Summary is Json { writes_null = true }
+
 fn summary(state: State, id: Str, elevation: Elevation, now: Moment) -> Summary {
-  Elevation { runbook, holder_name, values, minutes, opened_at, .. } = elevation
-  expires_at = opened_at + 1m * minutes
-  is_open = state.is_open(id, now)
-  Summary { id, runbook, holder: holder_name, values, minutes, opened_at, expires_at, is_open }
+  Elevation { runbook, holder_name, values, reason, minutes, opened_at, .. } = elevation
+  status = state.status(id, now)
+  granted_at: Moment? = if state.reviews.has(id) { none } else { opened_at }
+  Summary {
+    id,
+    runbook,
+    holder: holder_name,
+    values,
+    reason,
+    minutes,
+    opened_at,
+    expires_at: granted_at.map(start => start + 1m * minutes),
+    status,
+    is_open: status is :open,
+  }
 }
 
 fn quoted(arguments: List<Text>) -> Text { shlex.join(arguments.map(argument => argument[..])) }
@@ -58,10 +77,10 @@ fn right(plan: Plan, attempt: Attempt) -> Right {
 
 data HostView is Json { host: Text, stage: Stage, available: List<Right>, blocked_by: Refusal? }
 
-fn host_view(state: State, plan: Plan, is_open: Bool, host: Str, repair: Repair) -> HostView {
+fn host_view(state: State, plan: Plan, status: Status, host: Str, repair: Repair) -> HostView {
   progress = repair.progress
-  blocked_by: Refusal? = if not is_open {
-    :ended
+  blocked_by: Refusal? = if decision.refusal_for(status) is some(why) {
+    why
   } else if progress is :waiting {
     decision.reason_to_wait(state, repair.runbook, host)
   } else {
@@ -82,7 +101,7 @@ pub data Details is Json { summary: format.Flat<Summary>, hosts: List<HostView> 
 fn details(state: State, id: Str, elevation: Elevation, now: Moment) -> Details {
   overall = summary(state, id, elevation, now)
   hosts = state.repairs.all().under(id).to_list().map((((_, host), repair)) => {
-    host_view(state, elevation.plan, overall.is_open, host, repair)
+    host_view(state, elevation.plan, overall.status, host, repair)
   })
 
   Details { summary: format.Flat { value: overall }, hosts }
@@ -167,6 +186,7 @@ data Opening is Json {
   hosts: Hosts,
   values: Values = Map(),
   minutes: Minutes? = none,
+  reason: Reason? = none,
 }
 
 fn open(caller: SignedIn<Text>, request: Request, opening: Opening) -> Response {
@@ -194,13 +214,16 @@ fn add_elevation(edit state: State, tx: Tx, id: Str, opening: Opening) -> Elevat
     }
   }
 
-  elevation = new_elevation(state, tx, opening)
+  runbook = current_runbook(state, opening.runbook)
+  elevation = new_elevation(runbook, tx, opening)
   charge(edit state, tx, allowance.size_of(elevation) + opening.hosts.size * allowance.host_size)
   state.elevations.insert(id, elevation)
-  state.leases.insert(id, Lease {
-    holder_id: tx.user_id,
-    expires_at: tx.now + 1m * elevation.minutes,
-  })
+  if runbook.approvals_needed == 0 {
+    state.grant(id, elevation, tx.now)
+  } else {
+    deadline = tx.now + 1m * runbook.max_wait_minutes
+    state.reviews.insert(id, Review { holder_id: tx.user_id, verdict: :pending(deadline) })
+  }
 
   for host in opening.hosts {
     if not state.hosts.has(host) { fail bad_field("hosts", "has a host that isn't enrolled") }
@@ -217,15 +240,20 @@ fn charge(edit state: State, tx: Tx, size: Int) {
   state.spending.put((tx.user_id, allowance.day_of(tx.now)), spent)
 }
 
-fn new_elevation(state: State, tx: Tx, opening: Opening) -> Elevation {
-  published = state.runbooks.get(opening.runbook) else fail bad_field("runbook", "wasn't found")
+fn current_runbook(state: State, id: Str) -> Frozen<Runbook> {
+  published = state.runbooks.get(id) else fail bad_field("runbook", "wasn't found")
   if published.is_withdrawn {
     fail error.conflict("the runbook was withdrawn", code: "withdrawn")
   }
 
-  minutes = opening.minutes else published.runbook.max_minutes
-  if minutes > published.runbook.max_minutes {
-    fail bad_field("minutes", "is more than the runbook allows")
+  published.runbook
+}
+
+fn new_elevation(runbook: Runbook, tx: Tx, opening: Opening) -> Elevation {
+  minutes = opening.minutes else runbook.max_minutes
+  if minutes > runbook.max_minutes { fail bad_field("minutes", "is more than the runbook allows") }
+  if runbook.approvals_needed > 0 and opening.reason is none {
+    fail bad_field("reason", "is needed, since the runbook needs approval")
   }
 
   Elevation {
@@ -233,9 +261,10 @@ fn new_elevation(state: State, tx: Tx, opening: Opening) -> Elevation {
     holder_id: tx.user_id,
     holder_name: access.writer_name(tx),
     values: opening.values,
-    plan: Frozen.of(published.runbook.plan(opening.values)),
+    plan: Frozen.of(runbook.plan(opening.values)),
     opened_at: tx.now,
     minutes,
+    reason: opening.reason,
   }
 }
 
@@ -248,11 +277,12 @@ fn close(caller: SignedIn<Text>, request: Request, id: Str) -> Response {
   database.write(request, caller, (state, tx) => {
     tx.allow_when_full()
     elevation = access.elevation(state, tx.user_id, tx.role, id)
-    state.leases.remove(id)
+    state.end(id)
     http.json_of(200, summary(state, id, elevation, tx.now))
   })
 }
 
 fn expire(edit state: State, edit tx: Tx, id: Str) {
-  if not state.is_open(id, tx.now) { state.leases.remove(id) }
+  tx.allow_when_full()
+  if state.status(id, tx.now) is :ended { state.end(id) }
 }

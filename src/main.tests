@@ -222,6 +222,10 @@ test "a runbook that's wrong is refused, with the field at fault" with scenarios
       (`"max_hosts_at_once": 2`, `"max_hosts_at_once": 0`, "max_hosts_at_once"),
       (`"steps"`, `"max_failures": 0, "steps"`, "max_failures"),
       (`"steps"`, `"max_failures": 1000001, "steps"`, "max_failures"),
+      (`"steps"`, `"approvals_needed": -1, "steps"`, "approvals_needed"),
+      (`"steps"`, `"approvals_needed": 4, "steps"`, "approvals_needed"),
+      (`"steps"`, `"max_wait_minutes": 0, "steps"`, "max_wait_minutes"),
+      (`"steps"`, `"max_wait_minutes": 10081, "steps"`, "max_wait_minutes"),
       (`"max_runs": 2}}`, `"max_runs": 0}}`, "steps[0].undo.max_runs"),
       (`"undo"`, `"undoo"`, "steps[0].undoo"),
     ] {
@@ -955,6 +959,142 @@ test "resuming a runbook that isn't halted starts its count again" with scenario
   })
 }
 
+// ## Waiting for approval
+
+const stop_unit: Str = `
+  {
+    "title": "Stop and wipe",
+    "blanks": {"unit": {"type": "name"}},
+    "steps": [
+      {"command": "/bin/stop {unit}", "undo": {"command": "/bin/start {unit}"}},
+      {"command": "/bin/wipe"}
+    ],
+    "max_hosts_at_once": 1
+  }
+  `
+
+const stop_nginx: Str = "/bin/stop nginx"
+
+fn set_up_needing(approvals: Int, max_wait_minutes: Int = 1_440) -> Site {
+  var site = set_up()
+  terms = "\"approvals_needed\": {approvals}, \"max_wait_minutes\": {max_wait_minutes},"
+  published = site.olga.post("/runbooks", stop_unit.replace(`"steps"`, terms + `"steps"`))
+  expect published.int_at("approvals_needed") == approvals
+  expect published.int_at("max_wait_minutes") == max_wait_minutes
+  site.runbook = published.text_at("id")
+  site
+}
+
+fn request_body(runbook: Str, host: Str, reason: Str? = "disk full", minutes: Int? = none) -> Text {
+  var body = json.object().put("runbook", runbook).put("hosts", [host][..])
+  if reason is some(text) { body = body.put("reason", text) }
+  if minutes is some(count) { body = body.put("minutes", count) }
+  body.object("values", json.object().put("unit", "nginx")).finish()
+}
+
+// Asks for an elevation of stop_unit, and returns its id.
+fn Site.request(self, person: TestClient, host: Str = "a", minutes: Int? = none) -> Text {
+  asked = person.post("/elevations", request_body(@runbook, host, minutes: minutes))
+  expect asked.status() == 201
+  asked.text_at("id")
+}
+
+fn Site.shown(self, id: Str) -> Reply { @olga.get("/elevations/{id}") }
+
+fn Site.status_of(self, id: Str) -> Text { @shown(id).text_at("status") }
+
+fn Site.person_path(self, name: Str) -> Text {
+  people = @olga.get("/people")
+  for at in 0..people.int_at("items.size") {
+    if people.text_at("items.{at}.name") == name {
+      return "/people/{people.text_at("items.{at}.id")}"
+    }
+  }
+
+  panic("nobody has that name")
+}
+
+fn Site.remove(self, name: Str) { expect @olga.delete(@person_path(name)).status() == 204 }
+
+test "a pending elevation grants nothing and takes no place" with scenarios {
+  with_server(() => {
+    site = set_up_needing(1)
+    asked = site.ann.post("/elevations", request_body(site.runbook, "a", minutes: 10))
+    expect asked.status() == 201 and asked.text_at("status") == "pending"
+    expect asked.json_at("is_open") == "false" and asked.json_at("expires_at") == "null"
+    expect asked.int_at("minutes") == 10 and asked.text_at("reason") == "disk full"
+    expect asked.json_at("hosts.0")
+      == `{"host":"a","stage":"waiting","available":[],"blocked_by":"not_approved"}`
+
+    id = asked.text_at("id")
+    for command in [stop_nginx, "/bin/wipe"] {
+      expect site.refusal(id, "a", command) == "not_approved"
+      expect site.refusal(id, "a", command, user: "bo") == "no_elevation"
+      expect site.refusal(id, "b", command) == "no_elevation"
+    }
+
+    for verb in ["finish", "abort", "release"] {
+      expect site.olga.post("/elevations/{id}/hosts/a/{verb}", "").text_at("error") == "wrong_stage"
+    }
+
+    expect site.olga.get("/runbooks/{site.runbook}/partway").int_at("items.size") == 0
+  })
+}
+
+test "a reason is always checked, and is required only where approval is" with scenarios {
+  with_server(() => {
+    needed = each(0, 1)
+    site = set_up_needing(needed)
+    for reason in ["", "   ", "\u{3000}\n", "a".repeat(501), "é".repeat(251)] {
+      refused = site.ann.post("/elevations", request_body(site.runbook, "a", reason))
+      expect refused.status() == 400 and refused.text_at("field") == "reason"
+    }
+
+    longest = "é".repeat(250)
+    asked = site.ann.post("/elevations", request_body(site.runbook, "a", longest))
+    expect asked.text_at("reason") == longest
+
+    without = site.ann.post("/elevations", request_body(site.runbook, "a", reason: none))
+    if needed == 0 {
+      expect without.text_at("status") == "open" and without.json_at("reason") == "null"
+    } else {
+      expect without.status() == 400 and without.text_at("field") == "reason"
+    }
+  })
+}
+
+test "a pending elevation ends for good if it's closed, waits too long or loses its holder"
+    with scenarios {
+  with_server(() => {
+    site = set_up_needing(1, max_wait_minutes: 90)
+    id = site.request(site.ann)
+    wait(90m - 5s)
+    bos = site.request(site.bo)
+    expect site.bo.post("/elevations/{id}/close", "").status() == 404
+    expect site.status_of(id) == "pending"
+
+    match each("close", "wait", "wait while down", "remove") {
+      "close" => expect site.ann.post("/elevations/{id}/close", "").text_at("status") == "ended"
+      "wait" => wait(5s)
+      "wait while down" => {
+        kill()
+        wait(5s)
+        start([])
+      }
+      else => site.remove("ann")
+    }
+
+    shown = site.shown(id)
+    expect shown.text_at("status") == "ended" and shown.json_at("expires_at") == "null"
+    expect shown.text_at("hosts.0.blocked_by") == "ended"
+    expect site.refusal(id, "a", stop_nginx) == "ended"
+
+    wait(1m)
+    move_clock(-1h)
+    expect site.status_of(id) == "ended" and site.status_of(bos) == "pending"
+  })
+}
+
 // ## Agents that are replaced
 
 test "a host that's enrolled again has a new key, and the outcomes that it owed" with scenarios {
@@ -1002,6 +1142,15 @@ test "elevations that were saved before approvals go on as they were" with scena
     expect listed.json_at("items.0.is_open") == "true" and listed.int_at("items.0.minutes") == 30
     expect listed.text_at("items.0.expires_at") == "2027-01-08T04:11:23.814Z"
     expect listed.json_at("items.1.is_open") == "false" and listed.int_at("items.1.minutes") == 60
+
+    expect listed.text_at("items.0.status") == "open"
+      and listed.text_at("items.1.status") == "ended"
+    expect listed.json_at("items.0.reason") == "null"
+
+    runbook = ann.get("/runbooks/{listed.text_at("items.0.runbook")}")
+    expect runbook.int_at("approvals_needed") == 0 and runbook.int_at("max_wait_minutes") == 1_440
+    opened = ann.post("/elevations", request_body(runbook.text_at("id"), "a", reason: none))
+    expect opened.text_at("status") == "open"
 
     wipe = asking(listed.text_at("items.0.id"), "/bin/wipe")
     expect agent.post("/agent/runs", wipe).status() == 201

@@ -83,10 +83,8 @@ fn remove(senior: Staff<Text>, request: Request, id: Str) -> Response {
 
     members.remove_account(edit tx, id, members.as_staff(senior), database)
     state.inviters.remove(id)
-    for elevation in state.leases.all_with_key(it => it.holder, id).keys() {
-      state.leases.remove(elevation)
-    }
-
+    for open in state.leases.all_with_key(it => it.holder, id).keys() { state.end(open) }
+    for pending in state.reviews.all_with_key(it => it.holder, id).keys() { state.end(pending) }
     http.empty(204)
   })
 }

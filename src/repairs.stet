@@ -28,7 +28,7 @@ fn abort(caller: SignedIn<Text>, request: Request, id: Str, host: Str) -> Respon
   database.write(request, caller, (state, tx) => {
     tx.allow_when_full()
     (plan, progress) = find(state, tx, id, host)
-    if not state.is_open(id, tx.now) {
+    if state.status(id, tx.now) is :ended {
       fail error.conflict("the elevation has ended, so no undo could run", code: "ended")
     }
 

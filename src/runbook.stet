@@ -13,6 +13,7 @@ pub type Template = Text where it.size <= max_command_bytes, "must have at most 
 pub type HostLimit = Int where 1 <= it <= 1_000_000
 pub type FailureLimit = Int where 1 <= it <= 1_000_000
 pub type Minutes = Int where 1 <= it <= 10_080  // a week
+pub type ApprovalCount = Int where 0 <= it <= 3
 
 pub data Undo { command: Template, max_runs: RunLimit = 1 }
 pub data Step { command: Template, max_runs: RunLimit = 1, undo: Undo? = none }
@@ -25,6 +26,8 @@ pub data Runbook is Json {
   max_hosts_at_once: HostLimit,
   max_minutes: Minutes = 60,
   max_failures: FailureLimit? = none,
+  approvals_needed: ApprovalCount = 0,
+  max_wait_minutes: Minutes = 1_440,
 }
 
 // How many failed steps halt the runbook.

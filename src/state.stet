@@ -6,6 +6,7 @@ import ./allowance { Spent }
 import ./blanks { Values }
 import ./plan { Attempt, Plan }
 import ./progress { Progress }
+import ./review { Reason, Review, ReviewIndexes }
 import ./runbook { Minutes, Runbook }
 
 // Names are lower case and have no final dot, so that one machine doesn't have several spellings.
@@ -36,8 +37,9 @@ pub data Elevation {
   holder_name: Text,
   values: Values,
   plan: Frozen<Plan>,
-  opened_at: Moment,
+  opened_at: Moment,  // This is when it was asked for, even if it then had to wait.
   minutes: Minutes,
+  reason: Reason? = none,
 }
 
 pub Elevation is store.Row {
@@ -149,6 +151,8 @@ pub type State {
   pub spending: store.Table<(Text, Int), Spent> = store.Table(),  // by person and day
   // by runbook: how many of its steps have failed since it was written or last resumed
   pub failures: store.Table<Text, Size> = store.Table(),
+  // by elevation, if its runbook needs approval
+  pub reviews: store.Table<Text, Review, store.InMemory, ReviewIndexes> = store.Table(),
 }
 
 pub State is store.Tables
@@ -160,6 +164,34 @@ pub fn State.is_open(self, elevation: Str, now: Moment) -> Bool {
   claim result == (@leases.row(elevation) is some(lease) and now < lease.expires_at)
 
   @leases.get(elevation) is some(lease) and now < lease.expires_at
+}
+
+pub fn State.is_pending(self, elevation: Str, now: Moment) -> Bool {
+  claim result == (@reviews.row(elevation)?.verdict is some(:pending(deadline)) and now < deadline)
+
+  @reviews.get(elevation) is some(review) and review.is_pending(now)
+}
+
+pub type Status = pending | open | ended
+
+pub fn State.status(self, elevation: Str, now: Moment) -> Status {
+  if @is_open(elevation, now) { return :open }
+  if @is_pending(elevation, now) { return :pending }
+  :ended
+}
+
+// Gives an elevation its rights, and starts its minutes.
+pub fn State.grant(edit self, id: Str, elevation: Elevation, now: Moment) {
+  expires_at = now + 1m * elevation.minutes
+  @leases.insert(id, Lease { holder_id: elevation.holder_id, expires_at })
+}
+
+// Ends an elevation that's open or pending, and leaves any other as it is.
+pub fn State.end(edit self, elevation: Str) {
+  @leases.remove(elevation)
+  if @reviews.get(elevation) is some(review) and review.verdict is :pending(_) {
+    @reviews.put(elevation, Review { ..review, verdict: :lapsed })
+  }
 }
 
 // How much of today's allowance this person has used.
@@ -194,8 +226,19 @@ pub State is saved_state.Stored {
   // broken.
   fn rules(before: State, after: State, edit tx: Tx) {
     // A new table won't compile until it's listed here. Give it a rule.
-    State { inviters, hosts, runbooks, elevations, leases, repairs, runs, spending, failures } =
-      after
+    State {
+      inviters,
+      hosts,
+      runbooks,
+      elevations,
+      leases,
+      repairs,
+      runs,
+      spending,
+      failures,
+      reviews,
+    } = after
+
     is_senior = access.is_senior(tx.role)
 
     tx.guard_rule(
@@ -237,6 +280,9 @@ pub State is saved_state.Stored {
     ended_rightly = leases.all_changes(before.leases, (id, _, _) => {
       not before.is_open(id, tx.now) or is_holder_or_senior(before, id, tx)
     })
+      and reviews.all_changes(before.reviews, (id, _, _) => {
+        not before.is_pending(id, tx.now) or is_holder_or_senior(before, id, tx)
+      })
 
     kept_closing =
       tx.keeps_rule("only its holder or senior staff end an elevation early", ended_rightly)
@@ -330,6 +376,34 @@ pub State is saved_state.Stored {
     kept_endings =
       tx.keeps_rule("an elevation is never extended or opened again", endings_are_final)
     proved require kept_endings
+
+    opens_approved = leases.all_changes(before.leases, (id, _, new_row) => {
+      new_row is none or runbook_of(after, id)?.approvals_needed == 0
+    })
+
+    kept_approval =
+      tx.keeps_rule("an elevation opens only with the approvals that it needs", opens_approved)
+    proved require kept_approval
+
+    waits_begin = reviews.all_changes(before.reviews, (id, old_row, new_row) => {
+      (none, some(review)) = (old_row, new_row) else return true
+      not before.elevations.has(id)
+        and elevations.get(id)?.holder_id == review.holder_id
+        and runbook_of(after, id) is some(runbook)
+        and review.verdict == :pending(tx.now + 1m * runbook.max_wait_minutes)
+    })
+
+    kept_waits = tx.keeps_rule("a review begins undecided, with its elevation", waits_begin)
+    proved require kept_waits
+
+    verdicts_are_final = reviews.all_changes(before.reviews, (_, old_row, new_row) => {
+      was = old_row else return true
+      was.verdict is :pending(_) and new_row == Review { ..was, verdict: :lapsed }
+    })
+
+    kept_verdicts =
+      tx.keeps_rule("a review is decided once, before its deadline", verdicts_are_final)
+    proved require kept_verdicts
 
     hosts_are_fixed = repairs.all_changes(before.repairs, ((id, _), old_row, new_row) => {
       repair = new_row else return false
@@ -462,6 +536,10 @@ pub State is saved_state.Stored {
 // This doesn't call access.stet, so that it doesn't share a mistake with the routes.
 fn is_holder_or_senior(state: State, elevation: Str, tx: Tx) -> Bool {
   tx.role >= 1 or state.elevations.get(elevation)?.holder_id == tx.user_id
+}
+
+fn runbook_of(state: State, elevation: Str) -> Frozen<Runbook>? {
+  state.runbooks.get(try state.elevations.get(elevation)?.runbook)?.runbook
 }
 
 // How many more of this repair's runs are unreported after the change than before it.

@@ -1,0 +1,28 @@
+// What senior staff have decided about an elevation whose runbook needs approval. It's saved apart
+// from the elevation, so that what's approved never changes, and a decision doesn't rewrite a plan.
+import server/store
+
+pub type Reason = Text
+  where not it.is_blank() and it.size <= 500, "must have 1 to 500 bytes, and not be blank"
+
+pub type Verdict =
+  | pending(deadline: Moment)
+  | lapsed  // The elevation ended before it was decided.
+
+pub data Review { holder_id: Text, verdict: Verdict }
+
+// The job that makes a review lapse may be late, so this looks at the time too.
+pub fn Review.is_pending(self, now: Moment) -> Bool {
+  @verdict is :pending(deadline) and now < deadline
+}
+
+// These have only the reviews whose verdict is pending.
+pub data ReviewIndexes { holder: store.Index<Text>, deadline: store.Due }
+
+pub ReviewIndexes is store.Indexes<Text, Review> {
+  fn add_keys(edit self, _id: Text, review: Review) {
+    :pending(deadline) = review.verdict else return
+    @holder.add(review.holder_id)
+    @deadline.add(deadline)
+  }
+}
