@@ -124,10 +124,16 @@ fn step_view(step: Step) -> StepView {
 // The reply to opening leaves out the steps, since it's stored for retries and they can be large.
 pub data WithSteps is Json { details: format.Flat<Details>, steps: List<StepView> }
 
+type Listed = pending
+
+data Filter { status: Listed? = none }
+Filter is http.Query { null_is_none = false }
+
 fn summaries_for(
   state: State,
   person_id: Str,
   rank: Int,
+  filter: Filter,
   wanted: Wanted,
   now: Moment,
 ) -> Page<Summary> {
@@ -136,6 +142,8 @@ fn summaries_for(
       and state.elevations.row(item.id) is some(row)
       and identical(item, summary(state, item.id, row, now))
   }
+
+  if filter.status is some(:pending) { return pending_for(state, person_id, rank, wanted, now) }
 
   page = if access.is_senior(rank) {
     all = state.elevations.all().reversed()
@@ -146,6 +154,33 @@ fn summaries_for(
   }
 
   Page { items: page.items, next: page.next }
+}
+
+fn pending_for(
+  state: State,
+  person_id: Str,
+  rank: Int,
+  wanted: Wanted,
+  now: Moment,
+) -> Page<Summary> {
+  page = if access.is_senior(rank) {
+    all = state.reviews.all_by(it => it.elevation).reversed()
+    all.page(wanted.from, wanted.limit, (id, _) => if_pending(state, person_id, rank, id, now))
+  } else {
+    own = state.reviews.all_with_key(it => it.holder, person_id).reversed()
+    own.page(wanted.from, wanted.limit, (id, _) => if_pending(state, person_id, rank, id, now))
+  }
+
+  Page { items: page.items, next: page.next }
+}
+
+fn if_pending(state: State, person_id: Str, rank: Int, id: Str, now: Moment) -> Summary? {
+  if not state.is_pending(id, now) { return none }
+  elevation = access.elevation(state, person_id, rank, id) catch _ {
+    panic("a review is saved with its elevation, and has the same holder")
+  }
+
+  summary(state, id, elevation, now)
 }
 
 pub fn details_for(state: State, person_id: Str, rank: Int, id: Str, now: Moment) -> WithSteps {
@@ -160,13 +195,13 @@ pub fn details_for(state: State, person_id: Str, rank: Int, id: Str, now: Moment
 
 // ## Routes
 
-fn list(caller: SignedIn<Text>, request: Request, wanted: Wanted) -> Page<Summary> {
-  claim before summaries_for(_, person_id, rank, _, _) {
+fn list(caller: SignedIn<Text>, request: Request, filter: Filter, wanted: Wanted) -> Page<Summary> {
+  claim before summaries_for(_, person_id, rank, _, _, _) {
     person_id == caller.id and rank == caller.role
   }
 
   now = Clock.now()
-  database.read(request, state => summaries_for(state, caller.id, caller.role, wanted, now))
+  database.read(request, state => summaries_for(state, caller.id, caller.role, filter, wanted, now))
 }
 
 fn show(caller: SignedIn<Text>, request: Request, id: Str) -> WithSteps {

@@ -1016,6 +1016,14 @@ fn Site.person_path(self, name: Str) -> Text {
 
 fn Site.remove(self, name: Str) { expect @olga.delete(@person_path(name)).status() == 204 }
 
+fn ids_in(page: Reply) -> List<Text> {
+  List.filled_by(page.int_at("items.size"), at => page.text_at("items.{at}.id"))
+}
+
+fn pending_ids(person: TestClient) -> List<Text> {
+  ids_in(person.get("/elevations?status=pending"))
+}
+
 test "a pending elevation grants nothing and takes no place" with scenarios {
   with_server(() => {
     site = set_up_needing(1)
@@ -1088,10 +1096,36 @@ test "a pending elevation ends for good if it's closed, waits too long or loses 
     expect shown.text_at("status") == "ended" and shown.json_at("expires_at") == "null"
     expect shown.text_at("hosts.0.blocked_by") == "ended"
     expect site.refusal(id, "a", stop_nginx) == "ended"
+    expect pending_ids(site.olga) == [bos]
 
     wait(1m)
     move_clock(-1h)
     expect site.status_of(id) == "ended" and site.status_of(bos) == "pending"
+  })
+}
+
+test "the pending list has the usual order, pages and viewers" with scenarios {
+  with_server(() => {
+    site = set_up_needing(1)
+    (first, closed, bos) = (site.request(site.ann), site.request(site.ann), site.request(site.bo))
+    open = open_as(site.ann, site.publish(stop_and_wipe), ["a"])
+    last = site.request(site.ann)
+    _ = site.ann.post("/elevations/{closed}/close", "")
+
+    expect pending_ids(site.olga) == [last, bos, first]
+    expect pending_ids(site.ann) == [last, first] and pending_ids(site.bo) == [bos]
+    expect ids_in(site.ann.get("/elevations")) == [last, open, closed, first]
+
+    for (person, limit) in [(site.olga, 2), (site.ann, 1)] {
+      path = "/elevations?status=pending&limit={limit}"
+      rest = person.get("{path}&from={person.get(path).text_at("next")}")
+      expect ids_in(rest) == [first] and rest.json_at("next") == "null"
+    }
+
+    for other in ["open", "denied", "ended", "Pending", ""] {
+      refused = site.olga.get("/elevations?status={other}")
+      expect refused.status() == 400 and refused.text_at("field") == "status"
+    }
   })
 }
 

@@ -17,11 +17,16 @@ pub fn Review.is_pending(self, now: Moment) -> Bool {
 }
 
 // These have only the reviews whose verdict is pending.
-pub data ReviewIndexes { holder: store.Index<Text>, deadline: store.Due }
+pub data ReviewIndexes {
+  elevation: store.Index<Text>,
+  holder: store.Index<Text>,
+  deadline: store.Due,
+}
 
 pub ReviewIndexes is store.Indexes<Text, Review> {
-  fn add_keys(edit self, _id: Text, review: Review) {
+  fn add_keys(edit self, elevation: Text, review: Review) {
     :pending(deadline) = review.verdict else return
+    @elevation.add(elevation)
     @holder.add(review.holder_id)
     @deadline.add(deadline)
   }
