@@ -14,7 +14,7 @@ import ./decision { Refusal }
 import ./pages { Page, Wanted }
 import ./plan { Attempt, Command, Plan, Step }
 import ./progress { Stage }
-import ./review { Reason, Review }
+import ./review { Approval, Reason, Review }
 import ./runbook { Minutes, Runbook }
 import ./state { database, Elevation, HostName, Repair, State, Status }
 
@@ -33,7 +33,7 @@ pub fn add_routes(edit router: http.Router<Text>) {
 
 // ## Replies
 
-data Summary {
+pub data Summary {
   id: Text,
   runbook: Text,
   holder: Text,
@@ -44,14 +44,21 @@ data Summary {
   expires_at: Moment?,
   status: Status,
   is_open: Bool,
+  approvals: List<Approval>,
 }
 
-Summary is Json { writes_null = true }
+pub Summary is Json { writes_null = true }
 
-fn summary(state: State, id: Str, elevation: Elevation, now: Moment) -> Summary {
+pub fn summary(state: State, id: Str, elevation: Elevation, now: Moment) -> Summary {
   Elevation { runbook, holder_name, values, reason, minutes, opened_at, .. } = elevation
   status = state.status(id, now)
-  granted_at: Moment? = if state.reviews.has(id) { none } else { opened_at }
+  review = state.reviews.get(id)
+  granted_at: Moment? = match review?.verdict {
+    none => opened_at
+    some(:approved(at)) => at
+    some(:pending(_) | :lapsed) => none
+  }
+
   Summary {
     id,
     runbook,
@@ -63,6 +70,7 @@ fn summary(state: State, id: Str, elevation: Elevation, now: Moment) -> Summary 
     expires_at: granted_at.map(start => start + 1m * minutes),
     status,
     is_open: status is :open,
+    approvals: review.map(row => row.approvals.values()) else [],
   }
 }
 
@@ -275,7 +283,7 @@ fn charge(edit state: State, tx: Tx, size: Int) {
   state.spending.put((tx.user_id, allowance.day_of(tx.now)), spent)
 }
 
-fn current_runbook(state: State, id: Str) -> Frozen<Runbook> {
+pub fn current_runbook(state: State, id: Str) -> Frozen<Runbook> {
   published = state.runbooks.get(id) else fail bad_field("runbook", "wasn't found")
   if published.is_withdrawn {
     fail error.conflict("the runbook was withdrawn", code: "withdrawn")

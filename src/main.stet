@@ -10,6 +10,7 @@ import server/members
 import server/saved_state
 import ./access { Role }
 import ./agents
+import ./approvals
 import ./elevations
 import ./hosts
 import ./people
@@ -24,6 +25,7 @@ fn add_routes(edit router: http.Router<Text>) {
   hosts.add_routes(edit router)
   runbooks.add_routes(edit router)
   elevations.add_routes(edit router)
+  approvals.add_routes(edit router)
   repairs.add_routes(edit router)
   runs.add_routes(edit router)
   agents.add_routes(edit router)

@@ -1031,6 +1031,7 @@ test "a pending elevation grants nothing and takes no place" with scenarios {
     expect asked.status() == 201 and asked.text_at("status") == "pending"
     expect asked.json_at("is_open") == "false" and asked.json_at("expires_at") == "null"
     expect asked.int_at("minutes") == 10 and asked.text_at("reason") == "disk full"
+    expect asked.json_at("approvals") == "[]"
     expect asked.json_at("hosts.0")
       == `{"host":"a","stage":"waiting","available":[],"blocked_by":"not_approved"}`
 
@@ -1097,6 +1098,7 @@ test "a pending elevation ends for good if it's closed, waits too long or loses 
     expect shown.text_at("hosts.0.blocked_by") == "ended"
     expect site.refusal(id, "a", stop_nginx) == "ended"
     expect pending_ids(site.olga) == [bos]
+    expect_refusal(approve(site.olga, id), 409, "not_pending")
 
     wait(1m)
     move_clock(-1h)
@@ -1126,6 +1128,129 @@ test "the pending list has the usual order, pages and viewers" with scenarios {
       refused = site.olga.get("/elevations?status={other}")
       expect refused.status() == 400 and refused.text_at("field") == "status"
     }
+  })
+}
+
+// ## Approving and denying
+
+fn approve(person: TestClient, id: Str) -> Reply { person.post("/elevations/{id}/approve", "") }
+
+fn approvers(shown: Reply) -> List<Text> {
+  List.filled_by(shown.int_at("approvals.size"), at => shown.text_at("approvals.{at}.by"))
+}
+
+fn time_at(reply: Reply, path: Str) -> Moment {
+  time.parse(reply.text_at(path)) else panic("that isn't a time")
+}
+
+fn expect_refusal(reply: Reply, http_status: Int, code: Str) {
+  expect reply.status() == http_status and reply.text_at("error") == code
+}
+
+test "a senior sees what would run and approves it, for that elevation alone" with scenarios {
+  with_server(() => {
+    site = set_up_needing(1)
+    (sam, sue) = (add_senior(site.olga, "sam"), add_senior(site.olga, "sue"))
+    id = site.request(site.ann, minutes: 10)
+    expect pending_ids(site.ann) == [id] and pending_ids(sam) == [id]
+    expect pending_ids(site.bo).is_empty()
+
+    seen = sam.get("/elevations/{id}")
+    expect seen.json_at("steps")
+      == `[{"command":"/bin/stop nginx","max_runs":1,`
+        + `"undo":{"command":"/bin/start nginx","max_runs":1}},{"command":"/bin/wipe","max_runs":1}]`
+
+    wait(1h)
+    approved = approve(sam, id)
+    expect approved.status() == 200 and approved.text_at("status") == "open"
+    expect approved.json_at("is_open") == "true" and pending_ids(sam).is_empty()
+    expect time_at(approved, "expires_at") == time_at(approved, "approvals.0.at") + 10m
+    expect approved.text_at("opened_at") == seen.text_at("opened_at")
+    site.run(id, "a", [stop_nginx])
+
+    for senior in [sam, sue] { expect_refusal(approve(senior, id), 409, "not_pending") }
+    again = site.shown(site.request(site.ann, minutes: 10))
+    expect again.text_at("status") == "pending" and approvers(again).is_empty()
+
+    unreviewed = open_as(site.ann, site.publish(stop_and_wipe), ["a"])
+    expect_refusal(approve(sam, unreviewed), 409, "not_pending")
+  })
+}
+
+test "approvals come from different senior staff, and never from the holder" with scenarios {
+  with_server(() => {
+    site = set_up_needing(2)
+    (sam, sue) = (add_senior(site.olga, "sam"), add_senior(site.olga, "sue"))
+    id = site.request(sam)
+    expect site.shown(id).int_at("minutes") == 60
+    expect_refusal(approve(sam, id), 403, "own_elevation")
+    expect_refusal(approve(site.ann, id), 403, "forbidden")
+    expect_refusal(approve(site.ann, "unknown"), 403, "forbidden")
+    expect approve(sue, "unknown").status() == 404
+
+    first = approve(sue, id)
+    expect first.text_at("status") == "pending" and approvers(first) == ["sue"]
+    wait(1m)
+    repeat = approve(sue, id)
+    expect first.status() == 200 and repeat.status() == 200 and repeat.body == first.body
+    expect site.refusal(id, "a", stop_nginx, user: "sam") == "not_approved"
+
+    power_loss()
+    start([])
+    last = approve(site.olga, id)
+    expect last.text_at("status") == "open" and approvers(last) == ["sue", "olga"]
+    expect_refusal(approve(sam, id), 403, "own_elevation")
+    expect_refusal(approve(site.olga, site.request(site.olga)), 403, "own_elevation")
+
+    power_loss()
+    start([])
+    expect approvers(site.shown(id)) == ["sue", "olga"]
+  })
+}
+
+test "an elevation's minutes run from its approval, and outlast its wait" with scenarios {
+  with_server(() => {
+    site = set_up_needing(1, max_wait_minutes: 1)
+    (first, second) = (site.request(site.ann, minutes: 1), site.request(site.ann, minutes: 1))
+    wait(30s)
+    expiry = approve(site.olga, first).text_at("expires_at")
+    wait(40s)
+    expect site.status_of(first) == "open" and site.status_of(second) == "ended"
+    expect site.shown(second).json_at("expires_at") == "null"
+    expect_refusal(approve(site.olga, second), 409, "not_pending")
+
+    wait(25s)
+    expect site.status_of(first) == "ended" and site.shown(first).text_at("expires_at") == expiry
+    expect site.refusal(first, "a", stop_nginx) == "ended"
+    expect_refusal(approve(site.olga, first), 409, "not_pending")
+
+    (closed, bos) = (site.request(site.ann), site.request(site.bo))
+    _ = site.ann.post("/elevations/{closed}/close", "")
+    site.remove("bo")
+    expect site.status_of(closed) == "ended" and site.status_of(bos) == "ended"
+    expect pending_ids(site.olga).is_empty()
+  })
+}
+
+test "approval lifts no halt, and is refused once the runbook is withdrawn" with scenarios {
+  with_server(() => {
+    site = set_up_needing(1)
+    sam = add_senior(site.olga, "sam")
+    anns = site.request(site.ann)
+    _ = approve(sam, anns)
+    (first, second) = (site.request(site.bo, "b"), site.request(site.bo, "b"))
+    site.run(anns, "a", [stop_nginx], exit_code: 1)
+    expect site.is_halted(site.runbook)
+    expect site.shown(first).text_at("hosts.0.blocked_by") == "not_approved"
+    expect approve(sam, first).text_at("status") == "open"
+    expect site.refusal(first, "b", stop_nginx, user: "bo") == "halted"
+    site.resume(site.runbook)
+    expect site.refusal(first, "b", stop_nginx, user: "bo") == "too_many_hosts"
+
+    _ = sam.post("/runbooks/{site.runbook}/withdraw", "")
+    expect_refusal(approve(sam, first), 409, "not_pending")
+    expect_refusal(approve(sam, second), 409, "withdrawn")
+    expect site.status_of(second) == "pending" and approvers(site.shown(second)).is_empty()
   })
 }
 
@@ -1180,6 +1305,7 @@ test "elevations that were saved before approvals go on as they were" with scena
     expect listed.text_at("items.0.status") == "open"
       and listed.text_at("items.1.status") == "ended"
     expect listed.json_at("items.0.reason") == "null"
+      and listed.json_at("items.0.approvals") == "[]"
 
     runbook = ann.get("/runbooks/{listed.text_at("items.0.runbook")}")
     expect runbook.int_at("approvals_needed") == 0 and runbook.int_at("max_wait_minutes") == 1_440
@@ -1572,6 +1698,7 @@ fn Site.pry_into(self, id: Str) {
   for verb in ["finish", "abort", "release"] { _ = @bo.post("/elevations/{id}/hosts/a/{verb}", "") }
   for verb in ["withdraw", "resume"] { _ = @bo.post("/runbooks/{@runbook}/{verb}", "") }
   _ = @bo.delete("/hosts/a")
+  _ = approve(@bo, id)
   _ = @bo.delete("/people/{@olga.get("/people").text_at("items.1.id")}")
   _ = @bo.post("/password", "password=wrong+words&new_password=other+words", :form)
 }
@@ -1608,6 +1735,11 @@ fn set_up_customer(name: Str) -> Customer {
   site.resume(runbook)
   _ = site.ask(id, c, restart, name)
 
+  risky = stop_unit.replace(`"steps"`, `"approvals_needed": 2, "steps"`)
+  request = request_body(olga.post("/runbooks", risky).text_at("id"), a)
+  _ = approve(olga, holder.post("/elevations", request).text_at("id"))
+  _ = pending_ids(holder)
+
   Customer {
     people: [holder] + [c, b, a].map(host => copy agents[host]),
     staff: [olga],
@@ -1617,6 +1749,7 @@ fn set_up_customer(name: Str) -> Customer {
       "POST /runbooks/*",
       "GET /runbooks/:id/partway",
       "POST /elevations/:id/hosts/:host/release",
+      "POST /elevations/:id/approve",
     ],
     leavers: [(leaver, leaver.new_request("POST", "/logout", ""))],
   }

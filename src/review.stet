@@ -5,11 +5,18 @@ import server/store
 pub type Reason = Text
   where not it.is_blank() and it.size <= 500, "must have 1 to 500 bytes, and not be blank"
 
+pub data Approval { by: Text, at: Moment }
+
 pub type Verdict =
   | pending(deadline: Moment)
+  | approved(at: Moment)
   | lapsed  // The elevation ended before it was decided.
 
-pub data Review { holder_id: Text, verdict: Verdict }
+pub data Review {
+  holder_id: Text,
+  verdict: Verdict,
+  approvals: Map<Text, Approval> = Map(),  // by the approver's id, oldest first
+}
 
 // The job that makes a review lapse may be late, so this looks at the time too.
 pub fn Review.is_pending(self, now: Moment) -> Bool {

@@ -365,9 +365,10 @@ pub State is saved_state.Stored {
       tx.keeps_rule("an elevation keeps its holder, values, commands and minutes", terms_are_fixed)
     proved require kept_terms
 
-    endings_are_final = leases.all_changes(before.leases, (id, _, new_row) => {
+    endings_are_final = leases.all_changes(before.leases, (id, old_row, new_row) => {
       lease = new_row else return true
-      not before.elevations.has(id)
+      (not before.elevations.has(id) or before.is_pending(id, tx.now))
+        and old_row is none
         and elevations.get(id) is some(elevation)
         and lease.holder_id == elevation.holder_id
         and lease.expires_at == tx.now + 1m * elevation.minutes
@@ -378,7 +379,12 @@ pub State is saved_state.Stored {
     proved require kept_endings
 
     opens_approved = leases.all_changes(before.leases, (id, _, new_row) => {
-      new_row is none or runbook_of(after, id)?.approvals_needed == 0
+      if new_row is none { return true }
+      needed = runbook_of(after, id)?.approvals_needed else return false
+      match reviews.get(id) {
+        none => needed == 0
+        some(review) => review.verdict == :approved(tx.now) and review.approvals.size >= needed
+      }
     })
 
     kept_approval =
@@ -391,19 +397,37 @@ pub State is saved_state.Stored {
         and elevations.get(id)?.holder_id == review.holder_id
         and runbook_of(after, id) is some(runbook)
         and review.verdict == :pending(tx.now + 1m * runbook.max_wait_minutes)
+        and review.approvals.is_empty()
     })
 
     kept_waits = tx.keeps_rule("a review begins undecided, with its elevation", waits_begin)
     proved require kept_waits
 
-    verdicts_are_final = reviews.all_changes(before.reviews, (_, old_row, new_row) => {
+    verdicts_are_final = reviews.all_changes(before.reviews, (id, old_row, new_row) => {
       was = old_row else return true
-      was.verdict is :pending(_) and new_row == Review { ..was, verdict: :lapsed }
+      review = new_row else return false
+      review.holder_id == was.holder_id and match review.verdict {
+        :pending(_) => was.is_pending(tx.now) and review.verdict == was.verdict
+        :approved(_) => was.is_pending(tx.now) and leases.has(id)
+        :lapsed => was.verdict is :pending(_) and review.approvals == was.approvals
+      }
     })
 
     kept_verdicts =
       tx.keeps_rule("a review is decided once, before its deadline", verdicts_are_final)
     proved require kept_verdicts
+
+    approved_rightly = reviews.all_changes(before.reviews, (id, old_row, new_row) => {
+      (some(was), some(review)) = (old_row, new_row) else return true
+      review.approvals.all((person_id, approval) => {
+        if was.approvals.get(person_id) is some(first) { return approval == first }
+        person_id == tx.user_id and is_by_other_senior(before, id, tx, approval.by, approval.at)
+      })
+    })
+
+    kept_approvers =
+      tx.keeps_rule("only senior staff other than the holder approve, once each", approved_rightly)
+    proved require kept_approvers
 
     hosts_are_fixed = repairs.all_changes(before.repairs, ((id, _), old_row, new_row) => {
       repair = new_row else return false
@@ -536,6 +560,15 @@ pub State is saved_state.Stored {
 // This doesn't call access.stet, so that it doesn't share a mistake with the routes.
 fn is_holder_or_senior(state: State, elevation: Str, tx: Tx) -> Bool {
   tx.role >= 1 or state.elevations.get(elevation)?.holder_id == tx.user_id
+}
+
+// Whether a decision with this name and time is the caller's, and they may make it.
+fn is_by_other_senior(state: State, elevation: Str, tx: Tx, name: Str, at: Moment) -> Bool {
+  tx.role >= 1
+    and state.elevations.get(elevation) is some(asked)
+    and asked.holder_id != tx.user_id
+    and tx.members.get(tx.user_id)?.name == name
+    and at == tx.now
 }
 
 fn runbook_of(state: State, elevation: Str) -> Frozen<Runbook>? {

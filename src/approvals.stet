@@ -1,0 +1,49 @@
+// The routes with which senior staff decide on someone else's pending elevation.
+import error
+import server/http { Request, Response, Staff }
+import server/saved_state { Tx }
+import server/verbs { Verbs }
+import ./access
+import ./elevations
+import ./review { Approval, Review }
+import ./state { database, Elevation, State }
+
+pub fn add_routes(edit router: http.Router<Text>) {
+  router.write("POST /elevations/:id/approve", approve)
+}
+
+fn approve(senior: Staff<Text>, request: Request, id: Str) -> Response {
+  database.write(request, senior, (state, tx) => {
+    (elevation, review) = find_to_decide(state, tx, id)
+    needed = elevations.current_runbook(state, elevation.runbook).approvals_needed
+    if not review.approvals.has(tx.user_id) {
+      var next = review
+      next.approvals[tx.user_id] = Approval { by: access.writer_name(tx), at: tx.now }
+      if next.approvals.size >= needed {
+        next.verdict = :approved(tx.now)
+        state.grant(id, elevation, tx.now)
+      }
+
+      state.reviews.put(id, next)
+    }
+
+    http.json_of(200, elevations.summary(state, id, elevation, tx.now))
+  })
+}
+
+// Fails unless the person who is making this change may decide on this elevation now.
+fn find_to_decide(state: State, tx: Tx, id: Str) -> (Elevation, Review) {
+  // A proof can't tell this from the caller's type.
+  if not access.is_senior(tx.role) { fail error.forbidden() }
+
+  elevation = access.elevation(state, tx.user_id, tx.role, id)
+  if elevation.holder_id == tx.user_id {
+    fail error.forbidden("someone else has to decide on your elevation", code: "own_elevation")
+  }
+
+  if state.reviews.get(id) is some(review) and review.is_pending(tx.now) {
+    return (elevation, review)
+  }
+
+  fail error.conflict("the elevation isn't waiting for approval", code: "not_pending")
+}
