@@ -1,15 +1,17 @@
 // The routes with which senior staff decide on someone else's pending elevation.
 import error
+import json { Json }
 import server/http { Request, Response, Staff }
 import server/saved_state { Tx }
 import server/verbs { Verbs }
 import ./access
 import ./elevations
-import ./review { Approval, Review }
+import ./review { Approval, Denial, Reason, Review }
 import ./state { database, Elevation, State }
 
 pub fn add_routes(edit router: http.Router<Text>) {
   router.write("POST /elevations/:id/approve", approve)
+  router.write("POST /elevations/:id/deny", deny)
 }
 
 fn approve(senior: Staff<Text>, request: Request, id: Str) -> Response {
@@ -27,6 +29,17 @@ fn approve(senior: Staff<Text>, request: Request, id: Str) -> Response {
       state.reviews.put(id, next)
     }
 
+    http.json_of(200, elevations.summary(state, id, elevation, tx.now))
+  })
+}
+
+data Objection is Json { reason: Reason }
+
+fn deny(senior: Staff<Text>, request: Request, id: Str, body: http.Later<Objection>) -> Response {
+  database.write(request, senior, (state, tx) => {
+    (elevation, review) = find_to_decide(state, tx, id)
+    denial = Denial { by: access.writer_name(tx), at: tx.now, reason: body.read().reason }
+    state.reviews.put(id, Review { ..review, verdict: :denied(denial) })
     http.json_of(200, elevations.summary(state, id, elevation, tx.now))
   })
 }

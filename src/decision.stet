@@ -16,9 +16,9 @@ pub table Refusal | message: Literal {
 
 // Why an elevation with this status allows nothing, unless it's open.
 pub table refusal_for(status: Status) -> Refusal? {
-  :open    => none
-  :pending => :not_approved
-  :ended   => :ended
+  :open             => none
+  :pending          => :not_approved
+  :denied or :ended => :ended
 }
 
 // What an agent asks: may this user run these arguments on this host?

@@ -14,7 +14,7 @@ import ./decision { Refusal }
 import ./pages { Page, Wanted }
 import ./plan { Attempt, Command, Plan, Step }
 import ./progress { Stage }
-import ./review { Approval, Reason, Review }
+import ./review { Approval, Denial, Reason, Review }
 import ./runbook { Minutes, Runbook }
 import ./state { database, Elevation, HostName, Repair, State, Status }
 
@@ -45,6 +45,7 @@ pub data Summary {
   status: Status,
   is_open: Bool,
   approvals: List<Approval>,
+  denial: Denial?,
 }
 
 pub Summary is Json { writes_null = true }
@@ -56,7 +57,7 @@ pub fn summary(state: State, id: Str, elevation: Elevation, now: Moment) -> Summ
   granted_at: Moment? = match review?.verdict {
     none => opened_at
     some(:approved(at)) => at
-    some(:pending(_) | :lapsed) => none
+    some(:pending(_) | :denied(_) | :lapsed) => none
   }
 
   Summary {
@@ -71,6 +72,7 @@ pub fn summary(state: State, id: Str, elevation: Elevation, now: Moment) -> Summ
     status,
     is_open: status is :open,
     approvals: review.map(row => row.approvals.values()) else [],
+    denial: if review?.verdict is some(:denied(denial)) { denial } else { none },
   }
 }
 

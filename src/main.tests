@@ -1098,7 +1098,7 @@ test "a pending elevation ends for good if it's closed, waits too long or loses 
     expect shown.text_at("hosts.0.blocked_by") == "ended"
     expect site.refusal(id, "a", stop_nginx) == "ended"
     expect pending_ids(site.olga) == [bos]
-    expect_refusal(approve(site.olga, id), 409, "not_pending")
+    expect_no_say(site.olga, id, 409, "not_pending")
 
     wait(1m)
     move_clock(-1h)
@@ -1135,6 +1135,10 @@ test "the pending list has the usual order, pages and viewers" with scenarios {
 
 fn approve(person: TestClient, id: Str) -> Reply { person.post("/elevations/{id}/approve", "") }
 
+fn deny(person: TestClient, id: Str, reason: Str = "wrong unit") -> Reply {
+  person.post("/elevations/{id}/deny", json.object().put("reason", reason).finish())
+}
+
 fn approvers(shown: Reply) -> List<Text> {
   List.filled_by(shown.int_at("approvals.size"), at => shown.text_at("approvals.{at}.by"))
 }
@@ -1145,6 +1149,12 @@ fn time_at(reply: Reply, path: Str) -> Moment {
 
 fn expect_refusal(reply: Reply, http_status: Int, code: Str) {
   expect reply.status() == http_status and reply.text_at("error") == code
+}
+
+// Approving and denying are both refused in this way.
+fn expect_no_say(person: TestClient, id: Str, http_status: Int, code: Str) {
+  expect_refusal(approve(person, id), http_status, code)
+  expect_refusal(deny(person, id), http_status, code)
 }
 
 test "a senior sees what would run and approves it, for that elevation alone" with scenarios {
@@ -1168,12 +1178,12 @@ test "a senior sees what would run and approves it, for that elevation alone" wi
     expect approved.text_at("opened_at") == seen.text_at("opened_at")
     site.run(id, "a", [stop_nginx])
 
-    for senior in [sam, sue] { expect_refusal(approve(senior, id), 409, "not_pending") }
+    for senior in [sam, sue] { expect_no_say(senior, id, 409, "not_pending") }
     again = site.shown(site.request(site.ann, minutes: 10))
     expect again.text_at("status") == "pending" and approvers(again).is_empty()
 
     unreviewed = open_as(site.ann, site.publish(stop_and_wipe), ["a"])
-    expect_refusal(approve(sam, unreviewed), 409, "not_pending")
+    expect_no_say(sam, unreviewed, 409, "not_pending")
   })
 }
 
@@ -1183,10 +1193,10 @@ test "approvals come from different senior staff, and never from the holder" wit
     (sam, sue) = (add_senior(site.olga, "sam"), add_senior(site.olga, "sue"))
     id = site.request(sam)
     expect site.shown(id).int_at("minutes") == 60
-    expect_refusal(approve(sam, id), 403, "own_elevation")
-    expect_refusal(approve(site.ann, id), 403, "forbidden")
-    expect_refusal(approve(site.ann, "unknown"), 403, "forbidden")
-    expect approve(sue, "unknown").status() == 404
+    expect_no_say(sam, id, 403, "own_elevation")
+    expect_no_say(site.ann, id, 403, "forbidden")
+    expect_no_say(site.ann, "unknown", 403, "forbidden")
+    expect approve(sue, "unknown").status() == 404 and deny(sue, "unknown").status() == 404
 
     first = approve(sue, id)
     expect first.text_at("status") == "pending" and approvers(first) == ["sue"]
@@ -1199,8 +1209,8 @@ test "approvals come from different senior staff, and never from the holder" wit
     start([])
     last = approve(site.olga, id)
     expect last.text_at("status") == "open" and approvers(last) == ["sue", "olga"]
-    expect_refusal(approve(sam, id), 403, "own_elevation")
-    expect_refusal(approve(site.olga, site.request(site.olga)), 403, "own_elevation")
+    expect_no_say(sam, id, 403, "own_elevation")
+    expect_no_say(site.olga, site.request(site.olga), 403, "own_elevation")
 
     power_loss()
     start([])
@@ -1217,12 +1227,12 @@ test "an elevation's minutes run from its approval, and outlast its wait" with s
     wait(40s)
     expect site.status_of(first) == "open" and site.status_of(second) == "ended"
     expect site.shown(second).json_at("expires_at") == "null"
-    expect_refusal(approve(site.olga, second), 409, "not_pending")
+    expect_no_say(site.olga, second, 409, "not_pending")
 
     wait(25s)
     expect site.status_of(first) == "ended" and site.shown(first).text_at("expires_at") == expiry
     expect site.refusal(first, "a", stop_nginx) == "ended"
-    expect_refusal(approve(site.olga, first), 409, "not_pending")
+    expect_no_say(site.olga, first, 409, "not_pending")
 
     (closed, bos) = (site.request(site.ann), site.request(site.bo))
     _ = site.ann.post("/elevations/{closed}/close", "")
@@ -1248,9 +1258,46 @@ test "approval lifts no halt, and is refused once the runbook is withdrawn" with
     expect site.refusal(first, "b", stop_nginx, user: "bo") == "too_many_hosts"
 
     _ = sam.post("/runbooks/{site.runbook}/withdraw", "")
-    expect_refusal(approve(sam, first), 409, "not_pending")
+    expect_no_say(sam, first, 409, "not_pending")
     expect_refusal(approve(sam, second), 409, "withdrawn")
     expect site.status_of(second) == "pending" and approvers(site.shown(second)).is_empty()
+    expect deny(sam, second).status() == 200
+  })
+}
+
+test "one denial ends an elevation for good, whoever has approved" with scenarios {
+  with_server(() => {
+    site = set_up_needing(2)
+    (sam, sue) = (add_senior(site.olga, "sam"), add_senior(site.olga, "sue"))
+    id = site.request(site.ann)
+    _ = approve(sam, id)
+    path = "/elevations/{id}"
+    for refused in [
+      sue.post("{path}/deny", `{}`),
+      deny(sue, id, " "),
+      deny(sue, id, "a".repeat(501)),
+    ] {
+      expect refused.status() == 400 and refused.text_at("field") == "reason"
+    }
+
+    denied = deny(sue, id)
+    expect denied.status() == 200 and denied.text_at("status") == "denied"
+    shown = site.ann.get(path)
+    expect shown.text_at("denial.by") == "sue" and shown.text_at("denial.reason") == "wrong unit"
+    expect shown.is_time_near("denial.at", 0s) and shown.json_at("expires_at") == "null"
+    expect approvers(shown) == ["sam"] and shown.text_at("hosts.0.blocked_by") == "ended"
+    expect site.bo.get(path).status() == 404
+
+    expect site.refusal(id, "a", stop_nginx) == "ended"
+    expect_no_say(site.olga, id, 409, "not_pending")
+    expect_refusal(sue.post("{path}/deny", `{}`), 409, "not_pending")
+    expect_refusal(site.ann.post("{path}/hosts/a/abort", ""), 409, "ended")
+    closed = site.ann.post("{path}/close", "")
+    expect closed.status() == 200 and closed.body == denied.body
+
+    site.remove("ann")
+    wait(25h)
+    expect log_in("olga").get(path).body == shown.body
   })
 }
 
@@ -1305,6 +1352,7 @@ test "elevations that were saved before approvals go on as they were" with scena
     expect listed.text_at("items.0.status") == "open"
       and listed.text_at("items.1.status") == "ended"
     expect listed.json_at("items.0.reason") == "null"
+      and listed.json_at("items.0.denial") == "null"
       and listed.json_at("items.0.approvals") == "[]"
 
     runbook = ann.get("/runbooks/{listed.text_at("items.0.runbook")}")
@@ -1699,6 +1747,7 @@ fn Site.pry_into(self, id: Str) {
   for verb in ["withdraw", "resume"] { _ = @bo.post("/runbooks/{@runbook}/{verb}", "") }
   _ = @bo.delete("/hosts/a")
   _ = approve(@bo, id)
+  _ = deny(@bo, id)
   _ = @bo.delete("/people/{@olga.get("/people").text_at("items.1.id")}")
   _ = @bo.post("/password", "password=wrong+words&new_password=other+words", :form)
 }
@@ -1738,6 +1787,7 @@ fn set_up_customer(name: Str) -> Customer {
   risky = stop_unit.replace(`"steps"`, `"approvals_needed": 2, "steps"`)
   request = request_body(olga.post("/runbooks", risky).text_at("id"), a)
   _ = approve(olga, holder.post("/elevations", request).text_at("id"))
+  _ = deny(olga, holder.post("/elevations", request).text_at("id"))
   _ = pending_ids(holder)
 
   Customer {
@@ -1750,6 +1800,7 @@ fn set_up_customer(name: Str) -> Customer {
       "GET /runbooks/:id/partway",
       "POST /elevations/:id/hosts/:host/release",
       "POST /elevations/:id/approve",
+      "POST /elevations/:id/deny",
     ],
     leavers: [(leaver, leaver.new_request("POST", "/logout", ""))],
   }

@@ -28,7 +28,7 @@ fn abort(caller: SignedIn<Text>, request: Request, id: Str, host: Str) -> Respon
   database.write(request, caller, (state, tx) => {
     tx.allow_when_full()
     (plan, progress) = find(state, tx, id, host)
-    if state.status(id, tx.now) is :ended {
+    if state.status(id, tx.now) is :denied | :ended {
       fail error.conflict("the elevation has ended, so no undo could run", code: "ended")
     }
 

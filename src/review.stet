@@ -6,10 +6,12 @@ pub type Reason = Text
   where not it.is_blank() and it.size <= 500, "must have 1 to 500 bytes, and not be blank"
 
 pub data Approval { by: Text, at: Moment }
+pub data Denial { by: Text, at: Moment, reason: Reason }
 
 pub type Verdict =
   | pending(deadline: Moment)
   | approved(at: Moment)
+  | denied(Denial)
   | lapsed  // The elevation ended before it was decided.
 
 pub data Review {

@@ -172,12 +172,12 @@ pub fn State.is_pending(self, elevation: Str, now: Moment) -> Bool {
   @reviews.get(elevation) is some(review) and review.is_pending(now)
 }
 
-pub type Status = pending | open | ended
+pub type Status = pending | open | denied | ended
 
 pub fn State.status(self, elevation: Str, now: Moment) -> Status {
   if @is_open(elevation, now) { return :open }
   if @is_pending(elevation, now) { return :pending }
-  :ended
+  if @reviews.get(elevation)?.verdict is some(:denied(_)) { :denied } else { :ended }
 }
 
 // Gives an elevation its rights, and starts its minutes.
@@ -409,6 +409,9 @@ pub State is saved_state.Stored {
       review.holder_id == was.holder_id and match review.verdict {
         :pending(_) => was.is_pending(tx.now) and review.verdict == was.verdict
         :approved(_) => was.is_pending(tx.now) and leases.has(id)
+        :denied(denial) => was.is_pending(tx.now)
+          and review.approvals == was.approvals
+          and is_by_other_senior(before, id, tx, denial.by, denial.at)
         :lapsed => was.verdict is :pending(_) and review.approvals == was.approvals
       }
     })
