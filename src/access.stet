@@ -15,6 +15,11 @@ pub table Role  | rank: Int {
 
 pub fn is_senior(rank: Int) -> Bool { rank >= Role.senior.rank }
 
+// A staff route's caller always passes this, but a proof can't tell that from their type.
+pub fn check_senior(tx: Tx) {
+  if not is_senior(tx.role) { fail error.forbidden() }
+}
+
 // An elevation is its holder's and senior staff's to see and manage. Others get 404.
 pub fn elevation(state: State, person_id: Str, rank: Int, id: Str) -> Elevation {
   claim if succeeds {

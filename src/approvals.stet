@@ -46,9 +46,7 @@ fn deny(senior: Staff<Text>, request: Request, id: Str, body: http.Later<Objecti
 
 // Fails unless the person who is making this change may decide on this elevation now.
 fn find_to_decide(state: State, tx: Tx, id: Str) -> (Elevation, Review) {
-  // A proof can't tell this from the caller's type.
-  if not access.is_senior(tx.role) { fail error.forbidden() }
-
+  access.check_senior(tx)
   elevation = access.elevation(state, tx.user_id, tx.role, id)
   if elevation.holder_id == tx.user_id {
     fail error.forbidden("someone else has to decide on your elevation", code: "own_elevation")
@@ -59,4 +57,16 @@ fn find_to_decide(state: State, tx: Tx, id: Str) -> (Elevation, Review) {
   }
 
   fail error.conflict("the elevation isn't waiting for approval", code: "not_pending")
+}
+
+// Drops a person's approvals from the elevations that are pending.
+pub fn drop_all_by(edit state: State, person_id: Str, now: Moment) {
+  for id in state.reviews.all_with_key(it => it.approver, person_id).keys() {
+    if state.is_pending(id, now) {
+      _ = state.reviews.update(id, review => review.approvals.retain((by, _) => by != person_id))
+    } else {
+      // Its wait is over, so it keeps them. Setting the clock back mustn't make them count again.
+      state.end(id)
+    }
+  }
 }

@@ -1301,6 +1301,57 @@ test "one denial ends an elevation for good, whoever has approved" with scenario
   })
 }
 
+fn Site.set_role(self, name: Str, role: Str) {
+  expect @olga.put("{@person_path(name)}/role", json.object().put("role", role).finish()).status()
+    == 200
+}
+
+test "a demotion drops a pending approval for good, and an open elevation keeps its own"
+    with scenarios {
+  with_server(() => {
+    site = set_up_needing(2)
+    (sam, sue) = (add_senior(site.olga, "sam"), add_senior(site.olga, "sue"))
+    id = site.request(site.ann)
+    _ = approve(sam, id)
+    site.set_role("sam", "administrator")
+    site.set_role("sam", "senior")
+    expect approvers(site.shown(id)).is_empty()
+    expect approve(sue, id).text_at("status") == "pending"
+    expect approve(sam, id).text_at("status") == "open"
+
+    site.remove("sue")
+    expect site.status_of(id) == "open" and approvers(site.shown(id)) == ["sue", "sam"]
+    site.run(id, "a", [stop_nginx])
+    site.remove("ann")
+    expect site.refusal(id, "a", "/bin/wipe") == "ended"
+  })
+}
+
+test "only someone who stops being senior staff loses approvals, and only pending ones"
+    with scenarios {
+  with_server(() => {
+    site = set_up_needing(3, max_wait_minutes: 2)
+    seniors = [add_senior(site.olga, "sam"), add_senior(site.olga, "sue")]
+    late = site.request(site.ann)
+    wait(1m)
+    (closed, denied) = (site.request(site.ann), site.request(site.ann))
+    (anns, bos) = (site.request(site.ann), site.request(site.bo))
+    for id in [late, closed, denied, anns, bos] {
+      for senior in seniors { _ = approve(senior, id) }
+    }
+
+    _ = site.ann.post("/elevations/{closed}/close", "")
+    _ = deny(site.olga, denied)
+    wait(1m)
+
+    fate = each("removed", "administrator", "senior", "owner")
+    if fate == "removed" { site.remove("sam") } else { site.set_role("sam", fate) }
+    left: List<Text> = if fate is "senior" | "owner" { ["sam", "sue"] } else { ["sue"] }
+    for id in [anns, bos] { expect approvers(site.shown(id)) == left }
+    for id in [late, closed, denied] { expect approvers(site.shown(id)) == ["sam", "sue"] }
+  })
+}
+
 // ## Agents that are replaced
 
 test "a host that's enrolled again has a new key, and the outcomes that it owed" with scenarios {

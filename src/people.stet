@@ -9,6 +9,7 @@ import server/password_reset
 import server/saved_state { Draft }
 import server/verbs { Verbs }
 import ./access { Role }
+import ./approvals
 import ./pages
 import ./state { database }
 
@@ -65,26 +66,27 @@ data NewRole is Json { role: Role }
 
 // Senior staff may promote or remove only those below them, so only an owner can demote one.
 fn set_role(senior: Staff<Text>, request: Request, id: Str, new: NewRole) -> Response {
-  database.write(request, senior, (_, tx) => {
+  database.write(request, senior, (state, tx) => {
+    access.check_senior(tx)
     members.set_role(edit tx, id, new.role.rank, members.as_staff(senior), database)
     member = error.found(tx.members.get(id))
     if member.invited {
       fail error.conflict("they have yet to join", code: "not_joined")
     }
 
+    if not access.is_senior(new.role.rank) { approvals.drop_all_by(edit state, id, tx.now) }
     http.json_of(200, view(member))
   })
 }
 
 fn remove(senior: Staff<Text>, request: Request, id: Str) -> Response {
   database.write(request, senior, (state, tx) => {
-    // A proof can't tell this from the caller's type.
-    if not access.is_senior(tx.role) { fail error.forbidden() }
-
+    access.check_senior(tx)
     members.remove_account(edit tx, id, members.as_staff(senior), database)
     state.inviters.remove(id)
     for open in state.leases.all_with_key(it => it.holder, id).keys() { state.end(open) }
     for pending in state.reviews.all_with_key(it => it.holder, id).keys() { state.end(pending) }
+    approvals.drop_all_by(edit state, id, tx.now)
     http.empty(204)
   })
 }

@@ -29,6 +29,7 @@ pub fn Review.is_pending(self, now: Moment) -> Bool {
 pub data ReviewIndexes {
   elevation: store.Index<Text>,
   holder: store.Index<Text>,
+  approver: store.Index<Text>,
   deadline: store.Due,
 }
 
@@ -38,5 +39,6 @@ pub ReviewIndexes is store.Indexes<Text, Review> {
     @elevation.add(elevation)
     @holder.add(review.holder_id)
     @deadline.add(deadline)
+    for person_id, _ in review.approvals { @approver.add(person_id) }
   }
 }

@@ -277,6 +277,16 @@ pub State is saved_state.Stored {
       ),
     )
 
+    // This covers the change that opens an elevation, so a stale approval could never count.
+    by_current_seniors = reviews.all_changes(before.reviews, (_, _, new_row) => {
+      review = new_row else return true
+      review.verdict is :denied(_) | :lapsed or review.approvals.all((person_id, _) => {
+        tx.members.get(person_id) is some(approver) and access.is_senior(approver.role)
+      })
+    })
+
+    tx.guard_rule("an approval counts only while its giver is senior staff", by_current_seniors)
+
     ended_rightly = leases.all_changes(before.leases, (id, _, _) => {
       not before.is_open(id, tx.now) or is_holder_or_senior(before, id, tx)
     })
