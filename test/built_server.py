@@ -68,9 +68,9 @@ def enroll(host):
     return call(olga, "POST", "/hosts", {"name": host})["key"]
 
 
-def publish(steps, blanks={}, at_once=1):
+def publish(steps, blanks={}, at_once=1, **terms):
     runbook = {"title": "Repair", "blanks": blanks, "steps": steps, "max_hosts_at_once": at_once}
-    return call(olga, "POST", "/runbooks", runbook)["id"]
+    return call(olga, "POST", "/runbooks", runbook | terms)["id"]
 
 
 def open_elevation(steps, hosts, blanks={}, values={}, at_once=1):
@@ -179,6 +179,22 @@ def largest_requests():
         assert sum(len(host["available"]) for host in shown["hosts"]) == 1000
         assert call(olga, "GET", f"/elevations/{elevation}/runs?limit=200")["items"]
 
+    # The last of those again, with the most approvals and the longest reasons.
+    runbook = publish(steps, blanks, approvals_needed=3, max_wait_minutes=10_080)
+    reason = {"reason": "r" * 500}
+    opening = {"runbook": runbook, "hosts": hosts, "values": {"v": value}} | reason
+    seniors = [add_senior(f"senior-{number}")[1] for number in range(3)]
+    approved, denied = (call(olga, "POST", "/elevations", opening)["id"] for _ in range(2))
+    shown = call(seniors[0], "GET", f"/elevations/{approved}")
+    assert [(step["command"], step["undo"]["command"]) for step in shown["steps"]] == [
+        (command, command)
+    ] * 100
+    assert call(seniors[0], "POST", f"/elevations/{denied}/deny", reason)["status"] == "denied"
+    for senior in seniors:
+        assert ask(keys[0], approved, command)[1]["error"] == "not_approved"
+        call(senior, "POST", f"/elevations/{approved}/approve")
+    assert ask(keys[0], approved, command)[1]["arguments"] == split_by_shell(command)
+
     # Thousands of blanks, and tens of thousands of quoted braces, of which only the last names one.
     blanks = {f"b{number}": {"type": "name"} for number in range(5000)}
     for braces in (" '{a}'" * 680, " '" + "{" * 4080 + "}'"):
@@ -207,6 +223,12 @@ def add_administrator(name):
     invited = call(olga, "POST", "/people", {"name": name})
     call(None, "POST", "/join", {"code": invited["code"], "password": "a long password"})
     return invited["id"], log_in(name)
+
+
+def add_senior(name):
+    person, token = add_administrator(name)
+    call(olga, "PUT", f"/people/{person}/role", {"role": "senior"})
+    return person, token
 
 
 def fill_memory():
@@ -257,6 +279,11 @@ def wind_down_when_memory_is_full():
     runbook = publish(steps, at_once=99)
     elevation = call(ann, "POST", "/elevations", {"runbook": runbook, "hosts": hosts})["id"]
 
+    sam_id, sam = add_senior("sam")
+    asking = {"runbook": publish(steps, approvals_needed=2), "hosts": hosts, "reason": "disk full"}
+    pending = [call(ann, "POST", "/elevations", asking)["id"] for _ in range(3)]
+    call(sam, "POST", f"/elevations/{pending[2]}/approve")
+
     def play(host, moves):
         for move in moves:
             if move.startswith("/"):
@@ -275,10 +302,14 @@ def wind_down_when_memory_is_full():
 
     assert not call(olga, "GET", f"/runbooks/{runbook}/partway")["items"]
     call(ann, "POST", f"/elevations/{elevation}/close")
+    call(ann, "POST", f"/elevations/{pending[0]}/close")
+    call(sam, "POST", f"/elevations/{pending[1]}/deny", {"reason": "r" * 500})
+    call(olga, "PUT", f"/people/{sam_id}/role", {"role": "administrator"})
     call(olga, "POST", f"/runbooks/{runbook}/resume")
     call(olga, "POST", f"/runbooks/{runbook}/withdraw")
     call(olga, "DELETE", f"/hosts/{hosts[0]}")
     call(olga, "DELETE", f"/people/{ann_id}")
+    assert not call(olga, "GET", "/elevations?status=pending")["items"]
 
 
 def flood_by_one_administrator():
