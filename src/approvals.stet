@@ -61,12 +61,29 @@ fn find_to_decide(state: State, tx: Tx, id: Str) -> (Elevation, Review) {
 
 // Drops a person's approvals from the elevations that are pending.
 pub fn drop_all_by(edit state: State, person_id: Str, now: Moment) {
+  claim only_takes_away(old state, state, now)
+
   for id in state.reviews.all_with_key(it => it.approver, person_id).keys() {
     if state.is_pending(id, now) {
-      _ = state.reviews.update(id, review => review.approvals.retain((by, _) => by != person_id))
+      _ = state.reviews.update(id, review => review.drop_approval(person_id))
     } else {
       // Its wait is over, so it keeps them. Setting the clock back mustn't make them count again.
-      state.end(id)
+      state.end_wait(id)
+    }
+  }
+}
+
+// Each review is as it was, has lapsed, or is still pending and has gained no approval.
+spec fn only_takes_away(before: State, after: State, now: Moment) -> Bool {
+  every id: Text {
+    match (before.reviews.row(id), after.reviews.row(id)) {
+      (none, none) => true
+      (some(was), some(review)) => identical(review, was)
+        or (was.verdict is :pending(_) and identical(review, Review { ..was, verdict: :lapsed }))
+        or (was.is_pending(now)
+          and identical(review, Review { ..was, approvals: review.approvals })
+          and every approver, given in review.approvals { was.approvals.get(approver) == given })
+      else => false
     }
   }
 }

@@ -84,8 +84,7 @@ fn remove(senior: Staff<Text>, request: Request, id: Str) -> Response {
     access.check_senior(tx)
     members.remove_account(edit tx, id, members.as_staff(senior), database)
     state.inviters.remove(id)
-    for open in state.leases.all_with_key(it => it.holder, id).keys() { state.end(open) }
-    for pending in state.reviews.all_with_key(it => it.holder, id).keys() { state.end(pending) }
+    state.end_all_held_by(id)
     approvals.drop_all_by(edit state, id, tx.now)
     http.empty(204)
   })

@@ -28,7 +28,8 @@ fn abort(caller: SignedIn<Text>, request: Request, id: Str, host: Str) -> Respon
   database.write(request, caller, (state, tx) => {
     tx.allow_when_full()
     (plan, progress) = find(state, tx, id, host)
-    if state.status(id, tx.now) is :denied | :ended {
+    if state.is_pending(id, tx.now) { fail wrong_stage("the elevation is waiting for approval") }
+    if not state.is_open(id, tx.now) {
       fail error.conflict("the elevation has ended, so no undo could run", code: "ended")
     }
 

@@ -25,6 +25,14 @@ pub fn Review.is_pending(self, now: Moment) -> Bool {
   @verdict is :pending(deadline) and now < deadline
 }
 
+pub fn Review.drop_approval(edit self, person_id: Str) {
+  claim every approver, approval in @approvals {
+    approver != person_id and (old @approvals).get(approver) == approval
+  }
+
+  @approvals.retain((approver, _) => approver != person_id)
+}
+
 // These have only the reviews whose verdict is pending.
 pub data ReviewIndexes {
   elevation: store.Index<Text>,

@@ -189,9 +189,29 @@ pub fn State.grant(edit self, id: Str, elevation: Elevation, now: Moment) {
 // Ends an elevation that's open or pending, and leaves any other as it is.
 pub fn State.end(edit self, elevation: Str) {
   @leases.remove(elevation)
+  @end_wait(elevation)
+}
+
+pub fn State.end_wait(edit self, elevation: Str) {
   if @reviews.get(elevation) is some(review) and review.verdict is :pending(_) {
     @reviews.put(elevation, Review { ..review, verdict: :lapsed })
   }
+}
+
+pub fn State.end_all_held_by(edit self, person_id: Str) {
+  claim every id: Text {
+    @leases.row(id) is none or @leases.row(id) == (old @leases).row(id)
+  }
+
+  claim every id: Text {
+    identical(@reviews.row(id), (old @reviews).row(id))
+      or ((old @reviews).row(id) is some(was)
+        and was.verdict is :pending(_)
+        and identical(@reviews.row(id), some(Review { ..was, verdict: :lapsed })))
+  }
+
+  for id in @leases.all_with_key(it => it.holder, person_id).keys() { @leases.remove(id) }
+  for id in @reviews.all_with_key(it => it.holder, person_id).keys() { @end_wait(id) }
 }
 
 // How much of today's allowance this person has used.
@@ -391,10 +411,10 @@ pub State is saved_state.Stored {
     opens_approved = leases.all_changes(before.leases, (id, _, new_row) => {
       if new_row is none { return true }
       needed = runbook_of(after, id)?.approvals_needed else return false
-      match reviews.get(id) {
-        none => needed == 0
-        some(review) => review.verdict == :approved(tx.now) and review.approvals.size >= needed
-      }
+      needed == 0
+        or (reviews.get(id) is some(review)
+          and review.verdict == :approved(tx.now)
+          and review.approvals.size >= needed)
     })
 
     kept_approval =
