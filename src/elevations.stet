@@ -196,11 +196,30 @@ fn if_pending(state: State, person_id: Str, rank: Int, id: Str, now: Moment) -> 
 pub fn details_for(state: State, person_id: Str, rank: Int, id: Str, now: Moment) -> WithSteps {
   claim succeeds == access.may_see(state, person_id, rank, id)
 
+  // An approver is shown every step and undo that could run.
+  claim if succeeds {
+    state.elevations.row(id) is some(row)
+      and result.steps.size == row.plan.steps.size
+      and every at, step in row.plan.steps { shows_step(result.steps[at], step) }
+  }
+
   elevation = access.elevation(state, person_id, rank, id)
   WithSteps {
     details: format.Flat { value: details(state, id, elevation, now) },
     steps: elevation.plan.steps.map(step_view),
   }
+}
+
+spec fn shows_step(view: StepView, step: Step) -> Bool {
+  shows_command(view.command.value, step.command) and match (view.undo, step.undo) {
+    (some(shown), some(undo)) => shows_command(shown, undo)
+    (none, none) => true
+    else => false
+  }
+}
+
+spec fn shows_command(view: CommandView, command: Command) -> Bool {
+  view.command == quoted(command.arguments) and view.max_runs == command.max_runs
 }
 
 // ## Routes

@@ -4,6 +4,7 @@ import server/store
 import ./access
 import ./allowance { Spent }
 import ./blanks { Values }
+import ./grants
 import ./plan { Attempt, Plan }
 import ./progress { Progress }
 import ./review { Reason, Review, ReviewIndexes }
@@ -461,6 +462,9 @@ pub State is saved_state.Stored {
     kept_approvers =
       tx.keeps_rule("only senior staff other than the holder approve, once each", approved_rightly)
     proved require kept_approvers
+
+    // This is proved but not checked, since it's about every row.
+    proved require tx.skips_proof or not grants.are_valid(before) or grants.are_valid(after)
 
     hosts_are_fixed = repairs.all_changes(before.repairs, ((id, _), old_row, new_row) => {
       repair = new_row else return false
