@@ -1,7 +1,9 @@
 // These tests break each rule in `State.rules` on purpose. The routes never do, so nothing else
 // would notice if a rule were weakened.
+import system { FakeDisk }
 import server/members
 import ./plan { Command, Step }
+import ./review { Approval, Denial, Verdict }
 import ./runbook
 
 const first = Attempt { step: 0 }
@@ -351,4 +353,98 @@ test "only senior staff lower a count of failures, and only to zero" {
     report(edit state, 1)
     state.failures.remove("r")
   })
+}
+
+// Elevation e has this verdict and no lease, and its runbook needs this many approvals.
+fn under_review(verdict: Verdict, needed: runbook.ApprovalCount = 1) -> State {
+  var state = state_with(:waiting)
+  _ = state.runbooks.update("r", row => row.runbook.edit_value(it => it.approvals_needed = needed))
+  state.leases.remove("e")
+  state.reviews.put("e", Review { holder_id: "1", verdict })
+  state
+}
+
+const undecided = Verdict.pending(Moment.epoch() + 1h)
+const by_sam = Approval { by: "sam", at: Moment.epoch() }
+const denied_by_sam = Verdict.denied(Denial { by: "sam", at: Moment.epoch(), reason: "no" })
+
+// A senior has to have joined, and hashing their password takes a store.
+fn any_password() -> members.PasswordHash {
+  with Fs, Disk, FileInfo, FileControl = FakeDisk.new() {
+    with saved_state.Store = database.open() { members.hash_password("a long password", database) }
+  }
+}
+
+// Sam makes this change to elevation e's review, and opens the elevation if that approves it.
+fn rule_against_deciding(
+  state: State,
+  role: Int = 1,
+  is_holder: Bool = false,
+  change: fn(edit Review, Text),
+) -> Text? {
+  var joining = saved_state.fake_tx("", Moment.epoch())
+  sam = members.add_account(edit joining, "sam", any_password(), database)
+  members.set_role(edit joining, sam.id, 1, members.allowed_by_app(), database)
+  var before = copy state
+  if is_holder {
+    _ = before.elevations.update("e", row => { row.holder_id = sam.id })
+  }
+
+  var tx = saved_state.fake_tx(sam.id, Moment.epoch(), role), after = copy before
+  swap(edit tx.members, edit joining.members)
+
+  _ = after.reviews.update("e", row => change(edit row, sam.id))
+  if after.reviews.get("e")?.verdict is some(:approved(_)) { open(edit after) }
+  first_broken_rule(before, after, edit tx)
+}
+
+fn open(edit state: State) {
+  elevation = state.elevations.get("e") else panic("every test has elevation e")
+  state.grant("e", elevation, Moment.epoch())
+}
+
+fn approve_and_open(edit row: Review, sam_id: Text) {
+  row.approvals[sam_id] = by_sam
+  row.verdict = :approved(Moment.epoch())
+}
+
+test "an elevation doesn't open without its approvals" {
+  rule = "an elevation opens only with the approvals that it needs"
+  expect rule_against_opening(under_review(undecided), (_, _) => {}) == rule
+  expect broken_rule(under_review(undecided), 2, open) == rule
+  expect rule_against_deciding(under_review(undecided, needed: 2), change: approve_and_open) == rule
+}
+
+test "only senior staff other than the holder decide, and only while it's pending" {
+  (role, is_holder) = (each(0..3), each(true, false))
+  before = under_review(each(undecided, :pending(Moment.epoch()), :lapsed))
+  may_decide = role > 0 and not is_holder and before.reviews.get("e")?.verdict == undecided
+  approving = rule_against_deciding(before, role, is_holder, approve_and_open)
+  denying =
+    rule_against_deciding(before, role, is_holder, (row, _) => { row.verdict = denied_by_sam })
+  expect (approving is none) == may_decide and (denying is none) == may_decide
+}
+
+test "an approval has its giver's id, name and time, and doesn't count once they're gone" {
+  var before = under_review(undecided)
+  expect rule_against_deciding(before, change: (row, id) => { row.approvals[id] = by_sam }) is none
+  expect rule_against_deciding(before, change: (row, _) => { row.approvals["2"] = by_sam })
+    is not none
+  for forged in [Approval { ..by_sam, by: "sue" }, Approval { ..by_sam, at: by_sam.at + 1ms }] {
+    expect rule_against_deciding(before, change: (row, id) => { row.approvals[id] = forged })
+      == "only senior staff other than the holder approve, once each"
+  }
+
+  _ = before.reviews.update("e", row => { row.approvals["removed"] = by_sam })
+  expect rule_against_deciding(before, change: approve_and_open)
+    == "an approval counts only while its giver is senior staff"
+}
+
+test "a verdict is final, and a wait is never extended or begun later" {
+  before = under_review(each(denied_by_sam, :lapsed, :approved(Moment.epoch()), undecided))
+  later = Review { holder_id: "1", verdict: :pending(Moment.epoch() + 24h) }
+  expect not is_allowed(before, 2, open)
+  expect not is_allowed(before, 2, state => state.reviews.remove("e"))
+  expect not is_allowed(before, 2, state => state.reviews.put("e", later))
+  expect not is_allowed(state_with(:waiting), 2, state => state.reviews.put("e", later))
 }
