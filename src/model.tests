@@ -65,3 +65,42 @@ pub fn Host.release(edit self) -> Bool {
   @is_done = true
   true
 }
+
+// A plain model of one elevation that needs approval. It may wait two minutes, and lasts one.
+pub data Request {
+  holder: Text,
+  needed: Int,
+  status: Text = "pending",
+  approvers: List<Text> = [],
+  time_left: Duration = 2m,
+}
+
+// Returns the HTTP status that a senior's approval or denial gets.
+pub fn Request.decide(edit self, senior: Str, approves: Bool, is_withdrawn: Bool) -> Int {
+  if senior == @holder { return 403 }
+  if @status != "pending" or (approves and is_withdrawn) { return 409 }
+  if not approves {
+    @status = "denied"
+  } else if not @approvers.has(senior) {
+    @approvers.push(senior)
+    if @approvers.size == @needed {
+      @status = "open"
+      @time_left = 1m
+    }
+  }
+
+  200
+}
+
+pub fn Request.end(edit self) {
+  if @status == "pending" or @status == "open" { @status = "ended" }
+}
+
+pub fn Request.lose_senior(edit self, name: Str) {
+  if @status == "pending" { @approvers.retain(approver => approver != name) }
+}
+
+pub fn Request.wait(edit self, time: Duration) {
+  @time_left -= time
+  if @time_left <= 0s { @end() }
+}
