@@ -1785,6 +1785,65 @@ test "an elevation that's opened as its holder is removed doesn't outlive them" 
   })
 }
 
+test "of three seniors who approve twice at once, two count" with scenarios {
+  with_server(() => {
+    site = set_up_needing(2)
+    seniors = [site.olga, add_senior(site.olga, "sam"), add_senior(site.olga, "sue")]
+    id = site.request(site.ann)
+    replies = simulate(only: [], () => tasks.map_index(6, at => approve(seniors[at / 2], id)))
+
+    expect replies.all(reply => reply.status() is 200 | 409)
+    expect replies.count(reply => reply.status() == 200 and reply.text_at("status") == "open") == 1
+    expect approvers(site.shown(id)) is [first, second] and first != second
+  })
+}
+
+test "the last approval races with a denial or a demotion, and just one comes first"
+    with scenarios {
+  with_server(() => {
+    site = set_up_needing(2)
+    (sam, sue) = (add_senior(site.olga, "sam"), add_senior(site.olga, "sue"))
+    id = site.request(site.ann)
+    _ = approve(sam, id)
+    (is_denial, sams_role) = (each(true, false), "{site.person_path("sam")}/role")
+    statuses = simulate(only: [], () => tasks.map_index(2, at => {
+      if at == 0 { return approve(sue, id).status() }
+      if is_denial { return deny(site.olga, id).status() }
+      site.olga.put(sams_role, `{"role":"administrator"}`).status()
+    }))
+
+    shown = site.shown(id)
+    if site.ask(id, "a", stop_nginx).status() == 201 {
+      expect statuses == [200, if is_denial { 409 } else { 200 }]
+      expect shown.text_at("status") == "open" and approvers(shown) == ["sam", "sue"]
+    } else if is_denial {
+      expect statuses == [409, 200]
+      expect shown.text_at("status") == "denied" and approvers(shown) == ["sam"]
+    } else {
+      expect statuses == [200, 200]
+      expect shown.text_at("status") == "pending" and approvers(shown) == ["sue"]
+    }
+  })
+}
+
+test "an approval that's sent as its giver is demoted or removed doesn't outlast that"
+    with scenarios {
+  with_server(() => {
+    site = set_up_needing(2)
+    sam = add_senior(site.olga, "sam")
+    (id, path, is_removal) = (site.request(site.ann), site.person_path("sam"), each(true, false))
+    statuses = simulate(only: [], () => tasks.map_index(2, at => {
+      if at == 0 { return approve(sam, id).status() }
+      if is_removal { return site.olga.delete(path).status() }
+      site.olga.put("{path}/role", `{"role":"administrator"}`).status()
+    }))
+
+    (refused, done) = if is_removal { (401, 204) } else { (403, 200) }
+    expect statuses == [200, done] or statuses == [refused, done]
+    expect approvers(site.shown(id)).is_empty()
+  })
+}
+
 // ## Faults
 
 test "whatever fails, a grant is kept and the limit on hosts holds" with scenarios {
@@ -1833,6 +1892,22 @@ test "whatever fails, a failed step that's reported again counts exactly once" w
     expect site.report("a", allowed, 1).status() == 200 and not site.is_halted(site.runbook)
     site.run(id, "b", [stop], exit_code: 1)
     expect site.is_halted(site.runbook)
+  })
+}
+
+test "whatever fails, the last approval and the rights that it gives are saved together"
+    with scenarios {
+  set_time_limit(5m)
+  with_server(() => {
+    site = set_up_needing(1)
+    id = site.request(site.ann)
+    reply = simulate(() => approve(site.olga, id))
+
+    is_saved = approvers(site.shown(id)) == ["olga"]
+    if reply.end is :status(200) { expect is_saved }
+    expect site.status_of(id) == if is_saved { "open" } else { "pending" }
+    expect approve(site.olga, id).status() == if is_saved { 409 } else { 200 }
+    site.run(id, "a", [stop_nginx])
   })
 }
 
@@ -1896,6 +1971,23 @@ test "a halt doesn't show whose elevation or which host failed" with scenarios {
     )
     expect site.refusal(bos, "b", "/bin/stop", "bo") == "halted"
     site.pry_into(anns)
+  })
+}
+
+test "another administrator can't tell whether an elevation was approved or denied" with scenarios {
+  set_time_limit(5m)
+  two_worlds.run(with_server, worlds => {
+    site = set_up_needing(1)
+    id = site.request(site.ann)
+    _ = site.request(site.bo)
+    _ = worlds.secretly_either(
+      owner: site.olga,
+      outsiders: [site.bo, site.agents["b"], anonymous()],
+      () => approve(site.olga, id),
+      () => deny(site.olga, id),
+    )
+    site.pry_into(id)
+    worlds.also_get(["/elevations?status=pending&limit=1"])
   })
 }
 
