@@ -60,6 +60,41 @@ from 1 to 1,000,000, and is its `max_hosts_at_once` by default. It's then shown 
 no host begins it (403 `halted`) until senior staff resume it. Hosts that are partway go on, so more
 of them may yet fail.
 
+## Approval
+A runbook with `approvals_needed` (0 to 3, and 0 by default) needs that many different senior staff
+to approve each elevation, none of them its holder. The elevation needs a `reason` of 1 to 500 bytes,
+and is `pending` until the last approval makes it `open`. Its minutes run from then. One denial makes
+it `denied` for good. It's `ended` if it's still pending after the runbook's `max_wait_minutes` (1 to
+10,080, and 1,440 by default). This goes on from the example above:
+
+```sh
+code=$(api $olga POST /people '{"name": "ann"}' | jq -r .code)
+api "" POST /join '{"code": "'$code'", "password": "another password"}'
+ann=$(api "" POST /login '{"name": "ann", "password": "another password"}' | jq -r .token)
+
+runbook=$(api $olga POST /runbooks '{
+  "title": "Stop a service",
+  "blanks": {"unit": {"type": "name"}},
+  "steps": [{"command": "/bin/systemctl stop {unit}"}],
+  "max_hosts_at_once": 1,
+  "approvals_needed": 1
+}' | jq -r .id)
+id=$(api $ann POST /elevations '{"runbook": "'$runbook'", "hosts": ["web-1"],
+  "values": {"unit": "nginx"}, "minutes": 10, "reason": "disk full"}' | jq -r .id)
+
+ask() { api $agent POST /agent/runs '{"elevation": "'$id'", "user": "ann", "command": "'"$1"'"}'; }
+ask "/bin/systemctl stop nginx" | jq -r .error                         # not_approved
+api $olga GET '/elevations?status=pending' | jq -r '.items[].reason'   # disk full
+api $olga GET /elevations/$id | jq -r '.steps[].command'               # /bin/systemctl stop nginx
+api $olga POST /elevations/$id/approve | jq -r .status                 # open
+run=$(ask "/bin/systemctl stop nginx" | jq -r .id)
+api $agent PUT /agent/runs/$run/outcome '{"exit_code": 0}' | jq -c .arguments
+api $ann POST /elevations/$id/close | jq -r .status                    # ended
+```
+
+An elevation is shown with its `status`, `reason`, `minutes`, `approvals` and `denial`. Its
+`expires_at` is null if it has never been open.
+
 ## Routes
 The roles are `administrator`, `senior` and `owner`, and each may do all that the one before may.
 Lists take `limit` and `from`, and return `items` and `next`. An error has `error` and `message`.
@@ -71,13 +106,15 @@ Lists take `limit` and `from`, and return `items` and `next`. An error has `erro
 | | `GET /healthz` | |
 | Administrator | `POST /logout`, `POST /password` | The second takes `password`, `new_password` |
 | | `GET /hosts`, `/runbooks`, `/runbooks/:id` | |
-| | `POST /elevations` | `runbook`, `hosts`, `values`, and perhaps `minutes` |
-| Its holder, or a senior | `GET /elevations`, `/elevations/:id` | The second has each host's `stage`, and what's `available` |
+| | `POST /elevations` | `runbook`, `hosts`, `values`, and perhaps `minutes` and `reason` |
+| Its holder, or a senior | `GET /elevations` | With `status=pending`, only those that are pending |
+| | `GET /elevations/:id` | Has the filled `steps`, each host's `stage`, and what's `available` |
 | | `GET /elevations/:id/runs` | The commands that were allowed, with their outcomes |
 | | `POST /elevations/:id/close` | Ends all its rights |
 | | `POST /elevations/:id/hosts/:host/finish` | Gives up the repeats left of the final step or undo |
 | | `POST /elevations/:id/hosts/:host/abort` | Treats the latest step as failed, unless the elevation has ended |
 | Senior | `POST /elevations/:id/hosts/:host/release` | Ends a partway host's rights, and frees its place |
+| | `POST /elevations/:id/approve`, `/elevations/:id/deny` | The second takes `reason`. Both are only for someone else's pending elevation |
 | | `POST /runbooks`, `/runbooks/:id/withdraw` | |
 | | `POST /runbooks/:id/resume` | Sets its count of failures to zero, and returns it |
 | | `GET /runbooks/:id/partway` | The hosts that count toward its limit |
@@ -99,7 +136,8 @@ see a host's symbolic links, or what an allowed program such as an editor lets i
   raised. One person may open 32 MiB of elevations a day, which only slows that, and doesn't count
   runs or runbooks. NOTES.md has the other sizes.
 - **Seniors may invite people, and are trusted with the code.** So a senior can join in any unused
-  name, and that account outlasts their own.
+  name, and that account outlasts their own. Approval therefore can't stop a dishonest senior with a
+  second account.
 
 ## What's proved
 **Commands**
@@ -142,10 +180,20 @@ see a host's symbolic links, or what an allowed program such as an editor lets i
   name isn't an option or a path, and a path begins with its folder and has no `..`.
 - Whichever route saves an elevation, its commands are its runbook's, filled with the values that
   it saves: one for each blank, of that blank's type, in every step and undo. Its runbook isn't
-  withdrawn, it ends within `max_minutes`, and its holder is whoever opened it.
+  withdrawn, its minutes are within `max_minutes`, and its holder is whoever opened it.
 - `POST /elevations` saves the runbook, values, hosts and minutes that were asked for.
-- No route edits a runbook's text, or an elevation's holder, values, commands, hosts or expiry, or
-  opens an elevation again.
+- No route edits a runbook's text, or an elevation's holder, values, commands, hosts or minutes, or
+  extends an elevation or opens it again.
+
+**Approval**
+- An elevation is never open, and so allows no command, unless it has approvals from as many different
+  accounts as its runbook needs, none of them its holder's.
+- It begins with no approvals. No route adds one or denies it except while it's pending, in the name
+  of a caller who is senior staff and isn't its holder. No route edits an approval.
+- Its rights expire exactly its minutes after it opened, by the server's clock. It has none once it's
+  denied or its ending is saved. No route reverses either, or extends its wait.
+- `GET /elevations/:id` shows every saved step and undo, in order and with its repeat limit. That the
+  quoting spells the same arguments is only tested.
 
 **Access**
 - No route lets anyone but its holder or senior staff end an elevation early, or finish or abort one
@@ -163,11 +211,14 @@ new route that saved runs or outcomes would need claims of its own.
 
 **Checked on every change, and not proved:** only senior staff write and resume runbooks, enroll
 hosts, invite people and release hosts. Only someone who has joined is given a role. Each elevation
-is charged to its opener's daily allowance.
+is charged to its opener's daily allowance. Everyone whose approval opens an elevation is still senior
+staff. The pending list checks on every call that its reader may see each item.
 
 **Only tested:** signing in, invitations, that valid requests are accepted, that a blank in single
 quotes is refused, what a reply's other fields say, that a halt doesn't show whose elevation or which
-host failed, that a finished host frees its place, and that closing, aborting, withdrawing, resuming
-and removing a person or a host take effect. So are retries, races, crashes, full memory and the
-largest requests. The whole server is also compared with a plain model of the rules, through closing,
-expiry, withdrawal, halts and power cuts.
+host failed, that a finished host frees its place, and that approving, denying, closing, aborting,
+withdrawing, resuming and removing a person or a host take effect. So are reasons, the order of
+refusals, which elevations are listed as pending, dropping a former senior's approvals, opening older
+data, retries, races, crashes, full memory and the largest requests. The whole server is also compared
+with plain models of the rules, through closing, expiry, withdrawal, halts, approvals, changes of role
+and power cuts.
