@@ -83,8 +83,9 @@
   elevation counts 2,000 bytes, 400 for each host, and 50 more than the length of each argument,
   blank's name and value. That's about 80 usual ones for 1,000 hosts, or 8,000 for one host.
   It's charged when it's asked for, even if it's never approved, and its reason isn't counted.
-- When memory or the disk is full, no elevation is opened and no host begins (507). Hosts that are
-  partway go on, and rights can be taken away, for as long as the store's small reserve lasts.
+- When memory or the disk is full, no elevation is added and no host begins (507). Hosts that are
+  partway go on, pending elevations can be decided, and rights can be taken away, for as long as the
+  store's small reserve lasts.
 - The limits are 256 KiB for a request, 100 steps, 1,000 runs of a command, a week for an elevation
   and 1,000 hosts in one, 1,024 bytes for a value (255 for a name), and 4,096 for a template or a
   command's filled arguments.

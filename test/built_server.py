@@ -303,6 +303,7 @@ def wind_down_when_memory_is_full():
     assert not call(olga, "GET", f"/runbooks/{runbook}/partway")["items"]
     call(ann, "POST", f"/elevations/{elevation}/close")
     call(ann, "POST", f"/elevations/{pending[0]}/close")
+    call(olga, "POST", f"/elevations/{pending[1]}/approve")
     call(sam, "POST", f"/elevations/{pending[1]}/deny", {"reason": "r" * 500})
     call(olga, "PUT", f"/people/{sam_id}/role", {"role": "administrator"})
     call(olga, "POST", f"/runbooks/{runbook}/resume")
