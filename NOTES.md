@@ -1,8 +1,11 @@
 # Notes
 
 ## Open questions
-- **What does repeating an approval get once the runbook is withdrawn?** A repeat gets 200 while the
-  elevation is pending, and approving a withdrawn runbook's gets 409 `withdrawn`. Here it's the 409.
+- **May an elevation be handed to someone who has approved it?** That would break rule 13, so here it
+  gets 409 `is_approver`, whether it's pending or open. So does a new account with an approver's name.
+- **May a senior approve an elevation that they opened and then handed over?** A former holder has what
+  their role gives them, so here they may. With `approvals_needed` 1, one senior can therefore choose
+  and approve a repair for someone else to run, though never for themselves.
 
 ## What must always hold
 1. A command is allowed only when every one of its arguments matches a step that's available now.
@@ -10,7 +13,7 @@
 3. Rights fall away: steps go in order, within their repeat limits, and never come back.
 4. After a failure, which is any exit code but 0, only undo commands are allowed on that host.
 5. No more hosts are partway through a runbook at once than it permits, across all its elevations.
-6. An elevation works only for the person who opened it, on the hosts that it names, until it ends.
+6. An elevation works only for its present holder, on the hosts that it names, until it ends.
 7. Only senior staff write runbooks, and a runbook never changes once it's written.
 8. An elevation's commands are its runbook's, filled with the values that it shows, and its minutes
    are within the runbook's `max_minutes`.
@@ -25,6 +28,8 @@
     of them its holder, have approved exactly its hosts, values and minutes.
 14. An elevation grants rights for no longer than its minutes, and never after it's denied or has
     ended.
+15. Only an elevation's present holder or senior staff change who holds it.
+16. A handover gives back no step, repeat or time, and never changes whom a run is on record for.
 
 ## Other rules
 - Any administrator may open any runbook on any enrolled host, for now. So repeat limits, and the
@@ -36,7 +41,10 @@
 - `not_approved` comes after `no_elevation` and `ended`, and before an agent's other 403s. A denied
   elevation gives `ended`, and stays `denied` if it's closed.
 - An approval or a denial is refused in this order: 403 `forbidden`, 404, 403 `own_elevation`, 409
-  `not_pending`, and then 409 `withdrawn` for an approval, or 400 for a denial's `reason`.
+  `not_pending`, and then 409 `withdrawn` for an approval, or 400 for a denial's `reason`. So
+  even repeating an approval gets 409 `withdrawn` once the runbook is withdrawn.
+- A handover is refused in this order: 404, 400 for `to`, 409 `ended`, even to its present holder, and
+  409 `is_approver`. A withdrawn or halted runbook doesn't stop it, and nobody is asked to accept it.
 - A halted runbook's elevations can be approved. Approval lifts no halt or limit.
 - When someone is removed or stops being senior staff, their approvals are dropped from pending
   elevations for good. Other elevations keep theirs, and open ones stay open.
@@ -61,8 +69,11 @@
   reported, and the same outcome may be reported twice.
 - A host may be finished or released after its elevation has ended, and ending doesn't finish it.
   Aborting it then gets 409 `ended`, whatever its stage.
-- A retry under an idempotency key gets the first grant only while that run is unreported and the
-  elevation is open. Otherwise it gets 409 `spent`.
+- A retry under an idempotency key gets the first grant only while that run is unreported, the
+  elevation is open, and its holder has the name that the run was allowed for, as they do if it's been
+  handed back. Otherwise it gets 409 `spent`.
+- A retry of any other request gets its first reply as it was, with the holder and the fields that it
+  had then.
 - Once a runbook is withdrawn, no elevation is opened for it and no host begins it. Hosts that are
   partway go on.
 - A step's outcome other than 0 counts toward `max_failures` once, when it's first reported, even if
@@ -73,7 +84,7 @@
 - A host that can't begin is given the first reason that applies, of `withdrawn`, `halted`,
   `already_partway` and `too_many_hosts`.
 - An agent's `user` has to be the holder's name exactly, including its case.
-- Removing a person ends their elevations. Keys that they made for hosts go on working.
+- Removing a person ends the elevations that they hold. Keys that they made for hosts go on working.
 - An invitation lasts a week, and works only while its sender is senior staff. Someone who has lost
   their password or their code is removed and invited again. Until then their name is taken, in
   either case of its letters.
@@ -82,10 +93,11 @@
 - One person may open 32 MiB of elevations in a UTC day, and then gets 403 `over_allowance`. An
   elevation counts 2,000 bytes, 400 for each host, and 50 more than the length of each argument,
   blank's name and value. That's about 80 usual ones for 1,000 hosts, or 8,000 for one host.
-  It's charged when it's asked for, even if it's never approved, and its reason isn't counted.
+  It's charged when it's asked for, even if it's never approved, and its reason isn't counted. It
+  stays charged to whoever opened it, and a handover costs nothing.
 - When memory or the disk is full, no elevation is added and no host begins (507). Hosts that are
-  partway go on, pending elevations can be decided, and rights can be taken away, for as long as the
-  store's small reserve lasts.
+  partway go on, elevations can be decided and handed over, and rights can be taken away, for as long
+  as the store's small reserve lasts.
 - The limits are 256 KiB for a request, 100 steps, 1,000 runs of a command, a week for an elevation
   and 1,000 hosts in one, 1,024 bytes for a value (255 for a name), and 4,096 for a template or a
   command's filled arguments.
