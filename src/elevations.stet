@@ -40,6 +40,7 @@ pub data Summary {
   values: Values,
   reason: Reason?,
   minutes: Minutes,
+  opened_by: Text,
   opened_at: Moment,
   expires_at: Moment?,
   status: Status,
@@ -51,7 +52,7 @@ pub data Summary {
 pub Summary is Json { writes_null = true }
 
 pub fn summary(state: State, id: Str, elevation: Elevation, now: Moment) -> Summary {
-  Elevation { runbook, holder_name, values, reason, minutes, opened_at, .. } = elevation
+  Elevation { runbook, holder_name, values, reason, minutes, opened_by, opened_at, .. } = elevation
   status = state.status(id, now)
   review = state.reviews.get(id)
   granted_at: Moment? = match review?.verdict {
@@ -67,6 +68,7 @@ pub fn summary(state: State, id: Str, elevation: Elevation, now: Moment) -> Summ
     values,
     reason,
     minutes,
+    opened_by,
     opened_at,
     expires_at: granted_at.map(start => start + 1m * minutes),
     status,
@@ -320,12 +322,14 @@ fn new_elevation(runbook: Runbook, tx: Tx, opening: Opening) -> Elevation {
     fail bad_field("reason", "is needed, since the runbook needs approval")
   }
 
+  name = access.writer_name(tx)
   Elevation {
     runbook: opening.runbook,
     holder_id: tx.user_id,
-    holder_name: access.writer_name(tx),
+    holder_name: name,
     values: opening.values,
     plan: Frozen.of(runbook.plan(opening.values)),
+    opened_by: name,
     opened_at: tx.now,
     minutes,
     reason: opening.reason,

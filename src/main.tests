@@ -346,6 +346,7 @@ test "an elevation shows its first command to its holder and senior staff" with 
     for person in [site.ann, site.olga] {
       expect person.get(path).text_at("hosts.1.available.0.command") == "/bin/stop web"
       expect person.get("/elevations").text_at("items.0.holder") == "ann"
+      expect person.get(path).text_at("opened_by") == "ann"
     }
 
     expect site.bo.get(path).status() == 404
@@ -1385,13 +1386,16 @@ fn with_token(name: Str, token: Str) -> TestClient {
   as_user(name).with_header("authorization", "Bearer {token}")
 }
 
+// Starts the server on these files, a minute after they were saved.
+fn start_on(files: [(Str, [u8])], saved_at: Str) {
+  for (name, contents) in files { write_file("data/{name}", contents) }
+  move_clock((time.parse(saved_at) else panic("it's a time")) + 1m - Clock.now())
+  start([])
+}
+
 test "elevations that were saved before approvals go on as they were" with scenarios {
   scenarios.run(main, autostart: false, () => {
-    for (name, contents) in before_approvals { write_file("data/{name}", contents) }
-    move_clock(
-      (time.parse("2027-01-08T03:41:23.814Z") else panic("it's a time")) + 1m - Clock.now()
-    )
-    start([])
+    start_on(before_approvals, "2027-01-08T03:41:23.814Z")
 
     ann = with_token("ann", "s_9f4e20f0df50527246c03b7c7b491441")
     agent = with_token("a", "key_76f627b395b988e5fe8d46cda097a73a")
@@ -1400,6 +1404,7 @@ test "elevations that were saved before approvals go on as they were" with scena
     expect listed.text_at("items.0.expires_at") == "2027-01-08T04:11:23.814Z"
     expect listed.json_at("items.1.is_open") == "false" and listed.int_at("items.1.minutes") == 60
 
+    expect listed.text_at("items.0.opened_by") == "ann"
     expect listed.text_at("items.0.status") == "open"
       and listed.text_at("items.1.status") == "ended"
     expect listed.json_at("items.0.reason") == "null"
@@ -1413,6 +1418,38 @@ test "elevations that were saved before approvals go on as they were" with scena
 
     wipe = asking(listed.text_at("items.0.id"), "/bin/wipe")
     expect agent.post("/agent/runs", wipe).status() == 201
+  })
+}
+
+// The build before handovers saved this. Ann has two open elevations of stop_and_wipe. In the
+// first, host a has run the stop. Olga approved the second, in which host b was allowed the stop
+// under the idempotency key "k", and hasn't reported.
+const before_handovers = embed "testdata/before_handovers/"
+const stopped_earlier: Str = "06648775939df82dece2f3e7399a99b0"
+const approved_earlier: Str = "0664877593a5c9c3cceb9489b675c39f"
+
+fn with_site_before_handovers(scene: fn(Site)) {
+  scenarios.run(main, autostart: false, () => {
+    start_on(before_handovers, "2027-01-08T04:33:36.238Z")
+    agents: Map<Text, TestClient> = Map.of_pairs([
+      ("a", with_token("a", "key_51c114400df87fe4a4ab2d3ad311d044")),
+      ("b", with_token("b", "key_6c78b82721afa47603241bd8189fb1c7")),
+    ])
+
+    olga = with_token("olga", "s_6e0ec057f630340541548fdbf1cefdb7")
+    ann = with_token("ann", "s_6282fbc2a532c90362d19b1052c03298")
+    bo = with_token("bo", "s_fc7c647dede77e647682fff75f0430d0")
+    runbook = olga.get("/elevations/{stopped_earlier}").text_at("runbook")
+    scene(Site { olga, ann, bo, agents, runbook })
+  })
+}
+
+test "an elevation that was saved before handovers was opened by its holder" with scenarios {
+  with_site_before_handovers(site => {
+    shown = site.ann.get("/elevations/{approved_earlier}")
+    expect shown.text_at("opened_by") == "ann" and shown.text_at("holder") == "ann"
+    expect shown.text_at("status") == "open" and shown.text_at("reason") == "disk full"
+    expect shown.text_at("expires_at") == "2027-01-08T05:03:36.238Z"
   })
 }
 

@@ -38,16 +38,47 @@ pub data Elevation {
   holder_name: Text,
   values: Values,
   plan: Frozen<Plan>,
+  opened_by: Text,
   opened_at: Moment,  // This is when it was asked for, even if it then had to wait.
   minutes: Minutes,
   reason: Reason? = none,
 }
 
 pub Elevation is store.Row {
+  version = 3
+
+  fn upgrade(take old: ElevationV2) -> Elevation {
+    Elevation {
+      runbook: old.runbook,
+      holder_id: old.holder_id,
+      holder_name: old.holder_name,
+      values: old.values,
+      plan: old.plan,
+      opened_by: old.holder_name,
+      opened_at: old.opened_at,
+      minutes: old.minutes,
+      reason: old.reason,
+    }
+  }
+}
+
+// Each of these is held by whoever opened it.
+data ElevationV2 {
+  runbook: Text,
+  holder_id: Text,
+  holder_name: Text,
+  values: Values,
+  plan: Frozen<Plan>,
+  opened_at: Moment,
+  minutes: Minutes,
+  reason: Reason? = none,
+}
+
+pub ElevationV2 is store.Row {
   version = 2
 
-  fn upgrade(take old: ElevationV1) -> Elevation {
-    Elevation {
+  fn upgrade(take old: ElevationV1) -> ElevationV2 {
+    ElevationV2 {
       runbook: old.runbook,
       holder_id: old.holder_id,
       holder_name: old.holder_name,
@@ -376,6 +407,7 @@ pub State is saved_state.Stored {
       elevation = new_row else return true
       elevation.holder_id == tx.user_id
         and tx.members.get(tx.user_id)?.name == elevation.holder_name
+        and elevation.opened_by == elevation.holder_name
     })
 
     kept_holder = tx.keeps_rule("an elevation's holder is the person who opens it", is_own)

@@ -38,6 +38,7 @@ fn state_with(progress: Progress) -> State {
     holder_name: "ann",
     values: Map(),
     plan: Frozen.of(Plan { steps }),
+    opened_by: "ann",
     opened_at,
     minutes: 60,
   })
@@ -155,6 +156,7 @@ test "an elevation is opened in its holder's name, for no longer than a current 
   holder = "an elevation's holder is the person who opens it"
   expect rule_against_opening(before, (row, _) => { row.holder_id = "other" }) == holder
   expect rule_against_opening(before, (row, _) => { row.holder_name = "root" }) == holder
+  expect rule_against_opening(before, (row, _) => { row.opened_by = "root" }) == holder
   expect rule_against_opening(before, (_, lease) => { lease.holder_id = "other" }) is not none
   expect rule_against_opening(before, (_, lease) => { lease.expires_at += 1ms }) is not none
 

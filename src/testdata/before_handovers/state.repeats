@@ -1,0 +1,1 @@
+8FЩ*№R¤TЙC®м†плУkРoЛ€ќg7іКEу­2
