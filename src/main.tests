@@ -483,6 +483,7 @@ test "each host goes through the steps by itself, and its rights fall away" with
     runs = site.ann.get("/elevations/{id}/runs")
     expect runs.int_at("items.size") == 5 and runs.int_at("items.4.number") == 2
     expect runs.json_at("items.0.arguments") == `["/bin/stop","web"]`
+    expect runs.text_at("items.0.user") == "ann"
     expect site.bo.get("/elevations/{id}/runs").status() == 404
   })
 }
@@ -1450,6 +1451,18 @@ test "an elevation that was saved before handovers was opened by its holder" wit
     expect shown.text_at("opened_by") == "ann" and shown.text_at("holder") == "ann"
     expect shown.text_at("status") == "open" and shown.text_at("reason") == "disk full"
     expect shown.text_at("expires_at") == "2027-01-08T05:03:36.238Z"
+  })
+}
+
+test "runs that were saved before handovers have a user, even in a retry" with scenarios {
+  with_site_before_handovers(site => {
+    expect site.ann.get("/elevations/{stopped_earlier}/runs").text_at("items.0.user") == "ann"
+    expect site.agents["b"].get("/agent/runs").text_at("items.0.user") == "ann"
+
+    retried = site.ask_with_key(approved_earlier, "b", "/bin/stop", "k")
+    expect retried.status() == 201 and retried.header("x-already-done") == "1"
+    expect retried.text_at("user") == "ann"
+    expect site.report("b", retried, 0).text_at("user") == "ann"
   })
 }
 

@@ -14,6 +14,7 @@ pub data RunView {
   id: Text,
   elevation: Text,
   host: Text,
+  user: Text,
   attempt: format.Flat<Attempt>,
   arguments: List<Text>,
   allowed_at: Moment,
@@ -23,7 +24,7 @@ pub data RunView {
 
 pub RunView is Json { writes_null = true }
 
-pub fn view(id: Str, run: Run) -> RunView {
+pub fn view(state: State, id: Str, run: Run) -> RunView {
   // The agent runs these arguments and reports under this id, and no rule on stored data sees them.
   claim result.id == id and result.arguments == run.arguments
 
@@ -31,6 +32,7 @@ pub fn view(id: Str, run: Run) -> RunView {
     id,
     elevation: run.elevation,
     host: run.host,
+    user: state.user_of(run),
     attempt: format.Flat { value: run.attempt },
     arguments: run.arguments,
     allowed_at: run.allowed_at,
@@ -53,6 +55,6 @@ pub fn page_for(state: State, person_id: Str, rank: Int, id: Str, wanted: Wanted
 
   _ = access.elevation(state, person_id, rank, id)
   rows = state.runs.all_with_key(it => it.elevation, id)
-  page = rows.page(wanted.from, wanted.limit, (run_id, run) => view(run_id, run))
+  page = rows.page(wanted.from, wanted.limit, (run_id, run) => view(state, run_id, run))
   Page { items: page.items, next: page.next }
 }

@@ -149,6 +149,7 @@ pub RepairIndexes is store.Indexes<(Text, Text), Repair> {
 pub data Run {
   elevation: Text,
   host: Text,
+  user: Text? = none,  // Runs from before handovers have none, so read this with `State.user_of`.
   attempt: Attempt,
   arguments: List<Text>,
   allowed_at: Moment,
@@ -244,6 +245,13 @@ pub fn State.end_all_held_by(edit self, person_id: Str) {
 
   for id in @leases.all_with_key(it => it.holder, person_id).keys() { @leases.remove(id) }
   for id in @reviews.all_with_key(it => it.holder, person_id).keys() { @end_wait(id) }
+}
+
+// The name that a run was allowed for. Before handovers, that was always the opener's.
+pub fn State.user_of(self, run: Run) -> Text {
+  if run.user is some(name) { return name }
+  @elevations.read(run.elevation, row => row.opened_by)
+    else panic("a run's elevation is never removed")
 }
 
 // How much of today's allowance this person has used.
@@ -566,6 +574,14 @@ pub State is saved_state.Stored {
 
     kept_matches = tx.keeps_rule("a run matches an available step, and uses it up", runs_match)
     proved require kept_matches
+
+    for_holder = runs.all_changes(before.runs, (_, old_row, new_row) => {
+      (none, some(run)) = (old_row, new_row) else return true
+      before.elevations.read(run.elevation, row => row.holder_name) == run.user
+    })
+
+    kept_users = tx.keeps_rule("a run is on record for its elevation's present holder", for_holder)
+    proved require kept_users
 
     runs_are_fixed = runs.all_changes(before.runs, (_, old_row, new_row) => {
       was = old_row else return true

@@ -69,7 +69,14 @@ fn rule_against(from: Progress, to: Progress, role: Int = 0) -> Text? {
 }
 
 fn run_of(attempt: Attempt, program: Str) -> Run {
-  Run { elevation: "e", host: "a", attempt, arguments: [program], allowed_at: Moment.epoch() }
+  Run {
+    elevation: "e",
+    host: "a",
+    user: "ann",
+    attempt,
+    arguments: [program],
+    allowed_at: Moment.epoch(),
+  }
 }
 
 fn begin(edit state: State, attempt: Attempt, program: Str, host: Str = "a") {
@@ -241,6 +248,21 @@ test "a run has an available step's arguments, in an open elevation" {
   expect not is_allowed(before, 0, state => state.runs.put("1", run_of(first, "/one")))
   before.leases.remove("e")
   expect not is_allowed(before, 0, state => begin(edit state, first, "/one"))
+}
+
+test "a run is on record for the holder, and stays so" {
+  (user, before) = (each(some("bo"), some("Ann"), none), state_with(:waiting))
+  expect broken_rule(before, 0, state => {
+    begin(edit state, first, "/one")
+    _ = state.runs.update("1", run => { run.user = user })
+  }) == "a run is on record for its elevation's present holder"
+
+  var released = state_with(:released)
+  released.runs.put("1", run_of(first, "/one"))
+  expect broken_rule(released, 2, state => {
+    report(edit state, 0)
+    _ = state.runs.update("1", run => { run.user = user })
+  }) == "a run is only ever given its outcome, once"
 }
 
 test "the record of a run can't be rewritten" {
