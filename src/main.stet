@@ -12,6 +12,7 @@ import ./access { Role }
 import ./agents
 import ./approvals
 import ./elevations
+import ./handovers
 import ./hosts
 import ./people
 import ./privacy
@@ -26,6 +27,7 @@ fn add_routes(edit router: http.Router<Text>) {
   runbooks.add_routes(edit router)
   elevations.add_routes(edit router)
   approvals.add_routes(edit router)
+  handovers.add_routes(edit router)
   repairs.add_routes(edit router)
   runs.add_routes(edit router)
   agents.add_routes(edit router)

@@ -415,6 +415,12 @@ test "an allowance is one person's for one day, and only stops them opening more
     kill()
     start([])
     site.run(earlier, "a", [stop])
+
+    // They stay charged to her, and cost him nothing.
+    for id in ids_in(site.ann.get("/elevations")) {
+      expect_held(hand_over(site.ann, id, "bo"), "bo")
+    }
+
     expect site.bo.post("/elevations", body).status() == 201
 
     wait(14h)  // A scene begins at 09:00 UTC.
@@ -1354,6 +1360,206 @@ test "only someone who stops being senior staff loses approvals, and only pendin
   })
 }
 
+// ## Handing over
+
+fn hand_over(person: TestClient, id: Str, to: Str) -> Reply {
+  person.post("/elevations/{id}/handover", json.object().put("to", to).finish())
+}
+
+// The reply shows an elevation that Ann opened, with this holder and status.
+fn expect_held(reply: Reply, holder: Str, elevation_status: Str = "open") {
+  expect reply.status() == 200 and reply.text_at("status") == elevation_status
+  expect reply.text_at("holder") == holder and reply.text_at("opened_by") == "ann"
+}
+
+fn Site.open_stop_and_wipe(self) -> Text { open_as(@ann, @publish(stop_and_wipe), ["a", "b"]) }
+
+test "the new holder carries on where the last left off, and the last has no part in it"
+    with scenarios {
+  with_server(() => {
+    site = set_up()
+    id = site.open_stop_and_wipe()
+    path = "/elevations/{id}"
+    site.run(id, "a", ["/bin/stop"])
+    earlier = site.shown(id)
+    wait(10m)
+    handed = hand_over(site.ann, id, "bo")
+    expect_held(handed, "bo")
+    expect handed.text_at("expires_at") == earlier.text_at("expires_at")
+
+    power_loss()
+    start([])
+    expect site.bo.get(path).body == earlier.body.replace(`"holder":"ann"`, `"holder":"bo"`)
+    expect site.refusal(id, "a", "/bin/wipe") == "no_elevation"
+    expect site.refusal(id, "a", "/bin/stop", "bo") == "not_available"
+    expect site.refusal(id, "b", "/bin/stop", "bo") == "too_many_hosts"
+    site.run(id, "a", ["/bin/wipe"], user: "bo")
+
+    runs = site.bo.get("{path}/runs")
+    expect runs.int_at("items.size") == 2
+    expect runs.text_at("items.0.user") == "ann" and runs.text_at("items.1.user") == "bo"
+    expect ids_in(site.bo.get("/elevations")) == [id]
+    expect ids_in(site.ann.get("/elevations")).is_empty()
+    expect site.ann.get(path).status() == 404 and site.ann.get("{path}/runs").status() == 404
+    expect hand_over(site.ann, id, "ann").status() == 404
+    for verb in ["close", "hosts/a/finish", "hosts/a/abort"] {
+      expect site.ann.post("{path}/{verb}", "").status() == 404
+    }
+
+    wait(50m)
+    expect site.refusal(id, "b", "/bin/stop", "bo") == "ended"
+  })
+}
+
+test "removing its holder ends an elevation, and removing a former one doesn't" with scenarios {
+  with_server(() => {
+    (needed, live) = each((0, "open"), (1, "pending"))
+    site = set_up_needing(needed)
+    _ = add_person(site.olga, "cy")
+    id = site.request(site.ann)
+    expect_held(hand_over(site.ann, id, "bo"), "bo", live)
+    expect_held(hand_over(site.bo, id, "cy"), "cy", live)
+
+    for name in ["ann", "bo"] { site.remove(name) }
+    expect_held(site.shown(id), "cy", live)
+    expect add_person(site.olga, "ann").1.get("/elevations/{id}").status() == 404
+    if needed == 0 { site.run(id, "a", [stop_nginx], user: "cy") }
+
+    site.remove("cy")
+    expect_held(site.shown(id), "cy", "ended")
+  })
+}
+
+test "a handover is by the holder or a senior, to the exact name of someone who's here"
+    with scenarios {
+  with_server(() => {
+    site = set_up()
+    _ = site.olga.post("/people", `{"name":"pat"}`)
+    _ = add_person(site.olga, "cy")
+    site.remove("cy")
+    id = site.open_stop_and_wipe()
+    (path, earlier) = ("/elevations/{id}/handover", site.shown(id))
+
+    expect hand_over(site.bo, id, "bo").status() == 404 and site.bo.post(path, `{}`).status() == 404
+    expect hand_over(site.olga, "unknown", "bo").status() == 404
+    names: List<Text> = ["nobody", "Bo", "ｂｏ", "bo ", "", "pat", "cy", "b".repeat(100_000)]
+    for refused in [site.ann.post(path, `{}`)] + names.map(name => hand_over(site.ann, id, name)) {
+      expect refused.status() == 400 and refused.text_at("field") == "to"
+    }
+
+    expect_held(hand_over(site.ann, id, "ann"), "ann")
+    expect site.shown(id).body == earlier.body
+  })
+}
+
+test "a name that's an email address can be handed an elevation" with scenarios {
+  settings: List<Str> = ["OWNER_NAME=olga@example.com", "OWNER_PASSWORD=olga@example.com password"]
+  scenarios.run(main, settings: settings, () => {
+    olga = log_in("olga@example.com")
+    _ = add_person(olga, "pat@example.com")
+    _ = enroll(olga, "a")
+    runbook = olga.post("/runbooks", rotate_log).text_at("id")
+    id = olga.post("/elevations", opening(runbook, ["a"])).text_at("id")
+    for name in ["pat@example.com", "olga@example.com"] {
+      expect hand_over(olga, id, name).text_at("holder") == name
+    }
+  })
+}
+
+test "an elevation that was denied or has ended isn't handed over" with scenarios {
+  with_server(() => {
+    (needed, ending) = each((0, "close"), (0, "wait"), (1, "close"), (1, "wait"), (1, "deny"))
+    site = set_up_needing(needed, max_wait_minutes: 60)
+    id = site.request(site.ann)
+    match ending {
+      "close" => _ = site.ann.post("/elevations/{id}/close", "")
+      "deny" => _ = deny(site.olga, id)
+      else => wait(1h)
+    }
+
+    for name in ["bo", "ann"] { expect_refusal(hand_over(site.ann, id, name), 409, "ended") }
+    expect hand_over(site.ann, id, "nobody").status() == 400
+    expect site.shown(id).text_at("holder") == "ann"
+  })
+}
+
+test "a pending elevation is handed over, and still needs its approval" with scenarios {
+  with_server(() => {
+    site = set_up_needing(1)
+    sam = add_senior(site.olga, "sam")
+    _ = add_person(site.olga, "cy")
+    id = site.request(site.ann)
+    expect_held(hand_over(site.ann, id, "bo"), "bo", "pending")
+    expect pending_ids(site.bo) == [id] and pending_ids(site.ann).is_empty()
+    expect site.refusal(id, "a", stop_nginx, "bo") == "not_approved"
+
+    expiry = approve(sam, id).text_at("expires_at")
+    if each(false, true) { site.remove("sam") }
+    wait(10m)
+    handed = hand_over(site.bo, id, "cy")
+    expect_held(handed, "cy")
+    expect handed.text_at("expires_at") == expiry and approvers(handed) == ["sam"]
+    site.run(id, "a", [stop_nginx], user: "cy")
+  })
+}
+
+test "nobody is handed an elevation that they approved, whatever has become of them"
+    with scenarios {
+  with_server(() => {
+    needed = each(1, 2)
+    site = set_up_needing(needed)
+    id = site.request(site.ann)
+    _ = approve(add_senior(site.olga, "sam"), id)
+    fate = each("senior", "administrator", "invited again")
+    if fate == "invited again" {
+      site.remove("sam")
+      _ = add_person(site.olga, "sam")
+    } else {
+      site.set_role("sam", fate)
+    }
+
+    earlier = site.shown(id)
+    handed = hand_over(site.olga, id, "sam")
+    if needed == 2 and fate != "senior" {
+      expect_held(handed, "sam", "pending")
+      expect approvers(handed).is_empty()
+    } else {
+      expect_refusal(handed, 409, "is_approver")
+      expect site.shown(id).body == earlier.body
+    }
+  })
+}
+
+test "it's the present holder who can't decide on an elevation" with scenarios {
+  with_server(() => {
+    site = set_up_needing(1)
+    (sam, sue) = (add_senior(site.olga, "sam"), add_senior(site.olga, "sue"))
+    id = site.request(sam)
+    expect hand_over(sam, id, "sue").status() == 200
+    expect_no_say(sue, id, 403, "own_elevation")
+    expect approve(sam, id).text_at("status") == "open"
+    expect_refusal(hand_over(sam, id, "sam"), 409, "is_approver")
+    expect site.refusal(id, "a", stop_nginx, "sam") == "no_elevation"
+  })
+}
+
+test "a handover gives no repeat back, and goes ahead in a withdrawn, halted runbook"
+    with scenarios {
+  with_server(() => {
+    site = set_up()
+    id = site.open(["a", "b", "c"])
+    for host in ["a", "b"] { site.run(id, host, [stop, restart], exit_code: 1) }
+    expect site.olga.post("/runbooks/{site.runbook}/withdraw", "").json_at("is_halted") == "true"
+
+    expect_held(hand_over(site.ann, id, "bo"), "bo")
+    site.run(id, "a", [restart], user: "bo")
+    site.run(id, "b", [restart], exit_code: 1, user: "bo")
+    expect site.stages(id) == ["undone", "stuck", "waiting"] and site.is_halted(site.runbook)
+    expect site.refusal(id, "c", stop, "bo") == "withdrawn"
+    expect_held(site.bo.post("/elevations/{id}/close", ""), "bo", "ended")
+  })
+}
+
 // ## Agents that are replaced
 
 test "a host that's enrolled again has a new key, and the outcomes that it owed" with scenarios {
@@ -1463,6 +1669,17 @@ test "runs that were saved before handovers have a user, even in a retry" with s
     expect retried.status() == 201 and retried.header("x-already-done") == "1"
     expect retried.text_at("user") == "ann"
     expect site.report("b", retried, 0).text_at("user") == "ann"
+  })
+}
+
+test "a run that was saved before handovers keeps its user through one" with scenarios {
+  with_site_before_handovers(site => {
+    expect_held(site.shown(stopped_earlier), "ann")
+    expect_held(hand_over(site.ann, stopped_earlier, "bo"), "bo")
+    kill()
+    start([])
+    expect site.bo.get("/elevations/{stopped_earlier}/runs").text_at("items.0.user") == "ann"
+    site.run(stopped_earlier, "a", ["/bin/wipe"], user: "bo")
   })
 }
 
@@ -2084,6 +2301,8 @@ fn set_up_customer(name: Str) -> Customer {
   _ = site.report(c, site.ask(id, c, stop, name), 1)
   site.resume(runbook)
   _ = site.ask(id, c, restart, name)
+  _ = hand_over(holder, id, "{name}-spare")
+  _ = hand_over(olga, id, name)
 
   risky = stop_unit.replace(`"steps"`, `"approvals_needed": 2, "steps"`)
   request = request_body(olga.post("/runbooks", risky).text_at("id"), a)
@@ -2111,13 +2330,14 @@ test "no route shows or changes another administrator's elevation" with scenario
   set_time_limit(10m)
 
   // Everyone may read every runbook and host, and open an elevation for them. An invitation works
-  // for whoever has its code, even if they have logged out.
+  // for whoever has its code, even if they have logged out. An elevation may be handed to anyone.
   access_test.run(with_server, set_up_customer, [
     :shared("GET /runbooks/*"),
     :shared("GET /hosts"),
     :shared("POST /elevations"),
     :outlives_removal("POST /join"),
     :shared_input("POST /join", "code"),
+    :shared_input("POST /elevations/:id/handover", "to"),
   ])
 }
 

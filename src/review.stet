@@ -15,7 +15,7 @@ pub type Verdict =
   | lapsed  // The elevation ended before it was decided.
 
 pub data Review {
-  holder_id: Text,
+  holder_id: Text,  // A handover changes this only while the review is pending.
   verdict: Verdict,
   approvals: Map<Text, Approval> = Map(),  // by the approver's id, oldest first
 }

@@ -390,8 +390,8 @@ pub State is saved_state.Stored {
       tx.keeps_rule("a runbook never changes, and stays withdrawn", runbooks_are_fixed)
     proved require kept_runbooks
 
-    within_runbook = elevations.all_changes(before.elevations, (_, _, new_row) => {
-      elevation = new_row else return true
+    within_runbook = elevations.all_changes(before.elevations, (_, old_row, new_row) => {
+      (none, some(elevation)) = (old_row, new_row) else return true
       before.runbooks.get(elevation.runbook) is some(published)
         and not published.is_withdrawn
         and elevation.opened_at == tx.now
@@ -411,15 +411,44 @@ pub State is saved_state.Stored {
       }
     }
 
-    is_own = elevations.all_changes(before.elevations, (_, _, new_row) => {
-      elevation = new_row else return true
+    is_own = elevations.all_changes(before.elevations, (_, old_row, new_row) => {
+      (none, some(elevation)) = (old_row, new_row) else return true
       elevation.holder_id == tx.user_id
         and tx.members.get(tx.user_id)?.name == elevation.holder_name
         and elevation.opened_by == elevation.holder_name
     })
 
-    kept_holder = tx.keeps_rule("an elevation's holder is the person who opens it", is_own)
+    kept_holder = tx.keeps_rule("an elevation's first holder is the person who opens it", is_own)
     proved require kept_holder
+
+    handed_rightly = elevations.all_changes(before.elevations, (id, old_row, _) => {
+      if old_row is none { return true }
+      is_holder_or_senior(before, id, tx)
+        and (before.is_open(id, tx.now) or before.is_pending(id, tx.now))
+    })
+
+    kept_handovers =
+      tx.keeps_rule("only its holder or senior staff hand it over, before it ends", handed_rightly)
+    proved require kept_handovers
+
+    holder_is_here = elevations.all_changes(before.elevations, (_, old_row, new_row) => {
+      (some(_), some(elevation)) = (old_row, new_row) else return true
+      tx.members.get(elevation.holder_id) is some(holder)
+        and holder.name == elevation.holder_name
+        and not holder.invited
+    })
+
+    tx.guard_rule("an elevation is handed to someone who has joined", holder_is_here)
+
+    // Otherwise removing the new holder wouldn't end it.
+    moves_whole = elevations.all_changes(before.elevations, (id, _, new_row) => {
+      holder_id = new_row?.holder_id
+      (not leases.has(id) or leases.get(id)?.holder_id == holder_id)
+        and (not after.is_pending(id, tx.now) or reviews.get(id)?.holder_id == holder_id)
+    })
+
+    kept_together = tx.keeps_rule("a lease or a wait goes with its elevation", moves_whole)
+    proved require kept_together
 
     added = elevations.total_change(before.elevations, row => allowance.size_of(row))
       + repairs.total_change(before.repairs, _ => allowance.host_size)
@@ -431,26 +460,31 @@ pub State is saved_state.Stored {
     kept_spending = tx.keeps_rule("what's spent of an allowance isn't given back", only_grows)
     proved require kept_spending
 
-    terms_are_fixed = elevations.all_old_rows(before.elevations, _ => false)
-    kept_terms =
-      tx.keeps_rule("an elevation keeps its holder, values, commands and minutes", terms_are_fixed)
+    terms_are_fixed = elevations.all_changes(before.elevations, (_, old_row, new_row) => {
+      was = old_row else return true
+      new_row is some(row)
+        and Elevation { ..row, holder_id: was.holder_id, holder_name: was.holder_name } == was
+    })
+
+    kept_terms = tx.keeps_rule("only an elevation's holder ever changes", terms_are_fixed)
     proved require kept_terms
 
     endings_are_final = leases.all_changes(before.leases, (id, old_row, new_row) => {
       lease = new_row else return true
-      (not before.elevations.has(id) or before.is_pending(id, tx.now))
-        and old_row is none
-        and elevations.get(id) is some(elevation)
-        and lease.holder_id == elevation.holder_id
-        and lease.expires_at == tx.now + 1m * elevation.minutes
+      elevation = elevations.get(id) else return false
+      lease.holder_id == elevation.holder_id and match old_row {
+        some(was) => lease.expires_at == was.expires_at
+        none => (not before.elevations.has(id) or before.is_pending(id, tx.now))
+          and lease.expires_at == tx.now + 1m * elevation.minutes
+      }
     })
 
     kept_endings =
       tx.keeps_rule("an elevation is never extended or opened again", endings_are_final)
     proved require kept_endings
 
-    opens_approved = leases.all_changes(before.leases, (id, _, new_row) => {
-      if new_row is none { return true }
+    opens_approved = leases.all_changes(before.leases, (id, old_row, new_row) => {
+      (none, some(_)) = (old_row, new_row) else return true
       needed = runbook_of(after, id)?.approvals_needed else return false
       needed == 0
         or (reviews.get(id) is some(review)
@@ -477,7 +511,9 @@ pub State is saved_state.Stored {
     verdicts_are_final = reviews.all_changes(before.reviews, (id, old_row, new_row) => {
       was = old_row else return true
       review = new_row else return false
-      review.holder_id == was.holder_id and match review.verdict {
+      has_right_holder =
+        review.holder_id == was.holder_id or elevations.get(id)?.holder_id == review.holder_id
+      has_right_holder and match review.verdict {
         :pending(_) => was.is_pending(tx.now) and review.verdict == was.verdict
         :approved(_) => was.is_pending(tx.now) and leases.has(id)
         :denied(denial) => was.is_pending(tx.now)

@@ -160,7 +160,7 @@ test "an elevation is opened in its holder's name, for no longer than a current 
   var before = state_with(:waiting)
   expect rule_against_opening(before, (_, _) => {}) is none
 
-  holder = "an elevation's holder is the person who opens it"
+  holder = "an elevation's first holder is the person who opens it"
   expect rule_against_opening(before, (row, _) => { row.holder_id = "other" }) == holder
   expect rule_against_opening(before, (row, _) => { row.holder_name = "root" }) == holder
   expect rule_against_opening(before, (row, _) => { row.opened_by = "root" }) == holder
