@@ -696,8 +696,8 @@ test "a removed person's elevations end, even if their name is used again" with 
   })
 }
 
-fn Site.ask_with_key(self, id: Str, host: Str, command: Str, key: Str) -> Reply {
-  @agents[host].with_header("idempotency-key", key).post("/agent/runs", asking(id, command))
+fn Site.ask_with_key(self, id: Str, host: Str, command: Str, key: Str, user: Str = "ann") -> Reply {
+  @agents[host].with_header("idempotency-key", key).post("/agent/runs", asking(id, command, user))
 }
 
 test "a retry gets the first grant, but only while that still holds" with scenarios {
@@ -1411,6 +1411,41 @@ test "the new holder carries on where the last left off, and the last has no par
   })
 }
 
+test "a command from before a handover can be reported, and isn't granted again" with scenarios {
+  with_server(() => {
+    site = set_up()
+    id = site.open_stop_and_wipe()
+    allowed = site.ask_with_key(id, "a", "/bin/stop", "k")
+    expect_held(hand_over(add_senior(site.olga, "sam"), id, "bo"), "bo")
+    expect_refusal(site.ask_with_key(id, "a", "/bin/stop", "k"), 409, "spent")
+    expect site.refusal(id, "a", "/bin/wipe", "bo") == "still_running"
+    expect site.agents["a"].get("/agent/runs").text_at("items.0.user") == "ann"
+
+    reported = site.report("a", allowed, 1)
+    expect reported.status() == 200 and reported.text_at("user") == "ann"
+    expect site.refusal(id, "a", "/bin/wipe", "bo") == "not_available"
+    site.run(id, "a", ["/bin/start"], user: "bo")
+  })
+}
+
+test "a retry is granted only while its user holds the elevation" with scenarios {
+  with_server(() => {
+    site = set_up()
+    id = site.open_stop_and_wipe()
+    expect_held(hand_over(site.ann, id, "bo"), "bo")
+    allowed = site.ask_with_key(id, "a", "/bin/stop", "k", "bo")
+    for holder in ["bo", "ann", "bo"] {
+      expect_held(hand_over(site.olga, id, holder), holder)
+      retried = site.ask_with_key(id, "a", "/bin/stop", "k", "bo")
+      if holder == "bo" {
+        expect retried.status() == 201 and retried.body == allowed.body
+      } else {
+        expect_refusal(retried, 409, "spent")
+      }
+    }
+  })
+}
+
 test "removing its holder ends an elevation, and removing a former one doesn't" with scenarios {
   with_server(() => {
     (needed, live) = each((0, "open"), (1, "pending"))
@@ -1680,6 +1715,9 @@ test "a run that was saved before handovers keeps its user through one" with sce
     start([])
     expect site.bo.get("/elevations/{stopped_earlier}/runs").text_at("items.0.user") == "ann"
     site.run(stopped_earlier, "a", ["/bin/wipe"], user: "bo")
+
+    expect_held(hand_over(site.ann, approved_earlier, "bo"), "bo")
+    expect_refusal(site.ask_with_key(approved_earlier, "b", "/bin/stop", "k"), 409, "spent")
   })
 }
 
