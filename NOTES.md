@@ -97,7 +97,8 @@
   stays charged to whoever opened it, and a handover costs nothing.
 - When memory or the disk is full, no elevation is added and no host begins (507). Hosts that are
   partway go on, elevations can be decided and handed over, and rights can be taken away, for as long
-  as the store's small reserve lasts.
+  as the store's small reserve lasts. But a handover saves the elevation's commands again, so it may
+  get 507 if they come to over 400 KB or 10,000 arguments.
 - The limits are 256 KiB for a request, 100 steps, 1,000 runs of a command, a week for an elevation
   and 1,000 hosts in one, 1,024 bytes for a value (255 for a name), and 4,096 for a template or a
   command's filled arguments.

@@ -155,6 +155,8 @@ def largest_requests():
     with ThreadPoolExecutor(8) as pool:
         keys = list(pool.map(enroll, hosts))
 
+    relief = add_administrator("relief")[1]
+
     # Each runbook is nearly a whole body, and its commands fill in to 4,096 bytes or nearly so.
     many_words = "/x" + " a" * 630 + " {v}" * 2 + " " + "b" * 4
     long_words = "/x" + " {v}" * 3 + " " + "b" * 1022
@@ -175,6 +177,8 @@ def largest_requests():
             statuses = list(pool.map(begin, keys))
         assert statuses.count(201) == 500 and statuses.count(403) == 500
 
+        call(olga, "POST", f"/elevations/{elevation}/handover", {"to": "relief"})
+        call(relief, "POST", f"/elevations/{elevation}/handover", {"to": "olga"})
         shown = call(olga, "GET", f"/elevations/{elevation}")
         assert sum(len(host["available"]) for host in shown["hosts"]) == 1000
         assert call(olga, "GET", f"/elevations/{elevation}/runs?limit=200")["items"]
@@ -216,6 +220,8 @@ def largest_requests():
     for command in ("a" * (MAX_BODY - 100), "a " * (MAX_BODY // 2 - 50)):
         assert ask(keys[0], elevation, command)[0] == 403
     assert ask(keys[0], elevation, "a" * MAX_BODY)[0] == 413
+    handover = {"to": "a" * (MAX_BODY - 100)}
+    assert send(olga, "POST", f"/elevations/{elevation}/handover", handover)[1]["field"] == "to"
 
 
 def add_administrator(name):
@@ -252,6 +258,26 @@ def undo_when_memory_is_full():
     report(key, run, 1)
     status, reply = ask(key, elevation, "/undo-a")
     assert status == 201, reply
+
+
+def hand_over_when_memory_is_full():
+    """A handover saves the plan again, and a full server has no room to do that for a huge one."""
+    start_afresh("handing", memory="128M")
+    key, ann = enroll("shift"), add_administrator("ann")[1]
+    add_administrator("bo")
+
+    def begin(command):
+        later = [{"command": command, "undo": {"command": command}}] * 98
+        runbook = publish([{"command": "/a"}, {"command": "/b"}] + later)
+        elevation = call(ann, "POST", "/elevations", {"runbook": runbook, "hosts": ["shift"]})["id"]
+        report(key, ask(key, elevation, "/a", user="ann")[1], 0)
+        return elevation
+
+    long, huge = begin("/x" + " argument" * 49), begin("/x" + " a" * 630)
+    fill_memory()
+    for elevation, status, holder in ((long, 200, "bo"), (huge, 507, "ann")):
+        assert send(ann, "POST", f"/elevations/{elevation}/handover", {"to": "bo"})[0] == status
+        assert ask(key, elevation, "/b", user=holder)[0] == 201
 
 
 def wind_down_when_memory_is_full():
@@ -335,6 +361,7 @@ try:
     quote_each_mark_as_a_shell_does()
     largest_requests()
     undo_when_memory_is_full()
+    hand_over_when_memory_is_full()
     wind_down_when_memory_is_full()
     flood_by_one_administrator()
     stop()
