@@ -26,7 +26,8 @@ fn list_unreported(agent: SignedIn<Text>, request: Request, wanted: Wanted) -> P
   host = access.host_of(database.members(), agent)
   database.read(request, state => {
     rows = state.runs.all_with_key(it => it.unreported, host)
-    page = rows.page(wanted.from, wanted.limit, (id, run) => runs.view(state, id, run))
+    page =
+      rows.page(wanted.from, wanted.limit, (id, run) => runs.view(id, run, state.opener_of(run)))
     Page { items: page.items, next: page.next }
   })
 }
@@ -63,7 +64,7 @@ fn ask(agent: SignedIn<Text>, request: Request, asking: Asking) -> Response {
 
     id = tx.new_id()
     state.runs.insert(id, run)
-    Created(runs.view(state, id, run)).respond()
+    Created(runs.view(id, run, state.opener_of(run))).respond()
   })
 
   if response.is_repeat { grant_again(response) } else { response }
@@ -82,11 +83,11 @@ fn grant_again(first_reply: Response) -> Response {
   holder = state.elevations.read(run.elevation, row => row.holder_name)
   if repair.progress != :running(run.attempt)
       or not state.is_open(run.elevation, Clock.now())
-      or holder != state.user_of(run) {
+      or holder != run.allowed_for(state.opener_of(run)) {
     fail error.conflict("that command was allowed earlier, but no longer is", code: "spent")
   }
 
-  Created(runs.view(state, granted.id, run)).respond().as_repeat()
+  Created(runs.view(granted.id, run, state.opener_of(run))).respond().as_repeat()
 }
 
 // The right is used up here, and not when the outcome comes, so it can't be granted twice.
@@ -97,6 +98,7 @@ fn begin_run(edit state: State, question: Question, now: Moment) -> Run {
       and result.host == question.host
       and result.user == question.user
       and result.arguments == question.arguments
+      and result.outcome is none
   }
 
   attempt = decision.decide(state, question, now)
@@ -118,7 +120,7 @@ fn report(agent: SignedIn<Text>, request: Request, id: Str, sent: Report) -> Res
     tx.allow_when_full()  // The command has already run.
     outcome = Outcome { exit_code: sent.exit_code, reported_at: tx.now }
     run = end_run(edit state, id, access.host_of(tx.members, agent), outcome)
-    http.json_of(200, runs.view(state, id, run))
+    http.json_of(200, runs.view(id, run, state.opener_of(run)))
   })
 }
 

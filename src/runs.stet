@@ -24,7 +24,7 @@ pub data RunView {
 
 pub RunView is Json { writes_null = true }
 
-pub fn view(state: State, id: Str, run: Run) -> RunView {
+pub fn view(id: Str, run: Run, opener: Str) -> RunView {
   // The agent runs these arguments and reports under this id, and no rule on stored data sees them.
   claim result.id == id and result.arguments == run.arguments
 
@@ -32,7 +32,7 @@ pub fn view(state: State, id: Str, run: Run) -> RunView {
     id,
     elevation: run.elevation,
     host: run.host,
-    user: state.user_of(run),
+    user: run.allowed_for(opener),
     attempt: format.Flat { value: run.attempt },
     arguments: run.arguments,
     allowed_at: run.allowed_at,
@@ -53,8 +53,8 @@ pub fn page_for(state: State, person_id: Str, rank: Int, id: Str, wanted: Wanted
       and every item in result.items { item.elevation == id }
   }
 
-  _ = access.elevation(state, person_id, rank, id)
+  opener = access.elevation(state, person_id, rank, id).opened_by
   rows = state.runs.all_with_key(it => it.elevation, id)
-  page = rows.page(wanted.from, wanted.limit, (run_id, run) => view(state, run_id, run))
+  page = rows.page(wanted.from, wanted.limit, (run_id, run) => view(run_id, run, opener))
   Page { items: page.items, next: page.next }
 }

@@ -149,12 +149,15 @@ pub RepairIndexes is store.Indexes<(Text, Text), Repair> {
 pub data Run {
   elevation: Text,
   host: Text,
-  user: Text? = none,  // Runs from before handovers have none, so read this with `State.user_of`.
+  user: Text? = none,  // Runs from before handovers have none, so read this with `allowed_for`.
   attempt: Attempt,
   arguments: List<Text>,
   allowed_at: Moment,
   outcome: Outcome? = none,
 }
+
+// Before handovers, every run was for whoever opened its elevation.
+pub fn Run.allowed_for(self, opener: Str) -> Text { @user else opener }
 
 pub data Outcome { exit_code: Int, reported_at: Moment }
 
@@ -247,9 +250,7 @@ pub fn State.end_all_held_by(edit self, person_id: Str) {
   for id in @reviews.all_with_key(it => it.holder, person_id).keys() { @end_wait(id) }
 }
 
-// The name that a run was allowed for. Before handovers, that was always the opener's.
-pub fn State.user_of(self, run: Run) -> Text {
-  if run.user is some(name) { return name }
+pub fn State.opener_of(self, run: Run) -> Text {
   @elevations.read(run.elevation, row => row.opened_by)
     else panic("a run's elevation is never removed")
 }
@@ -441,8 +442,8 @@ pub State is saved_state.Stored {
     tx.guard_rule("an elevation is handed to someone who has joined", holder_is_here)
 
     // Otherwise removing the new holder wouldn't end it.
-    moves_whole = elevations.all_changes(before.elevations, (id, _, new_row) => {
-      holder_id = new_row?.holder_id
+    moves_whole = elevations.all_changes(before.elevations, (id, old_row, new_row) => {
+      (some(_), some(Elevation { holder_id, .. })) = (old_row, new_row) else return true
       (not leases.has(id) or leases.get(id)?.holder_id == holder_id)
         and (not after.is_pending(id, tx.now) or reviews.get(id)?.holder_id == holder_id)
     })
