@@ -28,19 +28,7 @@ fn hand_over(
       fail error.conflict("the elevation was denied or has ended", code: "ended")
     }
 
-    if person.id != elevation.holder_id {
-      if has_approved(state, id, person) {
-        fail error.conflict(
-          "they approved this elevation, so they can't hold it",
-          code: "is_approver",
-        )
-      }
-
-      elevation = Elevation { ..elevation, holder_id: person.id, holder_name: person.name }
-      state.elevations.put(id, elevation)
-      move_lease_and_review(edit state, id, person.id, tx.now)
-    }
-
+    if person.id != elevation.holder_id { elevation = set_holder(edit state, id, person, tx.now) }
     http.json_of(200, elevations.summary(state, id, elevation, tx.now))
   })
 }
@@ -54,16 +42,47 @@ fn person_named(accounts: members.Members, name: Str) -> Member {
   fail error.with_field(error.bad_request("must be the exact name of someone who has joined"), "to")
 }
 
+fn set_holder(edit state: State, id: Str, person: Member, now: Moment) -> Elevation {
+  claim if succeeds {
+    state.elevations.row(id) is some(row)
+      and row.holder_id == person.id
+      and row.holder_name == person.name
+  }
+
+  claim goes_on_as_it_stood(old state, state)
+
+  if has_approved(state, id, person) {
+    fail error.conflict("they approved this elevation, so they can't hold it", code: "is_approver")
+  }
+
+  was = state.elevations.get(id) else panic("the caller has found this elevation")
+  elevation = Elevation { ..was, holder_id: person.id, holder_name: person.name }
+  state.elevations.put(id, elevation)
+
+  // Removing a person finds what they hold through these two.
+  _ = state.leases.update(id, lease => { lease.holder_id = person.id })
+  if state.is_pending(id, now) {
+    _ = state.reviews.update(id, review => { review.holder_id = person.id })
+  }
+
+  elevation
+}
+
+// No step, repeat, time, failure, approval or allowance is gained or lost, and no run is edited.
+spec fn goes_on_as_it_stood(before: State, after: State) -> Bool {
+  identical(after.repairs, before.repairs)
+    and identical(after.runs, before.runs)
+    and identical(after.failures, before.failures)
+    and identical(after.spending, before.spending)
+    and every id: Text {
+      after.leases.row(id)?.expires_at == before.leases.row(id)?.expires_at
+        and after.reviews.row(id)?.verdict == before.reviews.row(id)?.verdict
+        and identical(after.reviews.row(id)?.approvals, before.reviews.row(id)?.approvals)
+    }
+}
+
 // Someone who was removed and invited again has a new id, but is the same user on the hosts.
 fn has_approved(state: State, id: Str, person: Member) -> Bool {
   review = state.reviews.get(id) else return false
   review.approvals.has(person.id) or review.approvals.any((_, given) => given.by == person.name)
-}
-
-// Removing a person finds what they hold through these two.
-fn move_lease_and_review(edit state: State, id: Str, person_id: Str, now: Moment) {
-  _ = state.leases.update(id, lease => { lease.holder_id = person_id })
-  if state.is_pending(id, now) {
-    _ = state.reviews.update(id, review => { review.holder_id = person_id })
-  }
 }

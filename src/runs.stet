@@ -27,6 +27,7 @@ pub RunView is Json { writes_null = true }
 pub fn view(id: Str, run: Run, opener: Str) -> RunView {
   // The agent runs these arguments and reports under this id, and no rule on stored data sees them.
   claim result.id == id and result.arguments == run.arguments
+  claim result.user == (run.user else opener)
 
   RunView {
     id,
