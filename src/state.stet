@@ -348,6 +348,35 @@ pub State is saved_state.Stored {
 
     tx.guard_rule("an approval counts only while its giver is senior staff", by_current_seniors)
 
+    handed_rightly = elevations.all_changes(before.elevations, (id, old_row, _) => {
+      if old_row is none { return true }
+      is_holder_or_senior(before, id, tx)
+        and (before.is_open(id, tx.now) or before.is_pending(id, tx.now))
+    })
+
+    kept_handovers =
+      tx.keeps_rule("only its holder or senior staff hand it over, before it ends", handed_rightly)
+    proved require kept_handovers
+
+    holder_is_here = elevations.all_changes(before.elevations, (_, old_row, new_row) => {
+      (some(_), some(elevation)) = (old_row, new_row) else return true
+      tx.members.get(elevation.holder_id) is some(holder)
+        and holder.name == elevation.holder_name
+        and not holder.invited
+    })
+
+    tx.guard_rule("an elevation is handed to someone who has joined", holder_is_here)
+
+    // Otherwise removing the new holder wouldn't end it.
+    moves_whole = elevations.all_changes(before.elevations, (id, old_row, new_row) => {
+      (some(_), some(Elevation { holder_id, .. })) = (old_row, new_row) else return true
+      (not leases.has(id) or leases.get(id)?.holder_id == holder_id)
+        and (not after.is_pending(id, tx.now) or reviews.get(id)?.holder_id == holder_id)
+    })
+
+    kept_together = tx.keeps_rule("a lease or a wait goes with its elevation", moves_whole)
+    proved require kept_together
+
     ended_rightly = leases.all_changes(before.leases, (id, _, _) => {
       not before.is_open(id, tx.now) or is_holder_or_senior(before, id, tx)
     })
@@ -421,35 +450,6 @@ pub State is saved_state.Stored {
 
     kept_holder = tx.keeps_rule("an elevation's first holder is the person who opens it", is_own)
     proved require kept_holder
-
-    handed_rightly = elevations.all_changes(before.elevations, (id, old_row, _) => {
-      if old_row is none { return true }
-      is_holder_or_senior(before, id, tx)
-        and (before.is_open(id, tx.now) or before.is_pending(id, tx.now))
-    })
-
-    kept_handovers =
-      tx.keeps_rule("only its holder or senior staff hand it over, before it ends", handed_rightly)
-    proved require kept_handovers
-
-    holder_is_here = elevations.all_changes(before.elevations, (_, old_row, new_row) => {
-      (some(_), some(elevation)) = (old_row, new_row) else return true
-      tx.members.get(elevation.holder_id) is some(holder)
-        and holder.name == elevation.holder_name
-        and not holder.invited
-    })
-
-    tx.guard_rule("an elevation is handed to someone who has joined", holder_is_here)
-
-    // Otherwise removing the new holder wouldn't end it.
-    moves_whole = elevations.all_changes(before.elevations, (id, old_row, new_row) => {
-      (some(_), some(Elevation { holder_id, .. })) = (old_row, new_row) else return true
-      (not leases.has(id) or leases.get(id)?.holder_id == holder_id)
-        and (not after.is_pending(id, tx.now) or reviews.get(id)?.holder_id == holder_id)
-    })
-
-    kept_together = tx.keeps_rule("a lease or a wait goes with its elevation", moves_whole)
-    proved require kept_together
 
     added = elevations.total_change(before.elevations, row => allowance.size_of(row))
       + repairs.total_change(before.repairs, _ => allowance.host_size)
