@@ -1739,6 +1739,7 @@ type Action =
   | abort(Seat)
   | release(Seat)
   | resume
+  | hand_over(Seat)
 
 type Comparison {
   site: Site,
@@ -1746,6 +1747,7 @@ type Comparison {
   seats: List<model.Host>,
   grants: Map<Int, Reply> = Map(),
   is_open: [Bool; 2] = [true, true],
+  holders: List<Text> = ["ann", "ann"],
   is_withdrawn: Bool = false,
   max_failures: Int,
   failures: Int = 0,
@@ -1767,6 +1769,10 @@ fn Comparison.new(take site: Site, max_failures: Int) -> Comparison {
 
 fn host_at(seat: Seat) -> Str { ["a", "b", "c"][seat % 3] }
 
+fn colleague_of(name: Str) -> Text {
+  if name == "ann" { "bo" } else { "ann" }
+}
+
 fn Comparison.is_halted(self) -> Bool { @failures >= @max_failures }
 
 fn Comparison.rights(self, seat: Seat) -> List<Text> {
@@ -1777,9 +1783,13 @@ fn Comparison.rights(self, seat: Seat) -> List<Text> {
 
 fn Comparison.ask(edit self, seat: Seat, command: Str) {
   is_allowed = @rights(seat).has(command)
-  reply = @site.ask(@ids[seat / 3], host_at(seat), command)
+  holder = @holders[seat / 3]
+  expect @site.refusal(@ids[seat / 3], host_at(seat), command, colleague_of(holder))
+    == "no_elevation"
+  reply = @site.ask(@ids[seat / 3], host_at(seat), command, holder)
   expect reply.status() == if is_allowed { 201 } else { 403 }
   if is_allowed {
+    expect reply.text_at("user") == holder
     @seats[seat].begin(command)
     @grants[seat] = reply
   }
@@ -1791,7 +1801,8 @@ fn Comparison.begin_next(edit self, seat: Seat) {
 
 fn Comparison.report(edit self, seat: Seat, has_succeeded: Bool) {
   allowed = @grants.swap_remove(seat) else return
-  expect @site.report(host_at(seat), allowed, if has_succeeded { 0 } else { 1 }).status() == 200
+  reported = @site.report(host_at(seat), allowed, if has_succeeded { 0 } else { 1 })
+  expect reported.status() == 200 and reported.text_at("user") == allowed.text_at("user")
   if not has_succeeded and not @seats[seat].has_failed { @failures += 1 }
   @seats[seat].end(has_succeeded)
 }
@@ -1829,6 +1840,12 @@ fn Comparison.act(edit self, action: Action) {
     :resume => {
       @site.resume(@site.runbook)
       @failures = 0
+    }
+    :hand_over(seat) => {
+      next = colleague_of(@holders[seat / 3])
+      reply = hand_over(@site.olga, @ids[seat / 3], next)
+      expect reply.status() == if @is_open[seat / 3] { 200 } else { 409 }
+      if @is_open[seat / 3] { @holders[seat / 3] = next }
     }
   }
 }
@@ -1900,12 +1917,13 @@ test "the server still agrees with the model after an interruption" (
 }
 
 type Staffer = olga | sam | sue | sid
-type Asker = Int where 0 <= it < 2  // Ann has the first elevation, and Sam the second.
+type Asker = Int where 0 <= it < 2  // Ann opens the first elevation, and Sam the second.
 type Needed = Int where 1 <= it <= 3
 
 type Event =
   | deny(Staffer, Asker)
   | close(Asker)
+  | hand_over(sender: Staffer, at: Asker, to: Staffer)
   | demote(Staffer)
   | promote(Staffer)
   | remove(Staffer)
@@ -1942,6 +1960,17 @@ fn ApprovalComparison.decide(edit self, who: Staffer, at: Asker, approves: Bool)
   expect reply.status() == expected
 }
 
+fn ApprovalComparison.hand_over(edit self, who: Staffer, at: Asker, to: Staffer) {
+  expected = match (@roles[Int(who)], @roles[Int(to)]) {
+    ("removed", _) => 401
+    ("administrator", _) if @requests[at].holder != who.name => 404
+    (_, "removed") => 400
+    else => @requests[at].hand_over(to.name)
+  }
+
+  expect hand_over(@clients[Int(who)], @ids[at], to.name).status() == expected
+}
+
 fn ApprovalComparison.set_role(edit self, who: Staffer, role: Str) {
   if who is :olga or @roles[Int(who)] == "removed" { return }
   if role == "removed" { @site.remove(who.name) } else { @site.set_role(who.name, role) }
@@ -1959,6 +1988,7 @@ fn ApprovalComparison.apply(edit self, event: Event) {
       expect @site.olga.post("/elevations/{@ids[at]}/close", "").status() == 200
       @requests[at].end()
     }
+    :hand_over(who, at, to) => @hand_over(who, at, to)
     :demote(who) => @set_role(who, "administrator")
     :promote(who) => @set_role(who, "senior")
     :remove(who) => @set_role(who, "removed")
@@ -1982,6 +2012,7 @@ fn ApprovalComparison.check_views(self) {
   for at, request in @requests {
     shown = @site.shown(@ids[at])
     expect shown.text_at("status") == request.status and approvers(shown) == request.approvers
+    expect shown.text_at("holder") == request.holder
     expect pending.has(@ids[at]) == (request.status == "pending")
     expect @site.refusal(@ids[at], "a", "/bin/wipe", request.holder) == match request.status {
       "open" => "not_available"

@@ -92,6 +92,13 @@ pub fn Request.decide(edit self, senior: Str, approves: Bool, is_withdrawn: Bool
   200
 }
 
+// Returns the HTTP status that a handover gets, if its caller and its `to` are acceptable.
+pub fn Request.hand_over(edit self, to: Str) -> Int {
+  if @status is "denied" | "ended" or @approvers.has(to) { return 409 }
+  @holder = to
+  200
+}
+
 pub fn Request.end(edit self) {
   if @status == "pending" or @status == "open" { @status = "ended" }
 }
