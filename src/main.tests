@@ -2180,6 +2180,59 @@ test "an approval that's sent as its giver is demoted or removed doesn't outlast
   })
 }
 
+test "of two handovers that the holder sends at once, one is made" with scenarios {
+  with_server(() => {
+    site = set_up()
+    (id, names) = (site.open(["a"]), ["bo", "olga"])
+    statuses = simulate(
+      only: [],
+      () => tasks.map_index(2, at => hand_over(site.ann, id, names[at]).status()),
+    )
+    expect statuses
+      == if site.shown(id).text_at("holder") == "bo" { [200, 404] } else { [404, 200] }
+  })
+}
+
+test "a step that both ask for during a handover is allowed once, for whoever held it"
+    with scenarios {
+  with_server(() => {
+    site = set_up()
+    (id, names) = (site.open(["a"]), ["ann", "bo"])
+    statuses = simulate(only: [], () => tasks.map_index(3, at => {
+      if at == 2 { return hand_over(site.ann, id, "bo").status() }
+      site.ask(id, "a", stop, names[at]).status()
+    }))
+
+    later = site.ask(id, "a", stop, "bo").status()
+    expect (statuses + [later]).sorted() == [200, 201, 403, 403]
+    expect site.bo.get("/elevations/{id}/runs").text_at("items.0.user")
+      == if statuses[0] == 201 { "ann" } else { "bo" }
+  })
+}
+
+test "a handover races with its receiver's approval or removal, and just one comes first"
+    with scenarios {
+  with_server(() => {
+    site = set_up_needing(1)
+    sam = add_senior(site.olga, "sam")
+    (id, path, is_removal) = (site.request(site.ann), site.person_path("sam"), each(true, false))
+    statuses = simulate(only: [], () => tasks.map_index(2, at => {
+      if at == 0 { return hand_over(site.ann, id, "sam").status() }
+      if is_removal { site.olga.delete(path).status() } else { approve(sam, id).status() }
+    }))
+
+    (expected, holder, left) = match (is_removal, statuses[0] == 200) {
+      (true, true) => ([200, 204], "sam", "ended")
+      (true, false) => ([400, 204], "ann", "pending")
+      (false, true) => ([200, 403], "sam", "pending")
+      (false, false) => ([409, 200], "ann", "open")
+    }
+
+    expect statuses == expected
+    expect_held(site.shown(id), holder, left)
+  })
+}
+
 // ## Faults
 
 test "whatever fails, a grant is kept and the limit on hosts holds" with scenarios {
@@ -2244,6 +2297,20 @@ test "whatever fails, the last approval and the rights that it gives are saved t
     expect site.status_of(id) == if is_saved { "open" } else { "pending" }
     expect approve(site.olga, id).status() == if is_saved { 409 } else { 200 }
     site.run(id, "a", [stop_nginx])
+  })
+}
+
+test "whatever fails, a handover is saved whole, and can be retried" with scenarios {
+  set_time_limit(5m)
+  with_server(() => {
+    site = set_up()
+    (id, ann) = (site.open(["a"]), site.ann.with_header("idempotency-key", "k"))
+    reply = simulate(() => hand_over(ann, id, "bo"))
+
+    if reply.end is :status(200) { expect_held(site.shown(id), "bo") }
+    expect_held(hand_over(ann, id, "bo"), "bo")
+    site.remove("ann")
+    site.run(id, "a", [stop], user: "bo")
   })
 }
 
@@ -2327,6 +2394,21 @@ test "another administrator can't tell whether an elevation was approved or deni
   })
 }
 
+test "a former holder can't tell that an elevation was handed on" with scenarios {
+  set_time_limit(5m)
+  two_worlds.run(with_server, worlds => {
+    site = set_up()
+    id = site.bo.post("/elevations", opening(site.runbook, ["a"])).text_at("id")
+    expect hand_over(site.bo, id, "ann").status() == 200
+    _ = worlds.secretly(
+      owner: site.olga,
+      outsiders: [site.bo, site.agents["b"], anonymous()],
+      () => hand_over(site.olga, id, "olga"),
+    )
+    site.pry_into(id)
+  })
+}
+
 // The writes that two_worlds can't make up for Bo and for host b.
 fn Site.pry_into(self, id: Str) {
   for command in [stop, move, restart] { _ = @ask(id, "b", command) }
@@ -2335,6 +2417,7 @@ fn Site.pry_into(self, id: Str) {
   _ = @bo.delete("/hosts/a")
   _ = approve(@bo, id)
   _ = deny(@bo, id)
+  _ = hand_over(@bo, id, "bo")
   _ = @bo.delete("/people/{@olga.get("/people").text_at("items.1.id")}")
   _ = @bo.post("/password", "password=wrong+words&new_password=other+words", :form)
 }
