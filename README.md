@@ -95,6 +95,19 @@ api $ann POST /elevations/$id/close | jq -r .status                    # ended
 An elevation is shown with its `status`, `reason`, `minutes`, `approvals` and `denial`. Its
 `expires_at` is null if it has never been open.
 
+## Handing over
+An elevation's `holder` is at first whoever opened it. While it's open or pending, they or senior
+staff can hand it to a colleague, who carries on with the same progress, repeats and deadlines:
+
+    api $ann POST /elevations/$id/handover '{"to": "bob"}'
+
+The former holder then has only what their role gives them. A command that was already allowed can
+still be reported, but an agent's retry of it gets 409 `spent`. The elevation keeps its `opened_by`,
+and each run keeps the `user` that it was allowed for.
+
+`to` has to be the exact name of someone who has joined (400). An elevation can't be handed over once
+it's denied or has ended (409 `ended`), or to someone who approved it (409 `is_approver`).
+
 ## Routes
 The roles are `administrator`, `senior` and `owner`, and each may do all that the one before may.
 Lists take `limit` and `from`, and return `items` and `next`. An error has `error` and `message`.
@@ -111,6 +124,7 @@ Lists take `limit` and `from`, and return `items` and `next`. An error has `erro
 | | `GET /elevations/:id` | Has the filled `steps`, each host's `stage`, and what's `available` |
 | | `GET /elevations/:id/runs` | The commands that were allowed, with their outcomes |
 | | `POST /elevations/:id/close` | Ends all its rights |
+| | `POST /elevations/:id/handover` | `to`, the name of its next holder |
 | | `POST /elevations/:id/hosts/:host/finish` | Gives up the repeats left of the final step or undo |
 | | `POST /elevations/:id/hosts/:host/abort` | Treats the latest step as failed, unless the elevation has ended |
 | Senior | `POST /elevations/:id/hosts/:host/release` | Ends a partway host's rights, and frees its place |
@@ -138,6 +152,8 @@ see a host's symbolic links, or what an allowed program such as an editor lets i
 - **Seniors may invite people, and are trusted with the code.** So a senior can join in any unused
   name, and that account outlasts their own. Approval therefore can't stop a dishonest senior with a
   second account.
+- **A senior may approve an elevation that they opened, once they've handed it over.** They can't then
+  take it back, but theirs may be its only approval.
 
 ## What's proved
 **Commands**
@@ -150,8 +166,9 @@ see a host's symbolic links, or what an allowed program such as an editor lets i
   free place, in a runbook that isn't withdrawn or halted and that it isn't already partway through.
 - `POST /agent/runs` decides on the user, the elevation and the command that were sent, for the host
   that its key was found to belong to. Finding that host is only tested.
-- No route saves a run that doesn't match an available step of an open elevation. A run is shown
-  with its own id and arguments. That the reply shows the run that was saved is only tested.
+- No route saves a run that doesn't match an available step of an open elevation, or that isn't in
+  its present holder's name. A run is shown with its own id, user and arguments. That the reply shows
+  the run that was saved is only tested.
 
 **Progress**
 - No route lets a host skip a step or an undo, go over a repeat limit, or go back.
@@ -180,20 +197,27 @@ see a host's symbolic links, or what an allowed program such as an editor lets i
   name isn't an option or a path, and a path begins with its folder and has no `..`.
 - Whichever route saves an elevation, its commands are its runbook's, filled with the values that
   it saves: one for each blank, of that blank's type, in every step and undo. Its runbook isn't
-  withdrawn, its minutes are within `max_minutes`, and its holder is whoever opened it.
+  withdrawn, its minutes are within `max_minutes`, and its first holder is whoever opened it.
 - `POST /elevations` saves the runbook, values, hosts and minutes that were asked for.
-- No route edits a runbook's text, or an elevation's holder, values, commands, hosts or minutes, or
+- No route edits a runbook's text, or an elevation's opener, values, commands, hosts or minutes, or
   extends an elevation or opens it again.
 
 **Approval**
 - An elevation is never open, and so allows no command, unless it has approvals from as many different
-  accounts as its runbook needs, none of them its holder's.
+  accounts as its runbook needs, none of them its present holder's.
 - It begins with no approvals. No route adds one or denies it except while it's pending, in the name
   of a caller who is senior staff and isn't its holder. No route edits an approval.
 - Its rights expire exactly its minutes after it opened, by the server's clock. It has none once it's
   denied or its ending is saved. No route reverses either, or extends its wait.
 - `GET /elevations/:id` shows every saved step and undo, in order and with its repeat limit. That the
   quoting spells the same arguments is only tested.
+
+**Handovers**
+- No route lets anyone but its present holder or senior staff change who holds an elevation, and then
+  only while it's open or pending.
+- No route moves a deadline, or changes the user that a run was saved with. The function that changes
+  the holder leaves all progress, runs, counts of failures, approvals and allowances as they were.
+  Finding the person whom `to` names is only tested.
 
 **Access**
 - No route lets anyone but its holder or senior staff end an elevation early, or finish or abort one
@@ -210,15 +234,16 @@ before the rule was written. Who asks and who reports is proved of the two agent
 new route that saved runs or outcomes would need claims of its own.
 
 **Checked on every change, and not proved:** only senior staff write and resume runbooks, enroll
-hosts, invite people and release hosts. Only someone who has joined is given a role. Each elevation
-is charged to its opener's daily allowance. Everyone whose approval opens an elevation is still senior
-staff. The pending list checks on every call that its reader may see each item.
+hosts, invite people and release hosts. Only someone who has joined is given a role or handed an
+elevation. Each elevation is charged to its opener's daily allowance. Everyone whose approval opens an
+elevation is still senior staff. The pending list checks on every call that its reader may see each
+item.
 
 **Only tested:** signing in, invitations, that valid requests are accepted, that a blank in single
 quotes is refused, what a reply's other fields say, that a halt doesn't show whose elevation or which
 host failed, that a finished host frees its place, and that approving, denying, closing, aborting,
-withdrawing, resuming and removing a person or a host take effect. So are reasons, the order of
-refusals, which elevations are listed as pending, dropping a former senior's approvals, opening older
-data, retries, races, crashes, full memory and the largest requests. The whole server is also compared
-with plain models of the rules, through closing, expiry, withdrawal, halts, approvals, changes of role
-and power cuts.
+handing over, withdrawing, resuming and removing a person or a host take effect. So are reasons, the
+order of refusals, which elevations are listed as pending, dropping a former senior's approvals,
+opening older data and naming its runs' users, retries, races, crashes, full memory and the largest
+requests. The whole server is also compared with plain models of the rules, through closing, expiry,
+withdrawal, halts, approvals, handovers, changes of role and power cuts.
