@@ -1465,6 +1465,21 @@ test "removing its holder ends an elevation, and removing a former one doesn't" 
   })
 }
 
+test "more than a batch of elevations end with their holder, and none if that's refused"
+    with scenarios {
+  set_time_limit(5m)
+  with_server(() => {
+    site = set_up()
+    (sam, sue) = (add_senior(site.olga, "sam"), add_senior(site.olga, "sue"))
+    runbook = site.publish(stop_and_wipe)
+    ids = List.filled_by(10_001, _ => open_as(sam, runbook, ["a"]))
+    for (remover, answer, left) in [(sue, 403, "open"), (site.olga, 204, "ended")] {
+      expect remover.delete(site.person_path("sam")).status() == answer
+      for at in [0, 9_999, 10_000] { expect site.status_of(ids[at]) == left }
+    }
+  })
+}
+
 test "a handover is by the holder or a senior, to the exact name of someone who's here"
     with scenarios {
   with_server(() => {

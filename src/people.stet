@@ -80,14 +80,32 @@ fn set_role(senior: Staff<Text>, request: Request, id: Str, new: NewRole) -> Res
 }
 
 fn remove(senior: Staff<Text>, request: Request, id: Str) -> Response {
+  end_all_but_a_batch(senior, id)
   database.write(request, senior, (state, tx) => {
     access.check_senior(tx)
     members.remove_account(edit tx, id, members.as_staff(senior), database)
     state.inviters.remove(id)
-    state.end_all_held_by(id)
+    state.end_held_by(id)
     approvals.drop_all_by(edit state, id, tx.now)
     http.empty(204)
   })
+}
+
+const batch_size = 10_000
+
+// Someone can be handed more elevations than one change has time to end, and that mustn't stop them
+// from being removed.
+fn end_all_but_a_batch(senior: Staff<Text>, person_id: Str) {
+  while database.state().count_held_by(person_id) > batch_size {
+    may_remove = database.change(senior, (state, tx) => {
+      access.check_senior(tx)
+      outranks = tx.members.get(person_id) is some(person) and person.role < tx.role
+      if outranks { state.end_held_by(person_id, batch_size) }
+      outranks
+    })
+
+    if not may_remove { return }
+  }
 }
 
 // server/members limits the attempts at these two itself.

@@ -1,4 +1,5 @@
 // The stored data, and the rules that every change to it has to follow.
+import system
 import server/saved_state { Tx }
 import server/store
 import ./access
@@ -234,7 +235,13 @@ pub fn State.end_wait(edit self, elevation: Str) {
   }
 }
 
-pub fn State.end_all_held_by(edit self, person_id: Str) {
+// How many of the elevations that this person holds have yet to have their ending saved.
+pub fn State.count_held_by(self, person_id: Str) -> Int {
+  @leases.count_by(it => it.holder, person_id) + @reviews.count_by(it => it.holder, person_id)
+}
+
+// Ends up to `limit` of this person's open elevations, and as many pending ones.
+pub fn State.end_held_by(edit self, person_id: Str, limit: Int = system.no_limit) {
   claim every id: Text {
     @leases.row(id) is none or @leases.row(id) == (old @leases).row(id)
   }
@@ -246,8 +253,11 @@ pub fn State.end_all_held_by(edit self, person_id: Str) {
         and identical(@reviews.row(id), some(Review { ..was, verdict: :lapsed })))
   }
 
-  for id in @leases.all_with_key(it => it.holder, person_id).keys() { @leases.remove(id) }
-  for id in @reviews.all_with_key(it => it.holder, person_id).keys() { @end_wait(id) }
+  for id in @leases.all_with_key(it => it.holder, person_id).limit(limit).keys() {
+    @leases.remove(id)
+  }
+
+  for id in @reviews.all_with_key(it => it.holder, person_id).limit(limit).keys() { @end_wait(id) }
 }
 
 pub fn State.opener_of(self, run: Run) -> Text {

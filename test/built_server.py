@@ -353,17 +353,18 @@ def flood_by_one_administrator():
         call(bo, "POST", "/elevations", opening)
 
 
-server = start()
-try:
-    olga = log_in("olga")
-    undo_after_a_kill()
-    split_as_a_shell_does()
-    quote_each_mark_as_a_shell_does()
-    largest_requests()
-    undo_when_memory_is_full()
-    hand_over_when_memory_is_full()
-    wind_down_when_memory_is_full()
-    flood_by_one_administrator()
-    stop()
-finally:
-    server.kill()
+if __name__ == "__main__":
+    server = start()
+    try:
+        olga = log_in("olga")
+        undo_after_a_kill()
+        split_as_a_shell_does()
+        quote_each_mark_as_a_shell_does()
+        largest_requests()
+        undo_when_memory_is_full()
+        hand_over_when_memory_is_full()
+        wind_down_when_memory_is_full()
+        flood_by_one_administrator()
+        stop()
+    finally:
+        server.kill()
