@@ -161,17 +161,18 @@ see a host's symbolic links, or what an allowed program such as an editor lets i
   control character but a tab through, refuses `;`, `|`, `&`, `<`, `>`, `$`, `*` and backticks in a
   line with no quoting, and can spell any printable arguments. That it agrees with a shell is only
   tested, against shlex and /bin/sh.
-- The decision allows a list of arguments exactly when it equals that of an available step, the user
-  holds the elevation, the host is in it, and it hasn't ended. A host that's beginning also needs a
-  free place, in a runbook that isn't withdrawn or halted and that it isn't already partway through.
+- The service decides to allow a command exactly when its arguments equal those of an available step
+  or undo, the user holds the elevation, the host is in it, and it's open. A host that's beginning
+  also needs a free place, in a runbook that isn't withdrawn or halted and that it isn't already
+  partway through.
 - `POST /agent/runs` decides on the user, the elevation and the command that were sent, for the host
   that its key was found to belong to. Finding that host is only tested.
 - No route saves a run that doesn't match an available step of an open elevation, or that isn't in
-  its present holder's name. A run is shown with its own id, user and arguments. That the reply shows
-  the run that was saved is only tested.
+  its present holder's name. A run is shown with its own id, user and arguments.
 
 **Progress**
-- No route lets a host skip a step or an undo, go over a repeat limit, or go back.
+- No route lets a host skip a step or an undo, go over a repeat limit, or go back. Releasing a host
+  stops it where it is.
 - A host starts a command only with one new run on record, and ends it only when that run's outcome
   is saved or the host is released.
 - A report saves the exit code that was sent, only for the key's own host, and never changes one.
@@ -183,16 +184,16 @@ see a host's symbolic links, or what an allowed program such as an editor lets i
   runbook is withdrawn, or if the host is already partway through it.
 
 **Halting**
-- Whichever route saves a step's outcome other than 0 adds one to its runbook's count. Nothing else
-  changes that count, except setting it to zero in a change that saves no outcome.
+- Each step that's reported as failed adds one to its runbook's count. Otherwise that count can only
+  be reset to zero. That nothing but resuming the runbook resets it is only tested.
 - No route lets a host begin while that count is at least `max_failures`, or `max_hosts_at_once` if
   the runbook has none.
-- The decision allows the holder of an open elevation each available step and undo on a host that's
-  partway, whatever the count is.
+- A halt takes no step or undo from a host that's partway.
 
 **Runbooks and elevations**
-- `POST /runbooks` writes only after checking that each program that was sent is an absolute path
-  with no blank in it, and that each blank is declared.
+- `POST /runbooks` saves nothing unless each program that was sent is an absolute path with no blank
+  in it, and each blank is declared. That it saves the steps, limits and `approvals_needed` as they
+  were sent is only tested. The other rules are about the runbook as it was saved.
 - Each type of blank accepts exactly the values in the table above, up to the sizes in NOTES.md. A
   name isn't an option or a path, and a path begins with its folder and has no `..`.
 - Whichever route saves an elevation, its commands are its runbook's, filled with the values that
@@ -206,18 +207,20 @@ see a host's symbolic links, or what an allowed program such as an editor lets i
 - An elevation is never open, and so allows no command, unless it has approvals from as many different
   accounts as its runbook needs, none of them its present holder's.
 - It begins with no approvals. No route adds one or denies it except while it's pending, in the name
-  of a caller who is senior staff and isn't its holder. No route edits an approval.
-- Its rights expire exactly its minutes after it opened, by the server's clock. It has none once it's
-  denied or its ending is saved. No route reverses either, or extends its wait.
+  of a caller who is senior staff and isn't its holder. An approval is never edited, and can be
+  dropped only while the elevation is pending.
+- Its minutes run from when it becomes open, and its rights expire when they're up, by the server's
+  clock. It has no rights once it's denied or recorded as ended. No route reverses either, or extends
+  its wait for approval.
 - `GET /elevations/:id` shows every saved step and undo, in order and with its repeat limit. That the
   quoting spells the same arguments is only tested.
 
 **Handovers**
 - No route lets anyone but its present holder or senior staff change who holds an elevation, and then
   only while it's open or pending.
-- No route moves a deadline, or changes the user that a run was saved with. The function that changes
-  the holder leaves all progress, runs, counts of failures, approvals and allowances as they were.
-  Finding the person whom `to` names is only tested.
+- No route moves a deadline, or changes the user that a run was saved with.
+- Changing the holder leaves all progress, runs, counts of failures, approvals and allowances as they
+  were. That a handover finds the person whom `to` names, and does nothing more, is only tested.
 
 **Access**
 - No route lets anyone but its holder or senior staff end an elevation early, or finish or abort one
@@ -228,10 +231,15 @@ see a host's symbolic links, or what an allowed program such as an editor lets i
   other route gives it away is only tested, by comparing replies with and without it. Timing isn't
   covered.
 
-These proofs take the store's word for how its tables and indexes work, and the library's for who is
-signed in. A rule on stored data is about each change, so it doesn't vouch for rows that were saved
-before the rule was written. Who asks and who reports is proved of the two agent routes alone, so a
-new route that saved runs or outcomes would need claims of its own.
+**Where these proofs stop**
+- They cover what's saved and how an answer is worked out. That a route sends just that answer is only
+  tested. So is an agent's 201: that it shows the run that was saved, and that a retry gets it again
+  only while its user still has that right.
+- They don't promise room to save. A full server can refuse a command that the rules allow, even an
+  undo (507).
+- They don't vouch for data that was saved before a rule was written.
+- They trust Stet's libraries to store and find rows, and to say who is signed in and in what role.
+- Who asks and who reports is proved of today's two agent routes, and not of any that's added later.
 
 **Checked on every change, and not proved:** only senior staff write and resume runbooks, enroll
 hosts, invite people and release hosts. Only someone who has joined is given a role or handed an
@@ -239,11 +247,18 @@ elevation. Each elevation is charged to its opener's daily allowance. Everyone w
 elevation is still senior staff. The pending list checks on every call that its reader may see each
 item.
 
-**Only tested:** signing in, invitations, that valid requests are accepted, that a blank in single
-quotes is refused, what a reply's other fields say, that a halt doesn't show whose elevation or which
-host failed, that a finished host frees its place, and that approving, denying, closing, aborting,
-handing over, withdrawing, resuming and removing a person or a host take effect. So are reasons, the
-order of refusals, which elevations are listed as pending, dropping a former senior's approvals,
-opening older data and naming its runs' users, retries, races, crashes, full memory and the largest
-requests. The whole server is also compared with plain models of the rules, through closing, expiry,
-withdrawal, halts, approvals, handovers, changes of role and power cuts.
+**Only tested, besides what's named above**
+- Signing in, invitations, and who may change a role or remove a person.
+- That valid requests are accepted, that a blank in single quotes or a bad reason is refused, and the
+  order of refusals.
+- That approving, denying, closing, aborting, handing over, withdrawing, resuming and removing a person
+  or a host take effect, that a finished host frees its place, and that a former senior's approvals
+  are dropped.
+- A reply's other fields, including the holder, hosts, values and minutes that an approver sees, and
+  which elevations are listed as pending.
+- That a halt doesn't show whose elevation or which host failed.
+- Opening older data and naming its runs' users, retries, races, crashes, full memory and the largest
+  requests.
+
+The whole server is also compared with plain models of the rules, through closing, expiry, withdrawal,
+halts, approvals, handovers, changes of role and power cuts.
