@@ -76,3 +76,70 @@ I tried each of these. README.md or NOTES.md names the first four, at least in p
 - **An idempotency key is forgotten after a day, though an elevation can last a week.** A retry of a
   reported command got 409 `spent` after 23 hours. After 25 it got 201, as the step's next repeat.
   NOTES.md gives no such limit.
+
+## 2027-01-08, a second review, of 47d1a61
+The code is as it was for the review above, so I looked where that didn't. I found one new bug, and two
+more ways to reach its first two. All take deliberate misuse or a full disk. I saw no lost data, and no
+command allowed that shouldn't have been.
+
+I read the code, and tried these on the built server:
+- Data written by three older builds (590fca0, 8802eb4 and ec3ab92), alone and in turn. It read back
+  the same, and its repairs could be handed over and carried on. Going back is refused, and loses nothing.
+- A full disk, with and without a restart. I faked it, by failing writes beyond a quota with ENOSPC.
+- 30 kills and restarts while 120 hosts ran 8,895 commands, with retries. The record matched exactly.
+- 40,000 elevations that expire while it's down, and 5,000 blanks on 1,000 hosts.
+- Second owners, old sessions, replaced host keys, misspelt or misplaced fields in a runbook, and paging
+  one item at a time.
+
+### Bugs, worst first
+R and L are as above, and the numbers go on from there.
+
+**4. A senior can stop the owner from removing or demoting them.**
+- Input: start with the default settings. sam, a senior, publishes R with `approvals_needed` 2 and
+  `max_wait_minutes` 10080. He invites 17 administrators and joins with their codes. They open R for h1
+  200,000 times between them, within their allowances, and he approves each, so all stay pending. That
+  takes about a minute. olga, the owner, then sends `DELETE /people/:id` for sam, or
+  `PUT /people/:id/role` with `administrator`.
+- Right: 204 or 200, and sam's rights end. README.md lets an owner do both to anyone of a lower role.
+  Someone who holds that many elevations can be removed (NOTES.md, and slow/many_handovers.py).
+- Seen: 422 `over_cpu`, "ask for less at once", on all 20 tries, half of them after a restart. sam then
+  published a runbook, opened an elevation and got 201 for its command. On four cores, demoting him
+  worked at 60,000 approvals, and only on a second try at 120,000. olga could remove him once she had
+  removed four of the 17, but the reply gives no hint of that.
+
+**5. Bug 2 needs no handover, since closing an elevation again does it too. On a full disk, that takes
+away other people's undos.**
+- Input: as in bug 2, but bob sends `POST /elevations/:id/close` again and again for his one elevation,
+  with a new `idempotency-key` each time. For the disk, ann's `/bin/stop` fails on h1, the disk fills
+  until she can't open R, and then bob does the same to an elevation of R with no `reason`.
+- Right: closing what has already ended changes nothing, so it shouldn't cost others their repairs.
+  NOTES.md keeps the reserve for partway hosts and for taking rights away. Without the closes, h1's undo
+  got 201 on the full disk.
+- Seen: at 256M, after 65,083 closes and 707 elevations of L, ann got 507 on all 20 tries to open L. On
+  the full disk, h1's `/bin/start` got 507 after only 1,017 closes.
+
+**6. Bug 1 happens on a full disk too, with memory to spare.**
+- Input: ann's `/bin/stop` fails on h1, and the disk fills until she can't open R. sam, a senior, then
+  opens R for h1 again and again.
+- Right: 507. NOTES.md says that when the disk is full "no elevation is added".
+- Seen: 201, 1,288 times. h1's `/bin/start` then got 507. olga could still sign in and remove him.
+
+### For the owner to decide
+I tried each of these. README.md or NOTES.md implies the first four, at least in part.
+- **An owner can never be removed or demoted.** olga made otto an owner. Removing him then got 403
+  `outranked` from her, from himself, and from a new owner added by `OWNER_NAME`. So an owner who leaves
+  keeps every right for good, and NOTES.md's cure for a lost password doesn't work for one.
+- **A stolen session can make an account that outlasts it.** With a session over ten minutes old and no
+  password, sam's `POST /hosts` got 403. The same session removed h1, invited `spare` and made it a
+  senior, which enrolled h1 and got its key. olga's old session made an owner, who was still one after
+  she changed her password.
+- **A senior may release and resume for their own elevation.** With one approval, and limits of one host
+  and one failure, sam's step failed on five hosts in turn. None was undone, and nobody else was asked.
+- **A denial doesn't show on the next request.** olga denied ann's elevation. ann asked for the same
+  again, and sam approved it, with `denial` null.
+- **A blank that's escaped with backslashes is published with no warning,** though one in single quotes
+  is refused. With `u` declared and given the value `a`, `/bin/rm -r /x/\{u\}` granted `/x/{u}`.
+- **Replacing a host's key forgets its idempotency keys.** A retry of a reported command got 409 `spent`
+  with the old key. With the new one it got 201, as the step's next repeat.
+- **An agent can't send a command's idempotency key with its outcome too** (409 `key_reused`). README.md's
+  "with each command" could be read that way.
