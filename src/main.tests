@@ -1,5 +1,6 @@
 // These tests run the real server on a simulated network, disk and clock.
 import json
+import runtime
 import tasks
 import time
 import server/access_test { Customer }
@@ -1630,6 +1631,32 @@ test "a host that's enrolled again has a new key, and the outcomes that it owed"
     expect site.agents["b"].get("/agent/runs").int_at("items.size") == 0
     expect site.report("a", allowed, 1).status() == 200
     expect site.agents["a"].get("/agent/runs").int_at("items.size") == 0
+  })
+}
+
+// ## A full server
+
+type Shortage = memory | disk
+
+fn run_short_of(shortage: Shortage) {
+  match shortage {
+    :memory => runtime.simulate_memory_shortage(true)
+    :disk => scenarios.main_host().edit_disk(disk => { disk.free_bytes = 0 })
+  }
+}
+
+test "a senior's openings on a full disk don't cost a failed host its undo" with scenarios {
+  set_time_limit(5m)
+  with_server(() => {
+    site = set_up()
+    (sam, id) = (add_senior(site.olga, "sam"), site.open(["a"]))
+    site.run(id, "a", [stop], exit_code: 1)
+
+    run_short_of(:disk)
+    body = opening(site.runbook, ["a"])
+    expect site.ann.post("/elevations", body).status() == 507
+    for _ in 0..2_000 { expect sam.post("/elevations", body).status() == 507 }
+    site.run(id, "a", [restart])
   })
 }
 
