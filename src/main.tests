@@ -6,7 +6,8 @@ import time
 import server/access_test { Customer }
 import server/request_search
 import server/scenarios {
-  Reply, TestClient, anonymous, as_user, kill, move_clock, power_loss, start, wait, write_file,
+  Call, Reply, TestClient, anonymous, as_user, kill, move_clock, power_loss, start, wait,
+  write_file,
 }
 import server/two_worlds
 import ./model
@@ -1657,6 +1658,80 @@ test "a senior's openings on a full disk don't cost a failed host its undo" with
     expect site.ann.post("/elevations", body).status() == 507
     for _ in 0..2_000 { expect sam.post("/elevations", body).status() == 507 }
     site.run(id, "a", [restart])
+  })
+}
+
+// The routes that server/members serves, which decides for itself when they have room.
+const account_routes: List<Text> = ["POST /join", "POST /login", "POST /logout", "POST /password"]
+
+// A request that would work now for each other route that writes, sent by this senior if a person
+// sends it. Those in the first list add new work, and those in the second wind work down.
+fn Site.every_write(self, senior: TestClient) -> (List<Call>, List<Call>) {
+  runbook = @publish(stop_and_wipe, `"max_hosts_at_once":9`)
+  id = open_as(@ann, runbook, ["a", "b", "c"])
+  @run(id, "a", ["/bin/stop"])
+  running = @ask(id, "b", "/bin/stop").text_at("id")
+  repeating = open_as(@ann, @publish(`{"command":"/bin/look","max_runs":2}`), ["a"])
+  @run(repeating, "a", ["/bin/look"])
+  (approved, denied, path) = (@request(@ann), @request(@ann), "/elevations/{id}")
+  _ = add_senior(@olga, "sue")
+  _ = add_person(@olga, "cy")
+
+  adding = [
+    senior.new_request("POST", "/elevations", request_body(@runbook, "a")),
+    senior.new_request("POST", "/runbooks", rotate_log),
+    senior.new_request("POST", "/people", `{"name":"pat"}`),
+    @agents["c"].new_request("POST", "/agent/runs", asking(id, "/bin/stop")),
+  ]
+
+  winding_down = [
+    senior.new_request("POST", "{path}/hosts/a/abort", ""),
+    @agents["a"].new_request("POST", "/agent/runs", asking(id, "/bin/start")),
+    @agents["b"].new_request("PUT", "/agent/runs/{running}/outcome", `{"exit_code":1}`),
+    senior.new_request("POST", "/elevations/{repeating}/hosts/a/finish", ""),
+    senior.new_request("POST", "{path}/hosts/b/release", ""),
+    senior.new_request("POST", "{path}/handover", `{"to":"bo"}`),
+    senior.new_request("POST", "{path}/close", ""),
+    senior.new_request("POST", "/elevations/{approved}/approve", ""),
+    senior.new_request("POST", "/elevations/{denied}/deny", `{"reason":"wrong unit"}`),
+    senior.new_request("POST", "/runbooks/{runbook}/resume", ""),
+    senior.new_request("POST", "/runbooks/{runbook}/withdraw", ""),
+    senior.new_request("DELETE", "/hosts/a", ""),
+    senior.new_request("POST", "/hosts", `{"name":"a"}`),
+    @olga.new_request("PUT", "{@person_path("sue")}/role", `{"role":"administrator"}`),
+    senior.new_request("DELETE", @person_path("cy"), ""),
+  ]
+
+  (adding, winding_down)
+}
+
+fn is_for_route(call: Call, method: Str, pattern: Str) -> Bool {
+  (sent, wanted) = (call.path.split('/').list(), pattern.split('/').list())
+  if call.method != method or sent.size != wanted.size { return false }
+  for at, part in wanted {
+    if not part.starts_with(":") and part != sent[at] { return false }
+  }
+
+  true
+}
+
+test "on a full server no route adds work, whoever asks, and every way to wind it down works"
+    with scenarios {
+  set_time_limit(5m)
+  with_server(() => {
+    site = set_up_needing(1)
+    senior = if each(true, false) { add_senior(site.olga, "sam") } else { site.olga }
+    (adding, winding_down) = site.every_write(senior)
+    for (method, pattern) in scenarios.served_routes() {
+      expect method == "GET"
+        or account_routes.has("{method} {pattern}")
+        or (adding + winding_down).any(call => is_for_route(call, method, pattern))
+    }
+
+    run_short_of(each(Shortage.all))
+    for call in adding { expect call.send().status() == 507 }
+    for call in winding_down { expect call.send().status() is 200..=204 }
+    for call in adding[..3] { expect call.send().status() == 507 }
   })
 }
 
