@@ -30,6 +30,7 @@
     ended.
 15. Only an elevation's present holder or senior staff change who holds it.
 16. A handover gives back no step, repeat or time, and never changes whom a run is on record for.
+17. The room that's kept for partway hosts never goes to new elevations, runbooks or invitations.
 
 ## Other rules
 - Any administrator may open any runbook on any enrolled host, for now. So repeat limits, and the
@@ -96,10 +97,10 @@
   blank's name and value. That's about 80 usual ones for 1,000 hosts, or 8,000 for one host.
   It's charged when it's asked for, even if it's never approved, and its reason isn't counted. It
   stays charged to whoever opened it, and a handover costs nothing.
-- When memory or the disk is full, no elevation is added and no host begins (507). Hosts that are
-  partway go on, elevations can be decided and handed over, and rights can be taken away, for as long
-  as the store's small reserve lasts. But a handover saves the elevation's commands again, so it may
-  get 507 if they come to over 400 KB or 10,000 arguments.
+- When memory or the disk is full, opening, publishing and inviting get 507, whoever asks, and no host
+  begins. Hosts that are partway go on, elevations can be decided and handed over, and rights can be
+  taken away, for as long as the store's small reserve lasts. But a handover saves the elevation's
+  commands again, so it may get 507 if they come to over 400 KB or 10,000 arguments.
 - The limits are 256 KiB for a request, 100 steps, 1,000 runs of a command, a week for an elevation
   and 1,000 hosts in one, 1,024 bytes for a value (255 for a name), and 4,096 for a template or a
   command's filled arguments.

@@ -11,6 +11,7 @@ import ./access
 import ./allowance { Spent }
 import ./blanks { Values }
 import ./decision { Refusal }
+import ./new_work { Adder }
 import ./pages { Page, Wanted }
 import ./plan { Attempt, Command, Plan, Step }
 import ./progress { Stage }
@@ -255,10 +256,10 @@ data Opening is Json {
   reason: Reason? = none,
 }
 
-fn open(caller: SignedIn<Text>, request: Request, opening: Opening) -> Response {
+fn open(caller: Adder<0>, request: Request, opening: Opening) -> Response {
   claim before add_elevation(_, _, _, saved) { identical(saved, opening) }
 
-  database.write(request, caller, (state, tx) => {
+  database.write(request, caller.actor, (state, tx) => {
     id = tx.new_id()
     elevation = add_elevation(edit state, tx, id, opening)
     Created(details(state, id, elevation, tx.now)).respond()

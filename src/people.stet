@@ -10,6 +10,7 @@ import server/saved_state { Draft }
 import server/verbs { Verbs }
 import ./access { Role }
 import ./approvals
+import ./new_work { Adder }
 import ./pages
 import ./state { database }
 
@@ -44,10 +45,11 @@ fn list(_: Staff<Text>, wanted: pages.Wanted) -> pages.Page<PersonView> {
 // The name is the one that hosts know the person by, since agents send it with each command.
 data Invitation is Json { name: Text }
 
-fn invite(senior: Staff<Text>, request: Request, invitation: Invitation) -> Response {
+fn invite(senior: Adder<1>, request: Request, invitation: Invitation) -> Response {
   code = auth.new_token()
-  response = database.write(request, senior, (state, tx) => {
-    permission = members.as_staff(senior)
+  response = database.write(request, senior.actor, (state, tx) => {
+    access.check_senior(tx)
+    permission = members.allowed_by_app()
     member = password_reset.invite_by_hand(edit tx, invitation.name, code, permission, database)
 
     // If the name was already invited, the library has given that account a new code.

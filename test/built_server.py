@@ -238,7 +238,7 @@ def add_senior(name):
 
 
 def fill_memory():
-    """Administrators do this, since senior staff's writes would use up the store's reserve too."""
+    """It takes many people, since each has an allowance."""
     enroll("filler")
     opening = {"runbook": publish([{"command": "/" + "x" * 4000}] * 4), "hosts": ["filler"]}
     tokens = [add_administrator(f"filler-{number}")[1] for number in range(20)]

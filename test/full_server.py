@@ -40,11 +40,6 @@ def senior_on_a_full_server():
     while not (all_are_refused() and stay_refused()):
         pass
 
-    # What's left may still fit a smaller row, for him as for them.
-    smaller = {"runbook": runbook, "hosts": ["h1"]}
-    while {send(token, "POST", "/elevations", smaller)[0] for token in fillers} != {507}:
-        pass
-
     long = {"title": "Long", "steps": LONG_STEPS, "max_hosts_at_once": 1}
     for path, bodies in (
         ("/elevations", [opening] * 100),
