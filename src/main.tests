@@ -1362,6 +1362,44 @@ test "only someone who stops being senior staff loses approvals, and only pendin
   })
 }
 
+// ## Owners
+
+fn Site.add_owner(self, name: Str) -> TestClient {
+  (_, person) = add_person(@olga, name)
+  @set_role(name, "owner")
+  person
+}
+
+test "an owner removes another, whose elevations end and whose approvals are dropped"
+    with scenarios {
+  with_server(() => {
+    site = set_up_needing(2)
+    (otto, sam) = (site.add_owner("otto"), add_senior(site.olga, "sam"))
+    (ottos, anns) = (open_as(otto, site.publish(stop_and_wipe), ["a"]), site.request(site.ann))
+    expect approvers(approve(otto, anns)) == ["otto"]
+
+    path = site.person_path("otto")
+    for person in [sam, otto] { expect_refusal(person.delete(path), 403, "outranked") }
+    expect site.olga.delete(path).status() == 204
+    expect otto.get("/runbooks").status() == 401 and site.status_of(ottos) == "ended"
+    expect site.status_of(anns) == "pending" and approvers(site.shown(anns)).is_empty()
+    expect_refusal(site.olga.delete(site.person_path("olga")), 403, "outranked")
+  })
+}
+
+test "the first owner can be demoted, and a restart doesn't undo that" with scenarios {
+  with_server(() => {
+    site = set_up()
+    path = "{site.person_path("olga")}/role"
+    expect site.add_owner("otto").put(path, `{"role":"administrator"}`).status() == 200
+    expect site.olga.post("/runbooks", rotate_log).status() == 403
+
+    kill()
+    start([])
+    expect log_in("olga").post("/runbooks", rotate_log).status() == 403
+  })
+}
+
 // ## Handing over
 
 fn hand_over(person: TestClient, id: Str, to: Str) -> Reply {
