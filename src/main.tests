@@ -1400,6 +1400,60 @@ test "the first owner can be demoted, and a restart doesn't undo that" with scen
   })
 }
 
+// Gives the person at this path a role, or removes them if there's none.
+fn manage(person: TestClient, path: Str, role: Role?) -> Reply {
+  new = role else return person.delete(path)
+  person.put("{path}/role", json.object().put("role", new.name).finish())
+}
+
+test "an owner manages everyone else, a senior only administrators, and nobody themselves"
+    with scenarios {
+  set_time_limit(5m)
+  with_server(() => {
+    site = set_up()
+    (own_role, their_role) = (each(Role.all), each(Role.all))
+    new_role = each(none, some(Role.administrator), some(Role.senior), some(Role.owner))
+    site.set_role("ann", own_role.name)
+    site.set_role("bo", their_role.name)
+
+    may_manage = match own_role {
+      :administrator => false
+      :senior => their_role is :administrator and new_role != Role.owner
+      :owner => true
+    }
+
+    refusal = if own_role is :administrator { "forbidden" } else { "outranked" }
+    expect_refusal(manage(site.ann, site.person_path("ann"), new_role), 403, refusal)
+    reply = manage(site.ann, site.person_path("bo"), new_role)
+    if not may_manage { expect_refusal(reply, 403, refusal) }
+
+    expect site.bo.get("/people").status() == match if may_manage { new_role } else { their_role } {
+      none => 401
+      some(:administrator) => 403
+      some(:senior | :owner) => 200
+    }
+  })
+}
+
+test "of two owners who remove or demote each other at once, one is left" with scenarios {
+  with_server(() => {
+    site = set_up()
+    owners = [site.olga, site.add_owner("otto")]
+    paths = [site.person_path("otto"), site.person_path("olga")]
+    (anns, new_role) =
+      (site.person_path("ann"), each(none, some(Role.senior), some(Role.administrator)))
+    statuses = simulate(
+      only: [],
+      () => tasks.map_index(2, at => manage(owners[at], paths[at], new_role).status()),
+    )
+
+    expected = if new_role is none { [204, 401] } else { [200, 403] }
+    expect statuses.sorted() == expected
+    winner = owners[if statuses[0] == expected[0] { 0 } else { 1 }]
+    expect manage(winner, anns, Role.owner).status() == 200
+  })
+}
+
 // ## Handing over
 
 fn hand_over(person: TestClient, id: Str, to: Str) -> Reply {

@@ -321,6 +321,11 @@ pub State is saved_state.Stored {
     have_joined = tx.members.new_roles().all(given => tx.members.get(given.id)?.invited != true)
     tx.guard_rule("only someone who has joined is given a role", have_joined)
 
+    // Otherwise the last owner could step down.
+    keeps_role =
+      tx.members.new_roles().all(given => given.id != tx.user_id or given.role >= tx.role)
+    tx.guard_rule("nobody lowers their own role", keeps_role)
+
     tx.guard_rule(
       "only senior staff enroll and remove hosts",
       hosts.all_changes(before.hosts, (_, _, _) => is_senior),

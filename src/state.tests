@@ -408,7 +408,7 @@ fn rule_against_deciding(
 ) -> Text? {
   var joining = saved_state.fake_tx("", Moment.epoch())
   sam = members.add_account(edit joining, "sam", any_password(), database)
-  members.set_role(edit joining, sam.id, 1, members.allowed_by_app(), database)
+  members.set_role(edit joining, sam.id, max(role, 1), members.allowed_by_app(), database)
   var before = copy state
   if is_holder {
     _ = before.elevations.update("e", row => { row.holder_id = sam.id })
@@ -471,6 +471,17 @@ test "a verdict is final, and a wait is never extended or begun later" {
   expect not is_allowed(before, 2, state => state.reviews.remove("e"))
   expect not is_allowed(before, 2, state => state.reviews.put("e", later))
   expect not is_allowed(state_with(:waiting), 2, state => state.reviews.put("e", later))
+}
+
+test "an owner can demote someone else, and not themselves" {
+  var joining = saved_state.fake_tx("", Moment.epoch())
+  olga = members.add_account(edit joining, "olga", any_password(), database)
+  members.set_role(edit joining, olga.id, each(0, 1), members.allowed_by_app(), database)
+  is_own = each(true, false)
+  var tx = saved_state.fake_tx(if is_own { olga.id } else { "otto" }, Moment.epoch(), role: 2)
+  swap(edit tx.members, edit joining.members)
+  expected: Text? = if is_own { "nobody lowers their own role" } else { none }
+  expect first_broken_rule(State {}, State {}, edit tx) == expected
 }
 
 // This user hands elevation e to Bo, and makes this other change with it.
