@@ -31,6 +31,7 @@
 15. Only an elevation's present holder or senior staff change who holds it.
 16. A handover gives back no step, repeat or time, and never changes whom a run is on record for.
 17. The room that's kept for partway hosts never goes to new elevations, runbooks or invitations.
+18. An owner can always take away anyone else's rights, and at least one owner always remains.
 
 ## Other rules
 - Any administrator may open any runbook on any enrolled host, for now. So repeat limits, and the

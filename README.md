@@ -10,8 +10,9 @@ as steps finish, and a failure leaves only the undo commands.
     stet build
     OWNER_NAME=olga OWNER_PASSWORD='a long password' tmp/main
 
-The first start adds that owner. It listens on `HOST` and `PORT` (127.0.0.1:8080), and saves its data
-in `DATA` (data/). Put TLS in front of it. This goes through one step and its undo, with curl and jq:
+The first start adds that owner. A later one doesn't bring them back if another owner has removed or
+demoted them. It listens on `HOST` and `PORT` (127.0.0.1:8080), and saves its data in `DATA`
+(data/). Put TLS in front of it. This goes through one step and its undo, with curl and jq:
 
 ```sh
 api() { curl -s -X "$2" "127.0.0.1:8080$3" ${1:+-H "Authorization: Bearer $1"} ${4:+--json "$4"}; }
@@ -135,7 +136,7 @@ Lists take `limit` and `from`, and return `items` and `next`. An error has `erro
 | | `POST /hosts` | `name`, and `password` if the login is over ten minutes old. Returns the agent's `key` |
 | | `DELETE /hosts/:host` | Revokes that key |
 | | `GET /people`, `POST /people` | `name`, as the hosts know them. Returns a `code` for /join |
-| | `PUT /people/:id/role`, `DELETE /people/:id` | The first takes `role`, once they've joined. Both are only for someone of a lower role |
+| | `PUT /people/:id/role`, `DELETE /people/:id` | The first takes `role`, once they've joined. Both are only for someone of a lower role, or by one owner for another |
 | Agent | `POST /agent/runs` | `elevation`, `user`, `command`. Only a 201 allows it |
 | | `PUT /agent/runs/:id/outcome` | `exit_code`, where anything but 0 is a failure |
 | | `GET /agent/runs` | The runs whose outcomes this host still owes |

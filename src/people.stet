@@ -6,7 +6,7 @@ import server/auth
 import server/http { Anyone, Created, NoLimit, Reply, Request, Response, SignedIn, Staff }
 import server/members
 import server/password_reset
-import server/saved_state { Draft }
+import server/saved_state { Draft, Tx }
 import server/verbs { Verbs }
 import ./access { Role }
 import ./approvals
@@ -66,11 +66,17 @@ fn invite(senior: Adder<1>, request: Request, invitation: Invitation) -> Respons
 
 data NewRole is Json { role: Role }
 
-// Senior staff may promote or remove only those below them, so only an owner can demote one.
+// Senior staff may change the role of, or remove, those below them, and an owner any other owner.
+// The caller's own role is checked in the same change, so two owners can't remove each other.
+fn permission_over(tx: Tx, senior: Staff<Text>, person_id: Str) -> members.Permission {
+  is_by_other_owner = tx.role == Role.owner.rank and person_id != tx.user_id
+  if is_by_other_owner { members.allowed_by_app() } else { members.as_staff(senior) }
+}
+
 fn set_role(senior: Staff<Text>, request: Request, id: Str, new: NewRole) -> Response {
   database.write(request, senior, (state, tx) => {
     access.check_senior(tx)
-    members.set_role(edit tx, id, new.role.rank, members.as_staff(senior), database)
+    members.set_role(edit tx, id, new.role.rank, permission_over(tx, senior, id), database)
     member = error.found(tx.members.get(id))
     if member.invited {
       fail error.conflict("they have yet to join", code: "not_joined")
@@ -85,7 +91,7 @@ fn remove(senior: Staff<Text>, request: Request, id: Str) -> Response {
   end_all_but_a_batch(senior, id)
   database.write(request, senior, (state, tx) => {
     access.check_senior(tx)
-    members.remove_account(edit tx, id, members.as_staff(senior), database)
+    members.remove_account(edit tx, id, permission_over(tx, senior, id), database)
     state.inviters.remove(id)
     state.end_held_by(id)
     approvals.drop_all_by(edit state, id, tx.now)
