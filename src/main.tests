@@ -6,7 +6,7 @@ import time
 import server/access_test { Customer }
 import server/request_search
 import server/scenarios {
-  Call, Reply, TestClient, anonymous, as_user, kill, move_clock, power_loss, start, wait,
+  Call, Reply, StoredRow, TestClient, anonymous, as_user, kill, move_clock, power_loss, start, wait,
   write_file,
 }
 import server/two_worlds
@@ -1451,6 +1451,40 @@ test "of two owners who remove or demote each other at once, one is left" with s
     expect statuses.sorted() == expected
     winner = owners[if statuses[0] == expected[0] { 0 } else { 1 }]
     expect manage(winner, anns, Role.owner).status() == 200
+  })
+}
+
+type Several = Int where 0 <= it <= 12
+
+fn count_changed(earlier: [StoredRow], later: [StoredRow]) -> Int {
+  earlier.count(row => not later.has(row)) + later.count(row => not earlier.has(row))
+}
+
+// A change has limited time and room, so work that grows with what someone has piled up would let
+// them keep their rights.
+test "taking someone's rights away saves no more for having approved or held more" (
+  approved: Several,
+  held_open: Several,
+  held_pending: Several,
+  is_removal: Bool,
+) with scenarios {
+  set_time_limit(5m)
+  with_server(() => {
+    site = set_up_needing(2)
+    runbook = site.publish(stop_and_wipe)
+    new_role: Role? = if is_removal { none } else { :administrator }
+    costs = [("sue", 0), ("sam", 1)].map(((name, extra)) => {
+      senior = add_senior(site.olga, name)
+      for _ in 0..=extra * approved { _ = approve(senior, site.request(site.ann)) }
+      for _ in 0..=extra * held_open { _ = open_as(senior, runbook, ["a"]) }
+      for _ in 0..=extra * held_pending { _ = site.request(senior) }
+
+      (path, earlier) = (site.person_path(name), scenarios.stored_rows())
+      expect manage(site.olga, path, new_role).status() == if is_removal { 204 } else { 200 }
+      count_changed(earlier, scenarios.stored_rows())
+    })
+
+    expect costs[1] == costs[0]
   })
 }
 
