@@ -87,7 +87,7 @@
   `already_partway` and `too_many_hosts`.
 - An agent's `user` has to be the holder's name exactly, including its case.
 - Removing a person ends the elevations that they hold. Keys that they made for hosts go on working.
-  Over 10,000 are ended in batches first, so a removal that's cut short may have ended some.
+  A removal or a demotion is one small change, however many they hold or have approved.
 - An invitation lasts a week, and works only while its sender is senior staff. Someone who has lost
   their password or their code is removed and invited again. Until then their name is taken, in
   either case of its letters.

@@ -43,5 +43,10 @@ try:
             shown = call(olga, "POST", f"/elevations/{elevation}/approve")
             assert shown["status"] == "pending"
             assert [approval["by"] for approval in shown["approvals"]] == ["olga"]
+
+    # The pending list has to pass over every elevation of someone who was removed.
+    for person in call(olga, "GET", "/people")["items"][1:]:
+        call(olga, "DELETE", f"/people/{person['id']}")
+    assert call(olga, "GET", "/elevations?status=pending") == {"items": [], "next": None}
 finally:
     site.server.kill()

@@ -1,5 +1,5 @@
 #!/usr/bin/env python3
-"""Hands one person more elevations than a single change to the store could end, and removes them.
+"""Hands one person more elevations than one change to the store could edit, and removes them.
 It takes a few minutes. Run it in an empty folder, with PROGRAM and PORT set."""
 import sys
 from concurrent.futures import ThreadPoolExecutor

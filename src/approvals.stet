@@ -20,7 +20,8 @@ fn approve(senior: Staff<Text>, request: Request, id: Str) -> Response {
     needed = elevations.current_runbook(state, elevation.runbook).approvals_needed
     if not review.approvals.has(tx.user_id) {
       var next = review
-      next.approvals[tx.user_id] = Approval { by: access.writer_name(tx), at: tx.now }
+      term = state.dismissals.latest_term(tx.user_id)
+      next.approvals[tx.user_id] = Approval { by: access.writer_name(tx), at: tx.now, term }
       if next.approvals.size >= needed {
         next.verdict = :approved(tx.now)
         state.grant(id, elevation, tx.now)
@@ -52,38 +53,9 @@ fn find_to_decide(state: State, tx: Tx, id: Str) -> (Elevation, Review) {
     fail error.forbidden("someone else has to decide on your elevation", code: "own_elevation")
   }
 
-  if state.reviews.get(id) is some(review) and review.is_pending(tx.now) {
+  if state.is_pending(id, tx.now) and state.review(id, tx.now) is some(review) {
     return (elevation, review)
   }
 
   fail error.conflict("the elevation isn't waiting for approval", code: "not_pending")
-}
-
-// Drops a person's approvals from the elevations that are pending.
-pub fn drop_all_by(edit state: State, person_id: Str, now: Moment) {
-  claim only_takes_away(old state, state, now)
-
-  for id in state.reviews.all_with_key(it => it.approver, person_id).keys() {
-    if state.is_pending(id, now) {
-      _ = state.reviews.update(id, review => review.drop_approval(person_id))
-    } else {
-      // Its wait is over, so it keeps them. Setting the clock back mustn't make them count again.
-      state.end_wait(id)
-    }
-  }
-}
-
-// Each review is as it was, has lapsed, or is still pending and has gained no approval.
-spec fn only_takes_away(before: State, after: State, now: Moment) -> Bool {
-  every id: Text {
-    match (before.reviews.row(id), after.reviews.row(id)) {
-      (none, none) => true
-      (some(was), some(review)) => identical(review, was)
-        or (was.verdict is :pending(_) and identical(review, Review { ..was, verdict: :lapsed }))
-        or (was.is_pending(now)
-          and identical(review, Review { ..was, approvals: review.approvals })
-          and every approver, given in review.approvals { was.approvals.get(approver) == given })
-      else => false
-    }
-  }
 }

@@ -15,7 +15,7 @@ import ./new_work { Adder }
 import ./pages { Page, Wanted }
 import ./plan { Attempt, Command, Plan, Step }
 import ./progress { Stage }
-import ./review { Approval, Denial, Reason, Review }
+import ./review { Denial, Reason, Review }
 import ./runbook { Minutes, Runbook }
 import ./state { database, Elevation, HostName, Repair, State, Status }
 
@@ -34,6 +34,8 @@ pub fn add_routes(edit router: http.Router<Text>) {
 
 // ## Replies
 
+pub data ApprovalView { by: Text, at: Moment }
+
 pub data Summary {
   id: Text,
   runbook: Text,
@@ -46,7 +48,7 @@ pub data Summary {
   expires_at: Moment?,
   status: Status,
   is_open: Bool,
-  approvals: List<Approval>,
+  approvals: List<ApprovalView>,
   denial: Denial?,
 }
 
@@ -55,13 +57,14 @@ pub Summary is Json { writes_null = true }
 pub fn summary(state: State, id: Str, elevation: Elevation, now: Moment) -> Summary {
   Elevation { runbook, holder_name, values, reason, minutes, opened_by, opened_at, .. } = elevation
   status = state.status(id, now)
-  review = state.reviews.get(id)
+  review = state.review(id, now)
   granted_at: Moment? = match review?.verdict {
     none => opened_at
     some(:approved(at)) => at
     some(:pending(_) | :denied(_) | :lapsed) => none
   }
 
+  approvals = review.map(row => row.approvals.values()) else []
   Summary {
     id,
     runbook,
@@ -74,7 +77,7 @@ pub fn summary(state: State, id: Str, elevation: Elevation, now: Moment) -> Summ
     expires_at: granted_at.map(start => start + 1m * minutes),
     status,
     is_open: status is :open,
-    approvals: review.map(row => row.approvals.values()) else [],
+    approvals: approvals.map(given => ApprovalView { by: given.by, at: given.at }),
     denial: if review?.verdict is some(:denied(denial)) { denial } else { none },
   }
 }
@@ -346,12 +349,12 @@ fn close(caller: SignedIn<Text>, request: Request, id: Str) -> Response {
   database.write(request, caller, (state, tx) => {
     tx.allow_when_full()
     elevation = access.elevation(state, tx.user_id, tx.role, id)
-    state.end(id)
+    state.end(id, tx.now)
     http.json_of(200, summary(state, id, elevation, tx.now))
   })
 }
 
 fn expire(edit state: State, edit tx: Tx, id: Str) {
   tx.allow_when_full()
-  if state.status(id, tx.now) is :ended { state.end(id) }
+  if state.status(id, tx.now) is :ended { state.end(id, tx.now) }
 }

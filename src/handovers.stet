@@ -6,6 +6,7 @@ import server/members { Member }
 import server/verbs { Verbs }
 import ./access
 import ./elevations
+import ./review { Approval, Review }
 import ./state { database, Elevation, State }
 
 pub fn add_routes(edit router: http.Router<Text>) {
@@ -49,9 +50,9 @@ fn set_holder(edit state: State, id: Str, person: Member, now: Moment) -> Elevat
       and row.holder_name == person.name
   }
 
-  claim goes_on_as_it_stood(old state, state)
+  claim goes_on_as_it_stood(old state, state, now)
 
-  if has_approved(state, id, person) {
+  if has_approved(state, id, person, now) {
     fail error.conflict("they approved this elevation, so they can't hold it", code: "is_approver")
   }
 
@@ -59,30 +60,35 @@ fn set_holder(edit state: State, id: Str, person: Member, now: Moment) -> Elevat
   elevation = Elevation { ..was, holder_id: person.id, holder_name: person.name }
   state.elevations.put(id, elevation)
 
-  // Removing a person finds what they hold through these two.
+  // These two say whose removal ends it.
   _ = state.leases.update(id, lease => { lease.holder_id = person.id })
-  if state.is_pending(id, now) {
-    _ = state.reviews.update(id, review => { review.holder_id = person.id })
+  if state.is_pending(id, now) and state.review(id, now) is some(review) {
+    state.reviews.put(id, Review { ..review, holder_id: person.id })
   }
 
   elevation
 }
 
 // No step, repeat, time, failure, approval or allowance is gained or lost, and no run is edited.
-spec fn goes_on_as_it_stood(before: State, after: State) -> Bool {
+spec fn goes_on_as_it_stood(before: State, after: State, now: Moment) -> Bool {
   identical(after.repairs, before.repairs)
     and identical(after.runs, before.runs)
     and identical(after.failures, before.failures)
     and identical(after.spending, before.spending)
+    and identical(after.dismissals, before.dismissals)
     and every id: Text {
       after.leases.row(id)?.expires_at == before.leases.row(id)?.expires_at
         and after.reviews.row(id)?.verdict == before.reviews.row(id)?.verdict
-        and identical(after.reviews.row(id)?.approvals, before.reviews.row(id)?.approvals)
+        and approvals_of(after, id, now) == approvals_of(before, id, now)
     }
 }
 
+spec fn approvals_of(state: State, id: Str, now: Moment) -> List<MapEntry<Text, Approval>>? {
+  state.review(id, now).map(review => review.approvals.entry_list())
+}
+
 // Someone who was removed and invited again has a new id, but is the same user on the hosts.
-fn has_approved(state: State, id: Str, person: Member) -> Bool {
-  review = state.reviews.get(id) else return false
+fn has_approved(state: State, id: Str, person: Member, now: Moment) -> Bool {
+  review = state.review(id, now) else return false
   review.approvals.has(person.id) or review.approvals.any((_, given) => given.by == person.name)
 }

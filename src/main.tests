@@ -1488,6 +1488,31 @@ test "taking someone's rights away saves no more for having approved or held mor
   })
 }
 
+test "a dropped approval stays dropped however its elevation ends, and a kept one stays"
+    with scenarios {
+  with_server(() => {
+    site = set_up_needing(3, max_wait_minutes: 2)
+    seniors = [add_senior(site.olga, "sam"), add_senior(site.olga, "sue")]
+    id = site.request(site.ann)
+    for senior in seniors { _ = approve(senior, id) }
+
+    site.set_role("sam", "administrator")
+    match each("closed", "denied", "late", "holder removed") {
+      "closed" => { _ = site.ann.post("/elevations/{id}/close", "") }
+      "denied" => { _ = deny(site.olga, id) }
+      "late" => wait(2m)
+      else => site.remove("ann")
+    }
+
+    site.remove("sue")
+    for _ in 0..2 {
+      expect site.status_of(id) != "pending" and approvers(site.shown(id)) == ["sue"]
+      expect pending_ids(site.olga).is_empty()
+      wait(5m)
+    }
+  })
+}
+
 // ## Handing over
 
 fn hand_over(person: TestClient, id: Str, to: Str) -> Reply {
@@ -1593,8 +1618,7 @@ test "removing its holder ends an elevation, and removing a former one doesn't" 
   })
 }
 
-test "more than a batch of elevations end with their holder, and none if that's refused"
-    with scenarios {
+test "thousands of elevations end with their holder, and none if that's refused" with scenarios {
   set_time_limit(5m)
   with_server(() => {
     site = set_up()

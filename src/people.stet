@@ -9,7 +9,6 @@ import server/password_reset
 import server/saved_state { Draft, Tx }
 import server/verbs { Verbs }
 import ./access { Role }
-import ./approvals
 import ./new_work { Adder }
 import ./pages
 import ./state { database }
@@ -76,44 +75,36 @@ fn permission_over(tx: Tx, senior: Staff<Text>, person_id: Str) -> members.Permi
 fn set_role(senior: Staff<Text>, request: Request, id: Str, new: NewRole) -> Response {
   database.write(request, senior, (state, tx) => {
     access.check_senior(tx)
+    was_senior = has_senior_role(tx, id)
     members.set_role(edit tx, id, new.role.rank, permission_over(tx, senior, id), database)
     member = error.found(tx.members.get(id))
     if member.invited {
       fail error.conflict("they have yet to join", code: "not_joined")
     }
 
-    if not access.is_senior(new.role.rank) { approvals.drop_all_by(edit state, id, tx.now) }
+    match (was_senior, access.is_senior(new.role.rank)) {
+      (false, true) => state.dismissals.begin_term(id)
+      (true, false) => state.dismissals.end_term(id, tx.now)
+      else => {}
+    }
+
     http.json_of(200, view(member))
   })
 }
 
 fn remove(senior: Staff<Text>, request: Request, id: Str) -> Response {
-  end_all_but_a_batch(senior, id)
   database.write(request, senior, (state, tx) => {
     access.check_senior(tx)
+    if has_senior_role(tx, id) { state.dismissals.end_term(id, tx.now) }
     members.remove_account(edit tx, id, permission_over(tx, senior, id), database)
     state.inviters.remove(id)
-    state.end_held_by(id)
-    approvals.drop_all_by(edit state, id, tx.now)
+    state.dismissals.remove(id, tx.now)
     http.empty(204)
   })
 }
 
-const batch_size = 10_000
-
-// Someone can be handed more elevations than one change has time to end, and that mustn't stop them
-// from being removed.
-fn end_all_but_a_batch(senior: Staff<Text>, person_id: Str) {
-  while database.state().count_held_by(person_id) > batch_size {
-    may_remove = database.change(senior, (state, tx) => {
-      access.check_senior(tx)
-      outranks = tx.members.get(person_id) is some(person) and person.role < tx.role
-      if outranks { state.end_held_by(person_id, batch_size) }
-      outranks
-    })
-
-    if not may_remove { return }
-  }
+fn has_senior_role(tx: Tx, person_id: Str) -> Bool {
+  tx.members.get(person_id) is some(person) and access.is_senior(person.role)
 }
 
 // server/members limits the attempts at these two itself.
@@ -122,7 +113,7 @@ fn join(_: Anyone<NoLimit>, request: Request) -> Response {
   password_reset.finish(request, code, password, database, (Draft { state, tx }, member) => {
     // Otherwise a senior could keep a spare code, and get back in after being removed.
     inviter = state.inviters.get(member.id) else panic("every code comes from an invitation")
-    if not (tx.members.get(inviter) is some(sender) and access.is_senior(sender.role)) {
+    if not has_senior_role(tx, inviter) {
       fail error.forbidden("whoever invited you is no longer senior staff", code: "bad_code")
     }
 

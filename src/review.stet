@@ -5,7 +5,9 @@ import server/store
 pub type Reason = Text
   where not it.is_blank() and it.size <= 500, "must have 1 to 500 bytes, and not be blank"
 
-pub data Approval { by: Text, at: Moment }
+// `term` is which of its giver's terms as senior staff it was given in (dismissals.stet).
+pub data Approval { by: Text, at: Moment, term: Int = 0 }
+
 pub data Denial { by: Text, at: Moment, reason: Reason }
 
 pub type Verdict =
@@ -14,30 +16,17 @@ pub type Verdict =
   | denied(Denial)
   | lapsed  // The elevation ended before it was decided.
 
+// A saved one may have approvals that were since dropped, so read it with `State.review`.
 pub data Review {
   holder_id: Text,  // A handover changes this only while the review is pending.
   verdict: Verdict,
   approvals: Map<Text, Approval> = Map(),  // by the approver's id, oldest first
 }
 
-// The job that makes a review lapse may be late, so this looks at the time too.
-pub fn Review.is_pending(self, now: Moment) -> Bool {
-  @verdict is :pending(deadline) and now < deadline
-}
-
-pub fn Review.drop_approval(edit self, person_id: Str) {
-  claim every approver, approval in @approvals {
-    approver != person_id and (old @approvals).get(approver) == approval
-  }
-
-  @approvals.retain((approver, _) => approver != person_id)
-}
-
 // These have only the reviews whose verdict is pending.
 pub data ReviewIndexes {
   elevation: store.Index<Text>,
   holder: store.Index<Text>,
-  approver: store.Index<Text>,
   deadline: store.Due,
 }
 
@@ -47,6 +36,5 @@ pub ReviewIndexes is store.Indexes<Text, Review> {
     @elevation.add(elevation)
     @holder.add(review.holder_id)
     @deadline.add(deadline)
-    for person_id, _ in review.approvals { @approver.add(person_id) }
   }
 }

@@ -1,10 +1,10 @@
 // The stored data, and the rules that every change to it has to follow.
-import system
 import server/saved_state { Tx }
 import server/store
 import ./access
 import ./allowance { Spent }
 import ./blanks { Values }
+import ./dismissals { Dismissals }
 import ./grants
 import ./plan { Attempt, Plan }
 import ./progress { Progress }
@@ -110,17 +110,14 @@ pub ElevationIndexes is store.Indexes<Text, Elevation> {
   fn add_keys(edit self, _id: Text, elevation: Elevation) { @holder.add(elevation.holder_id) }
 }
 
-// An elevation has a lease from when it's opened until it ends. Ending it removes the lease, so
-// that setting the clock back doesn't bring it to life again.
+// An elevation has a lease from when it's opened until it's closed or expires. That removes the
+// lease, so that setting the clock back doesn't bring it to life again.
 pub data Lease { holder_id: Text, expires_at: Moment }
 
-pub data LeaseIndexes { holder: store.Index<Text>, expiry: store.Due }
+pub data LeaseIndexes { expiry: store.Due }
 
 pub LeaseIndexes is store.Indexes<Text, Lease> {
-  fn add_keys(edit self, _id: Text, lease: Lease) {
-    @holder.add(lease.holder_id)
-    @expiry.add(lease.expires_at)
-  }
+  fn add_keys(edit self, _id: Text, lease: Lease) { @expiry.add(lease.expires_at) }
 }
 
 // One host's part in an elevation.
@@ -190,6 +187,7 @@ pub type State {
   pub failures: store.Table<Text, Size> = store.Table(),
   // by elevation, if its runbook needs approval
   pub reviews: store.Table<Text, Review, store.InMemory, ReviewIndexes> = store.Table(),
+  pub dismissals: Dismissals = Dismissals(),
 }
 
 pub State is store.Tables
@@ -198,15 +196,29 @@ pub const database = saved_state.Database<State>.new()
 
 // The job that removes expired leases may be late, so this looks at the time too.
 pub fn State.is_open(self, elevation: Str, now: Moment) -> Bool {
-  claim result == (@leases.row(elevation) is some(lease) and now < lease.expires_at)
+  claim result
+    == (@leases.row(elevation) is some(lease)
+      and now < lease.expires_at
+      and @dismissals.removals.row(lease.holder_id) is none)
 
-  @leases.get(elevation) is some(lease) and now < lease.expires_at
+  @leases.get(elevation) is some(lease)
+    and now < lease.expires_at
+    and not @dismissals.is_removed(lease.holder_id)
 }
 
 pub fn State.is_pending(self, elevation: Str, now: Moment) -> Bool {
-  claim result == (@reviews.row(elevation)?.verdict is some(:pending(deadline)) and now < deadline)
+  claim result
+    == (@reviews.row(elevation) is some(review)
+      and review.verdict is :pending(deadline)
+      and now < deadline
+      and @dismissals.removals.row(review.holder_id) is none)
 
-  @reviews.get(elevation) is some(review) and review.is_pending(now)
+  @reviews.get(elevation) is some(review) and @dismissals.is_pending(review, now)
+}
+
+// An elevation's review as it stands now.
+pub fn State.review(self, elevation: Str, now: Moment) -> Review? {
+  @dismissals.applied_to(try @reviews.get(elevation), now)
 }
 
 pub type Status = pending | open | denied | ended
@@ -224,40 +236,11 @@ pub fn State.grant(edit self, id: Str, elevation: Elevation, now: Moment) {
 }
 
 // Ends an elevation that's open or pending, and leaves any other as it is.
-pub fn State.end(edit self, elevation: Str) {
+pub fn State.end(edit self, elevation: Str, now: Moment) {
   @leases.remove(elevation)
-  @end_wait(elevation)
-}
-
-pub fn State.end_wait(edit self, elevation: Str) {
-  if @reviews.get(elevation) is some(review) and review.verdict is :pending(_) {
+  if @review(elevation, now) is some(review) and review.verdict is :pending(_) {
     @reviews.put(elevation, Review { ..review, verdict: :lapsed })
   }
-}
-
-// How many of the elevations that this person holds have yet to have their ending saved.
-pub fn State.count_held_by(self, person_id: Str) -> Int {
-  @leases.count_by(it => it.holder, person_id) + @reviews.count_by(it => it.holder, person_id)
-}
-
-// Ends up to `limit` of this person's open elevations, and as many pending ones.
-pub fn State.end_held_by(edit self, person_id: Str, limit: Int = system.no_limit) {
-  claim every id: Text {
-    @leases.row(id) is none or @leases.row(id) == (old @leases).row(id)
-  }
-
-  claim every id: Text {
-    identical(@reviews.row(id), (old @reviews).row(id))
-      or ((old @reviews).row(id) is some(was)
-        and was.verdict is :pending(_)
-        and identical(@reviews.row(id), some(Review { ..was, verdict: :lapsed })))
-  }
-
-  for id in @leases.all_with_key(it => it.holder, person_id).limit(limit).keys() {
-    @leases.remove(id)
-  }
-
-  for id in @reviews.all_with_key(it => it.holder, person_id).limit(limit).keys() { @end_wait(id) }
 }
 
 pub fn State.opener_of(self, run: Run) -> Text {
@@ -308,6 +291,7 @@ pub State is saved_state.Stored {
       spending,
       failures,
       reviews,
+      dismissals,
     } = after
 
     is_senior = access.is_senior(tx.role)
@@ -322,9 +306,27 @@ pub State is saved_state.Stored {
     tx.guard_rule("only someone who has joined is given a role", have_joined)
 
     // Otherwise the last owner could step down.
-    keeps_role =
-      tx.members.new_roles().all(given => given.id != tx.user_id or given.role >= tx.role)
-    tx.guard_rule("nobody lowers their own role", keeps_role)
+    keeps_role = tx.members.new_roles()
+        .all(given => given.id != tx.user_id or given.role >= tx.role)
+      and dismissals.removals.all_changes(
+        before.dismissals.removals,
+        (id, _, _) => id != tx.user_id,
+      )
+    tx.guard_rule("nobody removes themselves, or lowers their own role", keeps_role)
+
+    // Otherwise an elevation could be opened again, or a dropped approval could count.
+    dismissals_are_final = dismissals.removals.all_changes(
+      before.dismissals.removals,
+      (_, old_row, _) => is_senior and old_row is none,
+    )
+      and dismissals.terms.all_changes(
+        before.dismissals.terms,
+        (_, old_row, _) => is_senior and old_row?.ended_at is none,
+      )
+
+    kept_dismissals =
+      tx.keeps_rule("only senior staff remove or demote someone, for good", dismissals_are_final)
+    proved require kept_dismissals
 
     tx.guard_rule(
       "only senior staff enroll and remove hosts",
@@ -524,15 +526,16 @@ pub State is saved_state.Stored {
     kept_waits = tx.keeps_rule("a review begins undecided, with its elevation", waits_begin)
     proved require kept_waits
 
-    verdicts_are_final = reviews.all_changes(before.reviews, (id, old_row, new_row) => {
-      was = old_row else return true
+    verdicts_are_final = reviews.all_changes(before.reviews, (id, _, new_row) => {
+      was = before.review(id, tx.now) else return true
       review = new_row else return false
       has_right_holder =
         review.holder_id == was.holder_id or elevations.get(id)?.holder_id == review.holder_id
+      was_pending = before.is_pending(id, tx.now)
       has_right_holder and match review.verdict {
-        :pending(_) => was.is_pending(tx.now) and review.verdict == was.verdict
-        :approved(_) => was.is_pending(tx.now) and leases.has(id)
-        :denied(denial) => was.is_pending(tx.now)
+        :pending(_) => was_pending and review.verdict == was.verdict
+        :approved(_) => was_pending and leases.has(id)
+        :denied(denial) => was_pending
           and review.approvals == was.approvals
           and is_by_other_senior(before, id, tx, denial.by, denial.at)
         :lapsed => was.verdict is :pending(_) and review.approvals == was.approvals
@@ -543,8 +546,8 @@ pub State is saved_state.Stored {
       tx.keeps_rule("a review is decided once, before its deadline", verdicts_are_final)
     proved require kept_verdicts
 
-    approved_rightly = reviews.all_changes(before.reviews, (id, old_row, new_row) => {
-      (some(was), some(review)) = (old_row, new_row) else return true
+    approved_rightly = reviews.all_changes(before.reviews, (id, _, new_row) => {
+      (some(was), some(review)) = (before.review(id, tx.now), new_row) else return true
       review.approvals.all((person_id, approval) => {
         if was.approvals.get(person_id) is some(first) { return approval == first }
         person_id == tx.user_id and is_by_other_senior(before, id, tx, approval.by, approval.at)

@@ -480,8 +480,53 @@ test "an owner can demote someone else, and not themselves" {
   is_own = each(true, false)
   var tx = saved_state.fake_tx(if is_own { olga.id } else { "otto" }, Moment.epoch(), role: 2)
   swap(edit tx.members, edit joining.members)
-  expected: Text? = if is_own { "nobody lowers their own role" } else { none }
+  expected: Text? = if is_own {
+    "nobody removes themselves, or lowers their own role"
+  } else {
+    none
+  }
+
   expect first_broken_rule(State {}, State {}, edit tx) == expected
+}
+
+test "only senior staff remove or demote someone, for good, and never themselves" {
+  rule = "only senior staff remove or demote someone, for good"
+  var before = state_with(:waiting)
+  is_removal = each(true, false)
+  for role in 0..2 {
+    expected: Text? = if role == 0 { rule } else { none }
+    expect broken_rule(before, role, state => dismiss(edit state, is_removal)) == expected
+  }
+
+  expect broken_rule(before, 2, state => state.dismissals.remove("1", Moment.epoch()))
+    == "nobody removes themselves, or lowers their own role"
+
+  dismiss(edit before, is_removal)
+  expect broken_rule(before, 2, state => { state.dismissals = Dismissals() }) == rule
+}
+
+fn dismiss(edit state: State, is_removal: Bool) {
+  if is_removal {
+    state.dismissals.remove("2", Moment.epoch())
+  } else {
+    state.dismissals.end_term("2", Moment.epoch())
+  }
+}
+
+test "a dropped approval isn't saved again, and a removed holder's elevation isn't decided" {
+  var before = under_review(undecided)
+  _ = before.reviews.update("e", row => { row.approvals["2"] = by_sam })
+  dismiss(edit before, is_removal: false)
+  expect is_allowed(before, make_edit: state => state.end("e", Moment.epoch()))
+  rule = "a review is decided once, before its deadline"
+  expect broken_rule(before, make_edit: state => {
+    _ = state.reviews.update("e", row => { row.verdict = :lapsed })
+  }) == rule
+
+  var abandoned = under_review(undecided)
+  abandoned.dismissals.remove("1", Moment.epoch())
+  expect rule_against_deciding(abandoned, change: (row, _) => { row.verdict = denied_by_sam })
+    == rule
 }
 
 // This user hands elevation e to Bo, and makes this other change with it.
