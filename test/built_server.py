@@ -26,11 +26,13 @@ def start(**more_settings):
     return started
 
 
-def send(token, method, path, body=None):
+def send(token, method, path, body=None, key=None):
     connection = http.client.HTTPConnection("127.0.0.1", int(os.environ["PORT"]), timeout=60)
     headers = {"content-type": "application/json"}
     if token:
         headers["authorization"] = f"Bearer {token}"
+    if key:
+        headers["idempotency-key"] = key
     began = time.monotonic()
     text = None if body is None else json.dumps(body, separators=(",", ":"))
     connection.request(method, path, text, headers)

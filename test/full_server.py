@@ -12,8 +12,8 @@ STOP_AND_WIPE = [{"command": "/bin/stop", "undo": {"command": "/bin/start"}}, {"
 LONG_STEPS = [{"command": "/" + "x" * 4000}] * 4
 
 
-def enroll_fleet():
-    hosts = [f"web-{number}.example.com" for number in range(1, 1001)]
+def enroll_fleet(size=1000):
+    hosts = [f"web-{number}.example.com" for number in range(1, size + 1)]
     with ThreadPoolExecutor(8) as pool:
         list(pool.map(site.enroll, hosts))
     return hosts
@@ -53,10 +53,56 @@ def senior_on_a_full_server():
     assert send(site.olga, "DELETE", f"/people/{sam_id}")[0] == 204
 
 
+def open_twice(token, opening, between=lambda: None):
+    def count():
+        return len(call(token, "GET", "/elevations")["items"])
+
+    earlier = count()
+    first = send(token, "POST", "/elevations", opening, key="opening")
+    between()
+    again = send(token, "POST", "/elevations", opening, key="opening")
+    assert (first[0], again[0]) == (201, 201), again
+    assert again[1] == first[1] and count() == earlier + 1
+
+
+def retry_with_memory_half_used():
+    site.start_afresh("half", memory="128M")
+    key, ann = site.enroll("h1"), site.add_administrator("ann")[1]
+    hosts = enroll_fleet(20)
+    command = "/bin/sh -c '" + "echo a; " * 230 + "'"
+    echoing, long = site.publish([{"command": command}]), site.publish(LONG_STEPS)
+    for token in [site.add_administrator(name)[1] for name in ("bob", "cy")]:
+        for _ in range(1700):
+            call(token, "POST", "/elevations", {"runbook": long, "hosts": ["h1"]})
+
+    elevation = call(ann, "POST", "/elevations", {"runbook": echoing, "hosts": ["h1"]})["id"]
+    asking = {"elevation": elevation, "user": "ann", "command": command}
+    first, again = (send(key, "POST", "/agent/runs", asking, key="ask") for _ in range(2))
+    assert first[0] == 201 and again == first, again
+    assert len(call(ann, "GET", f"/elevations/{elevation}/runs")["items"]) == 1
+    site.report(key, first[1], 0)
+    status, refusal = send(key, "POST", "/agent/runs", asking, key="ask")
+    assert (status, refusal["error"]) == (409, "spent")
+
+    open_twice(ann, {"runbook": site.publish(STOP_AND_WIPE), "hosts": hosts})
+
+
+def retry_a_large_opening_after_a_restart():
+    def restart():
+        site.stop()
+        site.server = site.start(DATA="large")
+
+    site.start_afresh("large", memory="1G")
+    ann = site.add_administrator("ann")[1]
+    open_twice(ann, {"runbook": site.publish(LONG_STEPS), "hosts": enroll_fleet()}, between=restart)
+
+
 if __name__ == "__main__":
     site.server = site.start()
     try:
         senior_on_a_full_server()
+        retry_with_memory_half_used()
+        retry_a_large_opening_after_a_restart()
         site.stop()
     finally:
         site.server.kill()
