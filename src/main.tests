@@ -1785,6 +1785,88 @@ test "a host that's enrolled again has a new key, and the outcomes that it owed"
   })
 }
 
+// ## Retries
+
+type Padding = Int where 0 <= it <= 4_000
+type HostCount = Int where 1 <= it <= 3
+
+// The store keeps no reply of over 2,000 bytes once memory is half full, which a scene can't show.
+fn has_only_small_kept_replies() -> Bool {
+  kept = scenarios.stored_rows("kit_keys_used")
+  not kept.is_empty() and kept.all(row => row.value.size < 1_000)
+}
+
+test "whatever its size, an opening or a grant is given again, and is saved once" (
+  padding: Padding,
+  host_count: HostCount,
+  is_short_of_memory: Bool,
+) with scenarios {
+  set_time_limit(5m)
+  with_server(() => {
+    site = set_up()
+    command = "/x" + "y".repeat(padding)
+    runbook = site.publish(json.object().put("command", command).finish())
+    body =
+      json.object().put("runbook", runbook).put("hosts", ["a", "b", "c"][..host_count]).finish()
+    ann = site.ann.with_header("idempotency-key", "k")
+    opened = ann.post("/elevations", body)
+    id = opened.text_at("id")
+    allowed = site.ask_with_key(id, "a", command, "k")
+    expect has_only_small_kept_replies()
+
+    power_loss()
+    start([])
+    saved = scenarios.stored_rows()
+    runtime.simulate_memory_shortage(is_short_of_memory)
+    (reopened, regranted) =
+      (ann.post("/elevations", body), site.ask_with_key(id, "a", command, "k"))
+    expect reopened.status() == 201 and reopened.text_at("id") == id
+    expect regranted.status() == 201 and regranted.body == allowed.body
+    expect count_changed(saved, scenarios.stored_rows()) == 0
+  })
+}
+
+test "a retried opening gets its elevation as it stands, whatever has become of its caller's role"
+    with scenarios {
+  with_server(() => {
+    site = set_up()
+    (first_role, later_role, holder) = (each(Role.all), each(Role.all), each("ann", "bo"))
+    site.set_role("ann", first_role.name)
+    (ann, body) = (site.ann.with_header("idempotency-key", "k"), opening(site.runbook, ["a"]))
+    id = ann.post("/elevations", body).text_at("id")
+    _ = hand_over(site.olga, id, holder)
+    site.set_role("ann", later_role.name)
+
+    retried = ann.post("/elevations", body)
+    if holder == "bo" and later_role is :administrator {
+      expect retried.status() == 404
+    } else {
+      expect retried.status() == 201 and retried.header("x-already-done") == "1"
+      expect retried.text_at("id") == id and retried.text_at("holder") == holder
+    }
+
+    expect ann.post("/elevations", opening(site.runbook, ["b"])).status() == 409
+    expect ids_in(site.olga.get("/elevations")) == [id]
+  })
+}
+
+test "whatever fails, an opening that's sent twice at once and then again is made once"
+    with scenarios {
+  set_time_limit(5m)
+  with_server(() => {
+    site = set_up()
+    (olga, body) = (site.olga.with_header("idempotency-key", "k"), opening(site.runbook, ["a"]))
+    replies = simulate(() => tasks.map_index(2, _ => olga.post("/elevations", body)))
+
+    id = olga.post("/elevations", body).text_at("id")
+    for reply in replies {
+      if reply.end is :status(201) { expect reply.text_at("id") == id }
+    }
+
+    expect ids_in(site.olga.get("/elevations")) == [id]
+  })
+}
+
 // ## A full server
 
 type Shortage = memory | disk
