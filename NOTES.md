@@ -32,6 +32,7 @@
 16. A handover gives back no step, repeat or time, and never changes whom a run is on record for.
 17. The room that's kept for partway hosts never goes to new elevations, runbooks or invitations.
 18. An owner can always take away anyone else's rights, and at least one owner always remains.
+19. A retry under a remembered key never opens a second elevation, or uses up a second run.
 
 ## Other rules
 - Any administrator may open any runbook on any enrolled host, for now. So repeat limits, and the
@@ -74,8 +75,12 @@
 - A retry under an idempotency key gets the first grant only while that run is unreported, the
   elevation is open, and its holder has the name that the run was allowed for, as they do if it's been
   handed back. Otherwise it gets 409 `spent`.
+- A retried opening gets 201 with the elevation as it now stands, or 404 if its caller may no longer
+  see it. Neither it nor an agent's retry depends on its size or on the memory in use.
 - A retry of any other request gets its first reply as it was, with the holder and the fields that it
-  had then.
+  had then. It gets 409 `already_done` instead if that reply held a secret (a host's key, an
+  invitation's code or a token), was over 1 MiB, or was over 2,000 bytes with memory half full. It gets
+  409 `role_lowered` if its caller has since been demoted.
 - Once a runbook is withdrawn, no elevation is opened for it and no host begins it. Hosts that are
   partway go on.
 - A step's outcome other than 0 counts toward `max_failures` once, when it's first reported, even if

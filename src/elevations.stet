@@ -5,6 +5,7 @@ import json { Json }
 import shlex
 import server/http { Created, Reply, Request, Response, SignedIn }
 import server/jobs
+import server/rules
 import server/saved_state { Tx }
 import server/verbs { Verbs }
 import ./access
@@ -15,6 +16,7 @@ import ./new_work { Adder }
 import ./pages { Page, Wanted }
 import ./plan { Attempt, Command, Plan, Step }
 import ./progress { Stage }
+import ./receipts
 import ./review { Denial, Reason, Review }
 import ./runbook { Minutes, Runbook }
 import ./state { database, Elevation, HostName, Repair, State, Status }
@@ -137,7 +139,7 @@ fn step_view(step: Step) -> StepView {
   }
 }
 
-// The reply to opening leaves out the steps, since it's stored for retries and they can be large.
+// The reply to opening leaves out the steps, since they can be large.
 pub data WithSteps is Json { details: format.Flat<Details>, steps: List<StepView> }
 
 type Listed = pending
@@ -262,14 +264,30 @@ data Opening is Json {
 fn open(caller: Adder<0>, request: Request, opening: Opening) -> Response {
   claim before add_elevation(_, _, _, saved) { identical(saved, opening) }
 
-  database.write(request, caller.actor, (state, tx) => {
+  (person_id, rank) = rules.name_and_role(caller.actor)
+  key = request.header("idempotency-key").map(sent => (copy person_id, fingerprint(sent, opening)))
+  receipt = database.write(request, caller.actor, (state, tx) => {
     id = tx.new_id()
-    elevation = add_elevation(edit state, tx, id, opening)
-    Created(details(state, id, elevation, tx.now)).respond()
-  })
+    add_elevation(edit state, tx, id, opening)
+    if key is some(keyed) and access.is_senior(tx.role) { state.keyed_openings.put(keyed, id) }
+    receipts.of(id)
+  }) catch e {
+    // The store withholds the receipt from a caller who has since been demoted.
+    if e.server_kind() is not :role_lowered { fail e }
+    receipts.of(database.state().keyed_openings.get(key else fail e) else fail e).as_repeat()
+  }
+
+  (id, state, now) = (receipts.id_in(receipt), database.state(), Clock.now())
+  elevation = access.elevation(state, person_id, rank, id)
+  reply = request.run_time_sliced(() => Created(details(state, id, elevation, now)).respond())
+  if receipt.is_repeat { reply.as_repeat() } else { reply }
 }
 
-fn add_elevation(edit state: State, tx: Tx, id: Str, opening: Opening) -> Elevation {
+fn fingerprint(idempotency_key: Str, opening: Opening) -> Text {
+  rules.hash_key(json.encode(opening) + idempotency_key)
+}
+
+fn add_elevation(edit state: State, tx: Tx, id: Str, opening: Opening) {
   // It's for the runbook, the values and the time that were asked for, and for just those hosts.
   claim if succeeds {
     state.elevations.row(id) is some(saved)
@@ -300,8 +318,6 @@ fn add_elevation(edit state: State, tx: Tx, id: Str, opening: Opening) -> Elevat
     if state.repairs.has((id, host)) { fail bad_field("hosts", "has a host twice") }
     state.repairs.insert((id, host), Repair { runbook: opening.runbook })
   }
-
-  elevation
 }
 
 fn charge(edit state: State, tx: Tx, size: Int) {

@@ -187,6 +187,8 @@ pub type State {
   pub failures: store.Table<Text, Size> = store.Table(),
   // by elevation, if its runbook needs approval
   pub reviews: store.Table<Text, Review, store.InMemory, ReviewIndexes> = store.Table(),
+  // by person and request: the elevations that senior staff opened under an idempotency key
+  pub keyed_openings: store.Table<(Text, Text), Text> = store.Table(),
   pub dismissals: Dismissals = Dismissals(),
 }
 
@@ -291,6 +293,7 @@ pub State is saved_state.Stored {
       spending,
       failures,
       reviews,
+      keyed_openings,
       dismissals,
     } = after
 
@@ -467,6 +470,16 @@ pub State is saved_state.Stored {
 
     kept_holder = tx.keeps_rule("an elevation's first holder is the person who opens it", is_own)
     proved require kept_holder
+
+    keys_are_own = keyed_openings.all_changes(
+      before.keyed_openings,
+      ((person_id, _), _, new_row) => {
+        id = new_row else return false
+        person_id == tx.user_id and not before.elevations.has(id) and elevations.has(id)
+      },
+    )
+
+    tx.guard_rule("a key stands for an elevation that its sender opened with it", keys_are_own)
 
     added = elevations.total_change(before.elevations, row => allowance.size_of(row))
       + repairs.total_change(before.repairs, _ => allowance.host_size)

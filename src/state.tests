@@ -175,6 +175,11 @@ test "an elevation is opened in its holder's name, for no longer than a current 
   expect rule_against_opening(before, (_, _) => {}) == terms
 }
 
+test "a key can't be pointed at an elevation that's already there" {
+  expect broken_rule(state_with(:waiting), 1, state => state.keyed_openings.put(("1", "k"), "e"))
+    == "a key stands for an elevation that its sender opened with it"
+}
+
 test "an elevation is charged for its commands, values and hosts, with no refund" {
   var before = state_with(:waiting)
   rule = "an elevation comes out of its opener's allowance"

@@ -191,6 +191,9 @@ def largest_requests():
     opening = {"runbook": runbook, "hosts": hosts, "values": {"v": value}} | reason
     seniors = [add_senior(f"senior-{number}")[1] for number in range(3)]
     approved, denied = (call(olga, "POST", "/elevations", opening)["id"] for _ in range(2))
+    retrying = opening | {"runbook": shown["runbook"]}
+    first, again = (send(seniors[0], "POST", "/elevations", retrying, key="k") for _ in range(2))
+    assert first[0] == 201 and again == first
     shown = call(seniors[0], "GET", f"/elevations/{approved}")
     assert [(step["command"], step["undo"]["command"]) for step in shown["steps"]] == [
         (command, command)
