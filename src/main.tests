@@ -1878,17 +1878,25 @@ fn run_short_of(shortage: Shortage) {
   }
 }
 
-test "a senior's openings on a full disk don't cost a failed host its undo" with scenarios {
+test "openings and repeated closes on a full disk don't cost a failed host its undo"
+    with scenarios {
   set_time_limit(5m)
   with_server(() => {
     site = set_up()
     (sam, id) = (add_senior(site.olga, "sam"), site.open(["a"]))
     site.run(id, "a", [stop], exit_code: 1)
+    body = opening(site.runbook, ["a"])
+    bos = site.bo.post("/elevations", body).text_at("id")
 
     run_short_of(:disk)
-    body = opening(site.runbook, ["a"])
     expect site.ann.post("/elevations", body).status() == 507
     for _ in 0..2_000 { expect sam.post("/elevations", body).status() == 507 }
+    for number in 0..2_000 {
+      closed =
+        site.bo.with_header("idempotency-key", "k{number}").post("/elevations/{bos}/close", "")
+      expect closed.status() == 200 and closed.text_at("status") == "ended"
+    }
+
     site.run(id, "a", [restart])
   })
 }
