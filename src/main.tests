@@ -1867,6 +1867,63 @@ test "whatever fails, an opening that's sent twice at once and then again is mad
   })
 }
 
+type Errand = close | hand_to_ann | hand_to_bo | finish | abort | approve | release
+
+fn Errand.send(self, person: TestClient, id: Str) -> Reply {
+  match self {
+    :hand_to_ann => hand_over(person, id, "ann")
+    :hand_to_bo => hand_over(person, id, "bo")
+    :close | :approve => person.post("/elevations/{id}/{@name}", "")
+    :finish | :abort | :release => person.post("/elevations/{id}/hosts/a/{@name}", "")
+  }
+}
+
+fn without_keys(rows: [StoredRow]) -> List<StoredRow> {
+  rows.filter(row => not row.table.starts_with("kit_key"))
+}
+
+test "an administrator's request saves nothing unless it changes something, and is then remembered" (
+  is_pending: Bool,
+  errands: [(Bool, Errand); 8],
+) with scenarios {
+  set_time_limit(5m)
+  with_server(() => {
+    site = set_up_needing(1)
+    repeatable = site.publish(`{"command":"/bin/look","max_runs":2}`)
+    id = if is_pending { site.request(site.ann) } else { open_as(site.ann, repeatable, ["a"]) }
+    if not is_pending { site.run(id, "a", ["/bin/look"]) }
+
+    var done = List<(TestClient, Errand, Reply)>()
+    for at, (is_by_ann, errand) in errands {
+      person = (if is_by_ann { site.ann } else { site.bo }).with_header("idempotency-key", "k{at}")
+      earlier = scenarios.stored_rows()
+      reply = errand.send(person, id)
+      later = scenarios.stored_rows()
+      if without_keys(later) == without_keys(earlier) {
+        expect later == earlier
+      } else {
+        done.push((person, errand, reply))
+      }
+    }
+
+    saved = scenarios.stored_rows()
+    for (person, errand, reply) in done { expect errand.send(person, id).body == reply.body }
+    expect scenarios.stored_rows() == saved
+  })
+}
+
+test "a senior's retry doesn't take back an elevation, even if the first try changed nothing"
+    with scenarios {
+  with_server(() => {
+    site = set_up()
+    (id, olga) = (site.open(["a"]), site.olga.with_header("idempotency-key", "k"))
+    expect_held(hand_over(olga, id, "ann"), "ann")
+    expect_held(hand_over(site.ann, id, "bo"), "bo")
+    expect_held(hand_over(olga, id, "ann"), "ann")
+    expect_held(site.shown(id), "bo")
+  })
+}
+
 // ## A full server
 
 type Shortage = memory | disk
