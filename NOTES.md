@@ -30,7 +30,8 @@
     ended.
 15. Only an elevation's present holder or senior staff change who holds it.
 16. A handover gives back no step, repeat or time, and never changes whom a run is on record for.
-17. The room that's kept for partway hosts never goes to new elevations, runbooks or invitations.
+17. The room that's kept for partway hosts never goes to new elevations, runbooks or invitations, or to
+    an administrator's requests that change nothing.
 18. An owner can always take away anyone else's rights, and at least one owner always remains.
 19. A retry under a remembered key never opens a second elevation, or uses up a second run.
 
@@ -81,6 +82,8 @@
   had then. It gets 409 `already_done` instead if that reply held a secret (a host's key, an
   invitation's code or a token), was over 1 MiB, or was over 2,000 bytes with memory half full. It gets
   409 `role_lowered` if its caller has since been demoted.
+- Closing what has already ended, or an administrator's handover to themselves, saves nothing, not even
+  its key. So its retry is answered afresh.
 - Once a runbook is withdrawn, no elevation is opened for it and no host begins it. Hosts that are
   partway go on.
 - A step's outcome other than 0 counts toward `max_failures` once, when it's first reported, even if

@@ -365,12 +365,13 @@ fn close(caller: SignedIn<Text>, request: Request, id: Str) -> Response {
   database.write(request, caller, (state, tx) => {
     tx.allow_when_full()
     elevation = access.elevation(state, tx.user_id, tx.role, id)
-    state.end(id, tx.now)
+    has_changed = state.end(id, tx.now)
+    if not has_changed { tx.rollback() }  // Otherwise its idempotency key would take up room.
     http.json_of(200, summary(state, id, elevation, tx.now))
   })
 }
 
 fn expire(edit state: State, edit tx: Tx, id: Str) {
   tx.allow_when_full()
-  if state.status(id, tx.now) is :ended { state.end(id, tx.now) }
+  if state.status(id, tx.now) is :ended { _ = state.end(id, tx.now) }
 }

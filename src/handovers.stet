@@ -29,7 +29,14 @@ fn hand_over(
       fail error.conflict("the elevation was denied or has ended", code: "ended")
     }
 
-    if person.id != elevation.holder_id { elevation = set_holder(edit state, id, person, tx.now) }
+    if person.id != elevation.holder_id {
+      elevation = set_holder(edit state, id, person, tx.now)
+    } else if not access.is_senior(tx.role) {
+      // Otherwise its idempotency key would take up room. A senior's is kept, or their retry could
+      // take the elevation back from a later holder.
+      tx.rollback()
+    }
+
     http.json_of(200, elevations.summary(state, id, elevation, tx.now))
   })
 }

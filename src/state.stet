@@ -237,12 +237,17 @@ pub fn State.grant(edit self, id: Str, elevation: Elevation, now: Moment) {
   @leases.insert(id, Lease { holder_id: elevation.holder_id, expires_at })
 }
 
-// Ends an elevation that's open or pending, and leaves any other as it is.
-pub fn State.end(edit self, elevation: Str, now: Moment) {
+// Ends an elevation that's open or pending, and leaves any other as it is. Returns false if its
+// ending was already saved.
+pub fn State.end(edit self, elevation: Str, now: Moment) -> Bool {
+  had_lease = @leases.has(elevation)
   @leases.remove(elevation)
   if @review(elevation, now) is some(review) and review.verdict is :pending(_) {
     @reviews.put(elevation, Review { ..review, verdict: :lapsed })
+    return true
   }
+
+  had_lease
 }
 
 pub fn State.opener_of(self, run: Run) -> Text {

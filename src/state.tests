@@ -522,7 +522,7 @@ test "a dropped approval isn't saved again, and a removed holder's elevation isn
   var before = under_review(undecided)
   _ = before.reviews.update("e", row => { row.approvals["2"] = by_sam })
   dismiss(edit before, is_removal: false)
-  expect is_allowed(before, make_edit: state => state.end("e", Moment.epoch()))
+  expect is_allowed(before, make_edit: state => { _ = state.end("e", Moment.epoch()) })
   rule = "a review is decided once, before its deadline"
   expect broken_rule(before, make_edit: state => {
     _ = state.reviews.update("e", row => { row.verdict = :lapsed })
