@@ -77,7 +77,8 @@
   elevation is open, and its holder has the name that the run was allowed for, as they do if it's been
   handed back. Otherwise it gets 409 `spent`.
 - A retried opening gets 201 with the elevation as it now stands, or 404 if its caller may no longer
-  see it. Neither it nor an agent's retry depends on its size or on the memory in use.
+  see it. That and an agent's retry work at any size, and with memory full. But the reply to an
+  opening leaves out `hosts` if there's no memory to list them.
 - A retry of any other request gets its first reply as it was, with the holder and the fields that it
   had then. It gets 409 `already_done` instead if that reply held a secret (a host's key, an
   invitation's code or a token), was over 1 MiB, or was over 2,000 bytes with memory half full. It gets

@@ -3,6 +3,7 @@ import error
 import format
 import json { Json }
 import shlex
+import tasks
 import server/http { Created, Reply, Request, Response, SignedIn }
 import server/jobs
 import server/rules
@@ -279,7 +280,15 @@ fn open(caller: Adder<0>, request: Request, opening: Opening) -> Response {
 
   (id, state, now) = (receipts.id_in(receipt), database.state(), Clock.now())
   elevation = access.elevation(state, person_id, rank, id)
-  reply = request.run_time_sliced(() => Created(details(state, id, elevation, now)).respond())
+  reply = tasks.isolated(() => {
+    request.run_time_sliced(() => Created(details(state, id, elevation, now)).respond())
+  }) catch stop {
+    if stop.reason is :panic { panic("making an opening's reply panicked") }
+
+    // Its hosts' commands may be too large for the memory that's left, and it has been saved.
+    Created(summary(state, id, elevation, now)).respond()
+  }
+
   if receipt.is_repeat { reply.as_repeat() } else { reply }
 }
 

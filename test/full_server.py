@@ -97,12 +97,26 @@ def retry_a_large_opening_after_a_restart():
     open_twice(ann, {"runbook": site.publish(LONG_STEPS), "hosts": enroll_fleet()}, between=restart)
 
 
+def retry_the_largest_opening_with_memory_full():
+    """Each host's first command is 16 KB once it's quoted."""
+    site.start_afresh("largest", memory="128M")
+    ann, value = site.add_administrator("ann")[1], "'" * 1024
+    steps = [{"command": "/x" + " {v}" * 3 + " " + "b" * 1022}]
+    runbook = site.publish(steps, {"v": {"type": "choice", "options": [value]}})
+    opening = {"runbook": runbook, "hosts": enroll_fleet(), "values": {"v": value}}
+    first = send(ann, "POST", "/elevations", opening, key="opening")
+    site.fill_memory()
+    again = send(ann, "POST", "/elevations", opening, key="opening")
+    assert (first[0], again[0]) == (201, 201) and again[1]["id"] == first[1]["id"], again
+
+
 if __name__ == "__main__":
     site.server = site.start()
     try:
         senior_on_a_full_server()
         retry_with_memory_half_used()
         retry_a_large_opening_after_a_restart()
+        retry_the_largest_opening_with_memory_full()
         site.stop()
     finally:
         site.server.kill()
