@@ -53,6 +53,30 @@ def senior_on_a_full_server():
     assert send(site.olga, "DELETE", f"/people/{sam_id}")[0] == 204
 
 
+def take_rights_away_with_no_room_left():
+    """A senior can use up all the room that staff have, and that mustn't let him keep his role."""
+    site.start_afresh("exhausted", memory="128M")
+    ann, (sam_id, sam) = site.add_administrator("ann")[1], site.add_senior("sam")
+    site.enroll("h1")
+    runbook = site.publish([{"command": "/" + "a" * 1500}], approvals_needed=2)
+    opening = {"runbook": runbook, "hosts": ["h1"], "reason": "disk full"}
+    pending = call(ann, "POST", "/elevations", opening)["id"]
+    call(sam, "POST", f"/elevations/{pending}/approve")
+
+    site.fill_memory()
+    refusals = 0
+    for number in range(20_000):
+        refusals += send(sam, "POST", f"/runbooks/{runbook}/resume", key=f"k{number}")[0] == 507
+        if refusals == 100:
+            break
+    assert refusals == 100, "the reserve wasn't used up"
+
+    olga = site.log_in("olga")
+    call(olga, "PUT", f"/people/{sam_id}/role", {"role": "administrator"})
+    assert call(olga, "GET", f"/elevations/{pending}")["approvals"] == []
+    call(olga, "DELETE", f"/people/{sam_id}")
+
+
 def open_twice(token, opening, between=lambda: None):
     def count():
         return len(call(token, "GET", "/elevations")["items"])
@@ -114,6 +138,7 @@ if __name__ == "__main__":
     site.server = site.start()
     try:
         senior_on_a_full_server()
+        take_rights_away_with_no_room_left()
         retry_with_memory_half_used()
         retry_a_large_opening_after_a_restart()
         retry_the_largest_opening_with_memory_full()
