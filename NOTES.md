@@ -1,11 +1,7 @@
 # Notes
 
 ## Open questions
-- **May an elevation be handed to someone who has approved it?** That would break rule 13, so here it
-  gets 409 `is_approver`, whether it's pending or open. So does a new account with an approver's name.
-- **May a senior approve an elevation that they opened and then handed over?** A former holder has what
-  their role gives them, so here they may. With `approvals_needed` 1, one senior can therefore choose
-  and approve a repair for someone else to run, though never for themselves.
+None.
 
 ## What must always hold
 1. A command is allowed only when every one of its arguments matches a step that's available now.
@@ -49,6 +45,10 @@
   even repeating an approval gets 409 `withdrawn` once the runbook is withdrawn.
 - A handover is refused in this order: 404, 400 for `to`, 409 `ended`, even to its present holder, and
   409 `is_approver`. A withdrawn or halted runbook doesn't stop it, and nobody is asked to accept it.
+- An elevation isn't handed to someone who has approved it (409 `is_approver`), whether it's pending or
+  open. Nor is it handed to a new account with an approver's name.
+- A senior may approve an elevation that they opened and then handed over. With `approvals_needed` 1,
+  one senior can therefore choose and approve a repair for someone else, though never for themselves.
 - A halted runbook's elevations can be approved. Approval lifts no halt or limit.
 - When someone is removed or stops being senior staff, their approvals are dropped from pending
   elevations for good. Other elevations keep theirs, and open ones stay open.

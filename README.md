@@ -85,7 +85,7 @@ id=$(api $ann POST /elevations '{"runbook": "'$runbook'", "hosts": ["web-1"],
 
 ask() { api $agent POST /agent/runs '{"elevation": "'$id'", "user": "ann", "command": "'"$1"'"}'; }
 ask "/bin/systemctl stop nginx" | jq -r .error                         # not_approved
-api $olga GET '/elevations?status=pending' | jq -r '.items[].reason'   # disk full
+api $olga GET '/elevations?status=pending' | jq -a '.items[].reason'   # "disk full"
 api $olga GET /elevations/$id | jq -r '.steps[].command'               # /bin/systemctl stop nginx
 api $olga POST /elevations/$id/approve | jq -r .status                 # open
 run=$(ask "/bin/systemctl stop nginx" | jq -r .id)
@@ -155,6 +155,26 @@ see a host's symbolic links, or what an allowed program such as an editor lets i
   second account.
 - **A senior may approve an elevation that they opened, once they've handed it over.** They can't then
   take it back, but theirs may be its only approval.
+- **A stolen senior's or owner's session can make a lasting account,** with no password, by inviting
+  someone and giving them a role. A new password doesn't undo that, so check `GET /people`. An owner's
+  session can also remove the other owners.
+- **Hand someone's elevations over before removing them.** Removal ends those, and their partway hosts
+  can then only be finished or released.
+- **An idempotency key lasts a day,** though an elevation can last a week, and is forgotten when the
+  host's key is replaced. A retry after that counts as a new request, and may use up a repeat. A key is
+  for one request, so an outcome needs its own (409 `key_reused`).
+- **A `reason` or a title may hold terminal escapes,** and marks that reverse text. Don't print one
+  raw. `jq -a` shows them escaped.
+- **Braces that are escaped with backslashes are literal, even around a blank's name.** So
+  `/bin/rm /x/\{unit\}` is published with no warning, and grants `/x/{unit}`.
+- **A full server's reserve can still be used up,** and an undo then gets 507. These draw on it:
+  - Partway hosts' commands and outcomes, and an outcome that's reported again under a new key.
+  - Closing, finishing, aborting and handing over, which two people can do back and forth.
+  - Signing in, signing out and changing a password, and each elevation that expires.
+  - All that senior staff do besides opening, publishing and inviting. That includes enrolling hosts,
+    and repeating a request such as a resume under new keys.
+- **Once memory is 70% full, an agent or an administrator who has used 1,000 keys in a day** may get
+  507 for a request with a new one, even an undo.
 
 ## What's proved
 **Commands**
@@ -208,11 +228,13 @@ see a host's symbolic links, or what an allowed program such as an editor lets i
 - An elevation is never open, and so allows no command, unless it has approvals from as many different
   accounts as its runbook needs, none of them its present holder's.
 - It begins with no approvals. No route adds one or denies it except while it's pending, in the name
-  of a caller who is senior staff and isn't its holder. An approval is never edited, and can be
-  dropped only while the elevation is pending.
+  of a caller who is senior staff and isn't its holder. An approval is never edited, and none is
+  dropped once the elevation's opening, denial or ending is saved.
+- An approval can't help to open an elevation once its giver's demotion or removal is on record, even
+  if they're promoted again. That demoting or removing them puts it on record is only tested.
 - Its minutes run from when it becomes open, and its rights expire when they're up, by the server's
-  clock. It has no rights once it's denied or recorded as ended. No route reverses either, or extends
-  its wait for approval.
+  clock. It has no rights once it's denied, or its ending or its holder's removal is on record. No
+  route reverses any of those, or extends its wait for approval.
 - `GET /elevations/:id` shows every saved step and undo, in order and with its repeat limit. That the
   quoting spells the same arguments is only tested.
 
@@ -244,12 +266,14 @@ see a host's symbolic links, or what an allowed program such as an editor lets i
 
 **Checked on every change, and not proved:** only senior staff write and resume runbooks, enroll
 hosts, invite people and release hosts. Only someone who has joined is given a role or handed an
-elevation. Each elevation is charged to its opener's daily allowance. Everyone whose approval opens an
-elevation is still senior staff. The pending list checks on every call that its reader may see each
-item.
+elevation. Nobody removes themselves or lowers their own role. Each elevation is charged to its
+opener's daily allowance. Everyone whose approval opens an elevation is still senior staff. The
+pending list checks on every call that its reader may see each item.
 
 **Only tested, besides what's named above**
-- Signing in, invitations, and who may change a role or remove a person.
+- Signing in, invitations, and who may change a role or remove a person, however much they hold or
+  have approved.
+- Which requests a full server refuses, and that an administrator's saves nothing if it changes nothing.
 - That valid requests are accepted, that a blank in single quotes or a bad reason is refused, and the
   order of refusals.
 - That approving, denying, closing, aborting, handing over, withdrawing, resuming and removing a person
@@ -258,8 +282,8 @@ item.
 - A reply's other fields, including the holder, hosts, values and minutes that an approver sees, and
   which elevations are listed as pending.
 - That a halt doesn't show whose elevation or which host failed.
-- Opening older data and naming its runs' users, retries, races, crashes, full memory and the largest
-  requests.
+- Opening older data and naming its runs' users, retries, races, crashes, full memory, a full disk and
+  the largest requests.
 
 The whole server is also compared with plain models of the rules, through closing, expiry, withdrawal,
 halts, approvals, handovers, changes of role and power cuts.
