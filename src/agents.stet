@@ -64,7 +64,6 @@ fn ask(agent: SignedIn<Text>, request: Request, asking: Asking) -> Response {
     if not is_beginning { tx.allow_when_full() }
 
     id = tx.new_id()
-    prove state.elevations.row(run.elevation) is not none
     state.runs.insert(id, run)
     receipts.of(id)
   })

@@ -705,11 +705,17 @@ pub State is saved_state.Stored {
       total: count => count,
     )
 
+    // This implies that they add up, and is much easier to prove of a change that begins a run.
+    only_begins = runs.all_changes(
+      before.runs,
+      (_, old_row, new_row) => old_row is none and new_row?.outcome is none,
+    ) and failures.all_changes(before.failures, (_, _, _) => false)
+
     only_resumes = runs.all_changes(before.runs, (_, _, _) => false)
       and failures.all_changes(before.failures, (_, _, count) => count is none)
     kept_count = tx.keeps_rule(
       "each failed step counts once, until its runbook is resumed",
-      failures_add_up or only_resumes,
+      only_begins or failures_add_up or only_resumes,
     )
     proved require kept_count
   }
