@@ -1,7 +1,9 @@
 # Notes
 
 ## Open questions
-None.
+- **How far does "always" go in rule 18?** Once a full disk's reserve is used up, nothing can be saved,
+  so a removal gets 507 until there's room. With no memory left at all, removing someone still works,
+  but demoting them may get 507.
 
 ## What must always hold
 1. A command is allowed only when every one of its arguments matches a step that's available now.
@@ -80,9 +82,9 @@ None.
   see it. That and an agent's retry work at any size, and with memory full. But the reply to an
   opening leaves out `hosts` if there's no memory to list them.
 - A retry of any other request gets its first reply as it was, with the holder and the fields that it
-  had then. It gets 409 `already_done` instead if that reply held a secret (a host's key, an
-  invitation's code or a token), was over 1 MiB, or was over 2,000 bytes with memory half full. It gets
-  409 `role_lowered` if its caller has since been demoted.
+  had then. It gets 409 `already_done` instead if that reply held a host's key or an invitation's code,
+  was over 1 MiB, or was over 2,000 bytes with memory half full. It gets 409 `role_lowered` if its
+  caller has since been demoted. Joining, signing in and changing a password are just tried again.
 - Closing what has already ended, or an administrator's handover to themselves, saves nothing, not even
   its key. So its retry is answered afresh.
 - Once a runbook is withdrawn, no elevation is opened for it and no host begins it. Hosts that are
