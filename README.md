@@ -155,6 +155,14 @@ see a host's symbolic links, or what an allowed program such as an editor lets i
   second account.
 - **A senior may approve an elevation that they opened, once they've handed it over.** They can't then
   take it back, but theirs may be its only approval.
+- **A senior may release and resume for their own elevation.** So they can carry on past the limits on
+  hosts and failures without asking anyone else.
+- **A denial doesn't show on the next request.** Someone who was denied can ask for the same again, and
+  the new elevation doesn't tell its approver so.
+- **An elevation doesn't show who handed it over.** It shows only its opener and its present holder,
+  and each run shows its own user.
+- **A final step that succeeded with no repeats left can't be aborted** (409 `wrong_stage`). So its undo
+  can't be run, even if it did the wrong thing.
 - **A stolen senior's or owner's session can make a lasting account,** with no password, by inviting
   someone and giving them a role. A new password doesn't undo that, so check `GET /people`. An owner's
   session can also remove the other owners.
@@ -173,6 +181,9 @@ see a host's symbolic links, or what an allowed program such as an editor lets i
   - Signing in, signing out and changing a password, and each elevation that expires.
   - All that senior staff do besides opening, publishing and inviting. That includes enrolling hosts,
     and repeating a request such as a resume under new keys.
+- **An owner can take away someone's rights only while there's room to save the change.** Once a full
+  disk's reserve is used up, a removal or a demotion gets 507 until there's room. With no memory left
+  at all, removing someone still works, but demoting them may get 507.
 - **Once memory is 70% full, an agent or an administrator who has used 1,000 keys in a day** may get
   507 for a request with a new one, even an undo.
 
