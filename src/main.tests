@@ -115,6 +115,21 @@ test "a senior can't take over another's invitation" with scenarios {
   })
 }
 
+test "inviting someone who has joined gives no code, and leaves their account alone"
+    with scenarios {
+  with_server(() => {
+    site = set_up()
+    sam = add_senior(site.olga, "sam")
+    for name in ["olga", "Olga", "ann"] {
+      refused = sam.post("/people", json.object().put("name", name).finish())
+      expect_refusal(refused, 409, "taken")
+      expect not refused.body.contains(`"code"`)
+    }
+
+    for olga in [site.olga, log_in("olga")] { expect olga.get("/people").status() == 200 }
+  })
+}
+
 type NameIndex = Int where 0 <= it < 6
 
 test "each code opens an account of its own, under the name that was asked for" (
@@ -293,6 +308,22 @@ test "a blank in single quotes is refused, since it wouldn't be filled" with sce
     id = olga.post("/elevations", wanted).text_at("id")
     allowed = agent.post("/agent/runs", asking(id, `/bin/sh -c "rm '/x/a'"`, "olga"))
     expect allowed.text_at("arguments.2") == "rm '/x/a'"
+  })
+}
+
+test "braces that are escaped with backslashes are literal, even around a blank's name"
+    with scenarios {
+  with_server(() => {
+    site = set_up()
+    runbook = site.olga.post(
+      "/runbooks",
+      stop_unit.replace(`/bin/stop {unit}`, `/bin/rm /x/\\{unit\\}`),
+    ).text_at("id")
+    wanted = `{"runbook":"ID","hosts":["a"],"values":{"unit":"a"}}`.replace("ID", runbook)
+    id = site.ann.post("/elevations", wanted).text_at("id")
+    expect site.refusal(id, "a", "/bin/rm /x/a") == "not_available"
+    allowed = site.ask(id, "a", `/bin/rm '/x/{unit}'`)
+    expect allowed.status() == 201 and allowed.json_at("arguments") == `["/bin/rm","/x/{unit}"]`
   })
 }
 
@@ -1400,6 +1431,28 @@ test "the first owner can be demoted, and a restart doesn't undo that" with scen
   })
 }
 
+test "the first owner keeps her approval as a senior, and leaves nothing behind once she's removed"
+    with scenarios {
+  with_server(() => {
+    site = set_up_needing(2)
+    (otto, path) = (site.add_owner("otto"), site.person_path("olga"))
+    id = site.request(site.ann)
+    _ = approve(site.olga, id)
+    invited = site.olga.post("/people", `{"name":"cy"}`)
+
+    expect manage(otto, path, Role.senior).status() == 200
+    expect approvers(otto.get("/elevations/{id}")) == ["olga"]
+    expect otto.delete(path).status() == 204
+
+    kill()
+    start([])
+    expect anonymous().post("/login", "name=olga&password=olga+password", :form).status() == 401
+    expect_refusal(join(invited, "cy"), 403, "bad_code")
+    shown = otto.get("/elevations/{id}")
+    expect shown.text_at("status") == "pending" and approvers(shown).is_empty()
+  })
+}
+
 // Gives the person at this path a role, or removes them if there's none.
 fn manage(person: TestClient, path: Str, role: Role?) -> Reply {
   new = role else return person.delete(path)
@@ -1864,6 +1917,80 @@ test "whatever fails, an opening that's sent twice at once and then again is mad
     }
 
     expect ids_in(site.olga.get("/elevations")) == [id]
+  })
+}
+
+test "an outcome can't be sent under its command's key" with scenarios {
+  with_server(() => {
+    site = set_up()
+    (id, agent) = (site.open_stop_and_wipe(), site.agents["a"])
+    allowed = site.ask_with_key(id, "a", "/bin/stop", "k")
+    expect allowed.status() == 201
+
+    (path, outcome) = ("/agent/runs/{allowed.text_at("id")}/outcome", `{"exit_code":0}`)
+    expect_refusal(agent.with_header("idempotency-key", "k").put(path, outcome), 409, "key_reused")
+    expect ids_in(agent.get("/agent/runs")) == [allowed.text_at("id")]
+    expect agent.with_header("idempotency-key", "other").put(path, outcome).status() == 200
+  })
+}
+
+test "a host's idempotency keys are forgotten when it's enrolled again" with scenarios {
+  with_server(() => {
+    var site = set_up()
+    id = open_as(site.ann, site.publish(`{"command":"/bin/look","max_runs":2}`), ["a"])
+    expect site.report("a", site.ask_with_key(id, "a", "/bin/look", "k"), 0).status() == 200
+    expect_refusal(site.ask_with_key(id, "a", "/bin/look", "k"), 409, "spent")
+
+    expect site.olga.delete("/hosts/a").status() == 204
+    site.agents["a"] = add_agent(site.olga, "a")
+    again = site.ask_with_key(id, "a", "/bin/look", "k")
+    expect again.status() == 201 and again.int_at("number") == 2
+  })
+}
+
+test "a retry doesn't show a host's key or an invitation's code again" with scenarios {
+  with_server(() => {
+    sam = add_senior(log_in("olga"), "sam")
+    for (path, key, secret) in [("/hosts", "k1", `"key"`), ("/people", "k2", `"code"`)] {
+      sender = sam.with_header("idempotency-key", key)
+      (first, retried) = (sender.post(path, `{"name":"pat"}`), sender.post(path, `{"name":"pat"}`))
+      expect first.status() == 201 and first.body.contains(secret)
+      expect_refusal(retried, 409, "already_done")
+      expect not retried.body.contains(secret)
+    }
+  })
+}
+
+test "a retried opening gets its elevation even once that's closed and its runbook is withdrawn"
+    with scenarios {
+  with_server(() => {
+    site = set_up()
+    runbook = site.publish(stop_and_wipe)
+    body = json.object().put("runbook", runbook).put("hosts", ["a"][..]).finish()
+    ann = site.ann.with_header("idempotency-key", "k")
+    id = ann.post("/elevations", body).text_at("id")
+    expect site.ann.post("/elevations/{id}/close", "").status() == 200
+    expect site.olga.post("/runbooks/{runbook}/withdraw", "").status() == 200
+
+    retried = ann.post("/elevations", body)
+    expect retried.status() == 201 and retried.text_at("id") == id
+    expect retried.text_at("status") == "ended" and retried.text_at("hosts.0.blocked_by") == "ended"
+    expect_refusal(
+      site.ann.with_header("idempotency-key", "new").post("/elevations", body),
+      409,
+      "withdrawn",
+    )
+  })
+}
+
+test "a demoted senior's retry of a close doesn't show the elevation" with scenarios {
+  with_server(() => {
+    site = set_up()
+    sam = add_senior(site.olga, "sam").with_header("idempotency-key", "k")
+    path = "/elevations/{site.open(["a"])}/close"
+    expect sam.post(path, "").status() == 200
+    site.set_role("sam", "administrator")
+    expect_refusal(sam.post(path, ""), 409, "role_lowered")
   })
 }
 
