@@ -1,4 +1,5 @@
 // The stored data. The rules that every change to it has to follow are in rules/, by subject.
+part old_elevations
 part rules/people, rules/runbooks, rules/openings, rules/handovers
 part rules/endings, rules/approvals, rules/repairs, rules/runs, rules/halts
 
@@ -36,6 +37,7 @@ pub data Publication {
   is_withdrawn: Bool = false,
 }
 
+// Its version number and its earlier forms are in old_elevations.stet.
 pub data Elevation {
   runbook: Text,
   holder_id: Text,
@@ -47,65 +49,6 @@ pub data Elevation {
   minutes: Minutes,
   reason: Reason? = none,
 }
-
-pub Elevation is store.Row {
-  version = 3
-
-  fn upgrade(take old: ElevationV2) -> Elevation {
-    Elevation {
-      runbook: old.runbook,
-      holder_id: old.holder_id,
-      holder_name: old.holder_name,
-      values: old.values,
-      plan: old.plan,
-      opened_by: old.holder_name,
-      opened_at: old.opened_at,
-      minutes: old.minutes,
-      reason: old.reason,
-    }
-  }
-}
-
-// Each of these is held by whoever opened it.
-data ElevationV2 {
-  runbook: Text,
-  holder_id: Text,
-  holder_name: Text,
-  values: Values,
-  plan: Frozen<Plan>,
-  opened_at: Moment,
-  minutes: Minutes,
-  reason: Reason? = none,
-}
-
-pub ElevationV2 is store.Row {
-  version = 2
-
-  fn upgrade(take old: ElevationV1) -> ElevationV2 {
-    ElevationV2 {
-      runbook: old.runbook,
-      holder_id: old.holder_id,
-      holder_name: old.holder_name,
-      values: old.values,
-      plan: old.plan,
-      opened_at: old.opened_at,
-      minutes: (old.expires_at - old.opened_at).seconds() / 60,
-    }
-  }
-}
-
-// Each of these expires a whole number of minutes after it was opened.
-data ElevationV1 {
-  runbook: Text,
-  holder_id: Text,
-  holder_name: Text,
-  values: Values,
-  plan: Frozen<Plan>,
-  opened_at: Moment,
-  expires_at: Moment,
-} where 1m <= expires_at - opened_at <= 168h
-
-pub ElevationV1 is store.Row
 
 pub data ElevationIndexes { holder: store.Index<Text> }
 
