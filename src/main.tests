@@ -25,21 +25,26 @@ fn enroll(senior: TestClient, host: Str) -> Reply {
   senior.post("/hosts", json.object().put("name", host).finish())
 }
 
-// Returns the new administrator's id and their client.
-fn add_person(senior: TestClient, name: Str) -> (Text, TestClient) {
+// Invites someone, who joins and logs in.
+fn add_person(senior: TestClient, name: Str, role: Role = :administrator) -> TestClient {
   invited = senior.post("/people", json.object().put("name", name).finish())
   expect join(invited, name).status() == 204
-  (invited.text_at("id"), log_in(name))
+  person = log_in(name)
+  if role is not :administrator {
+    expect set_role(senior, "/people/{invited.text_at("id")}", role).status() == 200
+  }
+
+  person
+}
+
+// Gives the person at this path a role, or removes them if there's none.
+fn set_role(sender: TestClient, path: Str, role: Role?) -> Reply {
+  new = role else return sender.delete(path)
+  sender.put("{path}/role", json.object().put("role", new.name).finish())
 }
 
 fn join(invited: Reply, name: Str) -> Reply {
   anonymous().post("/join", "code={invited.text_at("code")}&password={name}+password", :form)
-}
-
-fn add_senior(owner: TestClient, name: Str) -> TestClient {
-  (id, person) = add_person(owner, name)
-  expect owner.put("/people/{id}/role", `{"role":"senior"}`).status() == 200
-  person
 }
 
 // ## People
@@ -61,48 +66,42 @@ test "an invitation works once, and only senior staff make one" with scenarios {
 
 test "senior staff manage only the people below them" with scenarios {
   with_server(() => {
-    olga = log_in("olga")
-    ((sam_id, sam), (ann_id, ann)) = (add_person(olga, "sam"), add_person(olga, "ann"))
-    expect sam.put("/people/{sam_id}/role", `{"role":"senior"}`).status() == 403
+    site = set_up()
+    sam = add_person(site.olga, "sam")
+    expect set_role(sam, site.person_path("sam"), :senior).status() == 403
     expect enroll(sam, "web-1").status() == 403
 
-    expect olga.put("/people/{sam_id}/role", `{"role":"senior"}`).text_at("role") == "senior"
+    expect set_role(site.olga, site.person_path("sam"), :senior).text_at("role") == "senior"
     expect enroll(sam, "web-1").status() == 201
-    expect sam.put("/people/{ann_id}/role", `{"role":"owner"}`).status() == 403
-    expect sam.delete("/people/{olga.get("/people").text_at("items.0.id")}").status() == 403
-    expect sam.delete("/people/{ann_id}").status() == 204
-    expect ann.post("/logout", "").status() == 401
+    expect set_role(sam, site.person_path("ann"), :owner).status() == 403
+    expect sam.delete(site.person_path("olga")).status() == 403
+    expect sam.delete(site.person_path("ann")).status() == 204
+    expect site.ann.post("/logout", "").status() == 401
   })
 }
 
 test "an invitation stops working if its sender is demoted or removed" with scenarios {
   with_server(() => {
-    olga = log_in("olga")
-    (sam_id, sam) = add_person(olga, "sam")
-    _ = olga.put("/people/{sam_id}/role", `{"role":"senior"}`)
-    code = sam.post("/people", `{"name":"ann"}`).text_at("code")
-    if each(true, false) {
-      _ = olga.put("/people/{sam_id}/role", `{"role":"administrator"}`)
-    } else {
-      _ = olga.delete("/people/{sam_id}")
-    }
+    site = set_up()
+    code = add_person(site.olga, "sam", :senior).post("/people", `{"name":"cy"}`).text_at("code")
+    _ = set_role(site.olga, site.person_path("sam"), each(some(Role.administrator), none))
 
-    expect anonymous().post("/join", "code={code}&password=ann+password", :form).status() == 403
-    expect anonymous().post("/login", "name=ann&password=ann+password", :form).status() == 401
+    expect anonymous().post("/join", "code={code}&password=cy+password", :form).status() == 403
+    expect anonymous().post("/login", "name=cy&password=cy+password", :form).status() == 401
   })
 }
 
 test "a senior can't become an owner with the code of someone they invited" with scenarios {
   with_server(() => {
     olga = log_in("olga")
-    invited = add_senior(olga, "sam").post("/people", `{"name":"pat"}`)
-    role = "/people/{invited.text_at("id")}/role"
-    too_soon = olga.put(role, `{"role":"owner"}`)
+    invited = add_person(olga, "sam", :senior).post("/people", `{"name":"pat"}`)
+    path = "/people/{invited.text_at("id")}"
+    too_soon = set_role(olga, path, :owner)
 
     expect join(invited, "pat").status() == 204
     expect olga.get("/people").text_at("items.2.role") == "administrator"
     expect too_soon.status() == 409 and too_soon.text_at("error") == "not_joined"
-    expect olga.put(role, `{"role":"owner"}`).text_at("role") == "owner"
+    expect set_role(olga, path, :owner).text_at("role") == "owner"
   })
 }
 
@@ -110,7 +109,7 @@ test "a senior can't take over another's invitation" with scenarios {
   with_server(() => {
     olga = log_in("olga")
     invited = olga.post("/people", `{"name":"pat"}`)
-    expect add_senior(olga, "sam").post("/people", `{"name":"pat"}`).status() == 409
+    expect add_person(olga, "sam", :senior).post("/people", `{"name":"pat"}`).status() == 409
     expect join(invited, "pat").status() == 204
   })
 }
@@ -119,7 +118,7 @@ test "inviting someone who has joined gives no code, and leaves their account al
     with scenarios {
   with_server(() => {
     site = set_up()
-    sam = add_senior(site.olga, "sam")
+    sam = add_person(site.olga, "sam", :senior)
     for name in ["olga", "Olga", "ann"] {
       refused = sam.post("/people", json.object().put("name", name).finish())
       expect_refusal(refused, 409, "taken")
@@ -138,7 +137,7 @@ test "each code opens an account of its own, under the name that was asked for" 
   set_time_limit(5m)
   with_server(() => {
     olga = log_in("olga")
-    sam = add_senior(olga, "sam")
+    sam = add_person(olga, "sam", :senior)
     var accepted = List<(Text, Reply)>()
     for (at, is_from_sam) in invitations {
       name = ["pat", "Pat", "ｐａｔ", "pat@example.com", "Pat@Example.com", "Sam"][at]
@@ -218,7 +217,7 @@ const rotate_log: Str = `
 test "senior staff write and withdraw runbooks, and everyone reads them" with scenarios {
   with_server(() => {
     olga = log_in("olga")
-    (_, ann) = add_person(olga, "ann")
+    ann = add_person(olga, "ann")
     expect ann.post("/runbooks", rotate_log).status() == 403
     path = "/runbooks/{olga.post("/runbooks", rotate_log).text_at("id")}"
     expect ann.get(path).text_at("steps.0.undo.command") == `/bin/start {unit}`
@@ -346,7 +345,7 @@ fn set_up() -> Site {
   olga = log_in("olga")
   agents: Map<Text, TestClient> = Map.of(["a", "b", "c"], host => (host, add_agent(olga, host)))
   runbook = olga.post("/runbooks", rotate_log).text_at("id")
-  Site { olga, ann: add_person(olga, "ann").1, bo: add_person(olga, "bo").1, agents, runbook }
+  Site { olga, ann: add_person(olga, "ann"), bo: add_person(olga, "bo"), agents, runbook }
 }
 
 fn opening(runbook: Str, hosts: [Str]) -> Text {
@@ -689,16 +688,15 @@ test "a demoted senior loses others' elevations, and their hosts' keys go on wor
     with scenarios {
   with_server(() => {
     var site = set_up()
-    (sam_id, sam) = add_person(site.olga, "sam")
-    _ = site.olga.put("/people/{sam_id}/role", `{"role":"senior"}`)
+    sam = add_person(site.olga, "sam", :senior)
     site.agents["d"] = add_agent(sam, "d")
     id = site.open(["d"])
     expect sam.get("/elevations/{id}").status() == 200
 
-    _ = site.olga.put("/people/{sam_id}/role", `{"role":"administrator"}`)
+    expect set_role(site.olga, site.person_path("sam"), :administrator).status() == 200
     expect sam.get("/elevations/{id}").status() == 404
     expect sam.post("/elevations/{id}/close", "").status() == 404
-    expect site.olga.delete("/people/{sam_id}").status() == 204
+    site.remove("sam")
     site.run(id, "d", [stop])
   })
 }
@@ -718,11 +716,11 @@ test "closing an elevation ends its rights, but doesn't free its hosts' places" 
 test "a removed person's elevations end, even if their name is used again" with scenarios {
   with_server(() => {
     site = set_up()
-    (person_id, cy) = add_person(site.olga, "cy")
+    cy = add_person(site.olga, "cy")
     id = cy.post("/elevations", opening(site.runbook, ["a"])).text_at("id")
     anns = site.open(["a"])
-    _ = site.olga.delete("/people/{person_id}")
-    (_, new_cy) = add_person(site.olga, "cy")
+    site.remove("cy")
+    new_cy = add_person(site.olga, "cy")
     expect site.refusal(id, "a", stop, user: "cy") == "ended"
     expect new_cy.get("/elevations/{id}").status() == 404
     site.run(anns, "a", [stop])
@@ -824,7 +822,7 @@ test "however an elevation ends, aborting a host at any stage gets 409 and chang
     match each("close", "expire", "remove") {
       "close" => _ = site.olga.post("/elevations/{id}/close", "")
       "expire" => wait(1h)
-      else => _ = site.olga.delete("/people/{site.olga.get("/people").text_at("items.1.id")}")
+      else => site.remove("ann")
     }
 
     for host in hosts {
@@ -1201,7 +1199,7 @@ fn expect_no_say(person: TestClient, id: Str, http_status: Int, code: Str) {
 test "a senior sees what would run and approves it, for that elevation alone" with scenarios {
   with_server(() => {
     site = set_up_needing(1)
-    (sam, sue) = (add_senior(site.olga, "sam"), add_senior(site.olga, "sue"))
+    (sam, sue) = (add_person(site.olga, "sam", :senior), add_person(site.olga, "sue", :senior))
     id = site.request(site.ann, minutes: 10)
     expect pending_ids(site.ann) == [id] and pending_ids(sam) == [id]
     expect pending_ids(site.bo).is_empty()
@@ -1231,7 +1229,7 @@ test "a senior sees what would run and approves it, for that elevation alone" wi
 test "approvals come from different senior staff, and never from the holder" with scenarios {
   with_server(() => {
     site = set_up_needing(2)
-    (sam, sue) = (add_senior(site.olga, "sam"), add_senior(site.olga, "sue"))
+    (sam, sue) = (add_person(site.olga, "sam", :senior), add_person(site.olga, "sue", :senior))
     id = site.request(sam)
     expect site.shown(id).int_at("minutes") == 60
     expect_no_say(sam, id, 403, "own_elevation")
@@ -1286,7 +1284,7 @@ test "an elevation's minutes run from its approval, and outlast its wait" with s
 test "approval lifts no halt, and is refused once the runbook is withdrawn" with scenarios {
   with_server(() => {
     site = set_up_needing(1)
-    sam = add_senior(site.olga, "sam")
+    sam = add_person(site.olga, "sam", :senior)
     anns = site.request(site.ann)
     _ = approve(sam, anns)
     (first, second) = (site.request(site.bo, "b"), site.request(site.bo, "b"))
@@ -1309,7 +1307,7 @@ test "approval lifts no halt, and is refused once the runbook is withdrawn" with
 test "one denial ends an elevation for good, whoever has approved" with scenarios {
   with_server(() => {
     site = set_up_needing(2)
-    (sam, sue) = (add_senior(site.olga, "sam"), add_senior(site.olga, "sue"))
+    (sam, sue) = (add_person(site.olga, "sam", :senior), add_person(site.olga, "sue", :senior))
     id = site.request(site.ann)
     _ = approve(sam, id)
     path = "/elevations/{id}"
@@ -1342,20 +1340,15 @@ test "one denial ends an elevation for good, whoever has approved" with scenario
   })
 }
 
-fn Site.set_role(self, name: Str, role: Str) {
-  expect @olga.put("{@person_path(name)}/role", json.object().put("role", role).finish()).status()
-    == 200
-}
-
 test "a demotion drops a pending approval for good, and an open elevation keeps its own"
     with scenarios {
   with_server(() => {
     site = set_up_needing(2)
-    (sam, sue) = (add_senior(site.olga, "sam"), add_senior(site.olga, "sue"))
+    (sam, sue) = (add_person(site.olga, "sam", :senior), add_person(site.olga, "sue", :senior))
     id = site.request(site.ann)
     _ = approve(sam, id)
-    site.set_role("sam", "administrator")
-    site.set_role("sam", "senior")
+    expect set_role(site.olga, site.person_path("sam"), :administrator).status() == 200
+    expect set_role(site.olga, site.person_path("sam"), :senior).status() == 200
     expect approvers(site.shown(id)).is_empty()
     expect approve(sue, id).text_at("status") == "pending"
     expect approve(sam, id).text_at("status") == "open"
@@ -1372,7 +1365,7 @@ test "only someone who stops being senior staff loses approvals, and only pendin
     with scenarios {
   with_server(() => {
     site = set_up_needing(3, max_wait_minutes: 2)
-    seniors = [add_senior(site.olga, "sam"), add_senior(site.olga, "sue")]
+    seniors = [add_person(site.olga, "sam", :senior), add_person(site.olga, "sue", :senior)]
     late = site.request(site.ann)
     wait(1m)
     (closed, denied) = (site.request(site.ann), site.request(site.ann))
@@ -1385,9 +1378,10 @@ test "only someone who stops being senior staff loses approvals, and only pendin
     _ = deny(site.olga, denied)
     wait(1m)
 
-    fate = each("removed", "administrator", "senior", "owner")
-    if fate == "removed" { site.remove("sam") } else { site.set_role("sam", fate) }
-    left: List<Text> = if fate is "senior" | "owner" { ["sam", "sue"] } else { ["sue"] }
+    role = each(none, some(Role.administrator), some(Role.senior), some(Role.owner))
+    changed = set_role(site.olga, site.person_path("sam"), role)
+    expect changed.status() == if role is none { 204 } else { 200 }
+    left: List<Text> = if role is some(:senior | :owner) { ["sam", "sue"] } else { ["sue"] }
     for id in [anns, bos] { expect approvers(site.shown(id)) == left }
     for id in [late, closed, denied] { expect approvers(site.shown(id)) == ["sam", "sue"] }
   })
@@ -1395,17 +1389,11 @@ test "only someone who stops being senior staff loses approvals, and only pendin
 
 // ## Owners
 
-fn Site.add_owner(self, name: Str) -> TestClient {
-  (_, person) = add_person(@olga, name)
-  @set_role(name, "owner")
-  person
-}
-
 test "an owner removes another, whose elevations end and whose approvals are dropped"
     with scenarios {
   with_server(() => {
     site = set_up_needing(2)
-    (otto, sam) = (site.add_owner("otto"), add_senior(site.olga, "sam"))
+    (otto, sam) = (add_person(site.olga, "otto", :owner), add_person(site.olga, "sam", :senior))
     (ottos, anns) = (open_as(otto, site.publish(stop_and_wipe), ["a"]), site.request(site.ann))
     expect approvers(approve(otto, anns)) == ["otto"]
 
@@ -1421,8 +1409,8 @@ test "an owner removes another, whose elevations end and whose approvals are dro
 test "the first owner can be demoted, and a restart doesn't undo that" with scenarios {
   with_server(() => {
     site = set_up()
-    path = "{site.person_path("olga")}/role"
-    expect site.add_owner("otto").put(path, `{"role":"administrator"}`).status() == 200
+    otto = add_person(site.olga, "otto", :owner)
+    expect set_role(otto, site.person_path("olga"), :administrator).status() == 200
     expect site.olga.post("/runbooks", rotate_log).status() == 403
 
     kill()
@@ -1435,12 +1423,12 @@ test "the first owner keeps her approval as a senior, and leaves nothing behind 
     with scenarios {
   with_server(() => {
     site = set_up_needing(2)
-    (otto, path) = (site.add_owner("otto"), site.person_path("olga"))
+    (otto, path) = (add_person(site.olga, "otto", :owner), site.person_path("olga"))
     id = site.request(site.ann)
     _ = approve(site.olga, id)
     invited = site.olga.post("/people", `{"name":"cy"}`)
 
-    expect manage(otto, path, Role.senior).status() == 200
+    expect set_role(otto, path, :senior).status() == 200
     expect approvers(otto.get("/elevations/{id}")) == ["olga"]
     expect otto.delete(path).status() == 204
 
@@ -1453,12 +1441,6 @@ test "the first owner keeps her approval as a senior, and leaves nothing behind 
   })
 }
 
-// Gives the person at this path a role, or removes them if there's none.
-fn manage(person: TestClient, path: Str, role: Role?) -> Reply {
-  new = role else return person.delete(path)
-  person.put("{path}/role", json.object().put("role", new.name).finish())
-}
-
 test "an owner manages everyone else, a senior only administrators, and nobody themselves"
     with scenarios {
   set_time_limit(5m)
@@ -1466,8 +1448,8 @@ test "an owner manages everyone else, a senior only administrators, and nobody t
     site = set_up()
     (own_role, their_role) = (each(Role.all), each(Role.all))
     new_role = each(none, some(Role.administrator), some(Role.senior), some(Role.owner))
-    site.set_role("ann", own_role.name)
-    site.set_role("bo", their_role.name)
+    expect set_role(site.olga, site.person_path("ann"), own_role).status() == 200
+    expect set_role(site.olga, site.person_path("bo"), their_role).status() == 200
 
     may_manage = match own_role {
       :administrator => false
@@ -1476,8 +1458,8 @@ test "an owner manages everyone else, a senior only administrators, and nobody t
     }
 
     refusal = if own_role is :administrator { "forbidden" } else { "outranked" }
-    expect_refusal(manage(site.ann, site.person_path("ann"), new_role), 403, refusal)
-    reply = manage(site.ann, site.person_path("bo"), new_role)
+    expect_refusal(set_role(site.ann, site.person_path("ann"), new_role), 403, refusal)
+    reply = set_role(site.ann, site.person_path("bo"), new_role)
     if not may_manage { expect_refusal(reply, 403, refusal) }
 
     expect site.bo.get("/people").status() == match if may_manage { new_role } else { their_role } {
@@ -1491,19 +1473,19 @@ test "an owner manages everyone else, a senior only administrators, and nobody t
 test "of two owners who remove or demote each other at once, one is left" with scenarios {
   with_server(() => {
     site = set_up()
-    owners = [site.olga, site.add_owner("otto")]
+    owners = [site.olga, add_person(site.olga, "otto", :owner)]
     paths = [site.person_path("otto"), site.person_path("olga")]
     (anns, new_role) =
       (site.person_path("ann"), each(none, some(Role.senior), some(Role.administrator)))
     statuses = simulate(
       only: [],
-      () => tasks.map_index(2, at => manage(owners[at], paths[at], new_role).status()),
+      () => tasks.map_index(2, at => set_role(owners[at], paths[at], new_role).status()),
     )
 
     expected = if new_role is none { [204, 401] } else { [200, 403] }
     expect statuses.sorted() == expected
     winner = owners[if statuses[0] == expected[0] { 0 } else { 1 }]
-    expect manage(winner, anns, Role.owner).status() == 200
+    expect set_role(winner, anns, :owner).status() == 200
   })
 }
 
@@ -1527,13 +1509,13 @@ test "taking someone's rights away saves no more for having approved or held mor
     runbook = site.publish(stop_and_wipe)
     new_role: Role? = if is_removal { none } else { :administrator }
     costs = [("sue", 0), ("sam", 1)].map(((name, extra)) => {
-      senior = add_senior(site.olga, name)
+      senior = add_person(site.olga, name, :senior)
       for _ in 0..=extra * approved { _ = approve(senior, site.request(site.ann)) }
       for _ in 0..=extra * held_open { _ = open_as(senior, runbook, ["a"]) }
       for _ in 0..=extra * held_pending { _ = site.request(senior) }
 
       (path, earlier) = (site.person_path(name), scenarios.stored_rows())
-      expect manage(site.olga, path, new_role).status() == if is_removal { 204 } else { 200 }
+      expect set_role(site.olga, path, new_role).status() == if is_removal { 204 } else { 200 }
       count_changed(earlier, scenarios.stored_rows())
     })
 
@@ -1545,11 +1527,11 @@ test "a dropped approval stays dropped however its elevation ends, and a kept on
     with scenarios {
   with_server(() => {
     site = set_up_needing(3, max_wait_minutes: 2)
-    seniors = [add_senior(site.olga, "sam"), add_senior(site.olga, "sue")]
+    seniors = [add_person(site.olga, "sam", :senior), add_person(site.olga, "sue", :senior)]
     id = site.request(site.ann)
     for senior in seniors { _ = approve(senior, id) }
 
-    site.set_role("sam", "administrator")
+    expect set_role(site.olga, site.person_path("sam"), :administrator).status() == 200
     match each("closed", "denied", "late", "holder removed") {
       "closed" => { _ = site.ann.post("/elevations/{id}/close", "") }
       "denied" => { _ = deny(site.olga, id) }
@@ -1622,7 +1604,7 @@ test "a command from before a handover can be reported, and isn't granted again"
     site = set_up()
     id = site.open_stop_and_wipe()
     allowed = site.ask_with_key(id, "a", "/bin/stop", "k")
-    expect_held(hand_over(add_senior(site.olga, "sam"), id, "bo"), "bo")
+    expect_held(hand_over(add_person(site.olga, "sam", :senior), id, "bo"), "bo")
     expect_refusal(site.ask_with_key(id, "a", "/bin/stop", "k"), 409, "spent")
     expect site.refusal(id, "a", "/bin/wipe", "bo") == "still_running"
     expect site.agents["a"].get("/agent/runs").text_at("items.0.user") == "ann"
@@ -1663,7 +1645,7 @@ test "removing its holder ends an elevation, and removing a former one doesn't" 
 
     for name in ["ann", "bo"] { site.remove(name) }
     expect_held(site.shown(id), "cy", live)
-    expect add_person(site.olga, "ann").1.get("/elevations/{id}").status() == 404
+    expect add_person(site.olga, "ann").get("/elevations/{id}").status() == 404
     if needed == 0 { site.run(id, "a", [stop_nginx], user: "cy") }
 
     site.remove("cy")
@@ -1675,7 +1657,7 @@ test "thousands of elevations end with their holder, and none if that's refused"
   set_time_limit(5m)
   with_server(() => {
     site = set_up()
-    (sam, sue) = (add_senior(site.olga, "sam"), add_senior(site.olga, "sue"))
+    (sam, sue) = (add_person(site.olga, "sam", :senior), add_person(site.olga, "sue", :senior))
     runbook = site.publish(stop_and_wipe)
     ids = List.filled_by(10_001, _ => open_as(sam, runbook, ["a"]))
     for (remover, answer, left) in [(sue, 403, "open"), (site.olga, 204, "ended")] {
@@ -1741,7 +1723,7 @@ test "an elevation that was denied or has ended isn't handed over" with scenario
 test "a pending elevation is handed over, and still needs its approval" with scenarios {
   with_server(() => {
     site = set_up_needing(1)
-    sam = add_senior(site.olga, "sam")
+    sam = add_person(site.olga, "sam", :senior)
     _ = add_person(site.olga, "cy")
     id = site.request(site.ann)
     expect_held(hand_over(site.ann, id, "bo"), "bo", "pending")
@@ -1764,18 +1746,15 @@ test "nobody is handed an elevation that they approved, whatever has become of t
     needed = each(1, 2)
     site = set_up_needing(needed)
     id = site.request(site.ann)
-    _ = approve(add_senior(site.olga, "sam"), id)
-    fate = each("senior", "administrator", "invited again")
-    if fate == "invited again" {
-      site.remove("sam")
-      _ = add_person(site.olga, "sam")
-    } else {
-      site.set_role("sam", fate)
-    }
+    _ = approve(add_person(site.olga, "sam", :senior), id)
+    role = each(some(Role.senior), some(Role.administrator), none)
+    changed = set_role(site.olga, site.person_path("sam"), role)
+    expect changed.status() == if role is none { 204 } else { 200 }
+    if role is none { _ = add_person(site.olga, "sam") }
 
     earlier = site.shown(id)
     handed = hand_over(site.olga, id, "sam")
-    if needed == 2 and fate != "senior" {
+    if needed == 2 and role != Role.senior {
       expect_held(handed, "sam", "pending")
       expect approvers(handed).is_empty()
     } else {
@@ -1788,7 +1767,7 @@ test "nobody is handed an elevation that they approved, whatever has become of t
 test "it's the present holder who can't decide on an elevation" with scenarios {
   with_server(() => {
     site = set_up_needing(1)
-    (sam, sue) = (add_senior(site.olga, "sam"), add_senior(site.olga, "sue"))
+    (sam, sue) = (add_person(site.olga, "sam", :senior), add_person(site.olga, "sue", :senior))
     id = site.request(sam)
     expect hand_over(sam, id, "sue").status() == 200
     expect_no_say(sue, id, 403, "own_elevation")
@@ -1884,11 +1863,11 @@ test "a retried opening gets its elevation as it stands, whatever has become of 
   with_server(() => {
     site = set_up()
     (first_role, later_role, holder) = (each(Role.all), each(Role.all), each("ann", "bo"))
-    site.set_role("ann", first_role.name)
+    expect set_role(site.olga, site.person_path("ann"), first_role).status() == 200
     (ann, body) = (site.ann.with_header("idempotency-key", "k"), opening(site.runbook, ["a"]))
     id = ann.post("/elevations", body).text_at("id")
     _ = hand_over(site.olga, id, holder)
-    site.set_role("ann", later_role.name)
+    expect set_role(site.olga, site.person_path("ann"), later_role).status() == 200
 
     retried = ann.post("/elevations", body)
     if holder == "bo" and later_role is :administrator {
@@ -1950,7 +1929,7 @@ test "a host's idempotency keys are forgotten when it's enrolled again" with sce
 
 test "a retry doesn't show a host's key or an invitation's code again" with scenarios {
   with_server(() => {
-    sam = add_senior(log_in("olga"), "sam")
+    sam = add_person(log_in("olga"), "sam", :senior)
     for (path, key, secret) in [("/hosts", "k1", `"key"`), ("/people", "k2", `"code"`)] {
       sender = sam.with_header("idempotency-key", key)
       (first, retried) = (sender.post(path, `{"name":"pat"}`), sender.post(path, `{"name":"pat"}`))
@@ -1986,10 +1965,10 @@ test "a retried opening gets its elevation even once that's closed and its runbo
 test "a demoted senior's retry of a close doesn't show the elevation" with scenarios {
   with_server(() => {
     site = set_up()
-    sam = add_senior(site.olga, "sam").with_header("idempotency-key", "k")
+    sam = add_person(site.olga, "sam", :senior).with_header("idempotency-key", "k")
     path = "/elevations/{site.open(["a"])}/close"
     expect sam.post(path, "").status() == 200
-    site.set_role("sam", "administrator")
+    expect set_role(site.olga, site.person_path("sam"), :administrator).status() == 200
     expect_refusal(sam.post(path, ""), 409, "role_lowered")
   })
 }
@@ -2067,7 +2046,7 @@ test "openings and repeated closes on a full disk don't cost a failed host its u
   set_time_limit(5m)
   with_server(() => {
     site = set_up()
-    (sam, id) = (add_senior(site.olga, "sam"), site.open(["a"]))
+    (sam, id) = (add_person(site.olga, "sam", :senior), site.open(["a"]))
     site.run(id, "a", [stop], exit_code: 1)
     body = opening(site.runbook, ["a"])
     bos = site.bo.post("/elevations", body).text_at("id")
@@ -2098,7 +2077,7 @@ fn Site.every_write(self, senior: TestClient) -> (List<Call>, List<Call>) {
   repeating = open_as(@ann, @publish(`{"command":"/bin/look","max_runs":2}`), ["a"])
   @run(repeating, "a", ["/bin/look"])
   (approved, denied, path) = (@request(@ann), @request(@ann), "/elevations/{id}")
-  _ = add_senior(@olga, "sue")
+  _ = add_person(@olga, "sue", :senior)
   _ = add_person(@olga, "cy")
 
   adding = [
@@ -2144,7 +2123,7 @@ test "on a full server no route adds work, whoever asks, and every way to wind i
   set_time_limit(5m)
   with_server(() => {
     site = set_up_needing(1)
-    senior = if each(true, false) { add_senior(site.olga, "sam") } else { site.olga }
+    senior = if each(true, false) { add_person(site.olga, "sam", :senior) } else { site.olga }
     (adding, winding_down) = site.every_write(senior)
     for (method, pattern) in scenarios.served_routes() {
       expect method == "GET"
@@ -2169,7 +2148,7 @@ test "work is added only by a person who is still signed in, in the role that it
     with scenarios {
   with_server(() => {
     site = set_up()
-    sam = add_senior(site.olga, "sam")
+    sam = add_person(site.olga, "sam", :senior)
     (path, body) = each(
       ("/elevations", opening(site.runbook, ["a"])),
       ("/runbooks", copy rotate_log),
@@ -2183,7 +2162,7 @@ test "work is added only by a person who is still signed in, in the role that it
     if path != "/elevations" { expect_refusal(site.ann.post(path, `{}`), 403, "forbidden") }
 
     // His request is let in while the change that takes his right away is still being saved.
-    (role, is_demoted) = ("{site.person_path("sam")}/role", each(true, false))
+    (sams_path, is_demoted) = (site.person_path("sam"), each(true, false))
     scenarios.set_disk_fault(:slow(2s))
     statuses = tasks.map_index(2, at => {
       if at == 1 {
@@ -2192,7 +2171,7 @@ test "work is added only by a person who is still signed in, in the role that it
       }
 
       if not is_demoted { return sam.post("/logout", "").status() }
-      site.olga.put(role, `{"role":"administrator"}`).status()
+      set_role(site.olga, sams_path, :administrator).status()
     })
 
     expect statuses == if is_demoted { [200, 403] } else { [204, 401] }
@@ -2523,7 +2502,7 @@ type ApprovalComparison {
 
 fn ApprovalComparison.new(needed: Needed) -> ApprovalComparison {
   site = set_up_needing(needed, max_wait_minutes: 2)
-  clients = [site.olga] + ["sam", "sue", "sid"].map(name => add_senior(site.olga, name))
+  clients = [site.olga] + ["sam", "sue", "sid"].map(name => add_person(site.olga, name, :senior))
   ids = [site.ann, clients[1]].map(person => site.request(person, minutes: 1))
   requests = ["ann", "sam"].map(holder => model.Request { holder, needed })
   ApprovalComparison { site, clients, ids, requests }
@@ -2554,7 +2533,12 @@ fn ApprovalComparison.hand_over(edit self, who: Staffer, at: Asker, to: Staffer)
 
 fn ApprovalComparison.set_role(edit self, who: Staffer, role: Str) {
   if who is :olga or @roles[Int(who)] == "removed" { return }
-  if role == "removed" { @site.remove(who.name) } else { @site.set_role(who.name, role) }
+  if role == "removed" {
+    @site.remove(who.name)
+  } else {
+    expect set_role(@site.olga, @site.person_path(who.name), Role.from_name(role)).status() == 200
+  }
+
   @roles[Int(who)] = role
   for edit request in @requests {
     if role != "senior" { request.lose_senior(who.name) }
@@ -2689,10 +2673,10 @@ test "a host that asks as the runbook halts either goes on to the end or doesn't
 test "an elevation that's opened as its holder is removed doesn't outlive them" with scenarios {
   with_server(() => {
     site = set_up()
-    (cy_id, cy) = add_person(site.olga, "cy")
+    (cy, cys_path) = (add_person(site.olga, "cy"), site.person_path("cy"))
     body = opening(site.runbook, ["a"])
     replies = simulate(only: [], () => tasks.map_index(2, at => {
-      if at == 0 { site.olga.delete("/people/{cy_id}") } else { cy.post("/elevations", body) }
+      if at == 0 { site.olga.delete(cys_path) } else { cy.post("/elevations", body) }
     }))
 
     expect replies[0].status() == 204
@@ -2705,7 +2689,11 @@ test "an elevation that's opened as its holder is removed doesn't outlive them" 
 test "of three seniors who approve twice at once, two count" with scenarios {
   with_server(() => {
     site = set_up_needing(2)
-    seniors = [site.olga, add_senior(site.olga, "sam"), add_senior(site.olga, "sue")]
+    seniors = [
+      site.olga,
+      add_person(site.olga, "sam", :senior),
+      add_person(site.olga, "sue", :senior),
+    ]
     id = site.request(site.ann)
     replies = simulate(only: [], () => tasks.map_index(6, at => approve(seniors[at / 2], id)))
 
@@ -2719,14 +2707,14 @@ test "the last approval races with a denial or a demotion, and just one comes fi
     with scenarios {
   with_server(() => {
     site = set_up_needing(2)
-    (sam, sue) = (add_senior(site.olga, "sam"), add_senior(site.olga, "sue"))
+    (sam, sue) = (add_person(site.olga, "sam", :senior), add_person(site.olga, "sue", :senior))
     id = site.request(site.ann)
     _ = approve(sam, id)
-    (is_denial, sams_role) = (each(true, false), "{site.person_path("sam")}/role")
+    (is_denial, sams_path) = (each(true, false), site.person_path("sam"))
     statuses = simulate(only: [], () => tasks.map_index(2, at => {
       if at == 0 { return approve(sue, id).status() }
       if is_denial { return deny(site.olga, id).status() }
-      site.olga.put(sams_role, `{"role":"administrator"}`).status()
+      set_role(site.olga, sams_path, :administrator).status()
     }))
 
     shown = site.shown(id)
@@ -2747,12 +2735,12 @@ test "an approval that's sent as its giver is demoted or removed doesn't outlast
     with scenarios {
   with_server(() => {
     site = set_up_needing(2)
-    sam = add_senior(site.olga, "sam")
+    sam = add_person(site.olga, "sam", :senior)
     (id, path, is_removal) = (site.request(site.ann), site.person_path("sam"), each(true, false))
     statuses = simulate(only: [], () => tasks.map_index(2, at => {
       if at == 0 { return approve(sam, id).status() }
       if is_removal { return site.olga.delete(path).status() }
-      site.olga.put("{path}/role", `{"role":"administrator"}`).status()
+      set_role(site.olga, path, :administrator).status()
     }))
 
     (refused, done) = if is_removal { (401, 204) } else { (403, 200) }
@@ -2795,7 +2783,7 @@ test "a handover races with its receiver's approval or removal, and just one com
     with scenarios {
   with_server(() => {
     site = set_up_needing(1)
-    sam = add_senior(site.olga, "sam")
+    sam = add_person(site.olga, "sam", :senior)
     (id, path, is_removal) = (site.request(site.ann), site.person_path("sam"), each(true, false))
     statuses = simulate(only: [], () => tasks.map_index(2, at => {
       if at == 0 { return hand_over(site.ann, id, "sam").status() }
@@ -2999,7 +2987,7 @@ fn Site.pry_into(self, id: Str) {
   _ = approve(@bo, id)
   _ = deny(@bo, id)
   _ = hand_over(@bo, id, "bo")
-  _ = @bo.delete("/people/{@olga.get("/people").text_at("items.1.id")}")
+  _ = @bo.delete(@person_path("ann"))
   _ = @bo.post("/password", "password=wrong+words&new_password=other+words", :form)
 }
 
@@ -3014,15 +3002,15 @@ fn Site.open_and_stop(self, unit: Str, exit_code: Int) -> Reply {
 // A customer is one administrator, with a host in each state that a route can act on.
 fn set_up_customer(name: Str) -> Customer {
   olga = log_in("olga")
-  ((_, holder), (spare_id, spare)) = (add_person(olga, name), add_person(olga, "{name}-spare"))
+  (holder, spare) = (add_person(olga, name), add_person(olga, "{name}-spare"))
   _ = spare.post("/password", "password={name}-spare+password&new_password=other+words", :form)
-  _ = olga.put("/people/{spare_id}/role", `{"role":"senior"}`)
   leaver = log_in(name)
 
   (a, b, c) = ("{name}-a", "{name}-b", "{name}-c")
   agents: Map<Text, TestClient> = Map.of([a, b, c], host => (host, add_agent(olga, host)))
   runbook = olga.post("/runbooks", rotate_log).text_at("id")
   site = Site { olga, ann: holder, bo: spare, agents, runbook }
+  _ = set_role(olga, site.person_path("{name}-spare"), :senior)
   id = site.open([a, b, c])
   for command in [stop, move, restart, status] {
     _ = site.report(a, site.ask(id, a, command, name), 0)
