@@ -10,6 +10,7 @@ import server/scenarios {
   write_file,
 }
 import server/two_worlds
+import ./blanks { Values }
 import ./model
 
 fn with_server(scene: fn()) {
@@ -214,6 +215,8 @@ const rotate_log: Str = `
   }
   `
 
+const web_log: Values = Map.of_pairs([("unit", "web"), ("log", "/var/log/web")])
+
 test "senior staff write and withdraw runbooks, and everyone reads them" with scenarios {
   with_server(() => {
     olga = log_in("olga")
@@ -303,7 +306,7 @@ test "a blank in single quotes is refused, since it wouldn't be filled" with sce
 
     nested = olga.post("/runbooks", one_step(`/bin/sh -c "rm '/x/{name}'"`)).text_at("id")
     agent = add_agent(olga, "a")
-    wanted = `{"runbook":"ID","hosts":["a"],"values":{"name":"a"}}`.replace("ID", nested)
+    wanted = opening(nested, ["a"], Map.of_pairs([("name", "a")]))
     id = olga.post("/elevations", wanted).text_at("id")
     allowed = agent.post("/agent/runs", asking(id, `/bin/sh -c "rm '/x/a'"`, "olga"))
     expect allowed.text_at("arguments.2") == "rm '/x/a'"
@@ -318,7 +321,7 @@ test "braces that are escaped with backslashes are literal, even around a blank'
       "/runbooks",
       stop_unit.replace(`/bin/stop {unit}`, `/bin/rm /x/\\{unit\\}`),
     ).text_at("id")
-    wanted = `{"runbook":"ID","hosts":["a"],"values":{"unit":"a"}}`.replace("ID", runbook)
+    wanted = opening(runbook, ["a"], Map.of_pairs([("unit", "a")]))
     id = site.ann.post("/elevations", wanted).text_at("id")
     expect site.refusal(id, "a", "/bin/rm /x/a") == "not_available"
     allowed = site.ask(id, "a", `/bin/rm '/x/{unit}'`)
@@ -335,6 +338,8 @@ type Site {
   bo: TestClient,
   agents: Map<Text, TestClient>,
   runbook: Text,
+  values: Values = web_log,  // These two are what that runbook is opened with.
+  reason: Text? = none,
 }
 
 fn add_agent(senior: TestClient, host: Str) -> TestClient {
@@ -348,27 +353,43 @@ fn set_up() -> Site {
   Site { olga, ann: add_person(olga, "ann"), bo: add_person(olga, "bo"), agents, runbook }
 }
 
-fn opening(runbook: Str, hosts: [Str]) -> Text {
-  values = json.object().put("unit", "web").put("log", "/var/log/web")
-  json.object().put("runbook", runbook).put("hosts", hosts).object("values", values).finish()
+// The body of a POST /elevations.
+fn opening(
+  runbook: Str,
+  hosts: [Str],
+  values: Values = Map(),
+  reason: Str? = none,
+  minutes: Int? = none,
+) -> Text {
+  var body = json.object().put("runbook", runbook).put("hosts", hosts)
+  if not values.is_empty() { body = body.put("values", values) }
+  if reason is some(text) { body = body.put("reason", text) }
+  if minutes is some(count) { body = body.put("minutes", count) }
+  body.finish()
 }
 
-// Opens an elevation of Ann's, and returns its id.
-fn Site.open(self, hosts: [Str]) -> Text {
-  @ann.post("/elevations", opening(@runbook, hosts)).text_at("id")
+// Opens an elevation, and returns its id. By default it's Ann's, and of the site's runbook. A
+// runbook that's given has to need no values and no reason.
+fn Site.open(
+  self,
+  hosts: [Str],
+  runbook: Str? = none,
+  by: TestClient? = none,
+  minutes: Int? = none,
+) -> Text {
+  body = match runbook {
+    some(other) => opening(other, hosts, minutes: minutes)
+    none => opening(@runbook, hosts, @values, @reason, minutes)
+  }
+
+  opened = (by else @ann).post("/elevations", body)
+  expect opened.status() == 201
+  opened.text_at("id")
 }
 
 // Publishes a runbook that has no blanks, and returns its id.
 fn Site.publish(self, steps: Str, limits: Str = `"max_hosts_at_once":1`) -> Text {
   @olga.post("/runbooks", `{"title":"Repair","steps":[` + steps + "]," + limits + `}`).text_at("id")
-}
-
-// Opens an elevation of a runbook that has no blanks, and returns its id.
-fn open_as(person: TestClient, runbook: Str, hosts: [Str]) -> Text {
-  body = json.object().put("runbook", runbook).put("hosts", hosts).finish()
-  opened = person.post("/elevations", body)
-  expect opened.status() == 201
-  opened.text_at("id")
 }
 
 test "an elevation shows its first command to its holder and senior staff" with scenarios {
@@ -391,7 +412,7 @@ test "an elevation shows every step and undo, filled in and quoted as it would r
     site = set_up()
     written = one_step(`/bin/sh -c "rm '/x/{name}'" ""`, undo: `/bin/echo "{name} is back"`)
     runbook = site.olga.post("/runbooks", written).text_at("id")
-    wanted = `{"runbook":"ID","hosts":["a"],"values":{"name":"a"}}`.replace("ID", runbook)
+    wanted = opening(runbook, ["a"], Map.of_pairs([("name", "a")]))
     id = site.ann.post("/elevations", wanted).text_at("id")
     shown = site.olga.get("/elevations/{id}")
     expect shown.text_at("steps.0.command") == shown.text_at("hosts.0.available.0.command")
@@ -409,7 +430,7 @@ test "an elevation shows every step and undo, filled in and quoted as it would r
 test "an elevation needs enrolled hosts, well-typed values and a current runbook" with scenarios {
   with_server(() => {
     site = set_up()
-    body = opening(site.runbook, ["a"])
+    body = opening(site.runbook, ["a"], web_log)
     for (right, wrong, field) in [
       (`["a"]`, `["a","d"]`, "hosts"),
       (`["a"]`, `["a","a"]`, "hosts"),
@@ -440,7 +461,7 @@ test "an allowance is one person's for one day, and only stops them opening more
     // An elevation of this takes just over 4 MiB, so seven fit in a day.
     steps = List.filled(42, json.object().put("command", "/x" + " a".repeat(2_000)).finish())
     wordy = rotate_log.replace(`"steps": [`, `"steps": [` + steps.join(",") + ",")
-    body = opening(site.olga.post("/runbooks", wordy).text_at("id"), ["a"])
+    body = opening(site.olga.post("/runbooks", wordy).text_at("id"), ["a"], web_log)
     statuses = tasks.map_index(8, _ => site.ann.post("/elevations", body).status())
     expect statuses.sorted() == List.filled(7, 201) + [403]
 
@@ -553,7 +574,8 @@ test "an elevation is for one person on its own hosts, and only agents ask" with
     expect site.refusal(id, "b", stop) == "no_elevation"
     expect site.refusal("other", "a", stop) == "no_elevation"
     expect site.ann.post("/agent/runs", asking(id, stop)).status() == 401
-    expect site.agents["a"].post("/elevations", opening(site.runbook, ["a"])).status() == 401
+    expect site.agents["a"].post("/elevations", opening(site.runbook, ["a"], web_log)).status()
+      == 401
   })
 }
 
@@ -650,8 +672,7 @@ test "once a runbook is withdrawn, only the hosts that have begun go on" with sc
 test "an elevation expires, and a command that was running can still be reported" with scenarios {
   with_server(() => {
     site = set_up()
-    body = opening(site.runbook, ["a", "b"]).replace(`"hosts"`, `"minutes":10,"hosts"`)
-    id = site.ann.post("/elevations", body).text_at("id")
+    id = site.open(["a", "b"], minutes: 10)
     wait(10m - 5s)
     allowed = site.ask(id, "a", stop)
     wait(5s)
@@ -717,7 +738,7 @@ test "a removed person's elevations end, even if their name is used again" with 
   with_server(() => {
     site = set_up()
     cy = add_person(site.olga, "cy")
-    id = cy.post("/elevations", opening(site.runbook, ["a"])).text_at("id")
+    id = site.open(["a"], by: cy)
     anns = site.open(["a"])
     site.remove("cy")
     new_cy = add_person(site.olga, "cy")
@@ -792,7 +813,7 @@ test "a host can't be aborted once its elevation is closed, and can still be fin
   with_server(() => {
     site = set_up()
     runbook = site.publish(`{"command":"/bin/a","max_runs":2,"undo":{"command":"/bin/b"}}`)
-    id = open_as(site.ann, runbook, ["a"])
+    id = site.open(["a"], runbook)
     site.run(id, "a", ["/bin/a"])
     expect site.ann.post("/elevations/{id}/close", "").status() == 200
 
@@ -812,7 +833,7 @@ test "however an elevation ends, aborting a host at any stage gets 409 and chang
     for host in ["d", "e", "f", "g"] { site.agents[host] = add_agent(site.olga, host) }
     hosts = ["a", "b", "c", "d", "e", "f", "g"]
     step = `{"command":"/bin/a","max_runs":2,"undo":{"command":"/bin/b"}}`
-    id = open_as(site.ann, site.publish(step, `"max_hosts_at_once":7`), hosts)
+    id = site.open(hosts, site.publish(step, `"max_hosts_at_once":7`))
     for host in ["b", "c", "c", "d"] { site.run(id, host, ["/bin/a"]) }
     expect site.olga.post("/elevations/{id}/hosts/d/release", "").status() == 200
     for host in ["e", "f", "g"] { site.run(id, host, ["/bin/a"], exit_code: 1) }
@@ -888,7 +909,7 @@ test "a failure under a limit of one stops every other host, even once it's undo
     expect site.ann.get("/runbooks/{runbook}").int_at("max_failures") == 1
     expect not site.is_halted(runbook)
 
-    id = open_as(site.ann, runbook, ["a", "b"])
+    id = site.open(["a", "b"], runbook)
     site.fail_wipe(id, "a")
     site.run(id, "a", ["/bin/start"])
     expect site.stages(id) == ["undone", "waiting"]
@@ -896,7 +917,7 @@ test "a failure under a limit of one stops every other host, even once it's undo
     expect site.refusal(id, "b", "/bin/wipe") == "not_available"
     expect site.bo.get("/runbooks").json_at("items.0.is_halted") == "true"
 
-    shown = site.bo.get("/elevations/{open_as(site.bo, runbook, ["c"])}")
+    shown = site.bo.get("/elevations/{site.open(["c"], runbook, by: site.bo)}")
     expect shown.json_at("hosts.0")
       == `{"host":"c","stage":"waiting","available":[],"blocked_by":"halted"}`
 
@@ -915,8 +936,8 @@ test "failures add up across elevations, and hosts that are partway go on" with 
     var site = set_up()
     site.agents["d"] = add_agent(site.olga, "d")
     runbook = site.publish(stop_and_wipe, `"max_hosts_at_once":3,"max_failures":2`)
-    anns = open_as(site.ann, runbook, ["a", "b"])
-    bos = open_as(site.bo, runbook, ["c", "d"])
+    anns = site.open(["a", "b"], runbook)
+    bos = site.open(["c", "d"], runbook, by: site.bo)
     site.fail_wipe(anns, "a")
     expect not site.is_halted(runbook)
     site.run(anns, "b", ["/bin/stop"])
@@ -925,7 +946,7 @@ test "failures add up across elevations, and hosts that are partway go on" with 
 
     // These would otherwise get too_many_hosts and already_partway.
     expect site.refusal(bos, "d", "/bin/stop", "bo") == "halted"
-    expect site.refusal(open_as(site.ann, runbook, ["b"]), "b", "/bin/stop") == "halted"
+    expect site.refusal(site.open(["b"], runbook), "b", "/bin/stop") == "halted"
 
     site.run(anns, "b", ["/bin/wipe"])
     expect site.stages(anns) == ["undoing", "repaired"]
@@ -943,7 +964,7 @@ test "a failed step counts once however late it's reported, and undos and aborts
   with_server(() => {
     site = set_up()
     runbook = site.publish(stop_and_wipe, `"max_hosts_at_once":5,"max_failures":2`)
-    id = open_as(site.ann, runbook, ["a", "b", "c"])
+    id = site.open(["a", "b", "c"], runbook)
     site.run(id, "a", ["/bin/stop"])
     failed = site.ask(id, "a", "/bin/wipe")
     for _ in 0..2 { expect site.report("a", failed, 1).status() == 200 }
@@ -964,7 +985,7 @@ test "senior staff resume a runbook, which gives a failed host no steps back" wi
   with_server(() => {
     site = set_up()
     runbook = site.publish(stop_and_wipe)
-    id = open_as(site.ann, runbook, ["a", "b", "c"])
+    id = site.open(["a", "b", "c"], runbook)
     site.run(id, "a", ["/bin/stop"])
     failed = site.ask(id, "a", "/bin/wipe")
     expect site.report("a", failed, 1).status() == 200
@@ -988,7 +1009,7 @@ test "resuming a runbook that isn't halted starts its count again" with scenario
   with_server(() => {
     site = set_up()
     runbook = site.publish(stop_and_wipe, `"max_hosts_at_once":3,"max_failures":2`)
-    id = open_as(site.ann, runbook, ["a", "b", "c"])
+    id = site.open(["a", "b", "c"], runbook)
     site.fail_wipe(id, "a")
     site.resume(runbook)
     site.fail_wipe(id, "b")
@@ -1012,30 +1033,16 @@ const stop_unit: Str = `
   }
   `
 
+const nginx: Values = Map.of_pairs([("unit", "nginx")])
 const stop_nginx: Str = "/bin/stop nginx"
 
 fn set_up_needing(approvals: Int, max_wait_minutes: Int = 1_440) -> Site {
-  var site = set_up()
+  site = set_up()
   terms = "\"approvals_needed\": {approvals}, \"max_wait_minutes\": {max_wait_minutes},"
   published = site.olga.post("/runbooks", stop_unit.replace(`"steps"`, terms + `"steps"`))
   expect published.int_at("approvals_needed") == approvals
   expect published.int_at("max_wait_minutes") == max_wait_minutes
-  site.runbook = published.text_at("id")
-  site
-}
-
-fn request_body(runbook: Str, host: Str, reason: Str? = "disk full", minutes: Int? = none) -> Text {
-  var body = json.object().put("runbook", runbook).put("hosts", [host][..])
-  if reason is some(text) { body = body.put("reason", text) }
-  if minutes is some(count) { body = body.put("minutes", count) }
-  body.object("values", json.object().put("unit", "nginx")).finish()
-}
-
-// Asks for an elevation of stop_unit, and returns its id.
-fn Site.request(self, person: TestClient, host: Str = "a", minutes: Int? = none) -> Text {
-  asked = person.post("/elevations", request_body(@runbook, host, minutes: minutes))
-  expect asked.status() == 201
-  asked.text_at("id")
+  Site { ..site, runbook: published.text_at("id"), values: nginx, reason: "disk full" }
 }
 
 fn Site.shown(self, id: Str) -> Reply { @olga.get("/elevations/{id}") }
@@ -1066,7 +1073,8 @@ fn pending_ids(person: TestClient) -> List<Text> {
 test "a pending elevation grants nothing and takes no place" with scenarios {
   with_server(() => {
     site = set_up_needing(1)
-    asked = site.ann.post("/elevations", request_body(site.runbook, "a", minutes: 10))
+    asked =
+      site.ann.post("/elevations", opening(site.runbook, ["a"], nginx, "disk full", minutes: 10))
     expect asked.status() == 201 and asked.text_at("status") == "pending"
     expect asked.json_at("is_open") == "false" and asked.json_at("expires_at") == "null"
     expect asked.int_at("minutes") == 10 and asked.text_at("reason") == "disk full"
@@ -1094,15 +1102,15 @@ test "a reason is always checked, and is required only where approval is" with s
     needed = each(0, 1)
     site = set_up_needing(needed)
     for reason in ["", "   ", "\u{3000}\n", "a".repeat(501), "é".repeat(251)] {
-      refused = site.ann.post("/elevations", request_body(site.runbook, "a", reason))
+      refused = site.ann.post("/elevations", opening(site.runbook, ["a"], nginx, reason))
       expect refused.status() == 400 and refused.text_at("field") == "reason"
     }
 
     longest = "é".repeat(250)
-    asked = site.ann.post("/elevations", request_body(site.runbook, "a", longest))
+    asked = site.ann.post("/elevations", opening(site.runbook, ["a"], nginx, longest))
     expect asked.text_at("reason") == longest
 
-    without = site.ann.post("/elevations", request_body(site.runbook, "a", reason: none))
+    without = site.ann.post("/elevations", opening(site.runbook, ["a"], nginx))
     if needed == 0 {
       expect without.text_at("status") == "open" and without.json_at("reason") == "null"
     } else {
@@ -1115,9 +1123,9 @@ test "a pending elevation ends for good if it's closed, waits too long or loses 
     with scenarios {
   with_server(() => {
     site = set_up_needing(1, max_wait_minutes: 90)
-    id = site.request(site.ann)
+    id = site.open(["a"])
     wait(90m - 5s)
-    bos = site.request(site.bo)
+    bos = site.open(["a"], by: site.bo)
     expect site.bo.post("/elevations/{id}/close", "").status() == 404
     expect site.status_of(id) == "pending"
 
@@ -1148,9 +1156,9 @@ test "a pending elevation ends for good if it's closed, waits too long or loses 
 test "the pending list has the usual order, pages and viewers" with scenarios {
   with_server(() => {
     site = set_up_needing(1)
-    (first, closed, bos) = (site.request(site.ann), site.request(site.ann), site.request(site.bo))
-    open = open_as(site.ann, site.publish(stop_and_wipe), ["a"])
-    last = site.request(site.ann)
+    (first, closed, bos) = (site.open(["a"]), site.open(["a"]), site.open(["a"], by: site.bo))
+    open = site.open(["a"], site.publish(stop_and_wipe))
+    last = site.open(["a"])
     _ = site.ann.post("/elevations/{closed}/close", "")
 
     expect pending_ids(site.olga) == [last, bos, first]
@@ -1200,7 +1208,7 @@ test "a senior sees what would run and approves it, for that elevation alone" wi
   with_server(() => {
     site = set_up_needing(1)
     (sam, sue) = (add_person(site.olga, "sam", :senior), add_person(site.olga, "sue", :senior))
-    id = site.request(site.ann, minutes: 10)
+    id = site.open(["a"], minutes: 10)
     expect pending_ids(site.ann) == [id] and pending_ids(sam) == [id]
     expect pending_ids(site.bo).is_empty()
 
@@ -1218,10 +1226,10 @@ test "a senior sees what would run and approves it, for that elevation alone" wi
     site.run(id, "a", [stop_nginx])
 
     for senior in [sam, sue] { expect_no_say(senior, id, 409, "not_pending") }
-    again = site.shown(site.request(site.ann, minutes: 10))
+    again = site.shown(site.open(["a"], minutes: 10))
     expect again.text_at("status") == "pending" and approvers(again).is_empty()
 
-    unreviewed = open_as(site.ann, site.publish(stop_and_wipe), ["a"])
+    unreviewed = site.open(["a"], site.publish(stop_and_wipe))
     expect_no_say(sam, unreviewed, 409, "not_pending")
   })
 }
@@ -1230,7 +1238,7 @@ test "approvals come from different senior staff, and never from the holder" wit
   with_server(() => {
     site = set_up_needing(2)
     (sam, sue) = (add_person(site.olga, "sam", :senior), add_person(site.olga, "sue", :senior))
-    id = site.request(sam)
+    id = site.open(["a"], by: sam)
     expect site.shown(id).int_at("minutes") == 60
     expect_no_say(sam, id, 403, "own_elevation")
     expect_no_say(site.ann, id, 403, "forbidden")
@@ -1249,7 +1257,7 @@ test "approvals come from different senior staff, and never from the holder" wit
     last = approve(site.olga, id)
     expect last.text_at("status") == "open" and approvers(last) == ["sue", "olga"]
     expect_no_say(sam, id, 403, "own_elevation")
-    expect_no_say(site.olga, site.request(site.olga), 403, "own_elevation")
+    expect_no_say(site.olga, site.open(["a"], by: site.olga), 403, "own_elevation")
 
     power_loss()
     start([])
@@ -1260,7 +1268,7 @@ test "approvals come from different senior staff, and never from the holder" wit
 test "an elevation's minutes run from its approval, and outlast its wait" with scenarios {
   with_server(() => {
     site = set_up_needing(1, max_wait_minutes: 1)
-    (first, second) = (site.request(site.ann, minutes: 1), site.request(site.ann, minutes: 1))
+    (first, second) = (site.open(["a"], minutes: 1), site.open(["a"], minutes: 1))
     wait(30s)
     expiry = approve(site.olga, first).text_at("expires_at")
     wait(40s)
@@ -1273,7 +1281,7 @@ test "an elevation's minutes run from its approval, and outlast its wait" with s
     expect site.refusal(first, "a", stop_nginx) == "ended"
     expect_no_say(site.olga, first, 409, "not_pending")
 
-    (closed, bos) = (site.request(site.ann), site.request(site.bo))
+    (closed, bos) = (site.open(["a"]), site.open(["a"], by: site.bo))
     _ = site.ann.post("/elevations/{closed}/close", "")
     site.remove("bo")
     expect site.status_of(closed) == "ended" and site.status_of(bos) == "ended"
@@ -1285,9 +1293,9 @@ test "approval lifts no halt, and is refused once the runbook is withdrawn" with
   with_server(() => {
     site = set_up_needing(1)
     sam = add_person(site.olga, "sam", :senior)
-    anns = site.request(site.ann)
+    anns = site.open(["a"])
     _ = approve(sam, anns)
-    (first, second) = (site.request(site.bo, "b"), site.request(site.bo, "b"))
+    (first, second) = (site.open(["b"], by: site.bo), site.open(["b"], by: site.bo))
     site.run(anns, "a", [stop_nginx], exit_code: 1)
     expect site.is_halted(site.runbook)
     expect site.shown(first).text_at("hosts.0.blocked_by") == "not_approved"
@@ -1308,7 +1316,7 @@ test "one denial ends an elevation for good, whoever has approved" with scenario
   with_server(() => {
     site = set_up_needing(2)
     (sam, sue) = (add_person(site.olga, "sam", :senior), add_person(site.olga, "sue", :senior))
-    id = site.request(site.ann)
+    id = site.open(["a"])
     _ = approve(sam, id)
     path = "/elevations/{id}"
     for refused in [
@@ -1345,7 +1353,7 @@ test "a demotion drops a pending approval for good, and an open elevation keeps 
   with_server(() => {
     site = set_up_needing(2)
     (sam, sue) = (add_person(site.olga, "sam", :senior), add_person(site.olga, "sue", :senior))
-    id = site.request(site.ann)
+    id = site.open(["a"])
     _ = approve(sam, id)
     expect set_role(site.olga, site.person_path("sam"), :administrator).status() == 200
     expect set_role(site.olga, site.person_path("sam"), :senior).status() == 200
@@ -1366,10 +1374,10 @@ test "only someone who stops being senior staff loses approvals, and only pendin
   with_server(() => {
     site = set_up_needing(3, max_wait_minutes: 2)
     seniors = [add_person(site.olga, "sam", :senior), add_person(site.olga, "sue", :senior)]
-    late = site.request(site.ann)
+    late = site.open(["a"])
     wait(1m)
-    (closed, denied) = (site.request(site.ann), site.request(site.ann))
-    (anns, bos) = (site.request(site.ann), site.request(site.bo))
+    (closed, denied) = (site.open(["a"]), site.open(["a"]))
+    (anns, bos) = (site.open(["a"]), site.open(["a"], by: site.bo))
     for id in [late, closed, denied, anns, bos] {
       for senior in seniors { _ = approve(senior, id) }
     }
@@ -1394,7 +1402,7 @@ test "an owner removes another, whose elevations end and whose approvals are dro
   with_server(() => {
     site = set_up_needing(2)
     (otto, sam) = (add_person(site.olga, "otto", :owner), add_person(site.olga, "sam", :senior))
-    (ottos, anns) = (open_as(otto, site.publish(stop_and_wipe), ["a"]), site.request(site.ann))
+    (ottos, anns) = (site.open(["a"], site.publish(stop_and_wipe), by: otto), site.open(["a"]))
     expect approvers(approve(otto, anns)) == ["otto"]
 
     path = site.person_path("otto")
@@ -1424,7 +1432,7 @@ test "the first owner keeps her approval as a senior, and leaves nothing behind 
   with_server(() => {
     site = set_up_needing(2)
     (otto, path) = (add_person(site.olga, "otto", :owner), site.person_path("olga"))
-    id = site.request(site.ann)
+    id = site.open(["a"])
     _ = approve(site.olga, id)
     invited = site.olga.post("/people", `{"name":"cy"}`)
 
@@ -1510,9 +1518,9 @@ test "taking someone's rights away saves no more for having approved or held mor
     new_role: Role? = if is_removal { none } else { :administrator }
     costs = [("sue", 0), ("sam", 1)].map(((name, extra)) => {
       senior = add_person(site.olga, name, :senior)
-      for _ in 0..=extra * approved { _ = approve(senior, site.request(site.ann)) }
-      for _ in 0..=extra * held_open { _ = open_as(senior, runbook, ["a"]) }
-      for _ in 0..=extra * held_pending { _ = site.request(senior) }
+      for _ in 0..=extra * approved { _ = approve(senior, site.open(["a"])) }
+      for _ in 0..=extra * held_open { _ = site.open(["a"], runbook, by: senior) }
+      for _ in 0..=extra * held_pending { _ = site.open(["a"], by: senior) }
 
       (path, earlier) = (site.person_path(name), scenarios.stored_rows())
       expect set_role(site.olga, path, new_role).status() == if is_removal { 204 } else { 200 }
@@ -1528,7 +1536,7 @@ test "a dropped approval stays dropped however its elevation ends, and a kept on
   with_server(() => {
     site = set_up_needing(3, max_wait_minutes: 2)
     seniors = [add_person(site.olga, "sam", :senior), add_person(site.olga, "sue", :senior)]
-    id = site.request(site.ann)
+    id = site.open(["a"])
     for senior in seniors { _ = approve(senior, id) }
 
     expect set_role(site.olga, site.person_path("sam"), :administrator).status() == 200
@@ -1560,13 +1568,11 @@ fn expect_held(reply: Reply, holder: Str, elevation_status: Str = "open") {
   expect reply.text_at("holder") == holder and reply.text_at("opened_by") == "ann"
 }
 
-fn Site.open_stop_and_wipe(self) -> Text { open_as(@ann, @publish(stop_and_wipe), ["a", "b"]) }
-
 test "the new holder carries on where the last left off, and the last has no part in it"
     with scenarios {
   with_server(() => {
     site = set_up()
-    id = site.open_stop_and_wipe()
+    id = site.open(["a", "b"], site.publish(stop_and_wipe))
     path = "/elevations/{id}"
     site.run(id, "a", ["/bin/stop"])
     earlier = site.shown(id)
@@ -1602,7 +1608,7 @@ test "the new holder carries on where the last left off, and the last has no par
 test "a command from before a handover can be reported, and isn't granted again" with scenarios {
   with_server(() => {
     site = set_up()
-    id = site.open_stop_and_wipe()
+    id = site.open(["a", "b"], site.publish(stop_and_wipe))
     allowed = site.ask_with_key(id, "a", "/bin/stop", "k")
     expect_held(hand_over(add_person(site.olga, "sam", :senior), id, "bo"), "bo")
     expect_refusal(site.ask_with_key(id, "a", "/bin/stop", "k"), 409, "spent")
@@ -1619,7 +1625,7 @@ test "a command from before a handover can be reported, and isn't granted again"
 test "a retry is granted only while its user holds the elevation" with scenarios {
   with_server(() => {
     site = set_up()
-    id = site.open_stop_and_wipe()
+    id = site.open(["a", "b"], site.publish(stop_and_wipe))
     expect_held(hand_over(site.ann, id, "bo"), "bo")
     allowed = site.ask_with_key(id, "a", "/bin/stop", "k", "bo")
     for holder in ["bo", "ann", "bo"] {
@@ -1639,7 +1645,7 @@ test "removing its holder ends an elevation, and removing a former one doesn't" 
     (needed, live) = each((0, "open"), (1, "pending"))
     site = set_up_needing(needed)
     _ = add_person(site.olga, "cy")
-    id = site.request(site.ann)
+    id = site.open(["a"])
     expect_held(hand_over(site.ann, id, "bo"), "bo", live)
     expect_held(hand_over(site.bo, id, "cy"), "cy", live)
 
@@ -1659,7 +1665,7 @@ test "thousands of elevations end with their holder, and none if that's refused"
     site = set_up()
     (sam, sue) = (add_person(site.olga, "sam", :senior), add_person(site.olga, "sue", :senior))
     runbook = site.publish(stop_and_wipe)
-    ids = List.filled_by(10_001, _ => open_as(sam, runbook, ["a"]))
+    ids = List.filled_by(10_001, _ => site.open(["a"], runbook, by: sam))
     for (remover, answer, left) in [(sue, 403, "open"), (site.olga, 204, "ended")] {
       expect remover.delete(site.person_path("sam")).status() == answer
       for at in [0, 9_999, 10_000] { expect site.status_of(ids[at]) == left }
@@ -1674,7 +1680,7 @@ test "a handover is by the holder or a senior, to the exact name of someone who'
     _ = site.olga.post("/people", `{"name":"pat"}`)
     _ = add_person(site.olga, "cy")
     site.remove("cy")
-    id = site.open_stop_and_wipe()
+    id = site.open(["a", "b"], site.publish(stop_and_wipe))
     (path, earlier) = ("/elevations/{id}/handover", site.shown(id))
 
     expect hand_over(site.bo, id, "bo").status() == 404 and site.bo.post(path, `{}`).status() == 404
@@ -1696,7 +1702,7 @@ test "a name that's an email address can be handed an elevation" with scenarios 
     _ = add_person(olga, "pat@example.com")
     _ = enroll(olga, "a")
     runbook = olga.post("/runbooks", rotate_log).text_at("id")
-    id = olga.post("/elevations", opening(runbook, ["a"])).text_at("id")
+    id = olga.post("/elevations", opening(runbook, ["a"], web_log)).text_at("id")
     for name in ["pat@example.com", "olga@example.com"] {
       expect hand_over(olga, id, name).text_at("holder") == name
     }
@@ -1707,7 +1713,7 @@ test "an elevation that was denied or has ended isn't handed over" with scenario
   with_server(() => {
     (needed, ending) = each((0, "close"), (0, "wait"), (1, "close"), (1, "wait"), (1, "deny"))
     site = set_up_needing(needed, max_wait_minutes: 60)
-    id = site.request(site.ann)
+    id = site.open(["a"])
     match ending {
       "close" => _ = site.ann.post("/elevations/{id}/close", "")
       "deny" => _ = deny(site.olga, id)
@@ -1725,7 +1731,7 @@ test "a pending elevation is handed over, and still needs its approval" with sce
     site = set_up_needing(1)
     sam = add_person(site.olga, "sam", :senior)
     _ = add_person(site.olga, "cy")
-    id = site.request(site.ann)
+    id = site.open(["a"])
     expect_held(hand_over(site.ann, id, "bo"), "bo", "pending")
     expect pending_ids(site.bo) == [id] and pending_ids(site.ann).is_empty()
     expect site.refusal(id, "a", stop_nginx, "bo") == "not_approved"
@@ -1745,7 +1751,7 @@ test "nobody is handed an elevation that they approved, whatever has become of t
   with_server(() => {
     needed = each(1, 2)
     site = set_up_needing(needed)
-    id = site.request(site.ann)
+    id = site.open(["a"])
     _ = approve(add_person(site.olga, "sam", :senior), id)
     role = each(some(Role.senior), some(Role.administrator), none)
     changed = set_role(site.olga, site.person_path("sam"), role)
@@ -1768,7 +1774,7 @@ test "it's the present holder who can't decide on an elevation" with scenarios {
   with_server(() => {
     site = set_up_needing(1)
     (sam, sue) = (add_person(site.olga, "sam", :senior), add_person(site.olga, "sue", :senior))
-    id = site.request(sam)
+    id = site.open(["a"], by: sam)
     expect hand_over(sam, id, "sue").status() == 200
     expect_no_say(sue, id, 403, "own_elevation")
     expect approve(sam, id).text_at("status") == "open"
@@ -1838,8 +1844,7 @@ test "whatever its size, an opening or a grant is given again, and is saved once
     site = set_up()
     command = "/x" + "y".repeat(padding)
     runbook = site.publish(json.object().put("command", command).finish())
-    body =
-      json.object().put("runbook", runbook).put("hosts", ["a", "b", "c"][..host_count]).finish()
+    body = opening(runbook, ["a", "b", "c"][..host_count])
     ann = site.ann.with_header("idempotency-key", "k")
     opened = ann.post("/elevations", body)
     id = opened.text_at("id")
@@ -1864,7 +1869,8 @@ test "a retried opening gets its elevation as it stands, whatever has become of 
     site = set_up()
     (first_role, later_role, holder) = (each(Role.all), each(Role.all), each("ann", "bo"))
     expect set_role(site.olga, site.person_path("ann"), first_role).status() == 200
-    (ann, body) = (site.ann.with_header("idempotency-key", "k"), opening(site.runbook, ["a"]))
+    (ann, body) =
+      (site.ann.with_header("idempotency-key", "k"), opening(site.runbook, ["a"], web_log))
     id = ann.post("/elevations", body).text_at("id")
     _ = hand_over(site.olga, id, holder)
     expect set_role(site.olga, site.person_path("ann"), later_role).status() == 200
@@ -1877,7 +1883,7 @@ test "a retried opening gets its elevation as it stands, whatever has become of 
       expect retried.text_at("id") == id and retried.text_at("holder") == holder
     }
 
-    expect ann.post("/elevations", opening(site.runbook, ["b"])).status() == 409
+    expect ann.post("/elevations", opening(site.runbook, ["b"], web_log)).status() == 409
     expect ids_in(site.olga.get("/elevations")) == [id]
   })
 }
@@ -1887,7 +1893,8 @@ test "whatever fails, an opening that's sent twice at once and then again is mad
   set_time_limit(5m)
   with_server(() => {
     site = set_up()
-    (olga, body) = (site.olga.with_header("idempotency-key", "k"), opening(site.runbook, ["a"]))
+    (olga, body) =
+      (site.olga.with_header("idempotency-key", "k"), opening(site.runbook, ["a"], web_log))
     replies = simulate(() => tasks.map_index(2, _ => olga.post("/elevations", body)))
 
     id = olga.post("/elevations", body).text_at("id")
@@ -1902,7 +1909,7 @@ test "whatever fails, an opening that's sent twice at once and then again is mad
 test "an outcome can't be sent under its command's key" with scenarios {
   with_server(() => {
     site = set_up()
-    (id, agent) = (site.open_stop_and_wipe(), site.agents["a"])
+    (id, agent) = (site.open(["a", "b"], site.publish(stop_and_wipe)), site.agents["a"])
     allowed = site.ask_with_key(id, "a", "/bin/stop", "k")
     expect allowed.status() == 201
 
@@ -1916,7 +1923,7 @@ test "an outcome can't be sent under its command's key" with scenarios {
 test "a host's idempotency keys are forgotten when it's enrolled again" with scenarios {
   with_server(() => {
     var site = set_up()
-    id = open_as(site.ann, site.publish(`{"command":"/bin/look","max_runs":2}`), ["a"])
+    id = site.open(["a"], site.publish(`{"command":"/bin/look","max_runs":2}`))
     expect site.report("a", site.ask_with_key(id, "a", "/bin/look", "k"), 0).status() == 200
     expect_refusal(site.ask_with_key(id, "a", "/bin/look", "k"), 409, "spent")
 
@@ -1945,7 +1952,7 @@ test "a retried opening gets its elevation even once that's closed and its runbo
   with_server(() => {
     site = set_up()
     runbook = site.publish(stop_and_wipe)
-    body = json.object().put("runbook", runbook).put("hosts", ["a"][..]).finish()
+    body = opening(runbook, ["a"])
     ann = site.ann.with_header("idempotency-key", "k")
     id = ann.post("/elevations", body).text_at("id")
     expect site.ann.post("/elevations/{id}/close", "").status() == 200
@@ -1996,7 +2003,7 @@ test "an administrator's request saves nothing unless it changes something, and 
   with_server(() => {
     site = set_up_needing(1)
     repeatable = site.publish(`{"command":"/bin/look","max_runs":2}`)
-    id = if is_pending { site.request(site.ann) } else { open_as(site.ann, repeatable, ["a"]) }
+    id = if is_pending { site.open(["a"]) } else { site.open(["a"], repeatable) }
     if not is_pending { site.run(id, "a", ["/bin/look"]) }
 
     var done = List<(TestClient, Errand, Reply)>()
@@ -2048,8 +2055,8 @@ test "openings and repeated closes on a full disk don't cost a failed host its u
     site = set_up()
     (sam, id) = (add_person(site.olga, "sam", :senior), site.open(["a"]))
     site.run(id, "a", [stop], exit_code: 1)
-    body = opening(site.runbook, ["a"])
-    bos = site.bo.post("/elevations", body).text_at("id")
+    body = opening(site.runbook, ["a"], web_log)
+    bos = site.open(["a"], by: site.bo)
 
     run_short_of(:disk)
     expect site.ann.post("/elevations", body).status() == 507
@@ -2071,17 +2078,17 @@ const account_routes: List<Text> = ["POST /join", "POST /login", "POST /logout",
 // sends it. Those in the first list add new work, and those in the second wind work down.
 fn Site.every_write(self, senior: TestClient) -> (List<Call>, List<Call>) {
   runbook = @publish(stop_and_wipe, `"max_hosts_at_once":9`)
-  id = open_as(@ann, runbook, ["a", "b", "c"])
+  id = @open(["a", "b", "c"], runbook)
   @run(id, "a", ["/bin/stop"])
   running = @ask(id, "b", "/bin/stop").text_at("id")
-  repeating = open_as(@ann, @publish(`{"command":"/bin/look","max_runs":2}`), ["a"])
+  repeating = @open(["a"], @publish(`{"command":"/bin/look","max_runs":2}`))
   @run(repeating, "a", ["/bin/look"])
-  (approved, denied, path) = (@request(@ann), @request(@ann), "/elevations/{id}")
+  (approved, denied, path) = (@open(["a"]), @open(["a"]), "/elevations/{id}")
   _ = add_person(@olga, "sue", :senior)
   _ = add_person(@olga, "cy")
 
   adding = [
-    senior.new_request("POST", "/elevations", request_body(@runbook, "a")),
+    senior.new_request("POST", "/elevations", opening(@runbook, ["a"], nginx, "disk full")),
     senior.new_request("POST", "/runbooks", rotate_log),
     senior.new_request("POST", "/people", `{"name":"pat"}`),
     @agents["c"].new_request("POST", "/agent/runs", asking(id, "/bin/stop")),
@@ -2150,7 +2157,7 @@ test "work is added only by a person who is still signed in, in the role that it
     site = set_up()
     sam = add_person(site.olga, "sam", :senior)
     (path, body) = each(
-      ("/elevations", opening(site.runbook, ["a"])),
+      ("/elevations", opening(site.runbook, ["a"], web_log)),
       ("/runbooks", copy rotate_log),
       ("/people", `{"name":"pat"}`),
     )
@@ -2215,7 +2222,7 @@ test "elevations that were saved before approvals go on as they were" with scena
 
     runbook = ann.get("/runbooks/{listed.text_at("items.0.runbook")}")
     expect runbook.int_at("approvals_needed") == 0 and runbook.int_at("max_wait_minutes") == 1_440
-    opened = ann.post("/elevations", request_body(runbook.text_at("id"), "a", reason: none))
+    opened = ann.post("/elevations", opening(runbook.text_at("id"), ["a"], nginx))
     expect opened.text_at("status") == "open"
 
     wipe = asking(listed.text_at("items.0.id"), "/bin/wipe")
@@ -2242,7 +2249,7 @@ fn with_site_before_handovers(scene: fn(Site)) {
     ann = with_token("ann", "s_6282fbc2a532c90362d19b1052c03298")
     bo = with_token("bo", "s_fc7c647dede77e647682fff75f0430d0")
     runbook = olga.get("/elevations/{stopped_earlier}").text_at("runbook")
-    scene(Site { olga, ann, bo, agents, runbook })
+    scene(Site { olga, ann, bo, agents, runbook, values: Map() })
   })
 }
 
@@ -2503,7 +2510,7 @@ type ApprovalComparison {
 fn ApprovalComparison.new(needed: Needed) -> ApprovalComparison {
   site = set_up_needing(needed, max_wait_minutes: 2)
   clients = [site.olga] + ["sam", "sue", "sid"].map(name => add_person(site.olga, name, :senior))
-  ids = [site.ann, clients[1]].map(person => site.request(person, minutes: 1))
+  ids = [site.ann, clients[1]].map(person => site.open(["a"], by: person, minutes: 1))
   requests = ["ann", "sam"].map(holder => model.Request { holder, needed })
   ApprovalComparison { site, clients, ids, requests }
 }
@@ -2638,7 +2645,7 @@ test "failures that are each reported twice at once all count, and only once" wi
     site = set_up()
     hosts = ["a", "b", "c"]
     runbook = site.publish(stop_and_wipe, `"max_hosts_at_once":3`)
-    id = open_as(site.ann, runbook, hosts)
+    id = site.open(hosts, runbook)
     runs = hosts.map(host => site.ask(id, host, "/bin/stop"))
     statuses = simulate(only: [], () => {
       tasks.map_index(4, at => site.report(hosts[at % 2], runs[at % 2], 1).status())
@@ -2654,7 +2661,7 @@ test "a host that asks as the runbook halts either goes on to the end or doesn't
   with_server(() => {
     site = set_up()
     runbook = site.publish(stop_and_wipe, `"max_hosts_at_once":2,"max_failures":1`)
-    id = open_as(site.ann, runbook, ["a", "b"])
+    id = site.open(["a", "b"], runbook)
     failing = site.ask(id, "a", "/bin/stop")
     replies = simulate(only: [], () => tasks.map_index(2, at => {
       if at == 0 { site.report("a", failing, 1) } else { site.ask(id, "b", "/bin/stop") }
@@ -2674,7 +2681,7 @@ test "an elevation that's opened as its holder is removed doesn't outlive them" 
   with_server(() => {
     site = set_up()
     (cy, cys_path) = (add_person(site.olga, "cy"), site.person_path("cy"))
-    body = opening(site.runbook, ["a"])
+    body = opening(site.runbook, ["a"], web_log)
     replies = simulate(only: [], () => tasks.map_index(2, at => {
       if at == 0 { site.olga.delete(cys_path) } else { cy.post("/elevations", body) }
     }))
@@ -2694,7 +2701,7 @@ test "of three seniors who approve twice at once, two count" with scenarios {
       add_person(site.olga, "sam", :senior),
       add_person(site.olga, "sue", :senior),
     ]
-    id = site.request(site.ann)
+    id = site.open(["a"])
     replies = simulate(only: [], () => tasks.map_index(6, at => approve(seniors[at / 2], id)))
 
     expect replies.all(reply => reply.status() is 200 | 409)
@@ -2708,7 +2715,7 @@ test "the last approval races with a denial or a demotion, and just one comes fi
   with_server(() => {
     site = set_up_needing(2)
     (sam, sue) = (add_person(site.olga, "sam", :senior), add_person(site.olga, "sue", :senior))
-    id = site.request(site.ann)
+    id = site.open(["a"])
     _ = approve(sam, id)
     (is_denial, sams_path) = (each(true, false), site.person_path("sam"))
     statuses = simulate(only: [], () => tasks.map_index(2, at => {
@@ -2736,7 +2743,7 @@ test "an approval that's sent as its giver is demoted or removed doesn't outlast
   with_server(() => {
     site = set_up_needing(2)
     sam = add_person(site.olga, "sam", :senior)
-    (id, path, is_removal) = (site.request(site.ann), site.person_path("sam"), each(true, false))
+    (id, path, is_removal) = (site.open(["a"]), site.person_path("sam"), each(true, false))
     statuses = simulate(only: [], () => tasks.map_index(2, at => {
       if at == 0 { return approve(sam, id).status() }
       if is_removal { return site.olga.delete(path).status() }
@@ -2784,7 +2791,7 @@ test "a handover races with its receiver's approval or removal, and just one com
   with_server(() => {
     site = set_up_needing(1)
     sam = add_person(site.olga, "sam", :senior)
-    (id, path, is_removal) = (site.request(site.ann), site.person_path("sam"), each(true, false))
+    (id, path, is_removal) = (site.open(["a"]), site.person_path("sam"), each(true, false))
     statuses = simulate(only: [], () => tasks.map_index(2, at => {
       if at == 0 { return hand_over(site.ann, id, "sam").status() }
       if is_removal { site.olga.delete(path).status() } else { approve(sam, id).status() }
@@ -2858,7 +2865,7 @@ test "whatever fails, the last approval and the rights that it gives are saved t
   set_time_limit(5m)
   with_server(() => {
     site = set_up_needing(1)
-    id = site.request(site.ann)
+    id = site.open(["a"])
     reply = simulate(() => approve(site.olga, id))
 
     is_saved = approvers(site.shown(id)) == ["olga"]
@@ -2904,10 +2911,10 @@ test "another administrator or host can't tell that an elevation was opened" wit
     opened = worlds.secretly(
       owner: site.ann,
       outsiders: [site.bo, site.agents["b"], anonymous()],
-      () => site.ann.post("/elevations", opening(site.runbook, ["a"])),
+      () => site.ann.post("/elevations", opening(site.runbook, ["a"], web_log)),
     )
     site.pry_into(opened.text_at("id"))
-    _ = site.bo.post("/elevations", opening(site.runbook, ["a", "b"]))
+    _ = site.open(["a", "b"], by: site.bo)
     worlds.also_get(["/elevations?limit=1"])
   })
 }
@@ -2916,7 +2923,7 @@ test "sharing a runbook's limit doesn't show another's values or outcomes" with 
   set_time_limit(5m)
   two_worlds.run(with_server, worlds => {
     site = set_up()
-    _ = site.bo.post("/elevations", opening(site.runbook, ["a", "b"]))
+    _ = site.open(["a", "b"], by: site.bo)
     opened = worlds.secretly_either(
       owner: site.ann,
       outsiders: [site.bo, site.agents["b"], anonymous()],
@@ -2932,9 +2939,8 @@ test "a halt doesn't show whose elevation or which host failed" with scenarios {
   two_worlds.run(with_server, worlds => {
     var site = set_up()
     site.runbook = site.publish(stop_and_wipe)
-    bos = open_as(site.bo, site.runbook, ["a", "b", "c"])
-    (anns, olgas) =
-      (open_as(site.ann, site.runbook, ["a"]), open_as(site.olga, site.runbook, ["c"]))
+    bos = site.open(["a", "b", "c"], site.runbook, by: site.bo)
+    (anns, olgas) = (site.open(["a"], site.runbook), site.open(["c"], site.runbook, by: site.olga))
     _ = worlds.secretly_either(
       owner: site.olga,
       outsiders: [site.bo, site.agents["b"], anonymous()],
@@ -2950,8 +2956,8 @@ test "another administrator can't tell whether an elevation was approved or deni
   set_time_limit(5m)
   two_worlds.run(with_server, worlds => {
     site = set_up_needing(1)
-    id = site.request(site.ann)
-    _ = site.request(site.bo)
+    id = site.open(["a"])
+    _ = site.open(["a"], by: site.bo)
     _ = worlds.secretly_either(
       owner: site.olga,
       outsiders: [site.bo, site.agents["b"], anonymous()],
@@ -2967,7 +2973,7 @@ test "a former holder can't tell that an elevation was handed on" with scenarios
   set_time_limit(5m)
   two_worlds.run(with_server, worlds => {
     site = set_up()
-    id = site.bo.post("/elevations", opening(site.runbook, ["a"])).text_at("id")
+    id = site.open(["a"], by: site.bo)
     expect hand_over(site.bo, id, "ann").status() == 200
     _ = worlds.secretly(
       owner: site.olga,
@@ -2992,7 +2998,7 @@ fn Site.pry_into(self, id: Str) {
 }
 
 fn Site.open_and_stop(self, unit: Str, exit_code: Int) -> Reply {
-  opened = @ann.post("/elevations", opening(@runbook, ["a"]).replace("web", unit))
+  opened = @ann.post("/elevations", opening(@runbook, ["a"], web_log).replace("web", unit))
   @run(opened.text_at("id"), "a", ["/bin/stop {unit}"], exit_code)
   opened
 }
@@ -3026,7 +3032,7 @@ fn set_up_customer(name: Str) -> Customer {
   _ = hand_over(olga, id, name)
 
   risky = stop_unit.replace(`"steps"`, `"approvals_needed": 2, "steps"`)
-  request = request_body(olga.post("/runbooks", risky).text_at("id"), a)
+  request = opening(olga.post("/runbooks", risky).text_at("id"), [a], nginx, "disk full")
   _ = approve(olga, holder.post("/elevations", request).text_at("id"))
   _ = deny(olga, holder.post("/elevations", request).text_at("id"))
   _ = pending_ids(holder)
