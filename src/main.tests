@@ -1659,16 +1659,34 @@ test "removing its holder ends an elevation, and removing a former one doesn't" 
   })
 }
 
+// The most elevations of stop_and_wipe that one person may open in a day, at 2,578 bytes each. A
+// removal has to reach them all, although one change has limited time and room.
+const days_allowance = (32 << 20) / 2_578
+
+fn Site.count_with_status(self, wanted: Str) -> Int {
+  var count = 0, cursor = ""
+  loop {
+    page = json.parse(@olga.get("/elevations?limit=200&from={cursor}").body)
+    for item in page.at("items").items() {
+      if item.at("status").text() == wanted { count += 1 }
+    }
+
+    cursor = page.at("next").opt_text() else return count
+  }
+}
+
 test "thousands of elevations end with their holder, and none if that's refused" with scenarios {
   set_time_limit(5m)
   with_server(() => {
     site = set_up()
     (sam, sue) = (add_person(site.olga, "sam", :senior), add_person(site.olga, "sue", :senior))
     runbook = site.publish(stop_and_wipe)
-    ids = List.filled_by(10_001, _ => site.open(["a"], runbook, by: sam))
+    for _ in 0..days_allowance { _ = site.open(["a"], runbook, by: sam) }
+    expect_refusal(sam.post("/elevations", opening(runbook, ["a"])), 403, "over_allowance")
+
     for (remover, answer, left) in [(sue, 403, "open"), (site.olga, 204, "ended")] {
       expect remover.delete(site.person_path("sam")).status() == answer
-      for at in [0, 9_999, 10_000] { expect site.status_of(ids[at]) == left }
+      expect site.count_with_status(left) == days_allowance
     }
   })
 }
