@@ -1,4 +1,5 @@
-// These tests run the real server on a simulated network, disk and clock.
+// Runs the real server on a simulated network, disk and clock. The tests that do so are in scenes/,
+// with a file for each subject.
 import json
 import runtime
 import tasks
@@ -10,43 +11,22 @@ import server/scenarios {
   write_file,
 }
 import server/two_worlds
-import ./blanks { Values }
 import ./model
-
-fn with_server(scene: fn()) {
-  scenarios.run(main, settings: ["OWNER_NAME=olga", "OWNER_PASSWORD=olga password"], scene)
+import ./scenes/helpers {
+  Site, add_agent, add_person, approve, approvers, asking, count_changed, deny, enroll, expect_held,
+  expect_no_say, expect_refusal, hand_over, ids_in, join, log_in, move, move_back, nginx, one_step,
+  opening, pending_ids, restart, rotate_log, set_role, set_up, set_up_needing, status, stop,
+  stop_and_wipe, stop_nginx, stop_unit, web_log, with_token,
 }
 
-fn log_in(name: Str) -> TestClient {
-  as_user(name)
-    .with_login(anonymous().post("/login", "name={name}&password={name}+password", :form))
+pub fn with_server(scene: fn()) { with_first_owner("olga", scene) }
+
+pub fn with_first_owner(name: Str, scene: fn()) {
+  scenarios.run(main, settings: ["OWNER_NAME={name}", "OWNER_PASSWORD={name} password"], scene)
 }
 
-fn enroll(senior: TestClient, host: Str) -> Reply {
-  senior.post("/hosts", json.object().put("name", host).finish())
-}
-
-// Invites someone, who joins and logs in.
-fn add_person(senior: TestClient, name: Str, role: Role = :administrator) -> TestClient {
-  invited = senior.post("/people", json.object().put("name", name).finish())
-  expect join(invited, name).status() == 204
-  person = log_in(name)
-  if role is not :administrator {
-    expect set_role(senior, "/people/{invited.text_at("id")}", role).status() == 200
-  }
-
-  person
-}
-
-// Gives the person at this path a role, or removes them if there's none.
-fn set_role(sender: TestClient, path: Str, role: Role?) -> Reply {
-  new = role else return sender.delete(path)
-  sender.put("{path}/role", json.object().put("role", new.name).finish())
-}
-
-fn join(invited: Reply, name: Str) -> Reply {
-  anonymous().post("/join", "code={invited.text_at("code")}&password={name}+password", :form)
-}
+// The scene starts the server itself, with no first owner.
+pub fn with_stopped_server(scene: fn()) { scenarios.run(main, autostart: false, scene) }
 
 // ## People
 
@@ -201,22 +181,6 @@ test "an old session needs the password to enroll a host" with scenarios {
 
 // ## Runbooks
 
-const rotate_log: Str = `
-  {
-    "title": "Rotate a full log",
-    "blanks": {"unit": {"type": "name"}, "log": {"type": "path", "under": "/var/log"}},
-    "steps": [
-      {"command": "/bin/stop {unit}", "undo": {"command": "/bin/start {unit}", "max_runs": 2}},
-      {"command": "/bin/mv {log} {log}.old", "undo": {"command": "/bin/mv {log}.old {log}"}},
-      {"command": "/bin/start {unit}"},
-      {"command": "/bin/status {unit}", "max_runs": 2}
-    ],
-    "max_hosts_at_once": 2
-  }
-  `
-
-const web_log: Values = Map.of_pairs([("unit", "web"), ("log", "/var/log/web")])
-
 test "senior staff write and withdraw runbooks, and everyone reads them" with scenarios {
   with_server(() => {
     olga = log_in("olga")
@@ -276,15 +240,6 @@ test "a runbook is shown with its limit on failures, which defaults to that on h
   })
 }
 
-// A runbook with this one step, and the one blank `name`.
-fn one_step(command: Str, undo: Str = "/bin/true") -> Text {
-  step = json.object().put("command", command).object("undo", json.object().put("command", undo))
-  `{"title":"Remove","blanks":{"name":{"type":"name"}},"max_hosts_at_once":1,"steps":[STEP]}`.replace(
-    "STEP",
-    step.finish(),
-  )
-}
-
 test "a blank in single quotes is refused, since it wouldn't be filled" with scenarios {
   with_server(() => {
     olga = log_in("olga")
@@ -330,67 +285,6 @@ test "braces that are escaped with backslashes are literal, even around a blank'
 }
 
 // ## Elevations
-
-// Olga is the owner, Ann and Bo are administrators, and there are hosts a, b and c.
-type Site {
-  olga: TestClient,
-  ann: TestClient,
-  bo: TestClient,
-  agents: Map<Text, TestClient>,
-  runbook: Text,
-  values: Values = web_log,  // These two are what that runbook is opened with.
-  reason: Text? = none,
-}
-
-fn add_agent(senior: TestClient, host: Str) -> TestClient {
-  as_user(host).with_login(enroll(senior, host), token_at: "key")
-}
-
-fn set_up() -> Site {
-  olga = log_in("olga")
-  agents: Map<Text, TestClient> = Map.of(["a", "b", "c"], host => (host, add_agent(olga, host)))
-  runbook = olga.post("/runbooks", rotate_log).text_at("id")
-  Site { olga, ann: add_person(olga, "ann"), bo: add_person(olga, "bo"), agents, runbook }
-}
-
-// The body of a POST /elevations.
-fn opening(
-  runbook: Str,
-  hosts: [Str],
-  values: Values = Map(),
-  reason: Str? = none,
-  minutes: Int? = none,
-) -> Text {
-  var body = json.object().put("runbook", runbook).put("hosts", hosts)
-  if not values.is_empty() { body = body.put("values", values) }
-  if reason is some(text) { body = body.put("reason", text) }
-  if minutes is some(count) { body = body.put("minutes", count) }
-  body.finish()
-}
-
-// Opens an elevation, and returns its id. By default it's Ann's, and of the site's runbook. A
-// runbook that's given has to need no values and no reason.
-fn Site.open(
-  self,
-  hosts: [Str],
-  runbook: Str? = none,
-  by: TestClient? = none,
-  minutes: Int? = none,
-) -> Text {
-  body = match runbook {
-    some(other) => opening(other, hosts, minutes: minutes)
-    none => opening(@runbook, hosts, @values, @reason, minutes)
-  }
-
-  opened = (by else @ann).post("/elevations", body)
-  expect opened.status() == 201
-  opened.text_at("id")
-}
-
-// Publishes a runbook that has no blanks, and returns its id.
-fn Site.publish(self, steps: Str, limits: Str = `"max_hosts_at_once":1`) -> Text {
-  @olga.post("/runbooks", `{"title":"Repair","steps":[` + steps + "]," + limits + `}`).text_at("id")
-}
 
 test "an elevation shows its first command to its holder and senior staff" with scenarios {
   with_server(() => {
@@ -484,44 +378,6 @@ test "an allowance is one person's for one day, and only stops them opening more
 }
 
 // ## Running commands
-
-const stop: Str = "/bin/stop web"
-const move: Str = "/bin/mv /var/log/web /var/log/web.old"
-const move_back: Str = "/bin/mv /var/log/web.old /var/log/web"
-const restart: Str = "/bin/start web"
-const status: Str = "/bin/status web"
-
-fn asking(id: Str, command: Str, user: Str = "ann") -> Text {
-  json.object().put("elevation", id).put("user", user).put("command", command).finish()
-}
-
-fn Site.ask(self, id: Str, host: Str, command: Str, user: Str = "ann") -> Reply {
-  @agents[host].post("/agent/runs", asking(id, command, user))
-}
-
-fn Site.refusal(self, id: Str, host: Str, command: Str, user: Str = "ann") -> Text {
-  reply = @ask(id, host, command, user)
-  expect reply.status() == 403
-  reply.text_at("error")
-}
-
-fn Site.report(self, host: Str, allowed: Reply, exit_code: Int) -> Reply {
-  body = json.object().put("exit_code", exit_code).finish()
-  @agents[host].put("/agent/runs/{allowed.text_at("id")}/outcome", body)
-}
-
-// Runs commands that have to be allowed.
-fn Site.run(self, id: Str, host: Str, commands: [Str], exit_code: Int = 0, user: Str = "ann") {
-  for command in commands {
-    allowed = @ask(id, host, command, user)
-    expect allowed.status() == 201 and @report(host, allowed, exit_code).status() == 200
-  }
-}
-
-fn Site.stages(self, id: Str) -> List<Text> {
-  shown = @olga.get("/elevations/{id}")
-  List.filled_by(shown.int_at("hosts.size"), at => shown.text_at("hosts.{at}.stage"))
-}
 
 test "each host goes through the steps by itself, and its rights fall away" with scenarios {
   with_server(() => {
@@ -748,10 +604,6 @@ test "a removed person's elevations end, even if their name is used again" with 
   })
 }
 
-fn Site.ask_with_key(self, id: Str, host: Str, command: Str, key: Str, user: Str = "ann") -> Reply {
-  @agents[host].with_header("idempotency-key", key).post("/agent/runs", asking(id, command, user))
-}
-
 test "a retry gets the first grant, but only while that still holds" with scenarios {
   with_server(() => {
     site = set_up()
@@ -884,22 +736,9 @@ test "only senior staff release a host, which then has no rights" with scenarios
 
 // ## Halting
 
-const stop_and_wipe: Str =
-  `{"command":"/bin/stop","undo":{"command":"/bin/start"}},{"command":"/bin/wipe"}`
-
 fn Site.fail_wipe(self, id: Str, host: Str, user: Str = "ann") {
   @run(id, host, ["/bin/stop"], exit_code: 0, user)
   @run(id, host, ["/bin/wipe"], exit_code: 1, user)
-}
-
-fn Site.is_halted(self, runbook: Str) -> Bool {
-  @bo.get("/runbooks/{runbook}").json_at("is_halted") == "true"
-}
-
-fn Site.resume(self, runbook: Str) {
-  resumed = @olga.post("/runbooks/{runbook}/resume", "")
-  expect resumed.status() == 200 and resumed.json_at("is_halted") == "false"
-  expect resumed.text_at("id") == runbook
 }
 
 test "a failure under a limit of one stops every other host, even once it's undone" with scenarios {
@@ -1021,55 +860,6 @@ test "resuming a runbook that isn't halted starts its count again" with scenario
 
 // ## Waiting for approval
 
-const stop_unit: Str = `
-  {
-    "title": "Stop and wipe",
-    "blanks": {"unit": {"type": "name"}},
-    "steps": [
-      {"command": "/bin/stop {unit}", "undo": {"command": "/bin/start {unit}"}},
-      {"command": "/bin/wipe"}
-    ],
-    "max_hosts_at_once": 1
-  }
-  `
-
-const nginx: Values = Map.of_pairs([("unit", "nginx")])
-const stop_nginx: Str = "/bin/stop nginx"
-
-fn set_up_needing(approvals: Int, max_wait_minutes: Int = 1_440) -> Site {
-  site = set_up()
-  terms = "\"approvals_needed\": {approvals}, \"max_wait_minutes\": {max_wait_minutes},"
-  published = site.olga.post("/runbooks", stop_unit.replace(`"steps"`, terms + `"steps"`))
-  expect published.int_at("approvals_needed") == approvals
-  expect published.int_at("max_wait_minutes") == max_wait_minutes
-  Site { ..site, runbook: published.text_at("id"), values: nginx, reason: "disk full" }
-}
-
-fn Site.shown(self, id: Str) -> Reply { @olga.get("/elevations/{id}") }
-
-fn Site.status_of(self, id: Str) -> Text { @shown(id).text_at("status") }
-
-fn Site.person_path(self, name: Str) -> Text {
-  people = @olga.get("/people")
-  for at in 0..people.int_at("items.size") {
-    if people.text_at("items.{at}.name") == name {
-      return "/people/{people.text_at("items.{at}.id")}"
-    }
-  }
-
-  panic("nobody has that name")
-}
-
-fn Site.remove(self, name: Str) { expect @olga.delete(@person_path(name)).status() == 204 }
-
-fn ids_in(page: Reply) -> List<Text> {
-  List.filled_by(page.int_at("items.size"), at => page.text_at("items.{at}.id"))
-}
-
-fn pending_ids(person: TestClient) -> List<Text> {
-  ids_in(person.get("/elevations?status=pending"))
-}
-
 test "a pending elevation grants nothing and takes no place" with scenarios {
   with_server(() => {
     site = set_up_needing(1)
@@ -1180,28 +970,8 @@ test "the pending list has the usual order, pages and viewers" with scenarios {
 
 // ## Approving and denying
 
-fn approve(person: TestClient, id: Str) -> Reply { person.post("/elevations/{id}/approve", "") }
-
-fn deny(person: TestClient, id: Str, reason: Str = "wrong unit") -> Reply {
-  person.post("/elevations/{id}/deny", json.object().put("reason", reason).finish())
-}
-
-fn approvers(shown: Reply) -> List<Text> {
-  List.filled_by(shown.int_at("approvals.size"), at => shown.text_at("approvals.{at}.by"))
-}
-
 fn time_at(reply: Reply, path: Str) -> Moment {
   time.parse(reply.text_at(path)) else panic("that isn't a time")
-}
-
-fn expect_refusal(reply: Reply, http_status: Int, code: Str) {
-  expect reply.status() == http_status and reply.text_at("error") == code
-}
-
-// Approving and denying are both refused in this way.
-fn expect_no_say(person: TestClient, id: Str, http_status: Int, code: Str) {
-  expect_refusal(approve(person, id), http_status, code)
-  expect_refusal(deny(person, id), http_status, code)
 }
 
 test "a senior sees what would run and approves it, for that elevation alone" with scenarios {
@@ -1499,10 +1269,6 @@ test "of two owners who remove or demote each other at once, one is left" with s
 
 type Several = Int where 0 <= it <= 12
 
-fn count_changed(earlier: [StoredRow], later: [StoredRow]) -> Int {
-  earlier.count(row => not later.has(row)) + later.count(row => not earlier.has(row))
-}
-
 // A change has limited time and room, so work that grows with what someone has piled up would let
 // them keep their rights.
 test "taking someone's rights away saves no more for having approved or held more" (
@@ -1557,16 +1323,6 @@ test "a dropped approval stays dropped however its elevation ends, and a kept on
 }
 
 // ## Handing over
-
-fn hand_over(person: TestClient, id: Str, to: Str) -> Reply {
-  person.post("/elevations/{id}/handover", json.object().put("to", to).finish())
-}
-
-// The reply shows an elevation that Ann opened, with this holder and status.
-fn expect_held(reply: Reply, holder: Str, elevation_status: Str = "open") {
-  expect reply.status() == 200 and reply.text_at("status") == elevation_status
-  expect reply.text_at("holder") == holder and reply.text_at("opened_by") == "ann"
-}
 
 test "the new holder carries on where the last left off, and the last has no part in it"
     with scenarios {
@@ -1714,8 +1470,7 @@ test "a handover is by the holder or a senior, to the exact name of someone who'
 }
 
 test "a name that's an email address can be handed an elevation" with scenarios {
-  settings: List<Str> = ["OWNER_NAME=olga@example.com", "OWNER_PASSWORD=olga@example.com password"]
-  scenarios.run(main, settings: settings, () => {
+  with_first_owner("olga@example.com", () => {
     olga = log_in("olga@example.com")
     _ = add_person(olga, "pat@example.com")
     _ = enroll(olga, "a")
@@ -2209,10 +1964,6 @@ test "work is added only by a person who is still signed in, in the role that it
 // elevation, and opened another for 30 minutes, in which host a has run the first of two steps.
 const before_approvals = embed "testdata/before_approvals/"
 
-fn with_token(name: Str, token: Str) -> TestClient {
-  as_user(name).with_header("authorization", "Bearer {token}")
-}
-
 // Starts the server on these files, a minute after they were saved.
 fn start_on(files: [(Str, [u8])], saved_at: Str) {
   for (name, contents) in files { write_file("data/{name}", contents) }
@@ -2221,7 +1972,7 @@ fn start_on(files: [(Str, [u8])], saved_at: Str) {
 }
 
 test "elevations that were saved before approvals go on as they were" with scenarios {
-  scenarios.run(main, autostart: false, () => {
+  with_stopped_server(() => {
     start_on(before_approvals, "2027-01-08T03:41:23.814Z")
 
     ann = with_token("ann", "s_9f4e20f0df50527246c03b7c7b491441")
@@ -2256,7 +2007,7 @@ const stopped_earlier: Str = "06648775939df82dece2f3e7399a99b0"
 const approved_earlier: Str = "0664877593a5c9c3cceb9489b675c39f"
 
 fn with_site_before_handovers(scene: fn(Site)) {
-  scenarios.run(main, autostart: false, () => {
+  with_stopped_server(() => {
     start_on(before_handovers, "2027-01-08T04:33:36.238Z")
     agents: Map<Text, TestClient> = Map.of_pairs([
       ("a", with_token("a", "key_51c114400df87fe4a4ab2d3ad311d044")),
