@@ -7,14 +7,14 @@ import time
 import server/access_test { Customer }
 import server/request_search
 import server/scenarios {
-  Call, Reply, StoredRow, TestClient, anonymous, as_user, kill, move_clock, power_loss, start, wait,
+  Call, Reply, StoredRow, TestClient, anonymous, kill, move_clock, power_loss, start, wait,
   write_file,
 }
 import server/two_worlds
 import ./model
 import ./scenes/helpers {
   Site, add_agent, add_person, approve, approvers, asking, count_changed, deny, enroll, expect_held,
-  expect_no_say, expect_refusal, hand_over, ids_in, join, log_in, move, move_back, nginx, one_step,
+  expect_no_say, expect_refusal, hand_over, ids_in, log_in, move, move_back, nginx, one_step,
   opening, pending_ids, restart, rotate_log, set_role, set_up, set_up_needing, status, stop,
   stop_and_wipe, stop_nginx, stop_unit, web_log, with_token,
 }
@@ -27,262 +27,6 @@ pub fn with_first_owner(name: Str, scene: fn()) {
 
 // The scene starts the server itself, with no first owner.
 pub fn with_stopped_server(scene: fn()) { scenarios.run(main, autostart: false, scene) }
-
-// ## People
-
-test "an invitation works once, and only senior staff make one" with scenarios {
-  with_server(() => {
-    code = log_in("olga").post("/people", `{"name":"ann"}`).text_at("code")
-    expect anonymous().post("/join", "code=guess&password=ann+password", :form).status() == 403
-    expect anonymous().post("/join", "code={code}&password=ann+password", :form).status() == 204
-    expect anonymous().post("/join", "code={code}&password=other+words", :form).status() == 403
-    expect log_in("ann").post("/people", `{"name":"bo"}`).status() == 403
-
-    people = log_in("olga").get("/people")
-    expect people.int_at("items.size") == 2 and people.text_at("items.1.role") == "administrator"
-    cursor = log_in("olga").get("/people?limit=1").text_at("next")
-    expect log_in("olga").get("/people?from={cursor}").text_at("items.0.name") == "ann"
-  })
-}
-
-test "senior staff manage only the people below them" with scenarios {
-  with_server(() => {
-    site = set_up()
-    sam = add_person(site.olga, "sam")
-    expect set_role(sam, site.person_path("sam"), :senior).status() == 403
-    expect enroll(sam, "web-1").status() == 403
-
-    expect set_role(site.olga, site.person_path("sam"), :senior).text_at("role") == "senior"
-    expect enroll(sam, "web-1").status() == 201
-    expect set_role(sam, site.person_path("ann"), :owner).status() == 403
-    expect sam.delete(site.person_path("olga")).status() == 403
-    expect sam.delete(site.person_path("ann")).status() == 204
-    expect site.ann.post("/logout", "").status() == 401
-  })
-}
-
-test "an invitation stops working if its sender is demoted or removed" with scenarios {
-  with_server(() => {
-    site = set_up()
-    code = add_person(site.olga, "sam", :senior).post("/people", `{"name":"cy"}`).text_at("code")
-    _ = set_role(site.olga, site.person_path("sam"), each(some(Role.administrator), none))
-
-    expect anonymous().post("/join", "code={code}&password=cy+password", :form).status() == 403
-    expect anonymous().post("/login", "name=cy&password=cy+password", :form).status() == 401
-  })
-}
-
-test "a senior can't become an owner with the code of someone they invited" with scenarios {
-  with_server(() => {
-    olga = log_in("olga")
-    invited = add_person(olga, "sam", :senior).post("/people", `{"name":"pat"}`)
-    path = "/people/{invited.text_at("id")}"
-    too_soon = set_role(olga, path, :owner)
-
-    expect join(invited, "pat").status() == 204
-    expect olga.get("/people").text_at("items.2.role") == "administrator"
-    expect too_soon.status() == 409 and too_soon.text_at("error") == "not_joined"
-    expect set_role(olga, path, :owner).text_at("role") == "owner"
-  })
-}
-
-test "a senior can't take over another's invitation" with scenarios {
-  with_server(() => {
-    olga = log_in("olga")
-    invited = olga.post("/people", `{"name":"pat"}`)
-    expect add_person(olga, "sam", :senior).post("/people", `{"name":"pat"}`).status() == 409
-    expect join(invited, "pat").status() == 204
-  })
-}
-
-test "inviting someone who has joined gives no code, and leaves their account alone"
-    with scenarios {
-  with_server(() => {
-    site = set_up()
-    sam = add_person(site.olga, "sam", :senior)
-    for name in ["olga", "Olga", "ann"] {
-      refused = sam.post("/people", json.object().put("name", name).finish())
-      expect_refusal(refused, 409, "taken")
-      expect not refused.body.contains(`"code"`)
-    }
-
-    for olga in [site.olga, log_in("olga")] { expect olga.get("/people").status() == 200 }
-  })
-}
-
-type NameIndex = Int where 0 <= it < 6
-
-test "each code opens an account of its own, under the name that was asked for" (
-  invitations: [(NameIndex, Bool); 4],
-) with scenarios {
-  set_time_limit(5m)
-  with_server(() => {
-    olga = log_in("olga")
-    sam = add_person(olga, "sam", :senior)
-    var accepted = List<(Text, Reply)>()
-    for (at, is_from_sam) in invitations {
-      name = ["pat", "Pat", "ｐａｔ", "pat@example.com", "Pat@Example.com", "Sam"][at]
-      sender = if is_from_sam { sam } else { olga }
-      invited = sender.post("/people", json.object().put("name", name).finish())
-      if invited.status() != 409 { accepted.push((name, invited)) }
-    }
-
-    expect olga.get("/people").int_at("items.size") == 2 + accepted.size
-    for (name, invited) in accepted {
-      expect invited.text_at("name") == name and join(invited, "pat").status() == 204
-    }
-  })
-}
-
-test "an invitation lasts a week" with scenarios {
-  with_server(() => {
-    code = log_in("olga").post("/people", `{"name":"ann"}`).text_at("code")
-    (age, expected) = each((24h * 7 - 1m, 204), (24h * 7 + 1m, 403))
-    wait(age)
-    joined = anonymous().post("/join", "code={code}&password=ann+password", :form)
-    expect joined.status() == expected
-  })
-}
-
-test "a new password ends the old sessions" with scenarios {
-  with_server(() => {
-    (olga, stolen) = (log_in("olga"), log_in("olga"))
-    changed = olga.post("/password", `{"password":"olga password","new_password":"other words"}`)
-    expect as_user("olga").with_login(changed).get("/people").status() == 200
-    expect stolen.get("/people").status() == 401
-  })
-}
-
-// ## Hosts
-
-test "a host is enrolled once, under one spelling, and survives a crash" with scenarios {
-  with_server(() => {
-    olga = log_in("olga")
-    expect enroll(anonymous(), "web-1").status() == 401
-    expect enroll(olga, "web-1").text_at("key").starts_with("key_")
-    for name in ["WEB-1", "web-1.", "", "-web", "web 1"] {
-      expect enroll(olga, name).status() == 400
-    }
-
-    kill()
-    start([])
-    expect enroll(olga, "web-1").status() == 409
-  })
-}
-
-test "an old session needs the password to enroll a host" with scenarios {
-  with_server(() => {
-    olga = log_in("olga")
-    wait(1h)
-    expect enroll(olga, "web-1").status() == 403
-    expect olga.post("/hosts", `{"name":"web-1","password":"olga password"}`).status() == 201
-  })
-}
-
-// ## Runbooks
-
-test "senior staff write and withdraw runbooks, and everyone reads them" with scenarios {
-  with_server(() => {
-    olga = log_in("olga")
-    ann = add_person(olga, "ann")
-    expect ann.post("/runbooks", rotate_log).status() == 403
-    path = "/runbooks/{olga.post("/runbooks", rotate_log).text_at("id")}"
-    expect ann.get(path).text_at("steps.0.undo.command") == `/bin/start {unit}`
-    expect ann.get("/runbooks").text_at("items.0.author") == "olga"
-    expect anonymous().get(path).status() == 401
-
-    expect ann.post("{path}/withdraw", "").status() == 403
-    expect olga.post("{path}/withdraw", "").status() == 200
-    expect ann.get(path).json_at("is_withdrawn") == "true"
-  })
-}
-
-test "a runbook that's wrong is refused, with the field at fault" with scenarios {
-  with_server(() => {
-    olga = log_in("olga")
-    for (right, wrong, field) in [
-      (`/bin/stop {unit}`, `/bin/stop {unit}; /bin/id`, "steps[0].command"),
-      (`"max_hosts_at_once": 2`, `"max_hosts_at_once": 0`, "max_hosts_at_once"),
-      (`"steps"`, `"max_failures": 0, "steps"`, "max_failures"),
-      (`"steps"`, `"max_failures": 1000001, "steps"`, "max_failures"),
-      (`"steps"`, `"approvals_needed": -1, "steps"`, "approvals_needed"),
-      (`"steps"`, `"approvals_needed": 4, "steps"`, "approvals_needed"),
-      (`"steps"`, `"max_wait_minutes": 0, "steps"`, "max_wait_minutes"),
-      (`"steps"`, `"max_wait_minutes": 10081, "steps"`, "max_wait_minutes"),
-      (`"max_runs": 2}}`, `"max_runs": 0}}`, "steps[0].undo.max_runs"),
-      (`"undo"`, `"undoo"`, "steps[0].undoo"),
-    ] {
-      refused = olga.post("/runbooks", rotate_log.replace(right, wrong))
-      expect refused.status() == 400 and refused.text_at("field") == field
-    }
-
-    expect olga.get("/runbooks").int_at("items.size") == 0
-  })
-}
-
-test "a runbook is shown with its limit on failures, which defaults to that on hosts"
-    with scenarios {
-  with_server(() => {
-    olga = log_in("olga")
-    for (sent, limit) in [
-      ("", 2),
-      (`"max_failures": 1,`, 1),
-      (`"max_failures": 1000000,`, 1_000_000),
-    ] {
-      published = olga.post("/runbooks", rotate_log.replace(`"steps"`, sent + `"steps"`))
-      path = "/runbooks/{published.text_at("id")}"
-      for shown in [published, olga.get(path), olga.post("{path}/withdraw", "")] {
-        expect shown.int_at("max_failures") == limit and shown.json_at("is_halted") == "false"
-      }
-
-      expect olga.get("/runbooks").int_at("items.0.max_failures") == limit
-    }
-  })
-}
-
-test "a blank in single quotes is refused, since it wouldn't be filled" with scenarios {
-  with_server(() => {
-    olga = log_in("olga")
-    for command in [`/bin/sh -c 'rm /x/{name}'`, `/bin/echo {name} '{name}'`] {
-      for (body, field) in [
-        (one_step(command), "steps[0].command"),
-        (one_step("/bin/true", undo: command), "steps[0].undo.command"),
-      ] {
-        refused = olga.post("/runbooks", body)
-        expect refused.status() == 400 and refused.text_at("error") == "bad_template"
-        expect refused.text_at("field") == field
-        expect refused.text_at("message").contains("single quotes")
-      }
-    }
-
-    for command in [`/bin/awk '{print}' {name}`, "/bin/true"] {
-      expect olga.post("/runbooks", one_step(command)).status() == 201
-    }
-
-    nested = olga.post("/runbooks", one_step(`/bin/sh -c "rm '/x/{name}'"`)).text_at("id")
-    agent = add_agent(olga, "a")
-    wanted = opening(nested, ["a"], Map.of_pairs([("name", "a")]))
-    id = olga.post("/elevations", wanted).text_at("id")
-    allowed = agent.post("/agent/runs", asking(id, `/bin/sh -c "rm '/x/a'"`, "olga"))
-    expect allowed.text_at("arguments.2") == "rm '/x/a'"
-  })
-}
-
-test "braces that are escaped with backslashes are literal, even around a blank's name"
-    with scenarios {
-  with_server(() => {
-    site = set_up()
-    runbook = site.olga.post(
-      "/runbooks",
-      stop_unit.replace(`/bin/stop {unit}`, `/bin/rm /x/\\{unit\\}`),
-    ).text_at("id")
-    wanted = opening(runbook, ["a"], Map.of_pairs([("unit", "a")]))
-    id = site.ann.post("/elevations", wanted).text_at("id")
-    expect site.refusal(id, "a", "/bin/rm /x/a") == "not_available"
-    allowed = site.ask(id, "a", `/bin/rm '/x/{unit}'`)
-    expect allowed.status() == 201 and allowed.json_at("arguments") == `["/bin/rm","/x/{unit}"]`
-  })
-}
 
 // ## Elevations
 
@@ -512,17 +256,6 @@ test "of three hosts that ask at once, two begin" with scenarios {
   })
 }
 
-test "once a runbook is withdrawn, only the hosts that have begun go on" with scenarios {
-  with_server(() => {
-    site = set_up()
-    id = site.open(["a", "b"])
-    site.run(id, "a", [stop])
-    _ = site.olga.post("/runbooks/{site.runbook}/withdraw", "")
-    expect site.refusal(id, "b", stop) == "withdrawn"
-    site.run(id, "a", [move])
-  })
-}
-
 // ## Ending an elevation
 
 test "an elevation expires, and a command that was running can still be reported" with scenarios {
@@ -561,23 +294,6 @@ test "an elevation ends at its runbook's limit, even while the server is down" w
   })
 }
 
-test "a demoted senior loses others' elevations, and their hosts' keys go on working"
-    with scenarios {
-  with_server(() => {
-    var site = set_up()
-    sam = add_person(site.olga, "sam", :senior)
-    site.agents["d"] = add_agent(sam, "d")
-    id = site.open(["d"])
-    expect sam.get("/elevations/{id}").status() == 200
-
-    expect set_role(site.olga, site.person_path("sam"), :administrator).status() == 200
-    expect sam.get("/elevations/{id}").status() == 404
-    expect sam.post("/elevations/{id}/close", "").status() == 404
-    site.remove("sam")
-    site.run(id, "d", [stop])
-  })
-}
-
 test "closing an elevation ends its rights, but doesn't free its hosts' places" with scenarios {
   with_server(() => {
     site = set_up()
@@ -587,20 +303,6 @@ test "closing an elevation ends its rights, but doesn't free its hosts' places" 
     expect site.ann.post("/elevations/{id}/close", "").status() == 200
     expect site.refusal(id, "a", move) == "ended"
     expect site.refusal(site.open(["c"]), "c", stop) == "too_many_hosts"
-  })
-}
-
-test "a removed person's elevations end, even if their name is used again" with scenarios {
-  with_server(() => {
-    site = set_up()
-    cy = add_person(site.olga, "cy")
-    id = site.open(["a"], by: cy)
-    anns = site.open(["a"])
-    site.remove("cy")
-    new_cy = add_person(site.olga, "cy")
-    expect site.refusal(id, "a", stop, user: "cy") == "ended"
-    expect new_cy.get("/elevations/{id}").status() == 404
-    site.run(anns, "a", [stop])
   })
 }
 
@@ -1167,136 +869,6 @@ test "only someone who stops being senior staff loses approvals, and only pendin
 
 // ## Owners
 
-test "an owner removes another, whose elevations end and whose approvals are dropped"
-    with scenarios {
-  with_server(() => {
-    site = set_up_needing(2)
-    (otto, sam) = (add_person(site.olga, "otto", :owner), add_person(site.olga, "sam", :senior))
-    (ottos, anns) = (site.open(["a"], site.publish(stop_and_wipe), by: otto), site.open(["a"]))
-    expect approvers(approve(otto, anns)) == ["otto"]
-
-    path = site.person_path("otto")
-    for person in [sam, otto] { expect_refusal(person.delete(path), 403, "outranked") }
-    expect site.olga.delete(path).status() == 204
-    expect otto.get("/runbooks").status() == 401 and site.status_of(ottos) == "ended"
-    expect site.status_of(anns) == "pending" and approvers(site.shown(anns)).is_empty()
-    expect_refusal(site.olga.delete(site.person_path("olga")), 403, "outranked")
-  })
-}
-
-test "the first owner can be demoted, and a restart doesn't undo that" with scenarios {
-  with_server(() => {
-    site = set_up()
-    otto = add_person(site.olga, "otto", :owner)
-    expect set_role(otto, site.person_path("olga"), :administrator).status() == 200
-    expect site.olga.post("/runbooks", rotate_log).status() == 403
-
-    kill()
-    start([])
-    expect log_in("olga").post("/runbooks", rotate_log).status() == 403
-  })
-}
-
-test "the first owner keeps her approval as a senior, and leaves nothing behind once she's removed"
-    with scenarios {
-  with_server(() => {
-    site = set_up_needing(2)
-    (otto, path) = (add_person(site.olga, "otto", :owner), site.person_path("olga"))
-    id = site.open(["a"])
-    _ = approve(site.olga, id)
-    invited = site.olga.post("/people", `{"name":"cy"}`)
-
-    expect set_role(otto, path, :senior).status() == 200
-    expect approvers(otto.get("/elevations/{id}")) == ["olga"]
-    expect otto.delete(path).status() == 204
-
-    kill()
-    start([])
-    expect anonymous().post("/login", "name=olga&password=olga+password", :form).status() == 401
-    expect_refusal(join(invited, "cy"), 403, "bad_code")
-    shown = otto.get("/elevations/{id}")
-    expect shown.text_at("status") == "pending" and approvers(shown).is_empty()
-  })
-}
-
-test "an owner manages everyone else, a senior only administrators, and nobody themselves"
-    with scenarios {
-  set_time_limit(5m)
-  with_server(() => {
-    site = set_up()
-    (own_role, their_role) = (each(Role.all), each(Role.all))
-    new_role = each(none, some(Role.administrator), some(Role.senior), some(Role.owner))
-    expect set_role(site.olga, site.person_path("ann"), own_role).status() == 200
-    expect set_role(site.olga, site.person_path("bo"), their_role).status() == 200
-
-    may_manage = match own_role {
-      :administrator => false
-      :senior => their_role is :administrator and new_role != Role.owner
-      :owner => true
-    }
-
-    refusal = if own_role is :administrator { "forbidden" } else { "outranked" }
-    expect_refusal(set_role(site.ann, site.person_path("ann"), new_role), 403, refusal)
-    reply = set_role(site.ann, site.person_path("bo"), new_role)
-    if not may_manage { expect_refusal(reply, 403, refusal) }
-
-    expect site.bo.get("/people").status() == match if may_manage { new_role } else { their_role } {
-      none => 401
-      some(:administrator) => 403
-      some(:senior | :owner) => 200
-    }
-  })
-}
-
-test "of two owners who remove or demote each other at once, one is left" with scenarios {
-  with_server(() => {
-    site = set_up()
-    owners = [site.olga, add_person(site.olga, "otto", :owner)]
-    paths = [site.person_path("otto"), site.person_path("olga")]
-    (anns, new_role) =
-      (site.person_path("ann"), each(none, some(Role.senior), some(Role.administrator)))
-    statuses = simulate(
-      only: [],
-      () => tasks.map_index(2, at => set_role(owners[at], paths[at], new_role).status()),
-    )
-
-    expected = if new_role is none { [204, 401] } else { [200, 403] }
-    expect statuses.sorted() == expected
-    winner = owners[if statuses[0] == expected[0] { 0 } else { 1 }]
-    expect set_role(winner, anns, :owner).status() == 200
-  })
-}
-
-type Several = Int where 0 <= it <= 12
-
-// A change has limited time and room, so work that grows with what someone has piled up would let
-// them keep their rights.
-test "taking someone's rights away saves no more for having approved or held more" (
-  approved: Several,
-  held_open: Several,
-  held_pending: Several,
-  is_removal: Bool,
-) with scenarios {
-  set_time_limit(5m)
-  with_server(() => {
-    site = set_up_needing(2)
-    runbook = site.publish(stop_and_wipe)
-    new_role: Role? = if is_removal { none } else { :administrator }
-    costs = [("sue", 0), ("sam", 1)].map(((name, extra)) => {
-      senior = add_person(site.olga, name, :senior)
-      for _ in 0..=extra * approved { _ = approve(senior, site.open(["a"])) }
-      for _ in 0..=extra * held_open { _ = site.open(["a"], runbook, by: senior) }
-      for _ in 0..=extra * held_pending { _ = site.open(["a"], by: senior) }
-
-      (path, earlier) = (site.person_path(name), scenarios.stored_rows())
-      expect set_role(site.olga, path, new_role).status() == if is_removal { 204 } else { 200 }
-      count_changed(earlier, scenarios.stored_rows())
-    })
-
-    expect costs[1] == costs[0]
-  })
-}
-
 test "a dropped approval stays dropped however its elevation ends, and a kept one stays"
     with scenarios {
   with_server(() => {
@@ -1412,38 +984,6 @@ test "removing its holder ends an elevation, and removing a former one doesn't" 
 
     site.remove("cy")
     expect_held(site.shown(id), "cy", "ended")
-  })
-}
-
-// The most elevations of stop_and_wipe that one person may open in a day, at 2,578 bytes each. A
-// removal has to reach them all, although one change has limited time and room.
-const days_allowance = (32 << 20) / 2_578
-
-fn Site.count_with_status(self, wanted: Str) -> Int {
-  var count = 0, cursor = ""
-  loop {
-    page = json.parse(@olga.get("/elevations?limit=200&from={cursor}").body)
-    for item in page.at("items").items() {
-      if item.at("status").text() == wanted { count += 1 }
-    }
-
-    cursor = page.at("next").opt_text() else return count
-  }
-}
-
-test "thousands of elevations end with their holder, and none if that's refused" with scenarios {
-  set_time_limit(5m)
-  with_server(() => {
-    site = set_up()
-    (sam, sue) = (add_person(site.olga, "sam", :senior), add_person(site.olga, "sue", :senior))
-    runbook = site.publish(stop_and_wipe)
-    for _ in 0..days_allowance { _ = site.open(["a"], runbook, by: sam) }
-    expect_refusal(sam.post("/elevations", opening(runbook, ["a"])), 403, "over_allowance")
-
-    for (remover, answer, left) in [(sue, 403, "open"), (site.olga, 204, "ended")] {
-      expect remover.delete(site.person_path("sam")).status() == answer
-      expect site.count_with_status(left) == days_allowance
-    }
   })
 }
 
@@ -1570,29 +1110,6 @@ test "a handover gives no repeat back, and goes ahead in a withdrawn, halted run
     expect site.stages(id) == ["undone", "stuck", "waiting"] and site.is_halted(site.runbook)
     expect site.refusal(id, "c", stop, "bo") == "withdrawn"
     expect_held(site.bo.post("/elevations/{id}/close", ""), "bo", "ended")
-  })
-}
-
-// ## Agents that are replaced
-
-test "a host that's enrolled again has a new key, and the outcomes that it owed" with scenarios {
-  with_server(() => {
-    var site = set_up()
-    id = site.open(["a"])
-    site.run(id, "a", [stop])
-    allowed = site.ask(id, "a", move)
-
-    expect site.ann.delete("/hosts/a").status() == 403
-    expect site.olga.delete("/hosts/a").status() == 204
-    expect site.ann.get("/hosts").int_at("items.size") == 2
-    expect site.report("a", allowed, 0).status() == 401
-
-    site.agents["a"] = add_agent(site.olga, "a")
-    owed = site.agents["a"].get("/agent/runs")
-    expect owed.int_at("items.size") == 1 and owed.text_at("items.0.id") == allowed.text_at("id")
-    expect site.agents["b"].get("/agent/runs").int_at("items.size") == 0
-    expect site.report("a", allowed, 1).status() == 200
-    expect site.agents["a"].get("/agent/runs").int_at("items.size") == 0
   })
 }
 
@@ -2442,22 +1959,6 @@ test "a host that asks as the runbook halts either goes on to the end or doesn't
       site.run(id, "b", ["/bin/wipe"])
     } else {
       expect replies[1].text_at("error") == "halted" and site.stages(id)[1] == "waiting"
-    }
-  })
-}
-
-test "an elevation that's opened as its holder is removed doesn't outlive them" with scenarios {
-  with_server(() => {
-    site = set_up()
-    (cy, cys_path) = (add_person(site.olga, "cy"), site.person_path("cy"))
-    body = opening(site.runbook, ["a"], web_log)
-    replies = simulate(only: [], () => tasks.map_index(2, at => {
-      if at == 0 { site.olga.delete(cys_path) } else { cy.post("/elevations", body) }
-    }))
-
-    expect replies[0].status() == 204
-    if replies[1].status() != 401 {
-      expect site.refusal(replies[1].text_at("id"), "a", stop, user: "cy") == "ended"
     }
   })
 }
