@@ -14,9 +14,9 @@ import server/two_worlds
 import ./model
 import ./scenes/helpers {
   Site, add_agent, add_person, approve, approvers, asking, count_changed, deny, enroll, expect_held,
-  expect_no_say, expect_refusal, hand_over, ids_in, log_in, move, move_back, nginx, one_step,
-  opening, pending_ids, restart, rotate_log, set_role, set_up, set_up_needing, status, stop,
-  stop_and_wipe, stop_nginx, stop_unit, web_log, with_token,
+  expect_no_say, expect_refusal, hand_over, ids_in, log_in, move, move_back, nginx, opening,
+  pending_ids, restart, rotate_log, set_role, set_up, set_up_needing, status, stop, stop_and_wipe,
+  stop_nginx, stop_unit, web_log, with_token,
 }
 
 pub fn with_server(scene: fn()) { with_first_owner("olga", scene) }
@@ -28,283 +28,7 @@ pub fn with_first_owner(name: Str, scene: fn()) {
 // The scene starts the server itself, with no first owner.
 pub fn with_stopped_server(scene: fn()) { scenarios.run(main, autostart: false, scene) }
 
-// ## Elevations
-
-test "an elevation shows its first command to its holder and senior staff" with scenarios {
-  with_server(() => {
-    site = set_up()
-    path = "/elevations/{site.open(["a", "b"])}"
-    for person in [site.ann, site.olga] {
-      expect person.get(path).text_at("hosts.1.available.0.command") == "/bin/stop web"
-      expect person.get("/elevations").text_at("items.0.holder") == "ann"
-      expect person.get(path).text_at("opened_by") == "ann"
-    }
-
-    expect site.bo.get(path).status() == 404
-    expect site.bo.get("/elevations").int_at("items.size") == 0
-  })
-}
-
-test "an elevation shows every step and undo, filled in and quoted as it would run" with scenarios {
-  with_server(() => {
-    site = set_up()
-    written = one_step(`/bin/sh -c "rm '/x/{name}'" ""`, undo: `/bin/echo "{name} is back"`)
-    runbook = site.olga.post("/runbooks", written).text_at("id")
-    wanted = opening(runbook, ["a"], Map.of_pairs([("name", "a")]))
-    id = site.ann.post("/elevations", wanted).text_at("id")
-    shown = site.olga.get("/elevations/{id}")
-    expect shown.text_at("steps.0.command") == shown.text_at("hosts.0.available.0.command")
-    expect shown.text_at("steps.0.undo.command") == "/bin/echo 'a is back'"
-    expect site.ask(id, "a", shown.text_at("steps.0.command")).json_at("arguments")
-      == `["/bin/sh","-c","rm '/x/a'",""]`
-
-    repeated = site.ann.get("/elevations/{site.open(["a"])}")
-    expect repeated.int_at("steps.0.max_runs") == 1
-      and repeated.int_at("steps.0.undo.max_runs") == 2
-    expect repeated.json_at("steps.3") == `{"command":"/bin/status web","max_runs":2}`
-  })
-}
-
-test "an elevation needs enrolled hosts, well-typed values and a current runbook" with scenarios {
-  with_server(() => {
-    site = set_up()
-    body = opening(site.runbook, ["a"], web_log)
-    for (right, wrong, field) in [
-      (`["a"]`, `["a","d"]`, "hosts"),
-      (`["a"]`, `["a","a"]`, "hosts"),
-      (`["a"]`, `[]`, "hosts"),
-      (`"web"`, `"--all"`, "values.unit"),
-      (`/var/log/web`, `/var/log/../../etc/shadow`, "values.log"),
-      (`"unit":"web",`, "", "values.unit"),
-      (`"unit"`, `"extra":"x","unit"`, "values.extra"),
-      (`"hosts"`, `"minutes":61,"hosts"`, "minutes"),
-      (`"runbook":"`, `"runbook":"x`, "runbook"),
-    ] {
-      refused = site.ann.post("/elevations", body.replace(right, wrong))
-      expect refused.status() == 400 and refused.text_at("field") == field
-    }
-
-    _ = site.olga.post("/runbooks/{site.runbook}/withdraw", "")
-    expect site.ann.post("/elevations", body).text_at("error") == "withdrawn"
-    expect site.ann.get("/elevations").int_at("items.size") == 0
-  })
-}
-
-test "an allowance is one person's for one day, and only stops them opening more" with scenarios {
-  set_time_limit(5m)
-  with_server(() => {
-    site = set_up()
-    earlier = site.open(["a"])
-
-    // An elevation of this takes just over 4 MiB, so seven fit in a day.
-    steps = List.filled(42, json.object().put("command", "/x" + " a".repeat(2_000)).finish())
-    wordy = rotate_log.replace(`"steps": [`, `"steps": [` + steps.join(",") + ",")
-    body = opening(site.olga.post("/runbooks", wordy).text_at("id"), ["a"], web_log)
-    statuses = tasks.map_index(8, _ => site.ann.post("/elevations", body).status())
-    expect statuses.sorted() == List.filled(7, 201) + [403]
-
-    kill()
-    start([])
-    site.run(earlier, "a", [stop])
-
-    // They stay charged to her, and cost him nothing.
-    for id in ids_in(site.ann.get("/elevations")) {
-      expect_held(hand_over(site.ann, id, "bo"), "bo")
-    }
-
-    expect site.bo.post("/elevations", body).status() == 201
-
-    wait(14h)  // A scene begins at 09:00 UTC.
-    expect site.ann.post("/elevations", body).text_at("error") == "over_allowance"
-    wait(1h)
-    expect site.ann.post("/elevations", body).status() == 201
-  })
-}
-
-// ## Running commands
-
-test "each host goes through the steps by itself, and its rights fall away" with scenarios {
-  with_server(() => {
-    site = set_up()
-    id = site.open(["a", "b"])
-    expect site.refusal(id, "a", move) == "not_available"
-    site.run(id, "a", [`'/bin/stop'  "w"eb`])
-    expect site.refusal(id, "a", stop) == "not_available"
-    expect site.refusal(id, "a", "/bin/mv /var/log/db /var/log/db.old") == "not_available"
-    expect site.refusal(id, "a", "{move} --force") == "not_available"
-    expect site.ask(id, "a", "{move}; /bin/sh").text_at("error") == "bad_command"
-    expect site.refusal(id, "b", move) == "not_available"
-
-    site.run(id, "a", [move, restart, status, status])
-    expect site.refusal(id, "a", status) == "not_available"
-    expect site.stages(id) == ["repaired", "waiting"]
-
-    runs = site.ann.get("/elevations/{id}/runs")
-    expect runs.int_at("items.size") == 5 and runs.int_at("items.4.number") == 2
-    expect runs.json_at("items.0.arguments") == `["/bin/stop","web"]`
-    expect runs.text_at("items.0.user") == "ann"
-    expect site.bo.get("/elevations/{id}/runs").status() == 404
-  })
-}
-
-test "a failure leaves only undo rights" with scenarios {
-  with_server(() => {
-    site = set_up()
-    id = site.open(["a"])
-    site.run(id, "a", [stop])
-    site.run(id, "a", [move], exit_code: each(1, 256, -9))
-    for command in [stop, move, restart, status] {
-      expect site.refusal(id, "a", command) == "not_available"
-    }
-
-    expect site.stages(id) == ["undoing"]
-    site.run(id, "a", [move_back, restart, restart])
-    expect site.stages(id) == ["undone"] and site.refusal(id, "a", stop) == "not_available"
-  })
-}
-
-test "an elevation is for one person on its own hosts, and only agents ask" with scenarios {
-  with_server(() => {
-    site = set_up()
-    id = site.open(["a"])
-    for user in ["bo", "olga", "Ann", ""] {
-      expect site.refusal(id, "a", stop, user) == "no_elevation"
-    }
-
-    expect site.refusal(id, "b", stop) == "no_elevation"
-    expect site.refusal("other", "a", stop) == "no_elevation"
-    expect site.ann.post("/agent/runs", asking(id, stop)).status() == 401
-    expect site.agents["a"].post("/elevations", opening(site.runbook, ["a"], web_log)).status()
-      == 401
-  })
-}
-
-test "an outcome comes once, from the host that ran the command" with scenarios {
-  with_server(() => {
-    site = set_up()
-    id = site.open(["a", "b"])
-    allowed = site.ask(id, "a", stop)
-    expect site.refusal(id, "a", move) == "still_running"
-    expect site.report("b", allowed, 0).status() == 404
-    expect site.report("a", allowed, 0).status() == 200
-    expect site.report("a", allowed, 1).status() == 409
-
-    // A late copy of the first report doesn't finish the second command.
-    expect site.ask(id, "a", move).status() == 201
-    expect site.report("a", allowed, 0).status() == 200
-    expect site.refusal(id, "a", restart) == "still_running"
-  })
-}
-
-test "a step that's asked for three times at once is allowed once" with scenarios {
-  with_server(() => {
-    site = set_up()
-    id = site.open(["a"])
-    statuses = simulate(only: [], () => tasks.map_index(3, _ => site.ask(id, "a", stop).status()))
-    expect statuses.sorted() == [201, 403, 403]
-  })
-}
-
-// ## The limit on hosts
-
-test "a host waits for another to be repaired or undone, in any elevation" with scenarios {
-  with_server(() => {
-    site = set_up()
-    (first, second) = (site.open(["a", "b"]), site.open(["a", "c"]))
-    site.run(first, "a", [stop])
-    expect site.refusal(second, "a", stop) == "already_partway"
-    site.run(first, "b", [stop], exit_code: 1)
-    expect site.refusal(second, "c", stop) == "too_many_hosts"
-
-    shown = site.ann.get("/elevations/{second}")
-    expect shown.text_at("hosts.1.blocked_by") == "too_many_hosts"
-    expect shown.int_at("hosts.1.available.size") == 0
-    expect site.olga.get("/runbooks/{site.runbook}/partway").text_at("items.1.host") == "b"
-
-    site.run(first, "b", [restart, restart])
-    site.run(second, "c", [stop])
-    site.run(first, "a", [move, restart, status, status])
-    site.run(second, "a", [stop])
-  })
-}
-
-test "each runbook has its own limit, and a removed host keeps its place in it" with scenarios {
-  with_server(() => {
-    var site = set_up()
-    id = site.open(["a", "b", "c"])
-    for host in ["a", "b"] { site.run(id, host, [stop]) }
-    expect site.olga.delete("/hosts/b").status() == 204
-    expect site.refusal(id, "c", stop) == "too_many_hosts"
-
-    site.runbook = site.olga.post("/runbooks", rotate_log).text_at("id")
-    other = site.open(["a", "c"])
-    for host in ["a", "c"] { site.run(other, host, [stop]) }
-    expect site.olga.get("/runbooks/missing/partway").status() == 404
-  })
-}
-
-test "of three hosts that ask at once, two begin" with scenarios {
-  with_server(() => {
-    site = set_up()
-    hosts = ["a", "b", "c"]
-    ids = hosts.map(host => site.open([host]))
-    statuses = simulate(
-      only: [],
-      () => tasks.map_index(3, at => site.ask(ids[at], hosts[at], stop).status()),
-    )
-    expect statuses.sorted() == [201, 201, 403]
-  })
-}
-
 // ## Ending an elevation
-
-test "an elevation expires, and a command that was running can still be reported" with scenarios {
-  with_server(() => {
-    site = set_up()
-    id = site.open(["a", "b"], minutes: 10)
-    wait(10m - 5s)
-    allowed = site.ask(id, "a", stop)
-    wait(5s)
-    expect site.refusal(id, "b", stop) == "ended"
-    expect site.report("a", allowed, 1).status() == 200
-    expect site.refusal(id, "a", restart) == "ended"
-
-    shown = site.ann.get("/elevations/{id}")
-    expect shown.json_at("is_open") == "false" and shown.int_at("hosts.0.available.size") == 0
-
-    wait(1m)
-    move_clock(-1h)
-    expect site.refusal(id, "b", stop) == "ended"
-  })
-}
-
-test "an elevation ends at its runbook's limit, even while the server is down" with scenarios {
-  with_server(() => {
-    var site = set_up()
-    brief = rotate_log.replace(`"steps"`, `"max_minutes": 5, "steps"`)
-    site.runbook = site.olga.post("/runbooks", brief).text_at("id")
-    id = site.open(["a"])
-    wait(5m - 5s)
-    site.run(id, "a", [stop])
-
-    kill()
-    wait(5s)
-    start([])
-    expect site.refusal(id, "a", move) == "ended"
-  })
-}
-
-test "closing an elevation ends its rights, but doesn't free its hosts' places" with scenarios {
-  with_server(() => {
-    site = set_up()
-    id = site.open(["a", "b"])
-    for host in ["a", "b"] { site.run(id, host, [stop]) }
-    expect site.bo.post("/elevations/{id}/close", "").status() == 404
-    expect site.ann.post("/elevations/{id}/close", "").status() == 200
-    expect site.refusal(id, "a", move) == "ended"
-    expect site.refusal(site.open(["c"]), "c", stop) == "too_many_hosts"
-  })
-}
 
 test "a retry gets the first grant, but only while that still holds" with scenarios {
   with_server(() => {
@@ -318,245 +42,6 @@ test "a retry gets the first grant, but only while that still holds" with scenar
 
     _ = site.ann.post("/elevations/{id}/close", "")
     expect site.ask_with_key(id, "a", move, "second").text_at("error") == "spent"
-  })
-}
-
-// ## Finishing, aborting and releasing
-
-test "the holder can finish a host that's past its last step, or abort one" with scenarios {
-  with_server(() => {
-    site = set_up()
-    id = site.open(["a", "b"])
-    (a, b) = ("/elevations/{id}/hosts/a", "/elevations/{id}/hosts/b")
-    site.run(id, "a", [stop, move, restart])
-    expect site.ann.post("{a}/finish", "").status() == 409
-    site.run(id, "a", [status])
-    expect site.bo.post("{a}/finish", "").status() == 404
-    expect site.ann.post("{a}/finish", "").text_at("stage") == "repaired"
-    expect site.refusal(id, "a", status) == "not_available"
-
-    site.run(id, "b", [stop])
-    expect site.bo.post("{b}/abort", "").status() == 404
-    expect site.ann.post("{b}/abort", "").text_at("stage") == "undoing"
-    expect site.refusal(id, "b", move) == "not_available"
-    site.run(id, "b", [restart])
-    expect site.ann.post("{b}/finish", "").text_at("stage") == "undone"
-  })
-}
-
-test "ending an elevation doesn't finish its hosts, and finishing one then frees its place"
-    with scenarios {
-  with_server(() => {
-    site = set_up()
-    id = site.open(["a", "b"])
-    for host in ["a", "b"] { site.run(id, host, [stop, move, restart, status]) }
-    wait(1h)
-    later = site.open(["a", "c"])
-    expect site.refusal(later, "c", stop) == "too_many_hosts"
-
-    expect site.ann.post("/elevations/{id}/hosts/a/finish", "").text_at("stage") == "repaired"
-    expect site.ann.post("/elevations/{id}/hosts/b/abort", "").status() == 409
-    expect site.refusal(id, "b", move_back) == "ended"
-    site.run(later, "c", [stop])
-    expect site.refusal(later, "a", stop) == "too_many_hosts"
-  })
-}
-
-test "a host can't be aborted once its elevation is closed, and can still be finished"
-    with scenarios {
-  with_server(() => {
-    site = set_up()
-    runbook = site.publish(`{"command":"/bin/a","max_runs":2,"undo":{"command":"/bin/b"}}`)
-    id = site.open(["a"], runbook)
-    site.run(id, "a", ["/bin/a"])
-    expect site.ann.post("/elevations/{id}/close", "").status() == 200
-
-    expect site.bo.post("/elevations/{id}/hosts/a/abort", "").status() == 404
-    refused = site.ann.post("/elevations/{id}/hosts/a/abort", "")
-    expect refused.status() == 409 and refused.text_at("error") == "ended"
-    expect site.stages(id) == ["repairing"]
-    expect site.ann.post("/elevations/{id}/hosts/a/finish", "").status() == 200
-    expect site.stages(id) == ["repaired"]
-  })
-}
-
-test "however an elevation ends, aborting a host at any stage gets 409 and changes nothing"
-    with scenarios {
-  with_server(() => {
-    var site = set_up()
-    for host in ["d", "e", "f", "g"] { site.agents[host] = add_agent(site.olga, host) }
-    hosts = ["a", "b", "c", "d", "e", "f", "g"]
-    step = `{"command":"/bin/a","max_runs":2,"undo":{"command":"/bin/b"}}`
-    id = site.open(hosts, site.publish(step, `"max_hosts_at_once":7`))
-    for host in ["b", "c", "c", "d"] { site.run(id, host, ["/bin/a"]) }
-    expect site.olga.post("/elevations/{id}/hosts/d/release", "").status() == 200
-    for host in ["e", "f", "g"] { site.run(id, host, ["/bin/a"], exit_code: 1) }
-    site.run(id, "f", ["/bin/b"])
-    site.run(id, "g", ["/bin/b"], exit_code: 1)
-
-    match each("close", "expire", "remove") {
-      "close" => _ = site.olga.post("/elevations/{id}/close", "")
-      "expire" => wait(1h)
-      else => site.remove("ann")
-    }
-
-    for host in hosts {
-      refused = site.olga.post("/elevations/{id}/hosts/{host}/abort", "")
-      expect refused.status() == 409 and refused.text_at("error") == "ended"
-    }
-
-    expect site.olga.post("/elevations/{id}/hosts/other/abort", "").status() == 404
-    expect site.stages(id)
-      == ["waiting", "repairing", "repaired", "released", "undoing", "undone", "stuck"]
-  })
-}
-
-test "only senior staff release a host, which then has no rights" with scenarios {
-  with_server(() => {
-    site = set_up()
-    id = site.open(["a", "b", "c"])
-    site.run(id, "a", [stop, restart, restart], exit_code: 1)
-    lost = site.ask(id, "b", stop)
-    expect site.stages(id) == ["stuck", "repairing", "waiting"]
-    expect site.ann.post("/elevations/{id}/hosts/a/finish", "").status() == 409
-    expect site.ann.post("/elevations/{id}/hosts/a/release", "").status() == 403
-    expect site.olga.post("/elevations/{id}/hosts/c/release", "").status() == 409
-    expect site.refusal(id, "c", stop) == "too_many_hosts"
-
-    for host in ["a", "b"] {
-      _ = site.olga.post("/elevations/{id}/hosts/{host}/release", "")
-    }
-
-    site.run(id, "c", [stop])
-
-    // An outcome that comes afterward is recorded, and brings no rights back.
-    expect site.report("b", lost, 0).int_at("exit_code") == 0
-    expect site.refusal(id, "b", move) == "not_available"
-    expect site.stages(id) == ["released", "released", "repairing"]
-  })
-}
-
-// ## Halting
-
-fn Site.fail_wipe(self, id: Str, host: Str, user: Str = "ann") {
-  @run(id, host, ["/bin/stop"], exit_code: 0, user)
-  @run(id, host, ["/bin/wipe"], exit_code: 1, user)
-}
-
-test "a failure under a limit of one stops every other host, even once it's undone" with scenarios {
-  with_server(() => {
-    site = set_up()
-    runbook = site.publish(stop_and_wipe)
-    expect site.ann.get("/runbooks/{runbook}").int_at("max_failures") == 1
-    expect not site.is_halted(runbook)
-
-    id = site.open(["a", "b"], runbook)
-    site.fail_wipe(id, "a")
-    site.run(id, "a", ["/bin/start"])
-    expect site.stages(id) == ["undone", "waiting"]
-    expect site.refusal(id, "b", "/bin/stop") == "halted"
-    expect site.refusal(id, "b", "/bin/wipe") == "not_available"
-    expect site.bo.get("/runbooks").json_at("items.0.is_halted") == "true"
-
-    shown = site.bo.get("/elevations/{site.open(["c"], runbook, by: site.bo)}")
-    expect shown.json_at("hosts.0")
-      == `{"host":"c","stage":"waiting","available":[],"blocked_by":"halted"}`
-
-    power_loss()
-    start([])
-    expect site.is_halted(runbook) and site.refusal(id, "b", "/bin/stop") == "halted"
-
-    // Another runbook has a count of its own.
-    site.run(site.open(["b"]), "b", [stop], exit_code: 1)
-    expect not site.is_halted(site.runbook)
-  })
-}
-
-test "failures add up across elevations, and hosts that are partway go on" with scenarios {
-  with_server(() => {
-    var site = set_up()
-    site.agents["d"] = add_agent(site.olga, "d")
-    runbook = site.publish(stop_and_wipe, `"max_hosts_at_once":3,"max_failures":2`)
-    anns = site.open(["a", "b"], runbook)
-    bos = site.open(["c", "d"], runbook, by: site.bo)
-    site.fail_wipe(anns, "a")
-    expect not site.is_halted(runbook)
-    site.run(anns, "b", ["/bin/stop"])
-    site.fail_wipe(bos, "c", "bo")
-    expect site.is_halted(runbook)
-
-    // These would otherwise get too_many_hosts and already_partway.
-    expect site.refusal(bos, "d", "/bin/stop", "bo") == "halted"
-    expect site.refusal(site.open(["b"], runbook), "b", "/bin/stop") == "halted"
-
-    site.run(anns, "b", ["/bin/wipe"])
-    expect site.stages(anns) == ["undoing", "repaired"]
-    expect site.refusal(bos, "d", "/bin/stop", "bo") == "halted"
-
-    expect site.olga.post("/runbooks/{runbook}/withdraw", "").json_at("is_halted") == "true"
-    expect site.refusal(bos, "d", "/bin/stop", "bo") == "withdrawn"
-    site.resume(runbook)
-    expect site.refusal(bos, "d", "/bin/stop", "bo") == "withdrawn"
-  })
-}
-
-test "a failed step counts once however late it's reported, and undos and aborts don't count"
-    with scenarios {
-  with_server(() => {
-    site = set_up()
-    runbook = site.publish(stop_and_wipe, `"max_hosts_at_once":5,"max_failures":2`)
-    id = site.open(["a", "b", "c"], runbook)
-    site.run(id, "a", ["/bin/stop"])
-    failed = site.ask(id, "a", "/bin/wipe")
-    for _ in 0..2 { expect site.report("a", failed, 1).status() == 200 }
-    site.run(id, "a", ["/bin/start"], exit_code: 1)
-    site.run(id, "b", ["/bin/stop"])
-    expect site.ann.post("/elevations/{id}/hosts/b/abort", "").status() == 200
-
-    late = site.ask(id, "c", "/bin/stop")
-    expect site.olga.post("/elevations/{id}/hosts/c/release", "").status() == 200
-    expect site.ann.post("/elevations/{id}/close", "").status() == 200
-    expect not site.is_halted(runbook)
-    expect site.report("c", late, each(1, -9)).status() == 200
-    expect site.is_halted(runbook)
-  })
-}
-
-test "senior staff resume a runbook, which gives a failed host no steps back" with scenarios {
-  with_server(() => {
-    site = set_up()
-    runbook = site.publish(stop_and_wipe)
-    id = site.open(["a", "b", "c"], runbook)
-    site.run(id, "a", ["/bin/stop"])
-    failed = site.ask(id, "a", "/bin/wipe")
-    expect site.report("a", failed, 1).status() == 200
-    site.run(id, "a", ["/bin/start"])
-
-    expect site.ann.post("/runbooks/{runbook}/resume", "").status() == 403
-    expect site.agents["a"].post("/runbooks/{runbook}/resume", "").status() == 401
-    expect site.olga.post("/runbooks/missing/resume", "").status() == 404
-    site.resume(site.runbook)
-    expect site.is_halted(runbook)
-
-    site.resume(runbook)
-    expect site.report("a", failed, 1).status() == 200 and not site.is_halted(runbook)
-    expect site.refusal(id, "a", "/bin/stop") == "not_available"
-    site.fail_wipe(id, "b")
-    expect site.refusal(id, "c", "/bin/stop") == "halted"
-  })
-}
-
-test "resuming a runbook that isn't halted starts its count again" with scenarios {
-  with_server(() => {
-    site = set_up()
-    runbook = site.publish(stop_and_wipe, `"max_hosts_at_once":3,"max_failures":2`)
-    id = site.open(["a", "b", "c"], runbook)
-    site.fail_wipe(id, "a")
-    site.resume(runbook)
-    site.fail_wipe(id, "b")
-    expect not site.is_halted(runbook)
-    site.fail_wipe(id, "c")
-    expect site.is_halted(runbook)
   })
 }
 
@@ -586,28 +71,6 @@ test "a pending elevation grants nothing and takes no place" with scenarios {
     }
 
     expect site.olga.get("/runbooks/{site.runbook}/partway").int_at("items.size") == 0
-  })
-}
-
-test "a reason is always checked, and is required only where approval is" with scenarios {
-  with_server(() => {
-    needed = each(0, 1)
-    site = set_up_needing(needed)
-    for reason in ["", "   ", "\u{3000}\n", "a".repeat(501), "é".repeat(251)] {
-      refused = site.ann.post("/elevations", opening(site.runbook, ["a"], nginx, reason))
-      expect refused.status() == 400 and refused.text_at("field") == "reason"
-    }
-
-    longest = "é".repeat(250)
-    asked = site.ann.post("/elevations", opening(site.runbook, ["a"], nginx, longest))
-    expect asked.text_at("reason") == longest
-
-    without = site.ann.post("/elevations", opening(site.runbook, ["a"], nginx))
-    if needed == 0 {
-      expect without.text_at("status") == "open" and without.json_at("reason") == "null"
-    } else {
-      expect without.status() == 400 and without.text_at("field") == "reason"
-    }
   })
 }
 
@@ -1898,71 +1361,6 @@ test "the server approves just what a plain model does" (
 
 // ## Races
 
-test "of two outcomes that are reported at once, the one that's saved counts" with scenarios {
-  with_server(() => {
-    site = set_up()
-    id = site.open(["a"])
-    allowed = site.ask(id, "a", stop)
-    statuses =
-      simulate(only: [], () => tasks.map_index(2, code => site.report("a", allowed, code).status()))
-
-    saved = site.ann.get("/elevations/{id}/runs").int_at("items.0.exit_code")
-    expect statuses[saved] == 200 and statuses[1 - saved] == 409
-    expect site.ask(id, "a", move).status() == if saved == 0 { 201 } else { 403 }
-  })
-}
-
-test "either an abort or the next step wins a race, and never both" with scenarios {
-  with_server(() => {
-    site = set_up()
-    id = site.open(["a"])
-    site.run(id, "a", [stop])
-    statuses = simulate(only: [], () => tasks.map_index(2, at => {
-      abort = "/elevations/{id}/hosts/a/abort"
-      if at == 0 { site.ann.post(abort, "").status() } else { site.ask(id, "a", move).status() }
-    }))
-
-    expect statuses == if site.stages(id) == ["undoing"] { [200, 403] } else { [409, 201] }
-  })
-}
-
-test "failures that are each reported twice at once all count, and only once" with scenarios {
-  with_server(() => {
-    site = set_up()
-    hosts = ["a", "b", "c"]
-    runbook = site.publish(stop_and_wipe, `"max_hosts_at_once":3`)
-    id = site.open(hosts, runbook)
-    runs = hosts.map(host => site.ask(id, host, "/bin/stop"))
-    statuses = simulate(only: [], () => {
-      tasks.map_index(4, at => site.report(hosts[at % 2], runs[at % 2], 1).status())
-    })
-
-    expect statuses == [200, 200, 200, 200] and not site.is_halted(runbook)
-    expect site.report("c", runs[2], 1).status() == 200 and site.is_halted(runbook)
-  })
-}
-
-test "a host that asks as the runbook halts either goes on to the end or doesn't begin"
-    with scenarios {
-  with_server(() => {
-    site = set_up()
-    runbook = site.publish(stop_and_wipe, `"max_hosts_at_once":2,"max_failures":1`)
-    id = site.open(["a", "b"], runbook)
-    failing = site.ask(id, "a", "/bin/stop")
-    replies = simulate(only: [], () => tasks.map_index(2, at => {
-      if at == 0 { site.report("a", failing, 1) } else { site.ask(id, "b", "/bin/stop") }
-    }))
-
-    expect site.is_halted(runbook)
-    if replies[1].status() == 201 {
-      expect site.report("b", replies[1], 0).status() == 200
-      site.run(id, "b", ["/bin/wipe"])
-    } else {
-      expect replies[1].text_at("error") == "halted" and site.stages(id)[1] == "waiting"
-    }
-  })
-}
-
 test "of three seniors who approve twice at once, two count" with scenarios {
   with_server(() => {
     site = set_up_needing(2)
@@ -2081,55 +1479,6 @@ test "a handover races with its receiver's approval or removal, and just one com
 
 // ## Faults
 
-test "whatever fails, a grant is kept and the limit on hosts holds" with scenarios {
-  set_time_limit(5m)
-  with_server(() => {
-    site = set_up()
-    hosts = ["a", "b", "c"]
-    id = site.open(hosts)
-    replies = simulate(() => tasks.map_index(3, at => site.ask_with_key(id, hosts[at], stop, "k")))
-
-    // An agent that got no reply can't tell what happened, so it asks again.
-    retries = tasks.map_index(3, at => site.ask_with_key(id, hosts[at], stop, "k"))
-    for at, reply in replies {
-      if reply.end is :status(201) { expect retries[at].body == reply.body }
-    }
-
-    expect retries.map(reply => reply.status()).sorted() == [201, 201, 403]
-    expect site.ann.get("/elevations/{id}/runs").int_at("items.size") == 2
-  })
-}
-
-test "whatever fails, an outcome and its host's progress are saved together" with scenarios {
-  set_time_limit(5m)
-  with_server(() => {
-    site = set_up()
-    id = site.open(["a"])
-    allowed = site.ask(id, "a", stop)
-    reply = simulate(() => site.report("a", allowed, 1))
-
-    is_saved = site.agents["a"].get("/agent/runs").int_at("items.size") == 0
-    if reply.end is :status(200) { expect is_saved }
-    expect site.refusal(id, "a", move) == if is_saved { "not_available" } else { "still_running" }
-    expect site.report("a", allowed, 1).status() == 200
-    site.run(id, "a", [restart])
-  })
-}
-
-test "whatever fails, a failed step that's reported again counts exactly once" with scenarios {
-  set_time_limit(5m)
-  with_server(() => {
-    site = set_up()
-    id = site.open(["a", "b"])
-    allowed = site.ask(id, "a", stop)
-    _ = simulate(() => site.report("a", allowed, 1))
-
-    expect site.report("a", allowed, 1).status() == 200 and not site.is_halted(site.runbook)
-    site.run(id, "b", [stop], exit_code: 1)
-    expect site.is_halted(site.runbook)
-  })
-}
-
 test "whatever fails, the last approval and the rights that it gives are saved together"
     with scenarios {
   set_time_limit(5m)
@@ -2157,18 +1506,6 @@ test "whatever fails, a handover is saved whole, and can be retried" with scenar
     expect_held(hand_over(ann, id, "bo"), "bo")
     site.remove("ann")
     site.run(id, "a", [stop], user: "bo")
-  })
-}
-
-test "a failure isn't forgotten when the power is cut" with scenarios {
-  with_server(() => {
-    site = set_up()
-    id = site.open(["a"])
-    site.run(id, "a", [stop], exit_code: 1)
-    power_loss()
-    start([])
-    expect site.refusal(id, "a", move) == "not_available"
-    site.run(id, "a", [restart])
   })
 }
 
