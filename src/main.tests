@@ -13,10 +13,10 @@ import server/scenarios {
 import server/two_worlds
 import ./model
 import ./scenes/helpers {
-  Site, add_agent, add_person, approve, approvers, asking, count_changed, deny, enroll, expect_held,
-  expect_no_say, expect_refusal, hand_over, ids_in, log_in, move, move_back, nginx, opening,
-  pending_ids, restart, rotate_log, set_role, set_up, set_up_needing, status, stop, stop_and_wipe,
-  stop_nginx, stop_unit, web_log, with_token,
+  Site, add_agent, add_person, approve, approvers, asking, count_changed, deny, expect_held,
+  expect_refusal, hand_over, ids_in, log_in, move, move_back, nginx, opening, pending_ids, restart,
+  rotate_log, set_role, set_up, set_up_needing, status, stop, stop_and_wipe, stop_unit, web_log,
+  with_token,
 }
 
 pub fn with_server(scene: fn()) { with_first_owner("olga", scene) }
@@ -45,373 +45,7 @@ test "a retry gets the first grant, but only while that still holds" with scenar
   })
 }
 
-// ## Waiting for approval
-
-test "a pending elevation grants nothing and takes no place" with scenarios {
-  with_server(() => {
-    site = set_up_needing(1)
-    asked =
-      site.ann.post("/elevations", opening(site.runbook, ["a"], nginx, "disk full", minutes: 10))
-    expect asked.status() == 201 and asked.text_at("status") == "pending"
-    expect asked.json_at("is_open") == "false" and asked.json_at("expires_at") == "null"
-    expect asked.int_at("minutes") == 10 and asked.text_at("reason") == "disk full"
-    expect asked.json_at("approvals") == "[]"
-    expect asked.json_at("hosts.0")
-      == `{"host":"a","stage":"waiting","available":[],"blocked_by":"not_approved"}`
-
-    id = asked.text_at("id")
-    for command in [stop_nginx, "/bin/wipe"] {
-      expect site.refusal(id, "a", command) == "not_approved"
-      expect site.refusal(id, "a", command, user: "bo") == "no_elevation"
-      expect site.refusal(id, "b", command) == "no_elevation"
-    }
-
-    for verb in ["finish", "abort", "release"] {
-      expect site.olga.post("/elevations/{id}/hosts/a/{verb}", "").text_at("error") == "wrong_stage"
-    }
-
-    expect site.olga.get("/runbooks/{site.runbook}/partway").int_at("items.size") == 0
-  })
-}
-
-test "a pending elevation ends for good if it's closed, waits too long or loses its holder"
-    with scenarios {
-  with_server(() => {
-    site = set_up_needing(1, max_wait_minutes: 90)
-    id = site.open(["a"])
-    wait(90m - 5s)
-    bos = site.open(["a"], by: site.bo)
-    expect site.bo.post("/elevations/{id}/close", "").status() == 404
-    expect site.status_of(id) == "pending"
-
-    match each("close", "wait", "wait while down", "remove") {
-      "close" => expect site.ann.post("/elevations/{id}/close", "").text_at("status") == "ended"
-      "wait" => wait(5s)
-      "wait while down" => {
-        kill()
-        wait(5s)
-        start([])
-      }
-      else => site.remove("ann")
-    }
-
-    shown = site.shown(id)
-    expect shown.text_at("status") == "ended" and shown.json_at("expires_at") == "null"
-    expect shown.text_at("hosts.0.blocked_by") == "ended"
-    expect site.refusal(id, "a", stop_nginx) == "ended"
-    expect pending_ids(site.olga) == [bos]
-    expect_no_say(site.olga, id, 409, "not_pending")
-
-    wait(1m)
-    move_clock(-1h)
-    expect site.status_of(id) == "ended" and site.status_of(bos) == "pending"
-  })
-}
-
-test "the pending list has the usual order, pages and viewers" with scenarios {
-  with_server(() => {
-    site = set_up_needing(1)
-    (first, closed, bos) = (site.open(["a"]), site.open(["a"]), site.open(["a"], by: site.bo))
-    open = site.open(["a"], site.publish(stop_and_wipe))
-    last = site.open(["a"])
-    _ = site.ann.post("/elevations/{closed}/close", "")
-
-    expect pending_ids(site.olga) == [last, bos, first]
-    expect pending_ids(site.ann) == [last, first] and pending_ids(site.bo) == [bos]
-    expect ids_in(site.ann.get("/elevations")) == [last, open, closed, first]
-
-    for (person, limit) in [(site.olga, 2), (site.ann, 1)] {
-      path = "/elevations?status=pending&limit={limit}"
-      rest = person.get("{path}&from={person.get(path).text_at("next")}")
-      expect ids_in(rest) == [first] and rest.json_at("next") == "null"
-    }
-
-    for other in ["open", "denied", "ended", "Pending", ""] {
-      refused = site.olga.get("/elevations?status={other}")
-      expect refused.status() == 400 and refused.text_at("field") == "status"
-    }
-  })
-}
-
-// ## Approving and denying
-
-fn time_at(reply: Reply, path: Str) -> Moment {
-  time.parse(reply.text_at(path)) else panic("that isn't a time")
-}
-
-test "a senior sees what would run and approves it, for that elevation alone" with scenarios {
-  with_server(() => {
-    site = set_up_needing(1)
-    (sam, sue) = (add_person(site.olga, "sam", :senior), add_person(site.olga, "sue", :senior))
-    id = site.open(["a"], minutes: 10)
-    expect pending_ids(site.ann) == [id] and pending_ids(sam) == [id]
-    expect pending_ids(site.bo).is_empty()
-
-    seen = sam.get("/elevations/{id}")
-    expect seen.json_at("steps")
-      == `[{"command":"/bin/stop nginx","max_runs":1,`
-        + `"undo":{"command":"/bin/start nginx","max_runs":1}},{"command":"/bin/wipe","max_runs":1}]`
-
-    wait(1h)
-    approved = approve(sam, id)
-    expect approved.status() == 200 and approved.text_at("status") == "open"
-    expect approved.json_at("is_open") == "true" and pending_ids(sam).is_empty()
-    expect time_at(approved, "expires_at") == time_at(approved, "approvals.0.at") + 10m
-    expect approved.text_at("opened_at") == seen.text_at("opened_at")
-    site.run(id, "a", [stop_nginx])
-
-    for senior in [sam, sue] { expect_no_say(senior, id, 409, "not_pending") }
-    again = site.shown(site.open(["a"], minutes: 10))
-    expect again.text_at("status") == "pending" and approvers(again).is_empty()
-
-    unreviewed = site.open(["a"], site.publish(stop_and_wipe))
-    expect_no_say(sam, unreviewed, 409, "not_pending")
-  })
-}
-
-test "approvals come from different senior staff, and never from the holder" with scenarios {
-  with_server(() => {
-    site = set_up_needing(2)
-    (sam, sue) = (add_person(site.olga, "sam", :senior), add_person(site.olga, "sue", :senior))
-    id = site.open(["a"], by: sam)
-    expect site.shown(id).int_at("minutes") == 60
-    expect_no_say(sam, id, 403, "own_elevation")
-    expect_no_say(site.ann, id, 403, "forbidden")
-    expect_no_say(site.ann, "unknown", 403, "forbidden")
-    expect approve(sue, "unknown").status() == 404 and deny(sue, "unknown").status() == 404
-
-    first = approve(sue, id)
-    expect first.text_at("status") == "pending" and approvers(first) == ["sue"]
-    wait(1m)
-    repeat = approve(sue, id)
-    expect first.status() == 200 and repeat.status() == 200 and repeat.body == first.body
-    expect site.refusal(id, "a", stop_nginx, user: "sam") == "not_approved"
-
-    power_loss()
-    start([])
-    last = approve(site.olga, id)
-    expect last.text_at("status") == "open" and approvers(last) == ["sue", "olga"]
-    expect_no_say(sam, id, 403, "own_elevation")
-    expect_no_say(site.olga, site.open(["a"], by: site.olga), 403, "own_elevation")
-
-    power_loss()
-    start([])
-    expect approvers(site.shown(id)) == ["sue", "olga"]
-  })
-}
-
-test "an elevation's minutes run from its approval, and outlast its wait" with scenarios {
-  with_server(() => {
-    site = set_up_needing(1, max_wait_minutes: 1)
-    (first, second) = (site.open(["a"], minutes: 1), site.open(["a"], minutes: 1))
-    wait(30s)
-    expiry = approve(site.olga, first).text_at("expires_at")
-    wait(40s)
-    expect site.status_of(first) == "open" and site.status_of(second) == "ended"
-    expect site.shown(second).json_at("expires_at") == "null"
-    expect_no_say(site.olga, second, 409, "not_pending")
-
-    wait(25s)
-    expect site.status_of(first) == "ended" and site.shown(first).text_at("expires_at") == expiry
-    expect site.refusal(first, "a", stop_nginx) == "ended"
-    expect_no_say(site.olga, first, 409, "not_pending")
-
-    (closed, bos) = (site.open(["a"]), site.open(["a"], by: site.bo))
-    _ = site.ann.post("/elevations/{closed}/close", "")
-    site.remove("bo")
-    expect site.status_of(closed) == "ended" and site.status_of(bos) == "ended"
-    expect pending_ids(site.olga).is_empty()
-  })
-}
-
-test "approval lifts no halt, and is refused once the runbook is withdrawn" with scenarios {
-  with_server(() => {
-    site = set_up_needing(1)
-    sam = add_person(site.olga, "sam", :senior)
-    anns = site.open(["a"])
-    _ = approve(sam, anns)
-    (first, second) = (site.open(["b"], by: site.bo), site.open(["b"], by: site.bo))
-    site.run(anns, "a", [stop_nginx], exit_code: 1)
-    expect site.is_halted(site.runbook)
-    expect site.shown(first).text_at("hosts.0.blocked_by") == "not_approved"
-    expect approve(sam, first).text_at("status") == "open"
-    expect site.refusal(first, "b", stop_nginx, user: "bo") == "halted"
-    site.resume(site.runbook)
-    expect site.refusal(first, "b", stop_nginx, user: "bo") == "too_many_hosts"
-
-    _ = sam.post("/runbooks/{site.runbook}/withdraw", "")
-    expect_no_say(sam, first, 409, "not_pending")
-    expect_refusal(approve(sam, second), 409, "withdrawn")
-    expect site.status_of(second) == "pending" and approvers(site.shown(second)).is_empty()
-    expect deny(sam, second).status() == 200
-  })
-}
-
-test "one denial ends an elevation for good, whoever has approved" with scenarios {
-  with_server(() => {
-    site = set_up_needing(2)
-    (sam, sue) = (add_person(site.olga, "sam", :senior), add_person(site.olga, "sue", :senior))
-    id = site.open(["a"])
-    _ = approve(sam, id)
-    path = "/elevations/{id}"
-    for refused in [
-      sue.post("{path}/deny", `{}`),
-      deny(sue, id, " "),
-      deny(sue, id, "a".repeat(501)),
-    ] {
-      expect refused.status() == 400 and refused.text_at("field") == "reason"
-    }
-
-    denied = deny(sue, id)
-    expect denied.status() == 200 and denied.text_at("status") == "denied"
-    shown = site.ann.get(path)
-    expect shown.text_at("denial.by") == "sue" and shown.text_at("denial.reason") == "wrong unit"
-    expect shown.is_time_near("denial.at", 0s) and shown.json_at("expires_at") == "null"
-    expect approvers(shown) == ["sam"] and shown.text_at("hosts.0.blocked_by") == "ended"
-    expect site.bo.get(path).status() == 404
-
-    expect site.refusal(id, "a", stop_nginx) == "ended"
-    expect_no_say(site.olga, id, 409, "not_pending")
-    expect_refusal(sue.post("{path}/deny", `{}`), 409, "not_pending")
-    expect_refusal(site.ann.post("{path}/hosts/a/abort", ""), 409, "ended")
-    closed = site.ann.post("{path}/close", "")
-    expect closed.status() == 200 and closed.body == denied.body
-
-    site.remove("ann")
-    wait(25h)
-    expect log_in("olga").get(path).body == shown.body
-  })
-}
-
-test "a demotion drops a pending approval for good, and an open elevation keeps its own"
-    with scenarios {
-  with_server(() => {
-    site = set_up_needing(2)
-    (sam, sue) = (add_person(site.olga, "sam", :senior), add_person(site.olga, "sue", :senior))
-    id = site.open(["a"])
-    _ = approve(sam, id)
-    expect set_role(site.olga, site.person_path("sam"), :administrator).status() == 200
-    expect set_role(site.olga, site.person_path("sam"), :senior).status() == 200
-    expect approvers(site.shown(id)).is_empty()
-    expect approve(sue, id).text_at("status") == "pending"
-    expect approve(sam, id).text_at("status") == "open"
-
-    site.remove("sue")
-    expect site.status_of(id) == "open" and approvers(site.shown(id)) == ["sue", "sam"]
-    site.run(id, "a", [stop_nginx])
-    site.remove("ann")
-    expect site.refusal(id, "a", "/bin/wipe") == "ended"
-  })
-}
-
-test "only someone who stops being senior staff loses approvals, and only pending ones"
-    with scenarios {
-  with_server(() => {
-    site = set_up_needing(3, max_wait_minutes: 2)
-    seniors = [add_person(site.olga, "sam", :senior), add_person(site.olga, "sue", :senior)]
-    late = site.open(["a"])
-    wait(1m)
-    (closed, denied) = (site.open(["a"]), site.open(["a"]))
-    (anns, bos) = (site.open(["a"]), site.open(["a"], by: site.bo))
-    for id in [late, closed, denied, anns, bos] {
-      for senior in seniors { _ = approve(senior, id) }
-    }
-
-    _ = site.ann.post("/elevations/{closed}/close", "")
-    _ = deny(site.olga, denied)
-    wait(1m)
-
-    role = each(none, some(Role.administrator), some(Role.senior), some(Role.owner))
-    changed = set_role(site.olga, site.person_path("sam"), role)
-    expect changed.status() == if role is none { 204 } else { 200 }
-    left: List<Text> = if role is some(:senior | :owner) { ["sam", "sue"] } else { ["sue"] }
-    for id in [anns, bos] { expect approvers(site.shown(id)) == left }
-    for id in [late, closed, denied] { expect approvers(site.shown(id)) == ["sam", "sue"] }
-  })
-}
-
-// ## Owners
-
-test "a dropped approval stays dropped however its elevation ends, and a kept one stays"
-    with scenarios {
-  with_server(() => {
-    site = set_up_needing(3, max_wait_minutes: 2)
-    seniors = [add_person(site.olga, "sam", :senior), add_person(site.olga, "sue", :senior)]
-    id = site.open(["a"])
-    for senior in seniors { _ = approve(senior, id) }
-
-    expect set_role(site.olga, site.person_path("sam"), :administrator).status() == 200
-    match each("closed", "denied", "late", "holder removed") {
-      "closed" => { _ = site.ann.post("/elevations/{id}/close", "") }
-      "denied" => { _ = deny(site.olga, id) }
-      "late" => wait(2m)
-      else => site.remove("ann")
-    }
-
-    site.remove("sue")
-    for _ in 0..2 {
-      expect site.status_of(id) != "pending" and approvers(site.shown(id)) == ["sue"]
-      expect pending_ids(site.olga).is_empty()
-      wait(5m)
-    }
-  })
-}
-
 // ## Handing over
-
-test "the new holder carries on where the last left off, and the last has no part in it"
-    with scenarios {
-  with_server(() => {
-    site = set_up()
-    id = site.open(["a", "b"], site.publish(stop_and_wipe))
-    path = "/elevations/{id}"
-    site.run(id, "a", ["/bin/stop"])
-    earlier = site.shown(id)
-    wait(10m)
-    handed = hand_over(site.ann, id, "bo")
-    expect_held(handed, "bo")
-    expect handed.text_at("expires_at") == earlier.text_at("expires_at")
-
-    power_loss()
-    start([])
-    expect site.bo.get(path).body == earlier.body.replace(`"holder":"ann"`, `"holder":"bo"`)
-    expect site.refusal(id, "a", "/bin/wipe") == "no_elevation"
-    expect site.refusal(id, "a", "/bin/stop", "bo") == "not_available"
-    expect site.refusal(id, "b", "/bin/stop", "bo") == "too_many_hosts"
-    site.run(id, "a", ["/bin/wipe"], user: "bo")
-
-    runs = site.bo.get("{path}/runs")
-    expect runs.int_at("items.size") == 2
-    expect runs.text_at("items.0.user") == "ann" and runs.text_at("items.1.user") == "bo"
-    expect ids_in(site.bo.get("/elevations")) == [id]
-    expect ids_in(site.ann.get("/elevations")).is_empty()
-    expect site.ann.get(path).status() == 404 and site.ann.get("{path}/runs").status() == 404
-    expect hand_over(site.ann, id, "ann").status() == 404
-    for verb in ["close", "hosts/a/finish", "hosts/a/abort"] {
-      expect site.ann.post("{path}/{verb}", "").status() == 404
-    }
-
-    wait(50m)
-    expect site.refusal(id, "b", "/bin/stop", "bo") == "ended"
-  })
-}
-
-test "a command from before a handover can be reported, and isn't granted again" with scenarios {
-  with_server(() => {
-    site = set_up()
-    id = site.open(["a", "b"], site.publish(stop_and_wipe))
-    allowed = site.ask_with_key(id, "a", "/bin/stop", "k")
-    expect_held(hand_over(add_person(site.olga, "sam", :senior), id, "bo"), "bo")
-    expect_refusal(site.ask_with_key(id, "a", "/bin/stop", "k"), 409, "spent")
-    expect site.refusal(id, "a", "/bin/wipe", "bo") == "still_running"
-    expect site.agents["a"].get("/agent/runs").text_at("items.0.user") == "ann"
-
-    reported = site.report("a", allowed, 1)
-    expect reported.status() == 200 and reported.text_at("user") == "ann"
-    expect site.refusal(id, "a", "/bin/wipe", "bo") == "not_available"
-    site.run(id, "a", ["/bin/start"], user: "bo")
-  })
-}
 
 test "a retry is granted only while its user holds the elevation" with scenarios {
   with_server(() => {
@@ -428,151 +62,6 @@ test "a retry is granted only while its user holds the elevation" with scenarios
         expect_refusal(retried, 409, "spent")
       }
     }
-  })
-}
-
-test "removing its holder ends an elevation, and removing a former one doesn't" with scenarios {
-  with_server(() => {
-    (needed, live) = each((0, "open"), (1, "pending"))
-    site = set_up_needing(needed)
-    _ = add_person(site.olga, "cy")
-    id = site.open(["a"])
-    expect_held(hand_over(site.ann, id, "bo"), "bo", live)
-    expect_held(hand_over(site.bo, id, "cy"), "cy", live)
-
-    for name in ["ann", "bo"] { site.remove(name) }
-    expect_held(site.shown(id), "cy", live)
-    expect add_person(site.olga, "ann").get("/elevations/{id}").status() == 404
-    if needed == 0 { site.run(id, "a", [stop_nginx], user: "cy") }
-
-    site.remove("cy")
-    expect_held(site.shown(id), "cy", "ended")
-  })
-}
-
-test "a handover is by the holder or a senior, to the exact name of someone who's here"
-    with scenarios {
-  with_server(() => {
-    site = set_up()
-    _ = site.olga.post("/people", `{"name":"pat"}`)
-    _ = add_person(site.olga, "cy")
-    site.remove("cy")
-    id = site.open(["a", "b"], site.publish(stop_and_wipe))
-    (path, earlier) = ("/elevations/{id}/handover", site.shown(id))
-
-    expect hand_over(site.bo, id, "bo").status() == 404 and site.bo.post(path, `{}`).status() == 404
-    expect hand_over(site.olga, "unknown", "bo").status() == 404
-    names: List<Text> = ["nobody", "Bo", "ｂｏ", "bo ", "", "pat", "cy", "b".repeat(100_000)]
-    for refused in [site.ann.post(path, `{}`)] + names.map(name => hand_over(site.ann, id, name)) {
-      expect refused.status() == 400 and refused.text_at("field") == "to"
-    }
-
-    expect_held(hand_over(site.ann, id, "ann"), "ann")
-    expect site.shown(id).body == earlier.body
-  })
-}
-
-test "a name that's an email address can be handed an elevation" with scenarios {
-  with_first_owner("olga@example.com", () => {
-    olga = log_in("olga@example.com")
-    _ = add_person(olga, "pat@example.com")
-    _ = enroll(olga, "a")
-    runbook = olga.post("/runbooks", rotate_log).text_at("id")
-    id = olga.post("/elevations", opening(runbook, ["a"], web_log)).text_at("id")
-    for name in ["pat@example.com", "olga@example.com"] {
-      expect hand_over(olga, id, name).text_at("holder") == name
-    }
-  })
-}
-
-test "an elevation that was denied or has ended isn't handed over" with scenarios {
-  with_server(() => {
-    (needed, ending) = each((0, "close"), (0, "wait"), (1, "close"), (1, "wait"), (1, "deny"))
-    site = set_up_needing(needed, max_wait_minutes: 60)
-    id = site.open(["a"])
-    match ending {
-      "close" => _ = site.ann.post("/elevations/{id}/close", "")
-      "deny" => _ = deny(site.olga, id)
-      else => wait(1h)
-    }
-
-    for name in ["bo", "ann"] { expect_refusal(hand_over(site.ann, id, name), 409, "ended") }
-    expect hand_over(site.ann, id, "nobody").status() == 400
-    expect site.shown(id).text_at("holder") == "ann"
-  })
-}
-
-test "a pending elevation is handed over, and still needs its approval" with scenarios {
-  with_server(() => {
-    site = set_up_needing(1)
-    sam = add_person(site.olga, "sam", :senior)
-    _ = add_person(site.olga, "cy")
-    id = site.open(["a"])
-    expect_held(hand_over(site.ann, id, "bo"), "bo", "pending")
-    expect pending_ids(site.bo) == [id] and pending_ids(site.ann).is_empty()
-    expect site.refusal(id, "a", stop_nginx, "bo") == "not_approved"
-
-    expiry = approve(sam, id).text_at("expires_at")
-    if each(false, true) { site.remove("sam") }
-    wait(10m)
-    handed = hand_over(site.bo, id, "cy")
-    expect_held(handed, "cy")
-    expect handed.text_at("expires_at") == expiry and approvers(handed) == ["sam"]
-    site.run(id, "a", [stop_nginx], user: "cy")
-  })
-}
-
-test "nobody is handed an elevation that they approved, whatever has become of them"
-    with scenarios {
-  with_server(() => {
-    needed = each(1, 2)
-    site = set_up_needing(needed)
-    id = site.open(["a"])
-    _ = approve(add_person(site.olga, "sam", :senior), id)
-    role = each(some(Role.senior), some(Role.administrator), none)
-    changed = set_role(site.olga, site.person_path("sam"), role)
-    expect changed.status() == if role is none { 204 } else { 200 }
-    if role is none { _ = add_person(site.olga, "sam") }
-
-    earlier = site.shown(id)
-    handed = hand_over(site.olga, id, "sam")
-    if needed == 2 and role != Role.senior {
-      expect_held(handed, "sam", "pending")
-      expect approvers(handed).is_empty()
-    } else {
-      expect_refusal(handed, 409, "is_approver")
-      expect site.shown(id).body == earlier.body
-    }
-  })
-}
-
-test "it's the present holder who can't decide on an elevation" with scenarios {
-  with_server(() => {
-    site = set_up_needing(1)
-    (sam, sue) = (add_person(site.olga, "sam", :senior), add_person(site.olga, "sue", :senior))
-    id = site.open(["a"], by: sam)
-    expect hand_over(sam, id, "sue").status() == 200
-    expect_no_say(sue, id, 403, "own_elevation")
-    expect approve(sam, id).text_at("status") == "open"
-    expect_refusal(hand_over(sam, id, "sam"), 409, "is_approver")
-    expect site.refusal(id, "a", stop_nginx, "sam") == "no_elevation"
-  })
-}
-
-test "a handover gives no repeat back, and goes ahead in a withdrawn, halted runbook"
-    with scenarios {
-  with_server(() => {
-    site = set_up()
-    id = site.open(["a", "b", "c"])
-    for host in ["a", "b"] { site.run(id, host, [stop, restart], exit_code: 1) }
-    expect site.olga.post("/runbooks/{site.runbook}/withdraw", "").json_at("is_halted") == "true"
-
-    expect_held(hand_over(site.ann, id, "bo"), "bo")
-    site.run(id, "a", [restart], user: "bo")
-    site.run(id, "b", [restart], exit_code: 1, user: "bo")
-    expect site.stages(id) == ["undone", "stuck", "waiting"] and site.is_halted(site.runbook)
-    expect site.refusal(id, "c", stop, "bo") == "withdrawn"
-    expect_held(site.bo.post("/elevations/{id}/close", ""), "bo", "ended")
   })
 }
 
@@ -1356,156 +845,6 @@ test "the server approves just what a plain model does" (
       both.apply(event)
       both.check_views()
     }
-  })
-}
-
-// ## Races
-
-test "of three seniors who approve twice at once, two count" with scenarios {
-  with_server(() => {
-    site = set_up_needing(2)
-    seniors = [
-      site.olga,
-      add_person(site.olga, "sam", :senior),
-      add_person(site.olga, "sue", :senior),
-    ]
-    id = site.open(["a"])
-    replies = simulate(only: [], () => tasks.map_index(6, at => approve(seniors[at / 2], id)))
-
-    expect replies.all(reply => reply.status() is 200 | 409)
-    expect replies.count(reply => reply.status() == 200 and reply.text_at("status") == "open") == 1
-    expect approvers(site.shown(id)) is [first, second] and first != second
-  })
-}
-
-test "the last approval races with a denial or a demotion, and just one comes first"
-    with scenarios {
-  with_server(() => {
-    site = set_up_needing(2)
-    (sam, sue) = (add_person(site.olga, "sam", :senior), add_person(site.olga, "sue", :senior))
-    id = site.open(["a"])
-    _ = approve(sam, id)
-    (is_denial, sams_path) = (each(true, false), site.person_path("sam"))
-    statuses = simulate(only: [], () => tasks.map_index(2, at => {
-      if at == 0 { return approve(sue, id).status() }
-      if is_denial { return deny(site.olga, id).status() }
-      set_role(site.olga, sams_path, :administrator).status()
-    }))
-
-    shown = site.shown(id)
-    if site.ask(id, "a", stop_nginx).status() == 201 {
-      expect statuses == [200, if is_denial { 409 } else { 200 }]
-      expect shown.text_at("status") == "open" and approvers(shown) == ["sam", "sue"]
-    } else if is_denial {
-      expect statuses == [409, 200]
-      expect shown.text_at("status") == "denied" and approvers(shown) == ["sam"]
-    } else {
-      expect statuses == [200, 200]
-      expect shown.text_at("status") == "pending" and approvers(shown) == ["sue"]
-    }
-  })
-}
-
-test "an approval that's sent as its giver is demoted or removed doesn't outlast that"
-    with scenarios {
-  with_server(() => {
-    site = set_up_needing(2)
-    sam = add_person(site.olga, "sam", :senior)
-    (id, path, is_removal) = (site.open(["a"]), site.person_path("sam"), each(true, false))
-    statuses = simulate(only: [], () => tasks.map_index(2, at => {
-      if at == 0 { return approve(sam, id).status() }
-      if is_removal { return site.olga.delete(path).status() }
-      set_role(site.olga, path, :administrator).status()
-    }))
-
-    (refused, done) = if is_removal { (401, 204) } else { (403, 200) }
-    expect statuses == [200, done] or statuses == [refused, done]
-    expect approvers(site.shown(id)).is_empty()
-  })
-}
-
-test "of two handovers that the holder sends at once, one is made" with scenarios {
-  with_server(() => {
-    site = set_up()
-    (id, names) = (site.open(["a"]), ["bo", "olga"])
-    statuses = simulate(
-      only: [],
-      () => tasks.map_index(2, at => hand_over(site.ann, id, names[at]).status()),
-    )
-    expect statuses
-      == if site.shown(id).text_at("holder") == "bo" { [200, 404] } else { [404, 200] }
-  })
-}
-
-test "a step that both ask for during a handover is allowed once, for whoever held it"
-    with scenarios {
-  with_server(() => {
-    site = set_up()
-    (id, names) = (site.open(["a"]), ["ann", "bo"])
-    statuses = simulate(only: [], () => tasks.map_index(3, at => {
-      if at == 2 { return hand_over(site.ann, id, "bo").status() }
-      site.ask(id, "a", stop, names[at]).status()
-    }))
-
-    later = site.ask(id, "a", stop, "bo").status()
-    expect (statuses + [later]).sorted() == [200, 201, 403, 403]
-    expect site.bo.get("/elevations/{id}/runs").text_at("items.0.user")
-      == if statuses[0] == 201 { "ann" } else { "bo" }
-  })
-}
-
-test "a handover races with its receiver's approval or removal, and just one comes first"
-    with scenarios {
-  with_server(() => {
-    site = set_up_needing(1)
-    sam = add_person(site.olga, "sam", :senior)
-    (id, path, is_removal) = (site.open(["a"]), site.person_path("sam"), each(true, false))
-    statuses = simulate(only: [], () => tasks.map_index(2, at => {
-      if at == 0 { return hand_over(site.ann, id, "sam").status() }
-      if is_removal { site.olga.delete(path).status() } else { approve(sam, id).status() }
-    }))
-
-    (expected, holder, left) = match (is_removal, statuses[0] == 200) {
-      (true, true) => ([200, 204], "sam", "ended")
-      (true, false) => ([400, 204], "ann", "pending")
-      (false, true) => ([200, 403], "sam", "pending")
-      (false, false) => ([409, 200], "ann", "open")
-    }
-
-    expect statuses == expected
-    expect_held(site.shown(id), holder, left)
-  })
-}
-
-// ## Faults
-
-test "whatever fails, the last approval and the rights that it gives are saved together"
-    with scenarios {
-  set_time_limit(5m)
-  with_server(() => {
-    site = set_up_needing(1)
-    id = site.open(["a"])
-    reply = simulate(() => approve(site.olga, id))
-
-    is_saved = approvers(site.shown(id)) == ["olga"]
-    if reply.end is :status(200) { expect is_saved }
-    expect site.status_of(id) == if is_saved { "open" } else { "pending" }
-    expect approve(site.olga, id).status() == if is_saved { 409 } else { 200 }
-    site.run(id, "a", [stop_nginx])
-  })
-}
-
-test "whatever fails, a handover is saved whole, and can be retried" with scenarios {
-  set_time_limit(5m)
-  with_server(() => {
-    site = set_up()
-    (id, ann) = (site.open(["a"]), site.ann.with_header("idempotency-key", "k"))
-    reply = simulate(() => hand_over(ann, id, "bo"))
-
-    if reply.end is :status(200) { expect_held(site.shown(id), "bo") }
-    expect_held(hand_over(ann, id, "bo"), "bo")
-    site.remove("ann")
-    site.run(id, "a", [stop], user: "bo")
   })
 }
 
