@@ -1,22 +1,14 @@
 // Runs the real server on a simulated network, disk and clock. The tests that do so are in scenes/,
 // with a file for each subject.
-import json
-import runtime
-import tasks
-import time
 import server/access_test { Customer }
 import server/request_search
-import server/scenarios {
-  Call, Reply, StoredRow, TestClient, anonymous, kill, move_clock, power_loss, start, wait,
-  write_file,
-}
+import server/scenarios { Reply, TestClient, anonymous, power_loss, start, wait }
 import server/two_worlds
 import ./model
 import ./scenes/helpers {
-  Site, add_agent, add_person, approve, approvers, asking, count_changed, deny, expect_held,
-  expect_refusal, hand_over, ids_in, log_in, move, move_back, nginx, opening, pending_ids, restart,
-  rotate_log, set_role, set_up, set_up_needing, status, stop, stop_and_wipe, stop_unit, web_log,
-  with_token,
+  Site, add_agent, add_person, approve, approvers, deny, hand_over, log_in, move, move_back, nginx,
+  opening, pending_ids, restart, rotate_log, set_role, set_up, set_up_needing, status, stop,
+  stop_and_wipe, stop_unit, web_log,
 }
 
 pub fn with_server(scene: fn()) { with_first_owner("olga", scene) }
@@ -27,504 +19,6 @@ pub fn with_first_owner(name: Str, scene: fn()) {
 
 // The scene starts the server itself, with no first owner.
 pub fn with_stopped_server(scene: fn()) { scenarios.run(main, autostart: false, scene) }
-
-// ## Ending an elevation
-
-test "a retry gets the first grant, but only while that still holds" with scenarios {
-  with_server(() => {
-    site = set_up()
-    id = site.open(["a"])
-    allowed = site.ask_with_key(id, "a", stop, "first")
-    expect site.ask_with_key(id, "a", stop, "first").body == allowed.body
-    _ = site.report("a", allowed, 0)
-    expect site.ask_with_key(id, "a", move, "second").status() == 201
-    expect site.ask_with_key(id, "a", stop, "first").text_at("error") == "spent"
-
-    _ = site.ann.post("/elevations/{id}/close", "")
-    expect site.ask_with_key(id, "a", move, "second").text_at("error") == "spent"
-  })
-}
-
-// ## Handing over
-
-test "a retry is granted only while its user holds the elevation" with scenarios {
-  with_server(() => {
-    site = set_up()
-    id = site.open(["a", "b"], site.publish(stop_and_wipe))
-    expect_held(hand_over(site.ann, id, "bo"), "bo")
-    allowed = site.ask_with_key(id, "a", "/bin/stop", "k", "bo")
-    for holder in ["bo", "ann", "bo"] {
-      expect_held(hand_over(site.olga, id, holder), holder)
-      retried = site.ask_with_key(id, "a", "/bin/stop", "k", "bo")
-      if holder == "bo" {
-        expect retried.status() == 201 and retried.body == allowed.body
-      } else {
-        expect_refusal(retried, 409, "spent")
-      }
-    }
-  })
-}
-
-// ## Retries
-
-type Padding = Int where 0 <= it <= 4_000
-type HostCount = Int where 1 <= it <= 3
-
-// The store keeps no reply of over 2,000 bytes once memory is half full, which a scene can't show.
-fn has_only_small_kept_replies() -> Bool {
-  kept = scenarios.stored_rows("kit_keys_used")
-  not kept.is_empty() and kept.all(row => row.value.size < 1_000)
-}
-
-test "whatever its size, an opening or a grant is given again, and is saved once" (
-  padding: Padding,
-  host_count: HostCount,
-  is_short_of_memory: Bool,
-) with scenarios {
-  set_time_limit(5m)
-  with_server(() => {
-    site = set_up()
-    command = "/x" + "y".repeat(padding)
-    runbook = site.publish(json.object().put("command", command).finish())
-    body = opening(runbook, ["a", "b", "c"][..host_count])
-    ann = site.ann.with_header("idempotency-key", "k")
-    opened = ann.post("/elevations", body)
-    id = opened.text_at("id")
-    allowed = site.ask_with_key(id, "a", command, "k")
-    expect has_only_small_kept_replies()
-
-    power_loss()
-    start([])
-    saved = scenarios.stored_rows()
-    runtime.simulate_memory_shortage(is_short_of_memory)
-    (reopened, regranted) =
-      (ann.post("/elevations", body), site.ask_with_key(id, "a", command, "k"))
-    expect reopened.status() == 201 and reopened.text_at("id") == id
-    expect regranted.status() == 201 and regranted.body == allowed.body
-    expect count_changed(saved, scenarios.stored_rows()) == 0
-  })
-}
-
-test "a retried opening gets its elevation as it stands, whatever has become of its caller's role"
-    with scenarios {
-  with_server(() => {
-    site = set_up()
-    (first_role, later_role, holder) = (each(Role.all), each(Role.all), each("ann", "bo"))
-    expect set_role(site.olga, site.person_path("ann"), first_role).status() == 200
-    (ann, body) =
-      (site.ann.with_header("idempotency-key", "k"), opening(site.runbook, ["a"], web_log))
-    id = ann.post("/elevations", body).text_at("id")
-    _ = hand_over(site.olga, id, holder)
-    expect set_role(site.olga, site.person_path("ann"), later_role).status() == 200
-
-    retried = ann.post("/elevations", body)
-    if holder == "bo" and later_role is :administrator {
-      expect retried.status() == 404
-    } else {
-      expect retried.status() == 201 and retried.header("x-already-done") == "1"
-      expect retried.text_at("id") == id and retried.text_at("holder") == holder
-    }
-
-    expect ann.post("/elevations", opening(site.runbook, ["b"], web_log)).status() == 409
-    expect ids_in(site.olga.get("/elevations")) == [id]
-  })
-}
-
-test "whatever fails, an opening that's sent twice at once and then again is made once"
-    with scenarios {
-  set_time_limit(5m)
-  with_server(() => {
-    site = set_up()
-    (olga, body) =
-      (site.olga.with_header("idempotency-key", "k"), opening(site.runbook, ["a"], web_log))
-    replies = simulate(() => tasks.map_index(2, _ => olga.post("/elevations", body)))
-
-    id = olga.post("/elevations", body).text_at("id")
-    for reply in replies {
-      if reply.end is :status(201) { expect reply.text_at("id") == id }
-    }
-
-    expect ids_in(site.olga.get("/elevations")) == [id]
-  })
-}
-
-test "an outcome can't be sent under its command's key" with scenarios {
-  with_server(() => {
-    site = set_up()
-    (id, agent) = (site.open(["a", "b"], site.publish(stop_and_wipe)), site.agents["a"])
-    allowed = site.ask_with_key(id, "a", "/bin/stop", "k")
-    expect allowed.status() == 201
-
-    (path, outcome) = ("/agent/runs/{allowed.text_at("id")}/outcome", `{"exit_code":0}`)
-    expect_refusal(agent.with_header("idempotency-key", "k").put(path, outcome), 409, "key_reused")
-    expect ids_in(agent.get("/agent/runs")) == [allowed.text_at("id")]
-    expect agent.with_header("idempotency-key", "other").put(path, outcome).status() == 200
-  })
-}
-
-test "a host's idempotency keys are forgotten when it's enrolled again" with scenarios {
-  with_server(() => {
-    var site = set_up()
-    id = site.open(["a"], site.publish(`{"command":"/bin/look","max_runs":2}`))
-    expect site.report("a", site.ask_with_key(id, "a", "/bin/look", "k"), 0).status() == 200
-    expect_refusal(site.ask_with_key(id, "a", "/bin/look", "k"), 409, "spent")
-
-    expect site.olga.delete("/hosts/a").status() == 204
-    site.agents["a"] = add_agent(site.olga, "a")
-    again = site.ask_with_key(id, "a", "/bin/look", "k")
-    expect again.status() == 201 and again.int_at("number") == 2
-  })
-}
-
-test "a retry doesn't show a host's key or an invitation's code again" with scenarios {
-  with_server(() => {
-    sam = add_person(log_in("olga"), "sam", :senior)
-    for (path, key, secret) in [("/hosts", "k1", `"key"`), ("/people", "k2", `"code"`)] {
-      sender = sam.with_header("idempotency-key", key)
-      (first, retried) = (sender.post(path, `{"name":"pat"}`), sender.post(path, `{"name":"pat"}`))
-      expect first.status() == 201 and first.body.contains(secret)
-      expect_refusal(retried, 409, "already_done")
-      expect not retried.body.contains(secret)
-    }
-  })
-}
-
-test "a retried opening gets its elevation even once that's closed and its runbook is withdrawn"
-    with scenarios {
-  with_server(() => {
-    site = set_up()
-    runbook = site.publish(stop_and_wipe)
-    body = opening(runbook, ["a"])
-    ann = site.ann.with_header("idempotency-key", "k")
-    id = ann.post("/elevations", body).text_at("id")
-    expect site.ann.post("/elevations/{id}/close", "").status() == 200
-    expect site.olga.post("/runbooks/{runbook}/withdraw", "").status() == 200
-
-    retried = ann.post("/elevations", body)
-    expect retried.status() == 201 and retried.text_at("id") == id
-    expect retried.text_at("status") == "ended" and retried.text_at("hosts.0.blocked_by") == "ended"
-    expect_refusal(
-      site.ann.with_header("idempotency-key", "new").post("/elevations", body),
-      409,
-      "withdrawn",
-    )
-  })
-}
-
-test "a demoted senior's retry of a close doesn't show the elevation" with scenarios {
-  with_server(() => {
-    site = set_up()
-    sam = add_person(site.olga, "sam", :senior).with_header("idempotency-key", "k")
-    path = "/elevations/{site.open(["a"])}/close"
-    expect sam.post(path, "").status() == 200
-    expect set_role(site.olga, site.person_path("sam"), :administrator).status() == 200
-    expect_refusal(sam.post(path, ""), 409, "role_lowered")
-  })
-}
-
-type Errand = close | hand_to_ann | hand_to_bo | finish | abort | approve | release
-
-fn Errand.send(self, person: TestClient, id: Str) -> Reply {
-  match self {
-    :hand_to_ann => hand_over(person, id, "ann")
-    :hand_to_bo => hand_over(person, id, "bo")
-    :close | :approve => person.post("/elevations/{id}/{@name}", "")
-    :finish | :abort | :release => person.post("/elevations/{id}/hosts/a/{@name}", "")
-  }
-}
-
-fn without_keys(rows: [StoredRow]) -> List<StoredRow> {
-  rows.filter(row => not row.table.starts_with("kit_key"))
-}
-
-test "an administrator's request saves nothing unless it changes something, and is then remembered" (
-  is_pending: Bool,
-  errands: [(Bool, Errand); 8],
-) with scenarios {
-  set_time_limit(5m)
-  with_server(() => {
-    site = set_up_needing(1)
-    repeatable = site.publish(`{"command":"/bin/look","max_runs":2}`)
-    id = if is_pending { site.open(["a"]) } else { site.open(["a"], repeatable) }
-    if not is_pending { site.run(id, "a", ["/bin/look"]) }
-
-    var done = List<(TestClient, Errand, Reply)>()
-    for at, (is_by_ann, errand) in errands {
-      person = (if is_by_ann { site.ann } else { site.bo }).with_header("idempotency-key", "k{at}")
-      earlier = scenarios.stored_rows()
-      reply = errand.send(person, id)
-      later = scenarios.stored_rows()
-      if without_keys(later) == without_keys(earlier) {
-        expect later == earlier
-      } else {
-        done.push((person, errand, reply))
-      }
-    }
-
-    saved = scenarios.stored_rows()
-    for (person, errand, reply) in done { expect errand.send(person, id).body == reply.body }
-    expect scenarios.stored_rows() == saved
-  })
-}
-
-test "a senior's retry doesn't take back an elevation, even if the first try changed nothing"
-    with scenarios {
-  with_server(() => {
-    site = set_up()
-    (id, olga) = (site.open(["a"]), site.olga.with_header("idempotency-key", "k"))
-    expect_held(hand_over(olga, id, "ann"), "ann")
-    expect_held(hand_over(site.ann, id, "bo"), "bo")
-    expect_held(hand_over(olga, id, "ann"), "ann")
-    expect_held(site.shown(id), "bo")
-  })
-}
-
-// ## A full server
-
-type Shortage = memory | disk
-
-fn run_short_of(shortage: Shortage) {
-  match shortage {
-    :memory => runtime.simulate_memory_shortage(true)
-    :disk => scenarios.main_host().edit_disk(disk => { disk.free_bytes = 0 })
-  }
-}
-
-test "openings and repeated closes on a full disk don't cost a failed host its undo"
-    with scenarios {
-  set_time_limit(5m)
-  with_server(() => {
-    site = set_up()
-    (sam, id) = (add_person(site.olga, "sam", :senior), site.open(["a"]))
-    site.run(id, "a", [stop], exit_code: 1)
-    body = opening(site.runbook, ["a"], web_log)
-    bos = site.open(["a"], by: site.bo)
-
-    run_short_of(:disk)
-    expect site.ann.post("/elevations", body).status() == 507
-    for _ in 0..2_000 { expect sam.post("/elevations", body).status() == 507 }
-    for number in 0..2_000 {
-      closed =
-        site.bo.with_header("idempotency-key", "k{number}").post("/elevations/{bos}/close", "")
-      expect closed.status() == 200 and closed.text_at("status") == "ended"
-    }
-
-    site.run(id, "a", [restart])
-  })
-}
-
-// The routes that server/members serves, which decides for itself when they have room.
-const account_routes: List<Text> = ["POST /join", "POST /login", "POST /logout", "POST /password"]
-
-// A request that would work now for each other route that writes, sent by this senior if a person
-// sends it. Those in the first list add new work, and those in the second wind work down.
-fn Site.every_write(self, senior: TestClient) -> (List<Call>, List<Call>) {
-  runbook = @publish(stop_and_wipe, `"max_hosts_at_once":9`)
-  id = @open(["a", "b", "c"], runbook)
-  @run(id, "a", ["/bin/stop"])
-  running = @ask(id, "b", "/bin/stop").text_at("id")
-  repeating = @open(["a"], @publish(`{"command":"/bin/look","max_runs":2}`))
-  @run(repeating, "a", ["/bin/look"])
-  (approved, denied, path) = (@open(["a"]), @open(["a"]), "/elevations/{id}")
-  _ = add_person(@olga, "sue", :senior)
-  _ = add_person(@olga, "cy")
-
-  adding = [
-    senior.new_request("POST", "/elevations", opening(@runbook, ["a"], nginx, "disk full")),
-    senior.new_request("POST", "/runbooks", rotate_log),
-    senior.new_request("POST", "/people", `{"name":"pat"}`),
-    @agents["c"].new_request("POST", "/agent/runs", asking(id, "/bin/stop")),
-  ]
-
-  winding_down = [
-    senior.new_request("POST", "{path}/hosts/a/abort", ""),
-    @agents["a"].new_request("POST", "/agent/runs", asking(id, "/bin/start")),
-    @agents["b"].new_request("PUT", "/agent/runs/{running}/outcome", `{"exit_code":1}`),
-    senior.new_request("POST", "/elevations/{repeating}/hosts/a/finish", ""),
-    senior.new_request("POST", "{path}/hosts/b/release", ""),
-    senior.new_request("POST", "{path}/handover", `{"to":"bo"}`),
-    senior.new_request("POST", "{path}/close", ""),
-    senior.new_request("POST", "/elevations/{approved}/approve", ""),
-    senior.new_request("POST", "/elevations/{denied}/deny", `{"reason":"wrong unit"}`),
-    senior.new_request("POST", "/runbooks/{runbook}/resume", ""),
-    senior.new_request("POST", "/runbooks/{runbook}/withdraw", ""),
-    senior.new_request("DELETE", "/hosts/a", ""),
-    senior.new_request("POST", "/hosts", `{"name":"a"}`),
-    @olga.new_request("PUT", "{@person_path("sue")}/role", `{"role":"administrator"}`),
-    senior.new_request("DELETE", @person_path("cy"), ""),
-  ]
-
-  (adding, winding_down)
-}
-
-fn is_for_route(call: Call, method: Str, pattern: Str) -> Bool {
-  (sent, wanted) = (call.path.split('/').list(), pattern.split('/').list())
-  if call.method != method or sent.size != wanted.size { return false }
-  for at, part in wanted {
-    if not part.starts_with(":") and part != sent[at] { return false }
-  }
-
-  true
-}
-
-test "on a full server no route adds work, whoever asks, and every way to wind it down works"
-    with scenarios {
-  set_time_limit(5m)
-  with_server(() => {
-    site = set_up_needing(1)
-    senior = if each(true, false) { add_person(site.olga, "sam", :senior) } else { site.olga }
-    (adding, winding_down) = site.every_write(senior)
-    for (method, pattern) in scenarios.served_routes() {
-      expect method == "GET"
-        or account_routes.has("{method} {pattern}")
-        or (adding + winding_down).any(call => is_for_route(call, method, pattern))
-    }
-
-    shortage = each(Shortage.all)
-    run_short_of(shortage)
-    for call in adding { expect call.send().status() == 507 }
-    for call in winding_down {
-      // Simulated memory leaves agents no reserve, so test/built_server.py tries theirs.
-      if shortage is :memory and call.path.starts_with("/agent/") { continue }
-      expect call.send().status() is 200..=204
-    }
-
-    for call in adding[..3] { expect call.send().status() == 507 }
-  })
-}
-
-test "work is added only by a person who is still signed in, in the role that it needs"
-    with scenarios {
-  with_server(() => {
-    site = set_up()
-    sam = add_person(site.olga, "sam", :senior)
-    (path, body) = each(
-      ("/elevations", opening(site.runbook, ["a"], web_log)),
-      ("/runbooks", copy rotate_log),
-      ("/people", `{"name":"pat"}`),
-    )
-
-    for stranger in [anonymous(), site.agents["a"], with_token("guesser", "s_{"0".repeat(32)}")] {
-      for sent in [body, `{}`] { expect_refusal(stranger.post(path, sent), 401, "bad_key") }
-    }
-
-    if path != "/elevations" { expect_refusal(site.ann.post(path, `{}`), 403, "forbidden") }
-
-    // His request is let in while the change that takes his right away is still being saved.
-    (sams_path, is_demoted) = (site.person_path("sam"), each(true, false))
-    scenarios.set_disk_fault(:slow(2s))
-    statuses = tasks.map_index(2, at => {
-      if at == 1 {
-        wait(500ms)
-        return sam.post(path, body).status()
-      }
-
-      if not is_demoted { return sam.post("/logout", "").status() }
-      set_role(site.olga, sams_path, :administrator).status()
-    })
-
-    expect statuses == if is_demoted { [200, 403] } else { [204, 401] }
-  })
-}
-
-// ## Data from an earlier build
-
-// The build before approvals saved this for the test below, which has its tokens. Ann closed one
-// elevation, and opened another for 30 minutes, in which host a has run the first of two steps.
-const before_approvals = embed "testdata/before_approvals/"
-
-// Starts the server on these files, a minute after they were saved.
-fn start_on(files: [(Str, [u8])], saved_at: Str) {
-  for (name, contents) in files { write_file("data/{name}", contents) }
-  move_clock((time.parse(saved_at) else panic("it's a time")) + 1m - Clock.now())
-  start([])
-}
-
-test "elevations that were saved before approvals go on as they were" with scenarios {
-  with_stopped_server(() => {
-    start_on(before_approvals, "2027-01-08T03:41:23.814Z")
-
-    ann = with_token("ann", "s_9f4e20f0df50527246c03b7c7b491441")
-    agent = with_token("a", "key_76f627b395b988e5fe8d46cda097a73a")
-    listed = ann.get("/elevations")
-    expect listed.json_at("items.0.is_open") == "true" and listed.int_at("items.0.minutes") == 30
-    expect listed.text_at("items.0.expires_at") == "2027-01-08T04:11:23.814Z"
-    expect listed.json_at("items.1.is_open") == "false" and listed.int_at("items.1.minutes") == 60
-
-    expect listed.text_at("items.0.opened_by") == "ann"
-    expect listed.text_at("items.0.status") == "open"
-      and listed.text_at("items.1.status") == "ended"
-    expect listed.json_at("items.0.reason") == "null"
-      and listed.json_at("items.0.denial") == "null"
-      and listed.json_at("items.0.approvals") == "[]"
-
-    runbook = ann.get("/runbooks/{listed.text_at("items.0.runbook")}")
-    expect runbook.int_at("approvals_needed") == 0 and runbook.int_at("max_wait_minutes") == 1_440
-    opened = ann.post("/elevations", opening(runbook.text_at("id"), ["a"], nginx))
-    expect opened.text_at("status") == "open"
-
-    wipe = asking(listed.text_at("items.0.id"), "/bin/wipe")
-    expect agent.post("/agent/runs", wipe).status() == 201
-  })
-}
-
-// The build before handovers saved this. Ann has two open elevations of stop_and_wipe. In the
-// first, host a has run the stop. Olga approved the second, in which host b was allowed the stop
-// under the idempotency key "k", and hasn't reported.
-const before_handovers = embed "testdata/before_handovers/"
-const stopped_earlier: Str = "06648775939df82dece2f3e7399a99b0"
-const approved_earlier: Str = "0664877593a5c9c3cceb9489b675c39f"
-
-fn with_site_before_handovers(scene: fn(Site)) {
-  with_stopped_server(() => {
-    start_on(before_handovers, "2027-01-08T04:33:36.238Z")
-    agents: Map<Text, TestClient> = Map.of_pairs([
-      ("a", with_token("a", "key_51c114400df87fe4a4ab2d3ad311d044")),
-      ("b", with_token("b", "key_6c78b82721afa47603241bd8189fb1c7")),
-    ])
-
-    olga = with_token("olga", "s_6e0ec057f630340541548fdbf1cefdb7")
-    ann = with_token("ann", "s_6282fbc2a532c90362d19b1052c03298")
-    bo = with_token("bo", "s_fc7c647dede77e647682fff75f0430d0")
-    runbook = olga.get("/elevations/{stopped_earlier}").text_at("runbook")
-    scene(Site { olga, ann, bo, agents, runbook, values: Map() })
-  })
-}
-
-test "an elevation that was saved before handovers was opened by its holder" with scenarios {
-  with_site_before_handovers(site => {
-    shown = site.ann.get("/elevations/{approved_earlier}")
-    expect shown.text_at("opened_by") == "ann" and shown.text_at("holder") == "ann"
-    expect shown.text_at("status") == "open" and shown.text_at("reason") == "disk full"
-    expect shown.text_at("expires_at") == "2027-01-08T05:03:36.238Z"
-  })
-}
-
-test "runs that were saved before handovers have a user, even in a retry" with scenarios {
-  with_site_before_handovers(site => {
-    expect site.ann.get("/elevations/{stopped_earlier}/runs").text_at("items.0.user") == "ann"
-    expect site.agents["b"].get("/agent/runs").text_at("items.0.user") == "ann"
-
-    retried = site.ask_with_key(approved_earlier, "b", "/bin/stop", "k")
-    expect retried.status() == 201 and retried.header("x-already-done") == "1"
-    expect retried.text_at("user") == "ann"
-    expect site.report("b", retried, 0).text_at("user") == "ann"
-  })
-}
-
-test "a run that was saved before handovers keeps its user through one" with scenarios {
-  with_site_before_handovers(site => {
-    expect_held(site.shown(stopped_earlier), "ann")
-    expect_held(hand_over(site.ann, stopped_earlier, "bo"), "bo")
-    kill()
-    start([])
-    expect site.bo.get("/elevations/{stopped_earlier}/runs").text_at("items.0.user") == "ann"
-    site.run(stopped_earlier, "a", ["/bin/wipe"], user: "bo")
-
-    expect_held(hand_over(site.ann, approved_earlier, "bo"), "bo")
-    expect_refusal(site.ask_with_key(approved_earlier, "b", "/bin/stop", "k"), 409, "spent")
-  })
-}
 
 // ## The server against a model
 
