@@ -1,4 +1,4 @@
-// A plain model of one host's repair, for main.tests to compare the server with. It keeps a queue
+// A plain model of one host's repair, for the scenes to compare the server with. It keeps a queue
 // of rights that it crosses off, and shares no code with the server.
 
 pub data Right { command: Text, runs_left: Int, undo: Text? = none, undo_runs: Int = 1 }
