@@ -68,6 +68,34 @@ fn rule_against(from: Progress, to: Progress, role: Int = 0) -> Text? {
   broken_rule(state_with(from), role, state => state.set_progress("e", "a", to))
 }
 
+// A senior has to have joined, and hashing their password takes a store.
+fn any_password() -> members.PasswordHash {
+  with Fs, Disk, FileInfo, FileControl = FakeDisk.new() {
+    with saved_state.Store = database.open() { members.hash_password("a long password", database) }
+  }
+}
+
+// Adds an account, and returns its id and a change that can see it. The change is made in `role`,
+// by that account unless another `user` is given.
+fn tx_with_account(
+  name: Str,
+  has_joined: Bool = true,
+  account_role: Int? = none,
+  user: Str? = none,
+  role: Int = 0,
+) -> (Text, Tx) {
+  var joining = saved_state.fake_tx("", Moment.epoch())
+  password = if has_joined { any_password() } else { members.no_password() }
+  id = members.add_account(edit joining, name, password, database).id
+  if account_role is some(rank) {
+    members.set_role(edit joining, id, rank, members.allowed_by_app(), database)
+  }
+
+  var tx = saved_state.fake_tx(user else id, Moment.epoch(), role)
+  swap(edit tx.members, edit joining.members)
+  (id, tx)
+}
+
 fn run_of(attempt: Attempt, program: Str) -> Run {
   Run {
     elevation: "e",
@@ -140,19 +168,16 @@ fn rule_against_opening(
   charge: Spent = 10_000,
   change: fn(edit Elevation, edit Lease),
 ) -> Text? {
-  var joining = saved_state.fake_tx("", Moment.epoch())
-  ann = members.add_account(edit joining, "ann", members.no_password(), database)
-  var tx = saved_state.fake_tx(ann.id, Moment.epoch()), after = copy before
-  swap(edit tx.members, edit joining.members)
-
+  var (ann_id, tx) = tx_with_account("ann", has_joined: false)
+  var after = copy before
   sample = before.elevations.get("e") else panic("every test has elevation e")
-  var elevation = Elevation { ..sample, holder_id: ann.id }
-  var lease = Lease { holder_id: ann.id, expires_at: Moment.epoch() + 1h }
+  var elevation = Elevation { ..sample, holder_id: ann_id }
+  var lease = Lease { holder_id: ann_id, expires_at: Moment.epoch() + 1h }
   change(edit elevation, edit lease)
   after.elevations.put("new", elevation)
   after.leases.put("new", lease)
   after.repairs.put(("new", "a"), Repair { runbook: elevation.runbook })
-  after.spending.put((ann.id, 0), charge)
+  after.spending.put((ann_id, 0), charge)
   first_broken_rule(before, after, edit tx)
 }
 
@@ -397,13 +422,6 @@ const undecided = Verdict.pending(Moment.epoch() + 1h)
 const by_sam = Approval { by: "sam", at: Moment.epoch() }
 const denied_by_sam = Verdict.denied(Denial { by: "sam", at: Moment.epoch(), reason: "no" })
 
-// A senior has to have joined, and hashing their password takes a store.
-fn any_password() -> members.PasswordHash {
-  with Fs, Disk, FileInfo, FileControl = FakeDisk.new() {
-    with saved_state.Store = database.open() { members.hash_password("a long password", database) }
-  }
-}
-
 // Sam makes this change to elevation e's review, and opens the elevation if that approves it.
 fn rule_against_deciding(
   state: State,
@@ -411,18 +429,14 @@ fn rule_against_deciding(
   is_holder: Bool = false,
   change: fn(edit Review, Text),
 ) -> Text? {
-  var joining = saved_state.fake_tx("", Moment.epoch())
-  sam = members.add_account(edit joining, "sam", any_password(), database)
-  members.set_role(edit joining, sam.id, max(role, 1), members.allowed_by_app(), database)
+  var (sam_id, tx) = tx_with_account("sam", account_role: max(role, 1), role: role)
   var before = copy state
   if is_holder {
-    _ = before.elevations.update("e", row => { row.holder_id = sam.id })
+    _ = before.elevations.update("e", row => { row.holder_id = sam_id })
   }
 
-  var tx = saved_state.fake_tx(sam.id, Moment.epoch(), role), after = copy before
-  swap(edit tx.members, edit joining.members)
-
-  _ = after.reviews.update("e", row => change(edit row, sam.id))
+  var after = copy before
+  _ = after.reviews.update("e", row => change(edit row, sam_id))
   if after.reviews.get("e")?.verdict is some(:approved(_)) { open(edit after) }
   first_broken_rule(before, after, edit tx)
 }
@@ -479,12 +493,9 @@ test "a verdict is final, and a wait is never extended or begun later" {
 }
 
 test "an owner can demote someone else, and not themselves" {
-  var joining = saved_state.fake_tx("", Moment.epoch())
-  olga = members.add_account(edit joining, "olga", any_password(), database)
-  members.set_role(edit joining, olga.id, each(0, 1), members.allowed_by_app(), database)
   is_own = each(true, false)
-  var tx = saved_state.fake_tx(if is_own { olga.id } else { "otto" }, Moment.epoch(), role: 2)
-  swap(edit tx.members, edit joining.members)
+  user: Str? = if is_own { none } else { "otto" }
+  var (_, tx) = tx_with_account("olga", account_role: each(0, 1), user: user, role: 2)
   expected: Text? = if is_own {
     "nobody removes themselves, or lowers their own role"
   } else {
@@ -542,19 +553,15 @@ fn rule_against_handover(
   has_joined: Bool = true,
   change: fn(edit State),
 ) -> Text? {
-  var joining = saved_state.fake_tx("", Moment.epoch())
-  password = if has_joined { any_password() } else { members.no_password() }
-  bo = members.add_account(edit joining, "bo", password, database)
-  var tx = saved_state.fake_tx(user, Moment.epoch(), role), after = copy before
-  swap(edit tx.members, edit joining.members)
-
+  var (bo_id, tx) = tx_with_account("bo", has_joined, user: user, role: role)
+  var after = copy before
   _ = after.elevations.update("e", row => {
-    row.holder_id = bo.id
-    row.holder_name = bo.name
+    row.holder_id = bo_id
+    row.holder_name = "bo"
   })
 
-  _ = after.leases.update("e", row => { row.holder_id = bo.id })
-  _ = after.reviews.update("e", row => { row.holder_id = bo.id })
+  _ = after.leases.update("e", row => { row.holder_id = bo_id })
+  _ = after.reviews.update("e", row => { row.holder_id = bo_id })
   change(edit after)
   first_broken_rule(before, after, edit tx)
 }
