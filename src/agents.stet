@@ -6,6 +6,7 @@ import server/verbs { Verbs }
 import ./access
 import ./command_line
 import ./decision { Question }
+import ./fields
 import ./pages { Page, Wanted }
 import ./plan { Attempt }
 import ./progress
@@ -49,7 +50,7 @@ fn ask(agent: SignedIn<Text>, request: Request, asking: Asking) -> Response {
   }
 
   arguments = command_line.split(asking.command) catch e {
-    fail error.with_field(error.bad_request("{e.message}", code: "bad_command"), "command")
+    fail fields.bad("command", e.message, code: "bad_command")
   }
 
   receipt = database.write(request, agent, (state, tx) => {

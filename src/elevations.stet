@@ -13,6 +13,7 @@ import ./access
 import ./allowance { Spent }
 import ./blanks { Values }
 import ./decision { Refusal }
+import ./fields
 import ./new_work { Adder }
 import ./pages { Page, Wanted }
 import ./plan { Attempt, Command, Plan, Step }
@@ -323,8 +324,8 @@ fn add_elevation(edit state: State, tx: Tx, id: Str, opening: Opening) {
   }
 
   for host in opening.hosts {
-    if not state.hosts.has(host) { fail bad_field("hosts", "has a host that isn't enrolled") }
-    if state.repairs.has((id, host)) { fail bad_field("hosts", "has a host twice") }
+    if not state.hosts.has(host) { fail fields.bad("hosts", "has a host that isn't enrolled") }
+    if state.repairs.has((id, host)) { fail fields.bad("hosts", "has a host twice") }
     state.repairs.insert((id, host), Repair { runbook: opening.runbook })
   }
 }
@@ -336,7 +337,7 @@ fn charge(edit state: State, tx: Tx, size: Int) {
 }
 
 pub fn current_runbook(state: State, id: Str) -> Frozen<Runbook> {
-  published = state.runbooks.get(id) else fail bad_field("runbook", "wasn't found")
+  published = state.runbooks.get(id) else fail fields.bad("runbook", "wasn't found")
   if published.is_withdrawn {
     fail error.conflict("the runbook was withdrawn", code: "withdrawn")
   }
@@ -346,9 +347,12 @@ pub fn current_runbook(state: State, id: Str) -> Frozen<Runbook> {
 
 fn new_elevation(runbook: Runbook, tx: Tx, opening: Opening) -> Elevation {
   minutes = opening.minutes else runbook.max_minutes
-  if minutes > runbook.max_minutes { fail bad_field("minutes", "is more than the runbook allows") }
+  if minutes > runbook.max_minutes {
+    fail fields.bad("minutes", "is more than the runbook allows")
+  }
+
   if runbook.approvals_needed > 0 and opening.reason is none {
-    fail bad_field("reason", "is needed, since the runbook needs approval")
+    fail fields.bad("reason", "is needed, since the runbook needs approval")
   }
 
   name = access.writer_name(tx)
@@ -363,10 +367,6 @@ fn new_elevation(runbook: Runbook, tx: Tx, opening: Opening) -> Elevation {
     minutes,
     reason: opening.reason,
   }
-}
-
-fn bad_field(field: Str, problem: Literal) -> error.Error {
-  error.with_field(error.bad_request("{problem}"), field)
 }
 
 // Hosts that are partway stay so, and go on counting toward the runbook's limit.

@@ -6,6 +6,7 @@ import server/members { Member }
 import server/verbs { Verbs }
 import ./access
 import ./elevations
+import ./fields
 import ./review { Approval, Review }
 import ./state { database, Elevation, State }
 
@@ -47,7 +48,7 @@ fn person_named(accounts: members.Members, name: Str) -> Member {
     return person
   }
 
-  fail error.with_field(error.bad_request("must be the exact name of someone who has joined"), "to")
+  fail fields.bad("to", "must be the exact name of someone who has joined")
 }
 
 fn set_holder(edit state: State, id: Str, person: Member, now: Moment) -> Elevation {

@@ -3,6 +3,7 @@ import error
 import json { Json }
 import ./blanks { Kinds, Values }
 import ./command_line { Word }
+import ./fields
 import ./grammar
 import ./plan { Command, Plan, RunLimit }
 
@@ -108,8 +109,7 @@ fn fill(template: Str, max_runs: RunLimit, values: Values) -> Command {
   words = command_line.split_template(template) catch _ { panic("a saved template is valid") }
   arguments = blanks.fill(words, values)
   if arguments.sum(argument => argument.size) > max_command_bytes {
-    too_long = error.bad_request("would make a command of over 4,096 bytes", code: "bad_value")
-    fail error.with_field(too_long, "values")
+    fail fields.bad("values", "would make a command of over 4,096 bytes", code: "bad_value")
   }
 
   Command { arguments, max_runs }
@@ -122,7 +122,7 @@ fn bad_value(bad: blanks.BadValue) -> error.Error {
     :wrong_type(name) => (name, "doesn't have its blank's type")
   }
 
-  error.with_field(error.bad_request("{problem}", code: "bad_value"), "values.{name}")
+  fields.bad("values.{name}", problem, code: "bad_value")
 }
 
 fn Runbook.parse(self, template: Str, field: Str) -> List<Word> {
@@ -154,5 +154,5 @@ fn Runbook.mentions_blank(self, text: Str) -> Bool {
 }
 
 fn bad_template(field: Str, problem: Literal) -> error.Error {
-  error.with_field(error.bad_request("{problem}", code: "bad_template"), field)
+  fields.bad(field, problem, code: "bad_template")
 }

@@ -1,3 +1,5 @@
+import ../review { Approval }
+
 // Sam makes this change to elevation e's review, and opens the elevation if that approves it.
 fn rule_against_deciding(
   state: State,
@@ -49,10 +51,7 @@ test "an approval has its giver's id, name and time, and doesn't count once they
   expect rule_against_deciding(before, change: (row, id) => { row.approvals[id] = by_sam }) is none
   expect rule_against_deciding(before, change: (row, _) => { row.approvals["2"] = by_sam })
     is not none
-  for forged in [
-    review.Approval { ..by_sam, by: "sue" },
-    review.Approval { ..by_sam, at: by_sam.at + 1ms },
-  ] {
+  for forged in [Approval { ..by_sam, by: "sue" }, Approval { ..by_sam, at: by_sam.at + 1ms }] {
     expect rule_against_deciding(before, change: (row, id) => { row.approvals[id] = forged })
       == "only senior staff other than the holder approve, once each"
   }
