@@ -4,6 +4,8 @@ import server/api_keys
 import server/http
 import server/members
 import server/saved_state { Tx }
+import ./fields
+import ./runbook { Runbook }
 import ./state { Elevation, State }
 
 // Each role may do all that the ones above it may. The rank is what server/members stores.
@@ -35,6 +37,16 @@ pub fn elevation(state: State, person_id: Str, rank: Int, id: Str) -> Elevation 
 
 pub spec fn may_see(state: State, person_id: Str, rank: Int, id: Str) -> Bool {
   state.elevations.row(id) is some(row) and (row.holder_id == person_id or rank >= 1)
+}
+
+// Elevations of a runbook may be opened and approved only until it's withdrawn.
+pub fn current_runbook(state: State, id: Str) -> Frozen<Runbook> {
+  published = state.runbooks.get(id) else fail fields.bad("runbook", "wasn't found")
+  if published.is_withdrawn {
+    fail error.conflict("the runbook was withdrawn", code: "withdrawn")
+  }
+
+  published.runbook
 }
 
 // The name of the person who is making this change.

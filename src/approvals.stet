@@ -5,7 +5,7 @@ import server/http { Request, Response, Staff }
 import server/saved_state { Tx }
 import server/verbs { Verbs }
 import ./access
-import ./elevations
+import ./elevation_views { summary }
 import ./review { Approval, Denial, Reason, Review }
 import ./state { database, Elevation, State }
 
@@ -17,7 +17,7 @@ pub fn add_routes(edit router: http.Router<Text>) {
 fn approve(senior: Staff<Text>, request: Request, id: Str) -> Response {
   database.write(request, senior, (state, tx) => {
     (elevation, review) = find_to_decide(state, tx, id)
-    needed = elevations.current_runbook(state, elevation.runbook).approvals_needed
+    needed = access.current_runbook(state, elevation.runbook).approvals_needed
     if not review.approvals.has(tx.user_id) {
       var next = review
       term = state.dismissals.latest_term(tx.user_id)
@@ -30,7 +30,7 @@ fn approve(senior: Staff<Text>, request: Request, id: Str) -> Response {
       state.reviews.put(id, next)
     }
 
-    http.json_of(200, elevations.summary(state, id, elevation, tx.now))
+    http.json_of(200, summary(state, id, elevation, tx.now))
   })
 }
 
@@ -41,7 +41,7 @@ fn deny(senior: Staff<Text>, request: Request, id: Str, body: http.Later<Objecti
     (elevation, review) = find_to_decide(state, tx, id)
     denial = Denial { by: access.writer_name(tx), at: tx.now, reason: body.read().reason }
     state.reviews.put(id, Review { ..review, verdict: :denied(denial) })
-    http.json_of(200, elevations.summary(state, id, elevation, tx.now))
+    http.json_of(200, summary(state, id, elevation, tx.now))
   })
 }
 

@@ -5,7 +5,7 @@ import server/http { Request, Response, SignedIn }
 import server/members { Member }
 import server/verbs { Verbs }
 import ./access
-import ./elevations
+import ./elevation_views { summary }
 import ./fields
 import ./review { Approval, Review }
 import ./state { database, Elevation, State }
@@ -38,7 +38,7 @@ fn hand_over(
       tx.rollback()
     }
 
-    http.json_of(200, elevations.summary(state, id, elevation, tx.now))
+    http.json_of(200, summary(state, id, elevation, tx.now))
   })
 }
 

@@ -12,8 +12,10 @@ import ./access { Role }
 import ./agents
 import ./approvals
 import ./elevations
+import ./endings
 import ./handovers
 import ./hosts
+import ./openings
 import ./people
 import ./privacy
 import ./repairs
@@ -26,6 +28,8 @@ fn add_routes(edit router: http.Router<Text>) {
   hosts.add_routes(edit router)
   runbooks.add_routes(edit router)
   elevations.add_routes(edit router)
+  openings.add_routes(edit router)
+  endings.add_routes(edit router)
   approvals.add_routes(edit router)
   handovers.add_routes(edit router)
   repairs.add_routes(edit router)
