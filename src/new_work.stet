@@ -6,21 +6,31 @@
 import error
 import server/http { IfSignedIn, NoLimit }
 import server/rules
-import server/verbs
+import server/verbs { NoDatabase }
+import ./access { Role }
 
-// Someone who is signed in, with a role of at least this rank.
-pub check Adder<least> { pub actor: rules.Actor<Text> }
+// Each of these is signed in, with that role or a higher one.
+pub check Administrator { pub actor: rules.Actor<Text> }
+pub check Senior { pub actor: rules.Actor<Text> }
 
-pub Adder<least> is verbs.Caller<Text> {
+pub Administrator is verbs.Caller<Text> {
   checks = ["signed in"]
 
-  fn admit(
-    take by: IfSignedIn<Text, NoLimit>,
-    _given: (),
-    edit _tx: verbs.NoDatabase,
-  ) -> Adder<least> {
-    caller = by.caller else fail error.new(401, "sign in to do this", code: "bad_key")
-    if caller.role < least { fail error.forbidden("this isn't allowed") }
-    Adder { actor: rules.caller_or_anonymous(caller) }
+  fn admit(take by: IfSignedIn<Text, NoLimit>, _given: (), edit _tx: NoDatabase) -> Administrator {
+    Administrator { actor: with_at_least(:administrator, by) }
   }
+}
+
+pub Senior is verbs.Caller<Text> {
+  checks = ["signed in", "senior"]
+
+  fn admit(take by: IfSignedIn<Text, NoLimit>, _given: (), edit _tx: NoDatabase) -> Senior {
+    Senior { actor: with_at_least(:senior, by) }
+  }
+}
+
+fn with_at_least(role: Role, by: IfSignedIn<Text, NoLimit>) -> rules.Actor<Text> {
+  caller = by.caller else fail error.new(401, "sign in to do this", code: "bad_key")
+  if caller.role < role.rank { fail error.forbidden("this isn't allowed") }
+  rules.caller_or_anonymous(caller)
 }

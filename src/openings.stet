@@ -11,7 +11,7 @@ import ./allowance { Spent }
 import ./blanks { Values }
 import ./elevation_views { details, summary }
 import ./fields
-import ./new_work { Adder }
+import ./new_work
 import ./receipts
 import ./review { Reason, Review }
 import ./runbook { Minutes, Runbook }
@@ -30,7 +30,7 @@ data Opening is Json {
   reason: Reason? = none,
 }
 
-fn open(caller: Adder<0>, request: Request, opening: Opening) -> Response {
+fn open(caller: new_work.Administrator, request: Request, opening: Opening) -> Response {
   claim before add_elevation(_, _, _, saved) { identical(saved, opening) }
 
   (person_id, rank) = rules.name_and_role(caller.actor)

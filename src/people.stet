@@ -9,7 +9,7 @@ import server/password_reset
 import server/saved_state { Draft, Tx }
 import server/verbs { Verbs }
 import ./access { Role }
-import ./new_work { Adder }
+import ./new_work
 import ./pages
 import ./state { database }
 
@@ -44,7 +44,7 @@ fn list(_: Staff<Text>, wanted: pages.Wanted) -> pages.Page<PersonView> {
 // The name is the one that hosts know the person by, since agents send it with each command.
 data Invitation is Json { name: Text }
 
-fn invite(senior: Adder<1>, request: Request, invitation: Invitation) -> Response {
+fn invite(senior: new_work.Senior, request: Request, invitation: Invitation) -> Response {
   code = auth.new_token()
   response = database.write(request, senior.actor, (state, tx) => {
     access.check_senior(tx)

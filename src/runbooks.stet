@@ -6,7 +6,7 @@ import server/http { Created, Reply, Request, Response, SignedIn, Staff }
 import server/saved_state
 import server/verbs { Verbs }
 import ./access
-import ./new_work { Adder }
+import ./new_work
 import ./pages { Page, Wanted }
 import ./runbook { Runbook }
 import ./state { database, Publication, State }
@@ -69,7 +69,7 @@ fn list_partway(_: Staff<Text>, request: Request, id: Str, wanted: Wanted) -> Pa
   })
 }
 
-fn publish(senior: Adder<1>, request: Request, runbook: Runbook) -> Response {
+fn publish(senior: new_work.Senior, request: Request, runbook: Runbook) -> Response {
   claim before saved_state.Database.write(_, _, _, _) {
     any Runbook.check_templates(checked) returned _ { identical(checked, runbook) }
   }
