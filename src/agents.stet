@@ -10,7 +10,7 @@ import ./fields
 import ./pages { Page, Wanted }
 import ./plan { Attempt }
 import ./progress
-import ./receipts
+import ./retries
 import ./runs
 import ./state { database, Outcome, Run, State }
 
@@ -53,7 +53,7 @@ fn ask(agent: SignedIn<Text>, request: Request, asking: Asking) -> Response {
     fail fields.bad("command", e.message, code: "bad_command")
   }
 
-  receipt = database.write(request, agent, (state, tx) => {
+  receipt = retries.write_once(request, agent, (state, tx) => {
     host = access.host_of(tx.members, agent)
     question = Question { elevation: asking.elevation, host, user: asking.user, arguments }
     run = begin_run(edit state, question, tx.now) catch refusal {
@@ -66,27 +66,13 @@ fn ask(agent: SignedIn<Text>, request: Request, asking: Asking) -> Response {
 
     id = tx.new_id()
     state.runs.insert(id, run)
-    receipts.of(id)
+    id
   })
 
-  (id, state) = (receipts.id_in(receipt), database.state())
-  run = state.runs.get(id) else panic("a run is never removed")
-  grant = Created(runs.view(id, run, state.opener_of(run))).respond()
-  if not receipt.is_repeat { return grant }
-  if is_spent(state, run, Clock.now()) {
-    fail error.conflict("that command was allowed earlier, but no longer is", code: "spent")
-  }
-
-  grant.as_repeat()
-}
-
-// A retry with the same idempotency key gets the first grant, which mustn't outlive its right.
-fn is_spent(state: State, run: Run, now: Moment) -> Bool {
-  repair = state.repairs.get((run.elevation, run.host)) else panic("a repair is never removed")
-  holder = state.elevations.read(run.elevation, row => row.holder_name)
-  repair.progress != :running(run.attempt)
-    or not state.is_open(run.elevation, now)
-    or holder != run.allowed_for(state.opener_of(run))
+  state = database.state()
+  run = state.runs.get(receipt.id) else panic("a run is never removed")
+  if receipt.is_retry { retries.check_not_spent(state, run, Clock.now()) }
+  receipt.mark(Created(runs.view(receipt.id, run, state.opener_of(run))).respond())
 }
 
 // The right is used up here, and not when the outcome comes, so it can't be granted twice.

@@ -12,7 +12,7 @@ import ./blanks { Values }
 import ./elevation_views { details, summary }
 import ./fields
 import ./new_work
-import ./receipts
+import ./retries
 import ./review { Reason, Review }
 import ./runbook { Minutes, Runbook }
 import ./state { database, Elevation, HostName, Repair, State }
@@ -33,35 +33,27 @@ data Opening is Json {
 fn open(caller: new_work.Administrator, request: Request, opening: Opening) -> Response {
   claim before add_elevation(_, _, _, saved) { identical(saved, opening) }
 
-  (person_id, rank) = rules.name_and_role(caller.actor)
-  key = request.header("idempotency-key").map(sent => (copy person_id, fingerprint(sent, opening)))
-  receipt = database.write(request, caller.actor, (state, tx) => {
+  receipt = retries.open_once(request, caller.actor, opening, (state, tx) => {
     id = tx.new_id()
     add_elevation(edit state, tx, id, opening)
-    if key is some(keyed) and access.is_senior(tx.role) { state.keyed_openings.put(keyed, id) }
-    receipts.of(id)
-  }) catch e {
-    // The store withholds the receipt from a caller who has since been demoted.
-    if e.server_kind() is not :role_lowered { fail e }
-    receipts.of(database.state().keyed_openings.get(key else fail e) else fail e).as_repeat()
-  }
+    id
+  })
 
-  (id, state, now) = (receipts.id_in(receipt), database.state(), Clock.now())
+  receipt.mark(show_opened(request, caller, receipt.id))
+}
+
+// The 201 that shows the elevation as it now stands. It has been saved by now, so if there's no
+// memory to list its hosts' commands, this leaves out the hosts instead of failing.
+fn show_opened(request: Request, caller: new_work.Administrator, id: Str) -> Response {
+  (person_id, rank) = rules.name_and_role(caller.actor)
+  (state, now) = (database.state(), Clock.now())
   elevation = access.elevation(state, person_id, rank, id)
-  reply = tasks.isolated(() => {
+  tasks.isolated(() => {
     request.run_time_sliced(() => Created(details(state, id, elevation, now)).respond())
   }) catch stop {
     if stop.reason is :panic { panic("making an opening's reply panicked") }
-
-    // Its hosts' commands may be too large for the memory that's left, and it has been saved.
     Created(summary(state, id, elevation, now)).respond()
   }
-
-  if receipt.is_repeat { reply.as_repeat() } else { reply }
-}
-
-fn fingerprint(idempotency_key: Str, opening: Opening) -> Text {
-  rules.hash_key(json.encode(opening) + idempotency_key)
 }
 
 fn add_elevation(edit state: State, tx: Tx, id: Str, opening: Opening) {

@@ -133,7 +133,7 @@ pub type State {
   pub failures: store.Table<Text, Size> = store.Table(),
   // by elevation, if its runbook needs approval
   pub reviews: store.Table<Text, Review, store.InMemory, ReviewIndexes> = store.Table(),
-  // by person and request: the elevations that senior staff opened under an idempotency key
+  // by person and request: what senior staff opened under an idempotency key (retries.stet)
   pub keyed_openings: store.Table<(Text, Text), Text> = store.Table(),
   pub dismissals: Dismissals = Dismissals(),
 }
