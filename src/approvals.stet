@@ -53,9 +53,7 @@ fn find_to_decide(state: State, tx: Tx, id: Str) -> (Elevation, Review) {
     fail error.forbidden("someone else has to decide on your elevation", code: "own_elevation")
   }
 
-  if state.is_pending(id, tx.now) and state.review(id, tx.now) is some(review) {
-    return (elevation, review)
-  }
-
-  fail error.conflict("the elevation isn't waiting for approval", code: "not_pending")
+  review = state.pending_review(id, tx.now)
+    else fail error.conflict("the elevation isn't waiting for approval", code: "not_pending")
+  (elevation, review)
 }

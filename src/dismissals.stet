@@ -38,32 +38,34 @@ pub fn Dismissals.end_term(edit self, person_id: Str, now: Moment) {
   @terms.put(key, Term { ended_at: now })
 }
 
-// The job that makes a review lapse may be late, so this looks at the time too.
-pub fn Dismissals.is_pending(self, review: Review, now: Moment) -> Bool {
-  review.verdict is :pending(deadline) and now < deadline and not @is_removed(review.holder_id)
-}
-
-// The review without the approvals whose givers stopped being senior staff while it was pending.
-// Whatever saves a review starts from this, so one that's decided has none to drop.
-pub fn Dismissals.applied_to(self, review: Review, now: Moment) -> Review {
+// The review without the approvals whose givers stopped being senior staff while its elevation was
+// pending. `is_pending` is whether it still is. Whatever saves a review starts from this, so one
+// that's decided has none to drop.
+pub fn Dismissals.applied_to(self, review: Review, is_pending: Bool) -> Review {
   claim result.holder_id == review.holder_id and result.verdict == review.verdict
   claim every person_id, approval in result.approvals {
     review.approvals.get(person_id) == approval
   }
 
-  // No approval from a term that has ended can help to open an elevation.
-  claim if @is_pending(review, now) {
+  claim if is_pending and review.verdict is :pending(_) {
     every person_id, approval in result.approvals {
       @terms.row((person_id, approval.term))?.ended_at is none
     }
   }
 
   :pending(deadline) = review.verdict else return review
-  (is_pending, removed_at) = (@is_pending(review, now), @removals.get(review.holder_id))
   var approvals = review.approvals
   approvals.retain((person_id, approval) => {
-    ended_at = @terms.get((person_id, approval.term))?.ended_at else return true
-    not is_pending and (deadline <= ended_at or (removed_at is some(at) and at < ended_at))
+    dismissed_at = @terms.get((person_id, approval.term))?.ended_at else return true
+
+    // No times are compared while it could still open, since the clock may have been set back.
+    if is_pending { return false }
+
+    // It has ended, and keeps the approval only if that happened before the dismissal.
+    had_timed_out = deadline <= dismissed_at
+    had_lost_holder =
+      @removals.get(review.holder_id) is some(removed_at) and removed_at < dismissed_at
+    had_timed_out or had_lost_holder
   })
 
   Review { ..review, approvals }

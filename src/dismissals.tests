@@ -1,14 +1,19 @@
 import ./review { Approval }
+import ./state { State }
 
 const deadline = Moment.epoch() + 1h
 
-fn approved_by_sam() -> Review {
+// These dismissals, and Ann's elevation e, which Sam has approved and is waiting for others.
+fn Dismissals.with_review(self) -> State {
   given: Map<Text, Approval> = Map.of_pairs([("sam", Approval { by: "sam", at: Moment.epoch() })])
-  Review { holder_id: "ann", verdict: :pending(deadline), approvals: given }
+  var state = State { dismissals: copy self }
+  state.reviews.put("e", Review { holder_id: "ann", verdict: :pending(deadline), approvals: given })
+  state
 }
 
 fn Dismissals.keeps_approval(self, now: Moment) -> Bool {
-  @applied_to(approved_by_sam(), now).approvals.has("sam")
+  review = @with_review().review("e", now) else panic("elevation e has a review")
+  review.approvals.has("sam")
 }
 
 test "a wait that's over keeps its approvals, even if its job is late" {
@@ -27,7 +32,7 @@ test "a removed holder's wait keeps the approvals that it had, whatever the cloc
     (Moment.epoch() + 1m, each(-1ms, 0ms, 1ms), each(Moment.epoch(), deadline))
   dismissals.remove("ann", removed_at)
   dismissals.end_term("sam", removed_at + gap)
-  expect not dismissals.is_pending(approved_by_sam(), now)
+  expect not dismissals.with_review().is_pending("e", now)
   expect dismissals.keeps_approval(now) == (gap > 0ms)
 }
 

@@ -68,9 +68,9 @@ fn set_holder(edit state: State, id: Str, person: Member, now: Moment) -> Elevat
   elevation = Elevation { ..was, holder_id: person.id, holder_name: person.name }
   state.elevations.put(id, elevation)
 
-  // These two say whose removal ends it.
+  // These two copies say whose removal ends it.
   _ = state.leases.update(id, lease => { lease.holder_id = person.id })
-  if state.is_pending(id, now) and state.review(id, now) is some(review) {
+  if state.pending_review(id, now) is some(review) {
     state.reviews.put(id, Review { ..review, holder_id: person.id })
   }
 

@@ -11,19 +11,21 @@ pub data Approval { by: Text, at: Moment, term: Int = 0 }
 pub data Denial { by: Text, at: Moment, reason: Reason }
 
 pub type Verdict =
-  | pending(deadline: Moment)
+  | pending(deadline: Moment)  // The elevation may have ended since, so ask `State.is_pending`.
   | approved(at: Moment)
   | denied(Denial)
   | lapsed  // The elevation ended before it was decided.
 
 // A saved one may have approvals that were since dropped, so read it with `State.review`.
 pub data Review {
-  holder_id: Text,  // A handover changes this only while the review is pending.
+  // A copy of the elevation's, which the index of each person's pending elevations needs. It also
+  // says whose removal ends the wait. A handover changes it only while the elevation is pending.
+  holder_id: Text,
   verdict: Verdict,
   approvals: Map<Text, Approval> = Map(),  // by the approver's id, oldest first
 }
 
-// These have only the reviews whose verdict is pending.
+// These have only the reviews whose saved verdict is pending.
 pub data ReviewIndexes {
   elevation: store.Index<Text>,
   holder: store.Index<Text>,

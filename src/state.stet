@@ -40,8 +40,8 @@ pub data Publication {
 // Its version number and its earlier forms are in old_elevations.stet.
 pub data Elevation {
   runbook: Text,
-  holder_id: Text,
-  holder_name: Text,
+  holder_id: Text,    // Use this to tell whose it is. Its lease and its review only have copies.
+  holder_name: Text,  // Agents ask by this, and it's still shown once the account is gone.
   values: Values,
   plan: Frozen<Plan>,
   opened_by: Text,
@@ -57,8 +57,14 @@ pub ElevationIndexes is store.Indexes<Text, Elevation> {
 }
 
 // An elevation has a lease from when it's opened until it's closed or expires. That removes the
-// lease, so that setting the clock back doesn't bring it to life again.
-pub data Lease { holder_id: Text, expires_at: Moment }
+// lease, so that setting the clock back doesn't bring it to life again. Removing the holder ends
+// the elevation but leaves its lease here, so ask `State.is_open` whether it has rights.
+pub data Lease {
+  // A copy of the elevation's, so that `is_open` can check for a removal without reading that row
+  // too.
+  holder_id: Text,
+  expires_at: Moment,
+}
 
 pub data LeaseIndexes { expiry: store.Due }
 
@@ -154,6 +160,8 @@ pub fn State.is_open(self, elevation: Str, now: Moment) -> Bool {
     and not @dismissals.is_removed(lease.holder_id)
 }
 
+// Whether the elevation is waiting for approval now. Its saved verdict can't tell you that, since
+// it stays `:pending` for a while after the deadline has passed or the holder was removed.
 pub fn State.is_pending(self, elevation: Str, now: Moment) -> Bool {
   claim result
     == (@reviews.row(elevation) is some(review)
@@ -161,12 +169,32 @@ pub fn State.is_pending(self, elevation: Str, now: Moment) -> Bool {
       and now < deadline
       and @dismissals.removals.row(review.holder_id) is none)
 
-  @reviews.get(elevation) is some(review) and @dismissals.is_pending(review, now)
+  @reviews.get(elevation) is some(review) and @still_waits(review, now)
 }
 
-// An elevation's review as it stands now.
+fn State.still_waits(self, review: Review, now: Moment) -> Bool {
+  review.verdict is :pending(deadline)
+    and now < deadline
+    and not @dismissals.is_removed(review.holder_id)
+}
+
+// An elevation's review as it stands now, without the approvals that were dropped.
 pub fn State.review(self, elevation: Str, now: Moment) -> Review? {
-  @dismissals.applied_to(try @reviews.get(elevation), now)
+  // No approval from a term that has ended can help to open an elevation.
+  claim if @is_pending(elevation, now) {
+    result is some(review) and every person_id, approval in review.approvals {
+      @dismissals.terms.row((person_id, approval.term))?.ended_at is none
+    }
+  }
+
+  saved = try @reviews.get(elevation)
+  @dismissals.applied_to(saved, @still_waits(saved, now))
+}
+
+// The same, but only if the elevation is pending. A decision or a handover starts from this.
+pub fn State.pending_review(self, elevation: Str, now: Moment) -> Review? {
+  saved = try @reviews.get(elevation)
+  if @still_waits(saved, now) { @dismissals.applied_to(saved, is_pending: true) } else { none }
 }
 
 pub type Status = pending | open | denied | ended
@@ -188,6 +216,9 @@ pub fn State.grant(edit self, id: Str, elevation: Elevation, now: Moment) {
 pub fn State.end(edit self, elevation: Str, now: Moment) -> Bool {
   had_lease = @leases.has(elevation)
   @leases.remove(elevation)
+
+  // This goes by the saved verdict, since a wait that's already over has to be marked as lapsed
+  // too.
   if @review(elevation, now) is some(review) and review.verdict is :pending(_) {
     @reviews.put(elevation, Review { ..review, verdict: :lapsed })
     return true

@@ -51,12 +51,12 @@ test "a handover is to someone who has joined, and changes nothing but the holde
 
 test "a lease or a wait changes hands with its elevation, and never by itself" {
   before = if each(true, false) { state_with(:waiting) } else { under_review(undecided) }
-  expect rule_against_handover(before, change: state => set_indexed_holder(edit state, "1"))
+  expect rule_against_handover(before, change: state => set_holder_copies(edit state, "1"))
     == "a lease or a wait goes with its elevation"
-  expect not is_allowed(before, 2, state => set_indexed_holder(edit state, "2"))
+  expect not is_allowed(before, 2, state => set_holder_copies(edit state, "2"))
 }
 
-fn set_indexed_holder(edit state: State, person_id: Str) {
+fn set_holder_copies(edit state: State, person_id: Str) {
   _ = state.leases.update("e", row => { row.holder_id = person_id })
   _ = state.reviews.update("e", row => { row.holder_id = person_id })
 }
