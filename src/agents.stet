@@ -28,8 +28,7 @@ fn list_unreported(agent: SignedIn<Text>, request: Request, wanted: Wanted) -> P
   host = access.host_of(database.members(), agent)
   database.read(request, state => {
     rows = state.runs.all_with_key(it => it.unreported, host)
-    page =
-      rows.page(wanted.from, wanted.limit, (id, run) => runs.view(id, run, state.opener_of(run)))
+    page = rows.page(wanted.from, wanted.limit, (id, run) => runs.view(state, id, run))
     Page { items: page.items, next: page.next }
   })
 }
@@ -70,9 +69,9 @@ fn ask(agent: SignedIn<Text>, request: Request, asking: Asking) -> Response {
   })
 
   state = database.state()
-  run = state.runs.get(receipt.id) else panic("a run is never removed")
+  run = state.run(receipt.id)
   if receipt.is_retry { retries.check_not_spent(state, run, Clock.now()) }
-  receipt.mark(Created(runs.view(receipt.id, run, state.opener_of(run))).respond())
+  receipt.mark(Created(runs.view(state, receipt.id, run)).respond())
 }
 
 // The right is used up here, and not when the outcome comes, so it can't be granted twice.
@@ -105,7 +104,7 @@ fn report(agent: SignedIn<Text>, request: Request, id: Str, sent: Report) -> Res
     tx.allow_when_full()  // The command has already run.
     outcome = Outcome { exit_code: sent.exit_code, reported_at: tx.now }
     run = end_run(edit state, id, access.host_of(tx.members, agent), outcome)
-    http.json_of(200, runs.view(id, run, state.opener_of(run)))
+    http.json_of(200, runs.view(state, id, run))
   })
 }
 
@@ -135,16 +134,16 @@ fn end_run(edit state: State, id: Str, host: Str, outcome: Outcome) -> Run {
 }
 
 fn advance(edit state: State, run: Run, has_succeeded: Bool) {
-  elevation = state.elevations.get(run.elevation) else panic("a run's elevation is never removed")
-  repair = state.repairs.get((run.elevation, run.host)) else panic("a repair is never removed")
-  if repair.progress is :released { return }
-  if repair.progress != :running(run.attempt) { panic("an unreported run is still running") }
+  current = state.progress_of(run)
+  if current is :released { return }
+  if current != :running(run.attempt) { panic("an unreported run is still running") }
 
-  next = progress.after_outcome(elevation.plan, run.attempt, has_succeeded)
+  plan = state.read_elevation(run.elevation, row => row.plan)
+  next = progress.after_outcome(plan, run.attempt, has_succeeded)
   state.set_progress(run.elevation, run.host, next)
 }
 
 fn count_failure(edit state: State, run: Run) {
-  elevation = state.elevations.get(run.elevation) else panic("a run's elevation is never removed")
-  state.failures.put(elevation.runbook, state.failure_count(elevation.runbook) + 1)
+  runbook = state.read_elevation(run.elevation, row => row.runbook)
+  state.failures.put(runbook, state.failure_count(runbook) + 1)
 }

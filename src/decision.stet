@@ -80,10 +80,8 @@ spec fn may_begin(state: State, runbook: Str, host: Str) -> Bool {
 pub fn reason_to_wait(state: State, runbook: Str, host: Str) -> Refusal? {
   claim (result is none) == may_begin(state, runbook, host)
 
-  (is_withdrawn, limit) = state.runbooks.read(
-    runbook,
-    row => (row.is_withdrawn, row.runbook.max_hosts_at_once),
-  ) else panic("a runbook is never removed")
+  (is_withdrawn, limit) =
+    state.read_runbook(runbook, row => (row.is_withdrawn, row.runbook.max_hosts_at_once))
   if is_withdrawn { return :withdrawn }
   if state.is_halted(runbook) { return :halted }
   if state.repairs.count_by(it => it.partway_host, (runbook, host)) > 0 { return :already_partway }

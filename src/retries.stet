@@ -72,11 +72,9 @@ fn opening_key<Body: Json>(request: Request, by: rules.Actor<Text>, body: Body) 
 
 // Fails unless the right that this run was granted under still holds.
 pub fn check_not_spent(state: State, run: Run, now: Moment) {
-  repair = state.repairs.get((run.elevation, run.host)) else panic("a repair is never removed")
-  holder = state.elevations.read(run.elevation, row => row.holder_name)
-  is_spent = repair.progress != :running(run.attempt)
+  is_spent = state.progress_of(run) != :running(run.attempt)
     or not state.is_open(run.elevation, now)
-    or holder != run.allowed_for(state.opener_of(run))
+    or state.read_elevation(run.elevation, row => row.holder_name != run.allowed_for(row.opened_by))
   if is_spent {
     fail error.conflict("that command was allowed earlier, but no longer is", code: "spent")
   }

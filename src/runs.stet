@@ -24,7 +24,11 @@ pub data RunView {
 
 pub RunView is Json { writes_null = true }
 
-pub fn view(id: Str, run: Run, opener: Str) -> RunView {
+pub fn view(state: State, id: Str, run: Run) -> RunView {
+  view_with_opener(id, run, state.read_elevation(run.elevation, row => row.opened_by))
+}
+
+fn view_with_opener(id: Str, run: Run, opener: Str) -> RunView {
   // The agent runs these arguments and reports under this id, and no rule on stored data sees them.
   claim result.id == id and result.arguments == run.arguments
   claim result.user == (run.user else opener)
@@ -54,8 +58,10 @@ pub fn page_for(state: State, person_id: Str, rank: Int, id: Str, wanted: Wanted
       and every item in result.items { item.elevation == id }
   }
 
+  // These runs share one opener. The proof in privacy.stet needs their views not to read the state.
   opener = access.elevation(state, person_id, rank, id).opened_by
   rows = state.runs.all_with_key(it => it.elevation, id)
-  page = rows.page(wanted.from, wanted.limit, (run_id, run) => view(run_id, run, opener))
+  page =
+    rows.page(wanted.from, wanted.limit, (run_id, run) => view_with_opener(run_id, run, opener))
   Page { items: page.items, next: page.next }
 }

@@ -227,9 +227,20 @@ pub fn State.end(edit self, elevation: Str, now: Moment) -> Bool {
   had_lease
 }
 
-pub fn State.opener_of(self, run: Run) -> Text {
-  @elevations.read(run.elevation, row => row.opened_by)
-    else panic("a run's elevation is never removed")
+// These four follow an id that was saved, so they always find their row.
+pub fn State.run(self, id: Str) -> Run { @runs.get(id) else panic("a run is never removed") }
+
+pub fn State.progress_of(self, run: Run) -> Progress {
+  @repairs.read((run.elevation, run.host), row => row.progress)
+    else panic("a repair is never removed")
+}
+
+pub inline fn State.read_elevation<T: Owned>(self, id: Str, pick: fn(Elevation) -> T) -> T {
+  @elevations.read(id, pick) else panic("an elevation is never removed")
+}
+
+pub inline fn State.read_runbook<T: Owned>(self, id: Str, pick: fn(Publication) -> T) -> T {
+  @runbooks.read(id, pick) else panic("a runbook is never removed")
 }
 
 // How much of today's allowance this person has used.
@@ -246,9 +257,7 @@ pub fn State.is_halted(self, runbook: Str) -> Bool {
       == ((@failures.row(runbook) else 0)
         >= (row.runbook.max_failures else row.runbook.max_hosts_at_once))
 
-  limit = @runbooks.read(runbook, row => row.runbook.failure_limit())
-    else panic("a runbook is never removed")
-  @failure_count(runbook) >= limit
+  @failure_count(runbook) >= @read_runbook(runbook, row => row.runbook.failure_limit())
 }
 
 pub fn State.set_progress(edit self, elevation: Str, host: Str, progress: Progress) {
