@@ -28,8 +28,7 @@ fn list_unreported(agent: SignedIn<Text>, request: Request, wanted: Wanted) -> P
   host = access.host_of(database.members(), agent)
   database.read(request, state => {
     rows = state.runs.all_with_key(it => it.unreported, host)
-    page = rows.page(wanted.from, wanted.limit, (id, run) => runs.view(state, id, run))
-    Page { items: page.items, next: page.next }
+    pages.of(rows.page(wanted.from, wanted.limit, (id, run) => runs.view(state, id, run)))
   })
 }
 

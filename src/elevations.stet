@@ -50,7 +50,7 @@ fn summaries_for(
     own.page(wanted.from, wanted.limit, (id, row) => summary(state, id, row, now))
   }
 
-  Page { items: page.items, next: page.next }
+  pages.of(page)
 }
 
 fn pending_for(
@@ -68,7 +68,7 @@ fn pending_for(
     own.page(wanted.from, wanted.limit, (id, _) => if_pending(state, person_id, rank, id, now))
   }
 
-  Page { items: page.items, next: page.next }
+  pages.of(page)
 }
 
 fn if_pending(state: State, person_id: Str, rank: Int, id: Str, now: Moment) -> Summary? {

@@ -24,7 +24,7 @@ fn list(_: SignedIn<Text>, request: Request, wanted: Wanted) -> Page<HostView> {
       HostView { name, enrolled_at: host.enrolled_at }
     })
 
-    Page { items: page.items, next: page.next }
+    pages.of(page)
   })
 }
 

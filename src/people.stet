@@ -37,8 +37,7 @@ fn view(member: members.Member) -> PersonView {
 }
 
 fn list(_: Staff<Text>, wanted: pages.Wanted) -> pages.Page<PersonView> {
-  page = database.members().list(wanted.from, wanted.limit)
-  pages.Page { items: page.items.map(view), next: page.next }
+  pages.of(database.members().list(wanted.from, wanted.limit)).map(view)
 }
 
 // The name is the one that hosts know the person by, since agents send it with each command.

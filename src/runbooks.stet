@@ -45,10 +45,8 @@ fn view(state: State, id: Str, published: Publication) -> RunbookView {
 
 fn list(_: SignedIn<Text>, request: Request, wanted: Wanted) -> Page<RunbookView> {
   database.read(request, state => {
-    page = state.runbooks.all()
-      .reversed()
-      .page(wanted.from, wanted.limit, (id, row) => view(state, id, row))
-    Page { items: page.items, next: page.next }
+    rows = state.runbooks.all().reversed()
+    pages.of(rows.page(wanted.from, wanted.limit, (id, row) => view(state, id, row)))
   })
 }
 
@@ -65,7 +63,7 @@ fn list_partway(_: Staff<Text>, request: Request, id: Str, wanted: Wanted) -> Pa
     rows = state.repairs.all_with_key(it => it.partway, id)
     page =
       rows.page(wanted.from, wanted.limit, ((elevation, host), _) => Partway { elevation, host })
-    Page { items: page.items, next: page.next }
+    pages.of(page)
   })
 }
 

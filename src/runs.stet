@@ -63,5 +63,5 @@ pub fn page_for(state: State, person_id: Str, rank: Int, id: Str, wanted: Wanted
   rows = state.runs.all_with_key(it => it.elevation, id)
   page =
     rows.page(wanted.from, wanted.limit, (run_id, run) => view_with_opener(run_id, run, opener))
-  Page { items: page.items, next: page.next }
+  pages.of(page)
 }
