@@ -8,9 +8,7 @@ from pathlib import Path
 
 sys.dont_write_bytecode = True
 sys.path.insert(0, str(Path(__file__).resolve().parent.parent / "test"))
-import built_server as site
-from built_server import call, send
-from full_server import STOP_AND_WIPE
+from harness import STOP_AND_WIPE, Server, call, send
 
 
 def open_and_approve(number):
@@ -19,14 +17,13 @@ def open_and_approve(number):
     return elevation
 
 
-site.server = site.start()
-try:
-    olga = site.olga = site.log_in("olga")
-    site.enroll("h1")
-    sam_id, sam = site.add_senior("sam")
-    runbook = site.publish(STOP_AND_WIPE, approvals_needed=2, max_wait_minutes=10_080)
+with Server() as server:
+    olga = server.olga
+    server.enroll("h1")
+    sam_id, sam = server.add_senior("sam")
+    runbook = server.publish(STOP_AND_WIPE, approvals_needed=2, max_wait_minutes=10_080)
     opening = {"runbook": runbook, "hosts": ["h1"], "reason": "disk full"}
-    askers = [site.add_administrator(f"asker-{number}")[1] for number in range(17)]
+    askers = [server.add_administrator(f"asker-{number}")[1] for number in range(17)]
     with ThreadPoolExecutor(len(askers)) as pool:
         elevations = list(pool.map(open_and_approve, range(200_000)))
 
@@ -34,8 +31,9 @@ try:
         (("PUT", f"/people/{sam_id}/role", {"role": "administrator"}), 200, 403),
         (("DELETE", f"/people/{sam_id}"), 204, 401),
     ):
-        site.stop()
-        site.server = site.start(DATA=shutil.copytree("data", f"data-{status}"))
+        server.stop()
+        server.folder = shutil.copytree("data", f"data-{status}")
+        server.start()
         reply = send(olga, *request)
         assert reply[0] == status, reply
         assert send(sam, "POST", "/runbooks", {})[0] == refusal
@@ -48,5 +46,3 @@ try:
     for person in call(olga, "GET", "/people")["items"][1:]:
         call(olga, "DELETE", f"/people/{person['id']}")
     assert call(olga, "GET", "/elevations?status=pending") == {"items": [], "next": None}
-finally:
-    site.server.kill()

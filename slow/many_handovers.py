@@ -7,30 +7,26 @@ from pathlib import Path
 
 sys.dont_write_bytecode = True
 sys.path.insert(0, str(Path(__file__).resolve().parent.parent / "test"))
-import built_server as site
+from harness import Server, call, send
 
 
 def hand_over_a_days_allowance(token):
-    while (opened := site.send(token, "POST", "/elevations", opening))[0] == 201:
-        site.call(token, "POST", f"/elevations/{opened[1]['id']}/handover", {"to": "bo"})
+    while (opened := send(token, "POST", "/elevations", opening))[0] == 201:
+        call(token, "POST", f"/elevations/{opened[1]['id']}/handover", {"to": "bo"})
     assert opened[1]["error"] == "over_allowance", opened
 
 
-server = site.start()
-try:
-    site.olga = site.log_in("olga")
-    site.enroll("a")
-    bo = site.add_administrator("bo")[0]
-    opening = {"runbook": site.publish([{"command": "/a"}]), "hosts": ["a"]}
-    givers = [site.add_administrator(f"giver-{number}")[1] for number in range(14)]
+with Server() as server:
+    server.enroll("a")
+    bo = server.add_administrator("bo")[0]
+    opening = {"runbook": server.publish([{"command": "/a"}]), "hosts": ["a"]}
+    givers = [server.add_administrator(f"giver-{number}")[1] for number in range(14)]
     with ThreadPoolExecutor(len(givers)) as pool:
         list(pool.map(hand_over_a_days_allowance, givers))
 
-    site.call(site.olga, "DELETE", f"/people/{bo}")
+    call(server.olga, "DELETE", f"/people/{bo}")
     cursor = ""
     while cursor is not None:
-        page = site.call(site.olga, "GET", f"/elevations?limit=200&from={cursor}")
+        page = call(server.olga, "GET", f"/elevations?limit=200&from={cursor}")
         assert all(item["status"] == "ended" for item in page["items"])
         cursor = page["next"]
-finally:
-    server.kill()

@@ -6,26 +6,20 @@ from pathlib import Path
 
 sys.dont_write_bytecode = True
 sys.path.insert(0, str(Path(__file__).resolve().parent.parent / "test"))
-import built_server as site
-from built_server import call, send
-from full_server import LONG_STEPS, STOP_AND_WIPE
+from harness import LONG_STEPS, STOP_AND_WIPE, Server, call, send
 
-site.server = site.start()
-try:
-    for verb, body in (("handover", {"to": "bob"}), ("close", None)):
-        site.start_afresh(verb, memory="256M")
-        site.enroll("h1")
-        ann, bob = (site.add_administrator(name)[1] for name in ("ann", "bob"))
-        opening = {"runbook": site.publish(STOP_AND_WIPE), "hosts": ["h1"], "reason": "\x01" * 260}
+for verb, body in (("handover", {"to": "bob"}), ("close", None)):
+    with Server(verb, memory="256M") as server:
+        server.enroll("h1")
+        ann, bob = (server.add_administrator(name)[1] for name in ("ann", "bob"))
+        opening = {"runbook": server.publish(STOP_AND_WIPE), "hosts": ["h1"], "reason": "\x01" * 260}
         path = f"/elevations/{call(bob, 'POST', '/elevations', opening)['id']}/{verb}"
         statuses = {send(bob, "POST", path, body, key=f"k{number}")[0] for number in range(70_000)}
 
-        long = {"runbook": site.publish(LONG_STEPS), "hosts": ["h1"]}
+        long = {"runbook": server.publish(LONG_STEPS), "hosts": ["h1"]}
         while (opened := send(bob, "POST", "/elevations", long))[0] == 201:
             pass
         assert (opened[0], opened[1]["error"]) == (403, "over_allowance"), opened
         assert statuses == {200}, statuses
         for _ in range(20):
             call(ann, "POST", "/elevations", long)
-finally:
-    site.server.kill()

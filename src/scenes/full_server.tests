@@ -111,7 +111,7 @@ test "on a full server no route adds work, whoever asks, and every way to wind i
     run_short_of(shortage)
     for call in adding { expect call.send().status() == 507 }
     for call in winding_down {
-      // Simulated memory leaves agents no reserve, so test/built_server.py tries theirs.
+      // Simulated memory leaves agents no reserve, so test/full_server.py tries theirs.
       if shortage is :memory and call.path.starts_with("/agent/") { continue }
       expect call.send().status() is 200..=204
     }
