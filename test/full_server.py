@@ -132,6 +132,11 @@ def senior_on_a_full_server(server):
     while not (all_are_refused() and stay_refused()):
         pass
 
+    # Memory is now right at the limit, and what's in use varies a little with each request. A dip would
+    # rightly let new work in, so go well past the limit, with keys that draw on the reserve.
+    for number in range(2000):
+        assert send(sam, "POST", f"/runbooks/{runbook}/resume", key=f"k{number}")[0] == 200
+
     long = {"title": "Long", "steps": LONG_STEPS, "max_hosts_at_once": 1}
     for path, bodies in (
         ("/elevations", [opening] * 100),
