@@ -80,6 +80,22 @@ class Server:
         opening = {"runbook": self.publish(steps, blanks, at_once), "hosts": hosts, "values": values}
         return call(self.olga, "POST", "/elevations", opening)["id"]
 
+    def enroll_fleet(self, size=1000):
+        hosts = [f"web-{number}.example.com" for number in range(1, size + 1)]
+        self.enroll_all(hosts)
+        return hosts
+
+    def fill_memory(self):
+        """It takes many people, since each has an allowance."""
+        self.enroll("filler")
+        opening = {"runbook": self.publish(LONG_STEPS), "hosts": ["filler"]}
+        tokens = [self.add_administrator(f"filler-{number}")[1] for number in range(20)]
+        for token in tokens:
+            statuses = [send(token, "POST", "/elevations", opening)[0] for _ in range(500)]
+            if statuses[-100:] == [507] * 100:
+                return
+        assert False, "memory didn't fill"
+
 
 def send(token, method, path, body=None, key=None):
     connection = http.client.HTTPConnection("127.0.0.1", int(os.environ["PORT"]), timeout=60)
