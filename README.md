@@ -1,44 +1,76 @@
 # Elevation for One Runbook
 
-An HTTP service that grants an administrator only the commands in a written repair procedure.
-Senior staff write a runbook. An administrator opens an elevation of it, for particular hosts and
-values. Each host's agent asks before it runs a command, and reports the outcome. Rights fall away
-as steps finish, and a failure leaves only the undo commands.
+System administrators sometimes get full privileges for a repair that takes only five commands. This
+HTTP service grants them just those commands instead.
 
-## Running it
+Senior staff write the repair down as a *runbook*, which is a list of commands with typed blanks. An
+administrator then opens an *elevation*, which is the right to follow that runbook on particular hosts,
+with particular values. An *agent* on each host asks the service before it runs a command, and reports
+the outcome. Rights fall away as steps finish, and a failure leaves only the commands that undo them.
+
+## Running a repair
+Build the server and start it:
 
     stet build
     OWNER_NAME=olga OWNER_PASSWORD='a long password' tmp/main
 
 The first start adds that owner. A later one doesn't bring them back if another owner has removed or
-demoted them. It listens on `HOST` and `PORT` (127.0.0.1:8080), and saves its data in `DATA`
-(data/). Put TLS in front of it. This goes through one step and its undo, with curl and jq:
+demoted them. The server listens on `HOST` and `PORT` (127.0.0.1:8080), and saves its data in `DATA`
+(data/). Put TLS in front of it for real use.
+
+The examples need curl and jq. Run them in order, in bash, in a second terminal. A comment shows what
+its line prints. First olga signs in, enrolls two hosts, writes a runbook and invites ann:
 
 ```sh
 api() { curl -s -X "$2" "127.0.0.1:8080$3" ${1:+-H "Authorization: Bearer $1"} ${4:+--json "$4"}; }
+log_in() { api "" POST /login '{"name": "'$1'", "password": "a long password"}' | jq -r .token; }
 
-olga=$(api "" POST /login '{"name": "olga", "password": "a long password"}' | jq -r .token)
-agent=$(api $olga POST /hosts '{"name": "web-1"}' | jq -r .key)
+olga=$(log_in olga)
+web1=$(api $olga POST /hosts '{"name": "web-1"}' | jq -r .key)
+web2=$(api $olga POST /hosts '{"name": "web-2"}' | jq -r .key)
 runbook=$(api $olga POST /runbooks '{
   "title": "Empty a full log",
   "blanks": {"unit": {"type": "name"}, "log": {"type": "path", "under": "/var/log"}},
   "steps": [
     {"command": "/bin/systemctl stop {unit}", "undo": {"command": "/bin/systemctl start {unit}"}},
-    {"command": "/bin/truncate --size=0 {log}"},
-    {"command": "/bin/systemctl start {unit}"},
-    {"command": "/bin/systemctl status {unit}", "max_runs": 3}
+    {"command": "/bin/truncate --size=0 {log}", "max_runs": 3},
+    {"command": "/bin/systemctl start {unit}"}
   ],
   "max_hosts_at_once": 2,
   "max_minutes": 30
 }' | jq -r .id)
-id=$(api $olga POST /elevations '{"runbook": "'$runbook'", "hosts": ["web-1"],
-  "values": {"unit": "nginx", "log": "/var/log/nginx/access.log"}}' | jq -r .id)
 
-ask() { api $agent POST /agent/runs '{"elevation": "'$id'", "user": "olga", "command": "'"$1"'"}'; }
-ask "/bin/systemctl stop sshd" | jq -r .error                  # not_available
-run=$(ask "/bin/systemctl stop nginx" | jq -r .id)
-api $agent PUT /agent/runs/$run/outcome '{"exit_code": 1}' | jq -c .arguments
-api $olga GET /elevations/$id | jq -r '.hosts[0].available[].command'   # /bin/systemctl start nginx
+add_person() {
+  code=$(api $olga POST /people '{"name": "'$1'"}' | jq -r .code)
+  api "" POST /join '{"code": "'$code'", "password": "a long password"}'
+}
+add_person ann
+ann=$(log_in ann)
+```
+
+ann opens an elevation for both hosts. Here `ask` and `run` stand in for the agents, and don't really
+run anything. web-1 goes through the steps. On web-2 the first step fails, which leaves only its undo:
+
+```sh
+id=$(api $ann POST /elevations '{"runbook": "'$runbook'", "hosts": ["web-1", "web-2"],
+  "values": {"unit": "nginx", "log": "/var/log/nginx.log"}}' | jq -r .id)
+
+ask() { api $1 POST /agent/runs '{"elevation": "'$id'", "user": "'$2'", "command": "'"$3"'"}'; }
+run() {
+  allowed=$(ask $1 $2 "$3" | jq -r .id)
+  api $1 PUT /agent/runs/$allowed/outcome '{"exit_code": '$4'}' | jq .exit_code
+}
+
+ask $web1 ann "/bin/systemctl stop sshd" | jq -r .error          # not_available
+run $web1 ann "/bin/systemctl stop nginx" 0                      # 0
+run $web1 ann "/bin/truncate --size=0 /var/log/nginx.log" 0      # 0
+run $web1 ann "/bin/systemctl start nginx" 0                     # 0
+
+run $web2 ann "/bin/systemctl stop nginx" 1                      # 1
+api $ann GET /elevations/$id |
+  jq -r '.hosts[1].available[].command'                          # /bin/systemctl start nginx
+run $web2 ann "/bin/systemctl start nginx" 0                     # 0
+api $ann GET /elevations/$id | jq -c '[.hosts[].stage]'          # ["repaired","undone"]
 ```
 
 ## Runbooks
@@ -66,13 +98,9 @@ A runbook with `approvals_needed` (0 to 3, and 0 by default) needs that many dif
 to approve each elevation, none of them its holder. The elevation needs a `reason` of 1 to 500 bytes,
 and is `pending` until the last approval makes it `open`. Its minutes run from then. One denial makes
 it `denied` for good. It's `ended` if it's still pending after the runbook's `max_wait_minutes` (1 to
-10,080, and 1,440 by default). This goes on from the example above:
+10,080, and 1,440 by default). Here ann asks for one, and olga reads and approves it:
 
 ```sh
-code=$(api $olga POST /people '{"name": "ann"}' | jq -r .code)
-api "" POST /join '{"code": "'$code'", "password": "another password"}'
-ann=$(api "" POST /login '{"name": "ann", "password": "another password"}' | jq -r .token)
-
 runbook=$(api $olga POST /runbooks '{
   "title": "Stop a service",
   "blanks": {"unit": {"type": "name"}},
@@ -83,14 +111,10 @@ runbook=$(api $olga POST /runbooks '{
 id=$(api $ann POST /elevations '{"runbook": "'$runbook'", "hosts": ["web-1"],
   "values": {"unit": "nginx"}, "minutes": 10, "reason": "disk full"}' | jq -r .id)
 
-ask() { api $agent POST /agent/runs '{"elevation": "'$id'", "user": "ann", "command": "'"$1"'"}'; }
-ask "/bin/systemctl stop nginx" | jq -r .error                         # not_approved
+ask $web1 ann "/bin/systemctl stop nginx" | jq -r .error               # not_approved
 api $olga GET '/elevations?status=pending' | jq -a '.items[].reason'   # "disk full"
 api $olga GET /elevations/$id | jq -r '.steps[].command'               # /bin/systemctl stop nginx
 api $olga POST /elevations/$id/approve | jq -r .status                 # open
-run=$(ask "/bin/systemctl stop nginx" | jq -r .id)
-api $agent PUT /agent/runs/$run/outcome '{"exit_code": 0}' | jq -c .arguments
-api $ann POST /elevations/$id/close | jq -r .status                    # ended
 ```
 
 An elevation is shown with its `status`, `reason`, `minutes`, `approvals` and `denial`. Its
@@ -98,9 +122,16 @@ An elevation is shown with its `status`, `reason`, `minutes`, `approvals` and `d
 
 ## Handing over
 An elevation's `holder` is at first whoever opened it. While it's open or pending, they or senior
-staff can hand it to a colleague, who carries on with the same progress, repeats and deadlines:
+staff can hand it to a colleague, who carries on with the same progress, repeats and deadlines. Here
+ann hands the approved elevation to bob, who runs its step and closes it:
 
-    api $ann POST /elevations/$id/handover '{"to": "bob"}'
+```sh
+add_person bob
+api $ann POST /elevations/$id/handover '{"to": "bob"}' | jq -r .holder   # bob
+ask $web1 ann "/bin/systemctl stop nginx" | jq -r .error                 # no_elevation
+run $web1 bob "/bin/systemctl stop nginx" 0                              # 0
+api $(log_in bob) POST /elevations/$id/close | jq -r .status             # ended
+```
 
 The former holder then has only what their role gives them. A command that was already allowed can
 still be reported, but an agent's retry of it gets 409 `spent`. The elevation keeps its `opened_by`,
