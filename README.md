@@ -218,114 +218,89 @@ see a host's symbolic links, or what an allowed program such as an editor lets i
 - **Once memory is 70% full, an agent or an administrator who has used 1,000 keys in a day** may get
   507 for a request with a new one, even an undo.
 
-## What's proved
-**Commands**
-- A line or a template is split, or refused, exactly as src/grammar.stet says. That grammar lets no
-  control character but a tab through, refuses `;`, `|`, `&`, `<`, `>`, `$`, `*` and backticks in a
-  line with no quoting, and can spell any printable arguments. That it agrees with a shell is only
-  tested, against shlex and /bin/sh.
-- The service decides to allow a command exactly when its arguments equal those of an available step
-  or undo, the user holds the elevation, the host is in it, and it's open. A host that's beginning
-  also needs a free place, in a runbook that isn't withdrawn or halted and that it isn't already
-  partway through.
-- `POST /agent/runs` decides on the user, the elevation and the command that were sent, for the host
-  that its key was found to belong to. Finding that host is only tested.
-- No route saves a run that doesn't match an available step of an open elevation, or that isn't in
-  its present holder's name. A run is shown with its own id, user and arguments.
+## What's proved, and what's only tested
+The proofs cover which commands are allowed, how a repair moves on and who may read an elevation. Signing
+in, that a valid request takes effect, what a route sends, retries and crashes are only tested.
 
-**Progress**
-- No route lets a host skip a step or an undo, go over a repeat limit, or go back. Releasing a host
-  stops it where it is.
-- A host starts a command only with one new run on record, and ends it only when that run's outcome
-  is saved or the host is released.
-- A report saves the exit code that was sent, only for the key's own host, and never changes one.
-- No route counts an exit code other than 0 as a success. After a failure or an abort, a host runs
-  only undo commands in that elevation, and is never marked repaired.
-- No route aborts a host once its elevation has ended. It can then only report a command that was
-  already allowed, be finished or be released.
-- No route lets a host begin if that would put more hosts partway than the runbook permits, if the
-  runbook is withdrawn, or if the host is already partway through it.
+### Proved
+`stet prove` shows that these hold for every input.
 
-**Halting**
-- Each step that's reported as failed adds one to its runbook's count. Otherwise that count can only
-  be reset to zero. That nothing but resuming the runbook resets it is only tested.
-- No route lets a host begin while that count is at least `max_failures`, or `max_hosts_at_once` if
-  the runbook has none.
-- A halt takes no step or undo from a host that's partway.
+- **Commands.** The service decides to allow a command exactly when its arguments equal those of an
+  available step or undo, on one of an open elevation's hosts, for its present holder, unless the host
+  may not begin. No other run is saved.
+- **Beginning.** A host may not begin a runbook that's withdrawn or halted, that it's already partway
+  through, or that has as many hosts partway as it permits.
+- **Quoting.** A line is split or refused exactly as src/grammar.stet says. That grammar can spell any
+  printable arguments. It refuses control characters other than tabs, and `;`, `|`, `&`, `<`, `>`, `$`,
+  `*` and backticks in a line with no quoting.
+- **Runbooks.** Publishing saves nothing unless each program that was sent is an absolute path with no
+  blank in it, and each blank is declared. A saved runbook's text never changes. Each type of blank
+  accepts exactly the values in the table above, up to the sizes in NOTES.md.
+- **Opening.** An elevation is saved with the runbook, values, hosts and minutes that were asked for,
+  within `max_minutes`, and never for a withdrawn runbook. Its commands are that runbook's, with one
+  value of the right type for each blank. None of that ever changes, and its first holder is its opener.
+- **Progress.** No host skips a step or an undo, goes over a repeat limit, or goes back. After an abort
+  or an exit code other than 0, it runs only undos in that elevation, and is never marked repaired.
+- **The record.** Each command has one run on record, and its host waits until the outcome is saved or
+  it's released. A host reports only its own runs, and no saved user or exit code is changed.
+- **Halting.** Each step that's reported as failed adds one to its runbook's count, which can otherwise
+  only be reset to zero. The runbook is halted while that's at least `max_failures`. A halt takes no
+  step or undo from a host that's partway.
+- **Approval.** No elevation is open without approvals from as many different accounts as its runbook
+  needs, none of them its present holder's. Only senior staff other than the holder approve or deny it,
+  in their own names, while it's pending. An approval can't help to open it once its giver's demotion or
+  removal is on record, even if they're promoted again.
+- **Ending.** An elevation has no rights once it has been open for its minutes, by the server's clock,
+  or once its denial, its ending or its holder's removal is on record. No route reverses those, or moves
+  a deadline. Its hosts can then only report, be finished or be released.
+- **Handovers.** The holder changes only while the elevation is open or pending. That leaves progress,
+  runs, counts of failures, approvals and allowances as they were.
+- **Access.** Only its holder or senior staff hand an elevation over, end it early, or finish or abort
+  its hosts. The three GET routes under /elevations show it only to them. Anyone else who asks for it or
+  its runs gets the same answer as if it didn't exist.
+- **Answers.** The answer that's worked out for `GET /elevations/:id` has every saved step and undo, in
+  order and with its repeat limit. A run's has its own id, user and arguments.
 
-**Runbooks and elevations**
-- `POST /runbooks` saves nothing unless each program that was sent is an absolute path with no blank
-  in it, and each blank is declared. That it saves the steps, limits and `approvals_needed` as they
-  were sent is only tested. The other rules are about the runbook as it was saved.
-- Each type of blank accepts exactly the values in the table above, up to the sizes in NOTES.md. A
-  name isn't an option or a path, and a path begins with its folder and has no `..`.
-- Whichever route saves an elevation, its commands are its runbook's, filled with the values that
-  it saves: one for each blank, of that blank's type, in every step and undo. Its runbook isn't
-  withdrawn, its minutes are within `max_minutes`, and its first holder is whoever opened it.
-- `POST /elevations` saves the runbook, values, hosts and minutes that were asked for.
-- No route edits a runbook's text, or an elevation's opener, values, commands, hosts or minutes, or
-  extends an elevation or opens it again.
+### Checked as the server runs, and not proved
+A request that would break one of these fails, and saves nothing.
 
-**Approval**
-- An elevation is never open, and so allows no command, unless it has approvals from as many different
-  accounts as its runbook needs, none of them its present holder's.
-- It begins with no approvals. No route adds one or denies it except while it's pending, in the name
-  of a caller who is senior staff and isn't its holder. An approval is never edited, and none is
-  dropped once the elevation's opening, denial or ending is saved.
-- An approval can't help to open an elevation once its giver's demotion or removal is on record, even
-  if they're promoted again. That demoting or removing them puts it on record is only tested.
-- Its minutes run from when it becomes open, and its rights expire when they're up, by the server's
-  clock. It has no rights once it's denied, or its ending or its holder's removal is on record. No
-  route reverses any of those, or extends its wait for approval.
-- `GET /elevations/:id` shows every saved step and undo, in order and with its repeat limit. That the
-  quoting spells the same arguments is only tested.
+- Only senior staff write and resume runbooks, enroll hosts, invite people and release hosts.
+- Only someone who has joined is given a role or handed an elevation.
+- Nobody removes themselves or lowers their own role.
+- Each elevation is charged to its opener's daily allowance.
+- Everyone whose approval opens an elevation is still senior staff.
+- The reader of the pending list may see each item in it.
 
-**Handovers**
-- No route lets anyone but its present holder or senior staff change who holds an elevation, and then
-  only while it's open or pending.
-- No route moves a deadline, or changes the user that a run was saved with.
-- Changing the holder leaves all progress, runs, counts of failures, approvals and allowances as they
-  were. That a handover finds the person whom `to` names, and does nothing more, is only tested.
+### Only tested
+`stet test --scripts` tries these. It also compares the whole server with plain models of the rules.
 
-**Access**
-- No route lets anyone but its holder or senior staff end an elevation early, or finish or abort one
-  of its hosts.
-- The three GET routes under /elevations show one only to its holder and senior staff. To anyone
-  else, asking for it or its runs gets the same answer as if it didn't exist. Others can tell that
-  its hosts take up places or that its runbook is halted, as from `blocked_by` and refusals. That no
-  other route gives it away is only tested, by comparing replies with and without it. Timing isn't
-  covered.
+- **Accounts.** Signing in, invitations and finding a key's host work, and only the right people can
+  change a role or remove a person, however much that person holds or has approved.
+- **Requests.** Valid ones are accepted and take effect. For instance, a runbook's steps, limits and
+  `approvals_needed` are saved as they were sent, a demotion or a removal goes on record, a handover
+  finds the person whom `to` names and does nothing more, and a finished host frees its place. Nothing
+  but resuming resets a count of failures.
+- **Refusals.** They come in the right order, and cover a blank in single quotes and a bad reason.
+- **Shells.** The grammar agrees with shlex and /bin/sh, and a command is shown with the right quoting.
+- **Replies.** A route sends just the answer that was worked out, and an agent's 201 shows the run that
+  was saved. A reply's other fields are right, such as the holder, hosts, values and minutes that an
+  approver sees, and so is the pending list.
+- **Privacy.** No other route gives an elevation away, and a halt doesn't show whose elevation or which
+  host failed.
+- **Trouble.** The server copes with retries, races, crashes, older data, full memory, a full disk and
+  the largest requests. An administrator's request that changes nothing saves nothing.
 
-**Where these proofs stop**
-- They cover what's saved and how an answer is worked out. That a route sends just that answer is only
-  tested. So is an agent's 201: that it shows the run that was saved, and that a retry gets it again
-  only while its user still has that right.
-- They don't promise room to save. A full server can refuse a command that the rules allow, even an
-  undo (507).
-- They don't vouch for data that was saved before a rule was written.
+### Where the proofs stop
 - They trust Stet's libraries to store and find rows, and to say who is signed in and in what role.
-- Who asks and who reports is proved of today's two agent routes, and not of any that's added later.
+- They don't promise room to save, so a full server can refuse a command that the rules allow (507).
+- They don't vouch for data that was saved before a rule was written.
+- They show that today's two agent routes act on what was sent, for the host that the key was found to
+  belong to. They wouldn't show that of a route that's added later.
+- They let others tell that a runbook's places are taken or that it's halted, and don't cover timing.
 
-**Checked on every change, and not proved:** only senior staff write and resume runbooks, enroll
-hosts, invite people and release hosts. Only someone who has joined is given a role or handed an
-elevation. Nobody removes themselves or lowers their own role. Each elevation is charged to its
-opener's daily allowance. Everyone whose approval opens an elevation is still senior staff. The
-pending list checks on every call that its reader may see each item.
-
-**Only tested, besides what's named above**
-- Signing in, invitations, and who may change a role or remove a person, however much they hold or
-  have approved.
-- Which requests a full server refuses, and that an administrator's saves nothing if it changes nothing.
-- That valid requests are accepted, that a blank in single quotes or a bad reason is refused, and the
-  order of refusals.
-- That approving, denying, closing, aborting, handing over, withdrawing, resuming and removing a person
-  or a host take effect, that a finished host frees its place, and that a former senior's approvals
-  are dropped.
-- A reply's other fields, including the holder, hosts, values and minutes that an approver sees, and
-  which elevations are listed as pending.
-- That a halt doesn't show whose elevation or which host failed.
-- Opening older data and naming its runs' users, retries, races, crashes, full memory, a full disk and
-  the largest requests.
-
-The whole server is also compared with plain models of the rules, through closing, expiry, withdrawal,
-halts, approvals, handovers, changes of role and power cuts.
+## Finding your way in the code
+NOTES.md lists the rules that the program has to keep. src/main.stet names the modules that have routes,
+and src/decision.stet decides whether a command may run. src/state.stet has the stored data, and
+src/rules/ has the rules on changing it. The tests in src/scenes/ run the whole server in a simulation,
+with a file for each subject. The scripts in test/ run the built server, and those in slow/ are run by
+hand.
