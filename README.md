@@ -219,15 +219,15 @@ see a host's symbolic links, or what an allowed program such as an editor lets i
   507 for a request with a new one, even an undo.
 
 ## What's proved, and what's only tested
-The proofs cover which commands are allowed, how a repair moves on and who may read an elevation. Signing
-in, that a valid request takes effect, what a route sends, retries and crashes are only tested.
+The proofs cover which commands are allowed, how a repair moves on and who may read an elevation.
+Signing in, that a valid request takes effect, what a route sends, retries and crashes are only tested.
 
 ### Proved
 `stet prove` shows that these hold for every input.
 
 - **Commands.** The service decides to allow a command exactly when its arguments equal those of an
-  available step or undo, on one of an open elevation's hosts, for its present holder, unless the host
-  may not begin. No other run is saved.
+  available step or undo, on one of an open elevation's hosts, for its present holder, unless it's the
+  first command of a host that may not begin. No other run is saved.
 - **Beginning.** A host may not begin a runbook that's withdrawn or halted, that it's already partway
   through, or that has as many hosts partway as it permits.
 - **Quoting.** A line is split or refused exactly as src/grammar.stet says. That grammar can spell any

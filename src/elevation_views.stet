@@ -1,5 +1,4 @@
-// How an elevation is shown in a reply. Whoever calls these has to check that the reader may see
-// it.
+// How an elevation is shown in a reply. Callers have to check that the reader may see it.
 import format
 import json { Json }
 import shlex

@@ -25,11 +25,14 @@ pub data RunView {
 pub RunView is Json { writes_null = true }
 
 pub fn view(state: State, id: Str, run: Run) -> RunView {
+  // The agent runs these arguments and reports under this id, and no rule on stored data sees them.
+  claim result.id == id and result.arguments == run.arguments
+  claim result.user == (run.user else state.elevations.row(run.elevation)?.opened_by)
+
   view_with_opener(id, run, state.read_elevation(run.elevation, row => row.opened_by))
 }
 
 fn view_with_opener(id: Str, run: Run, opener: Str) -> RunView {
-  // The agent runs these arguments and reports under this id, and no rule on stored data sees them.
   claim result.id == id and result.arguments == run.arguments
   claim result.user == (run.user else opener)
 

@@ -60,8 +60,7 @@ pub ElevationIndexes is store.Indexes<Text, Elevation> {
 // lease, so that setting the clock back doesn't bring it to life again. Removing the holder ends
 // the elevation but leaves its lease here, so ask `State.is_open` whether it has rights.
 pub data Lease {
-  // A copy of the elevation's, so that `is_open` can check for a removal without reading that row
-  // too.
+  // A copy of the elevation's, so that `is_open` can check for a removal from this row alone.
   holder_id: Text,
   expires_at: Moment,
 }
@@ -193,6 +192,8 @@ pub fn State.review(self, elevation: Str, now: Moment) -> Review? {
 
 // The same, but only if the elevation is pending. A decision or a handover starts from this.
 pub fn State.pending_review(self, elevation: Str, now: Moment) -> Review? {
+  claim identical(result, if @is_pending(elevation, now) { @review(elevation, now) } else { none })
+
   saved = try @reviews.get(elevation)
   if @still_waits(saved, now) { @dismissals.applied_to(saved, is_pending: true) } else { none }
 }
@@ -217,8 +218,7 @@ pub fn State.end(edit self, elevation: Str, now: Moment) -> Bool {
   had_lease = @leases.has(elevation)
   @leases.remove(elevation)
 
-  // This goes by the saved verdict, since a wait that's already over has to be marked as lapsed
-  // too.
+  // This goes by the saved verdict, since a wait that's already over still has to lapse.
   if @review(elevation, now) is some(review) and review.verdict is :pending(_) {
     @reviews.put(elevation, Review { ..review, verdict: :lapsed })
     return true
